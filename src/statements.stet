@@ -1,0 +1,151 @@
+// A statement's measurements, and the text that a mailing is read from. Each line is a statement:
+//
+//     A-1001 +overdraft | 90: 45 45 80 = 60 | 90: 45
+//
+// That's an id, the inserts that it's tagged for, and then its sections. A section has the height
+// of its heading, those of its entries, and that of its total if it has one.
+import parallel
+
+// Heights are in any one unit. This is enough for a 3 m page in tenths of a millimeter.
+pub const max_height = 30_000
+
+pub type Height = u16 where 1 <= it <= max_height
+
+// A heading with nothing below it would be stranded under any layout.
+pub data Section { heading: Height, entries: List<Height>, total: Height? = none }
+  where entries.size > 0 or total is not none
+
+pub data Statement {
+  id: Text,
+  tags: List<Size> = [],  // These are positions in the job's list of inserts.
+  sections: List<Section>,
+} where sections.size > 0
+
+pub table Problem | message: Str {
+  bad_id          | "expected an id, in UTF-8 with no control characters and no + in front"
+  unknown_insert  | "the job has no insert with this name"
+  no_section      | "expected a | to begin a section"
+  no_colon        | "expected a : after the heading's height"
+  bad_height      | "expected a whole height from 1 to 30000"
+  empty_section   | "a heading needs an entry or a total below it"
+}
+
+// Lines and columns count from 1, and a column is a byte.
+pub data BadLine { line: Int, column: Int, problem: Problem }
+
+data Mistake { at: Size, problem: Problem }
+
+// Between reads, `at` is past any blanks.
+type LineReader { line: [u8], at: Size = 0 }
+
+inline fn LineReader.skip_blanks(edit self) {
+  while @line.get(@at) is some(' ' | '\t') { @at += 1 }
+}
+
+inline fn LineReader.accept(edit self, mark: u8) -> Bool {
+  if @line.get(@at) != mark { return false }
+  @at += 1
+  @skip_blanks()
+  true
+}
+
+inline fn LineReader.height(edit self) -> Height {
+  start = @at
+  var number = 0
+  while number <= max_height and @line.get(@at) is some(byte) and byte.is_digit() {
+    number = number * 10 + (byte - '0')
+    @at += 1
+  }
+
+  if not (1 <= number <= max_height) { fail Mistake { at: start, problem: :bad_height } }
+  @skip_blanks()
+  u16(number)
+}
+
+inline fn LineReader.word(edit self) -> (Size, Size) {
+  start = @at
+  while @line.get(@at) is some(byte) and byte is not ' ' | '\t' | '|' { @at += 1 }
+  end = @at
+  @skip_blanks()
+  (start, end)
+}
+
+// The entries are gathered in `scratch`, so that each section's list is allocated just once.
+inline fn LineReader.section(edit self, edit scratch: List<Height>) -> Section {
+  start = @at
+  if not @accept('|') { fail Mistake { at: start, problem: :no_section } }
+  heading = @height()
+  if not @accept(':') { fail Mistake { at: @at, problem: :no_colon } }
+
+  scratch.clear()
+  while @line.get(@at) is some(byte) and byte is not '=' | '|' { scratch.push(@height()) }
+  total: Height? = if @accept('=') { @height() } else { none }
+  if scratch.is_empty() and total is none { fail Mistake { at: start, problem: :empty_section } }
+  Section { heading, entries: copy scratch, total }
+}
+
+fn parse_id(word: [u8]) -> Str? {
+  id = try word.utf8()
+  if id.is_empty() or id.starts_with("+") { return none }
+  if id.chars.any(char => char.is_unsafe_to_print()) { none } else { id }
+}
+
+// Returns none for a blank line or a comment.
+fn parse_line(line: [u8], insert_names: [Text], edit scratch: List<Height>) -> Statement? {
+  var reader = LineReader { line: line.trim_end() }
+  reader.skip_blanks()
+  if reader.at == reader.line.size { return none }
+
+  // A comment's # stands alone, so that a statement with an id such as #1001 isn't dropped.
+  (id_start, id_end) = reader.word()
+  if line[id_start..id_end] == "#" { return none }
+  id = parse_id(line[id_start..id_end]) else fail Mistake { at: id_start, problem: :bad_id }
+
+  var tags = List<Size>()
+  while reader.accept('+') {
+    (start, end) = reader.word()
+    tag = insert_names.find_where(name => name.bytes == line[start..end])
+      else fail Mistake { at: start, problem: :unknown_insert }
+    tags.push(tag)
+  }
+
+  var sections: List<Section> = [reader.section(edit scratch)]
+  while reader.at < reader.line.size { sections.push(reader.section(edit scratch)) }
+  Statement { id, tags, sections }
+}
+
+fn parse_piece(text: [u8], start: Size, end: Size, insert_names: [Text]) -> List<Statement> {
+  var statements = List<Statement>(), scratch = List<Height>(), lines_read = 0
+  for line in text[start..end].split('\n') {
+    lines_read += 1
+    parsed = parse_line(line, insert_names, edit scratch) catch mistake {
+      lines_before = text[..start].count(byte => byte == '\n')
+      fail BadLine {
+        line: lines_before + lines_read,
+        column: mistake.at + 1,
+        problem: mistake.problem,
+      }
+    }
+
+    if take parsed is some(statement) { statements.push(statement) }
+  }
+
+  statements
+}
+
+// Reads a mailing on all cores, in pieces that end at the first line break after `piece_bytes`.
+pub fn parse(file: [u8], insert_names: [Text], piece_bytes: Size = 1 << 18) -> List<Statement> {
+  text = file.strip_prefix("\u{feff}") else file
+  var pieces = List<(Size, Size)>(), at: Size = 0
+  while at < text.size {
+    cut = min(at + piece_bytes, text.size)
+    line_end = cut + text[cut..].find_or_end('\n')
+    pieces.push((at, line_end))
+    at = line_end + 1
+  }
+
+  parsed = parallel.map(pieces, ((start, end)) => parse_piece(text, start, end, insert_names))
+  var statements = List<Statement>()
+  for piece in take parsed { statements.append(piece) }
+  statements
+}

@@ -1,0 +1,70 @@
+const names: List<Text> = ["overdraft", "loan"]
+
+test "a line has an id, tags and sections" {
+  expect parse("A-1 +loan | 90: 45 80 = 60 | 70: 30|50:=20", names) == [
+    Statement {
+      id: "A-1",
+      tags: [1],
+      sections: [
+        Section { heading: 90, entries: [45, 80], total: 60 },
+        Section { heading: 70, entries: [30] },
+        Section { heading: 50, entries: [], total: 20 },
+      ],
+    },
+  ]
+}
+
+test "comments, blank lines, CR LF and a byte-order mark are passed over" {
+  text = "\u{feff}# January\r\n\r\n  Zoë\t| 1: 30000\r\n#7 | 1: 1"
+  expect parse(text, names).map(statement => statement.id) == ["Zoë", "#7"]
+}
+
+test "a mistake is reported with its line and column, wherever the pieces are cut" {
+  (line, column, problem) = each(
+    ("| 9: 1", 1, Problem.bad_id),
+    ("+loan | 9: 1", 1, Problem.bad_id),
+    ("a\u{1b} | 9: 1", 1, Problem.bad_id),
+    ("a +lone | 9: 1", 4, Problem.unknown_insert),
+    ("a", 2, Problem.no_section),
+    ("a loan | 9: 1", 3, Problem.no_section),
+    ("a | 9: 1 = 2 3", 14, Problem.no_section),
+    ("a | 9 1", 7, Problem.no_colon),
+    ("a | 9: 0", 8, Problem.bad_height),
+    ("a | 9: 30001", 8, Problem.bad_height),
+    ("a | 9: 99999999999999999999", 8, Problem.bad_height),
+    ("a | 9: 4.5", 9, Problem.bad_height),
+    ("a | 9: 1 =", 11, Problem.bad_height),
+    ("a | 9: | 9: 1", 3, Problem.empty_section),
+  )
+  text = "ok | 9: 1\n\n{line}\nalso wrong\n"
+  expect parse(text, names, each(0, 12, 1000)) fails BadLine { line: 3, column, problem }
+}
+
+fn written(statement: Statement) -> Text {
+  var line = copy statement.id
+  for section in statement.sections {
+    line.add(" | {section.heading}:")
+    for entry in section.entries { line.add(" {entry}") }
+    if section.total is some(total) { line.add(" = {total}") }
+  }
+
+  line
+}
+
+test "a mailing reads back as it was written" (bodies: List<List<Section>>, piece_bytes: u8) {
+  var mailing = List<Statement>()
+  for number, sections in bodies {
+    if sections.size > 0 { mailing.push(Statement { id: "s{number}", sections }) }
+  }
+
+  expect parse(mailing.map(written).join("\n"), names, piece_bytes) == mailing
+}
+
+test "a damaged line is read or refused" (position: u8, new_byte: u8?) {
+  var text = copy "A-1 +loan | 90: 45 80 = 60 | 70: 30".bytes
+  at = Int(position) % text.size
+  if new_byte is some(byte) { text[at] = byte } else { text.truncate(at) }
+  _ = parse(text, names) catch bad {
+    expect 1 <= bad.line <= 2 and 1 <= bad.column <= text.size + 1
+  }
+}
