@@ -1,0 +1,202 @@
+// Puts a statement's sheets and inserts into envelopes, and finds their postage.
+import json { Json }
+
+pub type Money = Decimal(4)
+pub type Grams = Decimal(3)
+
+// These are the ranges of one item in a job.
+pub type Price = Money where 0 <= it <= 1_000_000
+pub type Weight = Grams where 0.001 <= it <= 1_000_000
+pub type Thickness = Int where 1 <= it <= 1_000_000  // This is counted in sheets.
+
+pub data Band { up_to_grams: Weight, price: Price }
+
+// The price is that of the empty envelope.
+pub data Envelope {
+  name: Text,
+  max_sheets: Thickness,
+  grams: Weight,
+  price: Price,
+  postage: List<Band>,
+}
+  where postage.size > 0, "needs a postage band",
+    is_rising(postage), "each postage band must be heavier than the last, and no cheaper"
+
+pub type InsertKind = notice | leaflet
+pub type Audience = everyone | tagged
+
+pub data Insert {
+  name: Text,
+  kind: InsertKind,
+  to: Audience = :everyone,
+  grams: Weight,
+  sheets: Thickness = 1,
+}
+
+pub Envelope is Json
+pub Insert is Json
+
+fn is_rising(bands: [Band]) -> Bool {
+  every at in 1..bands.size {
+    bands[at - 1].up_to_grams < bands[at].up_to_grams and bands[at - 1].price <= bands[at].price
+  }
+}
+
+// Returns the price of the lightest band that covers this weight, which includes the envelope's.
+fn Envelope.postage_for(self, grams: Grams) -> Price? {
+  claim (result is none) == every band in @postage { band.up_to_grams < grams }
+  claim if result is some(price) {
+    any band in @postage { band.price == price and grams <= band.up_to_grams }
+  }
+
+  @postage.first_where(band => grams <= band.up_to_grams)?.price
+}
+
+// What goes into one envelope.
+pub data Contents { sheets: Size, sheet_grams: Weight, inserts: List<Insert> }
+
+fn Contents.thickness(self) -> Int { @sheets + @inserts.sum(insert => insert.sheets) }
+
+fn Contents.grams(self) -> Grams {
+  @sheet_grams * @sheets + @inserts.sum(insert => insert.grams)
+}
+
+// A filled envelope.
+pub type Piece {
+  pub readonly envelope: Envelope,
+  pub readonly contents: Contents,
+  pub readonly postage: Price,
+}
+  // No envelope is overfilled, or goes out with the wrong postage.
+  claim @contents.sheets + @contents.inserts.sum(insert => insert.sheets) <= @envelope.max_sheets
+  claim @envelope.postage_for(@envelope.grams + @contents.grams()) == @postage
+
+pub fn Piece.grams(self) -> Grams { @envelope.grams + @contents.grams() }
+
+// Returns none if the contents are too thick or too heavy.
+fn Envelope.seal(self, take contents: Contents) -> Piece? {
+  if contents.thickness() > @max_sheets { return none }
+  postage = try @postage_for(@grams + contents.grams())
+  Piece { envelope: self, contents, postage }
+}
+
+// Seals all the inserts, with as many of the sheets as fit. Returns none unless at least one does.
+fn Envelope.fill(self, wanted: Contents) -> Piece? {
+  claim if result is some(piece) { is_share_of(piece.contents, wanted) }
+
+  inserts_alone = Contents { ..wanted, sheets: 0 }
+  spare_grams = @postage[@postage.size - 1].up_to_grams - @grams - inserts_alone.grams()
+  room = min(@max_sheets - inserts_alone.thickness(), spare_grams.units / wanted.sheet_grams.units)
+  sheets = min(wanted.sheets, room)
+  if sheets < 1 { none } else { @seal(Contents { ..wanted, sheets }) }
+}
+
+spec fn is_share_of(share: Contents, whole: Contents) -> Bool {
+  1 <= share.sheets <= whole.sheets
+    and share.sheet_grams == whole.sheet_grams
+    and share.inserts == whole.inserts
+}
+
+// Of the envelopes that take the most sheets, uses the one that's cheapest with its postage.
+fn best_piece(envelopes: [Envelope], wanted: Contents) -> Piece? {
+  claim if result is some(piece) { is_share_of(piece.contents, wanted) }
+
+  filled = envelopes.filter_map(envelope => envelope.fill(wanted))
+  filled.min_by(piece => (-piece.contents.sheets, piece.envelope.price + piece.postage))
+}
+
+// Packs what has to be sent. The inserts go in the first envelope, and any sheets that don't fit
+// there follow in others.
+fn pack_required(envelopes: [Envelope], required: Contents) -> List<Piece>? {
+  claim if result is some(pieces) {
+    pieces.size > 0
+      and pieces[0].contents.inserts == required.inserts
+      and has_all_sheets(pieces, required)
+  }
+
+  var pieces: List<Piece> = [try best_piece(envelopes, required)]
+  var left = required.sheets - pieces[0].contents.sheets
+  while left > 0 {
+    invariant pieces.size > 0 and pieces[0].contents.inserts == required.inserts
+    invariant left >= 0 and pieces.sum(piece => piece.contents.sheets) + left == required.sheets
+    invariant every piece in pieces { piece.contents.sheet_grams == required.sheet_grams }
+
+    next = try best_piece(envelopes, Contents { ..required, sheets: left, inserts: [] })
+    left -= next.contents.sheets
+    pieces.push(next)
+  }
+
+  pieces
+}
+
+spec fn has_all_sheets(pieces: [Piece], whole: Contents) -> Bool {
+  pieces.sum(piece => piece.contents.sheets) == whole.sheets
+    and every piece in pieces { piece.contents.sheet_grams == whole.sheet_grams }
+}
+
+// Returns this piece with the leaflet in it, if that rides for free.
+fn Piece.with_leaflet(self, leaflet: Insert) -> Piece? {
+  heavier = try @envelope.seal(Contents { ..@contents, inserts: @contents.inserts + [leaflet] })
+  if heavier.postage == @postage { heavier } else { none }
+}
+
+// Says that the same envelopes go for the same postage, and that nothing was taken out of them.
+spec fn only_gained_inserts(after: [Piece], before: [Piece]) -> Bool {
+  after.size == before.size and every at, piece in after {
+    piece.postage == before[at].postage
+      and piece.envelope == before[at].envelope
+      and piece.contents.sheets == before[at].contents.sheets
+      and piece.contents.sheet_grams == before[at].contents.sheet_grams
+      and every insert in before[at].contents.inserts { piece.contents.inserts.has(insert) }
+  }
+}
+
+// Puts the leaflet in the first piece that carries it for free, if any does.
+fn offer(edit pieces: List<Piece>, leaflet: Insert) {
+  claim only_gained_inserts(pieces, old pieces)
+
+  for at in 0..pieces.size {
+    if pieces[at].with_leaflet(leaflet) is some(heavier) {
+      pieces[at] = heavier
+      return
+    }
+  }
+}
+
+fn Contents.without_leaflets(self) -> Contents {
+  claim result.sheets == @sheets and result.sheet_grams == @sheet_grams
+  claim every insert in result.inserts { insert.kind is not :leaflet }
+  claim every insert in @inserts {
+    if insert.kind is :notice { result.inserts.has(insert) }
+  }
+
+  Contents { ..self, inserts: @inserts.filter(insert => insert.kind is :notice) }
+}
+
+// Packs a statement with its notices, and then offers each leaflet a place, in the order given.
+// Returns none if no envelope can carry the notices and one sheet.
+pub fn pack(envelopes: [Envelope], wanted: Contents) -> List<Piece>? {
+  // Every sheet and every notice is sent.
+  claim if result is some(pieces) { has_all_sheets(pieces, wanted) }
+  claim if result is some(pieces) {
+    pieces.size > 0 and every insert in wanted.inserts {
+      if insert.kind is :notice { pieces[0].contents.inserts.has(insert) }
+    }
+  }
+
+  // The envelopes and their postage are just what they'd be if there were no leaflets.
+  claim match pack_required(envelopes, wanted.without_leaflets()) {
+    some(bare) => result is some(pieces) and only_gained_inserts(pieces, bare)
+    none => result is none
+  }
+
+  var pieces = try pack_required(envelopes, wanted.without_leaflets())
+  spec bare = pieces
+  for insert in wanted.inserts {
+    invariant only_gained_inserts(pieces, bare)
+
+    if insert.kind is :leaflet { offer(edit pieces, insert) }
+  }
+
+  pieces
+}

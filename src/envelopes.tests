@@ -1,0 +1,155 @@
+import sim
+
+const letter = Envelope {
+  name: "letter",
+  max_sheets: 6,
+  grams: 5,
+  price: 0.02,
+  postage: [Band { up_to_grams: 20, price: 0.50 }, Band { up_to_grams: 50, price: 0.80 }],
+}
+
+const flat = Envelope {
+  name: "flat",
+  max_sheets: 20,
+  grams: 10,
+  price: 0.10,
+  postage: [Band { up_to_grams: 60, price: 1.50 }, Band { up_to_grams: 100, price: 1.50 }],
+}
+
+fn notice(name: Str, grams: Weight) -> Insert { Insert { name, kind: :notice, grams } }
+fn leaflet(name: Str, grams: Weight) -> Insert { Insert { name, kind: :leaflet, grams } }
+
+fn packed(sheets: Size, take inserts: List<Insert> = []) -> Text? {
+  pieces = try pack([flat, letter], Contents { sheets, sheet_grams: 5, inserts })
+  pieces.map(described).join(", ")
+}
+
+fn described(piece: Piece) -> Text {
+  names = piece.contents.inserts.map(insert => "+{insert.name}").join("")
+  "{piece.envelope.name} {piece.contents.sheets}{names} {piece.postage.text().without_trailing_zeros()}"
+}
+
+test "one more sheet can reach a dearer band or a larger envelope" {
+  expect packed(3) == "letter 3 0.5"
+  expect packed(4) == "letter 4 0.8"
+  expect packed(6) == "letter 6 0.8"
+  expect packed(7) == "flat 7 1.5"
+}
+
+test "a notice goes in whatever it costs, and a leaflet only for free" {
+  expect packed(3, [notice("terms", 0.001)]) == "letter 3+terms 0.8"
+  expect packed(3, [leaflet("loan", 0.001)]) == "letter 3 0.5"
+  expect packed(2, [leaflet("loan", 5)]) == "letter 2+loan 0.5"
+  expect packed(2, [leaflet("loan", 5), notice("terms", 1)]) == "letter 2+terms 0.5"
+}
+
+test "a leaflet never takes a larger envelope, but may cross into a band of the same price" {
+  expect packed(6, [leaflet("loan", 1)]) == "letter 6 0.8"
+  expect packed(10, [leaflet("loan", 40)]) == "flat 10+loan 1.5"
+}
+
+test "leaflets are offered a place in order" {
+  expect packed(1, [leaflet("a", 6), leaflet("b", 5), leaflet("c", 4)]) == "letter 1+a+c 0.5"
+}
+
+test "a long statement is split, and each insert is sent once" {
+  expect packed(18) == "flat 18 1.5"
+  expect packed(36, [notice("terms", 5), leaflet("loan", 5)])
+    == "flat 17+terms 1.5, flat 18 1.5, letter 1+loan 0.5"
+}
+
+test "notices that no envelope can carry are refused, and not left out" {
+  expect packed(1, [notice("terms", 85)]) == "flat 1+terms 1.5"
+  expect packed(1, [notice("terms", 85.001)]) is none
+  expect packed(1, [Insert { ..notice("terms", 1), sheets: 20 }]) is none
+}
+
+fn any_grams(most: Int) -> Weight { Grams.units(1000 * (1 + Sim.below(most))) }
+
+fn any_envelope(name: Str) -> Envelope {
+  var band = Band { up_to_grams: 1, price: 0 }, postage = List<Band>()
+  for _ in 0..=Sim.below(3) {
+    band = Band {
+      up_to_grams: band.up_to_grams + any_grams(15),
+      price: band.price + Money.units(Sim.below(3)),
+    }
+
+    postage.push(band)
+  }
+
+  Envelope {
+    name,
+    max_sheets: 1 + Sim.below(9),
+    grams: any_grams(3),
+    price: Money.units(Sim.below(3)),
+    postage,
+  }
+}
+
+fn model_postage(envelope: Envelope, contents: Contents) -> Money? {
+  var grams: Grams = envelope.grams + contents.sheet_grams * contents.sheets
+  var sheets: Int = contents.sheets
+  for insert in contents.inserts {
+    grams += insert.grams
+    sheets += insert.sheets
+  }
+
+  if sheets > envelope.max_sheets { return none }
+  for band in envelope.postage {
+    if grams <= band.up_to_grams { return band.price }
+  }
+
+  none
+}
+
+// Tries every number of sheets in every envelope.
+fn model_piece(envelopes: [Envelope], wanted: Contents) -> (Envelope, Contents)? {
+  for sheets in reverse 1..wanted.sheets + 1 {
+    contents = Contents { ..wanted, sheets }
+    costs = envelopes.filter_map(
+      envelope => (copy envelope, envelope.price + try model_postage(envelope, contents))
+    )
+    if costs.min_by(((_, cost)) => cost) is some((envelope, _)) { return (envelope, contents) }
+  }
+
+  none
+}
+
+fn model_pack(envelopes: [Envelope], wanted: Contents) -> List<(Envelope, Contents)>? {
+  var pieces = List<(Envelope, Contents)>()
+  var left = Contents { ..wanted, inserts: wanted.inserts.filter(insert => insert.kind is :notice) }
+  while left.sheets > 0 {
+    piece = try model_piece(envelopes, left)
+    left = Contents { ..left, sheets: left.sheets - piece.1.sheets, inserts: [] }
+    pieces.push(piece)
+  }
+
+  for extra in wanted.inserts.filter(insert => insert.kind is :leaflet) {
+    for edit piece in pieces {
+      heavier = Contents { ..piece.1, inserts: piece.1.inserts + [extra] }
+      if model_postage(piece.0, heavier) != model_postage(piece.0, piece.1) { continue }
+      piece.1 = heavier
+      break
+    }
+  }
+
+  pieces
+}
+
+test "packing matches a model" (_run: u16) {
+  envelopes = List.filled_by(1 + Sim.below(3), at => any_envelope("e{at}"))
+  inserts = List.filled_by(Sim.below(5), at => Insert {
+    name: "i{at}",
+    kind: sim.one_of(InsertKind.all),
+    grams: any_grams(4),
+    sheets: 1 + Sim.below(2),
+  })
+
+  wanted = Contents { sheets: 1 + Sim.below(12), sheet_grams: any_grams(3), inserts }
+  found = pack(envelopes, wanted)
+  expect found.map(pieces => pieces.map(piece => (copy piece.envelope, copy piece.contents)))
+    == model_pack(envelopes, wanted)
+  for piece in found else [] {
+    expect model_postage(piece.envelope, piece.contents) == piece.postage
+  }
+}
