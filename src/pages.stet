@@ -1,4 +1,5 @@
 // The plain paginator, which defines where pages break. It lays out one statement at a time.
+import json { Json }
 import ./statements { Height, Section, Statement }
 
 pub const max_kept_entries = 20
@@ -12,6 +13,8 @@ pub type Room = u16 where it <= max_room
 // How many of a section's first entries share a page with its heading, and how many of its last
 // share one with its total. A section that has fewer keeps them all.
 pub data Rules { keep_with_heading: KeptEntries = 1, keep_with_total: KeptEntries = 1 }
+
+pub Rules is Json
 
 // All of a layout that decides where pages break.
 pub data Geometry {

@@ -1,0 +1,179 @@
+// The job file: the layout rules, the candidate layouts, the envelopes and the inserts.
+import json { Json }
+import ./envelopes { Envelope, Insert, Price, Weight }
+import ./pages { Geometry, Padding, Rules }
+import ./statements { max_height }
+
+type Length = u16 where it <= max_height
+type Scale = Int where 50 <= it <= 200  // This is a percentage.
+
+data LayoutOptions {
+  name: Text,
+  first_page: Length,
+  later_pages: Length,
+  row_padding: Padding = 0,
+  section_gap: Length = 0,
+  scale: Scale = 100,
+  duplex: Bool = false,
+  sheet_grams: Weight,
+  sheet_price: Price,
+  vary: Variations = Variations {},
+}
+
+// Values to try in place of a layout's own, in every combination.
+data Variations {
+  first_page: List<Length> = [],
+  later_pages: List<Length> = [],
+  scale: List<Scale> = [],
+  row_padding: List<Padding> = [],
+  section_gap: List<Length> = [],
+  duplex: List<Bool> = [],
+}
+
+data JobFile {
+  rules: Rules = Rules {},
+  layouts: List<LayoutOptions>,
+  envelopes: List<Envelope>,
+  inserts: List<Insert> = [],
+} where layouts.size > 0, "needs a layout", envelopes.size > 0, "needs an envelope"
+
+JobFile is Json
+
+pub data Layout {
+  name: Text,
+  geometry: Geometry,
+  duplex: Bool,
+  sheet_grams: Weight,
+  sheet_price: Price,
+}
+
+pub data Job {
+  rules: Rules,
+  layouts: List<Layout>,
+  envelopes: List<Envelope>,
+  inserts: List<Insert>,
+}
+
+pub data BadJob { message: Text }
+
+// Scaling all that's on a page is the same as scaling its room the other way. Doing that instead is
+// exact, since no row's height has to be rounded.
+fn room_at_scale(length: Length, scale: Scale) -> pages.Room {
+  claim every height: Size { (height <= result) == (height * scale <= length * 100) }
+
+  u16(Int(length) * 100 / scale)
+}
+
+fn LayoutOptions.layout(self) -> Layout {
+  geometry = Geometry {
+    first_page: room_at_scale(@first_page, @scale),
+    later_pages: room_at_scale(@later_pages, @scale),
+    row_padding: @row_padding,
+    section_gap: @section_gap,
+  }
+
+  Layout {
+    name: @name,
+    geometry,
+    duplex: @duplex,
+    sheet_grams: @sheet_grams,
+    sheet_price: @sheet_price,
+  }
+}
+
+// Replaces each candidate with one for each value, and adds that value to its name.
+fn vary<T: Shown>(
+  edit candidates: List<LayoutOptions>,
+  option: Str,
+  values: [T],
+  set: fn(edit LayoutOptions, T),
+) {
+  if values.is_empty() { return }
+  for base in replace(edit candidates, []) {
+    for value in values {
+      var varied = LayoutOptions { ..base, name: "{base.name},{option}={value}" }
+      set(edit varied, value)
+      candidates.push(varied)
+    }
+  }
+}
+
+fn LayoutOptions.candidates(self) -> List<Layout> {
+  var all: List<LayoutOptions> = [LayoutOptions { ..self, vary: Variations {} }]
+  vary(edit all, "first_page", @vary.first_page, (edit each, value) => each.first_page = value)
+  vary(edit all, "later_pages", @vary.later_pages, (edit each, value) => each.later_pages = value)
+  vary(edit all, "scale", @vary.scale, (edit each, value) => each.scale = value)
+  vary(edit all, "row_padding", @vary.row_padding, (edit each, value) => each.row_padding = value)
+  vary(edit all, "section_gap", @vary.section_gap, (edit each, value) => each.section_gap = value)
+  vary(edit all, "duplex", @vary.duplex, (edit each, value) => each.duplex = value)
+  all.map(each => each.layout())
+}
+
+// A name has to be one word, so that a statement's tag or a report's column can hold it.
+fn check_names(kind: Str, names: [Text]) {
+  var seen = Set<Text>()
+  for name in names {
+    if name.is_empty() or name.chars.any(char => char is ' ' | '|' or char.is_unsafe_to_print()) {
+      fail BadJob { message: "the {kind} name \"{name}\" isn't one word" }
+    }
+
+    if seen.has(name) {
+      fail BadJob { message: "more than one {kind} is named {name}" }
+    }
+
+    seen.add(name)
+  }
+}
+
+pub fn parse(text: [u8]) -> Job {
+  file = json.decode_strict<JobFile>(text) catch e { fail BadJob { message: "{e}" } }
+  layouts = file.layouts.flat_map(options => options.candidates())
+  check_names("layout", layouts.map(layout => layout.name))
+  check_names("envelope", file.envelopes.map(envelope => envelope.name))
+  check_names("insert", file.inserts.map(insert => insert.name))
+  Job { rules: file.rules, layouts, envelopes: file.envelopes, inserts: file.inserts }
+}
+
+fn Layout.sheets_for(self, page_count: Size) -> Size {
+  if @duplex { page_count.ceil_div(2) } else { page_count }
+}
+
+fn Job.inserts_for(self, tags: [Size]) -> List<Insert> {
+  claim every tag, insert in @inserts {
+    if insert.to is :everyone or tags.has(tag) { result.has(insert) }
+  }
+
+  var inserts = List<Insert>()
+  for tag, insert in @inserts {
+    if insert.to is :everyone or tags.has(tag) { inserts.push(insert) }
+  }
+
+  inserts
+}
+
+// Packs a statement that has these tags and this many pages. Returns none if no envelope can carry
+// its notices and one sheet.
+pub fn Job.pack(self, layout: Layout, tags: [Size], page_count: Size) -> List<envelopes.Piece>? {
+  // Every notice that's meant for this customer is in their first envelope.
+  claim if result is some(pieces) {
+    pieces.size > 0 and every tag, insert in @inserts {
+      if insert.kind is :notice and (insert.to is :everyone or tags.has(tag)) {
+        pieces[0].contents.inserts.has(insert)
+      }
+    }
+  }
+
+  // Every page has a side to be printed on, and no sheet is spare.
+  claim if result is some(pieces) {
+    sides = pieces.sum(piece => piece.contents.sheets) * if layout.duplex { 2 } else { 1 }
+    sides == page_count or (layout.duplex and sides == page_count + 1)
+  }
+
+  inserts = @inserts_for(tags)
+  sheets = layout.sheets_for(page_count)
+  envelopes.pack(@envelopes, envelopes.Contents {
+    sheets,
+    sheet_grams: layout.sheet_grams,
+    inserts,
+  })
+}
