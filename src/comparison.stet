@@ -1,13 +1,21 @@
 // Adds up what a whole mailing takes under each layout.
 import masks
 import parallel
-import ./envelopes { Money, Piece }
+import ./envelopes { Money }
 import ./job as jobs { Job, Layout }
 import ./lanes { PageCounts, Paginator, lane_count }
 import ./statements { Statement }
 
 // The work is shared among the cores in this many parts.
 const part_count = 32
+
+// A number of statements, with the position of the first, so that someone can look at it.
+pub data Rejects { count: Int = 0, first: Size? = none }
+
+fn Rejects.add(edit self, other: Rejects) {
+  @count += other.count
+  if other.first is some(position) { @first = min(position, @first else position) }
+}
 
 pub data Totals {
   pages: Int = 0,
@@ -19,8 +27,8 @@ pub data Totals {
 
   // These statements are left out of the figures above. The first kind can't be laid out within
   // the rules, and the second has no envelope that can carry its notices and one sheet.
-  unprintable: Int = 0,
-  unmailable: Int = 0,
+  unprintable: Rejects = Rejects {},
+  unmailable: Rejects = Rejects {},
 }
 
 fn Totals.empty(job: Job) -> Totals {
@@ -32,45 +40,56 @@ fn Totals.empty(job: Job) -> Totals {
 
 pub fn Totals.cost(self) -> Money { @materials + @postage }
 
-pub fn Totals.is_usable(self) -> Bool { @unprintable == 0 and @unmailable == 0 }
+pub fn Totals.is_usable(self) -> Bool { @unprintable.count == 0 and @unmailable.count == 0 }
 
-fn Totals.add(edit self, other: Totals, times: Int) {
-  @pages += other.pages * times
-  @sheets += other.sheets * times
-  @materials += other.materials * times
-  @postage += other.postage * times
-  for kind, count in other.envelopes { @envelopes[kind] += count * times }
-  for kind, count in other.inserts { @inserts[kind] += count * times }
-  @unprintable += other.unprintable * times
-  @unmailable += other.unmailable * times
+fn Totals.add(edit self, other: Totals) {
+  @pages += other.pages
+  @sheets += other.sheets
+  @materials += other.materials
+  @postage += other.postage
+  for kind, count in other.envelopes { @envelopes[kind] += count }
+  for kind, count in other.inserts { @inserts[kind] += count }
+  @unprintable.add(other.unprintable)
+  @unmailable.add(other.unmailable)
 }
 
-fn statement_totals(job: Job, layout: Layout, tags: [Size], pages: u32) -> Totals {
-  if pages == lanes.unprintable { return Totals { ..Totals.empty(job), unprintable: 1 } }
-  pieces = job.pack(layout, tags, pages) else return Totals { ..Totals.empty(job), unmailable: 1 }
-  sheets = pieces.sum(piece => piece.contents.sheets)
-  Totals {
-    pages,
-    sheets,
-    materials: layout.sheet_price * sheets + pieces.sum(piece => piece.envelope.price),
-    postage: pieces.sum(piece => piece.postage),
-    envelopes: job.envelopes.map(kind => pieces.count(piece => piece.envelope == kind)),
-    inserts: job.inserts.map(kind => pieces.count(piece => piece.contents.inserts.has(kind))),
+// Statements that have the same tags and number of pages, and so are all packed alike.
+data Bin { count: Int, first: Size }
+
+// The key is the number of pages.
+type Histogram = Map<u32, Bin>
+
+fn Totals.add_bin(edit self, job: Job, layout: Layout, tags: [Size], pages: u32, bin: Bin) {
+  rejects = Rejects { count: bin.count, first: bin.first }
+  if pages == lanes.unprintable { return @unprintable.add(rejects) }
+  pieces = job.pack(layout, tags, pages) else return @unmailable.add(rejects)
+
+  @pages += bin.count * pages
+  for piece in pieces {
+    @sheets += piece.contents.sheets * bin.count
+    @materials += (layout.sheet_price * piece.contents.sheets + piece.envelope.price) * bin.count
+    @postage += piece.postage * bin.count
+    for kind, envelope in job.envelopes {
+      if piece.envelope == envelope { @envelopes[kind] += bin.count }
+    }
+
+    for kind, insert in job.inserts {
+      if piece.contents.inserts.has(insert) { @inserts[kind] += bin.count }
+    }
   }
 }
 
-// How many statements have each number of pages.
-type Histogram = Map<u32, Int>
-
 // Statements of about one length have just a few different counts, so this takes each in turn and
-// finds all of its lanes at once.
-simd fn record(edit histograms: [Histogram], by_layout: [PageCounts], batch_size: Size) {
+// finds all of its lanes at once. The positions have to be in order.
+simd fn record(edit histograms: [Histogram], by_layout: [PageCounts], positions: [Size]) {
   for layout, counts in by_layout {
-    var left = (u64(1) << batch_size) - 1
+    var left = (u64(1) << positions.size) - 1
     while left != 0 {
-      pages = counts[masks.first_set_bit(left)]
+      first_lane = masks.first_set_bit(left)
+      (pages, first) = (counts[first_lane], positions[first_lane])
       alike = left & masks.bitmask_x32(lane => counts[lane] == pages)
-      histograms[layout].get_or_insert(pages, 0) += alike.count_ones()
+      edit bin = histograms[layout].get_or_insert(pages, Bin { count: 0, first })
+      bin = Bin { count: bin.count + alike.count_ones(), first: min(bin.first, first) }
       left ^= alike
     }
   }
@@ -86,16 +105,17 @@ fn add_cohort(
   mailing: [Statement],
   cohort: Cohort,
 ) {
-  var histograms = List.filled(job.layouts.size, Map<u32, Int>())
-  for positions in cohort.positions.chunks(lane_count) {
+  var histograms = List.filled(job.layouts.size, Map<u32, Bin>())
+  for chunk in cohort.positions.chunks(lane_count) {
+    positions = chunk.sorted()
     var batch = List<read Statement>()
     for position in positions { batch.push(mailing[position]) }
-    record(edit histograms, paginator.count_pages(batch), batch.size)
+    record(edit histograms, paginator.count_pages(batch), positions)
   }
 
   for index, layout in job.layouts {
-    for pages, count in histograms[index] {
-      totals[index].add(statement_totals(job, layout, cohort.tags, pages), count)
+    for pages, bin in histograms[index] {
+      totals[index].add_bin(job, layout, cohort.tags, pages, bin)
     }
   }
 }
@@ -124,7 +144,7 @@ pub fn compare(job: Job, mailing: [Statement], cohort_size: Size = 4096) -> List
     List.filled(job.layouts.size, Totals.empty(job)),
     (edit totals, index) => add_cohort(edit totals, job, paginator, mailing, cohorts[index]),
     (edit totals, take part) => {
-      for index, more in part { totals[index].add(more, 1) }
+      for index, more in part { totals[index].add(more) }
     },
   )
 }
@@ -134,7 +154,7 @@ pub fn compare(job: Job, mailing: [Statement], cohort_size: Size = 4096) -> List
 pub fn ranking(totals: [Totals]) -> List<Size> {
   claim every index in result { index < totals.size }
   claim every index, each in totals {
-    result.has(index) == (each.unprintable == 0 and each.unmailable == 0)
+    result.has(index) == (each.unprintable.count == 0 and each.unmailable.count == 0)
   }
 
   claim every index in result {

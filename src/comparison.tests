@@ -4,17 +4,21 @@ import ./samples
 
 const demo: [u8] = embed "../demo/job.json"
 
+fn reject(edit rejects: Rejects, position: Size) {
+  rejects = Rejects { count: rejects.count + 1, first: rejects.first else position }
+}
+
 // Takes one statement at a time through the plain paginator.
 fn plain_totals(job: Job, layout: Layout, mailing: [Statement]) -> Totals {
   var totals = Totals { envelopes: job.envelopes.map(_ => 0), inserts: job.inserts.map(_ => 0) }
-  for statement in mailing {
+  for position, statement in mailing {
     laid_out = pages.paginate(statement, job.rules, layout.geometry) else {
-      totals.unprintable += 1
+      reject(edit totals.unprintable, position)
       continue
     }
 
     pieces = job.pack(layout, statement.tags, laid_out.size) else {
-      totals.unmailable += 1
+      reject(edit totals.unmailable, position)
       continue
     }
 
@@ -67,9 +71,9 @@ test "the cheapest usable layout is first, and then the one with less paper" {
   base = Totals { sheets: 5, materials: 1, postage: 9, envelopes: [], inserts: [] }
   expect ranking([
     base,
-    Totals { ..base, postage: 0, unprintable: 1 },
+    Totals { ..base, postage: 0, unprintable: Rejects { count: 1, first: 0 } },
     Totals { ..base, sheets: 4 },
-    Totals { ..base, postage: 0, unmailable: 1 },
+    Totals { ..base, postage: 0, unmailable: Rejects { count: 1, first: 0 } },
     Totals { ..base, sheets: 6, materials: 0 },
     base,
   ]) == [4, 2, 0, 5]

@@ -1,5 +1,5 @@
 // These tests run the real main on a simulated machine.
-import server/scenarios { CommandResult, run_command }
+import server/scenarios { CommandResult, run_command, write_file }
 
 const demo_job: Str = embed "../demo/job.json"
 const demo_mailing: Str = embed "../demo/mailing.txt"
@@ -34,7 +34,7 @@ test "pages shows the breaks" with scenarios {
       page 2  10 of 800  section 1: heading, entry 1
       """)
     expect run_command("pages job mailing A-1002 --layout slip")
-      == refused(1, "under slip, A-1002 has rows that must stay together and don't fit on a page")
+      == refused(1, "slip: rows that must stay together don't fit on a page, in A-1002")
   })
 }
 
@@ -49,5 +49,56 @@ test "bad input exits with 2" with scenarios {
     expect run_command("pages job - x --layout slip", input: "\nx +overdaft | 5: 5")
       == refused(2, "-:2:4: the job has no insert with this name")
     expect run_command("pages mailing job x --layout slip").exit_code == 2
+  })
+}
+
+test "compare ranks the demo's layouts" with scenarios {
+  with_demo(() => {
+    expect run_command("compare job mailing") == printed("""
+      5 statements under 6 layouts
+
+      layout                            pages  sheets  envelopes  materials  postage  cost  saving
+      compact,scale=100,row_padding=4      12       7          5       0.21     3.33  3.54    0.25
+      compact,scale=90,row_padding=10      12       7          5       0.21     3.33  3.54    0.25
+      compact,scale=90,row_padding=4       12       7          5       0.21     3.33  3.54    0.25
+      compact,scale=100,row_padding=10     13       8          5       0.22     3.33  3.55    0.24
+      current                              14       9          5       0.23     3.56  3.79    0.00
+
+      Best: compact,scale=100,row_padding=4
+        envelope  letter     5
+        envelope  flat       0
+        notice    terms      5
+        notice    overdraft  2
+        leaflet   loan       3
+        leaflet   app        3
+
+      Ruled out:
+        slip: rows that must stay together don't fit on a page, in A-1002 and 1 more
+      """)
+    expect run_command("compare job mailing --top 1").stdout.contains("0.25\n... and 4 more\n")
+    expect run_command("compare job -", input: "").stdout.starts_with("0 statements under 6")
+  })
+}
+
+test "there's no saving to show if the first layout is ruled out" with scenarios {
+  with_demo(() => {
+    expect run_command("compare job -", input: "x | 100: 2400").stdout.contains("0.66       -\n")
+  })
+}
+
+test "compare exits with 1 if every layout is ruled out" with scenarios {
+  with_demo(() => {
+    write_file("heavy", demo_job.replace(`"grams": 2.5`, `"grams": 500`))
+    expect run_command("compare heavy mailing --top 1") == CommandResult {
+      ..refused(1, "every layout is ruled out"),
+      stdout: """
+        5 statements under 6 layouts
+
+        Ruled out:
+          current: no envelope can carry one sheet and the notices, in A-1001 and 4 more
+        ... and 5 more
+
+        """,
+    }
   })
 }

@@ -1,7 +1,15 @@
 // What the commands print.
 import unicode
-import ./job { Layout }
+import ./comparison { Totals }
+import ./envelopes { Money }
+import ./job as jobs { Job, Layout }
 import ./pages { Page, Row }
+import ./statements { Statement }
+
+pub const unprintable = "rows that must stay together don't fit on a page"
+const unmailable = "no envelope can carry one sheet and the notices"
+
+type Cents = Decimal(2)
 
 // Describes the rows that one section has on one page.
 fn describe_run(rows: [Row]) -> Text {
@@ -31,4 +39,84 @@ pub fn page_breaks(id: Str, layout: Layout, laid_out: [Page]) -> Text {
   }
 
   "{id} under {layout.name}\n{unicode.format_table(lines, [:left, :right, :left])}"
+}
+
+fn amount(money: Money) -> Text {
+  rounded = Cents.from_decimal(money, :half_up) else panic("fewer places always fit")
+  rounded.text().with_commas()
+}
+
+// The first layout is the one to beat, if it can be used.
+fn layout_table(job: Job, totals: [Totals], shown: [Size]) -> Text {
+  var lines: List<List<Text>> = [
+    ["layout", "pages", "sheets", "envelopes", "materials", "postage", "cost", "saving"],
+  ]
+  for index in shown {
+    each = totals[index]
+    lines.push([
+      job.layouts[index].name,
+      each.pages.with_commas(),
+      each.sheets.with_commas(),
+      each.envelopes.sum().with_commas(),
+      amount(each.materials),
+      amount(each.postage),
+      amount(each.cost()),
+      if totals[0].is_usable() { amount(totals[0].cost() - each.cost()) } else { "-" },
+    ])
+  }
+
+  unicode.format_table(lines, [:left, :right, :right, :right, :right, :right, :right, :right])
+}
+
+fn statement_count(count: Int) -> Text { count.with_noun("statement", "statements") }
+
+fn ruled_out(layout: Layout, totals: Totals, mailing: [Statement]) -> Text {
+  var text = ""
+  for (reason, rejects) in [(unprintable, totals.unprintable), (unmailable, totals.unmailable)] {
+    first = rejects.first else continue
+    others = if rejects.count > 1 { " and {(rejects.count - 1).with_commas()} more" } else { "" }
+    text.add("  {layout.name}: {reason}, in {mailing[first].id}{others}\n")
+  }
+
+  text
+}
+
+fn supplies(job: Job, totals: Totals) -> Text {
+  var lines = List<List<Text>>()
+  for kind, envelope in job.envelopes {
+    lines.push(["  envelope", envelope.name, totals.envelopes[kind].with_commas()])
+  }
+
+  for kind, insert in job.inserts {
+    lines.push(["  {insert.kind.name}", insert.name, totals.inserts[kind].with_commas()])
+  }
+
+  unicode.format_table(lines, [:left, :left, :right])
+}
+
+fn left_out(count: Size, top: Size) -> Text {
+  if count > top { "... and {(count - top).with_commas()} more\n" } else { "" }
+}
+
+// Lists up to `top` of the usable layouts, and as many of the others.
+pub fn compared(job: Job, mailing: [Statement], totals: [Totals], top: Size) -> Text {
+  var parts: List<Text> = [
+    "{statement_count(mailing.size)} under {job.layouts.size.with_noun("layout", "layouts")}\n",
+  ]
+  ranked = comparison.ranking(totals)
+  if ranked.first() is some(best) {
+    parts.push(layout_table(job, totals, ranked.first_items(top)) + left_out(ranked.size, top))
+    parts.push("Best: {job.layouts[best].name}\n{supplies(job, totals[best])}")
+  }
+
+  var reasons = List<Text>()
+  for index, each in totals {
+    if not each.is_usable() { reasons.push(ruled_out(job.layouts[index], each, mailing)) }
+  }
+
+  if reasons.size > 0 {
+    parts.push("Ruled out:\n{reasons.first_items(top).join("")}{left_out(reasons.size, top)}")
+  }
+
+  parts.join("\n")
 }
