@@ -4,6 +4,7 @@ import io
 import system
 import ./comparison
 import ./job as jobs { Job, Layout }
+import ./manifest
 import ./pages
 import ./report
 import ./statements { Statement }
@@ -12,6 +13,8 @@ import ./statements { Statement }
 type Command =
   // rank the layouts by what the mailing would cost
   | compare(job: cli.File, mailing: cli.FileOrDash, Listing)
+  // list what goes into each envelope, as CSV
+  | manifest(job: cli.File, mailing: cli.FileOrDash, LayoutChoice)
   // show where one statement's pages break
   | pages(job: cli.File, mailing: cli.FileOrDash, id: Text, LayoutChoice)
 
@@ -20,7 +23,7 @@ data Listing {
 }
 
 data LayoutChoice {
-  layout: Text,  // use this layout
+  layout: Text?,  // use this layout instead of the best
 }
 
 Command is cli.Cli
@@ -53,15 +56,31 @@ fn print(text: Str) {
   }
 }
 
-fn chosen_layout(job: Job, choice: LayoutChoice) -> Layout {
-  job.layouts.first_where(layout => layout.name == choice.layout)
-    else fail Failure.bad_input("the job has no layout named {choice.layout}")
+fn chosen_layout(job: Job, mailing: [Statement], choice: LayoutChoice) -> Layout {
+  if choice.layout is some(name) {
+    return job.layouts.first_where(layout => layout.name == name)
+      else fail Failure.bad_input("the job has no layout named {name}")
+  }
+
+  ranked = comparison.ranking(comparison.compare(job, mailing))
+  job.layouts[ranked.first() else fail Failure.rules_broken(all_ruled_out)]
 }
 
 fn show_comparison(job: Job, mailing: [Statement], listing: Listing) {
   totals = comparison.compare(job, mailing)
   print(report.compared(job, mailing, totals, listing.top))
   if not totals.any(each => each.is_usable()) { fail Failure.rules_broken(all_ruled_out) }
+}
+
+// Prints nothing unless every statement can be sent, so that a part can't be taken for the whole.
+fn show_manifest(job: Job, mailing: [Statement], layout: Layout) {
+  totals = comparison.compare(Job { ..job, layouts: [layout] }, mailing)[0]
+  if not totals.is_usable() {
+    fail Failure.rules_broken(report.why_ruled_out(layout, totals, mailing))
+  }
+
+  print(manifest.header)
+  for part in manifest.rows(job, layout, mailing) { print(part) }
 }
 
 fn show_pages(job: Job, mailing: [Statement], id: Str, layout: Layout) {
@@ -80,9 +99,13 @@ fn run(command: Command) {
       (job, mailing) = read_inputs(job_file, mailing_file)
       show_comparison(job, mailing, listing)
     }
+    :manifest(job_file, mailing_file, choice) => {
+      (job, mailing) = read_inputs(job_file, mailing_file)
+      show_manifest(job, mailing, chosen_layout(job, mailing, choice))
+    }
     :pages(job_file, mailing_file, id, choice) => {
       (job, mailing) = read_inputs(job_file, mailing_file)
-      show_pages(job, mailing, id, chosen_layout(job, choice))
+      show_pages(job, mailing, id, chosen_layout(job, mailing, choice))
     }
   }
 }

@@ -70,15 +70,15 @@ fn layout_table(job: Job, totals: [Totals], shown: [Size]) -> Text {
 
 fn statement_count(count: Int) -> Text { count.with_noun("statement", "statements") }
 
-fn ruled_out(layout: Layout, totals: Totals, mailing: [Statement]) -> Text {
-  var text = ""
+pub fn why_ruled_out(layout: Layout, totals: Totals, mailing: [Statement]) -> Text {
+  var reasons = List<Text>()
   for (reason, rejects) in [(unprintable, totals.unprintable), (unmailable, totals.unmailable)] {
     first = rejects.first else continue
     others = if rejects.count > 1 { " and {(rejects.count - 1).with_commas()} more" } else { "" }
-    text.add("  {layout.name}: {reason}, in {mailing[first].id}{others}\n")
+    reasons.push("{reason}, in {mailing[first].id}{others}")
   }
 
-  text
+  "{layout.name}: {reasons.join("; ")}"
 }
 
 fn supplies(job: Job, totals: Totals) -> Text {
@@ -111,7 +111,9 @@ pub fn compared(job: Job, mailing: [Statement], totals: [Totals], top: Size) -> 
 
   var reasons = List<Text>()
   for index, each in totals {
-    if not each.is_usable() { reasons.push(ruled_out(job.layouts[index], each, mailing)) }
+    if not each.is_usable() {
+      reasons.push("  {why_ruled_out(job.layouts[index], each, mailing)}\n")
+    }
   }
 
   if reasons.size > 0 {
