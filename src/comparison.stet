@@ -7,7 +7,7 @@ import ./lanes { PageCounts, Paginator, lane_count }
 import ./statements { Statement }
 
 // The work is shared among the cores in this many parts.
-const part_count = 32
+const part_count = 128
 
 // A number of statements, with the position of the first, so that someone can look at it.
 pub data Rejects { count: Int = 0, first: Size? = none }
@@ -122,11 +122,11 @@ fn add_cohort(
 
 // Returns the totals for each of the job's layouts.
 pub fn compare(job: Job, mailing: [Statement], cohort_size: Size = 4096) -> List<Totals> {
-  // Shortest first, so that the lanes of a batch finish at about the same time.
+  // Longest first, so that a batch's lanes finish together and no core is left with a long job.
   lengths =
     parallel.map(mailing, statement => statement.sections.sum(section => section.entries.size))
   var order = List.filled_by(mailing.size, position => Size(position))
-  order.sort_by_int(position => lengths[position])
+  order.sort_by_int(position => -lengths[position])
 
   var by_tags = Map<List<Size>, List<Size>>(), cohorts = List<Cohort>()
   for position in order {

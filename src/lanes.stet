@@ -178,11 +178,23 @@ pub fn Paginator.new(rules: Rules, geometries: [Geometry]) -> Paginator {
   Paginator { rules, groups, places }
 }
 
+// A batch's statements are scattered in memory. Asking for them all at once overlaps the waits.
+fn prefetch(batch: [read Statement]) {
+  for statement in batch {
+    for index in 0..statement.sections.size { statement.sections.prefetch(index) }
+  }
+
+  for statement in batch {
+    for section in statement.sections { section.entries.prefetch(0) }
+  }
+}
+
 // Returns the batch's page counts under each geometry. A batch takes as long as its longest
 // statement, so it's best if they're all about as long.
 pub simd fn Paginator.count_pages(self, batch: [read Statement]) -> List<PageCounts> {
   require batch.size <= lane_count
 
+  prefetch(batch)
   var progress = @groups.map(group => group.start())
   var tile = [Step {}; tile_steps], cursors = [Cursor {}; lane_count]
   loop {
