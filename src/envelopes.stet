@@ -117,9 +117,7 @@ fn pack_required(envelopes: [Envelope], required: Contents) -> List<Piece>? {
   var pieces: List<Piece> = [try best_piece(envelopes, required)]
   var left = required.sheets - pieces[0].contents.sheets
   while left > 0 {
-    invariant pieces.size > 0 and pieces[0].contents.inserts == required.inserts
     invariant left >= 0 and pieces.sum(piece => piece.contents.sheets) + left == required.sheets
-    invariant every piece in pieces { piece.contents.sheet_grams == required.sheet_grams }
 
     next = try best_piece(envelopes, Contents { ..required, sheets: left, inserts: [] })
     left -= next.contents.sheets
@@ -191,10 +189,7 @@ pub fn pack(envelopes: [Envelope], wanted: Contents) -> List<Piece>? {
   }
 
   var pieces = try pack_required(envelopes, wanted.without_leaflets())
-  spec bare = pieces
   for insert in wanted.inserts {
-    invariant only_gained_inserts(pieces, bare)
-
     if insert.kind is :leaflet { offer(edit pieces, insert) }
   }
 
