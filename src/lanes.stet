@@ -1,7 +1,6 @@
 // The fast paginator, which only counts pages. Each 16-bit SIMD lane has one statement, and all the
 // lanes move down their statements together, a row at a time. Rows that the rules keep together
 // are taken in one step, so a lane never has to go back.
-import arrays
 import ./pages { Geometry, Padding, Rules, max_kept_entries, max_padding, max_room }
 import ./statements { Height, Statement }
 
@@ -115,7 +114,8 @@ data Progress {
 }
 
 fn Group.start(self) -> Progress {
-  headroom = arrays.map(@members, geometry => [geometry.first_page + 1; lane_count])
+  var headroom = [[u16(0); lane_count]; group_size]
+  for member, geometry in @members { headroom[member] = [geometry.first_page + 1; lane_count] }
   Progress { headroom, least_headroom: headroom, pages: [[1; lane_count]; group_size] }
 }
 
@@ -124,8 +124,12 @@ simd fn advance(edit progress: Progress, group: Group, steps: [Step]) {
 
   var headroom = progress.headroom, least_headroom = progress.least_headroom
   var breaks = [[u16(0); lane_count]; group_size]
-  gaps = arrays.map(group.members, geometry => geometry.section_gap)
-  fresh = arrays.map(group.members, geometry => geometry.later_pages + 1)
+  var gaps = [u16(0); group_size], fresh = [u16(0); group_size]
+  for member, geometry in group.members {
+    gaps[member] = geometry.section_gap
+    fresh[member] = geometry.later_pages + 1
+  }
+
   for step in steps {
     var in_place = [u16(0); lane_count], at_top = [u16(0); lane_count]
     for lane in 0..lane_count {
