@@ -14,3 +14,22 @@
 4. Every customer gets all of their sheets and all of their required notices.
 5. An optional leaflet never raises the postage.
 6. No envelope is overfilled or goes out with too little postage.
+
+## Other rules
+- Layouts that cost the same are ranked by fewest sheets, and then in the job's order.
+- A section with fewer entries than a keep rule asks for keeps them all. A repeated heading needs
+  only one entry below it.
+- A section needs an entry or a total, since a heading by itself would be stranded.
+- If the opening rows don't fit on the first page, it's left as a cover, and still counts as a page.
+- A statement goes in the envelope that's cheapest with its postage, of those that can take it
+  whole, and in the one listed first if they tie. Leaflets play no part in that choice.
+- If no envelope can take it whole, each in turn is the one that takes the most sheets. That gives
+  the fewest envelopes, which isn't always the cheapest split.
+- A leaflet goes at most once to a statement, in the first of its envelopes where it's free.
+- A layout is also ruled out if no envelope can carry some statement's notices with one sheet.
+- A weight exactly at a band's limit is in that band. A table in which a heavier band is cheaper is
+  refused as a mistake.
+- Materials are sheets and envelopes. Inserts count as already paid for.
+- Prices have up to four decimal places and weights up to three, and neither can be over a million.
+  Sums are exact, and `compare` rounds each to two places only as it prints it.
+- Ids are only labels. Two lines with the same id are two statements, and `pages` shows both.
