@@ -58,6 +58,10 @@ spec fn is_well_kept(rows: [Row]) -> Bool {
 
 fn section_rows(section: Section, index: Size, rules: Rules) -> List<Row> {
   claim result.map(row => row.height) == heights_in(section)
+  claim every at, row in result {
+    (row.kind is :heading) == (at == 0) and (row.kind is :total) == (at > section.entries.size)
+  }
+
   claim is_well_kept(result)
 
   heading = Row {
@@ -133,7 +137,10 @@ pub fn paginate(statement: Statement, rules: Rules, geometry: Geometry) -> List<
 
   // No page runs over.
   claim if result is some(pages) {
-    every index, page in pages { exact_height(page, geometry) <= geometry.room_on(index) }
+    every index, page in pages {
+      room = if index == 0 { geometry.first_page } else { geometry.later_pages }
+      exact_height(page, geometry) <= room
+    }
   }
 
   // No page ends with a heading, or begins with a total.
