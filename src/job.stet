@@ -134,6 +134,8 @@ pub fn parse(text: [u8]) -> Job {
   Job { rules: file.rules, layouts, envelopes: file.envelopes, inserts: file.inserts }
 }
 
+pub fn Job.insert_names(self) -> List<Text> { @inserts.map(insert => insert.name) }
+
 fn Layout.sheets_for(self, page_count: Size) -> Size {
   if @duplex { page_count.ceil_div(2) } else { page_count }
 }

@@ -4,6 +4,7 @@ import io
 import system
 import ./comparison
 import ./job as jobs { Job, Layout }
+import ./mailing as mailings { Mailing }
 import ./manifest
 import ./pages
 import ./report
@@ -35,18 +36,34 @@ type Failure = rules_broken(Text) | bad_input(Text) | output_lost(Text)
 
 const all_ruled_out = "every layout is ruled out"
 
-fn read_inputs(job_file: cli.File, mailing_file: cli.FileOrDash) -> (Job, List<Statement>) {
+fn open_mailing(path: Path?) -> Mailing {
+  file = match path {
+    some(named) => io.open(named)
+    none => io.open_stdin() else return Mailing.in_memory(io.read_stdin())
+  }
+
+  // A pipe can only be read once, and a file such as those in /proc has more than its size says.
+  stat = file.stat()
+  if stat.kind is :file and stat.size > 0 { return Mailing.in_file(file, stat) }
+  Mailing.in_memory(file.into_reader().read_all())
+}
+
+fn with_inputs(
+  job_file: cli.File,
+  mailing_file: cli.FileOrDash,
+  show: fn(Job, Mailing) fails Failure | io.Error | statements.BadLine,
+) {
   {
     job = jobs.parse(io.reader(job_file.path()).read_all())
-    text = io.reader_or_stdin(mailing_file.path()).read_all()
-    (job, statements.parse(text, job.inserts.map(insert => insert.name)))
+    show(job, open_mailing(mailing_file.path()))
   } catch e {
-    fail Failure.bad_input(match e {
-      io.Error(error) => "{error}"
-      jobs.BadJob(bad) => "{job_file.text()}: {bad.message}"
+    fail match e {
+      Failure(failure) => failure
+      io.Error(error) => Failure.bad_input("{error}")
+      jobs.BadJob(bad) => Failure.bad_input("{job_file.text()}: {bad.message}")
       statements.BadLine(bad) =>
-        "{mailing_file.text()}:{bad.line}:{bad.column}: {bad.problem.message}"
-    })
+        Failure.bad_input("{mailing_file.text()}:{bad.line}:{bad.column}: {bad.problem.message}")
+    }
   }
 }
 
@@ -83,8 +100,11 @@ fn show_manifest(job: Job, mailing: [Statement], layout: Layout) {
   for part in manifest.rows(job, layout, mailing) { print(part) }
 }
 
-fn show_pages(job: Job, mailing: [Statement], id: Str, layout: Layout) {
-  found = mailing.filter(statement => statement.id == id)
+fn show_pages(job: Job, mailing: Mailing, id: Str, choice: LayoutChoice) {
+  // Finding the best layout still takes the whole mailing in memory.
+  kept = mailing.select(job.insert_names(), other => choice.layout is none or other == id.bytes)
+  layout = chosen_layout(job, kept, choice)
+  found = kept.filter(statement => statement.id == id)
   if found.is_empty() { fail Failure.bad_input("the mailing has no statement {id}") }
   for statement in found {
     laid_out = pages.paginate(statement, job.rules, layout.geometry)
@@ -95,18 +115,24 @@ fn show_pages(job: Job, mailing: [Statement], id: Str, layout: Layout) {
 
 fn run(command: Command) {
   match command {
-    :compare(job_file, mailing_file, listing) => {
-      (job, mailing) = read_inputs(job_file, mailing_file)
-      show_comparison(job, mailing, listing)
-    }
-    :manifest(job_file, mailing_file, choice) => {
-      (job, mailing) = read_inputs(job_file, mailing_file)
-      show_manifest(job, mailing, chosen_layout(job, mailing, choice))
-    }
-    :pages(job_file, mailing_file, id, choice) => {
-      (job, mailing) = read_inputs(job_file, mailing_file)
-      show_pages(job, mailing, id, chosen_layout(job, mailing, choice))
-    }
+    :compare(job_file, mailing_file, listing) => with_inputs(
+      job_file,
+      mailing_file,
+      (job, source) => {
+        mailing = source.select(job.insert_names(), _ => true)
+        show_comparison(job, mailing, listing)
+      },
+    )
+    :manifest(job_file, mailing_file, choice) => with_inputs(
+      job_file,
+      mailing_file,
+      (job, source) => {
+        mailing = source.select(job.insert_names(), _ => true)
+        show_manifest(job, mailing, chosen_layout(job, mailing, choice))
+      },
+    )
+    :pages(job_file, mailing_file, id, choice) =>
+      with_inputs(job_file, mailing_file, (job, mailing) => show_pages(job, mailing, id, choice))
   }
 }
 

@@ -1,6 +1,8 @@
 // Generated statements and layouts that are small enough for rows to meet the foot of a page often.
 import sim
+import ./mailing { Mailing }
 import ./pages { Geometry, Rules }
+import ./scanner
 import ./statements { Section, Statement }
 
 pub fn any_section(max_entries: Int) -> Section {
@@ -26,4 +28,52 @@ pub fn any_geometry() -> Geometry {
     row_padding: u16(Sim.below(3)),
     section_gap: u16(Sim.below(4)),
   }
+}
+
+pub fn written(all: [Statement], insert_names: [Text]) -> Text {
+  all
+    .map(statement => {
+      var line = copy statement.id
+      for tag in statement.tags { line.add(" +{insert_names[tag]}") }
+      for section in statement.sections {
+        line.add(" | {section.heading}:")
+        for entry in section.entries { line.add(" {entry}") }
+        if section.total is some(total) { line.add(" = {total}") }
+      }
+
+      line
+    })
+    .join("\n")
+}
+
+// All that the scanner says of a statement.
+pub data Flat { id: Text, tags: List<Size>, rows: List<u16> }
+
+pub fn flat(statement: Statement) -> Flat {
+  var rows = List<u16>()
+  for section in statement.sections {
+    rows.push(section.heading + scanner.mark)
+    for entry in section.entries { rows.push(entry) }
+    if section.total is some(total) { rows.push(total + scanner.mark) }
+  }
+
+  Flat { id: statement.id, tags: Set.of(statement.tags).keys().sorted(), rows }
+}
+
+// Returns what the cores read between them, in the mailing's order.
+pub fn scanned(source: Mailing, insert_names: [Text]) -> List<Flat> {
+  parts = source.fold(
+    insert_names,
+    () => List<(Size, Flat)>(),
+    (edit found, scan) => {
+      for line in scan.lines {
+        id = scan.id(line).utf8_lossy()
+        rows = scan.rows[line.first_row..line.end_row]
+        found.push((scan.position(line), Flat { id, tags: scan.tag_sets[line.tag_set], rows }))
+      }
+    },
+    (take found) => found,
+  )
+
+  parts.flatten().sorted_by(each => each.0).map(each => each.1)
 }

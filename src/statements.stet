@@ -4,10 +4,11 @@
 //
 // That's an id, the inserts that it's tagged for, and then its sections. A section has the height
 // of its heading, those of its entries, and that of its total if it has one.
-import parallel
 
 // Heights are in any one unit. This is enough for a 3 m page in tenths of a millimeter.
 pub const max_height = 30_000
+
+pub const byte_order_mark = "\u{feff}"
 
 pub type Height = u16 where 1 <= it <= max_height
 
@@ -33,7 +34,7 @@ pub table Problem | message: Str {
 // Lines and columns count from 1, and a column is a byte.
 pub data BadLine { line: Int, column: Int, problem: Problem }
 
-data Mistake { at: Size, problem: Problem }
+pub data Mistake { at: Size, problem: Problem }
 
 // Between reads, `at` is past any blanks.
 type LineReader { line: [u8], at: Size = 0 }
@@ -91,7 +92,7 @@ fn parse_id(word: [u8]) -> Str? {
 }
 
 // Returns none for a blank line or a comment.
-fn parse_line(line: [u8], insert_names: [Text], edit scratch: List<Height>) -> Statement? {
+pub fn parse_line(line: [u8], insert_names: [Text], edit scratch: List<Height>) -> Statement? {
   var reader = LineReader { line: line.trim_end() }
   reader.skip_blanks()
   if reader.at == reader.line.size { return none }
@@ -114,38 +115,18 @@ fn parse_line(line: [u8], insert_names: [Text], edit scratch: List<Height>) -> S
   Statement { id, tags, sections }
 }
 
-fn parse_piece(text: [u8], start: Size, end: Size, insert_names: [Text]) -> List<Statement> {
+// The plain reader, which defines what a mailing holds and where its first mistake is.
+pub fn parse(file: [u8], insert_names: [Text]) -> List<Statement> {
+  text = file.strip_prefix(byte_order_mark) else file
   var statements = List<Statement>(), scratch = List<Height>(), lines_read = 0
-  for line in text[start..end].split('\n') {
+  for line in text.split('\n') {
     lines_read += 1
     parsed = parse_line(line, insert_names, edit scratch) catch mistake {
-      lines_before = text[..start].count(byte => byte == '\n')
-      fail BadLine {
-        line: lines_before + lines_read,
-        column: mistake.at + 1,
-        problem: mistake.problem,
-      }
+      fail BadLine { line: lines_read, column: mistake.at + 1, problem: mistake.problem }
     }
 
     if take parsed is some(statement) { statements.push(statement) }
   }
 
-  statements
-}
-
-// Reads a mailing on all cores, in pieces that end at the first line break after `piece_bytes`.
-pub fn parse(file: [u8], insert_names: [Text], piece_bytes: Size = 1 << 18) -> List<Statement> {
-  text = file.strip_prefix("\u{feff}") else file
-  var pieces = List<(Size, Size)>(), at: Size = 0
-  while at < text.size {
-    cut = min(at + piece_bytes, text.size)
-    line_end = cut + text[cut..].find_or_end('\n')
-    pieces.push((at, line_end))
-    at = line_end + 1
-  }
-
-  parsed = parallel.map(pieces, ((start, end)) => parse_piece(text, start, end, insert_names))
-  var statements = List<Statement>()
-  for piece in take parsed { statements.append(piece) }
   statements
 }

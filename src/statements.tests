@@ -1,3 +1,6 @@
+import ./mailing { Mailing }
+import ./samples
+
 const names: List<Text> = ["overdraft", "loan"]
 
 test "a line has an id, tags and sections" {
@@ -37,27 +40,24 @@ test "a mistake is reported with its line and column, wherever the pieces are cu
     ("a | 9: | 9: 1", 3, Problem.empty_section),
   )
   text = "ok | 9: 1\n\n{line}\nalso wrong\n"
-  expect parse(text, names, each(0, 12, 1000)) fails BadLine { line: 3, column, problem }
-}
-
-fn written(statement: Statement) -> Text {
-  var line = copy statement.id
-  for section in statement.sections {
-    line.add(" | {section.heading}:")
-    for entry in section.entries { line.add(" {entry}") }
-    if section.total is some(total) { line.add(" = {total}") }
+  expect parse(text, names) fails BadLine { line: 3, column, problem }
+  expect samples.scanned(Mailing.in_memory(text.bytes, each(1, 12, 1000)), names) fails BadLine {
+    line: 3,
+    column,
+    problem,
   }
-
-  line
 }
 
 test "a mailing reads back as it was written" (bodies: List<List<Section>>, piece_bytes: u8) {
-  var mailing = List<Statement>()
+  var all = List<Statement>()
   for number, sections in bodies {
-    if sections.size > 0 { mailing.push(Statement { id: "s{number}", sections }) }
+    if sections.size > 0 { all.push(Statement { id: "s{number}", sections }) }
   }
 
-  expect parse(mailing.map(written).join("\n"), names, piece_bytes) == mailing
+  text = samples.written(all, names)
+  expect parse(text, names) == all
+  expect samples.scanned(Mailing.in_memory(text.bytes, Int(piece_bytes) + 1), names)
+    == all.map(samples.flat)
 }
 
 test "a damaged line is read or refused" (position: u8, new_byte: u8?) {

@@ -1,0 +1,49 @@
+import system { FakeDisk }
+import ./samples
+
+const names: List<Text> = ["overdraft", "loan"]
+
+test "each line is read once, wherever the chunks are cut" {
+  text = each("\u{feff}", "")
+    + "a | 1: 2\r\n# January\n\n  Zoë +loan\t| 1: 30000\nb | 3: = 4"
+    + each("", "\n", "\n\n")
+  expected = statements.parse(text, names).map(samples.flat)
+  mailing = Mailing.in_memory(text.bytes, each(1..60))
+  expect samples.scanned(mailing, names) == expected
+}
+
+test "a line can be longer than many chunks" {
+  text = "a | 1: 2\nb | 1:{" 45".repeat(7000)}\nc | 3: 4"
+  expect samples.scanned(Mailing.in_memory(text.bytes, 2000), names)
+    == statements.parse(text, names).map(samples.flat)
+}
+
+test "statements with one id are found in order" {
+  mailing = Mailing.in_memory("a | 1: 1\nab | 2: 2\n a | 3: 3\n".bytes, each(1, 100))
+  found = mailing.select(names, id => id == "a")
+  expect found.map(statement => statement.sections[0].heading) == [1, 3]
+}
+
+test "cores that read at once lose no line, and report the first mistake" {
+  good = "a | 1: 1\nb | 2: 2\nc | 3: 3\n"
+  simulate(() => {
+    expect samples.scanned(Mailing.in_memory(good.bytes, 9), names).map(each => each.id)
+      == ["a", "b", "c"]
+    expect samples.scanned(
+      Mailing.in_memory("{good}d | 0: 0\ne | 0: 0\nf".bytes, 9),
+      names,
+    ) fails BadLine { line: 4, column: 5, problem: :bad_height }
+  })
+}
+
+test "a file that changes once it's open is refused"
+    with Fs, Disk, FileInfo, FileControl = FakeDisk.new() {
+  io.save("mailing", "a | 1: 1\nb | 2: 2\n")
+  file = io.open("mailing")
+  stat = file.stat()
+  mailing = Mailing.in_file(file, stat)
+  expect samples.scanned(mailing, names).size == 2
+
+  io.open_to_write("mailing").resize(each(9, 30))
+  expect samples.scanned(mailing, names) fails io.Error { reason: :changed, .. }
+}
