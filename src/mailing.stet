@@ -1,6 +1,7 @@
 // Takes a mailing through all the cores, a chunk at a time, so that it's never in memory whole.
 import cores
 import io
+import ./heights { margin }
 import ./scanner { BadChunk, Chunk, Scan, Scanner }
 import ./statements { BadLine, Statement, byte_order_mark }
 
@@ -41,15 +42,15 @@ fn Mailing.fail_if_changed(self) {
   if @source is :file(file, stat) and file.stat() != stat { fail file.error(:changed) }
 }
 
-// Holds part of a mailing, in bytes[..end].
-type Buffer { bytes: List<u8> = [], end: Size = 0, next_position: Size = 0 }
+// Holds part of a mailing, in bytes[margin..end].
+type Buffer { bytes: List<u8> = [], end: Size = margin, next_position: Size = 0 }
 
 // Adds up to `most` bytes, or a line feed if the mailing has ended.
 fn Buffer.read_more(edit self, mailing: Mailing, most: Size) {
   count = min(most, mailing.size - @next_position)
   start = @end
   @end += max(count, 1)
-  @bytes.grow_to(@end, 0)
+  @bytes.grow_to(@end + margin, 0)
   @bytes[start] = '\n'
   mailing.read_into(@next_position, edit @bytes[start..start + count])
   @next_position += count
@@ -62,22 +63,22 @@ fn Buffer.read_lines(edit self, mailing: Mailing, from: Size, to: Size) -> (Size
 
   // The byte before `from` says whether a line starts there.
   first = max(from - 1, 0)
-  (@end, @next_position) = (0, first)
+  (@end, @next_position) = (margin, first)
   @read_more(mailing, to - first + overrun_bytes)
 
-  var last = to - first - 1
+  var last = margin + to - first - 1
   start = if from > 0 {
-    @bytes[..last].find_or_end('\n') + 1
-  } else if @bytes[..@end].starts_with(byte_order_mark) {
-    byte_order_mark.size
+    margin + @bytes[margin..last].find_or_end('\n') + 1
+  } else if @bytes[margin..@end].starts_with(byte_order_mark) {
+    margin + byte_order_mark.size
   } else {
-    0
+    margin
   }
 
   if from > 0 and start > last { return (start, start, to) }
   loop {
     last += @bytes[last..@end].find_or_end('\n')
-    if last < @end { return (start, last + 1, first + start) }
+    if last < @end { return (start, last + 1, first + start - margin) }
     @read_more(mailing, 16 * overrun_bytes)
   }
 }
@@ -86,9 +87,9 @@ fn Buffer.read_lines(edit self, mailing: Mailing, from: Size, to: Size) -> (Size
 fn Mailing.locate(self, bad: BadChunk) -> BadLine {
   var line = 1, buffer = Buffer {}
   while buffer.next_position < bad.position {
-    buffer.end = 0
+    buffer.end = margin
     buffer.read_more(self, min(@chunk_bytes, bad.position - buffer.next_position))
-    line += buffer.bytes[..buffer.end].count(byte => byte == '\n')
+    line += buffer.bytes[margin..buffer.end].count(byte => byte == '\n')
   }
 
   BadLine { line, column: bad.mistake.at + 1, problem: bad.mistake.problem }

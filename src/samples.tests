@@ -1,8 +1,8 @@
 // Generated statements and layouts that are small enough for rows to meet the foot of a page often.
 import sim
+import ./heights
 import ./mailing { Mailing }
 import ./pages { Geometry, Rules }
-import ./scanner
 import ./statements { Section, Statement }
 
 pub fn any_section(max_entries: Int) -> Section {
@@ -52,9 +52,9 @@ pub data Flat { id: Text, tags: List<Size>, rows: List<u16> }
 pub fn flat(statement: Statement) -> Flat {
   var rows = List<u16>()
   for section in statement.sections {
-    rows.push(section.heading + scanner.mark)
+    rows.push(section.heading + heights.mark)
     for entry in section.entries { rows.push(entry) }
-    if section.total is some(total) { rows.push(total + scanner.mark) }
+    if section.total is some(total) { rows.push(total + heights.mark) }
   }
 
   Flat { id: statement.id, tags: Set.of(statement.tags).keys().sorted(), rows }

@@ -91,8 +91,13 @@ fn parse_id(word: [u8]) -> Str? {
   if id.chars.any(char => char.is_unsafe_to_print()) { none } else { id }
 }
 
+// What comes before a line's sections, which begin at `end`.
+pub data Head { id: Str, id_start: Size, tags: List<Size>, end: Size }
+
 // Returns none for a blank line or a comment.
-pub fn parse_line(line: [u8], insert_names: [Text], edit scratch: List<Height>) -> Statement? {
+pub fn parse_head(line: [u8], insert_names: [Text]) -> Head? {
+  from line
+
   var reader = LineReader { line: line.trim_end() }
   reader.skip_blanks()
   if reader.at == reader.line.size { return none }
@@ -110,9 +115,19 @@ pub fn parse_line(line: [u8], insert_names: [Text], edit scratch: List<Height>) 
     tags.push(tag)
   }
 
+  Head { id, id_start, tags, end: reader.at }
+}
+
+pub fn parse_sections(line: [u8], start: Size, edit scratch: List<Height>) -> List<Section> {
+  var reader = LineReader { line: line.trim_end(), at: start }
   var sections: List<Section> = [reader.section(edit scratch)]
   while reader.at < reader.line.size { sections.push(reader.section(edit scratch)) }
-  Statement { id, tags, sections }
+  sections
+}
+
+pub fn parse_line(line: [u8], insert_names: [Text], edit scratch: List<Height>) -> Statement? {
+  head = try parse_head(line, insert_names)
+  Statement { id: head.id, tags: head.tags, sections: parse_sections(line, head.end, edit scratch) }
 }
 
 // The plain reader, which defines what a mailing holds and where its first mistake is.
