@@ -1,0 +1,151 @@
+// Counts pages under any geometry. Each lane has one statement, and all the lanes move
+// down their statements together, a row at a time. A lane always knows how tall a new page would be
+// if this row went over, with those that are kept with it, so it never has to go back.
+import ./batch as batches { Batch, Lanes, has, lane_count }
+import ./pages { Geometry, max_room }
+
+// Each row depends on the one before, so it takes several geometries to keep a processor busy.
+pub const group_size = 4
+
+// Heights are added with saturation. That's exact, because a sum that saturates fits on no page.
+claim max_room < u16.max_value()
+
+// The count of a statement that can't be laid out within the rules.
+pub const unprintable = 0
+
+type ByMember = [Lanes; group_size]
+
+const zeros: ByMember = [[0; lane_count]; group_size]
+
+// Geometries that are paginated together, with each measure in every lane. A page's headroom is the
+// least height that no longer fits, which is one more than its free room. So it only reaches 0 when
+// a row doesn't fit.
+pub type Group {
+  first_headroom: ByMember = zeros,
+  later_headroom: ByMember = zeros,
+  padding: ByMember = zeros,
+  gap: ByMember = zeros,
+}
+
+pub fn Group.of(geometries: [Geometry]) -> Group {
+  var group = Group {}
+  for member in 0..group_size {
+    geometry = geometries.get(member) else geometries[0]  // A spare place repeats the first.
+    group.first_headroom[member] = [geometry.first_page + 1; lane_count]
+    group.later_headroom[member] = [geometry.later_pages + 1; lane_count]
+    group.padding[member] = [geometry.row_padding; lane_count]
+    group.gap[member] = [geometry.section_gap; lane_count]
+  }
+
+  group
+}
+
+data Progress {
+  headroom: ByMember,
+  least_headroom: ByMember,
+  at_top: ByMember = zeros,  // This is how full a new page would be.
+  breaks: ByMember = zeros,
+  heading: Lanes = [0; lane_count],
+}
+
+// Places the rows in the batch's window.
+inline fn advance(before: Progress, group: Group, batch: Batch) -> Progress {
+  var headroom = before.headroom, least_headroom = before.least_headroom
+  var at_top = before.at_top, heading = before.heading, breaks = zeros
+  var start = batch.window_start
+  end = min(start + batch.window_rows, batch.row_count)
+
+  // The first heading has no gap above it. If it doesn't fit, the next row takes it over.
+  if start == 0 and end > 0 {
+    (heading, start) = (batch.heights[0], 1)
+    for member in 0..group_size {
+      for lane in 0..lane_count {
+        at_top[member][lane] = heading[lane].saturating_add(group.padding[member][lane])
+        headroom[member][lane] = headroom[member][lane].saturating_sub(at_top[member][lane])
+      }
+    }
+  }
+
+  (present, headings, resumes) =
+    (batch.present[start..end], batch.headings[start..end], batch.resumes[start..end])
+  for row, height in batch.heights[start - batch.window_start..end - batch.window_start] {
+    (is_present, is_heading, may_resume) = (present[row], headings[row], resumes[row])
+    for lane in 0..lane_count {
+      heading[lane] = if has(is_heading, lane) { height[lane] } else { heading[lane] }
+    }
+
+    for member in 0..group_size {
+      for lane in 0..lane_count {
+        padded = height[lane].saturating_add(group.padding[member][lane])
+        repeated = heading[lane].saturating_add(group.padding[member][lane])
+        above = if has(may_resume, lane) { repeated } else { at_top[member][lane] }
+        stacked = above.saturating_add(padded)
+        at_top[member][lane] = if has(is_heading, lane) { padded } else { stacked }
+
+        with_gap = padded.saturating_add(group.gap[member][lane])
+        needed = if has(is_heading, lane) { with_gap } else { padded }
+        on_this_page =
+          headroom[member][lane].saturating_sub(if has(is_present, lane) { needed } else { 0 })
+        on_next_page = group.later_headroom[member][lane].saturating_sub(at_top[member][lane])
+        headroom[member][lane] = if on_this_page == 0 { on_next_page } else { on_this_page }
+        least_headroom[member][lane] = min(least_headroom[member][lane], headroom[member][lane])
+
+        // This never wraps, since a window has too few rows.
+        so_far = breaks[member][lane]
+        breaks[member][lane] = if on_this_page == 0 { so_far +% 1 } else { so_far }
+      }
+    }
+  }
+
+  Progress { headroom, least_headroom, at_top, breaks, heading }
+}
+
+inline fn Group.start(self) -> Progress {
+  Progress { headroom: @first_headroom, least_headroom: @first_headroom }
+}
+
+pub simd fn count_one_window(groups: [Group], batch: Batch, edit counts: [Lanes]) {
+  for index, group in groups {
+    progress = advance(group.start(), group, batch)
+    edit found = counts[index * group_size..index * group_size + group_size]
+    for member in 0..group_size {
+      for lane in 0..lane_count {
+        pages = progress.breaks[member][lane] +% 1
+        found[member][lane] = if progress.least_headroom[member][lane] == 0 {
+          unprintable
+        } else {
+          pages
+        }
+      }
+    }
+  }
+}
+
+pub simd fn count_many_windows(
+  groups: [Group],
+  edit batch: Batch,
+  rows: [u16],
+) -> List<[u32; lane_count]> {
+  var progress = groups.map(group => group.start())
+  var counts = List.filled(groups.size * group_size, [u32(1); lane_count])
+  var window_start: Size = 0
+  while window_start < batch.row_count {
+    batch.move_window(rows, window_start)
+    for index, group in groups { progress[index] = advance(progress[index], group, batch) }
+    for place, edit pages in counts {
+      breaks = progress[place / group_size].breaks[place % group_size]
+      least_headroom = progress[place / group_size].least_headroom[place % group_size]
+      for lane in 0..lane_count {
+        pages[lane] = if least_headroom[lane] == 0 {
+          unprintable
+        } else {
+          pages[lane] + breaks[lane]
+        }
+      }
+    }
+
+    window_start += batch.window_rows
+  }
+
+  counts
+}

@@ -1,0 +1,85 @@
+import sim
+import ./forward { unprintable }
+import ./pages { Rules, max_kept_entries, max_padding, max_room }
+import ./pool { Pools }
+import ./samples
+import ./statements { Height, Statement }
+
+const small_window = 2 * lane_count
+
+fn expect_plain_counts(all: [Statement], rules: Rules, geometries: [Geometry]) {
+  plain = all.map(
+    statement => geometries.map(
+      geometry => Int(pages.paginate(statement, rules, geometry)?.size else unprintable)
+    )
+  )
+  expect counted(all, Batch(rules), geometries) == plain
+  expect counted(all, Batch(rules, small_window), geometries) == plain
+}
+
+fn counted(all: [Statement], take batch: Batch, geometries: [Geometry]) -> List<List<Int>> {
+  paginator = Paginator(geometries)
+  var pools = Pools.new<Int>(batch), found = List.filled(all.size, List<Int>())
+  for at, statement in all {
+    rows = samples.flat(statement).rows
+    pools.add(at, rows, paginator, (labels, counts) => note(edit found, paginator, labels, counts))
+  }
+
+  pools.finish(paginator, (labels, counts) => note(edit found, paginator, labels, counts))
+  found
+}
+
+fn note(edit found: [List<Int>], paginator: Paginator, labels: [Int], counts: PageCounts) {
+  for lane, at in labels {
+    for place in paginator.places { found[at].push(counts.at(place, lane)) }
+  }
+}
+
+test "page counts match the plain paginator's" (_run: u16) {
+  batch = List.filled_by(Sim.below(lane_count + 1), _ => samples.any_statement(7))
+  geometries = List.filled_by(Sim.below(12), _ => samples.any_geometry())
+  expect_plain_counts(batch, samples.any_rules(), geometries)
+}
+
+test "they match for heights and rules at the ends of their ranges" (
+  statement: Statement,
+  rules: Rules,
+  geometries: List<Geometry>,
+) {
+  expect_plain_counts([statement], rules, geometries)
+}
+
+fn uniform(height: Height, entries: Size, total: Height?) -> Statement {
+  section = statements.Section { heading: height, entries: List.filled(entries, height), total }
+  Statement { id: "uniform", sections: [section, section] }
+}
+
+test "they match where sections and statements end around the edge of a window" {
+  shortest = each(small_window / 2, small_window) - lane_count / 2
+  total: Height? = each(none, 3)
+  batch = List.filled_by(lane_count, lane => uniform(2, shortest + lane, total))
+  geometries =
+    [7, 9, 31].map(room => Geometry { first_page: 5, later_pages: u16(room), section_gap: 1 })
+  expect_plain_counts(batch, Rules {}, geometries)
+}
+
+test "they match where a lane's sums saturate" {
+  height: Height = each(1, 463, 464, 598, 599, 21_846, 30_000)
+  batch = [1, 2, 39, 40].map(entries => uniform(height, entries, height))
+  tallest = Geometry { first_page: max_room, later_pages: max_room }
+  expect_plain_counts(
+    batch + [uniform(height, 1, none)],
+    Rules { keep_with_heading: max_kept_entries, keep_with_total: max_kept_entries },
+    [
+      tallest,
+      Geometry { ..tallest, row_padding: max_padding },
+      Geometry { ..tallest, section_gap: max_room },
+    ],
+  )
+}
+
+test "a statement can have more pages than a lane can count" {
+  expect_plain_counts([uniform(1, 33_000, none)], Rules {}, [
+    Geometry { first_page: 2, later_pages: 2 },
+  ])
+}
