@@ -1,18 +1,24 @@
 // Adds up what a whole mailing takes under each layout.
-import masks
 import parallel
+import ./batch as batches { Batch }
 import ./envelopes { Money }
-import ./job as jobs { Job, Layout }
-import ./lanes { PageCounts, Paginator, lane_count }
-import ./statements { Statement }
+import ./job as jobs { Job }
+import ./mailing as mailings { Mailing }
+import ./paginator { PageCounts }
+import ./pool { Pools }
+import ./scanner { Scan }
+import ./supplies { Census, Supplies }
+import ./tally as tallies { Label, Plan, Tally }
 
-// The work is shared among the cores in this many parts.
-const part_count = 128
+// Supplies are counted for the layouts that do best on a sample: up to this many, of those that
+// cost at most this percentage more than the best.
+const max_favorites = 3
+const favorite_percent = 1
 
 // A number of statements, with the position of the first, so that someone can look at it.
 pub data Rejects { count: Int = 0, first: Size? = none }
 
-fn Rejects.add(edit self, other: Rejects) {
+pub fn Rejects.add(edit self, other: Rejects) {
   @count += other.count
   if other.first is some(position) { @first = min(position, @first else position) }
 }
@@ -20,10 +26,9 @@ fn Rejects.add(edit self, other: Rejects) {
 pub data Totals {
   pages: Int = 0,
   sheets: Int = 0,
+  envelopes: Int = 0,
   materials: Money = 0,  // This is for the sheets and the envelopes.
   postage: Money = 0,
-  envelopes: List<Int>,  // These two count each kind, in the job's order.
-  inserts: List<Int>,
 
   // These statements are left out of the figures above. The first kind can't be laid out within
   // the rules, and the second has no envelope that can carry its notices and one sheet.
@@ -31,122 +36,139 @@ pub data Totals {
   unmailable: Rejects = Rejects {},
 }
 
-fn Totals.empty(job: Job) -> Totals {
-  Totals {
-    envelopes: List.filled(job.envelopes.size, 0),
-    inserts: List.filled(job.inserts.size, 0),
-  }
-}
-
 pub fn Totals.cost(self) -> Money { @materials + @postage }
 
 pub fn Totals.is_usable(self) -> Bool { @unprintable.count == 0 and @unmailable.count == 0 }
 
+// Adds all but the rejects, this many times.
+pub fn Totals.add_mailed(edit self, other: Totals, times: Int) {
+  @pages += other.pages * times
+  @sheets += other.sheets * times
+  @envelopes += other.envelopes * times
+  @materials += other.materials * times
+  @postage += other.postage * times
+}
+
 fn Totals.add(edit self, other: Totals) {
-  @pages += other.pages
-  @sheets += other.sheets
-  @materials += other.materials
-  @postage += other.postage
-  for kind, count in other.envelopes { @envelopes[kind] += count }
-  for kind, count in other.inserts { @inserts[kind] += count }
+  @add_mailed(other, 1)
   @unprintable.add(other.unprintable)
   @unmailable.add(other.unmailable)
 }
 
-// Statements that have the same tags and number of pages, and so are all packed alike.
-data Bin { count: Int, first: Size }
-
-// The key is the number of pages.
-type Histogram = Map<u32, Bin>
-
-fn Totals.add_bin(edit self, job: Job, layout: Layout, tags: [Size], pages: u32, bin: Bin) {
-  rejects = Rejects { count: bin.count, first: bin.first }
-  if pages == lanes.unprintable { return @unprintable.add(rejects) }
-  pieces = job.pack(layout, tags, pages) else return @unmailable.add(rejects)
-
-  @pages += bin.count * pages
-  for piece in pieces {
-    @sheets += piece.contents.sheets * bin.count
-    @materials += (layout.sheet_price * piece.contents.sheets + piece.envelope.price) * bin.count
-    @postage += piece.postage * bin.count
-    for kind, envelope in job.envelopes {
-      if piece.envelope == envelope { @envelopes[kind] += bin.count }
-    }
-
-    for kind, insert in job.inserts {
-      if piece.contents.inserts.has(insert) { @inserts[kind] += bin.count }
-    }
-  }
+// What one core found. It has a census for each favorite, beside that layout's position in the job.
+type Share {
+  statements: Int = 0,
+  tag_sets: List<List<Size>> = [],
+  censuses: List<(Size, Census)>,
+  totals: List<Totals> = [],
 }
 
-// Statements of about one length have just a few different counts, so this takes each in turn and
-// finds all of its lanes at once. The positions have to be in order.
-simd fn record(edit histograms: [Histogram], by_layout: [PageCounts], positions: [Size]) {
-  for layout, counts in by_layout {
-    var left = (u64(1) << positions.size) - 1
-    while left != 0 {
-      first_lane = masks.first_set_bit(left)
-      (pages, first) = (counts[first_lane], positions[first_lane])
-      alike = left & masks.bitmask_x32(lane => counts[lane] == pages)
-      edit bin = histograms[layout].get_or_insert(pages, Bin { count: 0, first })
-      bin = Bin { count: bin.count + alike.count_ones(), first: min(bin.first, first) }
-      left ^= alike
-    }
-  }
-}
+type Worker { share: Share, tally: Tally, pools: Pools<Label>, class_by_tag_set: List<u32> = [] }
 
-// Statements with the same tags, which cost the same if they have as many pages.
-type Cohort { tags: [Size], positions: [Size] }
-
-fn add_cohort(
-  edit totals: [Totals],
-  job: Job,
-  paginator: Paginator,
-  mailing: [Statement],
-  cohort: Cohort,
+fn add_batch(
+  edit share: Share,
+  edit tally: Tally,
+  plan: Plan,
+  labels: [Label],
+  counts: PageCounts,
 ) {
-  var histograms = List.filled(job.layouts.size, Map<u32, Bin>())
-  for chunk in cohort.positions.chunks(lane_count) {
-    positions = chunk.sorted()
-    var batch = List<read Statement>()
-    for position in positions { batch.push(mailing[position]) }
-    record(edit histograms, paginator.count_pages(batch), positions)
+  tally.add_batch(plan, labels, counts)
+  for edit (layout, census) in share.censuses {
+    place = plan.paginator.places[layout]
+    for lane, label in labels { census.add(label.tag_set, counts.at(place, lane)) }
+  }
+}
+
+fn Worker.add_scan(edit self, plan: Plan, scan: Scan) {
+  for tags in scan.tag_sets[@share.tag_sets.size..] {
+    @share.tag_sets.push(tags)
+    @class_by_tag_set.push(@tally.class_of(plan, tags))
   }
 
-  for index, layout in job.layouts {
-    for pages, bin in histograms[index] {
-      totals[index].add_bin(job, layout, cohort.tags, pages, bin)
-    }
+  @share.statements += scan.lines.size
+  for line in scan.lines {
+    class = @class_by_tag_set[line.tag_set]
+    label = Label { position: scan.position(line), tag_set: u32(line.tag_set), class }
+    @pools.add(label, scan.rows[line.first_row..line.end_row], plan.paginator, (labels, counts) => {
+      add_batch(edit @share, edit @tally, plan, labels, counts)
+    })
   }
+}
+
+fn Worker.finish(take self, plan: Plan) -> Share {
+  @pools.finish(plan.paginator, (labels, counts) => {
+    add_batch(edit @share, edit @tally, plan, labels, counts)
+  })
+
+  Share { ..@share, totals: @tally.finish(plan) }
+}
+
+fn survey(plan: Plan, mailing: Mailing, favorites: [Size]) -> List<Share> {
+  mailing.fold(
+    plan.job.insert_names(),
+    () => Worker {
+      share: Share { censuses: favorites.map(layout => (layout, Census())) },
+      tally: Tally(plan),
+      pools: Pools.new<Label>(Batch(plan.job.rules)),
+    },
+    (edit worker, scan) => worker.add_scan(plan, scan),
+    (take worker) => worker.finish(plan),
+  )
+}
+
+fn sum_of(job: Job, shares: [Share]) -> List<Totals> {
+  var sum = List.filled(job.layouts.size, Totals {})
+  for share in shares {
+    for layout, more in share.totals { sum[layout].add(more) }
+  }
+
+  sum
 }
 
 // Returns the totals for each of the job's layouts.
-pub fn compare(job: Job, mailing: [Statement], cohort_size: Size = 4096) -> List<Totals> {
-  // Longest first, so that a batch's lanes finish together and no core is left with a long job.
-  lengths =
-    parallel.map(mailing, statement => statement.sections.sum(section => section.entries.size))
-  var order = List.filled_by(mailing.size, position => Size(position))
-  order.sort_by_int(position => -lengths[position])
+pub fn totals_by_layout(job: Job, mailing: Mailing) -> List<Totals> {
+  sum_of(job, survey(Plan(job), mailing, []))
+}
 
-  var by_tags = Map<List<Size>, List<Size>>(), cohorts = List<Cohort>()
-  for position in order {
-    by_tags.get_or_insert(mailing[position].tags, []).push(position)
+fn favorites_for(plan: Plan, sample: Mailing) -> List<Size> {
+  totals = sum_of(plan.job, survey(plan, sample, []))
+  ranked = ranking(totals)
+  ranked.first_items(max_favorites).filter(layout => {
+    least = totals[ranked[0]].cost().units
+    totals[layout].cost().units - least <= least / 100 * favorite_percent
+  })
+}
+
+// The supplies are the best layout's, and are all 0 if every layout is ruled out.
+pub data Comparison { statements: Int, totals: List<Totals>, supplies: Supplies }
+
+// If the best layout isn't among the favorites, this reads the mailing again for its supplies.
+fn compare_with_favorites(plan: Plan, mailing: Mailing, favorites: [Size]) -> Comparison {
+  job = plan.job
+  var shares = survey(plan, mailing, favorites)
+  statements = shares.sum(share => share.statements)
+  var found = Comparison { statements, totals: sum_of(job, shares), supplies: Supplies(job) }
+  best = ranking(found.totals).first() else return found
+
+  layout = job.layouts[best]
+  census = favorites.find(best) else {
+    shares = survey(Plan(Job { ..job, layouts: [layout] }), mailing, [0])
+    0
   }
 
-  for tags, alike in by_tags {
-    for positions in alike.chunks(cohort_size) { cohorts.push(Cohort { tags, positions }) }
+  for part in parallel.map(
+    shares,
+    share => share.censuses[census].1.supplies(job, layout, share.tag_sets),
+  ) {
+    found.supplies.add(part)
   }
 
-  paginator = Paginator(job.rules, job.layouts.map(layout => layout.geometry))
-  parallel.fold(
-    cohorts.size,
-    part_count,
-    List.filled(job.layouts.size, Totals.empty(job)),
-    (edit totals, index) => add_cohort(edit totals, job, paginator, mailing, cohorts[index]),
-    (edit totals, take part) => {
-      for index, more in part { totals[index].add(more) }
-    },
-  )
+  found
+}
+
+pub fn compare(job: Job, mailing: Mailing) -> Comparison {
+  plan = Plan(job)
+  compare_with_favorites(plan, mailing, favorites_for(plan, mailing.sample()))
 }
 
 // Returns the positions of the usable layouts, cheapest first. Ties go to the fewest sheets, and

@@ -1,6 +1,7 @@
 import sim
 import ./pages
 import ./samples
+import ./statements { Statement }
 
 const demo: [u8] = embed "../demo/job.json"
 
@@ -9,9 +10,11 @@ fn reject(edit rejects: Rejects, position: Size) {
 }
 
 // Takes one statement at a time through the plain paginator.
-fn plain_totals(job: Job, layout: Layout, mailing: [Statement]) -> Totals {
-  var totals = Totals { envelopes: job.envelopes.map(_ => 0), inserts: job.inserts.map(_ => 0) }
-  for position, statement in mailing {
+fn plain_totals(job: Job, layout: jobs.Layout, mailing: [Statement]) -> (Totals, Supplies) {
+  var totals = Totals {}, needed = Supplies(job), next_position = 0
+  for statement in mailing {
+    position = next_position
+    next_position += samples.written([statement], job.insert_names()).size + 1
     laid_out = pages.paginate(statement, job.rules, layout.geometry) else {
       reject(edit totals.unprintable, position)
       continue
@@ -27,22 +30,30 @@ fn plain_totals(job: Job, layout: Layout, mailing: [Statement]) -> Totals {
       totals.sheets += piece.contents.sheets
       totals.materials += layout.sheet_price * piece.contents.sheets + piece.envelope.price
       totals.postage += piece.postage
+      totals.envelopes += 1
       for at, envelope in job.envelopes {
-        totals.envelopes[at] += Int(envelope.name == piece.envelope.name)
+        needed.envelopes[at] += Int(envelope.name == piece.envelope.name)
       }
 
       for at, insert in job.inserts {
-        totals.inserts[at] += piece.contents.inserts.count(each => each.name == insert.name)
+        needed.inserts[at] += piece.contents.inserts.count(each => each.name == insert.name)
       }
     }
   }
 
-  totals
+  (totals, needed)
+}
+
+fn plain_comparison(job: Job, mailing: [Statement]) -> Comparison {
+  each_layout = job.layouts.map(layout => plain_totals(job, layout, mailing))
+  totals = each_layout.map(both => both.0)
+  needed = ranking(totals).first().map(best => each_layout[best].1) else Supplies(job)
+  Comparison { statements: mailing.size, totals, supplies: needed }
 }
 
 // The heaviest sheet is too heavy to go with the demo's overdraft notice.
-fn any_layout() -> Layout {
-  Layout {
+fn any_layout() -> jobs.Layout {
+  jobs.Layout {
     name: "any",
     geometry: samples.any_geometry(),
     duplex: Sim.below(2) == 0,
@@ -63,12 +74,17 @@ test "the totals match those of one statement at a time" (_run: u16) {
     tags: List.filled_by(sim.one_of([0, 0, 0, 0, 1, 2]), _ => Size(Sim.below(job.inserts.size))),
   })
 
-  expect compare(job, mailing, cohort_size: sim.one_of([100, 3]))
-    == job.layouts.map(layout => plain_totals(job, layout, mailing))
+  text = samples.written(mailing, job.insert_names())
+  source = Mailing.in_memory(text.bytes, sim.one_of([100_000, 900]))
+  expected = plain_comparison(job, mailing)
+  expect compare(job, source) == expected
+
+  // It makes no difference if the favorite loses, or if the bins are settled after each batch.
+  expect compare_with_favorites(Plan(job, max_counts: 0), source, [0]) == expected
 }
 
 test "the cheapest usable layout is first, and then the one with less paper" {
-  base = Totals { sheets: 5, materials: 1, postage: 9, envelopes: [], inserts: [] }
+  base = Totals { sheets: 5, materials: 1, postage: 9 }
   expect ranking([
     base,
     Totals { ..base, postage: 0, unprintable: Rejects { count: 1, first: 0 } },

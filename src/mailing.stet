@@ -43,7 +43,11 @@ fn Mailing.fail_if_changed(self) {
 }
 
 // Holds part of a mailing, in bytes[margin..end].
-type Buffer { bytes: List<u8> = [], end: Size = margin, next_position: Size = 0 }
+type Buffer {
+  bytes: List<u8> = List.filled(margin, 0),
+  end: Size = margin,
+  next_position: Size = 0,
+}
 
 // Adds up to `most` bytes, or a line feed if the mailing has ended.
 fn Buffer.read_more(edit self, mailing: Mailing, most: Size) {
@@ -81,6 +85,26 @@ fn Buffer.read_lines(edit self, mailing: Mailing, from: Size, to: Size) -> (Size
     if last < @end { return (start, last + 1, first + start - margin) }
     @read_more(mailing, 16 * overrun_bytes)
   }
+}
+
+// Returns the lines that end in the first chunk.
+pub fn Mailing.sample(self) -> Mailing {
+  var text = List.filled(min(@size, @chunk_bytes), u8(0))
+  @read_into(0, edit text)
+  text.truncate(text.find_last('\n') else 0)
+  Mailing.in_memory(text)
+}
+
+// Returns the id of the statement that a scan found at this position.
+pub fn Mailing.id_at(self, position: Size) -> Text {
+  var buffer = Buffer { next_position: position }
+  while not buffer.bytes[..buffer.end].has('|') and buffer.next_position < @size {
+    buffer.read_more(self, buffer.end)
+  }
+
+  @fail_if_changed()
+  (head, _) = buffer.bytes[margin..buffer.end].cut('|')
+  (head.words().first() else panic("the line was read as a statement")).utf8_lossy()
 }
 
 // Lines are only counted once there's a mistake to report.

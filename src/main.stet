@@ -73,38 +73,38 @@ fn print(text: Str) {
   }
 }
 
-fn chosen_layout(job: Job, mailing: [Statement], choice: LayoutChoice) -> Layout {
+fn chosen_layout(job: Job, mailing: Mailing, choice: LayoutChoice) -> Layout {
   if choice.layout is some(name) {
-    return job.layouts.first_where(layout => layout.name == name)
-      else fail Failure.bad_input("the job has no layout named {name}")
+    return job.layouts.first_where(layout => layout.name == name) else {
+      _ = mailing.select(job.insert_names(), _ => false)  // A bad line is reported first.
+      fail Failure.bad_input("the job has no layout named {name}")
+    }
   }
 
-  ranked = comparison.ranking(comparison.compare(job, mailing))
+  ranked = comparison.ranking(comparison.totals_by_layout(job, mailing))
   job.layouts[ranked.first() else fail Failure.rules_broken(all_ruled_out)]
 }
 
-fn show_comparison(job: Job, mailing: [Statement], listing: Listing) {
-  totals = comparison.compare(job, mailing)
-  print(report.compared(job, mailing, totals, listing.top))
-  if not totals.any(each => each.is_usable()) { fail Failure.rules_broken(all_ruled_out) }
+fn show_comparison(job: Job, mailing: Mailing, listing: Listing) {
+  found = comparison.compare(job, mailing)
+  print(report.compared(job, mailing, found, listing.top))
+  if not found.totals.any(each => each.is_usable()) { fail Failure.rules_broken(all_ruled_out) }
 }
 
 // Prints nothing unless every statement can be sent, so that a part can't be taken for the whole.
-fn show_manifest(job: Job, mailing: [Statement], layout: Layout) {
-  totals = comparison.compare(Job { ..job, layouts: [layout] }, mailing)[0]
+fn show_manifest(job: Job, mailing: Mailing, layout: Layout) {
+  totals = comparison.totals_by_layout(Job { ..job, layouts: [layout] }, mailing)[0]
   if not totals.is_usable() {
     fail Failure.rules_broken(report.why_ruled_out(layout, totals, mailing))
   }
 
+  all = mailing.select(job.insert_names(), _ => true)
   print(manifest.header)
-  for part in manifest.rows(job, layout, mailing) { print(part) }
+  for part in manifest.rows(job, layout, all) { print(part) }
 }
 
-fn show_pages(job: Job, mailing: Mailing, id: Str, choice: LayoutChoice) {
-  // Finding the best layout still takes the whole mailing in memory.
-  kept = mailing.select(job.insert_names(), other => choice.layout is none or other == id.bytes)
-  layout = chosen_layout(job, kept, choice)
-  found = kept.filter(statement => statement.id == id)
+fn show_pages(job: Job, mailing: Mailing, id: Str, layout: Layout) {
+  found = mailing.select(job.insert_names(), other => other == id.bytes)
   if found.is_empty() { fail Failure.bad_input("the mailing has no statement {id}") }
   for statement in found {
     laid_out = pages.paginate(statement, job.rules, layout.geometry)
@@ -115,24 +115,22 @@ fn show_pages(job: Job, mailing: Mailing, id: Str, choice: LayoutChoice) {
 
 fn run(command: Command) {
   match command {
-    :compare(job_file, mailing_file, listing) => with_inputs(
-      job_file,
-      mailing_file,
-      (job, source) => {
-        mailing = source.select(job.insert_names(), _ => true)
-        show_comparison(job, mailing, listing)
-      },
-    )
+    :compare(job_file, mailing_file, listing) =>
+      with_inputs(job_file, mailing_file, (job, mailing) => show_comparison(job, mailing, listing))
     :manifest(job_file, mailing_file, choice) => with_inputs(
       job_file,
       mailing_file,
-      (job, source) => {
-        mailing = source.select(job.insert_names(), _ => true)
+      (job, mailing) => {
         show_manifest(job, mailing, chosen_layout(job, mailing, choice))
       },
     )
-    :pages(job_file, mailing_file, id, choice) =>
-      with_inputs(job_file, mailing_file, (job, mailing) => show_pages(job, mailing, id, choice))
+    :pages(job_file, mailing_file, id, choice) => with_inputs(
+      job_file,
+      mailing_file,
+      (job, mailing) => {
+        show_pages(job, mailing, id, chosen_layout(job, mailing, choice))
+      },
+    )
   }
 }
 

@@ -1,5 +1,6 @@
 // The fast paginator, which only counts pages, for a batch of statements under many geometries.
-import ./batch as batches { Batch, Lane, Lanes, lane_count }
+import masks
+import ./batch as batches { Batch, Lane, LaneSet, Lanes, lane_count }
 import ./forward
 import ./pages { Geometry }
 
@@ -7,8 +8,14 @@ import ./pages { Geometry }
 // number. `high` has the upper 16 bits, and is empty unless the batch has more than one window.
 pub data PageCounts { low: List<Lanes> = [], high: List<Lanes> = [] }
 
-pub inline fn PageCounts.at(self, place: Size, lane: Lane) -> Size {
-  Int(@low[place][lane]) + if @high.is_empty() { 0 } else { Int(@high[place][lane]) << 16 }
+pub inline fn PageCounts.at(self, place: Size, lane: Lane) -> u32 {
+  u32(@low[place][lane]) | if @high.is_empty() { 0 } else { u32(@high[place][lane]) << 16 }
+}
+
+pub inline fn PageCounts.printable(self, place: Size) -> LaneSet {
+  low = @low[place]
+  high = @high.get(place) else low
+  masks.bitmask_x32(lane => (low[lane] | high[lane]) != forward.unprintable)
 }
 
 pub type Paginator {

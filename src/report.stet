@@ -1,10 +1,11 @@
 // What the commands print.
 import unicode
-import ./comparison { Totals }
+import ./comparison { Comparison, Totals }
 import ./envelopes { Money }
 import ./job as jobs { Job, Layout }
+import ./mailing as mailings { Mailing }
 import ./pages { Page, Row }
-import ./statements { Statement }
+import ./supplies { Supplies }
 
 pub const unprintable = "rows that must stay together don't fit on a page"
 const unmailable = "no envelope can carry one sheet and the notices"
@@ -57,7 +58,7 @@ fn layout_table(job: Job, totals: [Totals], shown: [Size]) -> Text {
       job.layouts[index].name,
       each.pages.with_commas(),
       each.sheets.with_commas(),
-      each.envelopes.sum().with_commas(),
+      each.envelopes.with_commas(),
       amount(each.materials),
       amount(each.postage),
       amount(each.cost()),
@@ -70,25 +71,25 @@ fn layout_table(job: Job, totals: [Totals], shown: [Size]) -> Text {
 
 fn statement_count(count: Int) -> Text { count.with_noun("statement", "statements") }
 
-pub fn why_ruled_out(layout: Layout, totals: Totals, mailing: [Statement]) -> Text {
+pub fn why_ruled_out(layout: Layout, totals: Totals, mailing: Mailing) -> Text {
   var reasons = List<Text>()
   for (reason, rejects) in [(unprintable, totals.unprintable), (unmailable, totals.unmailable)] {
     first = rejects.first else continue
     others = if rejects.count > 1 { " and {(rejects.count - 1).with_commas()} more" } else { "" }
-    reasons.push("{reason}, in {mailing[first].id}{others}")
+    reasons.push("{reason}, in {mailing.id_at(first)}{others}")
   }
 
   "{layout.name}: {reasons.join("; ")}"
 }
 
-fn supplies(job: Job, totals: Totals) -> Text {
+fn supply_table(job: Job, needed: Supplies) -> Text {
   var lines = List<List<Text>>()
   for kind, envelope in job.envelopes {
-    lines.push(["  envelope", envelope.name, totals.envelopes[kind].with_commas()])
+    lines.push(["  envelope", envelope.name, needed.envelopes[kind].with_commas()])
   }
 
   for kind, insert in job.inserts {
-    lines.push(["  {insert.kind.name}", insert.name, totals.inserts[kind].with_commas()])
+    lines.push(["  {insert.kind.name}", insert.name, needed.inserts[kind].with_commas()])
   }
 
   unicode.format_table(lines, [:left, :left, :right])
@@ -99,14 +100,15 @@ fn left_out(count: Size, top: Size) -> Text {
 }
 
 // Lists up to `top` of the usable layouts, and as many of the others.
-pub fn compared(job: Job, mailing: [Statement], totals: [Totals], top: Size) -> Text {
+pub fn compared(job: Job, mailing: Mailing, found: Comparison, top: Size) -> Text {
+  totals = found.totals
   var parts: List<Text> = [
-    "{statement_count(mailing.size)} under {job.layouts.size.with_noun("layout", "layouts")}\n",
+    "{statement_count(found.statements)} under {job.layouts.size.with_noun("layout", "layouts")}\n",
   ]
   ranked = comparison.ranking(totals)
   if ranked.first() is some(best) {
     parts.push(layout_table(job, totals, ranked.first_items(top)) + left_out(ranked.size, top))
-    parts.push("Best: {job.layouts[best].name}\n{supplies(job, totals[best])}")
+    parts.push("Best: {job.layouts[best].name}\n{supply_table(job, found.supplies)}")
   }
 
   var reasons = List<Text>()

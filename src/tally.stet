@@ -1,0 +1,230 @@
+// What one core has found of a mailing's totals. A statement's cost depends only on its pages and
+// its notices, so statements are just counted by those, and each such bin is packed once.
+import masks
+import ./batch as batches { LaneSet, lane_count }
+import ./bins { Bin, Bins }
+import ./comparison { Rejects, Totals }
+import ./forward { unprintable }
+import ./job as jobs { Job, Layout }
+import ./paginator as paginators { PageCounts, Paginator }
+
+// The bins are settled and dropped if they come to hold this many counts.
+const usual_max_counts = 1 << 22
+
+// What the cores share. Layouts that have the same paper cost the same for as many pages.
+pub type Plan {
+  pub readonly job: Job,
+  pub readonly paginator: Paginator,
+  papers: List<Layout>,
+  paper_of: List<Size>,
+  max_counts: Size,
+}
+
+pub fn Plan.new(job: Job, max_counts: Size = usual_max_counts) -> Plan {
+  var numbers = Map<(Bool, Int, Int), Size>(), papers = List<Layout>()
+  paper_of = job.layouts.map(layout => {
+    paper = (layout.duplex, Int(layout.sheet_grams.units), Int(layout.sheet_price.units))
+    number = numbers.get_or_insert(paper, papers.size)
+    if number == papers.size { papers.push(layout) }
+    number
+  })
+
+  paginator = Paginator(job.layouts.map(layout => layout.geometry))
+  Plan { job, paginator, papers, paper_of, max_counts }
+}
+
+pub data Label { position: Size, tag_set: u32, class: u32 }
+
+// Statements that have the same notices. If an envelope can carry those with one sheet, then it can
+// carry any later sheet too, so the number of pages never decides whether they can be mailed.
+type Class { tags: List<Size>, unmailable_layouts: List<Size> }
+
+// How many statements are in a bin at each of the paginator's places. None is over `most`.
+type BinCounts { by_place: List<u16>, most: Int = 0 }
+
+pub type Tally {
+  classes: List<Class> = [],
+  class_numbers: Map<List<Size>, u32> = Map(),
+  bins: Bins = Bins(),
+  bin_counts: List<BinCounts> = [],
+  unprintable_by_place: List<Rejects>,
+  totals: List<Totals>,
+
+  // These are scratch space, with a batch's lanes at each place.
+  uncounted: List<LaneSet>,
+  alike: List<LaneSet>,
+}
+
+pub fn Tally.new(plan: Plan) -> Tally {
+  places = plan.paginator.place_count
+  Tally {
+    unprintable_by_place: List.filled(places, Rejects {}),
+    totals: List.filled(plan.job.layouts.size, Totals {}),
+    uncounted: List.filled(places, 0),
+    alike: List.filled(places, 0),
+  }
+}
+
+pub fn Tally.class_of(edit self, plan: Plan, all_tags: [Size]) -> u32 {
+  tags = all_tags.filter(tag => plan.job.inserts[tag].kind is :notice)
+  if @class_numbers.get(tags) is some(known) { return known }
+
+  can_mail = plan.papers.map(paper => plan.job.pack(paper, tags, 1) is not none)
+  var unmailable_layouts = List<Size>()
+  for layout, paper in plan.paper_of {
+    if not can_mail[paper] { unmailable_layouts.push(layout) }
+  }
+
+  @class_numbers[tags] = u32(@classes.size)
+  @classes.push(Class { tags, unmailable_layouts })
+  u32(@classes.size - 1)
+}
+
+// An unmailable statement adds nothing, since it was counted with its batch.
+fn totals_for_one(job: Job, layout: Layout, tags: [Size], pages: Size) -> Totals {
+  pieces = job.pack(layout, tags, pages) else return Totals {}
+  sheets = pieces.sum(piece => piece.contents.sheets)
+  Totals {
+    pages,
+    sheets,
+    envelopes: pieces.size,
+    materials: layout.sheet_price * sheets + pieces.sum(piece => piece.envelope.price),
+    postage: pieces.sum(piece => piece.postage),
+  }
+}
+
+// Moves a bin's statements into the totals.
+fn Tally.settle(edit self, plan: Plan, number: Size) {
+  bin = @bins.all[number]
+  each =
+    plan.papers.map(paper => totals_for_one(plan.job, paper, @classes[bin.kind].tags, bin.pages))
+  edit counts = @bin_counts[number]
+  for layout, place in plan.paginator.places {
+    count = counts.by_place[place]
+    if count > 0 {
+      @totals[layout].add_mailed(each[plan.paper_of[layout]], count)
+    }
+  }
+
+  counts.by_place.fill(0)
+  counts.most = 0
+}
+
+fn Tally.settle_all(edit self, plan: Plan) {
+  for number in 0..@bin_counts.size { @settle(plan, number) }
+  (@bins, @bin_counts) = (Bins(), [])
+}
+
+// Adds those of the `alike` lanes that are among `lanes`.
+inline fn Tally.add_to_bin(edit self, plan: Plan, bin: Bin, lanes: LaneSet) {
+  number = @bins.number(bin)
+  if number == @bin_counts.size {
+    @bin_counts.push(BinCounts { by_place: List.filled(@alike.size, 0) })
+  }
+
+  if @bin_counts[number].most > u16.max_value() - lane_count { @settle(plan, number) }
+
+  edit counts = @bin_counts[number]
+  counts.most += lanes.count_ones()  // So none of these wraps.
+  edit by_place = counts.by_place[..@alike.size]
+  for place, alike in @alike { by_place[place] +%= u16((alike & lanes).count_ones()) }
+}
+
+// Moves the lanes that have this many pages from `uncounted` to `alike`, and returns them all.
+inline fn Tally.find_alike(edit self, counts: PageCounts, pages: u32) -> LaneSet {
+  edit alike = @alike[..counts.low.size]
+  edit uncounted = @uncounted[..alike.size]
+  for place, low in counts.low {
+    alike[place] = masks.bitmask_x32(lane => low[lane] == u16.wrap(pages))
+  }
+
+  for place, high in counts.high {
+    alike[place] &= masks.bitmask_x32(lane => high[lane] == u16(pages >> 16))
+  }
+
+  var anywhere: LaneSet = 0
+  for place in 0..alike.size {
+    alike[place] &= uncounted[place]
+    uncounted[place] ^= alike[place]
+    anywhere |= alike[place]
+  }
+
+  anywhere
+}
+
+fn reject(edit rejects: Rejects, labels: [Label], lanes: LaneSet, earliest: Size) {
+  rejects.count += lanes.count_ones()
+  if lanes == 0 or (rejects.first is some(first) and first < earliest) { return }
+  for lane, label in labels {
+    if batches.has(lanes, lane) { rejects.add(Rejects { first: label.position }) }
+  }
+}
+
+fn earliest_of(labels: [Label]) -> Size {
+  labels.min_by(label => label.position)?.position else panic("a batch has a statement")
+}
+
+simd fn Tally.reject_unmailable(
+  edit self,
+  plan: Plan,
+  labels: [Label],
+  counts: PageCounts,
+  class: u32,
+  lanes: LaneSet,
+) {
+  earliest = earliest_of(labels)
+  for layout in @classes[class].unmailable_layouts {
+    printed = lanes & counts.printable(plan.paginator.places[layout])
+    reject(edit @totals[layout].unmailable, labels, printed, earliest)
+  }
+}
+
+// Statements of about one length have just a few different counts, so this takes each in turn and
+// finds all of its lanes at once.
+pub simd fn Tally.add_batch(edit self, plan: Plan, labels: [Label], counts: PageCounts) {
+  var class_by_lane = [u32(0); lane_count]
+  for lane, label in labels { class_by_lane[lane] = label.class }
+
+  used = u32((u64(1) << labels.size) - 1)
+  var found = [(u32(0), u32(0)); lane_count], class_count: Size = 0, left = used
+  while left != 0 {
+    class = class_by_lane[masks.first_set_bit(left)]
+    lanes = left & masks.bitmask_x32(lane => class_by_lane[lane] == class)
+    found[class_count] = (class, lanes)
+    class_count += 1
+    left ^= lanes
+    if @classes[class].unmailable_layouts.size > 0 {
+      @reject_unmailable(plan, labels, counts, class, lanes)
+    }
+  }
+
+  @uncounted.fill(used)
+  while @uncounted.find_where(lanes => lanes != 0) is some(first) {
+    pages = counts.at(first, masks.first_set_bit(@uncounted[first]))
+    anywhere = @find_alike(counts, pages)
+    if pages == unprintable {
+      earliest = earliest_of(labels)
+      for place, lanes in @alike {
+        reject(edit @unprintable_by_place[place], labels, lanes, earliest)
+      }
+
+      continue
+    }
+
+    for (class, lanes) in found[..class_count] {
+      if lanes & anywhere != 0 { @add_to_bin(plan, Bin { kind: class, pages }, lanes) }
+    }
+  }
+
+  if @bin_counts.size * @alike.size > plan.max_counts { @settle_all(plan) }
+}
+
+// Returns the totals for each layout.
+pub fn Tally.finish(take self, plan: Plan) -> List<Totals> {
+  @settle_all(plan)
+  for layout, place in plan.paginator.places {
+    @totals[layout].unprintable = @unprintable_by_place[place]
+  }
+
+  @totals
+}
