@@ -1,5 +1,6 @@
 // The postplan command. Only this module reads files or prints.
 import cli
+import cores
 import io
 import system
 import ./comparison
@@ -36,6 +37,9 @@ type Failure = rules_broken(Text) | bad_input(Text) | output_lost(Text)
 
 const all_ruled_out = "every layout is ruled out"
 
+// This is a few hundred kilobytes of a manifest.
+const parts_per_write = 8
+
 fn open_mailing(path: Path?) -> Mailing {
   file = match path {
     some(named) => io.open(named)
@@ -67,7 +71,7 @@ fn with_inputs(
   }
 }
 
-fn print(text: Str) {
+fn print(text: [u8]) {
   io.with_stdout(add => add(text)) catch e {
     fail Failure.output_lost("the output is incomplete: {e.text()}")
   }
@@ -93,14 +97,21 @@ fn show_comparison(job: Job, mailing: Mailing, listing: Listing) {
 
 // Prints nothing unless every statement can be sent, so that a part can't be taken for the whole.
 fn show_manifest(job: Job, mailing: Mailing, layout: Layout) {
-  totals = comparison.totals_by_layout(Job { ..job, layouts: [layout] }, mailing)[0]
-  if not totals.is_usable() {
+  prepared = manifest.prepare(job, layout, mailing) else {
+    totals = comparison.totals_by_layout(Job { ..job, layouts: [layout] }, mailing)[0]
     fail Failure.rules_broken(report.why_ruled_out(layout, totals, mailing))
   }
 
-  all = mailing.select(job.insert_names(), _ => true)
+  // One core prints while the others write out the rows that come next.
   print(manifest.header)
-  for part in manifest.rows(job, layout, all) { print(part) }
+  runs = prepared.parts.chunks(parts_per_write).list()
+  _ = cores.fold(
+    runs,
+    :in_order,
+    0,
+    parts => prepared.rows(parts),
+    (edit _, take rows) => print(rows),
+  )
 }
 
 fn show_pages(job: Job, mailing: Mailing, id: Str, layout: Layout) {

@@ -1,0 +1,60 @@
+import sim
+import ./pages
+import ./samples
+import ./statements { Statement }
+
+const demo: [u8] = embed "../demo/job.json"
+
+// Takes one statement at a time through the plain paginator.
+fn plain_rows(job: Job, layout: Layout, all: [Statement]) -> Text? {
+  var writer = csv.Writer.for_programs(',', line_ending: :lf)
+  for statement in all {
+    laid_out = try pages.paginate(statement, job.rules, layout.geometry)
+    for index, piece in try job.pack(layout, statement.tags, laid_out.size) {
+      var cells: List<Text> = [statement.id, "{laid_out.size}", "{index + 1}", piece.envelope.name]
+      cells.append(["{piece.contents.sheets}", "{piece.grams()}", "{piece.postage}"])
+      for kind in InsertKind.all {
+        chosen = piece.contents.inserts.filter(insert => insert.kind == kind)
+        cells.push(chosen.map(insert => insert.name).join(" "))
+      }
+
+      writer.write_row(cells)
+    }
+  }
+
+  writer.take_text()
+}
+
+// Neighbors often share a beginning, which may be longer than a vector.
+fn any_id() -> Text {
+  "{sim.one_of(["A-1", "A-1", "-", "#1", "a,", "\"", "é"])}{"0".repeat(sim.one_of([0, 1, 12, 13, 28, 29, 300]))}"
+    + sim.one_of(["", "7", "8", ","])
+}
+
+test "the rows match those of one statement at a time" (_run: u16) {
+  job = Job { ..jobs.parse(demo), rules: samples.any_rules() }
+  layout = Layout {
+    ..job.layouts[0],
+    geometry: sim.one_of([
+      samples.any_geometry(),
+      pages.Geometry { first_page: 9, later_pages: 40 },
+    ]),
+    sheet_grams: envelopes.Grams.units(sim.one_of([5000, 300_000, 480_000])),
+  }
+
+  all = List.filled_by(Sim.below(40), _ => Statement {
+    ..samples.any_statement(5),
+    id: any_id(),
+    tags: List.filled_by(Sim.below(3), _ => Size(Sim.below(job.inserts.size))),
+  })
+
+  text = samples.written(all, job.insert_names())
+  prepared = prepare(job, layout, Mailing.in_memory(text.bytes, sim.one_of([100_000, 700])))
+  expect prepared.map(found => found.rows(found.parts).utf8_lossy()) == plain_rows(job, layout, all)
+}
+
+test "there can be more bins than 16 bits can number" {
+  var part = Part { position: 0, ids: [], low: [0, 0, 0] }
+  for index, number in [7, 70_000, 65_535] { part.set_bin(index, number) }
+  expect [part.bin(0), part.bin(1), part.bin(2)] == [7, 70_000, 65_535]
+}
