@@ -1,5 +1,6 @@
 // The fast paginator, which only counts pages, for a batch of statements under many geometries.
 import masks
+import ./backward { Depths }
 import ./batch as batches { Batch, Lane, LaneSet, Lanes, lane_count }
 import ./forward
 import ./pages { Geometry }
@@ -18,29 +19,63 @@ pub inline fn PageCounts.printable(self, place: Size) -> LaneSet {
   masks.bitmask_x32(lane => (low[lane] | high[lane]) != forward.unprintable)
 }
 
+// Going backward pays if this many geometries share a padding and a gap.
+const min_family_size = 4
+
 pub type Paginator {
-  groups: List<forward.Group>,
   pub readonly places: List<Size>,  // This has each geometry's place among the counts.
   pub readonly place_count: Size,
+
+  // The groups cover every place, but the families are quicker for all but the first few.
+  groups: List<forward.Group>,
+  groups_needed: Size,
+  families: backward.Plan,
 }
 
 pub fn Paginator.new(geometries: [Geometry]) -> Paginator {
+  distinct = Set.of(geometries).keys().sorted_by(geometry => geometry.row_padding)
+  var placed = distinct.filter(geometry => not backward.can_count(geometry))
+  var families = backward.Plan()
+  for _, family in distinct.filter(backward.can_count)
+      .group_by(each => (each.row_padding, each.section_gap)) {
+    if family.size < min_family_size { placed.extend(family) } else { families.add_family(family) }
+  }
+
+  groups_needed = placed.size.ceil_div(forward.group_size)
+  while placed.size < groups_needed * forward.group_size { placed.push(placed[0]) }
+  placed.extend(families.geometries)
+
   var numbers = Map<Geometry, Size>()
-  places = geometries.map(geometry => numbers.get_or_insert(geometry, numbers.size))
-  groups = numbers.keys().chunks(forward.group_size).map(forward.Group.of)
-  Paginator { place_count: groups.size * forward.group_size, groups, places }
+  for place, geometry in reverse placed { numbers[geometry] = place }
+  Paginator {
+    places: geometries.map(
+      geometry => numbers.get(geometry) else panic("each geometry was placed")
+    ),
+    place_count: placed.size,
+    groups: placed.chunks(forward.group_size).map(forward.Group.of),
+    groups_needed,
+    families,
+  }
 }
 
-// `rows` are those that the batch was loaded from.
-pub fn Paginator.count_pages(self, edit batch: Batch, rows: [u16], edit counts: PageCounts) {
+// `rows` are those that the batch was loaded from, and `depths` is scratch space.
+pub fn Paginator.count_pages(
+  self,
+  edit batch: Batch,
+  rows: [u16],
+  edit depths: Depths,
+  edit counts: PageCounts,
+) {
   counts.low.grow_to(@place_count, [0; lane_count])
   counts.high.clear()
   if batch.row_count <= batch.window_rows {
-    return forward.count_one_window(@groups, batch, edit counts.low)
+    forward.count_one_window(@groups[..@groups_needed], batch, edit counts.low)
+    @families.count(batch, edit depths, edit counts.low[@groups_needed * forward.group_size..])
+    return
   }
 
   counts.high.grow_to(@place_count, [0; lane_count])
-  for place, pages in forward.count_many_windows(@groups, edit batch, rows) {
+  for place, pages in forward.count_many_windows(@groups, edit batch, rows)[..@place_count] {
     for lane in 0..lane_count {
       counts.low[place][lane] = u16.wrap(pages[lane])
       counts.high[place][lane] = u16(pages[lane] >> 16)

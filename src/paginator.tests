@@ -83,3 +83,51 @@ test "a statement can have more pages than a lane can count" {
     Geometry { first_page: 2, later_pages: 2 },
   ])
 }
+
+// Returns every combination of these heights of the pages.
+fn family(base: Geometry, first_pages: [Int], later_pages: [Int]) -> List<Geometry> {
+  later_pages.flat_map(later => first_pages.map(first => {
+    Geometry { ..base, first_page: u16(first), later_pages: u16(later) }
+  }))
+}
+
+test "they match for families of geometries, which are counted backward" (_run: u16) {
+  batch = List.filled_by(1 + Sim.below(4), _ => samples.any_statement(sim.one_of([3, 12])))
+  families = List.filled_by(
+    1 + Sim.below(3),
+    _ => family(
+      samples.any_geometry(),
+      List.filled_by(1 + Sim.below(3), _ => Sim.below(30)),
+      List.filled_by(1 + Sim.below(18), _ => 10 + Sim.below(50)),
+    ),
+  )
+
+  expect_plain_counts(batch, samples.any_rules(), families.flatten())
+}
+
+test "they match where a family's depths wrap" (_run: u16) {
+  gap = sim.one_of([0, 700, 12_000])
+  most = 32_767 - gap
+  base = Geometry {
+    first_page: 0,
+    later_pages: 0,
+    row_padding: u16(sim.one_of([0, 1000])),
+    section_gap: u16(gap),
+  }
+
+  geometries = family(base, [sim.one_of([0, most - 2]), most - 1, most], [most - 1, most, most + 1])
+  expect Paginator(geometries).families.geometries.size == 5
+
+  unit = u16(sim.one_of([300, 1500, 3276, 6000]))
+  batch = List.filled_by(1 + Sim.below(6), _ => {
+    var statement = samples.any_statement(12)
+    for edit section in statement.sections {
+      section.heading *= sim.one_of([1, unit])
+      section.entries = section.entries.map(entry => Height(entry * unit))
+    }
+
+    statement
+  })
+
+  expect_plain_counts(batch, sim.one_of([Rules {}, samples.any_rules()]), geometries)
+}

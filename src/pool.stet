@@ -1,4 +1,5 @@
 // Statements wait in pools until there are enough to sort into batches of about the same length.
+import ./backward { Depths }
 import ./batch as batches { Batch, Span, lane_count }
 import ./paginator as paginators { PageCounts, Paginator }
 
@@ -16,6 +17,7 @@ type Pool<T> { rows: List<u16> = [], used: Size = 0, spans: List<Span> = [], lab
 pub type Pools<T> {
   by_length: List<Pool<T>> = [Pool<T> {}, Pool<T> {}],
   batch: Batch,
+  depths: Depths = Depths(),
   counts: PageCounts = PageCounts {},
 }
 
@@ -57,7 +59,7 @@ fn Pools.paginate<T: Plain>(
     }
 
     @batch.load(pool.rows, spans)
-    paginator.count_pages(edit @batch, pool.rows, edit @counts)
+    paginator.count_pages(edit @batch, pool.rows, edit @depths, edit @counts)
     counted(labels, @counts)
   }
 
