@@ -7,10 +7,14 @@
 import masks
 import ./batch as batches { Batch, Lanes, has, lane_count }
 import ./forward { unprintable }
-import ./pages { Geometry, Padding, Room }
+import ./pages { Geometry, Padding, Room, max_padding }
+import ./statements { max_height }
 
 // This many passes share a trip up the rows, which is as many as the registers hold.
 const max_passes = 12
+
+// Rows that need no visit are skipped this many at a time.
+const max_hop = 3
 
 // A first page that's no taller than the others can't take the place of two of them, or hold rows
 // that they can't. And while depths wrap at 16 bits, those that are compared have to be nearer than
@@ -20,14 +24,20 @@ pub fn can_count(geometry: Geometry) -> Bool {
     and 2 * (Int(geometry.later_pages) + geometry.section_gap) <= u16.max_value()
 }
 
+// A row and its heading never wrap.
+claim 2 * (max_height + max_padding) <= u16.max_value()
+
+const no_depth: Lanes = [0; lane_count]
+
 // How far down each row would be, if its statement were on one endless page with no gaps.
 pub type Depths {
   feet: List<Lanes> = [],
-  tops: List<Lanes> = [],  // This is where a page would start, if it had to take this row over.
-  // This is how many have begun. Each adds a gap, and so does the first.
-  sections: List<Lanes> = [],
-  // This is the least room on which the statement can be printed.
-  tallest: Lanes = [0; lane_count],
+  tops: List<Lanes> = [],      // This is where a page would start, if it took this row over.
+  sections: List<Lanes> = [],  // Each that has begun adds a gap, and here even the first does.
+
+  // These are the least room on which each statement can be printed, and on which they all can.
+  least_room: Lanes = no_depth,
+  room_for_all: u16 = 0,
 }
 
 pub fn Depths.new() -> Depths { Depths {} }
@@ -43,17 +53,15 @@ simd fn Depths.measure(edit self, batch: Batch, padding: Padding) {
   (present, headings, resumes) =
     (batch.present[..count], batch.headings[..count], batch.resumes[..count])
 
-  var foot: Lanes = [0; lane_count]
-  var section: Lanes = [0; lane_count]
-  var heading: Lanes = [0; lane_count]
-  var at_top: Lanes = [0; lane_count], tallest: Lanes = [0; lane_count]
+  var foot = no_depth, section = no_depth, heading = no_depth, at_top = no_depth
+  var tallest = no_depth
   for row, height in batch.heights[..count] {
     (is_present, is_heading, may_resume) = (present[row], headings[row], resumes[row])
+    is_kept = ~(is_heading | may_resume)
     for lane in 0..lane_count {
-      padded = if has(is_present, lane) { height[lane].saturating_add(padding) } else { 0 }
-      above = if has(may_resume, lane) { heading[lane] } else { at_top[lane] }
-      stacked = above.saturating_add(padded)
-      at_top[lane] = if has(is_heading, lane) { padded } else { stacked }
+      padded = if has(is_present, lane) { height[lane] +% padding } else { 0 }
+      leading = if has(may_resume, lane) { padded +% heading[lane] } else { padded }
+      at_top[lane] = if has(is_kept, lane) { at_top[lane].saturating_add(padded) } else { leading }
       heading[lane] = if has(is_heading, lane) { padded } else { heading[lane] }
       section[lane] = if has(is_heading, lane) { section[lane] +% 1 } else { section[lane] }
       tallest[lane] = max(tallest[lane], at_top[lane])
@@ -64,7 +72,7 @@ simd fn Depths.measure(edit self, batch: Batch, padding: Padding) {
     for lane in 0..lane_count { tops[row][lane] = foot[lane] -% at_top[lane] }
   }
 
-  @tallest = tallest
+  (@least_room, @room_for_all) = (tallest, batches.greatest(tallest))
 }
 
 inline fn with_gaps(depths: Lanes, sections: Lanes, gap: Room) -> Lanes {
@@ -79,78 +87,140 @@ data Pass { later_pages: Room, first_feet: List<u16> }
 // The passes are in order of height, and `first_foot` is the least of all of theirs.
 data Trip { padding: Padding, gap: Room, passes: List<Pass>, first_foot: u16, place_count: Size }
 
-// Returns how many rows are above those that fit on every lane's last page. It's at most `most`.
-inline fn Trip.rows_above_last_page(self, depths: Depths, end: Lanes, most: Size) -> Size {
-  (tops, sections) = (depths.tops[..most], depths.sections[..most])
+// Returns a number of rows that always fit on a later page, or else 1.
+inline fn Trip.stride(self, batch: Batch, depths: Depths) -> Int {
+  spare = @passes[0].later_pages.saturating_sub(depths.room_for_all)
+  1 + Int(u32(spare) / (u32(batch.tallest_row) + @padding + @gap))
+}
+
+// Returns the rows to visit. Those above fit on every first page, and those below on every last
+// page.
+inline fn Trip.middle_rows(
+  self,
+  depths: Depths,
+  end: Lanes,
+  most: Size,
+  stride: Int,
+) -> (Size, Size) {
+  (feet, tops, sections) = (depths.feet[..most], depths.tops[..most], depths.sections[..most])
+  hop = min(stride, max_hop)
   room = @passes[0].later_pages
-  for row in reverse 0..most {
-    top = with_gaps(tops[row], sections[row], @gap)
-    if masks.bitmask_x32(lane => end[lane] -% top[lane] > room) != 0 { return row + 1 }
+  var from: Size = 0, to = most
+  while to >= hop {
+    top = with_gaps(tops[to - hop], sections[to - hop], @gap)
+    if masks.bitmask_x32(lane => end[lane] -% top[lane] > room) != 0 { break }
+    to -= hop
   }
 
-  0
-}
-
-// Returns how many rows fit on every first page in every lane, up to `most`.
-inline fn Trip.rows_on_first_page(self, depths: Depths, most: Size) -> Size {
-  (feet, sections) = (depths.feet[..most], depths.sections[..most])
-  for row in 0..most {
-    foot = with_gaps(feet[row], sections[row], @gap)
-    if masks.bitmask_x32(lane => foot[lane] > @first_foot) != 0 { return row }
+  while from + hop <= to {
+    foot = with_gaps(feet[from + hop - 1], sections[from + hop - 1], @gap)
+    if masks.bitmask_x32(lane => foot[lane] > @first_foot) != 0 { break }
+    from += hop
   }
 
-  most
+  (from, to)
 }
 
-// Makes n passes at once. Any that are spare repeat the last.
-inline fn Trip.count<n>(self, depths: Depths, end: Lanes, row_count: Size, edit counts: [Lanes]) {
-  var rooms = [[u16(0); lane_count]; n]
+// Makes n passes at once. Any that are spare repeat the last. Returns the row that it went up from.
+inline fn Trip.count<n>(
+  self,
+  batch: Batch,
+  depths: Depths,
+  most_rows: Size,
+  edit counts: [Lanes],
+) -> Size {
+  var rooms = [no_depth; n]
   for pass in 0..n {
     rooms[pass] = [@passes[min(pass, @passes.size - 1)].later_pages; lane_count]
   }
 
-  var page_feet = [end; n], pages = [[u16(1); lane_count]; n]
-  (feet, tops, sections) =
-    (depths.feet[..row_count], depths.tops[..row_count], depths.sections[..row_count])
-  for row in reverse @rows_on_first_page(depths, row_count)..row_count {
-    foot = with_gaps(feet[row], sections[row], @gap)
-    top = with_gaps(tops[row], sections[row], @gap)
-
-    // The rest fits on any first page.
+  // Heights are measured up from `base`, which moves with each stride, so that they don't wrap. A
+  // ceiling is how high the open page can reach.
+  last = batch.row_count - 1
+  var base = with_gaps(depths.feet[last], depths.sections[last], @gap)
+  var ceilings = copy rooms, pages = [[u16(1); lane_count]; n]
+  stride = @stride(batch, depths)
+  (from, to) = @middle_rows(depths, base, most_rows, stride)
+  (feet, tops, sections) = (depths.feet[..to], depths.tops[..to], depths.sections[..to])
+  var below = to
+  while below > from {
+    next_base = with_gaps(feet[below - 1], sections[below - 1], @gap)
     for pass in 0..n {
       for lane in 0..lane_count {
-        is_full = page_feet[pass][lane] -% top[lane] > rooms[pass][lane]
-        page_feet[pass][lane] = if is_full { foot[lane] } else { page_feet[pass][lane] }
-        pages[pass][lane] = if is_full { pages[pass][lane] +% 1 } else { pages[pass][lane] }
+        ceilings[pass][lane] = ceilings[pass][lane].saturating_sub(base[lane] -% next_base[lane])
       }
     }
+
+    base = next_base
+    above = max(below - stride, from)
+    for row in reverse above..below {
+      var foot = no_depth, top = no_depth
+      for lane in 0..lane_count {
+        without_gaps = base[lane] -% sections[row][lane] *% @gap
+        (foot[lane], top[lane]) = (without_gaps -% feet[row][lane], without_gaps -% tops[row][lane])
+      }
+
+      for pass in 0..n {
+        for lane in 0..lane_count {
+          ceiling = ceilings[pass][lane]
+          ceilings[pass][lane] = if top[lane] > ceiling {
+            foot[lane] +% rooms[pass][lane]
+          } else {
+            ceiling
+          }
+        }
+      }
+    }
+
+    // A stride can open only one page, and none in a lane that had no rows below it.
+    has_begun = batch.present[..batch.row_count].get(below) else 0
+    var one = no_depth
+    for lane in 0..lane_count {
+      one[lane] = if has(has_begun, lane) { 1 } else { 0 }
+    }
+
+    for pass in 0..n {
+      for lane in 0..lane_count {
+        so_far = pages[pass][lane]
+        pages[pass][lane] = if ceilings[pass][lane] >= rooms[pass][lane] {
+          so_far +% one[lane]
+        } else {
+          so_far
+        }
+      }
+    }
+
+    below = above
   }
 
   // The page that's still open is the first, if a first page reaches down to its foot. Counts never
   // wrap, since a window has too few rows.
   var place: Size = 0
   for pass in 0..n {
+    var foot = no_depth, count = no_depth
     for lane in 0..lane_count {
-      is_printable = depths.tallest[lane] <= rooms[pass][lane]
-      pages[pass][lane] = if is_printable { pages[pass][lane] } else { unprintable }
-      page_feet[pass][lane] = if is_printable { page_feet[pass][lane] } else { 0 }
+      is_printable = depths.least_room[lane] <= rooms[pass][lane]
+      count[lane] = if is_printable { pages[pass][lane] } else { unprintable }
+      foot[lane] = if is_printable {
+        base[lane] +% rooms[pass][lane] -% ceilings[pass][lane]
+      } else {
+        0
+      }
     }
 
     if pass < @passes.size {
-      for first_foot in @passes[pass].first_feet {
-        edit found = counts[place]
+      first_feet = @passes[pass].first_feet
+      for at, edit found in counts[place..place + first_feet.size] {
         for lane in 0..lane_count {
-          found[lane] = if page_feet[pass][lane] > first_foot {
-            pages[pass][lane] +% 1
-          } else {
-            pages[pass][lane]
-          }
+          found[lane] = if foot[lane] > first_feet[at] { count[lane] +% 1 } else { count[lane] }
         }
-
-        place += 1
       }
+
+      place += first_feet.size
     }
   }
+
+  to
 }
 
 pub type Plan { trips: List<Trip> = [], pub readonly geometries: List<Geometry> = [] }
@@ -183,22 +253,19 @@ pub fn Plan.add_family(edit self, family: [Geometry]) {
 pub simd fn Plan.count(self, batch: Batch, edit depths: Depths, edit counts: [Lanes]) {
   require 0 < batch.row_count <= batch.window_rows
 
-  last = batch.row_count - 1
   var place: Size = 0, row_count: Size = 0
   for index, trip in @trips {
     is_new_padding = index == 0 or @trips[index - 1].padding != trip.padding
     if is_new_padding { depths.measure(batch, trip.padding) }
     if is_new_padding or @trips[index - 1].gap != trip.gap { row_count = batch.row_count }
 
-    end = with_gaps(depths.feet[last], depths.sections[last], trip.gap)
-    row_count = trip.rows_above_last_page(depths, end, row_count)
     edit found = counts[place..place + trip.place_count]
-    match trip.passes.size {
-      0..=4 => trip.count<4>(depths, end, row_count, edit found)
-      5..=6 => trip.count<6>(depths, end, row_count, edit found)
-      7..=8 => trip.count<8>(depths, end, row_count, edit found)
-      9..=10 => trip.count<10>(depths, end, row_count, edit found)
-      else => trip.count<max_passes>(depths, end, row_count, edit found)
+    row_count = match trip.passes.size {
+      0..=4 => trip.count<4>(batch, depths, row_count, edit found)
+      5..=6 => trip.count<6>(batch, depths, row_count, edit found)
+      7..=8 => trip.count<8>(batch, depths, row_count, edit found)
+      9..=10 => trip.count<10>(batch, depths, row_count, edit found)
+      else => trip.count<max_passes>(batch, depths, row_count, edit found)
     }
 
     place += trip.place_count

@@ -11,6 +11,12 @@ pub type LaneSet = u32
 
 pub inline fn has(set: LaneSet, lane: Lane) -> Bool { (set >> lane) & 1 != 0 }
 
+pub inline fn greatest(lanes: Lanes) -> u16 {
+  var most: u16 = 0
+  for lane in 0..lane_count { most = max(most, lanes[lane]) }
+  most
+}
+
 // Heights are turned into lanes this many rows at a time, so that a huge statement doesn't take 32
 // times its own size.
 const usual_window_rows = 8192
@@ -33,6 +39,7 @@ pub type Batch {
   marked: List<LaneSet> = [],
 
   pub readonly window_start: Size = 0,
+  pub readonly tallest_row: u16 = 0,       // This is only of the first window.
   pub readonly heights: List<Lanes> = [],  // A lane has any height past its statement's end.
 } where 0 < window_rows <= usual_window_rows, window_rows % lane_count == 0
 
@@ -131,6 +138,18 @@ simd fn Batch.apply_rules(edit self) {
   }
 }
 
+simd fn Batch.find_tallest_row(edit self) {
+  var tallest: Lanes = [0; lane_count]
+  present = @present[..min(@row_count, @window_rows)]
+  for row, height in @heights[..present.size] {
+    for lane in 0..lane_count {
+      tallest[lane] = max(tallest[lane], if has(present[row], lane) { height[lane] } else { 0 })
+    }
+  }
+
+  @tallest_row = greatest(tallest)
+}
+
 // A batch takes as long as its longest statement, so it's best if they're all about as long.
 pub fn Batch.load(edit self, rows: [u16], spans: [Span; lane_count]) {
   @spans = spans
@@ -147,4 +166,5 @@ pub fn Batch.load(edit self, rows: [u16], spans: [Span; lane_count]) {
   }
 
   @apply_rules()
+  @find_tallest_row()
 }
