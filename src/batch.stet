@@ -26,7 +26,7 @@ pub data Span { start: Size = 0, size: Size = 0 }
 
 // The lists only grow, and are used again for the next batch.
 pub type Batch {
-  rules: Rules,
+  pub readonly rules: Rules,
   pub readonly window_rows: Size,
   spans: [Span; lane_count] = [Span {}; lane_count],
   pub readonly row_count: Size = 0,  // This is the longest statement's.

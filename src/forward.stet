@@ -25,6 +25,11 @@ pub type Group {
   later_headroom: ByMember = zeros,
   padding: ByMember = zeros,
   gap: ByMember = zeros,
+
+  // These are the tightest of the members' measures.
+  least_later_pages: Int = max_room,
+  most_padding: Int = 0,
+  most_gap: Int = 0,
 }
 
 pub fn Group.of(geometries: [Geometry]) -> Group {
@@ -35,6 +40,9 @@ pub fn Group.of(geometries: [Geometry]) -> Group {
     group.later_headroom[member] = [geometry.later_pages + 1; lane_count]
     group.padding[member] = [geometry.row_padding; lane_count]
     group.gap[member] = [geometry.section_gap; lane_count]
+    group.least_later_pages = min(group.least_later_pages, geometry.later_pages)
+    group.most_padding = max(group.most_padding, geometry.row_padding)
+    group.most_gap = max(group.most_gap, geometry.section_gap)
   }
 
   group
@@ -104,10 +112,64 @@ inline fn Group.start(self) -> Progress {
   Progress { headroom: @first_headroom, least_headroom: @first_headroom }
 }
 
+// Says that the batch's rows are so short that whatever is kept together fits on a later page, and
+// that no sum wraps.
+inline fn Group.is_roomy_for(self, batch: Batch) -> Bool {
+  row = batch.tallest_row + @most_padding
+  most_kept = 1 + batch.rules.keep_with_heading + batch.rules.keep_with_total
+  most_kept * row <= @least_later_pages and row + @most_gap <= u16.max_value()
+}
+
+// This is `advance` for the usual batch, where it's quicker to add without
+// saturation.
+inline fn count_roomy(group: Group, batch: Batch) -> ByMember {
+  var heading = batch.heights[0], at_top = zeros, headroom = zeros
+  var pages = [[u16(1); lane_count]; group_size]
+  for member in 0..group_size {
+    for lane in 0..lane_count {
+      at_top[member][lane] = heading[lane] +% group.padding[member][lane]
+      headroom[member][lane] =
+        group.first_headroom[member][lane].saturating_sub(at_top[member][lane])
+    }
+  }
+
+  end = batch.row_count
+  (present, headings, resumes) =
+    (batch.present[1..end], batch.headings[1..end], batch.resumes[1..end])
+  for row, height in batch.heights[1..end] {
+    (is_present, is_heading, may_resume) = (present[row], headings[row], resumes[row])
+    for lane in 0..lane_count {
+      heading[lane] = if has(is_heading, lane) { height[lane] } else { heading[lane] }
+    }
+
+    for member in 0..group_size {
+      for lane in 0..lane_count {
+        padding = group.padding[member][lane]
+        padded = if has(is_present, lane) { height[lane] +% padding } else { 0 }
+        above = if has(may_resume, lane) { heading[lane] +% padding } else { at_top[member][lane] }
+        at_top[member][lane] = if has(is_heading, lane) { padded } else { above +% padded }
+
+        needed = if has(is_heading, lane) { padded +% group.gap[member][lane] } else { padded }
+        (left, so_far) = (headroom[member][lane], pages[member][lane])
+        on_next_page = group.later_headroom[member][lane] -% at_top[member][lane]
+        headroom[member][lane] = if needed >= left { on_next_page } else { left -% needed }
+        pages[member][lane] = if needed >= left { so_far +% 1 } else { so_far }
+      }
+    }
+  }
+
+  pages
+}
+
 pub simd fn count_one_window(groups: [Group], batch: Batch, edit counts: [Lanes]) {
   for index, group in groups {
-    progress = advance(group.start(), group, batch)
     edit found = counts[index * group_size..index * group_size + group_size]
+    if group.is_roomy_for(batch) {
+      found.copy_from(count_roomy(group, batch))
+      continue
+    }
+
+    progress = advance(group.start(), group, batch)
     for member in 0..group_size {
       for lane in 0..lane_count {
         pages = progress.breaks[member][lane] +% 1
