@@ -86,13 +86,16 @@ fn Worker.add_scan(edit self, plan: Plan, scan: Scan) {
   }
 
   @share.statements += scan.lines.size
-  for line in scan.lines {
-    class = @class_by_tag_set[line.tag_set]
-    label = Label { position: scan.position(line), tag_set: u32(line.tag_set), class }
-    @pools.add(label, scan.rows[line.first_row..line.end_row], plan.paginator, (labels, counts) => {
-      add_batch(edit @share, edit @tally, plan, labels, counts)
-    })
-  }
+  @pools.add(
+    scan,
+    plan.paginator,
+    (_, line) => Label {
+      position: scan.position(line),
+      tag_set: u32(line.tag_set),
+      class: @class_by_tag_set[line.tag_set],
+    },
+    (labels, counts) => add_batch(edit @share, edit @tally, plan, labels, counts),
+  )
 }
 
 fn Worker.finish(take self, plan: Plan) -> Share {

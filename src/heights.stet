@@ -22,6 +22,9 @@ const block_bytes = 64 - context
 // A block has at most one number for each pair of bytes, so `numbers` has a bit for each pair.
 data Block { odd_before: Size = 0, rows_before: Size = 0, odd: u64 = 0, numbers: u64 = 0 }
 
+// `rows` goes on for at least this many past the last statement's.
+pub const spare_rows = 128
+
 // The lists only grow, and their counts say how much of them is in use.
 pub type Heights {
   pub readonly rows: List<u16> = [],
@@ -186,7 +189,7 @@ pub simd fn Heights.read(edit self, text: [u8], start: Size, end: Size) {
 
   block_count = (end - start).ceil_div(block_bytes)
   @blocks.grow_to(block_count, Block {})
-  @rows.grow_to((block_count + 1) * 32, 0)
+  @rows.grow_to(block_count * block_bytes / 2 + spare_rows, 0)
   @line_ends.grow_to(block_count * 64, 0)
   var row_count: Size = 0, line_count: Size = 0, odd_count: Size = 0
   var classes = Classes {}, findings = Findings {}
@@ -259,7 +262,7 @@ pub inline fn Heights.usual_rows(self, text: [u8], bar: Size, line_end: Size) ->
 pub fn Heights.add(edit self, sections: [Section]) -> (Size, Size) {
   first_row = @row_count
   for section in sections {
-    @rows.grow_to(@row_count + section.entries.size + 2, 0)
+    @rows.grow_to(@row_count + section.entries.size + 2 + spare_rows, 0)
     @push(section.heading | mark)
     for entry in section.entries { @push(entry) }
     if section.total is some(total) { @push(total | mark) }

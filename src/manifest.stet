@@ -91,12 +91,12 @@ fn Worker.add_scan(edit self, paginator: Paginator, scan: Scan) {
   part = u32(@parts.size)
   ids = packed_ids(scan, edit @scratch)
   @parts.push(Part { position: scan.chunk.position, ids, low: List.filled(scan.lines.size, 0) })
-  for index, line in scan.lines {
-    label = Label { part, index: u32(index), tag_set: u32(line.tag_set) }
-    @pools.add(label, scan.rows[line.first_row..line.end_row], paginator, (labels, counts) => {
-      add_batch(edit @parts, edit @bins, labels, counts)
-    })
-  }
+  @pools.add(
+    scan,
+    paginator,
+    (index, line) => Label { part, index: u32(index), tag_set: u32(line.tag_set) },
+    (labels, counts) => add_batch(edit @parts, edit @bins, labels, counts),
+  )
 }
 
 fn insert_names(piece: Piece, kind: InsertKind) -> Text {

@@ -1,8 +1,10 @@
 import sim
 import ./forward { unprintable }
+import ./heights { margin, spare_rows }
 import ./pages { Rules, max_kept_entries, max_padding, max_room }
 import ./pool { Pools }
 import ./samples
+import ./scanner { Chunk, Line, Scan }
 import ./statements { Height, Statement }
 
 const small_window = 2 * lane_count
@@ -20,11 +22,22 @@ fn expect_plain_counts(all: [Statement], rules: Rules, geometries: [Geometry]) {
 fn counted(all: [Statement], take batch: Batch, geometries: [Geometry]) -> List<List<Int>> {
   paginator = Paginator(geometries)
   var pools = Pools.new<Int>(batch), found = List.filled(all.size, List<Int>())
-  for at, statement in all {
-    rows = samples.flat(statement).rows
-    pools.add(at, rows, paginator, (labels, counts) => note(edit found, paginator, labels, counts))
+  var rows = List<u16>(), lines = List<Line>()
+  for statement in all {
+    first_row = rows.size
+    rows.append(samples.flat(statement).rows)
+    lines.push(Line { start: 0, id_start: 0, id_end: 0, tag_set: 0, first_row, end_row: rows.size })
   }
 
+  rows.grow_by(spare_rows, 0xffff)
+  text = List.filled(2 * margin, u8(0))
+  chunk = Chunk { text, start: margin, end: margin, position: 0 }
+  pools.add(
+    Scan { chunk, lines, rows, tag_sets: [] },
+    paginator,
+    (at, _) => at,
+    (labels, counts) => note(edit found, paginator, labels, counts),
+  )
   pools.finish(paginator, (labels, counts) => note(edit found, paginator, labels, counts))
   found
 }
@@ -130,4 +143,11 @@ test "they match where a family's depths wrap" (_run: u16) {
   })
 
   expect_plain_counts(batch, sim.one_of([Rules {}, samples.any_rules()]), geometries)
+}
+
+test "a pool that fills is paginated, and used again" {
+  kinds = List.filled_by(7, entries => uniform(2, entries, 3))
+  geometry = Geometry { first_page: 5, later_pages: 9 }
+  plain = counted(kinds, Batch(Rules {}), [geometry])
+  expect counted(kinds.repeat(330), Batch(Rules {}), [geometry]) == plain.repeat(330)
 }

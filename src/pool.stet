@@ -1,7 +1,9 @@
 // Statements wait in pools until there are enough to sort into batches of about the same length.
 import ./backward { Depths }
 import ./batch as batches { Batch, Span, lane_count }
+import ./heights
 import ./paginator as paginators { PageCounts, Paginator }
+import ./scanner { Line, Scan }
 
 // Long statements are rare, so they have a pool of their own, where they wait for others like them.
 const long_rows = 256
@@ -10,8 +12,13 @@ const long_rows = 256
 const full_count = 64 * lane_count
 const full_rows = 1 << 19
 
+// Rows are copied in runs of this many, so that most statements take the same branches.
+const run_rows = heights.spare_rows
+
+data Waiting<T> { span: Span, label: T }
+
 // `rows` only grows, and `used` says how much of it is in use.
-type Pool<T> { rows: List<u16> = [], used: Size = 0, spans: List<Span> = [], labels: List<T> = [] }
+type Pool<T> { rows: List<u16> = [], used: Size = 0, waiting: List<Waiting<T>> = [] }
 
 // A label is whatever the caller needs to know about a statement once its pages are counted.
 pub type Pools<T> {
@@ -23,18 +30,18 @@ pub type Pools<T> {
 
 pub fn Pools.new<T>(take batch: Batch) -> Pools<T> { Pools<T> { batch } }
 
-// Returns the positions of the spans, shortest first.
-fn by_size(spans: [Span]) -> List<Size> {
-  if spans.any(span => span.size >= long_rows) {
-    return List.filled_by(spans.size, at => Size(at)).sorted_by(at => spans[at].size)
+// Returns the statements' positions, longest first, so that a batch with lanes to spare is short.
+fn by_size<T: Plain>(waiting: [Waiting<T>]) -> List<u16> {
+  if waiting.first() is some(first) and first.span.size >= long_rows {
+    return List.filled_by(waiting.size, at => u16(at)).sorted_by(at => -waiting[at].span.size)
   }
 
-  var next = [Size(0); long_rows + 1], order = List.filled(spans.size, Size(0))
-  for span in spans { next[span.size + 1] += 1 }
-  for size in 0..long_rows { next[size + 1] += next[size] }
-  for at, span in spans {
-    order[next[span.size]] = at
-    next[span.size] += 1
+  var next = [u16(0); long_rows], order = List.filled(waiting.size, u16(0)), longer: u16 = 0
+  for each in waiting { next[each.span.size] += 1 }
+  for size in reverse 0..long_rows { (next[size], longer) = (longer, longer + next[size]) }
+  for at, each in waiting {
+    order[next[each.span.size]] = u16(at)
+    next[each.span.size] += 1
   }
 
   order
@@ -47,46 +54,72 @@ fn Pools.paginate<T: Plain>(
   counted: fn([T], PageCounts),
 ) {
   edit pool = @by_length[which]
-  pool.rows.grow_to(pool.used + lane_count, 0)
-  var order = by_size(pool.spans), labels = List<T>()
-  order.reverse()  // So a batch with lanes to spare has the shortest.
+  var labels = [(pool.waiting.first() else return).label; lane_count]
+  order = by_size(pool.waiting)
   for chosen in order.chunks(lane_count) {
     var spans = [Span {}; lane_count]
-    labels.clear()
     for lane, at in chosen {
-      spans[lane] = pool.spans[at]
-      labels.push(pool.labels[at])
+      (spans[lane], labels[lane]) = (pool.waiting[at].span, pool.waiting[at].label)
     }
 
     @batch.load(pool.rows, spans)
     paginator.count_pages(edit @batch, pool.rows, edit @depths, edit @counts)
-    counted(labels, @counts)
+    counted(labels[..chosen.size], @counts)
   }
 
   pool.used = 0
-  pool.spans.clear()
-  pool.labels.clear()
+  pool.waiting.clear()
 }
 
-// Adds a statement. If that fills its pool, each batch's labels and counts are passed to `counted`.
-pub inline fn Pools.add<T: Plain>(
+// Adds lines until a pool is full. Returns the next line, and which pool that is.
+simd fn Pools.fill<T: Plain>(
   edit self,
-  label: T,
-  rows: [u16],
+  scan: Scan,
+  from: Size,
+  label_of: fn(Size, Line) -> T,
+) -> (Size, Size?) {
+  for index in from..scan.lines.size {
+    line = scan.lines[index]
+    size = line.end_row - line.first_row
+    which = Int(size >= long_rows)
+    edit pool = @by_length[which]
+    start = pool.used
+    pool.used += size
+    if pool.rows.size < pool.used + run_rows { pool.rows.grow_to(pool.used + 32 * run_rows, 0) }
+    for at in 0..size by run_rows {
+      source = scan.rows[line.first_row + at..line.first_row + at + run_rows]
+      edit target = pool.rows[start + at..start + at + run_rows]
+      for vector in 0..run_rows by lane_count {
+        var rows = [u16(0); lane_count]
+        for k in 0..lane_count { rows[k] = source[vector + k] }
+        for k in 0..lane_count { target[vector + k] = rows[k] }
+      }
+    }
+
+    pool.waiting.push(Waiting { span: Span { start, size }, label: label_of(index, line) })
+    count = pool.waiting.size
+    if count == full_count or (pool.used >= full_rows and count % lane_count == 0) {
+      return (index + 1, which)
+    }
+  }
+
+  (scan.lines.size, none)
+}
+
+// Adds a scan's statements. When a pool fills, each batch's labels and counts are passed to
+// `counted`.
+pub fn Pools.add<T: Plain>(
+  edit self,
+  scan: Scan,
   paginator: Paginator,
+  label_of: fn(Size, Line) -> T,
   counted: fn([T], PageCounts),
 ) {
-  which = Int(rows.size >= long_rows)
-  edit pool = @by_length[which]
-  start = pool.used
-  pool.used += rows.size
-  pool.rows.grow_to(pool.used, 0)
-  pool.rows[start..pool.used].copy_from(rows)
-  pool.spans.push(Span { start, size: rows.size })
-  pool.labels.push(label)
-  count = pool.spans.size
-  if count == full_count or (pool.used >= full_rows and count % lane_count == 0) {
-    @paginate(which, paginator, counted)
+  var next: Size = 0
+  while next < scan.lines.size {
+    (reached, full) = @fill(scan, next, label_of)
+    if full is some(which) { @paginate(which, paginator, counted) }
+    next = reached
   }
 }
 
