@@ -25,8 +25,12 @@ data Block { odd_before: Size = 0, rows_before: Size = 0, odd: u64 = 0, numbers:
 // `rows` goes on for at least this many past the last statement's.
 pub const spare_rows = 128
 
+// With `checks_only`, every line is still checked, but a usual one is given no rows.
+pub type Detail = rows | checks_only
+
 // The lists only grow, and their counts say how much of them is in use.
 pub type Heights {
+  detail: Detail,
   pub readonly rows: List<u16> = [],
   row_count: Size = 0,
   pub readonly line_ends: List<Size> = [],
@@ -35,7 +39,7 @@ pub type Heights {
   start: Size = 0,
 }
 
-pub fn Heights.new() -> Heights { Heights {} }
+pub fn Heights.new(detail: Detail) -> Heights { Heights { detail } }
 
 // For each choice among eight rows, the shuffle of bytes that moves those rows to the front.
 const packings: [[u8; 16]; 256] = all_packings()
@@ -190,7 +194,6 @@ pub simd fn Heights.read(edit self, text: [u8], start: Size, end: Size) {
   block_count = (end - start).ceil_div(block_bytes)
   @blocks.grow_to(block_count, Block {})
   @rows.grow_to(block_count * block_bytes / 2 + spare_rows, 0)
-  @line_ends.grow_to(block_count * 64, 0)
   var row_count: Size = 0, line_count: Size = 0, odd_count: Size = 0
   var classes = Classes {}, findings = Findings {}
   var spread = [[u16(0); 32]; strip_blocks], found = [u32(0); strip_blocks]
@@ -203,20 +206,24 @@ pub simd fn Heights.read(edit self, text: [u8], start: Size, end: Size) {
 
     edit blocks = @blocks[first..first + count]
     for block in 0..count {
-      rows = findings.rows_by_pair(block, strip[block * block_bytes..])
-      spread[block] = rows
-      found[block] = masks.bitmask_x32(k => rows[k] != 0)
+      (blocks[block].odd_before, blocks[block].odd) = (odd_count, findings.odd[block])
+      odd_count += findings.odd[block].count_ones()
     }
 
-    for block in 0..count {
-      numbers = found[block]
-      odd = findings.odd[block]
-      blocks[block] = Block { odd_before: odd_count, rows_before: row_count, odd, numbers }
-      pack(spread[block], numbers, edit @rows[row_count..row_count + 32])
-      row_count += numbers.count_ones()
-      odd_count += odd.count_ones()
+    if @detail is :rows {
+      for block in 0..count {
+        spread[block] = findings.rows_by_pair(block, strip[block * block_bytes..])
+      }
+
+      for block in 0..count { found[block] = masks.bitmask_x32(k => spread[block][k] != 0) }
+      for block in 0..count {
+        (blocks[block].rows_before, blocks[block].numbers) = (row_count, found[block])
+        pack(spread[block], found[block], edit @rows[row_count..row_count + 32])
+        row_count += found[block].count_ones()
+      }
     }
 
+    @line_ends.grow_to(line_count + strip_blocks * block_bytes, 0)
     for block in 0..count {
       // Most blocks end one line or none, and this takes the same branches for both.
       var left = classes.line_feed[block] >> context

@@ -6,7 +6,7 @@ import ./samples
 fn read_lines(lines: [Text]) -> List<List<u16>?> {
   outside = "|\n=9".repeat(margin / 4)
   text = concat([outside, lines.join("\n"), "\n", outside])
-  var heights = Heights(), start: Size = margin
+  var heights = Heights(:rows), start: Size = margin
   heights.read(text, margin, text.size - margin)
   expect heights.line_count == lines.size
 

@@ -1,7 +1,7 @@
 // Takes a mailing through all the cores, a chunk at a time, so that it's never in memory whole.
 import cores
 import io
-import ./heights { margin }
+import ./heights { Detail, margin }
 import ./scanner { BadChunk, Chunk, Scan, Scanner }
 import ./statements { BadLine, Statement, byte_order_mark }
 
@@ -145,11 +145,12 @@ pub fn Mailing.fold<S, R: Copy + Owned>(
   begin: pure fn() -> S,
   add: pure fn(edit S, Scan),
   finish: pure fn(take S) -> R,
+  detail: Detail = :rows,
 ) -> List<R> {
   count = @size.ceil_div(@chunk_bytes)
   with Chunks = Dealer { count } {
     results = cores.map(List.filled(min(cores.count(), count), 0), _ => {
-      var state = begin(), buffer = Buffer {}, reader = Scanner(insert_names)
+      var state = begin(), buffer = Buffer {}, reader = Scanner(insert_names, detail)
       while Chunks.deal() is some(number) {
         from = number * @chunk_bytes
         (start, end, position) = buffer.read_lines(self, from, min(from + @chunk_bytes, @size))
@@ -188,6 +189,7 @@ pub fn Mailing.select(
       }
     },
     (take found) => found,
+    :checks_only,
   )
 
   parts.flatten().sorted_by(each => each.0).map(each => each.1)

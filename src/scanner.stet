@@ -1,7 +1,7 @@
 // Reads a chunk of a mailing into flat lists, which are used again for the next chunk. A line
 // that's written in the usual way is read with vectors, and any other is left to the plain reader.
 import masks
-import ./heights { Heights, margin }
+import ./heights { Detail, Heights, margin }
 import ./statements { Height, Mistake, Statement }
 
 // Whole lines, in text[start..end]. The last has a line feed too, and `position` is where the first
@@ -53,12 +53,14 @@ pub type Scanner {
   tag_set_numbers: Map<List<Size>, Size> = Map(),
   spellings: List<Spelling> = [],
   slots: List<u16> = List.filled(1 << slot_bits, 0),  // This has a likely spelling for each hash.
-  heights: Heights = Heights(),
+  heights: Heights,
   lines: List<Line> = [],
   scratch: List<Height> = [],
 }
 
-pub fn Scanner.new(insert_names: [Text]) -> Scanner { Scanner { insert_names } }
+pub fn Scanner.new(insert_names: [Text], detail: Detail) -> Scanner {
+  Scanner { insert_names, heights: Heights(detail) }
+}
 
 fn Scanner.tag_set(edit self, take tags: List<Size>) -> Size {
   tags.sort()

@@ -9,10 +9,12 @@ fn expect_plain_reading(text: [u8]) {
   plain = statements.parse(text, names) catch bad {
     statements.BadLine { line, column, problem } = bad
     expect samples.scanned(source, names) fails statements.BadLine { line, column, problem }
+    expect source.select(names, _ => false) fails statements.BadLine { line, column, problem }
     return
   }
 
   expect samples.scanned(source, names) == plain.map(samples.flat)
+  expect source.select(names, _ => true) == plain
 }
 
 test "ids are checked even when the tags have been seen before" {
