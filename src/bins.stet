@@ -2,7 +2,7 @@
 // so they're all packed alike.
 
 // Nearly every statement has fewer pages than this, and so finds its bin without hashing.
-const few_pages = 8
+pub const few_pages = 8
 
 pub data Bin { kind: u32, pages: u32 }
 

@@ -1,6 +1,6 @@
 // Counts each kind of envelope and insert. Leaflets make that depend on all of a statement's tags,
 // so it costs more than the totals do, and is only done for a few layouts.
-import ./bins { Bin, Bins }
+import ./bins { few_pages }
 import ./job as jobs { Job, Layout }
 
 // These are in the job's order.
@@ -15,33 +15,45 @@ pub fn Supplies.add(edit self, other: Supplies) {
   for kind, count in other.inserts { @inserts[kind] += count }
 }
 
+// Adds this many statements, for which the layout has to be usable.
+fn Supplies.add_alike(edit self, job: Job, layout: Layout, tags: [Size], pages: Size, count: Int) {
+  pieces = job.pack(layout, tags, pages) else panic("the layout was found to be usable")
+  for piece in pieces {
+    for kind, envelope in job.envelopes {
+      if piece.envelope.name == envelope.name { @envelopes[kind] += count }
+    }
+
+    for insert in piece.contents.inserts {
+      for kind, listed in job.inserts {
+        if insert.name == listed.name { @inserts[kind] += count }
+      }
+    }
+  }
+}
+
 // How many statements have each set of tags and number of pages, under one layout.
-pub type Census { bins: Bins = Bins(), counts: List<Int> = [] }
+pub type Census { short: List<[Int; few_pages]> = [], long: Map<(u32, u32), Int> = Map() }
 
 pub fn Census.new() -> Census { Census {} }
 
 pub inline fn Census.add(edit self, tag_set: u32, pages: u32) {
-  number = @bins.number(Bin { kind: tag_set, pages })
-  if number == @counts.size { @counts.push(0) }
-  @counts[number] += 1
+  if pages >= few_pages { return @long.increment((tag_set, pages)) }
+  if tag_set >= @short.size { @short.grow_to(Int(tag_set) + 1, [0; few_pages]) }
+  @short[tag_set][pages] += 1
 }
 
-// The layout has to be usable for these statements.
 pub fn Census.supplies(self, job: Job, layout: Layout, tag_sets: [List<Size>]) -> Supplies {
   var supplies = Supplies(job)
-  for number, bin in @bins.all {
-    pieces = job.pack(layout, tag_sets[bin.kind], bin.pages) else panic("the layout is usable")
-    for piece in pieces {
-      for kind, envelope in job.envelopes {
-        if piece.envelope.name == envelope.name { supplies.envelopes[kind] += @counts[number] }
-      }
-
-      for insert in piece.contents.inserts {
-        for kind, listed in job.inserts {
-          if insert.name == listed.name { supplies.inserts[kind] += @counts[number] }
-        }
+  for tag_set, counts in @short {
+    for pages, count in counts {
+      if count > 0 {
+        supplies.add_alike(job, layout, tag_sets[tag_set], pages, count)
       }
     }
+  }
+
+  for (tag_set, pages), count in @long {
+    supplies.add_alike(job, layout, tag_sets[tag_set], pages, count)
   }
 
   supplies
