@@ -6,7 +6,7 @@
 // first page until last, and so one pass serves every height of it.
 import masks
 import ./batch as batches { Batch, Lanes, has, lane_count }
-import ./forward { unprintable }
+import ./counts as page_counts { PageCounts, unprintable }
 import ./pages { Geometry, Padding, Room, max_padding }
 import ./statements { max_height }
 
@@ -85,7 +85,7 @@ inline fn with_gaps(depths: Lanes, sections: Lanes, gap: Room) -> Lanes {
 data Pass { later_pages: Room, first_feet: List<u16> }
 
 // The passes are in order of height, and `first_foot` is the least of all of theirs.
-data Trip { padding: Padding, gap: Room, passes: List<Pass>, first_foot: u16, place_count: Size }
+data Trip { padding: Padding, gap: Room, passes: List<Pass>, first_foot: u16, first_slot: Size }
 
 // Returns a number of rows that always fit on a later page, or else 1.
 inline fn Trip.stride(self, batch: Batch, depths: Depths) -> Int {
@@ -127,7 +127,7 @@ inline fn Trip.count<n>(
   batch: Batch,
   depths: Depths,
   most_rows: Size,
-  edit counts: [Lanes],
+  edit counts: PageCounts,
 ) -> Size {
   var rooms = [no_depth; n]
   for pass in 0..n {
@@ -195,79 +195,77 @@ inline fn Trip.count<n>(
 
   // The page that's still open is the first, if a first page reaches down to its foot. Counts never
   // wrap, since a window has too few rows.
-  var place: Size = 0
+  slot_count = counts.low.size
   for pass in 0..n {
+    if pass >= @passes.size { continue }
     var foot = no_depth, count = no_depth
     for lane in 0..lane_count {
       is_printable = depths.least_room[lane] <= rooms[pass][lane]
       count[lane] = if is_printable { pages[pass][lane] } else { unprintable }
-      foot[lane] = if is_printable {
-        base[lane] +% rooms[pass][lane] -% ceilings[pass][lane]
-      } else {
-        0
-      }
+      open_foot = base[lane] +% rooms[pass][lane] -% ceilings[pass][lane]
+      foot[lane] = if is_printable { open_foot } else { 0 }
     }
 
-    if pass < @passes.size {
-      first_feet = @passes[pass].first_feet
-      for at, edit found in counts[place..place + first_feet.size] {
-        for lane in 0..lane_count {
-          found[lane] = if foot[lane] > first_feet[at] { count[lane] +% 1 } else { count[lane] }
-        }
-      }
-
-      place += first_feet.size
+    var place: Int = @first_slot + pass
+    counts.low[place] = count
+    for first_foot in @passes[pass].first_feet {
+      counts.one_more[place] = masks.bitmask_x32(lane => foot[lane] > first_foot)
+      place += slot_count
     }
   }
 
   to
 }
 
-pub type Plan { trips: List<Trip> = [], pub readonly geometries: List<Geometry> = [] }
+// Divides a family, which shares a padding and a gap, into the geometries for each pass.
+pub fn passes_for(family: [Geometry], most_each: Size) -> List<List<Geometry>> {
+  by_room = family.sorted_by(geometry => geometry.later_pages)
+  by_room
+    .chunks_by(geometry => geometry.later_pages)
+    .flat_map(run => run.chunks(most_each).map(part => part.list()))
+}
+
+pub type Plan { trips: List<Trip> = [] }
 
 pub fn Plan.new() -> Plan { Plan {} }
 
-// Adds distinct geometries that share a padding and a gap. It's quicker if equal paddings are added
-// one after another.
-pub fn Plan.add_family(edit self, family: [Geometry]) {
-  require family.all(can_count)
+// Adds a family's passes, which have a slot each. It's quicker if equal paddings are added
+// together.
+pub fn Plan.add_family(edit self, passes: [List<Geometry>], first_slot: Size) {
+  require passes.all(geometries => geometries.all(can_count))
 
-  by_room = family.sorted_by(geometry => geometry.later_pages)
-  runs = by_room.chunks_by(geometry => geometry.later_pages)
-  for chosen in runs.chunks(runs.size.ceil_div(runs.size.ceil_div(max_passes))) {
-    (padding, gap) = (family[0].row_padding, family[0].section_gap)
-    var trip = Trip { padding, gap, passes: [], first_foot: u16.max_value(), place_count: 0 }
-    for run in chosen {
-      first_feet = run.map(geometry => u16(geometry.first_page + gap))
+  (padding, gap) = (passes[0][0].row_padding, passes[0][0].section_gap)
+  passes_per_trip = passes.size.ceil_div(passes.size.ceil_div(max_passes))
+  var slot = first_slot
+  for chosen in passes.chunks(passes_per_trip) {
+    var trip = Trip { padding, gap, passes: [], first_foot: u16.max_value(), first_slot: slot }
+    for geometries in chosen {
+      first_feet = geometries.map(geometry => u16(geometry.first_page + gap))
       for foot in first_feet { trip.first_foot = min(trip.first_foot, foot) }
-      trip.passes.push(Pass { later_pages: run[0].later_pages, first_feet })
-      trip.place_count += run.size
-      @geometries.extend(run)
+      trip.passes.push(Pass { later_pages: geometries[0].later_pages, first_feet })
     }
 
     @trips.push(trip)
+    slot += chosen.size
   }
 }
 
-// Finds the counts under each of `geometries`.
-pub simd fn Plan.count(self, batch: Batch, edit depths: Depths, edit counts: [Lanes]) {
+pub simd fn Plan.count(self, batch: Batch, edit depths: Depths, edit counts: PageCounts) {
   require 0 < batch.row_count <= batch.window_rows
 
-  var place: Size = 0, row_count: Size = 0
+  // A family's later trips have taller pages, so they never start lower.
+  var rows: Size = 0
   for index, trip in @trips {
     is_new_padding = index == 0 or @trips[index - 1].padding != trip.padding
     if is_new_padding { depths.measure(batch, trip.padding) }
-    if is_new_padding or @trips[index - 1].gap != trip.gap { row_count = batch.row_count }
+    if is_new_padding or @trips[index - 1].gap != trip.gap { rows = batch.row_count }
 
-    edit found = counts[place..place + trip.place_count]
-    row_count = match trip.passes.size {
-      0..=4 => trip.count<4>(batch, depths, row_count, edit found)
-      5..=6 => trip.count<6>(batch, depths, row_count, edit found)
-      7..=8 => trip.count<8>(batch, depths, row_count, edit found)
-      9..=10 => trip.count<10>(batch, depths, row_count, edit found)
-      else => trip.count<max_passes>(batch, depths, row_count, edit found)
+    rows = match trip.passes.size {
+      0..=4 => trip.count<4>(batch, depths, rows, edit counts)
+      5..=6 => trip.count<6>(batch, depths, rows, edit counts)
+      7..=8 => trip.count<8>(batch, depths, rows, edit counts)
+      9..=10 => trip.count<10>(batch, depths, rows, edit counts)
+      else => trip.count<max_passes>(batch, depths, rows, edit counts)
     }
-
-    place += trip.place_count
   }
 }

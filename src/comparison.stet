@@ -1,10 +1,10 @@
 // Adds up what a whole mailing takes under each layout.
 import parallel
 import ./batch as batches { Batch }
+import ./counts as page_counts { PageCounts }
 import ./envelopes { Money }
 import ./job as jobs { Job }
 import ./mailing as mailings { Mailing }
-import ./paginator { PageCounts }
 import ./pool { Pools }
 import ./scanner { Scan }
 import ./supplies { Census, Supplies }
@@ -65,7 +65,7 @@ type Share {
 
 type Worker { share: Share, tally: Tally, pools: Pools<Label>, class_by_tag_set: List<u32> = [] }
 
-fn add_batch(
+simd fn add_batch(
   edit share: Share,
   edit tally: Tally,
   plan: Plan,
@@ -74,8 +74,8 @@ fn add_batch(
 ) {
   tally.add_batch(plan, labels, counts)
   for edit (layout, census) in share.censuses {
-    place = plan.paginator.places[layout]
-    for lane, label in labels { census.add(label.tag_set, counts.at(place, lane)) }
+    pages = counts.at(plan.paginator.places[layout])
+    for lane, label in labels { census.add(label.tag_set, pages[lane]) }
   }
 }
 

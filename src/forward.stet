@@ -2,6 +2,7 @@
 // down their statements together, a row at a time. A lane always knows how tall a new page would be
 // if this row went over, with those that are kept with it, so it never has to go back.
 import ./batch as batches { Batch, Lanes, has, lane_count }
+import ./counts as page_counts { unprintable }
 import ./pages { Geometry, max_room }
 
 // Each row depends on the one before, so it takes several geometries to keep a processor busy.
@@ -9,9 +10,6 @@ pub const group_size = 4
 
 // Heights are added with saturation. That's exact, because a sum that saturates fits on no page.
 claim max_room < u16.max_value()
-
-// The count of a statement that can't be laid out within the rules.
-pub const unprintable = 0
 
 type ByMember = [Lanes; group_size]
 
@@ -184,12 +182,13 @@ pub simd fn count_one_window(groups: [Group], batch: Batch, edit counts: [Lanes]
 }
 
 pub simd fn count_many_windows(
-  groups: [Group],
+  geometries: [Geometry],
   edit batch: Batch,
   rows: [u16],
 ) -> List<[u32; lane_count]> {
+  groups = geometries.chunks(group_size).map(Group.of)
   var progress = groups.map(group => group.start())
-  var counts = List.filled(groups.size * group_size, [u32(1); lane_count])
+  var counts = List.filled(geometries.size, [u32(1); lane_count])
   var window_start: Size = 0
   while window_start < batch.row_count {
     batch.move_window(rows, window_start)

@@ -5,11 +5,11 @@ import csv
 import masks
 import ./batch as batches { Batch }
 import ./bins { Bin, Bins }
+import ./counts as page_counts { PageCounts, unprintable }
 import ./envelopes { InsertKind, Piece }
-import ./forward { unprintable }
 import ./job as jobs { Job, Layout }
 import ./mailing as mailings { Mailing }
-import ./paginator as paginators { PageCounts, Paginator }
+import ./paginator as paginators { Paginator }
 import ./pool { Pools }
 import ./scanner { Scan }
 
@@ -60,9 +60,10 @@ type Worker {
   scratch: List<u8> = [],
 }
 
-fn add_batch(edit parts: [Part], edit bins: Bins, labels: [Label], counts: PageCounts) {
+simd fn add_batch(edit parts: [Part], edit bins: Bins, labels: [Label], counts: PageCounts) {
+  pages = counts.at(0)
   for lane, label in labels {
-    number = bins.number(Bin { kind: label.tag_set, pages: counts.at(0, lane) })
+    number = bins.number(Bin { kind: label.tag_set, pages: pages[lane] })
     parts[label.part].set_bin(label.index, number)
   }
 }

@@ -1,60 +1,65 @@
 // The fast paginator, which only counts pages, for a batch of statements under many geometries.
-import masks
 import ./backward { Depths }
-import ./batch as batches { Batch, Lane, LaneSet, Lanes, lane_count }
-import ./forward
+import ./batch as batches { Batch, lane_count }
+import ./counts as page_counts { PageCounts }
+import ./forward { Group, group_size }
 import ./pages { Geometry }
-
-// Each lane's number of pages, for each of a paginator's places. A lane with no statement has any
-// number. `high` has the upper 16 bits, and is empty unless the batch has more than one window.
-pub data PageCounts { low: List<Lanes> = [], high: List<Lanes> = [] }
-
-pub inline fn PageCounts.at(self, place: Size, lane: Lane) -> u32 {
-  u32(@low[place][lane]) | if @high.is_empty() { 0 } else { u32(@high[place][lane]) << 16 }
-}
-
-pub inline fn PageCounts.printable(self, place: Size) -> LaneSet {
-  low = @low[place]
-  high = @high.get(place) else low
-  masks.bitmask_x32(lane => (low[lane] | high[lane]) != forward.unprintable)
-}
 
 // Going backward pays if this many geometries share a padding and a gap.
 const min_family_size = 4
 
+const max_places_per_slot = 32
+
 pub type Paginator {
   pub readonly places: List<Size>,  // This has each geometry's place among the counts.
   pub readonly place_count: Size,
-
-  // The groups cover every place, but the families are quicker for all but the first few.
-  groups: List<forward.Group>,
-  groups_needed: Size,
+  pub readonly slot_count: Size,
+  singles: List<Group>,  // These have the first slots.
   families: backward.Plan,
+  by_place: List<Geometry>,
+}
+
+// All slots have as many places, so this weighs those that go unused against extra slots.
+fn places_per_slot(singles: [Geometry], families: [List<Geometry>]) -> Size {
+  runs = families.flat_map(family => backward.passes_for(family, family.size).map(run => run.size))
+  choices = List.filled_by(max_places_per_slot, at => Size(at + 1))
+  choices.min_by(places => (singles.size + runs.sum(run => run.ceil_div(places))) * (places + 8))
+    else panic("there are choices")
 }
 
 pub fn Paginator.new(geometries: [Geometry]) -> Paginator {
   distinct = Set.of(geometries).keys().sorted_by(geometry => geometry.row_padding)
-  var placed = distinct.filter(geometry => not backward.can_count(geometry))
-  var families = backward.Plan()
-  for _, family in distinct.filter(backward.can_count)
-      .group_by(each => (each.row_padding, each.section_gap)) {
-    if family.size < min_family_size { placed.extend(family) } else { families.add_family(family) }
+  var singles = distinct.filter(geometry => not backward.can_count(geometry))
+  var related = List<List<Geometry>>()
+  countable = distinct.filter(backward.can_count)
+  for _, family in countable.group_by(each => (each.row_padding, each.section_gap)) {
+    if family.size < min_family_size { singles.extend(family) } else { related.push(family) }
   }
 
-  groups_needed = placed.size.ceil_div(forward.group_size)
-  while placed.size < groups_needed * forward.group_size { placed.push(placed[0]) }
-  placed.extend(families.geometries)
+  while singles.size % group_size != 0 { singles.push(singles[0]) }
+  most_each = places_per_slot(singles, related)
+  var slots = singles.map(geometry => List.filled(1, geometry)), families = backward.Plan()
+  for family in related {
+    passes = backward.passes_for(family, most_each)
+    families.add_family(passes, slots.size)
+    slots.extend(passes)
+  }
+
+  // A spare place repeats its slot's first, and is never looked at.
+  by_place = List.filled_by(slots.size * most_each, place => {
+    slot = slots[place % slots.size]
+    slot.get(place / slots.size) else slot[0]
+  })
 
   var numbers = Map<Geometry, Size>()
-  for place, geometry in reverse placed { numbers[geometry] = place }
+  for place, geometry in reverse by_place { numbers[geometry] = place }
   Paginator {
-    places: geometries.map(
-      geometry => numbers.get(geometry) else panic("each geometry was placed")
-    ),
-    place_count: placed.size,
-    groups: placed.chunks(forward.group_size).map(forward.Group.of),
-    groups_needed,
+    places: geometries.map(geometry => numbers.get(geometry) else panic("each was placed")),
+    place_count: by_place.size,
+    slot_count: slots.size,
+    singles: singles.chunks(group_size).map(Group.of),
     families,
+    by_place,
   }
 }
 
@@ -66,19 +71,15 @@ pub fn Paginator.count_pages(
   edit depths: Depths,
   edit counts: PageCounts,
 ) {
-  counts.low.grow_to(@place_count, [0; lane_count])
-  counts.high.clear()
-  if batch.row_count <= batch.window_rows {
-    forward.count_one_window(@groups[..@groups_needed], batch, edit counts.low)
-    @families.count(batch, edit depths, edit counts.low[@groups_needed * forward.group_size..])
+  if batch.row_count > batch.window_rows {
+    counts = PageCounts.of(forward.count_many_windows(@by_place, edit batch, rows), @slot_count)
     return
   }
 
-  counts.high.grow_to(@place_count, [0; lane_count])
-  for place, pages in forward.count_many_windows(@groups, edit batch, rows)[..@place_count] {
-    for lane in 0..lane_count {
-      counts.low[place][lane] = u16.wrap(pages[lane])
-      counts.high[place][lane] = u16(pages[lane] >> 16)
-    }
-  }
+  counts.low.grow_to(@slot_count, [0; lane_count])
+  counts.high.clear()
+  counts.one_more.clear()
+  counts.one_more.grow_to(@place_count, 0)
+  forward.count_one_window(@singles, batch, edit counts.low)
+  @families.count(batch, edit depths, edit counts)
 }

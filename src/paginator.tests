@@ -1,5 +1,4 @@
 import sim
-import ./forward { unprintable }
 import ./heights { margin, spare_rows }
 import ./pages { Rules, max_kept_entries, max_padding, max_room }
 import ./pool { Pools }
@@ -12,7 +11,7 @@ const small_window = 2 * lane_count
 fn expect_plain_counts(all: [Statement], rules: Rules, geometries: [Geometry]) {
   plain = all.map(
     statement => geometries.map(
-      geometry => Int(pages.paginate(statement, rules, geometry)?.size else unprintable)
+      geometry => Int(pages.paginate(statement, rules, geometry)?.size else page_counts.unprintable)
     )
   )
   expect counted(all, Batch(rules), geometries) == plain
@@ -43,8 +42,9 @@ fn counted(all: [Statement], take batch: Batch, geometries: [Geometry]) -> List<
 }
 
 fn note(edit found: [List<Int>], paginator: Paginator, labels: [Int], counts: PageCounts) {
-  for lane, at in labels {
-    for place in paginator.places { found[at].push(counts.at(place, lane)) }
+  for place in paginator.places {
+    by_lane = counts.at(place)
+    for lane, at in labels { found[at].push(by_lane[lane]) }
   }
 }
 
@@ -129,7 +129,7 @@ test "they match where a family's depths wrap" (_run: u16) {
   }
 
   geometries = family(base, [sim.one_of([0, most - 2]), most - 1, most], [most - 1, most, most + 1])
-  expect Paginator(geometries).families.geometries.size == 5
+  expect geometries.count(backward.can_count) == 5
 
   unit = u16(sim.one_of([300, 1500, 3276, 6000]))
   batch = List.filled_by(1 + Sim.below(6), _ => {

@@ -1,8 +1,9 @@
 // Statements wait in pools until there are enough to sort into batches of about the same length.
 import ./backward { Depths }
 import ./batch as batches { Batch, Span, lane_count }
+import ./counts as page_counts { PageCounts }
 import ./heights
-import ./paginator as paginators { PageCounts, Paginator }
+import ./paginator as paginators { Paginator }
 import ./scanner { Line, Scan }
 
 // Long statements are rare, so they have a pool of their own, where they wait for others like them.

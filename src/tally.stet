@@ -4,9 +4,9 @@ import masks
 import ./batch as batches { LaneSet, lane_count }
 import ./bins { Bin, Bins }
 import ./comparison { Rejects, Totals }
-import ./forward { unprintable }
+import ./counts as page_counts { PageCounts, unprintable }
 import ./job as jobs { Job, Layout }
-import ./paginator as paginators { PageCounts, Paginator }
+import ./paginator as paginators { Paginator }
 
 // The bins are settled and dropped if they come to hold this many counts.
 const usual_max_counts = 1 << 22
@@ -50,7 +50,9 @@ pub type Tally {
   unprintable_by_place: List<Rejects>,
   totals: List<Totals>,
 
-  // These are scratch space, with a batch's lanes at each place.
+  // These are scratch space, with a batch's lanes at each slot, and at each place.
+  as_many: List<LaneSet>,
+  one_fewer: List<LaneSet>,
   uncounted: List<LaneSet>,
   alike: List<LaneSet>,
 }
@@ -60,7 +62,9 @@ pub fn Tally.new(plan: Plan) -> Tally {
   Tally {
     unprintable_by_place: List.filled(places, Rejects {}),
     totals: List.filled(plan.job.layouts.size, Totals {}),
-    uncounted: List.filled(places, 0),
+    as_many: List.filled(plan.paginator.slot_count, 0),
+    one_fewer: List.filled(plan.paginator.slot_count, 0),
+    uncounted: List.filled(places.round_up(16), 0),
     alike: List.filled(places, 0),
   }
 }
@@ -132,24 +136,34 @@ inline fn Tally.add_to_bin(edit self, plan: Plan, bin: Bin, lanes: LaneSet) {
 
 // Moves the lanes that have this many pages from `uncounted` to `alike`, and returns them all.
 inline fn Tally.find_alike(edit self, counts: PageCounts, pages: u32) -> LaneSet {
-  edit alike = @alike[..counts.low.size]
-  edit uncounted = @uncounted[..alike.size]
-  for place, low in counts.low {
-    alike[place] = masks.bitmask_x32(lane => low[lane] == u16.wrap(pages))
-  }
+  counts.find_in_slots(pages, edit @as_many)
+  counts.find_in_slots(pages -% 1, edit @one_fewer)  // If this wraps, it finds none.
 
-  for place, high in counts.high {
-    alike[place] &= masks.bitmask_x32(lane => high[lane] == u16(pages >> 16))
-  }
-
+  slot_count = @as_many.size
+  one_fewer = @one_fewer[..slot_count]
   var anywhere: LaneSet = 0
-  for place in 0..alike.size {
-    alike[place] &= uncounted[place]
-    uncounted[place] ^= alike[place]
-    anywhere |= alike[place]
+  for run in 0..@alike.size / slot_count {
+    edit alike = @alike.chunk(run, slot_count)
+    edit uncounted = @uncounted.chunk(run, slot_count)
+    for slot, one_more in counts.one_more.chunk(run, slot_count) {
+      lanes = uncounted[slot] & ((@as_many[slot] & ~one_more) | (one_fewer[slot] & one_more))
+      alike[slot] = lanes
+      uncounted[slot] ^= lanes
+      anywhere |= lanes
+    }
   }
 
   anywhere
+}
+
+inline fn Tally.first_uncounted(self) -> Size? {
+  for run in 0..@uncounted.size / 16 {
+    sets = @uncounted.chunk(run, 16)
+    found = masks.bitmask_x16(k => sets[k] != 0)
+    if found != 0 { return 16 * run + found.trailing_zeros() }
+  }
+
+  none
 }
 
 fn reject(edit rejects: Rejects, labels: [Label], lanes: LaneSet, earliest: Size) {
@@ -174,7 +188,8 @@ simd fn Tally.reject_unmailable(
 ) {
   earliest = earliest_of(labels)
   for layout in @classes[class].unmailable_layouts {
-    printed = lanes & counts.printable(plan.paginator.places[layout])
+    pages = counts.at(plan.paginator.places[layout])
+    printed = lanes & masks.bitmask_x32(lane => pages[lane] != unprintable)
     reject(edit @totals[layout].unmailable, labels, printed, earliest)
   }
 }
@@ -198,9 +213,9 @@ pub simd fn Tally.add_batch(edit self, plan: Plan, labels: [Label], counts: Page
     }
   }
 
-  @uncounted.fill(used)
-  while @uncounted.find_where(lanes => lanes != 0) is some(first) {
-    pages = counts.at(first, masks.first_set_bit(@uncounted[first]))
+  @uncounted[..@alike.size].fill(used)
+  while @first_uncounted() is some(first) {
+    pages = counts.at(first)[masks.first_set_bit(@uncounted[first])]
     anywhere = @find_alike(counts, pages)
     if pages == unprintable {
       earliest = earliest_of(labels)

@@ -5,8 +5,8 @@ fn demo_plan() -> Plan {
   Plan(Job { ..job, layouts: job.layouts[..1] })
 }
 
-fn uniform(plan: Plan, count: u16) -> List<batches.Lanes> {
-  List.filled(plan.paginator.place_count, [count; lane_count])
+fn at_every_place(plan: Plan, pages: [u32; lane_count]) -> PageCounts {
+  PageCounts.of(List.filled(plan.paginator.place_count, pages), plan.paginator.slot_count)
 }
 
 test "a bin can have more statements than 16 bits can count" {
@@ -15,7 +15,7 @@ test "a bin can have more statements than 16 bits can count" {
   labels =
     List.filled(lane_count, Label { position: 0, tag_set: 0, class: tally.class_of(plan, []) })
   for _ in 0..2100 {
-    tally.add_batch(plan, labels, PageCounts { low: uniform(plan, 3) })
+    tally.add_batch(plan, labels, at_every_place(plan, [3; lane_count]))
   }
 
   expect tally.finish(plan)[0].pages == 2100 * lane_count * 3
@@ -23,8 +23,9 @@ test "a bin can have more statements than 16 bits can count" {
 
 test "counts of pages that differ only above 16 bits are told apart" {
   plan = demo_plan()
-  var tally = Tally(plan), counts = PageCounts { low: uniform(plan, 0), high: uniform(plan, 0) }
-  counts.high[0][0] = 1
+  var tally = Tally(plan), pages = [u32(unprintable); lane_count]
+  pages[0] = 65_536
+  counts = at_every_place(plan, pages)
   class = tally.class_of(plan, [])
   tally.add_batch(plan, [7, 9].map(position => Label { position, tag_set: 0, class }), counts)
   totals = tally.finish(plan)[0]
