@@ -44,9 +44,9 @@ pub fn Depths.new() -> Depths { Depths {} }
 
 simd fn Depths.measure(edit self, batch: Batch, padding: Padding) {
   count = batch.row_count
-  @feet.grow_to(count, [0; lane_count])
-  @tops.grow_to(count, [0; lane_count])
-  @sections.grow_to(count, [0; lane_count])
+  batches.make_room(edit @feet, count)
+  batches.make_room(edit @tops, count)
+  batches.make_room(edit @sections, count)
   edit feet = @feet[..count]
   edit tops = @tops[..count]
   edit sections = @sections[..count]

@@ -21,6 +21,13 @@ pub inline fn greatest(lanes: Lanes) -> u16 {
 // times its own size.
 const usual_window_rows = 8192
 
+// Grows a list for a window's rows. Room that's never used costs nothing, but moving the list
+// would.
+pub fn make_room(edit by_row: List<Lanes>, row_count: Size) {
+  if by_row.is_empty() { by_row.reserve_exact(usual_window_rows) }
+  by_row.grow_to(row_count, [0; lane_count])
+}
+
 // Where a statement is in a list of rows. The list has to go on for `lane_count` rows past its end.
 pub data Span { start: Size = 0, size: Size = 0 }
 
@@ -82,7 +89,7 @@ inline fn transpose_eight(rows: [u16], spans: [Span], first_row: Size) -> [Lanes
 pub simd fn Batch.move_window(edit self, rows: [u16], window_start: Size) {
   @window_start = window_start
   size = min(@row_count - window_start, @window_rows).round_up(lane_count)
-  @heights.grow_to(size, [0; lane_count])
+  make_room(edit @heights, size)
   var eights = [[[u16(0); lane_count]; 8]; 4]
   for at in 0..size by lane_count {
     for part in 0..4 {

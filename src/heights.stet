@@ -63,7 +63,7 @@ inline fn bytes_equal(bytes: [u8; 64], wanted: u8) -> u64 {
 }
 
 // Each stage takes a strip of blocks at a time, so that the rules can be applied with vectors too.
-const strip_blocks = 32
+const strip_blocks = 16
 
 // Vectors are loaded from up to this far outside the text. What's there doesn't matter.
 pub const margin = strip_blocks * block_bytes + context

@@ -37,8 +37,8 @@ type Failure = rules_broken(Text) | bad_input(Text) | output_lost(Text)
 
 const all_ruled_out = "every layout is ruled out"
 
-// This is a few hundred kilobytes of a manifest.
-const parts_per_write = 8
+// This is about 100 KB of a manifest.
+const parts_per_write = 4
 
 fn open_mailing(path: Path?) -> Mailing {
   file = match path {

@@ -11,7 +11,7 @@ const long_rows = 256
 
 // A pool is paginated once it has this many statements, or this many rows.
 const full_count = 64 * lane_count
-const full_rows = 1 << 19
+const full_rows = 1 << 18
 
 // Rows are copied in runs of this many, so that most statements take the same branches.
 const run_rows = heights.spare_rows

@@ -39,8 +39,30 @@ pub data Label { position: Size, tag_set: u32, class: u32 }
 // carry any later sheet too, so the number of pages never decides whether they can be mailed.
 type Class { tags: List<Size>, unmailable_layouts: List<Size> }
 
-// How many statements are in a bin at each of the paginator's places. None is over `most`.
-type BinCounts { by_place: List<u16>, most: Int = 0 }
+// How many statements are in a bin at each of the paginator's places. Most bins are those of long
+// statements and never have many, so `earlier` is empty until it's needed. No recent count is over
+// `most`.
+type BinCounts { recent: List<u8>, most: Int = 0, earlier: List<Int> = [] }
+
+// Adds those of each place's lanes that are among `chosen`.
+inline fn BinCounts.add(edit self, by_place: [LaneSet], chosen: LaneSet) {
+  edit recent = @recent[..by_place.size]
+  limit = u8.max_value() - chosen.count_ones()
+  if @most > limit and @earlier.is_empty() { @most = recent.max() else 0 }
+  if @most > limit {
+    @earlier.grow_to(recent.size, 0)
+    for place, edit count in @earlier[..recent.size] { count += recent[place] }
+    recent.fill(0)
+    @most = 0
+  }
+
+  @most += chosen.count_ones()  // So none of these wraps.
+  for place, lanes in by_place { recent[place] +%= u8((lanes & chosen).count_ones()) }
+}
+
+fn BinCounts.at(self, place: Size) -> Int {
+  Int(@recent[place]) + if @earlier.is_empty() { 0 } else { @earlier[place] }
+}
 
 pub type Tally {
   classes: List<Class> = [],
@@ -97,41 +119,31 @@ fn totals_for_one(job: Job, layout: Layout, tags: [Size], pages: Size) -> Totals
   }
 }
 
-// Moves a bin's statements into the totals.
-fn Tally.settle(edit self, plan: Plan, number: Size) {
-  bin = @bins.all[number]
-  each =
-    plan.papers.map(paper => totals_for_one(plan.job, paper, @classes[bin.kind].tags, bin.pages))
-  edit counts = @bin_counts[number]
-  for layout, place in plan.paginator.places {
-    count = counts.by_place[place]
-    if count > 0 {
-      @totals[layout].add_mailed(each[plan.paper_of[layout]], count)
+// Moves the bins' statements into the totals.
+fn Tally.settle(edit self, plan: Plan) {
+  for number, bin in @bins.all {
+    tags = @classes[bin.kind].tags
+    each = plan.papers.map(paper => totals_for_one(plan.job, paper, tags, bin.pages))
+    counts = @bin_counts[number]
+    for layout, place in plan.paginator.places {
+      count = counts.at(place)
+      if count > 0 {
+        @totals[layout].add_mailed(each[plan.paper_of[layout]], count)
+      }
     }
   }
 
-  counts.by_place.fill(0)
-  counts.most = 0
-}
-
-fn Tally.settle_all(edit self, plan: Plan) {
-  for number in 0..@bin_counts.size { @settle(plan, number) }
   (@bins, @bin_counts) = (Bins(), [])
 }
 
 // Adds those of the `alike` lanes that are among `lanes`.
-inline fn Tally.add_to_bin(edit self, plan: Plan, bin: Bin, lanes: LaneSet) {
+inline fn Tally.add_to_bin(edit self, bin: Bin, lanes: LaneSet) {
   number = @bins.number(bin)
   if number == @bin_counts.size {
-    @bin_counts.push(BinCounts { by_place: List.filled(@alike.size, 0) })
+    @bin_counts.push(BinCounts { recent: List.filled(@alike.size, 0) })
   }
 
-  if @bin_counts[number].most > u16.max_value() - lane_count { @settle(plan, number) }
-
-  edit counts = @bin_counts[number]
-  counts.most += lanes.count_ones()  // So none of these wraps.
-  edit by_place = counts.by_place[..@alike.size]
-  for place, alike in @alike { by_place[place] +%= u16((alike & lanes).count_ones()) }
+  @bin_counts[number].add(@alike, lanes)
 }
 
 // Moves the lanes that have this many pages from `uncounted` to `alike`, and returns them all.
@@ -227,16 +239,16 @@ pub simd fn Tally.add_batch(edit self, plan: Plan, labels: [Label], counts: Page
     }
 
     for (class, lanes) in found[..class_count] {
-      if lanes & anywhere != 0 { @add_to_bin(plan, Bin { kind: class, pages }, lanes) }
+      if lanes & anywhere != 0 { @add_to_bin(Bin { kind: class, pages }, lanes) }
     }
   }
 
-  if @bin_counts.size * @alike.size > plan.max_counts { @settle_all(plan) }
+  if @bin_counts.size * @alike.size > plan.max_counts { @settle(plan) }
 }
 
 // Returns the totals for each layout.
 pub fn Tally.finish(take self, plan: Plan) -> List<Totals> {
-  @settle_all(plan)
+  @settle(plan)
   for layout, place in plan.paginator.places {
     @totals[layout].unprintable = @unprintable_by_place[place]
   }
