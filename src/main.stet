@@ -1,4 +1,4 @@
-// The postplan command. Only this module reads files or prints.
+// The postplan command. Only this module opens files or prints.
 import cli
 import cores
 import io
@@ -9,7 +9,7 @@ import ./mailing as mailings { Mailing }
 import ./manifest
 import ./pages
 import ./report
-import ./statements { Statement }
+import ./statements
 
 // Finds the layout that mails a run of statements for the least paper and postage.
 type Command =
@@ -131,16 +131,12 @@ fn run(command: Command) {
     :manifest(job_file, mailing_file, choice) => with_inputs(
       job_file,
       mailing_file,
-      (job, mailing) => {
-        show_manifest(job, mailing, chosen_layout(job, mailing, choice))
-      },
+      (job, mailing) => show_manifest(job, mailing, chosen_layout(job, mailing, choice)),
     )
     :pages(job_file, mailing_file, id, choice) => with_inputs(
       job_file,
       mailing_file,
-      (job, mailing) => {
-        show_pages(job, mailing, id, chosen_layout(job, mailing, choice))
-      },
+      (job, mailing) => show_pages(job, mailing, id, chosen_layout(job, mailing, choice)),
     )
   }
 }

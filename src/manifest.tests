@@ -27,8 +27,8 @@ fn plain_rows(job: Job, layout: Layout, all: [Statement]) -> Text? {
 
 // Neighbors often share a beginning, which may be longer than a vector.
 fn any_id() -> Text {
-  "{sim.one_of(["A-1", "A-1", "-", "#1", "a,", "\"", "é"])}{"0".repeat(sim.one_of([0, 1, 12, 13, 28, 29, 300]))}"
-    + sim.one_of(["", "7", "8", ","])
+  zeros = "0".repeat(sim.one_of([0, 1, 12, 13, 28, 29, 300]))
+  sim.one_of(["A-1", "A-1", "-", "#1", "a,", "\"", "é"]) + zeros + sim.one_of(["", "7", "8", ","])
 }
 
 test "the rows match those of one statement at a time" (_run: u16) {

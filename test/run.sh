@@ -36,3 +36,10 @@ expect_text err 'no such file or folder'
 
 expect_exit 0 "$PROGRAM" --help
 expect_text out usage
+
+# A pipe is held in memory, and a file is read where it is, but they give the same answers.
+for command in compare manifest; do
+  expect_exit 0 "$PROGRAM" $command job.json mailing.txt
+  "$PROGRAM" $command job.json - < mailing.txt | cmp - out
+  cat mailing.txt | "$PROGRAM" $command job.json - | cmp - out
+done
