@@ -9,9 +9,17 @@ import ./scanner { Line, Scan }
 // Long statements are rare, so they have a pool of their own, where they wait for others like them.
 const long_rows = 256
 
-// A pool is paginated once it has this many statements, or this many rows.
-const full_count = 64 * lane_count
-const full_rows = 1 << 18
+// A pool is paginated once it has this many statements, or this many rows. A larger one gives more
+// even batches, but that's only worth the memory if each goes through many geometries.
+data Capacity { statements: Size, rows: Size }
+
+fn capacity_for(paginator: Paginator) -> Capacity {
+  if paginator.slot_count >= 32 {
+    Capacity { statements: 64 * lane_count, rows: 1 << 19 }
+  } else {
+    Capacity { statements: 32 * lane_count, rows: 1 << 17 }
+  }
+}
 
 // Rows are copied in runs of this many, so that most statements take the same branches.
 const run_rows = heights.spare_rows
@@ -77,6 +85,7 @@ simd fn Pools.fill<T: Plain>(
   edit self,
   scan: Scan,
   from: Size,
+  capacity: Capacity,
   label_of: fn(Size, Line) -> T,
 ) -> (Size, Size?) {
   for index in from..scan.lines.size {
@@ -99,7 +108,7 @@ simd fn Pools.fill<T: Plain>(
 
     pool.waiting.push(Waiting { span: Span { start, size }, label: label_of(index, line) })
     count = pool.waiting.size
-    if count == full_count or (pool.used >= full_rows and count % lane_count == 0) {
+    if count == capacity.statements or (pool.used >= capacity.rows and count % lane_count == 0) {
       return (index + 1, which)
     }
   }
@@ -118,7 +127,7 @@ pub fn Pools.add<T: Plain>(
 ) {
   var next: Size = 0
   while next < scan.lines.size {
-    (reached, full) = @fill(scan, next, label_of)
+    (reached, full) = @fill(scan, next, capacity_for(paginator), label_of)
     if full is some(which) { @paginate(which, paginator, counted) }
     next = reached
   }
