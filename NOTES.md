@@ -33,3 +33,4 @@
 - Prices have up to four decimal places and weights up to three, and neither can be over a million.
   Sums are exact, and `compare` rounds each to two places only as it prints it.
 - Ids are only labels. Two lines with the same id are two statements, and `pages` shows both.
+- A mailing file that changes while it's being read is refused as bad input.
