@@ -52,24 +52,22 @@ fn plain_comparison(job: Job, mailing: [Statement]) -> Comparison {
 }
 
 // The heaviest sheet is too heavy to go with the demo's overdraft notice.
-fn any_layout() -> jobs.Layout {
+fn any_layout(geometry: pages.Geometry) -> jobs.Layout {
   jobs.Layout {
     name: "any",
-    geometry: samples.any_geometry(),
+    geometry,
     duplex: Sim.below(2) == 0,
     sheet_grams: envelopes.Grams.units(sim.one_of([5000, 200_000, 480_000])),
     sheet_price: Money.units(Sim.below(3)),
   }
 }
 
-test "the totals match those of one statement at a time" (_run: u16) {
-  job = Job {
-    ..jobs.parse(demo),
-    rules: samples.any_rules(),
-    layouts: List.filled_by(1 + Sim.below(5), _ => any_layout()),
-  }
+fn any_job(geometries: [pages.Geometry]) -> Job {
+  Job { ..jobs.parse(demo), rules: samples.any_rules(), layouts: geometries.map(any_layout) }
+}
 
-  mailing = List.filled_by(Sim.below(70), _ => Statement {
+fn expect_plain_totals(job: Job, statement_count: Size) {
+  mailing = List.filled_by(statement_count, _ => Statement {
     ..samples.any_statement(5),
     tags: List.filled_by(sim.one_of([0, 0, 0, 0, 1, 2]), _ => Size(Sim.below(job.inserts.size))),
   })
@@ -81,6 +79,22 @@ test "the totals match those of one statement at a time" (_run: u16) {
 
   // It makes no difference if the favorite loses, or if the bins are settled after each batch.
   expect compare_with_favorites(Plan(job, max_counts: 0), source, [0]) == expected
+}
+
+test "the totals match those of one statement at a time" (_run: u16) {
+  geometries = List.filled_by(1 + Sim.below(5), _ => samples.any_geometry())
+  expect_plain_totals(any_job(geometries), Sim.below(70))
+}
+
+test "they match for families of layouts, which share their counts" (_run: u16) {
+  // The tallest first page is counted by itself, and the shortest later pages are often ruled out.
+  first_pages = [Sim.below(7), 7 + Sim.below(7), 70]
+  later_pages = [14 + Sim.below(10), 24 + Sim.below(30)]
+  family = samples.family(samples.any_geometry(), first_pages, later_pages)
+  job = any_job(family + samples.any_family(5) + family[..2])
+  paginator = Plan(job).paginator
+  expect paginator.place_count > paginator.slot_count
+  expect_plain_totals(job, Sim.below(70))
 }
 
 test "the cheapest usable layout is first, and then the one with less paper" {

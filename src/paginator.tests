@@ -97,24 +97,9 @@ test "a statement can have more pages than a lane can count" {
   ])
 }
 
-// Returns every combination of these heights of the pages.
-fn family(base: Geometry, first_pages: [Int], later_pages: [Int]) -> List<Geometry> {
-  later_pages.flat_map(later => first_pages.map(first => {
-    Geometry { ..base, first_page: u16(first), later_pages: u16(later) }
-  }))
-}
-
 test "they match for families of geometries, which are counted backward" (_run: u16) {
   batch = List.filled_by(1 + Sim.below(4), _ => samples.any_statement(sim.one_of([3, 12])))
-  families = List.filled_by(
-    1 + Sim.below(3),
-    _ => family(
-      samples.any_geometry(),
-      List.filled_by(1 + Sim.below(3), _ => Sim.below(30)),
-      List.filled_by(1 + Sim.below(18), _ => 10 + Sim.below(50)),
-    ),
-  )
-
+  families = List.filled_by(1 + Sim.below(3), _ => samples.any_family(18))
   expect_plain_counts(batch, samples.any_rules(), families.flatten())
 }
 
@@ -128,7 +113,8 @@ test "they match where a family's depths wrap" (_run: u16) {
     section_gap: u16(gap),
   }
 
-  geometries = family(base, [sim.one_of([0, most - 2]), most - 1, most], [most - 1, most, most + 1])
+  geometries =
+    samples.family(base, [sim.one_of([0, most - 2]), most - 1, most], [most - 1, most, most + 1])
   expect geometries.count(backward.can_count) == 5
 
   unit = u16(sim.one_of([300, 1500, 3276, 6000]))

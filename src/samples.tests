@@ -30,6 +30,21 @@ pub fn any_geometry() -> Geometry {
   }
 }
 
+// Returns every combination of these heights of the pages.
+pub fn family(base: Geometry, first_pages: [Int], later_pages: [Int]) -> List<Geometry> {
+  later_pages.flat_map(later => first_pages.map(first => {
+    Geometry { ..base, first_page: u16(first), later_pages: u16(later) }
+  }))
+}
+
+pub fn any_family(max_later_pages: Int) -> List<Geometry> {
+  family(
+    any_geometry(),
+    List.filled_by(1 + Sim.below(3), _ => Sim.below(30)),
+    List.filled_by(1 + Sim.below(max_later_pages), _ => 10 + Sim.below(50)),
+  )
+}
+
 pub fn written(all: [Statement], insert_names: [Text]) -> Text {
   all
     .map(statement => {
