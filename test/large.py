@@ -9,6 +9,8 @@ import os
 import random
 import subprocess
 
+import model
+
 DISTINCT, COPIES = 500, 2000
 KEEP = 2
 BANDS = [(20, 62), (50, 85), (100, 155), (100_000, 400)]  # These are grams and cents.
@@ -40,33 +42,6 @@ def any_section(rng):
     return rng.randint(70, 120), entries, rng.choice([None, 60])
 
 
-def as_text(has_notice, sections):
-    return ("+terms" if has_notice else "") + "".join(
-        f" | {heading}: {' '.join(map(str, entries))}" + (f" = {total}" if total else "")
-        for heading, entries, total in sections)
-
-
-def count_pages(sections, layout):
-    padding = layout["row_padding"]
-    rows = []  # Each is its height, its height at the top of a page, and whether it may go there.
-    for heading, entries, total in sections:
-        rows.append((heading + padding + layout["section_gap"], heading + padding, True))
-        for before, height in enumerate(entries + ([total] if total else [])):
-            may_lead = before >= KEEP and (not total or len(entries) - before >= KEEP)
-            rows.append((height + padding, heading + height + 2 * padding, may_lead))
-
-    pages, top, at, used = 1, 0, 0, 0
-    while at < len(rows):
-        used += rows[at][1 if at == top else 0]
-        if used * layout["scale"] <= 100 * layout["first_page" if pages == 1 else "later_pages"]:
-            at += 1
-            continue
-        while not rows[at][2]:
-            at -= 1
-        pages, top, used = pages + 1, at, 0
-    return pages
-
-
 def postage(grams):
     return next(cents for limit, cents in BANDS if grams <= limit)
 
@@ -77,7 +52,7 @@ def expected(statements, name):
     layout = JOB["layouts"][0] | {key: json.loads(value) for key, value in options}
     figures = []
     for has_notice, sections in statements:
-        pages = count_pages(sections, layout)
+        pages = model.count_pages(sections, JOB["rules"], layout)
         sheets = (pages + 1) // 2 if layout["duplex"] else pages
         grams = 4 + 5 * sheets + 3 * has_notice
         cents = sheets + 3 + postage(grams)
@@ -98,7 +73,8 @@ def main():
     rng = random.Random(1)
     statements = [(rng.random() < 0.3, [any_section(rng) for _ in range(rng.randint(1, 3))])
                   for _ in range(DISTINCT)]
-    bodies = [as_text(*statement) for statement in statements]
+    bodies = [model.as_text(["terms"] * has_notice, sections)
+              for has_notice, sections in statements]
     with open("job.json", "w") as file:
         json.dump(JOB, file)
     with open("mailing.txt", "w") as file:

@@ -1,0 +1,212 @@
+#!/usr/bin/env python3
+"""Runs awkward mailings through the built program, $PROGRAM, and checks all that it prints.
+
+Each is large enough to fill the pools on every core. Between them they have heights up to the
+limits, layouts that are ruled out for either reason, split statements and bad lines.
+"""
+import collections
+import functools
+import itertools
+import json
+import os
+import random
+import subprocess
+import sys
+
+import model
+
+DISTINCT, STATEMENTS = 120, 40_000
+UNPRINTABLE = "rows that must stay together don't fit on a page"
+UNMAILABLE = "no envelope can carry one sheet and the notices"
+
+
+def envelope(name, max_sheets, grams, price, bands):
+    return {"name": name, "max_sheets": max_sheets, "grams": grams, "price": price,
+            "postage": [{"up_to_grams": limit, "price": postage} for limit, postage in bands]}
+
+
+# Prices and weights are whole, so that the model's sums are exact.
+ENVELOPES = [envelope("letter", 5, 4, 1, [(20, 6), (30, 8), (50, 8)]),
+             envelope("flat", 12, 15, 2, [(40, 7), (100, 21)])]
+INSERTS = [{"name": name, "kind": kind, "to": to, "grams": grams, "sheets": sheets}
+           for name, kind, to, grams, sheets in [
+               ("loan", "leaflet", "tagged", 6, 2), ("terms", "notice", "everyone", 2, 1),
+               ("arrears", "notice", "tagged", 30, 3), ("tax", "notice", "tagged", 3, 1),
+               ("app", "leaflet", "everyone", 3, 1)]]
+
+# Each has the rows' heights, then the later pages', the paddings, the gaps and the keep rules. The
+# second straddles the tallest pages that are counted backward, and the third goes up to the limits.
+WORLDS = [
+    ([1, 2, 3, 4, 5], [9, *range(24, 60, 2)], [0, 2], [0, 3], (2, 3)),
+    ([1, 40, 999, 5000, 9999], [17_000, 28_000, 29_999, 30_000], [0, 1000], [2767, 2768], (1, 1)),
+    ([1, 9999, 10_000, 19_000, 30_000], [20_000, 29_999, 30_000], [0, 1000], [0, 30_000], (1, 1)),
+    ([45, 45, 80, 115, 700], [2400, 6000, 9000, 12_000, 16_000], [0, 9], [80, 16_767], (20, 20)),
+]
+
+
+def any_job(rng, later_pages, paddings, gaps, keep):
+    layouts = []
+    for later, padding, gap, scale in itertools.product(later_pages, paddings, gaps, [100, 50]):
+        for first in [rng.choice([0, later]), rng.randrange(min(later * 5 // 4, 30_000))]:
+            layouts.append({
+                "name": f"layout{len(layouts)}", "first_page": first, "later_pages": later,
+                "row_padding": padding, "section_gap": gap, "scale": scale,
+                "duplex": rng.random() < 0.5, "sheet_price": rng.randrange(3),
+                "sheet_grams": rng.choice([4, 5, 5, 20, 60]),  # The last can't go with arrears.
+            })
+    rng.shuffle(layouts)
+    return {"rules": {"keep_with_heading": keep[0], "keep_with_total": keep[1]},
+            "layouts": layouts, "envelopes": ENVELOPES, "inserts": INSERTS}
+
+
+def any_section(rng, heights, most_entries):
+    entries = rng.choices(heights[:rng.randint(1, len(heights))], k=rng.randint(0, most_entries))
+    has_total = not entries or rng.random() < 0.5
+    return rng.choice(heights[:4]), entries, rng.choice(heights[:3]) if has_total else None
+
+
+def any_statement(rng, heights, sections, most_entries):
+    tags = tuple(rng.sample(["loan", "arrears", "tax"], rng.choice([0, 0, 1, 2, 3])))
+    return tags, [any_section(rng, heights, most_entries) for _ in range(sections)]
+
+
+class Trial:
+    """A job, and a mailing whose line `at` is a copy of statements[order[at]]."""
+
+    def __init__(self, rng, heights, *job_options):
+        self.job = any_job(rng, *job_options)
+        self.statements = [any_statement(rng, heights, rng.randint(1, 4), rng.choice([2, 9, 60]))
+                           for _ in range(DISTINCT)]
+        self.order = rng.choices(range(DISTINCT), k=STATEMENTS)
+
+        # Long statements have a pool of their own, and the longest has more than one window.
+        for sections, copies in [(12, 40), (30, 40), (300, 1)]:
+            self.order += [len(self.statements)] * copies
+            self.statements.append(any_statement(rng, heights, sections, 60))
+        rng.shuffle(self.order)
+        self.copies = collections.Counter(self.order)  # These are in order of first appearance.
+        self.outcomes = {each["name"]: self.outcomes_under(each) for each in self.job["layouts"]}
+
+        bodies = [model.as_text(*statement) for statement in self.statements]
+        self.lines = [f"s{at} {bodies[which]}\n" for at, which in enumerate(self.order)]
+        with open("job.json", "w") as file:
+            json.dump(self.job, file)
+
+    def outcomes_under(self, layout):
+        """Returns each statement's pages and pieces, or else why it can't be sent."""
+        pack = functools.cache(lambda tags, pages: model.pack(self.job, layout, tags, pages))
+        found = []
+        for tags, sections in self.statements:
+            pages = model.count_pages(sections, self.job["rules"], layout)
+            pieces = pages and pack(frozenset(tags), pages)
+            found.append((pages, pieces) if pieces else UNMAILABLE if pages else UNPRINTABLE)
+        return found
+
+    def why_ruled_out(self, name):
+        reasons = []
+        for reason in [UNPRINTABLE, UNMAILABLE]:
+            if rejects := [which for which in self.copies if self.outcomes[name][which] == reason]:
+                others = sum(self.copies[which] for which in rejects) - 1
+                reasons.append(f"{reason}, in s{self.order.index(rejects[0])}"
+                               + (f" and {others:,} more" if others else ""))
+        return reasons and f"{name}: {'; '.join(reasons)}"
+
+    def totals(self, layout):
+        sums = collections.Counter()
+        for which, copies in self.copies.items():
+            pages, pieces = self.outcomes[layout["name"]][which]
+            sums["pages"] += copies * pages
+            for piece in pieces:
+                sums["sheets"] += copies * piece.sheets
+                sums["envelopes"] += copies
+                paper = piece.sheets * layout["sheet_price"]
+                sums["materials"] += copies * (paper + piece.envelope["price"])
+                sums["postage"] += copies * piece.postage()
+                for supply in [piece.envelope, *piece.inserts]:
+                    sums[supply["name"]] += copies
+        sums["cost"] = sums["materials"] + sums["postage"]
+        return sums
+
+    def comparison(self):
+        layouts = self.job["layouts"]
+        refusals = {name: self.why_ruled_out(name) for name in self.outcomes}
+        totals = {each["name"]: self.totals(each) for each in layouts if not refusals[each["name"]]}
+        ranked = sorted(totals, key=lambda name: (totals[name]["cost"], totals[name]["sheets"]))
+        columns = ["pages", "sheets", "envelopes", "materials", "postage", "cost"]
+        yield f"{len(self.order):,} statements under {len(layouts)} layouts"
+        yield f"layout {' '.join(columns)} saving"
+        today = totals.get(layouts[0]["name"])
+        for name in ranked:
+            counts = [f"{totals[name][column]:,}" for column in columns[:3]]
+            amounts = [f"{totals[name][column]:,}.00" for column in columns[3:]]
+            saving = f"{today['cost'] - totals[name]['cost']:,}.00" if today else "-"
+            yield " ".join([name, *counts, *amounts, saving])
+        yield f"Best: {ranked[0]}"
+        supplies = totals[ranked[0]]
+        for each in ENVELOPES + INSERTS:
+            yield f"{each.get('kind', 'envelope')} {each['name']} {supplies[each['name']]:,}"
+        yield "Ruled out:"
+        yield from filter(None, refusals.values())
+
+    def manifest(self, name):
+        endings = [[f"{pages},{number},{piece.envelope['name']},{piece.sheets},{piece.grams()}.000,"
+                    f"{piece.postage()}.0000,{piece.names('notice')},{piece.names('leaflet')}"
+                    for number, piece in enumerate(pieces, 1)]
+                   for pages, pieces in self.outcomes[name]]
+        yield "statement,pages,piece,envelope,sheets,grams,postage,notices,leaflets"
+        for at, which in enumerate(self.order):
+            yield from (f"s{at},{ending}" for ending in endings[which])
+
+
+def write_mailing(lines):
+    with open("mailing.txt", "w") as file:
+        file.writelines(lines)
+
+
+def expect(command, code=0, out=(), error=None):
+    """Checks all that a command prints, but for its blank lines and the widths of its columns."""
+    name, *options = command.split()
+    done = subprocess.run([os.environ["PROGRAM"], name, "job.json", "mailing.txt", *options],
+                          capture_output=True, text=True)
+    expected = (code, f"postplan: {error}\n" if error else "")
+    assert (done.returncode, done.stderr) == expected, (command, done.stderr, expected)
+    printed = (" ".join(line.split()) for line in done.stdout.splitlines() if line)
+    for found, wanted in itertools.zip_longest(printed, out):
+        assert found == wanted, (command, found, wanted)
+
+
+def check_answers(rng, trial):
+    write_mailing(trial.lines)
+    expect("compare --top 1000", out=trial.comparison())
+
+    refusals = {name: trial.why_ruled_out(name) for name in trial.outcomes}
+    usable = rng.choice([name for name, why in refusals.items() if not why])
+    assert any(len(pieces) > 1 for _, pieces in trial.outcomes[usable]), "no statement is split"
+    expect(f"manifest --layout {usable}", out=trial.manifest(usable))
+    for reason in [UNPRINTABLE, UNMAILABLE]:
+        name = rng.choice([name for name, why in refusals.items() if reason in why])
+        expect(f"manifest --layout {name}", code=1, error=refusals[name])
+
+
+def check_bad_lines(rng, trial):
+    """Only the first is reported, though other cores may come to theirs sooner."""
+    lines = list(trial.lines)
+    first = rng.randrange(len(lines) // 2)
+    for at in range(first, len(lines), 997):
+        lines[at] = "late | 9 9\n"
+    lines[first] = f"bad | 9: {rng.choice(['0', '30001', '65537', 'x'])} 9\n"
+    write_mailing(lines)
+    error = f"mailing.txt:{first + 1}:10: expected a whole height from 1 to 30000"
+    for command in ["compare", "manifest --layout layout0", "pages s0 --layout layout0"]:
+        expect(command, code=2, error=error)
+
+
+def main(seed=1):
+    rng = random.Random(int(seed))
+    for world in WORLDS:
+        trial = Trial(rng, *world)
+        check_answers(rng, trial)
+        check_bad_lines(rng, trial)
+
+
+main(*sys.argv[1:])
