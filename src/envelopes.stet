@@ -42,13 +42,36 @@ fn is_rising(bands: [Band]) -> Bool {
   }
 }
 
-// Returns the price of the lightest band that covers this weight, which includes the envelope's.
-fn Envelope.postage_for(self, grams: Grams) -> Price? {
-  claim (result is none) == every band in @postage { band.up_to_grams < grams }
-  claim if result is some(price) {
-    any band in @postage { band.price == price and grams <= band.up_to_grams }
+proof fn bands_rise(bands: [Band]) {
+  require every at in 1..bands.size {
+    bands[at - 1].up_to_grams < bands[at].up_to_grams and bands[at - 1].price <= bands[at].price
   }
 
+  claim every later in 0..bands.size {
+    every at in 0..later {
+      bands[at].up_to_grams < bands[later].up_to_grams and bands[at].price <= bands[later].price
+    }
+  }
+}
+
+// Says that this is the price of the lightest band that covers the weight.
+spec fn is_postage_for(bands: [Band], milligrams: Int, price: Price) -> Bool {
+  any band in bands {
+    band.price == price and milligrams <= band.up_to_grams.units and every other in bands {
+      other.up_to_grams.units < milligrams or band.up_to_grams <= other.up_to_grams
+    }
+  }
+}
+
+// The weight includes the envelope's own.
+fn Envelope.postage_for(self, grams: Grams) -> Price? {
+  claim (result is none) == every band in @postage { band.up_to_grams < grams }
+  claim if result is some(price) { is_postage_for(@postage, grams.units, price) }
+  claim if result is some(price) {
+    every band in @postage { band.up_to_grams < grams or price <= band.price }
+  }
+
+  proof bands_rise(@postage)
   @postage.first_where(band => grams <= band.up_to_grams)?.price
 }
 
@@ -61,6 +84,20 @@ fn Contents.grams(self) -> Grams {
   @sheet_grams * @sheets + @inserts.sum(insert => insert.grams)
 }
 
+// What the envelope would weigh with these contents. The claims use this, and not the code's sums.
+spec fn milligrams(envelope: Envelope, contents: Contents) -> Int {
+  envelope.grams.units
+    + contents.sheets * contents.sheet_grams.units
+    + contents.inserts.sum(insert => insert.grams.units)
+}
+
+// Says that the envelope has room and a postage band for these inserts and one sheet.
+pub spec fn can_carry(envelope: Envelope, sheet_grams: Weight, inserts: [Insert]) -> Bool {
+  weight = envelope.grams.units + sheet_grams.units + inserts.sum(insert => insert.grams.units)
+  1 + inserts.sum(insert => insert.sheets) <= envelope.max_sheets
+    and any band in envelope.postage { weight <= band.up_to_grams.units }
+}
+
 // A filled envelope.
 pub type Piece {
   pub readonly envelope: Envelope,
@@ -69,9 +106,17 @@ pub type Piece {
 }
   // No envelope is overfilled, or goes out with the wrong postage.
   claim @contents.sheets + @contents.inserts.sum(insert => insert.sheets) <= @envelope.max_sheets
-  claim @envelope.postage_for(@envelope.grams + @contents.grams()) == @postage
+  claim is_postage_for(@envelope.postage, milligrams(@envelope, @contents), @postage)
+  // Nobody pays more than some band would charge.
+  claim every band in @envelope.postage {
+    band.up_to_grams.units < milligrams(@envelope, @contents) or @postage <= band.price
+  }
 
-pub fn Piece.grams(self) -> Grams { @envelope.grams + @contents.grams() }
+pub fn Piece.grams(self) -> Grams {
+  claim result.units == milligrams(@envelope, @contents)
+
+  @envelope.grams + @contents.grams()
+}
 
 // Returns none if the contents are too thick or too heavy.
 fn Envelope.seal(self, take contents: Contents) -> Piece? {
@@ -83,7 +128,10 @@ fn Envelope.seal(self, take contents: Contents) -> Piece? {
 // Seals all the inserts, with as many of the sheets as fit. Returns none unless at least one does.
 fn Envelope.fill(self, wanted: Contents) -> Piece? {
   claim if result is some(piece) { is_share_of(piece.contents, wanted) }
+  claim (result is not none)
+    == (wanted.sheets > 0 and can_carry(self, wanted.sheet_grams, wanted.inserts))
 
+  proof bands_rise(@postage)
   inserts_alone = Contents { ..wanted, sheets: 0 }
   spare_grams = @postage[@postage.size - 1].up_to_grams - @grams - inserts_alone.grams()
   room = min(@max_sheets - inserts_alone.thickness(), spare_grams.units / wanted.sheet_grams.units)
@@ -100,6 +148,9 @@ spec fn is_share_of(share: Contents, whole: Contents) -> Bool {
 // Of the envelopes that take the most sheets, uses the one that's cheapest with its postage.
 fn best_piece(envelopes: [Envelope], wanted: Contents) -> Piece? {
   claim if result is some(piece) { is_share_of(piece.contents, wanted) }
+  claim (result is not none)
+    == (wanted.sheets > 0
+      and any envelope in envelopes { can_carry(envelope, wanted.sheet_grams, wanted.inserts) })
 
   filled = envelopes.filter_map(envelope => envelope.fill(wanted))
   filled.min_by(piece => (-piece.contents.sheets, piece.envelope.price + piece.postage))
@@ -113,6 +164,10 @@ fn pack_required(envelopes: [Envelope], required: Contents) -> List<Piece>? {
       and pieces[0].contents.inserts == required.inserts
       and has_all_sheets(pieces, required)
   }
+
+  claim (result is not none)
+    == (required.sheets > 0
+      and any envelope in envelopes { can_carry(envelope, required.sheet_grams, required.inserts) })
 
   var pieces: List<Piece> = [try best_piece(envelopes, required)]
   var left = required.sheets - pieces[0].contents.sheets
@@ -161,7 +216,12 @@ fn offer(edit pieces: List<Piece>, leaflet: Insert) {
   }
 }
 
+pub spec fn notices_in(inserts: [Insert]) -> [Insert] {
+  inserts.filter(insert => insert.kind is :notice)
+}
+
 fn Contents.without_leaflets(self) -> Contents {
+  claim result.inserts == notices_in(@inserts)
   claim result.sheets == @sheets and result.sheet_grams == @sheet_grams
   claim every insert in result.inserts { insert.kind is not :leaflet }
   claim every insert in @inserts {
@@ -181,6 +241,12 @@ pub fn pack(envelopes: [Envelope], wanted: Contents) -> List<Piece>? {
       if insert.kind is :notice { pieces[0].contents.inserts.has(insert) }
     }
   }
+
+  // However many sheets there are, they're sent just if one of them can go with the notices.
+  claim (result is not none)
+    == (wanted.sheets > 0 and any envelope in envelopes {
+      can_carry(envelope, wanted.sheet_grams, notices_in(wanted.inserts))
+    })
 
   // The envelopes and their postage are just what they'd be if there were no leaflets.
   claim match pack_required(envelopes, wanted.without_leaflets()) {

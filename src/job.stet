@@ -140,13 +140,31 @@ fn Layout.sheets_for(self, page_count: Size) -> Size {
   if @duplex { page_count.ceil_div(2) } else { page_count }
 }
 
+// The notices that a statement with these tags has to get, in the job's order.
+pub spec fn notices_for(inserts: [Insert], tags: [Size]) -> [Insert] {
+  last = inserts.last() else return []
+  is_meant = last.to is :everyone or any tag in tags { tag == inserts.size - 1 }
+  notices_for(inserts[..inserts.size - 1], tags)
+    + if last.kind is :notice and is_meant { [last] } else { [] }
+}
+
+// Says that some envelope can carry one of this layout's sheets, with the notices for these tags.
+pub spec fn Job.can_mail(self, layout: Layout, tags: [Size]) -> Bool {
+  any envelope in @envelopes {
+    envelopes.can_carry(envelope, layout.sheet_grams, notices_for(@inserts, tags))
+  }
+}
+
 fn Job.inserts_for(self, tags: [Size]) -> List<Insert> {
+  claim envelopes.notices_in(result) == notices_for(@inserts, tags)
   claim every tag, insert in @inserts {
     if insert.to is :everyone or tags.has(tag) { result.has(insert) }
   }
 
   var inserts = List<Insert>()
   for tag, insert in @inserts {
+    invariant envelopes.notices_in(inserts) == notices_for(@inserts[..tag], tags)
+
     if insert.to is :everyone or tags.has(tag) { inserts.push(insert) }
   }
 
@@ -170,6 +188,9 @@ pub fn Job.pack(self, layout: Layout, tags: [Size], page_count: Size) -> List<en
     sides = pieces.sum(piece => piece.contents.sheets) * if layout.duplex { 2 } else { 1 }
     sides == page_count or (layout.duplex and sides == page_count + 1)
   }
+
+  // The number of pages never decides whether a statement can be mailed.
+  claim (result is not none) == (page_count > 0 and @can_mail(layout, tags))
 
   inserts = @inserts_for(tags)
   sheets = layout.sheets_for(page_count)

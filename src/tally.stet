@@ -35,9 +35,9 @@ pub fn Plan.new(job: Job, max_counts: Size = usual_max_counts) -> Plan {
 
 pub data Label { position: Size, tag_set: u32, class: u32 }
 
-// Statements that have the same notices. If an envelope can carry those with one sheet, then it can
-// carry any later sheet too, so the number of pages never decides whether they can be mailed.
-type Class { tags: List<Size>, unmailable_layouts: List<Size> }
+// Statements that have the same notices. `Job.pack` claims that their numbers of pages never decide
+// whether they can be mailed, so that's found just once for each paper.
+type Class { tags: List<Size>, can_mail_by_paper: List<Bool>, unmailable_layouts: List<Size> }
 
 // How many statements are in a bin at each of the paginator's places. Most bins are those of long
 // statements and never have many, so `earlier` is empty until it's needed. No recent count is over
@@ -102,13 +102,15 @@ pub fn Tally.class_of(edit self, plan: Plan, all_tags: [Size]) -> u32 {
   }
 
   @class_numbers[tags] = u32(@classes.size)
-  @classes.push(Class { tags, unmailable_layouts })
+  @classes.push(Class { tags, can_mail_by_paper: can_mail, unmailable_layouts })
   u32(@classes.size - 1)
 }
 
-// An unmailable statement adds nothing, since it was counted with its batch.
 fn totals_for_one(job: Job, layout: Layout, tags: [Size], pages: Size) -> Totals {
-  pieces = job.pack(layout, tags, pages) else return Totals {}
+  // A statement is never left out, which would make its layout look cheaper.
+  claim result.pages == pages and result.envelopes > 0 and 2 * result.sheets >= pages
+
+  pieces = job.pack(layout, tags, pages) else panic("the class was found to be mailable")
   sheets = pieces.sum(piece => piece.contents.sheets)
   Totals {
     pages,
@@ -122,8 +124,13 @@ fn totals_for_one(job: Job, layout: Layout, tags: [Size], pages: Size) -> Totals
 // Moves the bins' statements into the totals.
 fn Tally.settle(edit self, plan: Plan) {
   for number, bin in @bins.all {
-    tags = @classes[bin.kind].tags
-    each = plan.papers.map(paper => totals_for_one(plan.job, paper, tags, bin.pages))
+    class = @classes[bin.kind]
+    each = List.filled_by(plan.papers.size, paper => {
+      // An unmailable statement adds nothing here, since it was rejected with its batch.
+      if not class.can_mail_by_paper[paper] { return Totals {} }
+      totals_for_one(plan.job, plan.papers[paper], class.tags, bin.pages)
+    })
+
     counts = @bin_counts[number]
     for layout, place in plan.paginator.places {
       count = counts.at(place)
