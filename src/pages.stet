@@ -1,4 +1,6 @@
 // The plain paginator, which defines where pages break. It lays out one statement at a time.
+part proofs/pages
+
 import json { Json }
 import ./statements { Height, Section, Statement }
 
@@ -56,7 +58,58 @@ spec fn is_well_kept(rows: [Row]) -> Bool {
   }
 }
 
+// Where a row is in its section, counting from 0 at the heading.
+spec fn position(row: Row, section: Section) -> Int {
+  match row.kind {
+    :heading => 0
+    :entry(at) => at + 1
+    :total => section.entries.size + 1
+  }
+}
+
+spec fn last_position(section: Section) -> Int {
+  section.entries.size + if section.total is none { 0 } else { 1 }
+}
+
+// Says that the rules let a page end inside a section, with this many of its entries placed.
+spec fn may_split(section: Section, entries_placed: Int, rules: Rules) -> Bool {
+  entries_placed >= rules.keep_with_heading
+    and (section.total is none or section.entries.size - entries_placed >= rules.keep_with_total)
+}
+
+spec fn is_row_of(row: Row, section: Section, rules: Rules) -> Bool {
+  at = position(row, section)
+  at <= last_position(section)
+    and (row.kind is :total) == (at > section.entries.size)
+    and row.heading_height == section.heading
+    and row.keeps_with_next == (at < last_position(section) and not may_split(section, at, rules))
+}
+
+// Says that a row is true to its section, and that the right one comes next.
+spec fn is_in_place(rows: [Row], at: Int, sections: [Section], rules: Rules) -> Bool {
+  row = rows.get(at) else return false
+  section = sections.get(row.section) else return false
+  is_row_of(row, section, rules)
+    and if position(row, section) == last_position(section) {
+      at + 1 == rows.size or rows[at + 1].kind is :heading
+    } else {
+      at + 1 < rows.size
+        and rows[at + 1].section == row.section
+        and position(rows[at + 1], section) == position(row, section) + 1
+    }
+}
+
+spec fn are_in_place(rows: [Row], sections: [Section], rules: Rules) -> Bool {
+  (rows.size == 0 or rows[0].kind is :heading)
+    and every at in 0..rows.size { is_in_place(rows, at, sections, rules) }
+}
+
 fn section_rows(section: Section, index: Size, rules: Rules) -> List<Row> {
+  claim result.size == last_position(section) + 1
+  claim every at, row in result {
+    row.section == index and position(row, section) == at and is_row_of(row, section, rules)
+  }
+
   claim result.map(row => row.height) == heights_in(section)
   claim every at, row in result {
     (row.kind is :heading) == (at == 0) and (row.kind is :total) == (at > section.entries.size)
@@ -94,9 +147,15 @@ fn section_rows(section: Section, index: Size, rules: Rules) -> List<Row> {
 fn statement_rows(statement: Statement, rules: Rules) -> List<Row> {
   claim result.map(row => row.height) == statement.sections.flat_map(section => heights_in(section))
   claim is_well_kept(result)
+  claim result.size > 0 and are_in_place(result, statement.sections, rules)
 
   var rows = List<Row>()
-  for index, section in statement.sections { rows.append(section_rows(section, index, rules)) }
+  for index, section in statement.sections {
+    invariant are_in_place(rows, statement.sections, rules)
+
+    rows.append(section_rows(section, index, rules))
+  }
+
   rows
 }
 
@@ -122,9 +181,37 @@ pub fn height_of(page: [Row], geometry: Geometry) -> Int {
   top.extra_at_top(geometry) + page.sum(row => row.room_taken(geometry))
 }
 
+// The room that a page takes, in the README's words. It shares no helper with the code.
 spec fn exact_height(page: [Row], geometry: Geometry) -> Int {
   if page.size == 0 { return 0 }
-  page[0].extra_at_top(geometry) + page.sum(row => row.room_taken(geometry))
+  repeated = if page[0].kind is :heading {
+    0
+  } else {
+    page[0].heading_height + geometry.row_padding
+  }
+
+  gaps = page[1..].sum(row => if row.kind is :heading { Int(geometry.section_gap) } else { 0 })
+  repeated + gaps + page.sum(row => row.height + geometry.row_padding)
+}
+
+spec fn has_entry_at(page: [Row], at: Int, section: Size, entry: Int) -> Bool {
+  0 <= at < page.size and page[at].section == section and page[at].kind is :entry(n) and n == entry
+}
+
+// Says that each heading has its section's first entries below it, and each total the last above.
+spec fn keeps_entries(page: [Row], sections: [Section], rules: Rules) -> Bool {
+  every at, row in page {
+    row.section < sections.size and every entry in 0..sections[row.section].entries.size {
+      from_end = sections[row.section].entries.size - entry
+      match row.kind {
+        :heading =>
+          entry >= rules.keep_with_heading or has_entry_at(page, at + 1 + entry, row.section, entry)
+        :total =>
+          from_end > rules.keep_with_total or has_entry_at(page, at - from_end, row.section, entry)
+        :entry(_) => true
+      }
+    }
+  }
 }
 
 // Fills each page as far as the rules allow, which also gives the fewest pages. Returns none if
@@ -152,6 +239,11 @@ pub fn paginate(statement: Statement, rules: Rules, geometry: Geometry) -> List<
     }
   }
 
+  // A heading and a total share their page with as many entries as the job asks for.
+  claim if result is some(pages) {
+    every page in pages { keeps_entries(page, statement.sections, rules) }
+  }
+
   // The rows that the rules keep together are never parted.
   claim if result is some(pages) {
     every index in 0..pages.size - 1 { not (pages[index].last()?.keeps_with_next else false) }
@@ -170,19 +262,23 @@ pub fn paginate(statement: Statement, rules: Rules, geometry: Geometry) -> List<
     invariant placed == 0 or not rows[placed - 1].keeps_with_next
     invariant top == 0 or not rows[top - 1].keeps_with_next
     invariant at < rows.size or placed == at
+    invariant every page in pages { keeps_entries(page, statement.sections, rules) }
 
     waiting += row.room_taken(geometry)
     if row.keeps_with_next { continue }
 
     if rows[top].extra_at_top(geometry) + on_page + waiting > geometry.room_on(pages.size) {
       if rows[placed].extra_at_top(geometry) + waiting > geometry.later_pages { return none }
+      proof page_keeps_entries(rows, top, placed, statement.sections, rules)
       pages.push(rows[top..placed])
       (top, on_page) = (placed, 0)
     }
 
     (placed, on_page, waiting) = (at + 1, on_page + waiting, 0)
+    proof height_adds_up(rows[top..placed], geometry)
   }
 
+  proof page_keeps_entries(rows, top, rows.size, statement.sections, rules)
   pages.push(rows[top..])
   pages
 }
