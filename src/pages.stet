@@ -2,6 +2,8 @@
 part proofs/pages
 
 import json { Json }
+import ./galley as galleys { Galley, galley_of }
+import ./heights { mark }
 import ./statements { Height, Section, Statement }
 
 pub const max_kept_entries = 20
@@ -82,6 +84,7 @@ spec fn is_row_of(row: Row, section: Section, rules: Rules) -> Bool {
   at <= last_position(section)
     and (row.kind is :total) == (at > section.entries.size)
     and row.heading_height == section.heading
+    and (row.kind is not :heading or row.height == section.heading)
     and row.keeps_with_next == (at < last_position(section) and not may_split(section, at, rules))
 }
 
@@ -105,6 +108,7 @@ spec fn are_in_place(rows: [Row], sections: [Section], rules: Rules) -> Bool {
 }
 
 fn section_rows(section: Section, index: Size, rules: Rules) -> List<Row> {
+  claim result.map(row => marked(row)) == galleys.marked_rows(section)
   claim result.size == last_position(section) + 1
   claim every at, row in result {
     row.section == index and position(row, section) == at and is_row_of(row, section, rules)
@@ -147,6 +151,7 @@ fn section_rows(section: Section, index: Size, rules: Rules) -> List<Row> {
 fn statement_rows(statement: Statement, rules: Rules) -> List<Row> {
   claim result.map(row => row.height) == statement.sections.flat_map(section => heights_in(section))
   claim is_well_kept(result)
+  claim result.map(row => marked(row)) == galley_of(statement.sections, rules).rows
   claim result.size > 0 and are_in_place(result, statement.sections, rules)
 
   var rows = List<Row>()
@@ -249,12 +254,19 @@ pub fn paginate(statement: Statement, rules: Rules, geometry: Geometry) -> List<
     every index in 0..pages.size - 1 { not (pages[index].last()?.keeps_with_next else false) }
   }
 
+  // The pages are as many as the model's, which the vector paginators are proved to count.
+  spec galley = galley_of(statement.sections, rules)
+  claim galley.is_statement() and (result?.size else 0) == galley.page_count(geometry)
+  claim if result is some(pages) { pages.size > 0 }
+
   rows = statement_rows(statement, rules)
+  proof marks_say_it_all(galley, rows, statement.sections)
+  proof galleys.opens_with_heading(galley)
 
   // The open page has rows[top..placed]. The rows after those wait for the one they're kept with.
   var pages = List<Page>(), top: Size = 0, placed: Size = 0, on_page = 0, waiting = 0
   for at, row in rows {
-    invariant top <= placed <= at
+    invariant top <= placed <= at and top < rows.size
     invariant pages.flat_map(page => page) == rows[..top]
     invariant on_page == rows[top..placed].sum(each => each.room_taken(geometry))
     invariant waiting == rows[placed..at].sum(each => each.room_taken(geometry))
@@ -263,9 +275,17 @@ pub fn paginate(statement: Statement, rules: Rules, geometry: Geometry) -> List<
     invariant top == 0 or not rows[top - 1].keeps_with_next
     invariant at < rows.size or placed == at
     invariant every page in pages { keeps_entries(page, statement.sections, rules) }
+    invariant every each in placed..at { rows[each].keeps_with_next }
+    invariant waiting == galley.foot(geometry, at) - galley.foot(geometry, placed)
+    invariant galley.fits(geometry, placed) and galley.pages(geometry, placed) == pages.size + 1
+    invariant galley.reach(geometry, placed) - galley.foot(geometry, placed)
+      == geometry.room_on(pages.size) - rows[top].extra_at_top(geometry) - on_page
 
+    prove agrees_at(galley, rows, at) and agrees_at(galley, rows, placed)
     waiting += row.room_taken(geometry)
     if row.keeps_with_next { continue }
+    proof galleys.kept_rows_move_together(galley, geometry, placed, at + 1)
+    proof galleys.stays_unfit(galley, geometry, at + 1, rows.size)
 
     if rows[top].extra_at_top(geometry) + on_page + waiting > geometry.room_on(pages.size) {
       if rows[placed].extra_at_top(geometry) + waiting > geometry.later_pages { return none }

@@ -64,3 +64,129 @@ proof fn height_adds_up(page: [Row], geometry: Geometry) {
   claim exact_height(page, geometry)
     == page[0].extra_at_top(geometry) + page.sum(row => row.room_taken(geometry))
 }
+
+spec fn marked(row: Row) -> u16 {
+  if row.kind is :entry(_) { u16(row.height) } else { u16(row.height + mark) }
+}
+
+spec fn is_galley_for(galley: Galley, rows: [Row], sections: [Section]) -> Bool {
+  rows.size > 0
+    and are_in_place(rows, sections, galley.rules)
+    and galley.rows == rows.map(row => marked(row))
+}
+
+// Says that the model finds from the marks all that a Row says of itself.
+spec fn agrees_at(galley: Galley, rows: [Row], at: Int) -> Bool {
+  row = rows.get(at) else return false
+  galley.height(at) == row.height
+    and galley.is_heading(at) == (row.kind is :heading)
+    and galley.heading(at + 1) == row.heading_height
+    and galley.may_resume(at)
+      == (row.kind is not :heading and at > 0 and not rows[at - 1].keeps_with_next)
+}
+
+proof fn marks_show_headings(galley: Galley, rows: [Row], sections: [Section], at: Int) {
+  require is_galley_for(galley, rows, sections), 0 <= at < rows.size
+  decreases rows.size - at
+
+  claim galley.is_heading(at) == (rows[at].kind is :heading)
+
+  prove is_in_place(rows, at, sections, galley.rules)
+
+  if at + 1 < rows.size { marks_show_headings(galley, rows, sections, at + 1) }
+}
+
+proof fn marks_show_heading_heights(galley: Galley, rows: [Row], sections: [Section], at: Int) {
+  require is_galley_for(galley, rows, sections), 0 <= at < rows.size
+  decreases at
+
+  claim galley.heading(at + 1) == rows[at].heading_height
+
+  marks_show_headings(galley, rows, sections, at)
+  prove is_in_place(rows, at, sections, galley.rules)
+  if at > 0 {
+    marks_show_heading_heights(galley, rows, sections, at - 1)
+    prove is_in_place(rows, at - 1, sections, galley.rules)
+  }
+}
+
+proof fn marks_show_early_entries(
+  galley: Galley,
+  rows: [Row],
+  sections: [Section],
+  at: Int,
+  distance: Int,
+) {
+  require is_galley_for(galley, rows, sections), 0 <= at < rows.size, distance >= 0
+  require rows[at].section < sections.size, rows[at].kind is not :heading
+
+  spec rows_above = position(rows[at], sections[rows[at].section])
+
+  decreases distance
+
+  claim galley.is_clear_of_heading(at, distance) == (distance < rows_above)
+
+  if distance > 0 {
+    marks_show_early_entries(galley, rows, sections, at, distance - 1)
+  }
+
+  if distance <= rows_above {
+    section_around(rows, at, at - distance, sections, galley.rules)
+    marks_show_headings(galley, rows, sections, at - distance)
+  }
+}
+
+proof fn marks_show_late_entries(
+  galley: Galley,
+  rows: [Row],
+  sections: [Section],
+  at: Int,
+  distance: Int,
+) {
+  require is_galley_for(galley, rows, sections), 0 <= at < rows.size, distance >= 1
+  require rows[at].section < sections.size
+
+  spec section = sections[rows[at].section]
+
+  decreases distance
+
+  claim galley.is_clear_of_total(at, distance)
+    == (rows[at].kind is :entry(entry)
+      and (section.total is none or section.entries.size - entry >= distance))
+
+  prove is_in_place(rows, at, sections, galley.rules)
+  if at + 1 < rows.size and distance > 1 {
+    prove is_in_place(rows, at + 1, sections, galley.rules)
+    marks_show_headings(galley, rows, sections, at + 1)
+    marks_show_late_entries(galley, rows, sections, at + 1, distance - 1)
+  }
+}
+
+proof fn marks_show_row(galley: Galley, rows: [Row], sections: [Section], at: Int) {
+  require is_galley_for(galley, rows, sections), 0 <= at < rows.size
+
+  claim agrees_at(galley, rows, at)
+
+  prove is_in_place(rows, at, sections, galley.rules)
+
+  marks_show_headings(galley, rows, sections, at)
+  marks_show_heading_heights(galley, rows, sections, at)
+  marks_show_late_entries(galley, rows, sections, at, galley.rules.keep_with_total)
+  if rows[at].kind is not :heading {
+    marks_show_early_entries(galley, rows, sections, at, galley.rules.keep_with_heading)
+    section_around(rows, at, at - 1, sections, galley.rules)
+  }
+}
+
+proof fn marks_say_it_all(galley: Galley, rows: [Row], sections: [Section]) {
+  require is_galley_for(galley, rows, sections)
+
+  claim galley.rows.size == rows.size and every at in 0..rows.size { agrees_at(galley, rows, at) }
+  claim galley.is_statement()
+
+  prove every at in 0..rows.size { agrees_at(galley, rows, at) } by {
+    marks_show_row(galley, rows, sections, at)
+  }
+
+  marks_show_headings(galley, rows, sections, 0)
+}
