@@ -186,6 +186,8 @@ pub simd fn count_many_windows(
   edit batch: Batch,
   rows: [u16],
 ) -> List<[u32; lane_count]> {
+  proved require batch.is_from(rows)
+
   groups = geometries.chunks(group_size).map(Group.of)
   var progress = groups.map(group => group.start())
   var counts = List.filled(geometries.size, [u32(1); lane_count])

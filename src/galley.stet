@@ -63,6 +63,10 @@ pub spec fn Galley.is_statement(self) -> Bool {
   @is_heading(0) and every row in 0..@rows.size { 1 <= @height(row) <= max_height }
 }
 
+pub spec fn Galley.has_no_row_over(self, most: Int) -> Bool {
+  every row in 0..@rows.size { @height(row) <= most }
+}
+
 // The functions from here on describe the first `count` rows.
 
 // The height of the last heading.

@@ -71,6 +71,8 @@ pub fn Paginator.count_pages(
   edit depths: Depths,
   edit counts: PageCounts,
 ) {
+  proved require batch.is_from(rows)
+
   if batch.row_count > batch.window_rows {
     counts = PageCounts.of(forward.count_many_windows(@by_place, edit batch, rows), @slot_count)
     return
