@@ -105,6 +105,22 @@ pub spec fn are_heights(heights: Lanes, galleys: [Galley], row: Int) -> Bool {
   }
 }
 
+// All that the paginators read of one row, for their proofs.
+pub spec data RowOfLanes {
+  height: Lanes,
+  is_present: LaneSet,
+  is_heading: LaneSet,
+  may_resume: LaneSet,
+}
+
+pub spec fn RowOfLanes.is_row(self, galleys: [Galley], row: Int) -> Bool {
+  are_heights(@height, galleys, row) and every lane in 0..lane_count {
+    has_bit32(@is_present, lane) == galleys[lane].has_row(row)
+      and has_bit32(@is_heading, lane) == galleys[lane].is_heading(row)
+      and has_bit32(@may_resume, lane) == galleys[lane].may_resume(row)
+  }
+}
+
 // Says that the batch is loaded, and that one window has all of it.
 pub spec fn Batch.is_all_in_view(self) -> Bool {
   @has_lane_sets()
@@ -112,6 +128,12 @@ pub spec fn Batch.is_all_in_view(self) -> Bool {
     and @window_start == 0
     and @row_count <= @window_rows
     and every lane in 0..lane_count { @galleys[lane].has_no_row_over(@tallest_row) }
+}
+
+pub spec fn Batch.is_loaded_from(self, rows: [u16]) -> Bool {
+  @is_from(rows)
+    and @has_lane_sets()
+    and if 0 < @row_count <= @window_rows { @is_all_in_view() } else { true }
 }
 
 pub fn Batch.new(rules: Rules, window_rows: Size = usual_window_rows) -> Batch {
@@ -386,8 +408,7 @@ simd fn Batch.find_tallest_row(edit self) {
 pub fn Batch.load(edit self, rows: [u16], spans: [Span; lane_count]) {
   require every span in spans { span.start + span.size <= rows.size }
   claim every lane in 0..lane_count { @galleys[lane] == spans[lane].galley(rows, @rules) }
-  claim @rules == old @rules and @is_from(rows) and @has_lane_sets()
-  claim if 0 < @row_count <= @window_rows { @is_all_in_view() }
+  claim @rules == old @rules and @is_loaded_from(rows)
 
   @galleys = proof_only(spans.map(span => span.galley(rows, @rules)))
   @spans = spans

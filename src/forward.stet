@@ -1,9 +1,13 @@
 // Counts pages under any geometry. Each lane has one statement, and all the lanes move
 // down their statements together, a row at a time. A lane always knows how tall a new page would be
 // if this row went over, with those that are kept with it, so it never has to go back.
-import ./batch as batches { Batch, Lanes, has, lane_count }
+part proofs/forward, proofs/roomy
+
+import arrays
+import ./batch as batches { Batch, Lane, Lanes, RowOfLanes, has, lane_count }
 import ./counts as page_counts { unprintable }
-import ./pages { Geometry, max_room }
+import ./galley as galleys { Galley }
+import ./pages { Geometry, Rules, max_room }
 
 // Each row depends on the one before, so it takes several geometries to keep a processor busy.
 pub const group_size = 4
@@ -11,6 +15,7 @@ pub const group_size = 4
 // Heights are added with saturation. That's exact, because a sum that saturates fits on no page.
 claim max_room < u16.max_value()
 
+type Member = Int where 0 <= it < group_size
 type ByMember = [Lanes; group_size]
 
 const zeros: ByMember = [[0; lane_count]; group_size]
@@ -19,31 +24,54 @@ const zeros: ByMember = [[0; lane_count]; group_size]
 // least height that no longer fits, which is one more than its free room. So it only reaches 0 when
 // a row doesn't fit.
 pub type Group {
-  first_headroom: ByMember = zeros,
-  later_headroom: ByMember = zeros,
-  padding: ByMember = zeros,
-  gap: ByMember = zeros,
-
-  // These are the tightest of the members' measures.
-  least_later_pages: Int = max_room,
-  most_padding: Int = 0,
-  most_gap: Int = 0,
+  pub readonly members: [Geometry; group_size],
+  first_headroom: ByMember,
+  later_headroom: ByMember,
+  padding: ByMember,
+  gap: ByMember,
 }
-
-pub fn Group.of(geometries: [Geometry]) -> Group {
-  var group = Group {}
-  for member in 0..group_size {
-    geometry = geometries.get(member) else geometries[0]  // A spare place repeats the first.
-    group.first_headroom[member] = [geometry.first_page + 1; lane_count]
-    group.later_headroom[member] = [geometry.later_pages + 1; lane_count]
-    group.padding[member] = [geometry.row_padding; lane_count]
-    group.gap[member] = [geometry.section_gap; lane_count]
-    group.least_later_pages = min(group.least_later_pages, geometry.later_pages)
-    group.most_padding = max(group.most_padding, geometry.row_padding)
-    group.most_gap = max(group.most_gap, geometry.section_gap)
+  claim every member, geometry in @members {
+    every lane in 0..lane_count {
+      @first_headroom[member][lane] == geometry.first_page + 1
+        and @later_headroom[member][lane] == geometry.later_pages + 1
+        and @padding[member][lane] == geometry.row_padding
+        and @gap[member][lane] == geometry.section_gap
+    }
   }
 
-  group
+inline fn in_every_lane(value: u16) -> Lanes { [value; lane_count] }
+
+fn Group.of(members: [Geometry; group_size]) -> Group {
+  claim result.members == members
+
+  Group {
+    members,
+    first_headroom: arrays.map(members, geometry => in_every_lane(geometry.first_page + 1)),
+    later_headroom: arrays.map(members, geometry => in_every_lane(geometry.later_pages + 1)),
+    padding: arrays.map(members, geometry => in_every_lane(geometry.row_padding)),
+    gap: arrays.map(members, geometry => in_every_lane(geometry.section_gap)),
+  }
+}
+
+pub spec fn are_groups_of(groups: [Group], geometries: [Geometry]) -> Bool {
+  groups.size == (geometries.size + group_size - 1) / group_size
+    and every at, geometry in geometries {
+      groups[at / group_size].members[at % group_size] == geometry
+    }
+}
+
+// Any spare members repeat the last geometry.
+pub fn groups_of(geometries: [Geometry]) -> List<Group> {
+  claim are_groups_of(result, geometries)
+
+  List.filled_by(geometries.size.ceil_div(group_size), index => {
+    var members = [geometries[0]; group_size]
+    for member in 0..group_size {
+      members[member] = geometries[min(index * group_size + member, geometries.size - 1)]
+    }
+
+    Group.of(members)
+  })
 }
 
 data Progress {
@@ -56,6 +84,14 @@ data Progress {
 
 // Places the rows in the batch's window.
 inline fn advance(before: Progress, group: Group, batch: Batch) -> Progress {
+  proved require batch.has_lane_sets()
+    and batch.has_heights()
+    and batch.window_start < batch.row_count
+  proved require before.is_ready_for(group, batch.galleys, batch.window_start)
+  spec window_end = min(batch.window_start + batch.window_rows, batch.row_count)
+  claim result.has_placed(group, batch.galleys, window_end)
+  claim are_breaks(result.breaks, group, batch.galleys, batch.window_start, window_end)
+
   var headroom = before.headroom, least_headroom = before.least_headroom
   var at_top = before.at_top, heading = before.heading, breaks = zeros
   var start = batch.window_start
@@ -70,18 +106,42 @@ inline fn advance(before: Progress, group: Group, batch: Batch) -> Progress {
         headroom[member][lane] = headroom[member][lane].saturating_sub(at_top[member][lane])
       }
     }
+
+    proof first_row_is_placed(group, batch, Progress { headroom, least_headroom, at_top, heading })
   }
 
   (present, headings, resumes) =
     (batch.present[start..end], batch.headings[start..end], batch.resumes[start..end])
   for row, height in batch.heights[start - batch.window_start..end - batch.window_start] {
+    invariant Progress { headroom, least_headroom, at_top, heading }.has_placed(
+      group,
+      batch.galleys,
+      start + row,
+    )
+    invariant are_breaks(breaks, group, batch.galleys, batch.window_start, start + row)
+
     (is_present, is_heading, may_resume) = (present[row], headings[row], resumes[row])
+    spec earlier = Progress { headroom, least_headroom, at_top, breaks, heading }
+    spec next = RowOfLanes { height, is_present, is_heading, may_resume }
+    prove next.is_row(batch.galleys, start + row)
     for lane in 0..lane_count {
       heading[lane] = if has(is_heading, lane) { height[lane] } else { heading[lane] }
     }
 
     for member in 0..group_size {
+      invariant Progress { headroom, least_headroom, at_top, breaks, heading }.is_part_way(
+        earlier,
+        group,
+        next,
+        member,
+        0,
+      )
+
       for lane in 0..lane_count {
+        invariant Progress { headroom, least_headroom, at_top, breaks, heading }.is_part_way(
+          earlier, group, next, member, lane,
+        )
+
         padded = height[lane].saturating_add(group.padding[member][lane])
         repeated = heading[lane].saturating_add(group.padding[member][lane])
         above = if has(may_resume, lane) { repeated } else { at_top[member][lane] }
@@ -101,6 +161,14 @@ inline fn advance(before: Progress, group: Group, batch: Batch) -> Progress {
         breaks[member][lane] = if on_this_page == 0 { so_far +% 1 } else { so_far }
       }
     }
+
+    proof row_is_placed(group, batch, start + row, next, earlier, Progress {
+      headroom,
+      least_headroom,
+      at_top,
+      breaks,
+      heading,
+    })
   }
 
   Progress { headroom, least_headroom, at_top, breaks, heading }
@@ -113,14 +181,29 @@ inline fn Group.start(self) -> Progress {
 // Says that the batch's rows are so short that whatever is kept together fits on a later page, and
 // that no sum wraps.
 inline fn Group.is_roomy_for(self, batch: Batch) -> Bool {
-  row = batch.tallest_row + @most_padding
+  claim if result {
+    every member in 0..group_size { is_roomy(@members[member], batch.rules, batch.tallest_row) }
+  }
+
   most_kept = 1 + batch.rules.keep_with_heading + batch.rules.keep_with_total
-  most_kept * row <= @least_later_pages and row + @most_gap <= u16.max_value()
+  @members.all(geometry => {
+    row = Int(batch.tallest_row) + geometry.row_padding
+    most_kept * row <= geometry.later_pages and row + geometry.section_gap <= u16.max_value()
+  })
 }
 
 // This is `advance` for the usual batch, where it's quicker to add without
 // saturation.
 inline fn count_roomy(group: Group, batch: Batch) -> ByMember {
+  proved require batch.is_all_in_view() and batch.row_count > 0
+  proved require every member in 0..group_size {
+    is_roomy(group.members[member], batch.rules, batch.tallest_row)
+  }
+
+  claim every member in 0..group_size {
+    are_page_counts(result[member], batch.galleys, group.members[member])
+  }
+
   var heading = batch.heights[0], at_top = zeros, headroom = zeros
   var pages = [[u16(1); lane_count]; group_size]
   for member in 0..group_size {
@@ -131,17 +214,35 @@ inline fn count_roomy(group: Group, batch: Batch) -> ByMember {
     }
   }
 
+  proof first_row_is_placed(group, batch, Progress { ..group.start(), headroom, at_top, heading })
   end = batch.row_count
   (present, headings, resumes) =
     (batch.present[1..end], batch.headings[1..end], batch.resumes[1..end])
   for row, height in batch.heights[1..end] {
+    invariant Roomy { headroom, at_top, pages, heading }.has_placed(group, batch.galleys, row + 1)
+
     (is_present, is_heading, may_resume) = (present[row], headings[row], resumes[row])
+    spec earlier = Roomy { headroom, at_top, pages, heading }
+    spec next = RowOfLanes { height, is_present, is_heading, may_resume }
+    prove next.is_row(batch.galleys, row + 1)
     for lane in 0..lane_count {
       heading[lane] = if has(is_heading, lane) { height[lane] } else { heading[lane] }
     }
 
     for member in 0..group_size {
+      invariant Roomy { headroom, at_top, pages, heading }.is_part_way(
+        earlier,
+        group,
+        next,
+        member,
+        0,
+      )
+
       for lane in 0..lane_count {
+        invariant Roomy { headroom, at_top, pages, heading }.is_part_way(
+          earlier, group, next, member, lane,
+        )
+
         padding = group.padding[member][lane]
         padded = if has(is_present, lane) { height[lane] +% padding } else { 0 }
         above = if has(may_resume, lane) { heading[lane] +% padding } else { at_top[member][lane] }
@@ -154,31 +255,97 @@ inline fn count_roomy(group: Group, batch: Batch) -> ByMember {
         pages[member][lane] = if needed >= left { so_far +% 1 } else { so_far }
       }
     }
+
+    proof roomy_row_is_placed(group, batch, row + 1, next, earlier, Roomy {
+      headroom,
+      at_top,
+      pages,
+      heading,
+    })
+  }
+
+  proof lanes_have_finished(batch)
+  pages
+}
+
+// Says that each lane that has a statement has its number of pages.
+pub spec fn are_page_counts(counts: Lanes, by_lane: [Galley], geometry: Geometry) -> Bool {
+  by_lane.size == lane_count and every lane in 0..lane_count {
+    not by_lane[lane].is_statement() or counts[lane] == by_lane[lane].page_count(geometry)
+  }
+}
+
+inline fn pages_from(breaks: Lanes, least_headroom: Lanes) -> Lanes {
+  claim every lane in 0..lane_count {
+    result[lane] == if least_headroom[lane] == 0 { 0 } else { breaks[lane] +% 1 }
+  }
+
+  var pages: Lanes = [0; lane_count]
+  for lane in 0..lane_count {
+    pages[lane] = if least_headroom[lane] == 0 { unprintable } else { breaks[lane] +% 1 }
   }
 
   pages
 }
 
-pub simd fn count_one_window(groups: [Group], batch: Batch, edit counts: [Lanes]) {
-  for index, group in groups {
-    edit found = counts[index * group_size..index * group_size + group_size]
-    if group.is_roomy_for(batch) {
-      found.copy_from(count_roomy(group, batch))
-      continue
+inline fn count_group(group: Group, batch: Batch) -> ByMember {
+  proved require batch.is_all_in_view() and batch.row_count > 0
+  claim every member in 0..group_size {
+    are_page_counts(result[member], batch.galleys, group.members[member])
+  }
+
+  if group.is_roomy_for(batch) { return count_roomy(group, batch) }
+
+  progress = advance(group.start(), group, batch)
+  proof lanes_have_finished(batch)
+  var counts = zeros
+  for member in 0..group_size {
+    invariant every done in 0..member {
+      are_page_counts(counts[done], batch.galleys, group.members[done])
     }
 
-    progress = advance(group.start(), group, batch)
-    for member in 0..group_size {
-      for lane in 0..lane_count {
-        pages = progress.breaks[member][lane] +% 1
-        found[member][lane] = if progress.least_headroom[member][lane] == 0 {
-          unprintable
-        } else {
-          pages
-        }
-      }
-    }
+    counts[member] = pages_from(progress.breaks[member], progress.least_headroom[member])
   }
+
+  counts
+}
+
+pub simd fn count_one_window(groups: [Group], batch: Batch, edit counts: [Lanes]) {
+  proved require batch.is_all_in_view() and batch.row_count > 0
+  claim groups.size * group_size <= counts.size and every at in 0..groups.size * group_size {
+    are_page_counts(counts[at], batch.galleys, groups[at / group_size].members[at % group_size])
+  }
+
+  for index, group in groups {
+    invariant index * group_size <= counts.size and every at in 0..index * group_size {
+      are_page_counts(counts[at], batch.galleys, groups[at / group_size].members[at % group_size])
+    }
+
+    counts[index * group_size..index * group_size + group_size].copy_from(count_group(group, batch))
+  }
+}
+
+inline fn with_breaks(
+  pages: [u32; lane_count],
+  progress: Progress,
+  member: Member,
+) -> [u32; lane_count] {
+  claim every lane in 0..lane_count {
+    result[lane]
+      == if progress.least_headroom[member][lane] == 0 {
+        0
+      } else {
+        pages[lane] + progress.breaks[member][lane]
+      }
+  }
+
+  (breaks, least_headroom) = (progress.breaks[member], progress.least_headroom[member])
+  var sum = [u32(0); lane_count]
+  for lane in 0..lane_count {
+    sum[lane] = if least_headroom[lane] == 0 { unprintable } else { pages[lane] + breaks[lane] }
+  }
+
+  sum
 }
 
 pub simd fn count_many_windows(
@@ -186,29 +353,68 @@ pub simd fn count_many_windows(
   edit batch: Batch,
   rows: [u16],
 ) -> List<[u32; lane_count]> {
-  proved require batch.is_from(rows)
+  proved require batch.is_from(rows) and batch.has_lane_sets() and batch.row_count > 0
+  claim batch.galleys == old batch.galleys and batch.rules == old batch.rules
+  claim result.size == geometries.size and every place, geometry in geometries {
+    every lane in 0..lane_count {
+      galley = batch.galleys[lane]
+      not galley.is_statement() or result[place][lane] == galley.page_count(geometry)
+    }
+  }
 
-  groups = geometries.chunks(group_size).map(Group.of)
+  groups = groups_of(geometries)
   var progress = groups.map(group => group.start())
   var counts = List.filled(geometries.size, [u32(1); lane_count])
   var window_start: Size = 0
+  spec by_lane = batch.galleys
   while window_start < batch.row_count {
+    spec placed = min(window_start, batch.row_count)
+
+    invariant batch.is_from(rows) and batch.has_lane_sets()
+    invariant batch.galleys == by_lane and batch.rules == old batch.rules
+    invariant progress.size == groups.size
+      and every index, group in groups { progress[index].is_ready_for(group, by_lane, placed) }
+    invariant counts.size == geometries.size and every place, geometry in geometries {
+      are_counts_so_far(counts[place], by_lane, geometry, placed)
+    }
+
     batch.move_window(rows, window_start)
-    for index, group in groups { progress[index] = advance(progress[index], group, batch) }
-    for place, edit pages in counts {
-      breaks = progress[place / group_size].breaks[place % group_size]
-      least_headroom = progress[place / group_size].least_headroom[place % group_size]
-      for lane in 0..lane_count {
-        pages[lane] = if least_headroom[lane] == 0 {
-          unprintable
-        } else {
-          pages[lane] + breaks[lane]
-        }
+    spec end = min(window_start + batch.window_rows, batch.row_count)
+    for index, group in groups {
+      invariant progress.size == groups.size and every other in index..groups.size {
+        progress[other].is_ready_for(groups[other], by_lane, window_start)
       }
+
+      invariant every other in 0..index {
+        progress[other].has_placed(groups[other], by_lane, end)
+          and are_breaks(progress[other].breaks, groups[other], by_lane, window_start, end)
+      }
+
+      progress[index] = advance(progress[index], group, batch)
+    }
+
+    for place in 0..geometries.size {
+      invariant counts.size == geometries.size and every other, geometry in geometries {
+        are_counts_so_far(
+          counts[other],
+          by_lane,
+          geometry,
+          if other < place { end } else { window_start },
+        )
+      }
+
+      prove every galley in by_lane {
+        galley.fits(geometries[place], window_start) or not galley.fits(geometries[place], end)
+      } by {
+        galleys.stays_unfit(galley, geometries[place], window_start, end)
+      }
+
+      counts[place] = with_breaks(counts[place], progress[place / group_size], place % group_size)
     }
 
     window_start += batch.window_rows
   }
 
+  proof lanes_have_finished(batch)
   counts
 }

@@ -131,7 +131,11 @@ pub spec fn Galley.fits(self, geometry: Geometry, count: Int) -> Bool {
   count <= 1 or (@fits(geometry, count - 1) and @foot(geometry, count) <= @reach(geometry, count))
 }
 
-// The whole statement's number of pages, or 0 if it can't be laid out within the rules.
+// This is 0 if they can't be laid out within the rules.
+pub spec fn Galley.count_so_far(self, geometry: Geometry, count: Int) -> Int {
+  if @fits(geometry, count) { @pages(geometry, count) } else { 0 }
+}
+
 pub spec fn Galley.page_count(self, geometry: Geometry) -> Int {
-  if @fits(geometry, @rows.size) { @pages(geometry, @rows.size) } else { 0 }
+  @count_so_far(geometry, @rows.size)
 }

@@ -57,7 +57,7 @@ pub fn Paginator.new(geometries: [Geometry]) -> Paginator {
     places: geometries.map(geometry => numbers.get(geometry) else panic("each was placed")),
     place_count: by_place.size,
     slot_count: slots.size,
-    singles: singles.chunks(group_size).map(Group.of),
+    singles: forward.groups_of(singles),
     families,
     by_place,
   }
@@ -71,7 +71,8 @@ pub fn Paginator.count_pages(
   edit depths: Depths,
   edit counts: PageCounts,
 ) {
-  proved require batch.is_from(rows)
+  require batch.row_count > 0
+  proved require batch.is_loaded_from(rows)
 
   if batch.row_count > batch.window_rows {
     counts = PageCounts.of(forward.count_many_windows(@by_place, edit batch, rows), @slot_count)

@@ -37,3 +37,86 @@ pub proof fn kept_rows_move_together(galley: Galley, geometry: Geometry, from: I
 
   if to > max(from + 1, 2) { kept_rows_move_together(galley, geometry, from, to - 1) }
 }
+
+pub proof fn one_page_a_row(galley: Galley, geometry: Geometry, from: Int, to: Int) {
+  require from <= to
+
+  claim 0 <= galley.pages(geometry, to) - galley.pages(geometry, from) <= to - from
+}
+
+// A lane gets the same count however long it waits for the others.
+pub proof fn waiting_changes_nothing(galley: Galley, geometry: Geometry, count: Int) {
+  require galley.is_statement(), count >= galley.rows.size
+  decreases count
+
+  claim galley.page_count(geometry) == galley.count_so_far(geometry, count)
+
+  opens_with_heading(galley)
+  if count > galley.rows.size { waiting_changes_nothing(galley, geometry, count - 1) }
+}
+
+proof fn heading_is_nearer(galley: Galley, row: Int, distance: Int) {
+  require distance >= 1
+
+  claim galley.is_clear_of_heading(row, distance)
+    == (not galley.is_heading(row - 1) and galley.is_clear_of_heading(row - 1, distance - 1))
+}
+
+proof fn few_rows_follow_heading(
+  galley: Galley,
+  padding: Padding,
+  tallest: u16,
+  row: Int,
+  distance: Int,
+) {
+  require galley.has_no_row_over(tallest), distance >= 0
+  require galley.is_heading(row) or not galley.is_clear_of_heading(row, distance)
+  decreases distance
+
+  claim galley.at_top(padding, row + 1) <= (distance + 1) * (tallest + padding)
+
+  headings_are_rows(galley, tallest, row)
+  if not galley.is_heading(row) {
+    heading_is_nearer(galley, row, distance)
+    few_rows_follow_heading(galley, padding, tallest, row - 1, distance - 1)
+  }
+}
+
+proof fn headings_are_rows(galley: Galley, tallest: u16, count: Int) {
+  require galley.has_no_row_over(tallest)
+
+  claim galley.heading(count) <= tallest
+}
+
+// The most that's ever kept together is a heading, the entries that the rules name, and a total.
+pub proof fn few_rows_are_kept(
+  galley: Galley,
+  padding: Padding,
+  tallest: u16,
+  row: Int,
+  clear: Int,
+) {
+  spec rules = galley.rules
+
+  require galley.is_statement(), galley.has_no_row_over(tallest), row >= 0
+  require 0 <= clear <= rules.keep_with_total, clear == 0 or galley.is_clear_of_total(row, clear)
+  decreases row
+
+  claim galley.at_top(padding, row + 1)
+    <= (1 + rules.keep_with_heading + rules.keep_with_total - clear) * (tallest + padding)
+
+  opens_with_heading(galley)
+  headings_are_rows(galley, tallest, row)
+  heading_is_nearer(galley, row, rules.keep_with_heading)
+  if galley.is_heading(row) or not galley.is_clear_of_heading(row, rules.keep_with_heading) {
+    few_rows_follow_heading(galley, padding, tallest, row, rules.keep_with_heading)
+  } else if not galley.may_resume(row) {
+    few_rows_are_kept(
+      galley,
+      padding,
+      tallest,
+      row - 1,
+      if galley.has_row(row) { clear + 1 } else { 0 },
+    )
+  }
+}
