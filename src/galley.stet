@@ -106,6 +106,16 @@ pub spec fn Galley.top(self, padding: Padding, gap: Room, count: Int) -> Int {
   @depth(padding, gap, count) - @at_top(padding, count)
 }
 
+pub spec fn Galley.most_at_top(self, padding: Padding, count: Int) -> Int {
+  claim result >= @at_top(padding, count)
+
+  if count <= 0 {
+    0
+  } else {
+    max(@most_at_top(padding, count - 1), @at_top(padding, count))
+  }
+}
+
 pub spec fn Galley.foot(self, geometry: Geometry, count: Int) -> Int {
   @depth(geometry.row_padding, geometry.section_gap, count)
 }
@@ -139,3 +149,6 @@ pub spec fn Galley.count_so_far(self, geometry: Geometry, count: Int) -> Int {
 pub spec fn Galley.page_count(self, geometry: Geometry) -> Int {
   @count_so_far(geometry, @rows.size)
 }
+
+// The least room that has space for all the rows that are kept together.
+pub spec fn Galley.least_room(self, padding: Padding) -> Int { @most_at_top(padding, @rows.size) }

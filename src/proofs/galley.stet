@@ -120,3 +120,52 @@ pub proof fn few_rows_are_kept(
     )
   }
 }
+
+// A new page always has a heading on it.
+pub proof fn tops_have_headings(galley: Galley, padding: Padding, count: Int) {
+  require galley.is_statement(), count >= 1
+  decreases count
+
+  claim 1 <= galley.heading(count) <= max_height
+  claim galley.heading(count) + padding
+    <= galley.at_top(padding, count)
+    <= galley.depth(padding, 0, count)
+
+  if count > 1 { tops_have_headings(galley, padding, count - 1) }
+}
+
+pub proof fn depths_rise(galley: Galley, padding: Padding, gap: Room, from: Int, to: Int) {
+  require galley.is_statement(), 0 <= from <= to
+  decreases to
+
+  claim galley.depth(padding, gap, from) + Int(from < to and galley.has_row(from))
+    <= galley.depth(padding, gap, to)
+  claim from == 0 or galley.top(padding, gap, from) <= galley.top(padding, gap, to)
+
+  if from < to { depths_rise(galley, padding, gap, from, to - 1) }
+  if to > 1 { tops_have_headings(galley, padding, to - 1) }
+}
+
+pub proof fn nothing_is_below(galley: Galley, padding: Padding, gap: Room, count: Int) {
+  require count >= galley.rows.size
+  decreases count
+
+  claim galley.depth(padding, gap, count) == galley.depth(padding, gap, galley.rows.size)
+  claim galley.most_at_top(padding, count) == galley.least_room(padding)
+
+  if count > galley.rows.size { nothing_is_below(galley, padding, gap, count - 1) }
+}
+
+pub proof fn least_room_is_enough(galley: Galley, padding: Padding, count: Int) {
+  decreases galley.rows.size - count
+
+  claim galley.at_top(padding, count)
+    <= galley.most_at_top(padding, count)
+    <= galley.least_room(padding)
+
+  if count < galley.rows.size {
+    least_room_is_enough(galley, padding, count + 1)
+  } else {
+    nothing_is_below(galley, padding, 0, count)
+  }
+}
