@@ -1,12 +1,14 @@
 // Counts pages under many geometries that differ only in the heights of their pages. Each lane has
 // one statement, and all the lanes move up from their last rows together, a row at a time.
 //
-// Any part of a legal page is legal too, if it's cut where a page may begin. So filling each page
-// from its foot gives the fewest pages, just as filling it from its top does. Going up leaves the
-// first page until last, and so one pass serves every height of it.
+// climb.stet proves that filling each page from its foot gives as many pages as filling it from its
+// top. Going up leaves the first page until last, and so one pass serves every height of it.
+part proofs/depths
+
 import masks
-import ./batch as batches { Batch, Lanes, has, lane_count }
+import ./batch as batches { Batch, Lane, Lanes, RowOfLanes, has, lane_count }
 import ./counts as page_counts { PageCounts, unprintable }
+import ./galley as galleys { Galley }
 import ./pages { Geometry, Padding, Room, max_padding }
 import ./statements { max_height }
 
@@ -43,6 +45,9 @@ pub type Depths {
 pub fn Depths.new() -> Depths { Depths {} }
 
 simd fn Depths.measure(edit self, batch: Batch, padding: Padding) {
+  proved require batch.is_all_in_view()
+  claim @are_for(batch, padding)
+
   count = batch.row_count
   batches.make_room(edit @feet, count)
   batches.make_room(edit @tops, count)
@@ -56,9 +61,23 @@ simd fn Depths.measure(edit self, batch: Batch, padding: Padding) {
   var foot = no_depth, section = no_depth, heading = no_depth, at_top = no_depth
   var tallest = no_depth
   for row, height in batch.heights[..count] {
+    invariant Measures { foot, section, heading, at_top, tallest }.are_for(
+      batch.galleys, padding, row,
+    )
+    invariant every above in 0..row {
+      are_measures(feet[above], tops[above], sections[above], batch.galleys, padding, above + 1)
+    }
+
+    spec earlier = Measures { foot, section, heading, at_top, tallest }
     (is_present, is_heading, may_resume) = (present[row], headings[row], resumes[row])
     is_kept = ~(is_heading | may_resume)
+    spec next = RowOfLanes { height, is_present, is_heading, may_resume }
+    prove next.is_row(batch.galleys, row)
     for lane in 0..lane_count {
+      invariant Measures { foot, section, heading, at_top, tallest }.are_part_way(
+        earlier, next, padding, lane,
+      )
+
       padded = if has(is_present, lane) { height[lane] +% padding } else { 0 }
       leading = if has(may_resume, lane) { padded +% heading[lane] } else { padded }
       at_top[lane] = if has(is_kept, lane) { at_top[lane].saturating_add(padded) } else { leading }
@@ -68,14 +87,39 @@ simd fn Depths.measure(edit self, batch: Batch, padding: Padding) {
       foot[lane] +%= padded
     }
 
-    (feet[row], sections[row]) = (foot, section)
-    for lane in 0..lane_count { tops[row][lane] = foot[lane] -% at_top[lane] }
+    top = minus(foot, at_top)
+    proof row_is_measured(
+      batch,
+      padding,
+      row,
+      next,
+      earlier,
+      Measures { foot, section, heading, at_top, tallest },
+      top,
+    )
+    (feet[row], tops[row], sections[row]) = (foot, top, section)
+  }
+
+  prove every galley in batch.galleys {
+    galley.most_at_top(padding, count) == galley.least_room(padding)
+  } by {
+    galleys.nothing_is_below(galley, padding, 0, count)
   }
 
   (@least_room, @room_for_all) = (tallest, batches.greatest(tallest))
 }
 
+inline fn minus(a: Lanes, b: Lanes) -> Lanes {
+  claim every lane in 0..lane_count { result[lane] == a[lane] -% b[lane] }
+
+  var difference = no_depth
+  for lane in 0..lane_count { difference[lane] = a[lane] -% b[lane] }
+  difference
+}
+
 inline fn with_gaps(depths: Lanes, sections: Lanes, gap: Room) -> Lanes {
+  claim every lane in 0..lane_count { result[lane] == gapped(depths[lane], sections[lane], gap) }
+
   var sum: Lanes = [0; lane_count]
   for lane in 0..lane_count { sum[lane] = depths[lane] +% sections[lane] *% gap }
   sum
@@ -252,6 +296,7 @@ pub fn Plan.add_family(edit self, passes: [List<Geometry>], first_slot: Size) {
 
 pub simd fn Plan.count(self, batch: Batch, edit depths: Depths, edit counts: PageCounts) {
   require 0 < batch.row_count <= batch.window_rows
+  proved require batch.is_all_in_view()
 
   // A family's later trips have taller pages, so they never start lower.
   var rows: Size = 0
