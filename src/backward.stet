@@ -3,10 +3,11 @@
 //
 // climb.stet proves that filling each page from its foot gives as many pages as filling it from its
 // top. Going up leaves the first page until last, and so one pass serves every height of it.
-part proofs/depths
+part proofs/depths, proofs/strides, proofs/trips
 
 import masks
 import ./batch as batches { Batch, Lane, Lanes, RowOfLanes, has, lane_count }
+import ./climb as climbs { Climb }
 import ./counts as page_counts { PageCounts, unprintable }
 import ./galley as galleys { Galley }
 import ./pages { Geometry, Padding, Room, max_padding }
@@ -125,14 +126,34 @@ inline fn with_gaps(depths: Lanes, sections: Lanes, gap: Room) -> Lanes {
   sum
 }
 
-// One height of the later pages, and the depths at which the first pages that go with it end.
-data Pass { later_pages: Room, first_feet: List<u16> }
+// One height of the later pages, and the geometries that have it.
+data Pass { later_pages: Room, geometries: List<Geometry> }
 
-// The passes are in order of height, and `first_foot` is the least of all of theirs.
-data Trip { padding: Padding, gap: Room, passes: List<Pass>, first_foot: u16, first_slot: Size }
+// The first pass has the shortest later pages.
+data Trip {
+  padding: Padding,
+  gap: Room,
+  passes: List<Pass>,
+  least_first_page: Room,
+  first_slot: Size,
+}
+  where 0 < passes.size <= max_passes,
+    every pass in passes {
+      passes[0].later_pages <= pass.later_pages
+        and pass.geometries.size > 0
+        and every geometry in pass.geometries {
+          can_count(geometry)
+            and geometry.first_page >= least_first_page
+            and geometry.later_pages == pass.later_pages
+            and geometry.row_padding == padding
+            and geometry.section_gap == gap
+        }
+    }
 
 // Returns a number of rows that always fit on a later page, or else 1.
 inline fn Trip.stride(self, batch: Batch, depths: Depths) -> Int {
+  claim is_stride(result, self, batch, depths)
+
   spare = @passes[0].later_pages.saturating_sub(depths.room_for_all)
   1 + Int(u32(spare) / (u32(batch.tallest_row) + @padding + @gap))
 }
@@ -141,28 +162,168 @@ inline fn Trip.stride(self, batch: Batch, depths: Depths) -> Int {
 // page.
 inline fn Trip.middle_rows(
   self,
+  batch: Batch,
   depths: Depths,
   end: Lanes,
   most: Size,
   stride: Int,
 ) -> (Size, Size) {
+  spec ascent = Ascent { trip: self, batch, depths, stride }
+  proved require ascent.is_ready()
+    and ascent.is_base(end, batch.row_count)
+    and ascent.fits_last_pages(most)
+  claim result.0 <= result.1
+    and ascent.fits_first_pages(result.0)
+    and ascent.fits_last_pages(result.1)
+
   (feet, tops, sections) = (depths.feet[..most], depths.tops[..most], depths.sections[..most])
   hop = min(stride, max_hop)
   room = @passes[0].later_pages
   var from: Size = 0, to = most
   while to >= hop {
+    invariant to <= most and ascent.fits_last_pages(to)
+
     top = with_gaps(tops[to - hop], sections[to - hop], @gap)
-    if masks.bitmask_x32(lane => end[lane] -% top[lane] > room) != 0 { break }
+    if is_any_over(minus(end, top), room) { break }
+    proof hop_up_is_safe(ascent, end, to - hop, to)
     to -= hop
   }
 
+  first_foot = u16(@least_first_page + @gap)
   while from + hop <= to {
+    invariant from <= to and ascent.fits_first_pages(from)
+
     foot = with_gaps(feet[from + hop - 1], sections[from + hop - 1], @gap)
-    if masks.bitmask_x32(lane => foot[lane] > @first_foot) != 0 { break }
+    if is_any_over(foot, first_foot) { break }
+    proof hop_down_is_safe(ascent, from, from + hop)
     from += hop
   }
 
   (from, to)
+}
+
+inline fn is_any_over(lanes: Lanes, limit: u16) -> Bool {
+  claim result or every lane in 0..lane_count { lanes[lane] <= limit }
+
+  masks.bitmask_x32(lane => lanes[lane] > limit) != 0
+}
+
+// Measures the ceilings from a base that's this much higher.
+inline fn raise_base<n>(edit ceilings: [Lanes; n], rise: Lanes) {
+  claim every pass in 0..n { are_lowered(ceilings[pass], (old ceilings)[pass], rise) }
+
+  for pass in 0..n {
+    invariant every other in 0..pass { are_lowered(ceilings[other], (old ceilings)[other], rise) }
+    invariant every other in pass..n { ceilings[other] == (old ceilings)[other] }
+
+    var lowered = no_depth
+    for lane in 0..lane_count {
+      lowered[lane] = ceilings[pass][lane].saturating_sub(rise[lane])
+    }
+
+    ceilings[pass] = lowered
+  }
+}
+
+// Returns how far above the base a row's foot and top are.
+inline fn heights_above(
+  base: Lanes,
+  feet: Lanes,
+  tops: Lanes,
+  sections: Lanes,
+  gap: Room,
+) -> (Lanes, Lanes) {
+  claim every lane in 0..lane_count {
+    result.0[lane] == base[lane] -% gapped(feet[lane], sections[lane], gap)
+      and result.1[lane] == base[lane] -% gapped(tops[lane], sections[lane], gap)
+  }
+
+  without_gaps = minus(base, with_gaps(no_depth, sections, gap))
+  (minus(without_gaps, feet), minus(without_gaps, tops))
+}
+
+// Opens a page at a row's foot, wherever its top is over the ceiling.
+inline fn place_row<n>(edit ceilings: [Lanes; n], rooms: [Lanes; n], foot: Lanes, top: Lanes) {
+  claim every pass in 0..n {
+    have_room(ceilings[pass], (old ceilings)[pass], rooms[pass], foot, top)
+  }
+
+  for pass in 0..n {
+    invariant every other in 0..pass {
+      have_room(ceilings[other], (old ceilings)[other], rooms[other], foot, top)
+    }
+
+    invariant every other in pass..n { ceilings[other] == (old ceilings)[other] }
+
+    var raised = no_depth
+    for lane in 0..lane_count {
+      ceiling = ceilings[pass][lane]
+      raised[lane] = if top[lane] > ceiling { foot[lane] +% rooms[pass][lane] } else { ceiling }
+    }
+
+    ceilings[pass] = raised
+  }
+}
+
+// A stride can open only one page, and none in a lane that had no rows below it.
+inline fn count_opened<n>(
+  edit pages: [Lanes; n],
+  ceilings: [Lanes; n],
+  rooms: [Lanes; n],
+  has_begun: u32,
+) {
+  claim every pass in 0..n {
+    are_counted(pages[pass], (old pages)[pass], ceilings[pass], rooms[pass], has_begun)
+  }
+
+  var one = no_depth
+  for lane in 0..lane_count {
+    one[lane] = if has(has_begun, lane) { 1 } else { 0 }
+  }
+
+  for pass in 0..n {
+    invariant every other in 0..pass {
+      are_counted(pages[other], (old pages)[other], ceilings[other], rooms[other], has_begun)
+    }
+
+    invariant every other in pass..n { pages[other] == (old pages)[other] }
+
+    var counted = no_depth
+    for lane in 0..lane_count {
+      (so_far, is_opened) = (pages[pass][lane], ceilings[pass][lane] >= rooms[pass][lane])
+      counted[lane] = if is_opened { so_far +% one[lane] } else { so_far }
+    }
+
+    pages[pass] = counted
+  }
+}
+
+// Returns a pass's counts, and how tall a first page must be to serve as the one that's still open.
+inline fn outcome(
+  depths: Depths,
+  base: Lanes,
+  gap: Room,
+  room: Lanes,
+  ceiling: Lanes,
+  pages: Lanes,
+) -> (Lanes, Lanes) {
+  claim every lane in 0..lane_count {
+    if depths.least_room[lane] <= room[lane] {
+      result.0[lane] == pages[lane]
+        and result.1[lane] == wrapped(base[lane] - gap + room[lane] - ceiling[lane])
+    } else {
+      result.0[lane] == 0 and result.1[lane] == 0
+    }
+  }
+
+  var count = no_depth, needed = no_depth
+  for lane in 0..lane_count {
+    is_printable = depths.least_room[lane] <= room[lane]
+    count[lane] = if is_printable { pages[lane] } else { unprintable }
+    needed[lane] = if is_printable { base[lane] -% gap +% room[lane] -% ceiling[lane] } else { 0 }
+  }
+
+  (count, needed)
 }
 
 // Makes n passes at once. Any that are spare repeat the last. Returns the row that it went up from.
@@ -173,8 +334,14 @@ inline fn Trip.count<n>(
   most_rows: Size,
   edit counts: PageCounts,
 ) -> Size {
+  proved require batch.is_all_in_view() and depths.are_for(batch, @padding) and batch.row_count > 0
+  proved require @passes.size <= n and @fits_last_pages(batch, most_rows) and counts.high.is_empty()
+  claim @fits_last_pages(batch, result) and @has_counted(@passes.size, batch, counts, old counts)
+
   var rooms = [no_depth; n]
   for pass in 0..n {
+    invariant @has_rooms(rooms, pass)
+
     rooms[pass] = [@passes[min(pass, @passes.size - 1)].later_pages; lane_count]
   }
 
@@ -184,78 +351,56 @@ inline fn Trip.count<n>(
   var base = with_gaps(depths.feet[last], depths.sections[last], @gap)
   var ceilings = copy rooms, pages = [[u16(1); lane_count]; n]
   stride = @stride(batch, depths)
-  (from, to) = @middle_rows(depths, base, most_rows, stride)
+  spec ascent = Ascent { trip: self, batch, depths, stride }
+  spec var base_rows = Int(batch.row_count)
+  proof gaps_are_added(ascent, last)
+  (from, to) = @middle_rows(batch, depths, base, most_rows, stride)
+  proof ascent_begins(ascent, rooms, pages, to)
+
   (feet, tops, sections) = (depths.feet[..to], depths.tops[..to], depths.sections[..to])
   var below = to
   while below > from {
+    invariant from <= below <= to
+      and ascent.is_base(base, base_rows)
+      and ascent.is_in_reach(below, base_rows)
+    invariant ascent.has_ceilings(ceilings, below, base_rows) and ascent.has_pages(pages, below)
+    invariant below < base_rows or base_rows == batch.row_count
+
     next_base = with_gaps(feet[below - 1], sections[below - 1], @gap)
-    for pass in 0..n {
-      for lane in 0..lane_count {
-        ceilings[pass][lane] = ceilings[pass][lane].saturating_sub(base[lane] -% next_base[lane])
-      }
-    }
-
+    spec from_old_base = ceilings
+    raise_base<n>(edit ceilings, minus(base, next_base))
+    proof gaps_are_added(ascent, below - 1)
+    proof base_is_raised(ascent, below, base_rows, minus(base, next_base), from_old_base, ceilings)
     base = next_base
+    spec base_rows = below
+
     above = max(below - stride, from)
+    proof stride_is_in_reach(ascent, above, below)
     for row in reverse above..below {
-      var foot = no_depth, top = no_depth
-      for lane in 0..lane_count {
-        without_gaps = base[lane] -% sections[row][lane] *% @gap
-        (foot[lane], top[lane]) = (without_gaps -% feet[row][lane], without_gaps -% tops[row][lane])
-      }
+      invariant ascent.has_ceilings(ceilings, row, below)
 
-      for pass in 0..n {
-        for lane in 0..lane_count {
-          ceiling = ceilings[pass][lane]
-          ceilings[pass][lane] = if top[lane] > ceiling {
-            foot[lane] +% rooms[pass][lane]
-          } else {
-            ceiling
-          }
-        }
-      }
+      (foot, top) = heights_above(base, feet[row], tops[row], sections[row], @gap)
+      spec without_row = ceilings
+      place_row<n>(edit ceilings, rooms, foot, top)
+      proof row_is_placed(ascent, row, below, base, foot, top, rooms, without_row, ceilings)
     }
 
-    // A stride can open only one page, and none in a lane that had no rows below it.
     has_begun = batch.present[..batch.row_count].get(below) else 0
-    var one = no_depth
-    for lane in 0..lane_count {
-      one[lane] = if has(has_begun, lane) { 1 } else { 0 }
-    }
-
-    for pass in 0..n {
-      for lane in 0..lane_count {
-        so_far = pages[pass][lane]
-        pages[pass][lane] = if ceilings[pass][lane] >= rooms[pass][lane] {
-          so_far +% one[lane]
-        } else {
-          so_far
-        }
-      }
-    }
-
+    spec pages_below = pages
+    count_opened<n>(edit pages, ceilings, rooms, has_begun)
+    proof stride_is_counted(ascent, above, below, has_begun, rooms, ceilings, pages_below, pages)
     below = above
   }
 
-  // The page that's still open is the first, if a first page reaches down to its foot. Counts never
-  // wrap, since a window has too few rows.
-  slot_count = counts.low.size
   for pass in 0..n {
-    if pass >= @passes.size { continue }
-    var foot = no_depth, count = no_depth
-    for lane in 0..lane_count {
-      is_printable = depths.least_room[lane] <= rooms[pass][lane]
-      count[lane] = if is_printable { pages[pass][lane] } else { unprintable }
-      open_foot = base[lane] +% rooms[pass][lane] -% ceilings[pass][lane]
-      foot[lane] = if is_printable { open_foot } else { 0 }
-    }
+    invariant @has_counted(min(pass, @passes.size), batch, counts, old counts)
 
-    var place: Int = @first_slot + pass
-    counts.low[place] = count
-    for first_foot in @passes[pass].first_feet {
-      counts.one_more[place] = masks.bitmask_x32(lane => foot[lane] > first_foot)
-      place += slot_count
-    }
+    if pass >= @passes.size { continue }
+    (count, needed) = outcome(depths, base, @gap, rooms[pass], ceilings[pass], pages[pass])
+    proof ascent_ends(ascent, pass, from, base_rows, base, ceilings, pages, count, needed)
+    spec earlier = counts
+    counts.set_slot(@first_slot + pass, count, needed, @passes[pass].geometries)
+    proof pass_is_counted(self, pass, batch, count, needed, old counts, earlier, counts)
   }
 
   to
@@ -269,42 +414,73 @@ pub fn passes_for(family: [Geometry], most_each: Size) -> List<List<Geometry>> {
     .flat_map(run => run.chunks(most_each).map(part => part.list()))
 }
 
-pub type Plan { trips: List<Trip> = [] }
+// `slots` has each slot's geometries. The trips count those from `first_slot` on, in order.
+pub type Plan {
+  pub readonly slots: List<List<Geometry>>,
+  pub readonly first_slot: Size,
+  trips: List<Trip> = [],
+}
+  claim slot_after(@trips, @trips.size, @first_slot) == @slots.size and @first_slot <= @slots.size
+  claim every index, trip in @trips {
+    trip.first_slot == slot_after(@trips, index, @first_slot) and trip.is_for(@slots)
+  }
 
-pub fn Plan.new() -> Plan { Plan {} }
+// Starts with the slots that are counted in some other way.
+pub fn Plan.new(take slots: List<List<Geometry>>) -> Plan { Plan { first_slot: slots.size, slots } }
+
+fn Plan.add_trip(edit self, passes: [List<Geometry>]) {
+  claim @first_slot == old @first_slot and @slots == old @slots + passes
+
+  first_pages = passes.flat_map(geometries => geometries.map(geometry => geometry.first_page))
+  trip = Trip {
+    padding: passes[0][0].row_padding,
+    gap: passes[0][0].section_gap,
+    passes: passes.map(geometries => Pass { later_pages: geometries[0].later_pages, geometries }),
+    least_first_page: first_pages.min() else panic("a pass has a geometry"),
+    first_slot: @slots.size,
+  }
+
+  @trips.push(trip)
+  @slots.extend(passes)
+}
 
 // Adds a family's passes, which have a slot each. It's quicker if equal paddings are added
 // together.
-pub fn Plan.add_family(edit self, passes: [List<Geometry>], first_slot: Size) {
-  require passes.all(geometries => geometries.all(can_count))
+pub fn Plan.add_family(edit self, passes: [List<Geometry>]) {
+  claim @first_slot == old @first_slot and (old @slots).is_prefix_of(@slots)
 
-  (padding, gap) = (passes[0][0].row_padding, passes[0][0].section_gap)
   passes_per_trip = passes.size.ceil_div(passes.size.ceil_div(max_passes))
-  var slot = first_slot
-  for chosen in passes.chunks(passes_per_trip) {
-    var trip = Trip { padding, gap, passes: [], first_foot: u16.max_value(), first_slot: slot }
-    for geometries in chosen {
-      first_feet = geometries.map(geometry => u16(geometry.first_page + gap))
-      for foot in first_feet { trip.first_foot = min(trip.first_foot, foot) }
-      trip.passes.push(Pass { later_pages: geometries[0].later_pages, first_feet })
-    }
+  for chosen in passes.chunks(passes_per_trip) { @add_trip(chosen) }
+}
 
-    @trips.push(trip)
-    slot += chosen.size
-  }
+// Says that whatever fits on the earlier trip's last pages fits on this one's.
+inline fn Trip.is_taller_than(self, earlier: Trip) -> Bool {
+  @padding == earlier.padding
+    and @gap == earlier.gap
+    and @passes[0].later_pages >= earlier.passes[0].later_pages
 }
 
 pub simd fn Plan.count(self, batch: Batch, edit depths: Depths, edit counts: PageCounts) {
   require 0 < batch.row_count <= batch.window_rows
-  proved require batch.is_all_in_view()
+  proved require batch.is_all_in_view() and counts.high.is_empty()
+  proved require counts.has_slots(@first_slot, @slots, batch.galleys)
+  claim counts.has_slots(@slots.size, @slots, batch.galleys) and counts.keeps_slots(0, old counts)
 
-  // A family's later trips have taller pages, so they never start lower.
   var rows: Size = 0
   for index, trip in @trips {
-    is_new_padding = index == 0 or @trips[index - 1].padding != trip.padding
-    if is_new_padding { depths.measure(batch, trip.padding) }
-    if is_new_padding or @trips[index - 1].gap != trip.gap { rows = batch.row_count }
+    invariant counts.has_slots(slot_after(@trips, index, @first_slot), @slots, batch.galleys)
+    invariant counts.keeps_slots(0, old counts)
+    invariant index == 0
+      or (depths.are_for(batch, @trips[index - 1].padding)
+        and @trips[index - 1].fits_last_pages(batch, rows))
 
+    if index == 0 or @trips[index - 1].padding != trip.padding {
+      depths.measure(batch, trip.padding)
+    }
+
+    if index == 0 or not trip.is_taller_than(@trips[index - 1]) { rows = batch.row_count }
+
+    spec earlier = counts
     rows = match trip.passes.size {
       0..=4 => trip.count<4>(batch, depths, rows, edit counts)
       5..=6 => trip.count<6>(batch, depths, rows, edit counts)
@@ -312,5 +488,7 @@ pub simd fn Plan.count(self, batch: Batch, edit depths: Depths, edit counts: Pag
       9..=10 => trip.count<10>(batch, depths, rows, edit counts)
       else => trip.count<max_passes>(batch, depths, rows, edit counts)
     }
+
+    proof trip_is_counted(trip, @slots, batch, earlier, counts)
   }
 }

@@ -1,8 +1,11 @@
 // A batch's numbers of pages under many geometries. Those that differ only in their first page can
 // share a slot, which has a number for each lane. Each of them has a place of its own, which says
 // which lanes take one more page than that. Place p belongs to slot p % low.size.
+import arrays
 import masks
 import ./batch as batches { Lane, LaneSet, Lanes, has, lane_count }
+import ./galley { Galley }
+import ./pages { Geometry }
 
 // The count of a statement that can't be laid out within the rules.
 pub const unprintable = 0
@@ -11,7 +14,126 @@ pub const unprintable = 0
 // unless the batch has more than one window.
 pub data PageCounts { low: List<Lanes> = [], high: List<Lanes> = [], one_more: List<LaneSet> = [] }
 
+pub spec fn PageCounts.pages_at(self, place: Int, lane: Lane) -> Int {
+  if @low.size == 0 or not (0 <= place < @one_more.size) { return 0 }
+  slot = place % @low.size
+  upper = if slot < @high.size { @high[slot][lane] * 0x1_0000 } else { 0 }
+  upper + @low[slot][lane] + Int(has_bit32(@one_more[place], lane))
+}
+
+// Says that this place has each lane's number of pages under this geometry.
+pub spec fn PageCounts.has_place(self, place: Int, geometry: Geometry, by_lane: [Galley]) -> Bool {
+  by_lane.size == lane_count and every lane, galley in by_lane {
+    if galley.is_statement() { @pages_at(place, lane) == galley.page_count(geometry) }
+  }
+}
+
+// Says the same of a slot's places, for as far as there are geometries.
+pub spec fn PageCounts.has_slot(
+  self,
+  slot: Int,
+  geometries: [Geometry],
+  by_lane: [Galley],
+) -> Bool {
+  @low.size > 0 and every place in 0..@one_more.size {
+    if place % @low.size == slot and place / @low.size < geometries.size {
+      @has_place(place, geometries[place / @low.size], by_lane)
+    }
+  }
+}
+
+pub spec fn PageCounts.has_slots(
+  self,
+  count: Int,
+  slots: [List<Geometry>],
+  by_lane: [Galley],
+) -> Bool {
+  count <= slots.size and every slot in 0..count { @has_slot(slot, slots[slot], by_lane) }
+}
+
+// Says that the lists are as long as they were, and that this many slots are as they were.
+pub spec fn PageCounts.keeps_slots(self, count: Int, was: PageCounts) -> Bool {
+  @low.size == was.low.size
+    and @high == was.high
+    and @one_more.size == was.one_more.size
+    and every place in 0..@one_more.size {
+      if @low.size > 0 and place % @low.size < count {
+        @one_more[place] == was.one_more[place]
+          and @low[place % @low.size] == was.low[place % @low.size]
+      }
+    }
+}
+
+pub proof fn slot_is_kept(
+  was: PageCounts,
+  now: PageCounts,
+  count: Int,
+  slot: Int,
+  geometries: [Geometry],
+  by_lane: [Galley],
+) {
+  require now.keeps_slots(count, was), slot < count, was.has_slot(slot, geometries, by_lane)
+
+  claim now.has_slot(slot, geometries, by_lane)
+}
+
+pub proof fn place_is_unique(slot_count: Int, slot: Int, rank: Int, place: Int) {
+  require 0 <= slot < slot_count, rank >= 0, place >= 0
+
+  claim (place == slot + rank * slot_count)
+    == (place % slot_count == slot and place / slot_count == rank)
+}
+
+pub spec fn PageCounts.marks_short_pages(
+  self,
+  slot: Int,
+  needed: Lanes,
+  geometries: [Geometry],
+  done: Int,
+) -> Bool {
+  @low.size > 0 and every place in 0..@one_more.size {
+    if place % @low.size == slot and place / @low.size < min(done, geometries.size) {
+      every lane in 0..lane_count {
+        has_bit32(@one_more[place], lane)
+          == (needed[lane] > geometries[place / @low.size].first_page)
+      }
+    }
+  }
+}
+
+// A lane takes one more page under each geometry whose first page is shorter than it needs.
+pub inline fn PageCounts.set_slot(
+  edit self,
+  slot: Size,
+  pages: Lanes,
+  needed: Lanes,
+  geometries: [Geometry],
+) {
+  claim @keeps_slots(slot, old self) and slot < @low.size and @low[slot] == pages
+  claim @marks_short_pages(slot, needed, geometries, geometries.size)
+
+  @low[slot] = pages
+  slot_count = @low.size
+  var place: Int = slot
+  for rank, geometry in geometries {
+    invariant place == slot + rank * slot_count and @keeps_slots(slot, old self)
+    invariant @marks_short_pages(slot, needed, geometries, rank)
+
+    prove every other in 0..@one_more.size {
+      (other == place) == (other % slot_count == slot and other / slot_count == rank)
+    } by {
+      place_is_unique(slot_count, slot, rank, other)
+    }
+
+    first_page = geometry.first_page
+    @one_more[place] = masks.bitmask_x32(lane => needed[lane] > first_page)
+    place += slot_count
+  }
+}
+
 pub inline fn PageCounts.at(self, place: Size) -> [u32; lane_count] {
+  claim every lane in 0..lane_count { result[lane] == @pages_at(place, lane) }
+
   (slot, one_more) = (place % @low.size, @one_more[place])
   low = @low[slot]
   var pages = [u32(0); lane_count]
@@ -41,25 +163,29 @@ pub inline fn PageCounts.find_in_slots(self, pages: u32, edit found: [LaneSet]) 
 
 // Takes each place's counts, which can't differ by more than 1 within a slot.
 pub simd fn PageCounts.of(by_place: [[u32; lane_count]], slot_count: Size) -> PageCounts {
+  claim every place, pages in by_place {
+    every lane in 0..lane_count { result.pages_at(place, lane) == pages[lane] }
+  }
+
   var fewest = copy by_place[..slot_count]
   for place, pages in by_place {
     edit least = fewest[place % slot_count]
     for lane in 0..lane_count { least[lane] = min(least[lane], pages[lane]) }
   }
 
-  zeros = List.filled(slot_count, [u16(0); lane_count])
-  var counts = PageCounts { low: zeros, high: zeros }
-  for slot, pages in fewest {
-    for lane in 0..lane_count {
-      (counts.low[slot][lane], counts.high[slot][lane]) =
-        (u16.wrap(pages[lane]), u16(pages[lane] >> 16))
-    }
+  PageCounts {
+    low: fewest.map(pages => arrays.map(pages, count => u16.wrap(count))),
+    high: fewest.map(pages => arrays.map(pages, count => u16(count >> 16))),
+    one_more: List.filled_by(
+      by_place.size,
+      place => one_more_than(fewest[place % slot_count], by_place[place]),
+    ),
   }
+}
 
-  for place, pages in by_place {
-    least = fewest[place % slot_count]
-    counts.one_more.push(masks.bitmask_x32(lane => pages[lane] > least[lane]))
-  }
+inline fn one_more_than(fewest: [u32; lane_count], pages: [u32; lane_count]) -> LaneSet {
+  require every lane in 0..lane_count { 0 <= Int(pages[lane]) - fewest[lane] <= 1 }
+  claim every lane in 0..lane_count { pages[lane] == fewest[lane] + Int(has_bit32(result, lane)) }
 
-  counts
+  masks.bitmask_x32(lane => pages[lane] > fewest[lane])
 }
