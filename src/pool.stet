@@ -1,8 +1,12 @@
 // Statements wait in pools until there are enough to sort into batches of about the same length.
+part proofs/pool
+
 import ./backward { Depths }
 import ./batch as batches { Batch, Span, lane_count }
 import ./counts as page_counts { PageCounts }
+import ./galley { Galley }
 import ./heights
+import ./pages { Rules }
 import ./paginator as paginators { Paginator }
 import ./scanner { Line, Scan }
 
@@ -26,34 +30,159 @@ const run_rows = heights.spare_rows
 
 data Waiting<T> { span: Span, label: T }
 
+// A statement as the claims see it.
+pub spec data Entry<T> { label: T, rows: List<u16> }
+
 // `rows` only grows, and `used` says how much of it is in use.
-type Pool<T> { rows: List<u16> = [], used: Size = 0, waiting: List<Waiting<T>> = [] }
+type Pool<T> {
+  rows: List<u16> = [],
+  used: Size = 0,
+  waiting: List<Waiting<T>> = [],
+  entries: ProofOnly<List<Entry<T>>> = proof_only([]),
+}
+  claim @used <= @rows.size and @entries.size == @waiting.size and every at, each in @waiting {
+    end = each.span.start + each.span.size
+    end <= @used
+      and identical(@entries[at].label, each.label)
+      and @entries[at].rows == @rows[each.span.start..end]
+  }
 
 // A label is whatever the caller needs to know about a statement once its pages are counted.
 pub type Pools<T> {
   by_length: List<Pool<T>> = [Pool<T> {}, Pool<T> {}],
-  batch: Batch,
-  depths: Depths = Depths(),
-  counts: PageCounts = PageCounts {},
+  counter: Counter,
+  pub readonly added: ProofOnly<List<Entry<T>>> = proof_only([]),
+  pub readonly handed_over: ProofOnly<List<Entry<T>>> = proof_only([]),
 }
+  // No statement is lost or repeated.
+  claim @by_length.size == 2
+    and is_permutation(@added, @handed_over + @by_length[0].entries + @by_length[1].entries)
 
-pub fn Pools.new<T>(take batch: Batch) -> Pools<T> { Pools<T> { batch } }
+// This is scratch space, which is used again for each batch.
+type Counter { batch: Batch, depths: Depths = Depths(), counts: PageCounts = PageCounts {} }
+
+pub fn Pools.new<T>(take batch: Batch) -> Pools<T> { Pools<T> { counter: Counter { batch } } }
 
 // Returns the statements' positions, longest first, so that a batch with lanes to spare is short.
-fn by_size<T: Plain>(waiting: [Waiting<T>]) -> List<u16> {
+fn by_size<T: Plain>(waiting: [Waiting<T>]) -> List<Size> {
+  claim is_order_of(result, waiting.size)
+
   if waiting.first() is some(first) and first.span.size >= long_rows {
-    return List.filled_by(waiting.size, at => u16(at)).sorted_by(at => -waiting[at].span.size)
+    return List.filled_by(waiting.size, at => Size(at)).sorted_by(at => -waiting[at].span.size)
   }
 
-  var next = [u16(0); long_rows], order = List.filled(waiting.size, u16(0)), longer: u16 = 0
-  for each in waiting { next[each.span.size] += 1 }
-  for size in reverse 0..long_rows { (next[size], longer) = (longer, longer + next[size]) }
-  for at, each in waiting {
-    order[next[each.span.size]] = u16(at)
-    next[each.span.size] += 1
+  largest_first(waiting.map(each => u8(each.span.size)))
+}
+
+// This is a counting sort.
+fn largest_first(sizes: [u8]) -> List<Size> {
+  claim is_order_of(result, sizes.size)
+
+  var next = [u16(0); long_rows], order = List.filled(sizes.size, Size(0)), longer: u16 = 0
+  for at, size in sizes {
+    invariant every other in 0..long_rows { next[other] == equal_before(sizes, other, at) }
+
+    next[size] += 1
   }
 
+  for size in reverse 0..long_rows {
+    invariant longer == larger_before(sizes, size - 1, sizes.size)
+    invariant every other in 0..long_rows {
+      next[other]
+        == if other < size {
+          equal_before(sizes, other, sizes.size)
+        } else {
+          larger_before(sizes, other, sizes.size)
+        }
+    }
+
+    proof counts_add_up(sizes, size, sizes.size)
+    (next[size], longer) = (longer, longer + next[size])
+  }
+
+  for at, size in sizes {
+    invariant every other in 0..long_rows { next[other] == rank(sizes, other, at) }
+    invariant order.size == sizes.size
+      and every done in 0..at { order.get(rank(sizes, sizes[done], done)) == done }
+
+    prove every done in 0..at { rank(sizes, sizes[done], done) != rank(sizes, size, at) } by {
+      ranks_differ(sizes, done, at)
+    }
+
+    order[next[size]] = at
+    next[size] += 1
+  }
+
+  prove every at in 0..sizes.size { order.has(at) } by {
+    prove order.get(rank(sizes, sizes[at], at)) == at
+  }
+
+  proof has_each_once(order)
   order
+}
+
+// Every batch goes to the caller through here.
+inline fn hand_over<T: Plain>(
+  labels: [T],
+  counts: PageCounts,
+  paginator: Paginator,
+  rules: Rules,
+  entries: ProofOnly<List<Entry<T>>>,
+  counted: fn([T], PageCounts),
+) {
+  // Each label is in the lane that has its own statement's counts.
+  proved require labels.size == entries.size
+    and labels.size <= lane_count
+    and every lane, entry in entries {
+      galley = Galley { rows: entry.rows, rules }
+      identical(labels[lane], entry.label) and every index, place in paginator.places {
+        not galley.is_statement()
+          or counts.pages_at(place, lane) == galley.page_count(paginator.geometries[index])
+      }
+    }
+
+  counted(labels, counts)
+}
+
+// Paginates the statements at these positions.
+inline fn Pool.count_batch<T: Plain>(
+  self,
+  chosen: [Size],
+  paginator: Paginator,
+  edit counter: Counter,
+  counted: fn([T], PageCounts),
+) -> ProofOnly<List<Entry<T>>> {
+  require 0 < chosen.size <= lane_count
+  proved require every at in chosen { at < @entries.size }
+  claim identical(result, picked(@entries, chosen))
+  claim hand_over.calls.size == 1
+
+  var spans = [Span {}; lane_count], labels = [@waiting[chosen[0]].label; lane_count]
+  for lane, at in chosen {
+    invariant every done in 0..lane {
+      spans[done] == @waiting[chosen[done]].span
+        and identical(labels[done], @waiting[chosen[done]].label)
+    }
+
+    (spans[lane], labels[lane]) = (@waiting[at].span, @waiting[at].label)
+  }
+
+  counter.batch.load(@rows, spans)
+  paginator.count_pages(edit counter.batch, @rows, edit counter.depths, edit counter.counts)
+  spec entries = picked(@entries, chosen)
+  prove every lane, entry in entries {
+    counter.batch.galleys[lane] == Galley { rows: entry.rows, rules: counter.batch.rules }
+  }
+
+  hand_over(
+    labels[..chosen.size],
+    counter.counts,
+    paginator,
+    counter.batch.rules,
+    proof_only(entries),
+    counted,
+  )
+  proof_only(entries)
 }
 
 fn Pools.paginate<T: Plain>(
@@ -62,22 +191,70 @@ fn Pools.paginate<T: Plain>(
   paginator: Paginator,
   counted: fn([T], PageCounts),
 ) {
-  edit pool = @by_length[which]
-  var labels = [(pool.waiting.first() else return).label; lane_count]
-  order = by_size(pool.waiting)
-  for chosen in order.chunks(lane_count) {
-    var spans = [Span {}; lane_count]
-    for lane, at in chosen {
-      (spans[lane], labels[lane]) = (pool.waiting[at].span, pool.waiting[at].label)
-    }
+  require which < 2
+  claim identical(@added, old @added) and @by_length[which].entries.is_empty()
+  claim identical(@by_length[1 - which], (old @by_length)[1 - which])
 
-    @batch.load(pool.rows, spans)
-    paginator.count_pages(edit @batch, pool.rows, edit @depths, edit @counts)
-    counted(labels[..chosen.size], @counts)
+  edit pool = @by_length[which]
+  order = by_size(pool.waiting)
+  var done: Size = 0
+  while done < order.size {
+    invariant done <= order.size
+      and identical(@handed_over, old @handed_over + picked(pool.entries, order[..done]))
+
+    end = min(done + lane_count, order.size)
+    entries = pool.count_batch(order[done..end], paginator, edit @counter, counted)
+    @handed_over = proof_only(@handed_over + entries)
+    done = end
   }
 
-  pool.used = 0
-  pool.waiting.clear()
+  proof picks_each_once(pool.entries, order)
+  pool.clear()
+}
+
+fn Pool.clear<T>(edit self) {
+  claim @entries.is_empty()
+
+  (@used, @entries) = (0, proof_only([]))
+  @waiting.clear()
+}
+
+inline fn copy_run(edit target: [u16], source: [u16]) {
+  require target.size == run_rows, source.size == run_rows
+  claim target == source
+
+  for vector in 0..run_rows / lane_count {
+    invariant every k in 0..vector * lane_count { target[k] == source[k] }
+
+    var rows = [u16(0); lane_count]
+    for k in 0..lane_count { rows[k] = source[vector * lane_count + k] }
+    for k in 0..lane_count { target[vector * lane_count + k] = rows[k] }
+  }
+}
+
+inline fn Pool.push<T: Plain>(edit self, rows: [u16], line: Line, label: T) {
+  claim line.first_row <= line.end_row <= rows.size
+    and identical(
+      @entries,
+      old @entries + [Entry { label, rows: rows[line.first_row..line.end_row] }],
+    )
+
+  (start, size) = (@used, rows[line.first_row..line.end_row].size)
+  if @rows.size < start + size + run_rows { @rows.grow_to(start + size + 32 * run_rows, 0) }
+  var at: Size = 0
+  while at < size {
+    invariant start + max(size, at) <= @rows.size and line.first_row + at <= rows.size
+    invariant every k in 0..start { @rows[k] == (old @rows)[k] }
+    invariant every k in start..start + at { @rows[k] == rows[line.first_row + k - start] }
+
+    source = rows[line.first_row + at..line.first_row + at + run_rows]
+    copy_run(edit @rows[start + at..start + at + run_rows], source)
+    at += run_rows
+  }
+
+  @used += size
+  @waiting.push(Waiting { span: Span { start, size }, label })
+  @entries = proof_only(@entries + [Entry { label, rows: rows[line.first_row..line.end_row] }])
 }
 
 // Adds lines until a pool is full. Returns the next line, and which pool that is.
@@ -88,25 +265,26 @@ simd fn Pools.fill<T: Plain>(
   capacity: Capacity,
   label_of: fn(Size, Line) -> T,
 ) -> (Size, Size?) {
+  require from <= scan.lines.size
+  claim from <= result.0 <= scan.lines.size and has_gained(@added, old @added, scan, from, result.0)
+  claim every index in from..result.0 {
+    identical(@added[old @added.size + index - from].label, label_of(index, scan.lines[index]))
+  }
+
   for index in from..scan.lines.size {
-    line = scan.lines[index]
-    size = line.end_row - line.first_row
-    which = Int(size >= long_rows)
-    edit pool = @by_length[which]
-    start = pool.used
-    pool.used += size
-    if pool.rows.size < pool.used + run_rows { pool.rows.grow_to(pool.used + 32 * run_rows, 0) }
-    for at in 0..size by run_rows {
-      source = scan.rows[line.first_row + at..line.first_row + at + run_rows]
-      edit target = pool.rows[start + at..start + at + run_rows]
-      for vector in 0..run_rows by lane_count {
-        var rows = [u16(0); lane_count]
-        for k in 0..lane_count { rows[k] = source[vector + k] }
-        for k in 0..lane_count { target[vector + k] = rows[k] }
-      }
+    invariant @by_length.size == 2
+      and is_permutation(@added, @handed_over + @by_length[0].entries + @by_length[1].entries)
+    invariant has_gained(@added, old @added, scan, from, index)
+    invariant every done in from..index {
+      identical(@added[old @added.size + done - from].label, label_of(done, scan.lines[done]))
     }
 
-    pool.waiting.push(Waiting { span: Span { start, size }, label: label_of(index, line) })
+    line = scan.lines[index]
+    label = label_of(index, line)
+    which = Int(line.end_row - line.first_row >= long_rows)
+    edit pool = @by_length[which]
+    pool.push(scan.rows, line, label)
+    @added = proof_only(@added + [Entry { label, rows: scan.rows[line.first_row..line.end_row] }])
     count = pool.waiting.size
     if count == capacity.statements or (pool.used >= capacity.rows and count % lane_count == 0) {
       return (index + 1, which)
@@ -114,6 +292,27 @@ simd fn Pools.fill<T: Plain>(
   }
 
   (scan.lines.size, none)
+}
+
+// Says that the entries have grown by the rows of these lines.
+pub spec fn has_gained<T>(
+  now: [Entry<T>],
+  was: [Entry<T>],
+  scan: Scan,
+  from: Int,
+  to: Int,
+) -> Bool {
+  0 <= from <= to <= scan.lines.size
+    and now.size == was.size + to - from
+    and every at, entry in now {
+      if at < was.size {
+        identical(entry, was[at])
+      } else {
+        line = scan.lines[from + at - was.size]
+        line.first_row <= line.end_row <= scan.rows.size
+          and entry.rows == scan.rows[line.first_row..line.end_row]
+      }
+    }
 }
 
 // Adds a scan's statements. When a pool fills, each batch's labels and counts are passed to
@@ -125,8 +324,19 @@ pub fn Pools.add<T: Plain>(
   label_of: fn(Size, Line) -> T,
   counted: fn([T], PageCounts),
 ) {
+  // Each line is added once, with its own rows and label.
+  claim has_gained(@added, old @added, scan, 0, scan.lines.size)
+  claim every index, line in scan.lines {
+    identical(@added[old @added.size + index].label, label_of(index, line))
+  }
+
   var next: Size = 0
   while next < scan.lines.size {
+    invariant has_gained(@added, old @added, scan, 0, next)
+    invariant every index in 0..next {
+      identical(@added[old @added.size + index].label, label_of(index, scan.lines[index]))
+    }
+
     (reached, full) = @fill(scan, next, capacity_for(paginator), label_of)
     if full is some(which) { @paginate(which, paginator, counted) }
     next = reached
@@ -135,5 +345,9 @@ pub fn Pools.add<T: Plain>(
 
 // Paginates the statements that are still waiting.
 pub fn Pools.finish<T: Plain>(edit self, paginator: Paginator, counted: fn([T], PageCounts)) {
-  for which in 0..@by_length.size { @paginate(which, paginator, counted) }
+  // Every statement that was added has now been handed over exactly once.
+  claim is_permutation(@handed_over, old @added)
+
+  @paginate(0, paginator, counted)
+  @paginate(1, paginator, counted)
 }
