@@ -19,8 +19,12 @@ pub const header = "statement,pages,piece,envelope,sheets,grams,postage,notices,
 const spare_bytes = 128
 
 inline fn copy_in_runs<n>(edit to: [u8], from: [u8], size: Size) {
+  claim size <= min(to.size, from.size) and to[..size] == from[..size]
+
   var at: Size = 0
   loop {
+    invariant at <= min(to.size, from.size) and every k in 0..at { to[k] == from[k] }
+
     to[at..at + n].copy_from(from[at..at + n])
     at += n
     if at >= size { break }
@@ -30,22 +34,52 @@ inline fn copy_in_runs<n>(edit to: [u8], from: [u8], size: Size) {
 // One chunk's statements. Each id is how many bytes it shares with the last, the rest of it, and a
 // line feed. Each bin's number is in two halves, and `high` is empty until it's needed.
 type Part { position: Size, ids: List<u8>, low: List<u16>, high: List<u16> = [] }
+  claim @high.is_empty() or @high.size == @low.size
+
+spec fn Part.bin_at(self, index: Int) -> Int {
+  (@low.get(index) else 0) + (@high.get(index) else 0) * 0x1_0000
+}
 
 inline fn Part.set_bin(edit self, index: Size, number: Size) {
+  claim index < @low.size and @low.size == old @low.size and every other in 0..@low.size {
+    @bin_at(other) == if other == index { number } else { (old self).bin_at(other) }
+  }
+
   @low[index] = u16.wrap(number)
-  if number > u16.max_value() {
+  if number > u16.max_value() or not @high.is_empty() {
     @high.grow_to(@low.size, 0)
     @high[index] = u16(number >> 16)
   }
 }
 
 fn Part.bin(self, index: Size) -> Size {
+  claim result == @bin_at(index)
+
   Int(@low[index]) + if @high.is_empty() { 0 } else { Int(@high[index]) << 16 }
 }
 
-// An ending is all of a row but its id. Bin b has those from firsts[b] up to firsts[b + 1], and
-// ending e is text[starts[e]..starts[e + 1]].
-type Endings { text: List<u8> = [], starts: List<Size> = [0], firsts: List<Size> = [0] }
+// All of a row but its id.
+type Ending = List<u8>
+
+// This is `by_bin`, laid out flat.
+type Endings {
+  by_bin: ProofOnly<List<List<Ending>>> = proof_only([]),
+  text: List<u8> = [],
+  starts: List<Size> = [0],
+  firsts: List<Size> = [0],
+}
+  claim @starts.last() is some(end) and end <= @text.size
+  claim @firsts.size == @by_bin.size + 1 and @firsts[@by_bin.size] == @starts.size - 1
+  claim @firsts.size > @by_bin.size and every bin, endings in @by_bin {
+    @firsts[bin + 1] == @firsts[bin] + endings.size
+      and every piece, ending in endings { is_stored(ending, @firsts[bin] + piece, @starts, @text) }
+  }
+
+spec fn is_stored(ending: [u8], number: Int, starts: [Size], text: [u8]) -> Bool {
+  0 <= number < starts.size - 1
+    and starts[number] <= starts[number + 1] <= text.size
+    and text[starts[number]..starts[number + 1]] == ending
+}
 
 // What one core found.
 type Share { parts: List<Part>, endings: Endings }
@@ -60,9 +94,58 @@ type Worker {
   scratch: List<u8> = [],
 }
 
-simd fn add_batch(edit parts: [Part], edit bins: Bins, labels: [Label], counts: PageCounts) {
-  pages = counts.at(0)
+// Says that none of these labels is for this statement.
+spec fn leaves_out(labels: [Label], from: Int, to: Int, part: Int, index: Int) -> Bool {
+  every lane, label in labels {
+    not (from <= lane < to and label.part == part and label.index == index)
+  }
+}
+
+// Says that each of the first `done` statements is in the bin for its own tags and pages.
+spec fn are_binned(
+  parts: [Part],
+  bins: Bins,
+  labels: [Label],
+  done: Int,
+  counts: PageCounts,
+  place: Size,
+) -> Bool {
+  every lane, label in labels {
+    if lane < done and leaves_out(labels, lane + 1, done, label.part, label.index) {
+      lane < batches.lane_count
+        and label.part < parts.size
+        and label.index < parts[label.part].low.size
+        and bins.all.get(parts[label.part].bin_at(label.index)) is some(bin)
+        and bin.kind == label.tag_set
+        and bin.pages == counts.pages_at(place, lane)
+    }
+  }
+}
+
+// Says that no statement but those has changed its bin's number.
+spec fn others_stay(now: [Part], was: [Part], labels: [Label], done: Int) -> Bool {
+  now.size == was.size and every at, part in now {
+    part.low.size == was[at].low.size and every index in 0..part.low.size {
+      if leaves_out(labels, 0, done, at, index) { part.bin_at(index) == was[at].bin_at(index) }
+    }
+  }
+}
+
+simd fn add_batch(
+  edit parts: [Part],
+  edit bins: Bins,
+  labels: [Label],
+  counts: PageCounts,
+  place: Size,
+) {
+  claim are_binned(parts, bins, labels, labels.size, counts, place)
+  claim others_stay(parts, old parts, labels, labels.size) and (old bins.all).is_prefix_of(bins.all)
+
+  pages = counts.at(place)
   for lane, label in labels {
+    invariant are_binned(parts, bins, labels, lane, counts, place)
+    invariant others_stay(parts, old parts, labels, lane) and (old bins.all).is_prefix_of(bins.all)
+
     number = bins.number(Bin { kind: label.tag_set, pages: pages[lane] })
     parts[label.part].set_bin(label.index, number)
   }
@@ -101,51 +184,94 @@ fn Worker.add_scan(edit self, paginator: Paginator, scan: Scan) {
     scan,
     paginator,
     (index, line) => Label { part, index: u32(index), tag_set: u32(line.tag_set) },
-    (labels, counts) => add_batch(edit @parts, edit @bins, labels, counts),
+    (labels, counts) => add_batch(edit @parts, edit @bins, labels, counts, paginator.places[0]),
   )
 }
 
-fn insert_names(piece: Piece, kind: InsertKind) -> Text {
-  var names = ""
-  for insert in piece.contents.inserts {
-    if insert.kind != kind { continue }
-    if not names.is_empty() { names.push(' ') }
-    names.add(insert.name)
+fn insert_names(piece: Piece, kind: InsertKind) -> List<Text> {
+  claim every insert in piece.contents.inserts {
+    if insert.kind == kind { result.has(insert.name) }
   }
 
-  names
+  piece.contents.inserts.filter_map(insert => if insert.kind == kind {
+    copy insert.name
+  } else {
+    none
+  })
+}
+
+fn ending_for(pages: u32, number: Size, piece: Piece) -> Ending {
+  var writer = csv.Writer.for_programs(',', line_ending: :lf)
+  writer.write_row([
+    "",
+    "{pages}",
+    "{number}",
+    piece.envelope.name,
+    "{piece.contents.sheets}",
+    "{piece.grams()}",
+    "{piece.postage}",
+    insert_names(piece, :notice).join(" "),
+    insert_names(piece, :leaflet).join(" "),
+  ])
+  writer.take_text().into_bytes()
+}
+
+// Returns none if a statement with these tags and pages can't be sent.
+fn endings_of_one(job: Job, layout: Layout, tags: [Size], pages: u32) -> List<Ending>? {
+  claim (result is not none) == (pages != unprintable and job.can_mail(layout, tags))
+
+  pieces = try job.pack(layout, tags, pages)
+  List.filled_by(pieces.size, index => ending_for(pages, index + 1, pieces[index]))
+}
+
+fn Endings.add_bin(edit self, endings: [Ending]) {
+  require @starts.last() == @text.size
+  claim @by_bin == old @by_bin + [endings]
+
+  for piece, ending in endings {
+    invariant (old @text).is_prefix_of(@text) and (old @starts).is_prefix_of(@starts)
+    invariant @starts.size == old @starts.size + piece and @starts.last() == @text.size
+    invariant every done in 0..piece {
+      is_stored(endings[done], old @starts.size - 1 + done, @starts, @text)
+    }
+
+    @text.extend(ending)
+    @starts.push(@text.size)
+  }
+
+  @firsts.push(@starts.size - 1)
+  @by_bin = proof_only(@by_bin + [endings])
 }
 
 // Returns none if the statements in some bin can't be sent.
 fn endings_for(job: Job, layout: Layout, tag_sets: [List<Size>], bins: [Bin]) -> Endings? {
-  var writer = csv.Writer.for_programs(',', line_ending: :lf), endings = Endings {}
-  for bin in bins {
-    if bin.pages == unprintable { return none }
-    for index, piece in try job.pack(layout, tag_sets[bin.kind], bin.pages) {
-      writer.write_row([
-        "",
-        "{bin.pages}",
-        "{index + 1}",
-        piece.envelope.name,
-        "{piece.contents.sheets}",
-        "{piece.grams()}",
-        "{piece.postage}",
-        insert_names(piece, :notice),
-        insert_names(piece, :leaflet),
-      ])
-      endings.starts.push(writer.pending_bytes())
+  // Each bin has the endings for its own tags and pages.
+  claim if result is some(endings) {
+    endings.by_bin.size == bins.size and every number, bin in bins {
+      endings_of_one(job, layout, tag_sets[bin.kind], bin.pages) == endings.by_bin[number]
     }
-
-    endings.firsts.push(endings.starts.size - 1)
   }
 
-  endings.text = writer.take_text().into_bytes()
+  var endings = Endings {}
+  for number, bin in bins {
+    invariant endings.by_bin.size == number and every done in 0..number {
+      bins[done].kind < tag_sets.size
+        and endings_of_one(job, layout, tag_sets[bins[done].kind], bins[done].pages)
+          == endings.by_bin[done]
+    }
+
+    endings.add_bin(try endings_of_one(job, layout, tag_sets[bin.kind], bin.pages))
+  }
+
   endings.text.grow_by(spare_bytes, 0)
   endings
 }
 
 fn Worker.finish(take self, job: Job, layout: Layout, paginator: Paginator) -> Share? {
-  @pools.finish(paginator, (labels, counts) => add_batch(edit @parts, edit @bins, labels, counts))
+  @pools.finish(
+    paginator,
+    (labels, counts) => add_batch(edit @parts, edit @bins, labels, counts, paginator.places[0]),
+  )
   Share { parts: @parts, endings: try endings_for(job, layout, @tag_sets, @bins.all) }
 }
 
@@ -187,8 +313,67 @@ fn as_cell(id: [u8]) -> List<u8> {
   writer.take_text().trim_suffix(",\n").bytes
 }
 
+// Writes from[..count] after out[..size], and returns the new size.
+inline fn write_after<n>(edit out: List<u8>, size: Size, from: [u8], count: Size) -> Size {
+  claim result == size + count
+    and result <= out.size
+    and out.size == old out.size
+    and count <= from.size
+  claim out[..result] == (old out)[..size] + from[..count]
+
+  copy_in_runs<n>(edit out[size..], from, count)
+  size + count
+}
+
+spec fn rows_for(cell: [u8], endings: [Ending]) -> [u8] {
+  endings.flat_map(ending => cell + ending)
+}
+
+// Writes one statement's rows after out[..start], and returns the new size. Its id is in
+// cell[..cell_size].
+inline fn Part.write_statement(
+  self,
+  index: Size,
+  cell: [u8],
+  cell_size: Size,
+  endings: Endings,
+  edit out: List<u8>,
+  start: Size,
+) -> Size {
+  require start <= out.size, cell_size <= cell.size
+
+  // A statement gets each of its own bin's rows once, in order, and what was written before is
+  // kept.
+  claim result <= out.size
+    and endings.by_bin.get(@bin_at(index)) is some(own)
+    and out[..result] == (old out)[..start] + rows_for(cell[..cell_size], own)
+
+  bin = @bin(index)
+  (first, end) = (endings.firsts[bin], endings.firsts[bin + 1])
+  spec wanted = endings.by_bin[bin]
+  var size = start
+  for ending in first..end {
+    invariant size <= out.size
+      and out[..size] == (old out)[..start] + rows_for(cell[..cell_size], wanted[..ending - first])
+
+    prove is_stored(wanted[ending - first], ending, endings.starts, endings.text)
+    ending_size = endings.starts[ending + 1] - endings.starts[ending]
+    most = size + cell_size + ending_size + spare_bytes
+    if out.size < most { out.grow_to(most + 16_384, 0) }
+    size = write_after<32>(edit out, size, cell, cell_size)
+    size =
+      write_after<spare_bytes>(edit out, size, endings.text[endings.starts[ending]..], ending_size)
+  }
+
+  size
+}
+
 // Writes a part's rows after out[..size], and returns the new size.
 simd fn Part.write(self, endings: Endings, edit out: List<u8>, start: Size) -> Size {
+  // Each of its statements is written once, in order.
+  claim before Part.write_statement(index: written) { written == Part.write_statement.calls.size }
+  claim Part.write_statement.calls.size == @low.size
+
   var id = List<u8>(), at: Size = 0, size = start
   is_plain = not may_need_quotes(@ids)
   for index in 0..@low.size {
@@ -201,26 +386,12 @@ simd fn Part.write(self, endings: Endings, edit out: List<u8>, start: Size) -> S
     copy_in_runs<16>(edit id[shared..], rest, rest_size)
     at += rest_size + 2
 
-    bin = @bin(index)
-    for ending in endings.firsts[bin]..endings.firsts[bin + 1] {
-      ending_size = endings.starts[ending + 1] - endings.starts[ending]
-      most = size + 2 * id_size + 2 + ending_size + spare_bytes  // This allows for quotes.
-      if out.size < most { out.grow_to(most + 16_384, 0) }
-      if is_plain or not may_need_quotes(id[..id_size]) {
-        copy_in_runs<32>(edit out[size..], id, id_size)
-        size += id_size
-      } else {
-        cell = as_cell(id[..id_size])
-        out[size..size + cell.size].copy_from(cell)
-        size += cell.size
-      }
-
-      copy_in_runs<spare_bytes>(
-        edit out[size..],
-        endings.text[endings.starts[ending]..],
-        ending_size,
-      )
-      size += ending_size
+    if is_plain or not may_need_quotes(id[..id_size]) {
+      size = @write_statement(index, id, id_size, endings, edit out, size)
+    } else {
+      var cell = as_cell(id[..id_size])
+      cell.grow_by(spare_bytes, 0)
+      size = @write_statement(index, cell, cell.size - spare_bytes, endings, edit out, size)
     }
   }
 
