@@ -14,11 +14,14 @@ pub const unprintable = 0
 // unless the batch has more than one window.
 pub data PageCounts { low: List<Lanes> = [], high: List<Lanes> = [], one_more: List<LaneSet> = [] }
 
+pub spec fn PageCounts.pages_in(self, slot: Int, lane: Lane) -> Int {
+  low = @low.get(slot) else return 0
+  low[lane] + if slot < @high.size { @high[slot][lane] * 0x1_0000 } else { 0 }
+}
+
 pub spec fn PageCounts.pages_at(self, place: Int, lane: Lane) -> Int {
   if @low.size == 0 or not (0 <= place < @one_more.size) { return 0 }
-  slot = place % @low.size
-  upper = if slot < @high.size { @high[slot][lane] * 0x1_0000 } else { 0 }
-  upper + @low[slot][lane] + Int(has_bit32(@one_more[place], lane))
+  @pages_in(place % @low.size, lane) + Int(has_bit32(@one_more[place], lane))
 }
 
 // Says that this place has each lane's number of pages under this geometry.
@@ -149,16 +152,39 @@ pub inline fn PageCounts.at(self, place: Size) -> [u32; lane_count] {
 }
 
 // Finds the lanes where each slot has this number.
-pub inline fn PageCounts.find_in_slots(self, pages: u32, edit found: [LaneSet]) {
-  require found.size == @low.size
+pub inline fn PageCounts.find_in_slots(self, pages: Int, edit found: [LaneSet]) {
+  require found.size == @low.size, @high.is_empty() or @high.size == @low.size
+  claim every slot, lanes in found {
+    every lane in 0..lane_count { has_bit32(lanes, lane) == (@pages_in(slot, lane) == pages) }
+  }
 
+  if pages < 0 or (pages > u16.max_value() and @high.is_empty()) { return found.fill(0) }
+
+  (lower, upper) = (u16.wrap(pages), u16(pages >> 16))
   for slot, low in @low {
-    found[slot] = masks.bitmask_x32(lane => low[lane] == u16.wrap(pages))
+    invariant every done in 0..slot {
+      every lane in 0..lane_count { has_bit32(found[done], lane) == (@low[done][lane] == lower) }
+    }
+
+    found[slot] = lanes_with(low, lower)
   }
 
   for slot, high in @high {
-    found[slot] &= masks.bitmask_x32(lane => high[lane] == u16(pages >> 16))
+    invariant every other, lanes in found {
+      every lane in 0..lane_count {
+        has_bit32(lanes, lane)
+          == (@low[other][lane] == lower and (other >= slot or @high[other][lane] == upper))
+      }
+    }
+
+    found[slot] &= lanes_with(high, upper)
   }
+}
+
+inline fn lanes_with(lanes: Lanes, wanted: u16) -> LaneSet {
+  claim every lane in 0..lane_count { has_bit32(result, lane) == (lanes[lane] == wanted) }
+
+  masks.bitmask_x32(lane => lanes[lane] == wanted)
 }
 
 // Takes each place's counts, which can't differ by more than 1 within a slot.
