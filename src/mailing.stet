@@ -1,4 +1,6 @@
 // Takes a mailing through all the cores, a chunk at a time, so that it's never in memory whole.
+part proofs/mailing
+
 import cores
 import io
 import ./heights { Detail, margin }
@@ -28,7 +30,36 @@ pub fn Mailing.in_memory(
   Mailing { size: text.size, source: :memory(text), chunk_bytes }
 }
 
+// Says that this is the mailing's text. For a file, that means that every read has agreed with it.
+spec fn Mailing.holds(self, text: [u8]) -> Bool {
+  text.size == @size and match @source {
+    :memory(held) => held == text
+    :file(file, _) => io.holds(file.name, text)
+  }
+}
+
+// The last line ends with a line feed, even if the text doesn't.
+spec fn byte_at(text: [u8], position: Int) -> u8 { text.get(position) else '\n' }
+
+// Where the first line starts that isn't before this position.
+spec fn line_start(text: [u8], position: Int) -> Int {
+  decreases text.size + 1 - position
+
+  if position <= 0 {
+    return if text.starts_with(byte_order_mark) { byte_order_mark.size } else { 0 }
+  }
+
+  if byte_at(text, position - 1) == '\n' { position } else { line_start(text, position + 1) }
+}
+
 fn Mailing.read_into(self, position: Size, edit buffer: [u8]) {
+  claim never uses files except [files.read]
+  claim every text: List<u8> {
+    if succeeds and @holds(text) {
+      every at, byte in buffer { byte == byte_at(text, position + at) }
+    }
+  }
+
   match @source {
     :memory(text) => buffer.copy_from(text[position..position + buffer.size])
     :file(file, _) => if file.read_at(position, edit buffer) < buffer.size {
@@ -49,8 +80,29 @@ type Buffer {
   next_position: Size = 0,
 }
 
+// Says that bytes[start..end] are those of the text from this position on.
+spec fn Buffer.shows(self, start: Int, end: Int, text: [u8], position: Int) -> Bool {
+  0 <= start <= end <= @bytes.size
+    and every at in start..end { @bytes[at] == byte_at(text, position + at - start) }
+}
+
 // Adds up to `most` bytes, or a line feed if the mailing has ended.
 fn Buffer.read_more(edit self, mailing: Mailing, most: Size) {
+  spec read_count = min(most, mailing.size - old @next_position)
+  claim never uses files except [files.read]
+  claim if succeeds {
+    @next_position == old @next_position + read_count
+      and @end == old @end + max(read_count, 1)
+      and @end <= @bytes.size
+      and every at in 0..min(old @end, old @bytes.size) { @bytes[at] == (old @bytes)[at] }
+  }
+
+  claim every text: List<u8> {
+    if succeeds and mailing.holds(text) and most > 0 {
+      @shows(old @end, @end, text, old @next_position)
+    }
+  }
+
   count = min(most, mailing.size - @next_position)
   start = @end
   @end += max(count, 1)
@@ -64,6 +116,17 @@ fn Buffer.read_more(edit self, mailing: Mailing, most: Size) {
 // and the position of the first.
 fn Buffer.read_lines(edit self, mailing: Mailing, from: Size, to: Size) -> (Size, Size, Size) {
   require from < to <= mailing.size
+  claim never uses files except [files.read]
+
+  // Each chunk ends just where the next begins, so each line is in one of them, whole.
+  claim every text: List<u8> {
+    if succeeds and mailing.holds(text) {
+      (start, end, position) = result
+      end - start == line_start(text, to) - line_start(text, from)
+        and (start == end
+          or (position == line_start(text, from) and @shows(start, end, text, position)))
+    }
+  }
 
   // The byte before `from` says whether a line starts there.
   first = max(from - 1, 0)
@@ -79,9 +142,35 @@ fn Buffer.read_lines(edit self, mailing: Mailing, from: Size, to: Size) -> (Size
     margin
   }
 
+  prove every text: List<u8> {
+    if mailing.holds(text) and from > 0 {
+      line_start(text, from) == line_start(text, first + start - margin)
+    }
+  } by {
+    no_line_starts(self, text, first, margin, start - 1)
+  }
+
   if from > 0 and start > last { return (start, start, to) }
   loop {
+    invariant margin <= last < @end and @next_position == min(first + @end - margin, mailing.size)
+    invariant every text: List<u8> {
+      if mailing.holds(text) {
+        @shows(margin, @end, text, first)
+          and first + start - margin == line_start(text, from)
+          and line_start(text, to) == line_start(text, first + last + 1 - margin)
+      }
+    }
+
+    spec searched = last
     last += @bytes[last..@end].find_or_end('\n')
+    prove every text: List<u8> {
+      if mailing.holds(text) {
+        line_start(text, to) == line_start(text, first + last + 1 - margin)
+      }
+    } by {
+      no_line_starts(self, text, first, searched, last)
+    }
+
     if last < @end { return (start, last + 1, first + start - margin) }
     @read_more(mailing, 16 * overrun_bytes)
   }
@@ -125,6 +214,10 @@ type Dealer { next: Size = 0, count: Size, first_bad: BadChunk? = none }
 locked port Chunks = Dealer { deal, refuse, refusal }
 
 fn Dealer.deal(edit self) -> Size? {
+  // No chunk is skipped or dealt twice, and the dealing only stops early for a bad line.
+  claim result == if old @next < @count and @first_bad is none { old @next } else { none }
+  claim @next == old @next + Int(result is not none)
+
   if @next >= @count or @first_bad is not none { return none }
   @next += 1
   @next - 1
