@@ -6,6 +6,7 @@
 // That's with single spaces, and with up to four digits and no zero in front. Ids and tags give
 // stray numbers and odd bytes, which are never looked at.
 import masks
+import ./galley { marked_rows }
 import ./statements { Section }
 
 // A row is its height, with this bit set on a heading or a total. No more is needed, since a marked
@@ -267,18 +268,31 @@ pub inline fn Heights.usual_rows(self, text: [u8], bar: Size, line_end: Size) ->
 
 // Adds the rows of sections that the plain reader has read, and returns where they are.
 pub fn Heights.add(edit self, sections: [Section]) -> (Size, Size) {
+  require @row_count <= @rows.size
+
+  // They're in the form that the paginators' proofs take them in.
+  claim result.0 <= result.1 <= @rows.size
+    and @rows[result.0..result.1] == sections.flat_map(section => marked_rows(section))
+
   first_row = @row_count
-  for section in sections {
-    @rows.grow_to(@row_count + section.entries.size + 2 + spare_rows, 0)
-    @push(section.heading | mark)
-    for entry in section.entries { @push(entry) }
-    if section.total is some(total) { @push(total | mark) }
+  for index, section in sections {
+    invariant first_row <= @row_count <= @rows.size
+      and @rows[first_row..@row_count] == sections[..index].flat_map(each => marked_rows(each))
+
+    end = @row_count + 1 + section.entries.size + Int(section.total is not none)
+    @rows.grow_to(end + spare_rows, 0)
+    write_section(edit @rows[@row_count..end], section)
+    @row_count = end
   }
 
   (first_row, @row_count)
 }
 
-inline fn Heights.push(edit self, row: u16) {
-  @rows[@row_count] = row
-  @row_count += 1
+inline fn write_section(edit rows: [u16], section: Section) {
+  require rows.size == 1 + section.entries.size + Int(section.total is not none)
+  claim rows == marked_rows(section)
+
+  rows[0] = section.heading | mark
+  for at, entry in section.entries { rows[1 + at] = entry }
+  if section.total is some(total) { rows[rows.size - 1] = total | mark }
 }
