@@ -62,12 +62,10 @@ simd fn Depths.measure(edit self, batch: Batch, padding: Padding) {
   var foot = no_depth, section = no_depth, heading = no_depth, at_top = no_depth
   var tallest = no_depth
   for row, height in batch.heights[..count] {
+    // Each lane has the model's depths, wrapped at 16 bits.
     invariant Measures { foot, section, heading, at_top, tallest }.are_for(
       batch.galleys, padding, row,
     )
-    invariant every above in 0..row {
-      are_measures(feet[above], tops[above], sections[above], batch.galleys, padding, above + 1)
-    }
 
     spec earlier = Measures { foot, section, heading, at_top, tallest }
     (is_present, is_heading, may_resume) = (present[row], headings[row], resumes[row])
@@ -181,8 +179,6 @@ inline fn Trip.middle_rows(
   room = @passes[0].later_pages
   var from: Size = 0, to = most
   while to >= hop {
-    invariant to <= most and ascent.fits_last_pages(to)
-
     top = with_gaps(tops[to - hop], sections[to - hop], @gap)
     if is_any_over(minus(end, top), room) { break }
     proof hop_up_is_safe(ascent, end, to - hop, to)
@@ -191,8 +187,6 @@ inline fn Trip.middle_rows(
 
   first_foot = u16(@least_first_page + @gap)
   while from + hop <= to {
-    invariant from <= to and ascent.fits_first_pages(from)
-
     foot = with_gaps(feet[from + hop - 1], sections[from + hop - 1], @gap)
     if is_any_over(foot, first_foot) { break }
     proof hop_down_is_safe(ascent, from, from + hop)
@@ -213,9 +207,6 @@ inline fn raise_base<n>(edit ceilings: [Lanes; n], rise: Lanes) {
   claim every pass in 0..n { are_lowered(ceilings[pass], (old ceilings)[pass], rise) }
 
   for pass in 0..n {
-    invariant every other in 0..pass { are_lowered(ceilings[other], (old ceilings)[other], rise) }
-    invariant every other in pass..n { ceilings[other] == (old ceilings)[other] }
-
     var lowered = no_depth
     for lane in 0..lane_count {
       lowered[lane] = ceilings[pass][lane].saturating_sub(rise[lane])
@@ -249,12 +240,6 @@ inline fn place_row<n>(edit ceilings: [Lanes; n], rooms: [Lanes; n], foot: Lanes
   }
 
   for pass in 0..n {
-    invariant every other in 0..pass {
-      have_room(ceilings[other], (old ceilings)[other], rooms[other], foot, top)
-    }
-
-    invariant every other in pass..n { ceilings[other] == (old ceilings)[other] }
-
     var raised = no_depth
     for lane in 0..lane_count {
       ceiling = ceilings[pass][lane]
@@ -340,8 +325,6 @@ inline fn Trip.count<n>(
 
   var rooms = [no_depth; n]
   for pass in 0..n {
-    invariant @has_rooms(rooms, pass)
-
     rooms[pass] = [@passes[min(pass, @passes.size - 1)].later_pages; lane_count]
   }
 
@@ -353,7 +336,6 @@ inline fn Trip.count<n>(
   stride = @stride(batch, depths)
   spec ascent = Ascent { trip: self, batch, depths, stride }
   spec var base_rows = Int(batch.row_count)
-  proof gaps_are_added(ascent, last)
   (from, to) = @middle_rows(batch, depths, base, most_rows, stride)
   proof ascent_begins(ascent, rooms, pages, to)
 
@@ -364,7 +346,6 @@ inline fn Trip.count<n>(
       and ascent.is_base(base, base_rows)
       and ascent.is_in_reach(below, base_rows)
     invariant ascent.has_ceilings(ceilings, below, base_rows) and ascent.has_pages(pages, below)
-    invariant below < base_rows or base_rows == batch.row_count
 
     next_base = with_gaps(feet[below - 1], sections[below - 1], @gap)
     spec from_old_base = ceilings
@@ -469,7 +450,6 @@ pub simd fn Plan.count(self, batch: Batch, edit depths: Depths, edit counts: Pag
   var rows: Size = 0
   for index, trip in @trips {
     invariant counts.has_slots(slot_after(@trips, index, @first_slot), @slots, batch.galleys)
-    invariant counts.keeps_slots(0, old counts)
     invariant index == 0
       or (depths.are_for(batch, @trips[index - 1].padding)
         and @trips[index - 1].fits_last_pages(batch, rows))
@@ -480,7 +460,6 @@ pub simd fn Plan.count(self, batch: Batch, edit depths: Depths, edit counts: Pag
 
     if index == 0 or not trip.is_taller_than(@trips[index - 1]) { rows = batch.row_count }
 
-    spec earlier = counts
     rows = match trip.passes.size {
       0..=4 => trip.count<4>(batch, depths, rows, edit counts)
       5..=6 => trip.count<6>(batch, depths, rows, edit counts)
@@ -488,7 +467,5 @@ pub simd fn Plan.count(self, batch: Batch, edit depths: Depths, edit counts: Pag
       9..=10 => trip.count<10>(batch, depths, rows, edit counts)
       else => trip.count<max_passes>(batch, depths, rows, edit counts)
     }
-
-    proof trip_is_counted(trip, @slots, batch, earlier, counts)
   }
 }

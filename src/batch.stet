@@ -171,20 +171,12 @@ inline fn transpose_eight(rows: [u16], spans: [Span], first_row: Size) -> [Lanes
     for k in 0..lane_count { a[v][k] = source[k] }
   }
 
-  spec loaded = a
-  prove every v in 0..8 {
-    every k in 0..lane_count { loaded[v][k] == row_after(rows, spans[v], first_row, k) }
-  }
-
   for v in 0..8 { b[v] = zip(a[v / 2 * 2], a[v / 2 * 2 + 1], 8, 1, v % 2) }
   for v in 0..8 {
     a[v] = zip(b[v / 4 * 4 + v % 4 / 2], b[v / 4 * 4 + v % 4 / 2 + 2], 8, 2, v % 2)
   }
 
   for v in 0..8 { b[v] = zip(a[v / 2], a[v / 2 + 4], 8, 4, v % 2) }
-  prove every v in 0..8 {
-    every lane in 0..lane_count { b[v][lane] == loaded[lane % 8][lane / 8 * 8 + v] }
-  }
 
   b
 }
@@ -208,10 +200,6 @@ inline fn join_eights(eights: [[Lanes; 8]; 4], edit heights: [Lanes], edit marke
   }
 
   for v in 0..8 {
-    invariant every row in 0..lane_count {
-      row % 8 >= v or is_joined(eights, row, heights[row], marked[row])
-    }
-
     for quarter in 0..4 {
       invariant every row in 0..lane_count {
         row % 8 > v
@@ -248,7 +236,6 @@ pub simd fn Batch.move_window(edit self, rows: [u16], window_start: Size) {
   make_room(edit @heights, size)
   var eights = [[[u16(0); lane_count]; 8]; 4]
   for at in 0..size by lane_count {
-    invariant @marked.size == old @marked.size and size <= @heights.size
     invariant every row in 0..at { are_heights(@heights[row], @galleys, window_start + row) }
     invariant every row in window_start..@marked.size {
       if row < window_start + at {
@@ -282,7 +269,6 @@ inline fn mark_ends(edit ends: [LaneSet], spans: [Span; lane_count]) {
   }
 
   ends.fill(0)
-  proof zero_has_no_bits()
   for lane, span in spans {
     invariant every row in 0..ends.size {
       every other in 0..lane_count {
@@ -374,13 +360,7 @@ simd fn Batch.apply_rules(edit self) {
       are_clear(resumes[at], @galleys, at, @rules.keep_with_total, distance - 1)
     }
 
-    for row in distance..count {
-      invariant every at in 0..count {
-        are_clear(resumes[at], @galleys, at, @rules.keep_with_total, distance - Int(at >= row))
-      }
-
-      resumes[row] &= ~headings[row - distance]
-    }
+    for row in distance..count { resumes[row] &= ~headings[row - distance] }
   }
 }
 

@@ -61,7 +61,6 @@ pub proof fn counts_the_same(galley: Galley, geometry: Geometry, row: Int) {
   keeps_the_count(galley, geometry, row)
   open_page_fits(climb, row)
   spec end = climb.open_end(row)
-  galleys.depths_rise(galley, climb.padding, climb.gap, min(row, end), row)
   first_page_stays_open(galley, geometry, min(row, end))
   if row < end { one_break_at_most(galley, geometry, row, end) }
 }
@@ -71,7 +70,6 @@ pub proof fn refuses_the_same(galley: Galley, geometry: Geometry) {
 
   claim galley.fits(geometry, galley.rows.size) == climb_for(galley, geometry).is_printable()
 
-  galleys.opens_with_heading(galley)
   no_page_beats_a_new_one(galley, geometry, galley.rows.size)
 }
 
@@ -81,13 +79,8 @@ pub proof fn open_page_fits(climb: Climb, row: Int) {
 
   claim climb.height(row, climb.open_end(row)) <= climb.room and climb.open_end(row) >= 2
 
-  galleys.opens_with_heading(climb.galley)
   galleys.least_room_is_enough(climb.galley, climb.padding, row + 1)
-  if row < climb.galley.rows.size {
-    open_page_fits(climb, row + 1)
-  } else {
-    galleys.nothing_is_below(climb.galley, climb.padding, climb.gap, row + 1)
-  }
+  if row < climb.galley.rows.size { open_page_fits(climb, row + 1) }
 }
 
 // Rows that would fit on one page open at most one, and the open page's foot shows if they did.
@@ -102,15 +95,8 @@ pub proof fn stride_opens_one_page(climb: Climb, above: Int, below: Int) {
     == climb.pages(below) + Int(has_begun and climb.open_foot(above) <= climb.depth(below))
   claim has_begun or climb.open_foot(above) == climb.depth(below)
 
-  if has_begun {
-    galleys.depths_rise(climb.galley, climb.padding, climb.gap, below, climb.open_end(below))
-  } else {
-    galleys.nothing_is_below(climb.galley, climb.padding, climb.gap, below)
-  }
-
   if above < below {
     galleys.depths_rise(climb.galley, climb.padding, climb.gap, above + 1, above + 2)
-    galleys.depths_rise(climb.galley, climb.padding, climb.gap, above + 1, below)
     stride_opens_one_page(climb, above + 1, below)
   }
 }
@@ -129,7 +115,6 @@ proof fn keeps_the_count(galley: Galley, geometry: Geometry, row: Int) {
     keeps_the_count(galley, geometry, row + 1)
     open_page_fits(climb, row + 1)
     no_page_beats_a_new_one(galley, geometry, row + 1)
-    galleys.least_room_is_enough(galley, climb.padding, row + 1)
     if row + 1 < climb.open_end(row + 1) {
       one_break_at_most(galley, geometry, row + 1, climb.open_end(row + 1))
     }
@@ -148,7 +133,6 @@ proof fn no_page_beats_a_new_one(galley: Galley, geometry: Geometry, count: Int)
   claim count == 1
     or galley.fits(geometry, count) == (galley.most_at_top(padding, count) <= geometry.later_pages)
 
-  galleys.opens_with_heading(galley)
   if count > 1 {
     no_page_beats_a_new_one(galley, geometry, count - 1)
     galleys.depths_rise(galley, padding, geometry.section_gap, count - 1, count)

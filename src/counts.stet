@@ -120,13 +120,6 @@ pub inline fn PageCounts.set_slot(
   var place: Int = slot
   for rank, geometry in geometries {
     invariant place == slot + rank * slot_count and @keeps_slots(slot, old self)
-    invariant @marks_short_pages(slot, needed, geometries, rank)
-
-    prove every other in 0..@one_more.size {
-      (other == place) == (other % slot_count == slot and other / slot_count == rank)
-    } by {
-      place_is_unique(slot_count, slot, rank, other)
-    }
 
     first_page = geometry.first_page
     @one_more[place] = masks.bitmask_x32(lane => needed[lane] > first_page)
@@ -161,13 +154,7 @@ pub inline fn PageCounts.find_in_slots(self, pages: Int, edit found: [LaneSet]) 
   if pages < 0 or (pages > u16.max_value() and @high.is_empty()) { return found.fill(0) }
 
   (lower, upper) = (u16.wrap(pages), u16(pages >> 16))
-  for slot, low in @low {
-    invariant every done in 0..slot {
-      every lane in 0..lane_count { has_bit32(found[done], lane) == (@low[done][lane] == lower) }
-    }
-
-    found[slot] = lanes_with(low, lower)
-  }
+  for slot, low in @low { found[slot] = lanes_with(low, lower) }
 
   for slot, high in @high {
     invariant every other, lanes in found {

@@ -42,18 +42,6 @@ fn is_rising(bands: [Band]) -> Bool {
   }
 }
 
-proof fn bands_rise(bands: [Band]) {
-  require every at in 1..bands.size {
-    bands[at - 1].up_to_grams < bands[at].up_to_grams and bands[at - 1].price <= bands[at].price
-  }
-
-  claim every later in 0..bands.size {
-    every at in 0..later {
-      bands[at].up_to_grams < bands[later].up_to_grams and bands[at].price <= bands[later].price
-    }
-  }
-}
-
 // Says that this is the price of the lightest band that covers the weight.
 spec fn is_postage_for(bands: [Band], milligrams: Int, price: Price) -> Bool {
   any band in bands {
@@ -71,7 +59,6 @@ fn Envelope.postage_for(self, grams: Grams) -> Price? {
     every band in @postage { band.up_to_grams < grams or price <= band.price }
   }
 
-  proof bands_rise(@postage)
   @postage.first_where(band => grams <= band.up_to_grams)?.price
 }
 
@@ -131,7 +118,6 @@ fn Envelope.fill(self, wanted: Contents) -> Piece? {
   claim (result is not none)
     == (wanted.sheets > 0 and can_carry(self, wanted.sheet_grams, wanted.inserts))
 
-  proof bands_rise(@postage)
   inserts_alone = Contents { ..wanted, sheets: 0 }
   spare_grams = @postage[@postage.size - 1].up_to_grams - @grams - inserts_alone.grams()
   room = min(@max_sheets - inserts_alone.thickness(), spare_grams.units / wanted.sheet_grams.units)

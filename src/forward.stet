@@ -113,17 +113,16 @@ inline fn advance(before: Progress, group: Group, batch: Batch) -> Progress {
   (present, headings, resumes) =
     (batch.present[start..end], batch.headings[start..end], batch.resumes[start..end])
   for row, height in batch.heights[start - batch.window_start..end - batch.window_start] {
+    // Each lane is where the model is after as many rows.
     invariant Progress { headroom, least_headroom, at_top, heading }.has_placed(
       group,
       batch.galleys,
       start + row,
     )
-    invariant are_breaks(breaks, group, batch.galleys, batch.window_start, start + row)
 
     (is_present, is_heading, may_resume) = (present[row], headings[row], resumes[row])
     spec earlier = Progress { headroom, least_headroom, at_top, breaks, heading }
     spec next = RowOfLanes { height, is_present, is_heading, may_resume }
-    prove next.is_row(batch.galleys, start + row)
     for lane in 0..lane_count {
       heading[lane] = if has(is_heading, lane) { height[lane] } else { heading[lane] }
     }
@@ -230,14 +229,6 @@ inline fn count_roomy(group: Group, batch: Batch) -> ByMember {
     }
 
     for member in 0..group_size {
-      invariant Roomy { headroom, at_top, pages, heading }.is_part_way(
-        earlier,
-        group,
-        next,
-        member,
-        0,
-      )
-
       for lane in 0..lane_count {
         invariant Roomy { headroom, at_top, pages, heading }.is_part_way(
           earlier, group, next, member, lane,
@@ -300,10 +291,6 @@ inline fn count_group(group: Group, batch: Batch) -> ByMember {
   proof lanes_have_finished(batch)
   var counts = zeros
   for member in 0..group_size {
-    invariant every done in 0..member {
-      are_page_counts(counts[done], batch.galleys, group.members[done])
-    }
-
     counts[member] = pages_from(progress.breaks[member], progress.least_headroom[member])
   }
 
@@ -317,10 +304,6 @@ pub simd fn count_one_window(groups: [Group], batch: Batch, edit counts: [Lanes]
   }
 
   for index, group in groups {
-    invariant index * group_size <= counts.size and every at in 0..index * group_size {
-      are_page_counts(counts[at], batch.galleys, groups[at / group_size].members[at % group_size])
-    }
-
     counts[index * group_size..index * group_size + group_size].copy_from(count_group(group, batch))
   }
 }
@@ -370,8 +353,6 @@ pub simd fn count_many_windows(
   while window_start < batch.row_count {
     spec placed = min(window_start, batch.row_count)
 
-    invariant batch.is_from(rows) and batch.has_lane_sets()
-    invariant batch.galleys == by_lane and batch.rules == old batch.rules
     invariant progress.size == groups.size
       and every index, group in groups { progress[index].is_ready_for(group, by_lane, placed) }
     invariant counts.size == geometries.size and every place, geometry in geometries {
@@ -381,10 +362,6 @@ pub simd fn count_many_windows(
     batch.move_window(rows, window_start)
     spec end = min(window_start + batch.window_rows, batch.row_count)
     for index, group in groups {
-      invariant progress.size == groups.size and every other in index..groups.size {
-        progress[other].is_ready_for(groups[other], by_lane, window_start)
-      }
-
       invariant every other in 0..index {
         progress[other].has_placed(groups[other], by_lane, end)
           and are_breaks(progress[other].breaks, groups[other], by_lane, window_start, end)

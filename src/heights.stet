@@ -275,10 +275,7 @@ pub fn Heights.add(edit self, sections: [Section]) -> (Size, Size) {
     and @rows[result.0..result.1] == sections.flat_map(section => marked_rows(section))
 
   first_row = @row_count
-  for index, section in sections {
-    invariant first_row <= @row_count <= @rows.size
-      and @rows[first_row..@row_count] == sections[..index].flat_map(each => marked_rows(each))
-
+  for section in sections {
     end = @row_count + 1 + section.entries.size + Int(section.total is not none)
     @rows.grow_to(end + spare_rows, 0)
     write_section(edit @rows[@row_count..end], section)

@@ -163,8 +163,6 @@ fn Job.inserts_for(self, tags: [Size]) -> List<Insert> {
 
   var inserts = List<Insert>()
   for tag, insert in @inserts {
-    invariant envelopes.notices_in(inserts) == notices_for(@inserts[..tag], tags)
-
     if insert.to is :everyone or tags.has(tag) { inserts.push(insert) }
   }
 

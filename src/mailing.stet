@@ -153,6 +153,8 @@ fn Buffer.read_lines(edit self, mailing: Mailing, from: Size, to: Size) -> (Size
   if from > 0 and start > last { return (start, start, to) }
   loop {
     invariant margin <= last < @end and @next_position == min(first + @end - margin, mailing.size)
+
+    // The line that has to be finished is still the one that `last` is in.
     invariant every text: List<u8> {
       if mailing.holds(text) {
         @shows(margin, @end, text, first)

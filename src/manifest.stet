@@ -23,8 +23,6 @@ inline fn copy_in_runs<n>(edit to: [u8], from: [u8], size: Size) {
 
   var at: Size = 0
   loop {
-    invariant at <= min(to.size, from.size) and every k in 0..at { to[k] == from[k] }
-
     to[at..at + n].copy_from(from[at..at + n])
     at += n
     if at >= size { break }
@@ -144,7 +142,6 @@ simd fn add_batch(
   pages = counts.at(place)
   for lane, label in labels {
     invariant are_binned(parts, bins, labels, lane, counts, place)
-    invariant others_stay(parts, old parts, labels, lane) and (old bins.all).is_prefix_of(bins.all)
 
     number = bins.number(Bin { kind: label.tag_set, pages: pages[lane] })
     parts[label.part].set_bin(label.index, number)
@@ -229,11 +226,7 @@ fn Endings.add_bin(edit self, endings: [Ending]) {
   claim @by_bin == old @by_bin + [endings]
 
   for piece, ending in endings {
-    invariant (old @text).is_prefix_of(@text) and (old @starts).is_prefix_of(@starts)
     invariant @starts.size == old @starts.size + piece and @starts.last() == @text.size
-    invariant every done in 0..piece {
-      is_stored(endings[done], old @starts.size - 1 + done, @starts, @text)
-    }
 
     @text.extend(ending)
     @starts.push(@text.size)
@@ -253,13 +246,7 @@ fn endings_for(job: Job, layout: Layout, tag_sets: [List<Size>], bins: [Bin]) ->
   }
 
   var endings = Endings {}
-  for number, bin in bins {
-    invariant endings.by_bin.size == number and every done in 0..number {
-      bins[done].kind < tag_sets.size
-        and endings_of_one(job, layout, tag_sets[bins[done].kind], bins[done].pages)
-          == endings.by_bin[done]
-    }
-
+  for bin in bins {
     endings.add_bin(try endings_of_one(job, layout, tag_sets[bin.kind], bin.pages))
   }
 
@@ -350,13 +337,8 @@ inline fn Part.write_statement(
 
   bin = @bin(index)
   (first, end) = (endings.firsts[bin], endings.firsts[bin + 1])
-  spec wanted = endings.by_bin[bin]
   var size = start
   for ending in first..end {
-    invariant size <= out.size
-      and out[..size] == (old out)[..start] + rows_for(cell[..cell_size], wanted[..ending - first])
-
-    prove is_stored(wanted[ending - first], ending, endings.starts, endings.text)
     ending_size = endings.starts[ending + 1] - endings.starts[ending]
     most = size + cell_size + ending_size + spare_bytes
     if out.size < most { out.grow_to(most + 16_384, 0) }

@@ -155,11 +155,7 @@ fn statement_rows(statement: Statement, rules: Rules) -> List<Row> {
   claim result.size > 0 and are_in_place(result, statement.sections, rules)
 
   var rows = List<Row>()
-  for index, section in statement.sections {
-    invariant are_in_place(rows, statement.sections, rules)
-
-    rows.append(section_rows(section, index, rules))
-  }
+  for index, section in statement.sections { rows.append(section_rows(section, index, rules)) }
 
   rows
 }

@@ -79,11 +79,7 @@ fn largest_first(sizes: [u8]) -> List<Size> {
   claim is_order_of(result, sizes.size)
 
   var next = [u16(0); long_rows], order = List.filled(sizes.size, Size(0)), longer: u16 = 0
-  for at, size in sizes {
-    invariant every other in 0..long_rows { next[other] == equal_before(sizes, other, at) }
-
-    next[size] += 1
-  }
+  for size in sizes { next[size] += 1 }
 
   for size in reverse 0..long_rows {
     invariant longer == larger_before(sizes, size - 1, sizes.size)
@@ -96,7 +92,6 @@ fn largest_first(sizes: [u8]) -> List<Size> {
         }
     }
 
-    proof counts_add_up(sizes, size, sizes.size)
     (next[size], longer) = (longer, longer + next[size])
   }
 
@@ -111,10 +106,6 @@ fn largest_first(sizes: [u8]) -> List<Size> {
 
     order[next[size]] = at
     next[size] += 1
-  }
-
-  prove every at in 0..sizes.size { order.has(at) } by {
-    prove order.get(rank(sizes, sizes[at], at)) == at
   }
 
   proof has_each_once(order)
@@ -224,8 +215,6 @@ inline fn copy_run(edit target: [u16], source: [u16]) {
   claim target == source
 
   for vector in 0..run_rows / lane_count {
-    invariant every k in 0..vector * lane_count { target[k] == source[k] }
-
     var rows = [u16(0); lane_count]
     for k in 0..lane_count { rows[k] = source[vector * lane_count + k] }
     for k in 0..lane_count { target[vector * lane_count + k] = rows[k] }
@@ -243,8 +232,6 @@ inline fn Pool.push<T: Plain>(edit self, rows: [u16], line: Line, label: T) {
   if @rows.size < start + size + run_rows { @rows.grow_to(start + size + 32 * run_rows, 0) }
   var at: Size = 0
   while at < size {
-    invariant start + max(size, at) <= @rows.size and line.first_row + at <= rows.size
-    invariant every k in 0..start { @rows[k] == (old @rows)[k] }
     invariant every k in start..start + at { @rows[k] == rows[line.first_row + k - start] }
 
     source = rows[line.first_row + at..line.first_row + at + run_rows]

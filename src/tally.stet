@@ -71,7 +71,6 @@ inline fn BinCounts.add(edit self, by_place: [LaneSet], chosen: LaneSet) {
           == so_far[other] + if other < place { (by_place[other] & chosen).count_ones() } else { 0 }
     }
 
-    proof part_has_fewer_ones(lanes, chosen)
     recent[place] +%= u8((lanes & chosen).count_ones())
   }
 }
@@ -213,7 +212,6 @@ inline fn Tally.find_alike(edit self, counts: PageCounts, pages: u32) -> LaneSet
   var anywhere: LaneSet = 0, start: Size = 0
   for run in 0..@alike.size / slot_count {
     invariant start == run * slot_count and start <= @alike.size
-    invariant @alike.size == old @alike.size and @uncounted.size == old @uncounted.size
     invariant every place in start..@alike.size { @uncounted[place] == (old @uncounted)[place] }
     invariant every place in 0..start {
       is_split((old @uncounted)[place], @alike[place], @uncounted[place], counts, place, pages)
@@ -221,9 +219,6 @@ inline fn Tally.find_alike(edit self, counts: PageCounts, pages: u32) -> LaneSet
     }
 
     end = start + slot_count
-    prove every place in start..end { place % slot_count == place - start } by {
-      page_counts.place_is_unique(slot_count, place - start, run, place)
-    }
 
     anywhere |= move_matches(
       edit @uncounted[start..end],
@@ -232,9 +227,6 @@ inline fn Tally.find_alike(edit self, counts: PageCounts, pages: u32) -> LaneSet
       @as_many,
       @one_fewer,
     )
-    prove every place in start..end {
-      is_split((old @uncounted)[place], @alike[place], @uncounted[place], counts, place, pages)
-    }
 
     start = end
   }
@@ -264,18 +256,6 @@ inline fn move_matches(
 
   var anywhere: LaneSet = 0
   for slot, more in one_more {
-    invariant every later in slot..alike.size { uncounted[later] == (old uncounted)[later] }
-    invariant every done in 0..slot {
-      is_moved(
-        (old uncounted)[done],
-        alike[done],
-        uncounted[done],
-        one_more[done],
-        as_many[done],
-        one_fewer[done],
-      ) and is_among(alike[done], anywhere)
-    }
-
     lanes = uncounted[slot] & ((as_many[slot] & ~more) | (one_fewer[slot] & more))
     alike[slot] = lanes
     uncounted[slot] ^= lanes
@@ -293,8 +273,6 @@ inline fn Tally.first_uncounted(self) -> Size? {
   }
 
   for run in 0..@uncounted.size / 16 {
-    invariant every place in 0..16 * run { @uncounted[place] == 0 }
-
     sets = @uncounted.chunk(run, 16)
     found = masks.bitmask_x16(k => sets[k] != 0)
     if found != 0 { return 16 * run + found.trailing_zeros() }
@@ -382,7 +360,6 @@ inline fn classes_in(labels: [Label]) -> BatchClasses {
 
     class = class_by_lane[masks.first_set_bit(left)]
     lanes = left & masks.bitmask_x32(lane => class_by_lane[lane] == class)
-    prove has_bit32(left, masks.first_set_bit(left)) and not classes.has(class, classes.count)
     classes.found[classes.count] = (class, lanes)
     classes.count += 1
     left ^= lanes
@@ -435,14 +412,7 @@ inline fn reject_at_each_place(edit by_place: [Rejects], labels: [Label], lanes:
   }
 
   earliest = earliest_of(labels)
-  for place, rejected in lanes {
-    invariant every other, rejects in by_place {
-      rejects.count
-        == (old by_place)[other].count + if other < place { lanes[other].count_ones() } else { 0 }
-    }
-
-    reject(edit by_place[place], labels, rejected, earliest)
-  }
+  for place, rejected in lanes { reject(edit by_place[place], labels, rejected, earliest) }
 }
 
 // Statements of about one length have just a few different counts, so this takes each in turn and
@@ -470,7 +440,6 @@ inline fn Tally.count_batch(edit self, labels: [Label], classes: BatchClasses, c
   @uncounted[..@alike.size].fill(first_lanes(labels.size))
   spec var done = SpecSet<Int>()
   while @first_uncounted() is some(first) {
-    invariant @alike.size == places and @unprintable_by_place.size == places
     invariant places <= @uncounted.size
       and every place in 0..places { batch.are_lanes_without(@uncounted[place], place, done) }
     invariant every bin: Bin {
@@ -490,7 +459,6 @@ inline fn Tally.count_batch(edit self, labels: [Label], classes: BatchClasses, c
     pages = counts.at(first)[lane]
     prove has_bit32(@uncounted[first], lane) and not done.has(pages)
     anywhere = @find_alike(counts, pages)
-    prove every place, alike in @alike { batch.are_lanes_with(alike, place, pages) }
     spec done = done.with_key(pages)
     if pages == unprintable {
       prove every place, alike in @alike {

@@ -128,14 +128,4 @@ proof fn row_is_measured(
 
   claim now.are_for(batch.galleys, padding, row + 1)
   claim are_measures(now.foot, top, now.section, batch.galleys, padding, row + 1)
-
-  prove every lane, galley in batch.galleys {
-    if galley.is_statement() { now.lane(lane).is_for(galley, padding, row + 1) }
-  } by {
-    galleys.opens_with_heading(galley)
-    if row > 0 { galleys.tops_have_headings(galley, padding, row) }
-    prove galley.height(row) <= max_height
-    prove was.lane(lane).is_for(galley, padding, row)
-      and now.lane(lane).follows(was.lane(lane), next, lane, padding)
-  }
 }

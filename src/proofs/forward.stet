@@ -89,12 +89,6 @@ proof fn first_row_is_placed(group: Group, batch: Batch, now: Progress) {
   }
 
   claim now.has_placed(group, batch.galleys, 1)
-
-  prove every galley in batch.galleys {
-    if galley.is_statement() { galley.is_heading(0) }
-  } by {
-    galleys.opens_with_heading(galley)
-  }
 }
 
 // One lane's share of a row, with the padding added to its height, and any gap to what it needs.
@@ -162,28 +156,6 @@ spec fn notes_headings(next: RowOfLanes, was: Lanes, now: Lanes) -> Bool {
   }
 }
 
-proof fn lane_keeps_up(
-  galley: Galley,
-  geometry: Geometry,
-  row: Int,
-  next: LaneRow,
-  was: LaneState,
-  now: LaneState,
-) {
-  require galley.is_statement(), row >= 1, next.is_row(galley, geometry, row)
-  require was.has_placed(galley, geometry, row), is_step(next, geometry, was, now)
-  require now.heading == galley.heading(row + 1)
-
-  claim now.has_placed(galley, geometry, row + 1)
-  claim if galley.fits(geometry, row + 1) {
-    galley.fits(geometry, row)
-      and galley.pages(geometry, row + 1)
-        == galley.pages(geometry, row) + Int(was.headroom <= next.needed)
-  }
-
-  galleys.opens_with_heading(galley)
-}
-
 proof fn row_is_placed(
   group: Group,
   batch: Batch,
@@ -213,14 +185,6 @@ proof fn row_is_placed(
       }
     }
   } by {
-    lane_keeps_up(
-      galley,
-      geometry,
-      row,
-      lane_row(next, lane, geometry),
-      was.lane(member, lane),
-      now.lane(member, lane),
-    )
     galleys.one_page_a_row(galley, geometry, start, row)
   }
 }

@@ -6,8 +6,6 @@ pub proof fn opens_with_heading(galley: Galley) {
 
   claim galley.is_heading(0) and galley.rows.size >= 2
   claim not galley.is_heading(1) and not galley.may_resume(1)
-
-  prove every distance in 1..21 { not galley.is_clear_of_heading(1, distance) }
 }
 
 pub proof fn stays_unfit(galley: Galley, geometry: Geometry, count: Int, later: Int) {
@@ -51,7 +49,6 @@ pub proof fn waiting_changes_nothing(galley: Galley, geometry: Geometry, count: 
 
   claim galley.page_count(geometry) == galley.count_so_far(geometry, count)
 
-  opens_with_heading(galley)
   if count > galley.rows.size { waiting_changes_nothing(galley, geometry, count - 1) }
 }
 
@@ -75,17 +72,10 @@ proof fn few_rows_follow_heading(
 
   claim galley.at_top(padding, row + 1) <= (distance + 1) * (tallest + padding)
 
-  headings_are_rows(galley, tallest, row)
   if not galley.is_heading(row) {
     heading_is_nearer(galley, row, distance)
     few_rows_follow_heading(galley, padding, tallest, row - 1, distance - 1)
   }
-}
-
-proof fn headings_are_rows(galley: Galley, tallest: u16, count: Int) {
-  require galley.has_no_row_over(tallest)
-
-  claim galley.heading(count) <= tallest
 }
 
 // The most that's ever kept together is a heading, the entries that the rules name, and a total.
@@ -105,9 +95,6 @@ pub proof fn few_rows_are_kept(
   claim galley.at_top(padding, row + 1)
     <= (1 + rules.keep_with_heading + rules.keep_with_total - clear) * (tallest + padding)
 
-  opens_with_heading(galley)
-  headings_are_rows(galley, tallest, row)
-  heading_is_nearer(galley, row, rules.keep_with_heading)
   if galley.is_heading(row) or not galley.is_clear_of_heading(row, rules.keep_with_heading) {
     few_rows_follow_heading(galley, padding, tallest, row, rules.keep_with_heading)
   } else if not galley.may_resume(row) {

@@ -15,10 +15,7 @@ proof fn section_around(rows: [Row], at: Int, other: Int, sections: [Section], r
   claim position(rows[other], section) == wanted and is_in_place(rows, other, sections, rules)
 
   if other > at { section_around(rows, at, other - 1, sections, rules) }
-  if other < at {
-    section_around(rows, at, other + 1, sections, rules)
-    prove is_in_place(rows, other, sections, rules)
-  }
+  if other < at { section_around(rows, at, other + 1, sections, rules) }
 }
 
 proof fn page_keeps_entries(rows: [Row], top: Int, end: Int, sections: [Section], rules: Rules) {
@@ -27,10 +24,6 @@ proof fn page_keeps_entries(rows: [Row], top: Int, end: Int, sections: [Section]
   require end == 0 or not rows[end - 1].keeps_with_next
 
   claim keeps_entries(rows[top..end], sections, rules)
-
-  prove every at in top..end { rows[at].section < sections.size } by {
-    prove is_in_place(rows, at, sections, rules)
-  }
 
   prove every at in top..end {
     every entry in 0..sections[rows[at].section].entries.size {
@@ -50,7 +43,6 @@ proof fn page_keeps_entries(rows: [Row], top: Int, end: Int, sections: [Section]
       }
     }
   } by {
-    prove is_in_place(rows, at, sections, rules)
     if rows[at].kind is :total {
       spec from_end = sections[rows[at].section].entries.size - entry
       section_around(rows, at, max(at - from_end, top - 1), sections, rules)
@@ -91,8 +83,6 @@ proof fn marks_show_headings(galley: Galley, rows: [Row], sections: [Section], a
 
   claim galley.is_heading(at) == (rows[at].kind is :heading)
 
-  prove is_in_place(rows, at, sections, galley.rules)
-
   if at + 1 < rows.size { marks_show_headings(galley, rows, sections, at + 1) }
 }
 
@@ -103,11 +93,7 @@ proof fn marks_show_heading_heights(galley: Galley, rows: [Row], sections: [Sect
   claim galley.heading(at + 1) == rows[at].heading_height
 
   marks_show_headings(galley, rows, sections, at)
-  prove is_in_place(rows, at, sections, galley.rules)
-  if at > 0 {
-    marks_show_heading_heights(galley, rows, sections, at - 1)
-    prove is_in_place(rows, at - 1, sections, galley.rules)
-  }
+  if at > 0 { marks_show_heading_heights(galley, rows, sections, at - 1) }
 }
 
 proof fn marks_show_early_entries(
@@ -154,9 +140,7 @@ proof fn marks_show_late_entries(
     == (rows[at].kind is :entry(entry)
       and (section.total is none or section.entries.size - entry >= distance))
 
-  prove is_in_place(rows, at, sections, galley.rules)
   if at + 1 < rows.size and distance > 1 {
-    prove is_in_place(rows, at + 1, sections, galley.rules)
     marks_show_headings(galley, rows, sections, at + 1)
     marks_show_late_entries(galley, rows, sections, at + 1, distance - 1)
   }
@@ -167,14 +151,11 @@ proof fn marks_show_row(galley: Galley, rows: [Row], sections: [Section], at: In
 
   claim agrees_at(galley, rows, at)
 
-  prove is_in_place(rows, at, sections, galley.rules)
-
   marks_show_headings(galley, rows, sections, at)
   marks_show_heading_heights(galley, rows, sections, at)
   marks_show_late_entries(galley, rows, sections, at, galley.rules.keep_with_total)
   if rows[at].kind is not :heading {
     marks_show_early_entries(galley, rows, sections, at, galley.rules.keep_with_heading)
-    section_around(rows, at, at - 1, sections, galley.rules)
   }
 }
 
@@ -187,6 +168,4 @@ proof fn marks_say_it_all(galley: Galley, rows: [Row], sections: [Section]) {
   prove every at in 0..rows.size { agrees_at(galley, rows, at) } by {
     marks_show_row(galley, rows, sections, at)
   }
-
-  marks_show_headings(galley, rows, sections, 0)
 }

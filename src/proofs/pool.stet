@@ -18,10 +18,7 @@ proof fn picks_each_once<T: Exact>(items: [T], order: [Size]) {
 
   claim is_permutation(picked(items, order), items)
 
-  if items.size > 0 {
-    permutation_map(order, positions(items.size), at => items[min(at, items.size - 1)])
-    prove identical(picked(items, positions(items.size)), items)
-  }
+  if items.size > 0 { prove identical(picked(items, positions(items.size)), items) }
 }
 
 // A list that has all of its own positions has no room for one twice.
@@ -33,7 +30,6 @@ proof fn has_each_once(order: [Size]) {
 
   if order.size > 0 and order.find(order.size - 1) is some(found) {
     has_each_once(order[..found] + order[found + 1..])
-    prove order == order[..found] + [order[found]] + order[found + 1..]
     prove positions(order.size) == positions(order.size - 1) + [order[found]]
   }
 }
@@ -63,33 +59,8 @@ spec fn rank(sizes: [u8], size: Int, at: Int) -> Int {
   larger_before(sizes, size, sizes.size) + equal_before(sizes, size, at)
 }
 
-proof fn counts_add_up(sizes: [u8], size: Int, end: Int) {
-  claim larger_before(sizes, size - 1, end)
-    == larger_before(sizes, size, end) + equal_before(sizes, size, end)
-}
-
-proof fn larger_go_first(sizes: [u8], smaller: Int, size: Int, end: Int) {
-  require smaller < size
-
-  claim larger_before(sizes, smaller, end)
-    >= larger_before(sizes, size, end) + equal_before(sizes, size, end)
-}
-
-proof fn earlier_go_first(sizes: [u8], at: Int, end: Int) {
-  require 0 <= at < end <= sizes.size
-
-  claim equal_before(sizes, sizes[at], at) < equal_before(sizes, sizes[at], end)
-}
-
 proof fn ranks_differ(sizes: [u8], a: Int, b: Int) {
   require 0 <= a < b < sizes.size
 
   claim rank(sizes, sizes[a], a) != rank(sizes, sizes[b], b)
-
-  earlier_go_first(sizes, a, b)
-  earlier_go_first(sizes, a, sizes.size)
-  earlier_go_first(sizes, b, sizes.size)
-  if sizes[a] != sizes[b] {
-    larger_go_first(sizes, min(sizes[a], sizes[b]), max(sizes[a], sizes[b]), sizes.size)
-  }
 }

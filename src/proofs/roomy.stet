@@ -90,9 +90,6 @@ proof fn roomy_lane_keeps_up(
     == galley.pages(geometry, row) + Int(was.headroom <= next.needed)
 
   galleys.few_rows_are_kept(galley, geometry.row_padding, tallest_row, row, 0)
-  prove galley.at_top(geometry.row_padding, row + 1) <= geometry.later_pages
-  galleys.opens_with_heading(galley)
-  lane_keeps_up(galley, geometry, row, next, was, now)
 }
 
 proof fn roomy_row_is_placed(

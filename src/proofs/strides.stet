@@ -78,12 +78,6 @@ proof fn gaps_add_up(galley: Galley, padding: Padding, gap: Room, count: Int) {
     == galley.depth(padding, 0, count) + sections_in(galley, count) * gap
 }
 
-proof fn gaps_wrap(exact: Int, depth: u16, sections: u16, gap: Room) {
-  require depth == wrapped(exact)
-
-  claim gapped(depth, sections, gap) == wrapped(exact + sections * gap)
-}
-
 spec fn Ascent.foot(self, row: Int, lane: Lane) -> u16 {
   if not (0 <= row < min(@depths.feet.size, @depths.sections.size)) { return 0 }
   gapped(@depths.feet[row][lane], @depths.sections[row][lane], @trip.gap)
@@ -107,25 +101,8 @@ proof fn gaps_are_added(ascent: Ascent, row: Int) {
           or ascent.top(row, lane) == wrapped(galley.top(padding, gap, row + 1)))
     }
   } by {
-    spec depths = ascent.depths
-    spec depth = galley.depth(padding, 0, row + 1)
-    prove are_measures(
-      depths.feet[row],
-      depths.tops[row],
-      depths.sections[row],
-      ascent.batch.galleys,
-      padding,
-      row + 1,
-    )
     galleys.least_room_is_enough(galley, padding, row + 1)
     gaps_add_up(galley, padding, gap, row + 1)
-    gaps_wrap(depth, depths.feet[row][lane], depths.sections[row][lane], gap)
-    gaps_wrap(
-      depth - saturated(galley.at_top(padding, row + 1)),
-      depths.tops[row][lane],
-      depths.sections[row][lane],
-      gap,
-    )
   }
 }
 
@@ -160,7 +137,6 @@ proof fn stride_is_in_reach(ascent: Ascent, from: Int, to: Int) {
   } by {
     prove saturated(galley.least_room(trip.padding)) == ascent.depths.least_room[lane]
     galleys.least_room_is_enough(galley, trip.padding, from + 1)
-    galleys.depths_rise(galley, trip.padding, trip.gap, to, from + ascent.stride)
     rows_are_short(
       galley,
       trip.padding,
@@ -194,7 +170,6 @@ proof fn hop_up_is_safe(ascent: Ascent, end: Lanes, from: Int, to: Int) {
   prove every lane, galley in ascent.batch.galleys {
     if trip.may_print(galley) { trip.climb(galley, 0).height(from, rows) <= trip.room(0) }
   } by {
-    galleys.depths_rise(galley, trip.padding, trip.gap, from + 1, rows)
     prove galley.top(trip.padding, trip.gap, to + 1)
       <= galley.depth(trip.padding, trip.gap, to) + trip.gap
     difference_survives(

@@ -91,10 +91,7 @@ proof fn low_ones_are_counted(lanes: LaneSet, is_chosen: fn(Int) -> Bool, count:
 
   claim count_ones(lanes, count) == range_list(0, count).count(is_chosen)
 
-  if count > 0 {
-    low_ones_are_counted(lanes, is_chosen, count - 1)
-    prove ((u64(lanes) >> (count - 1)) & 1 == 1) == has_bit32(lanes, count - 1)
-  }
+  if count > 0 { low_ones_are_counted(lanes, is_chosen, count - 1) }
 }
 
 proof fn ones_are_counted(lanes: LaneSet, is_chosen: fn(Int) -> Bool) {
@@ -103,13 +100,6 @@ proof fn ones_are_counted(lanes: LaneSet, is_chosen: fn(Int) -> Bool) {
   claim lanes.count_ones() == range_list(0, lane_count).count(is_chosen)
 
   low_ones_are_counted(lanes, is_chosen, lane_count)
-}
-
-proof fn part_has_fewer_ones(lanes: LaneSet, chosen: LaneSet) {
-  claim (lanes & chosen).count_ones() <= chosen.count_ones()
-
-  ones_are_counted(chosen, lane => has_bit32(chosen, lane))
-  ones_are_counted(lanes & chosen, lane => has_bit32(lanes, lane) and has_bit32(chosen, lane))
 }
 
 proof fn bin_is_counted(
@@ -148,8 +138,6 @@ proof fn other_classes_are_empty(batch: CountedBatch, classes: BatchClasses) {
       classes.has(bin.kind, classes.count) or batch.count(bin, place) == 0
     }
   }
-
-  zero_has_no_bits()
 }
 
 proof fn nothing_is_left(batch: CountedBatch, places: Int, done: SpecSet<Int>) {

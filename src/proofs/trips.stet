@@ -103,19 +103,6 @@ proof fn base_is_raised(
     every pass in 0..now.size { are_lowered(now[pass], was[pass], rise) }
 
   claim ascent.has_ceilings(now, row, row)
-
-  prove every pass in 0..now.size {
-    every lane, galley in ascent.batch.galleys {
-      if trip.climb(galley, pass).is_printable() {
-        now[pass][lane] == ceiling_of(trip.climb(galley, pass), row, row)
-      }
-    }
-  } by {
-    spec climb = trip.climb(galley, pass)
-    galleys.depths_rise(galley, trip.padding, trip.gap, row, base_rows)
-    prove galley.top(trip.padding, trip.gap, row + 1) <= climb.depth(row) + trip.gap
-    prove rise[lane] == climb.depth(base_rows) - climb.depth(row)
-  }
 }
 
 proof fn row_is_placed(
@@ -157,12 +144,6 @@ proof fn row_is_placed(
     prove climb.height(row, below) <= climb.room
     difference_survives(
       climb.depth(below),
-      climb.depth(row + 1),
-      base[lane],
-      ascent.foot(row, lane),
-    )
-    difference_survives(
-      climb.depth(below),
       galley.top(trip.padding, trip.gap, row + 1),
       base[lane],
       ascent.top(row, lane),
@@ -183,8 +164,6 @@ proof fn ceiling_rises(climb: Climb, row: Int, below: Int) {
       was
     }
 
-  galleys.tops_have_headings(climb.galley, climb.padding, row + 1)
-  galleys.depths_rise(climb.galley, climb.padding, climb.gap, row + 1, below)
   if row >= climb.galley.rows.size {
     galleys.nothing_is_below(climb.galley, climb.padding, climb.gap, row + 1)
   }
@@ -223,11 +202,6 @@ proof fn stride_is_counted(
     }
   } by {
     spec climb = trip.climb(galley, pass)
-    galleys.opens_with_heading(galley)
-    galleys.tops_have_headings(galley, trip.padding, galley.rows.size)
-    prove climb.room > 0 and climb.pages(below) < lane_values - 1
-    prove (ceilings[pass][lane] >= rooms[pass][lane])
-      == (climb.open_foot(above) <= climb.depth(below))
     climbs.stride_opens_one_page(climb, above, below)
   }
 }
@@ -280,13 +254,10 @@ proof fn ascent_ends(
     }
   } by {
     spec climb = trip.climb(galley, pass)
-    prove climb == climbs.climb_for(galley, geometry)
-    prove climb.is_printable() == (ascent.depths.least_room[lane] <= climb.room)
     climbs.refuses_the_same(galley, geometry)
     if climb.is_printable() {
       climbs.counts_the_same(galley, geometry, row)
       open_foot_is_found(climb, row, base_rows)
-      prove needed[lane] == climb.open_foot(row) - trip.gap
     }
   }
 }
@@ -300,16 +271,7 @@ proof fn open_foot_is_found(climb: Climb, row: Int, base_rows: Int) {
     == climb.depth(base_rows) + climb.room - ceiling_of(climb, row, base_rows)
   claim climb.gap <= climb.open_foot(row) <= climb.depth(row) + climb.gap + climb.room
 
-  galleys.opens_with_heading(galley)
   climbs.open_page_fits(climb, row)
-  galleys.depths_rise(galley, climb.padding, climb.gap, 1, climb.open_end(row))
-  galleys.depths_rise(
-    galley,
-    climb.padding,
-    climb.gap,
-    if row < base_rows { row + 1 } else { climb.open_end(row) },
-    base_rows,
-  )
 }
 
 // Says that this many passes' slots have been set, and that the slots before them are as they were.
@@ -348,20 +310,6 @@ proof fn pass_is_counted(
   require now.marks_short_pages(slot, needed, geometries, geometries.size)
 
   claim trip.has_counted(pass + 1, batch, now, first)
-
-  prove now.has_slot(slot, geometries, batch.galleys)
-  prove every other in 0..pass {
-    now.has_slot(trip.first_slot + other, trip.passes[other].geometries, batch.galleys)
-  } by {
-    page_counts.slot_is_kept(
-      was,
-      now,
-      slot,
-      trip.first_slot + other,
-      trip.passes[other].geometries,
-      batch.galleys,
-    )
-  }
 }
 
 spec fn slot_after(trips: [Trip], count: Int, first_slot: Int) -> Int {
@@ -373,21 +321,4 @@ spec fn Trip.is_for(self, slots: [List<Geometry>]) -> Bool {
     and every slot in @first_slot..@first_slot + @passes.size {
       slots[slot] == @passes[slot - @first_slot].geometries
     }
-}
-
-proof fn trip_is_counted(
-  trip: Trip,
-  slots: [List<Geometry>],
-  batch: Batch,
-  was: PageCounts,
-  now: PageCounts,
-) {
-  require trip.is_for(slots), was.has_slots(trip.first_slot, slots, batch.galleys)
-  require trip.has_counted(trip.passes.size, batch, now, was)
-
-  claim now.has_slots(trip.first_slot + trip.passes.size, slots, batch.galleys)
-
-  prove every slot in 0..trip.first_slot { now.has_slot(slot, slots[slot], batch.galleys) } by {
-    page_counts.slot_is_kept(was, now, trip.first_slot, slot, slots[slot], batch.galleys)
-  }
 }
