@@ -1,7 +1,6 @@
 // A batch's numbers of pages under many geometries. Those that differ only in their first page can
 // share a slot, which has a number for each lane. Each of them has a place of its own, which says
 // which lanes take one more page than that. Place p belongs to slot p % low.size.
-import arrays
 import masks
 import ./batch as batches { Lane, LaneSet, Lanes, has, lane_count }
 import ./galley { Galley }
@@ -187,13 +186,25 @@ pub simd fn PageCounts.of(by_place: [[u32; lane_count]], slot_count: Size) -> Pa
   }
 
   PageCounts {
-    low: fewest.map(pages => arrays.map(pages, count => u16.wrap(count))),
-    high: fewest.map(pages => arrays.map(pages, count => u16(count >> 16))),
+    low: fewest.map(pages => halves(pages).0),
+    high: fewest.map(pages => halves(pages).1),
     one_more: List.filled_by(
       by_place.size,
       place => one_more_than(fewest[place % slot_count], by_place[place]),
     ),
   }
+}
+
+// Returns the lower and the upper 16 bits.
+inline fn halves(pages: [u32; lane_count]) -> (Lanes, Lanes) {
+  claim every lane in 0..lane_count { pages[lane] == result.0[lane] + result.1[lane] * 0x1_0000 }
+
+  var low: Lanes = [0; lane_count], high: Lanes = [0; lane_count]
+  for lane in 0..lane_count {
+    (low[lane], high[lane]) = (u16.wrap(pages[lane]), u16(pages[lane] >> 16))
+  }
+
+  (low, high)
 }
 
 inline fn one_more_than(fewest: [u32; lane_count], pages: [u32; lane_count]) -> LaneSet {

@@ -3,7 +3,6 @@
 // if this row went over, with those that are kept with it, so it never has to go back.
 part proofs/forward, proofs/roomy
 
-import arrays
 import ./batch as batches { Batch, Lane, Lanes, RowOfLanes, has, lane_count }
 import ./counts as page_counts { unprintable }
 import ./galley as galleys { Galley }
@@ -39,17 +38,21 @@ pub type Group {
     }
   }
 
-inline fn in_every_lane(value: u16) -> Lanes { [value; lane_count] }
+inline fn in_every_lane(members: [Geometry; group_size], measure: fn(Geometry) -> u16) -> ByMember {
+  var measures = zeros
+  for member, geometry in members { measures[member] = [measure(geometry); lane_count] }
+  measures
+}
 
 fn Group.of(members: [Geometry; group_size]) -> Group {
   claim result.members == members
 
   Group {
     members,
-    first_headroom: arrays.map(members, geometry => in_every_lane(geometry.first_page + 1)),
-    later_headroom: arrays.map(members, geometry => in_every_lane(geometry.later_pages + 1)),
-    padding: arrays.map(members, geometry => in_every_lane(geometry.row_padding)),
-    gap: arrays.map(members, geometry => in_every_lane(geometry.section_gap)),
+    first_headroom: in_every_lane(members, geometry => geometry.first_page + 1),
+    later_headroom: in_every_lane(members, geometry => geometry.later_pages + 1),
+    padding: in_every_lane(members, geometry => geometry.row_padding),
+    gap: in_every_lane(members, geometry => geometry.section_gap),
   }
 }
 
