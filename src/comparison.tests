@@ -91,10 +91,11 @@ test "they match for families of layouts, which share their counts" (_run: u16) 
   first_pages = [Sim.below(7), 7 + Sim.below(7), 70]
   later_pages = [14 + Sim.below(10), 24 + Sim.below(30)]
   family = samples.family(samples.any_geometry(), first_pages, later_pages)
-  job = any_job(family + samples.any_family(5) + family[..2])
+  job = any_job(family)
   paginator = Plan(job).paginator
   expect paginator.place_count > paginator.slot_count
   expect_plain_totals(job, Sim.below(70))
+  expect_plain_totals(any_job(family + samples.any_family(5) + family[..2]), Sim.below(70))
 }
 
 test "the cheapest usable layout is first, and then the one with less paper" {
