@@ -138,3 +138,16 @@ test "there's no manifest for a layout that's ruled out" with scenarios {
       == refused(1, "every layout is ruled out")
   })
 }
+
+test "a comment can't hide the statements that follow it" with scenarios {
+  with_demo(() => {
+    expect run_command("manifest job -", input: "# January\ra | 9: 9\rb | 9: 9\r")
+      == refused(2, "-:1:10: expected a line feed after this carriage return")
+  })
+}
+
+test "a # with no blank after it doesn't begin a comment" with scenarios {
+  with_demo(() => {
+    expect run_command("compare job -", input: "#| 9: 9\n").stdout.starts_with("1 statement ")
+  })
+}
