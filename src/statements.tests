@@ -1,3 +1,4 @@
+import sim
 import ./mailing { Mailing }
 import ./samples
 
@@ -67,4 +68,28 @@ test "a damaged line is read or refused" (position: u8, new_byte: u8?) {
   _ = parse(text, names) catch bad {
     expect 1 <= bad.line <= 2 and 1 <= bad.column <= text.size + 1
   }
+}
+
+test "no statement is passed over, whatever is around it and however lines end" (_run: u16) {
+  endings: List<Text> = sim.one_of([["\n", "\r\n"], ["\n", "\r"], ["\r", "\r"]]).map(end => end)
+  var text = "", ids = List<Text>()
+  for _ in 0..Sim.below(6) {
+    text.add(sim.one_of(["", " ", "\t"]))
+    if Sim.below(2) == 0 {
+      text.add(sim.one_of(["", "#", "# January", "#\tid | 9: 9"]))
+    } else {
+      id = sim.one_of(["a", "#", "#7", "##", "a#"])
+      text.add(id + if id == "#" { "| 9: 9" } else { sim.one_of([" | 9: 9", "| 9: 9"]) })
+      ids.push(id)
+    }
+
+    text.add(sim.one_of(endings))
+  }
+
+  found = samples.scanned(Mailing.in_memory(text.bytes, 1 + Sim.below(40)), names) catch _ {
+    expect text.replace("\r\n", "\n").has('\r')  // Only a CR by itself may be refused.
+    return
+  }
+
+  expect found.map(statement => statement.id) == ids
 }
