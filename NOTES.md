@@ -32,5 +32,7 @@
 - Materials are sheets and envelopes. Inserts count as already paid for.
 - Prices have up to four decimal places and weights up to three, and neither can be over a million.
   Sums are exact, and `compare` rounds each to two places only as it prints it.
+- A comment may be indented, and its `#` may have a tab or nothing after it. One with a CR inside it
+  is refused, since it could be hiding statements.
 - Ids are only labels. Two lines with the same id are two statements, and `pages` shows both.
 - A mailing file that changes while it's being read is refused as bad input.

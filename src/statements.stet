@@ -29,6 +29,7 @@ pub table Problem | message: Str {
   no_colon        | "expected a : after the heading's height"
   bad_height      | "expected a whole height from 1 to 30000"
   empty_section   | "a heading needs an entry or a total below it"
+  no_line_feed    | "expected a line feed after this carriage return"
 }
 
 // Lines and columns count from 1, and a column is a byte.
@@ -104,7 +105,12 @@ pub fn parse_head(line: [u8], insert_names: [Text]) -> Head? {
 
   // A comment's # stands alone, so that a statement with an id such as #1001 isn't dropped.
   (id_start, id_end) = reader.word()
-  if line[id_start..id_end] == "#" { return none }
+  if line[id_start..id_end] == "#" and line.get(id_end) != '|' {
+    // If a CR was meant to end the comment, there may be statements after it.
+    if reader.line.find('\r') is some(at) { fail Mistake { at, problem: :no_line_feed } }
+    return none
+  }
+
   id = parse_id(line[id_start..id_end]) else fail Mistake { at: id_start, problem: :bad_id }
 
   var tags = List<Size>()
