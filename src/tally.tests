@@ -1,3 +1,7 @@
+import ./mailing { Mailing }
+import ./report
+import ./supplies { Supplies }
+
 const demo: [u8] = embed "../demo/job.json"
 
 fn demo_plan() -> Plan {
@@ -30,4 +34,27 @@ test "counts of pages that differ only above 16 bits are told apart" {
   tally.add_batch(plan, [7, 9].map(position => Label { position, tag_set: 0, class }), counts)
   totals = tally.finish(plan)[0]
   expect totals.pages == 65_536 and totals.unprintable == Rejects { count: 1, first: 9 }
+}
+
+// Returns the row that `compare` prints for one batch of statements with this many pages each. An
+// envelope takes a million sheets. The prices are for a sheet, an envelope and its postage.
+fn printed_row(pages: u32, prices: [Int; 3]) -> List<Text> {
+  job = jobs.parse("""
+    \{ "layouts": [\{ "name": "only", "first_page": 2, "later_pages": 2,
+                    "sheet_grams": 0.001, "sheet_price": {prices[0]} }],
+      "envelopes": [\{ "name": "box", "max_sheets": 1000000, "grams": 1, "price": {prices[1]},
+                      "postage": [\{ "up_to_grams": 2000, "price": {prices[2]} }] }] }
+    """)
+  plan = Plan(job)
+  var tally = Tally(plan)
+  labels =
+    List.filled(lane_count, Label { position: 0, tag_set: 0, class: tally.class_of(plan, []) })
+  tally.add_batch(plan, labels, at_every_place(plan, [pages; lane_count]))
+  totals = tally.finish(plan)
+  found = comparison.Comparison { statements: lane_count, totals, supplies: Supplies(job) }
+  report.compared(job, Mailing.in_memory([]), found, 1).lines()[3].words().map(cell => copy cell)
+}
+
+test "a cost can be more than 64 bits can count" {
+  expect printed_row(30_000_000, [1_000_000, 0, 0])[6] == "960,000,000,000,000.00"
 }
