@@ -1,3 +1,4 @@
+import sim
 import ./mailing { Mailing }
 import ./report
 import ./supplies { Supplies }
@@ -57,4 +58,14 @@ fn printed_row(pages: u32, prices: [Int; 3]) -> List<Text> {
 
 test "a cost can be more than 64 bits can count" {
   expect printed_row(30_000_000, [1_000_000, 0, 0])[6] == "960,000,000,000,000.00"
+}
+
+test "the sums are exact for any prices and any count of pages" (_run: u16) {
+  pages = Int(u32.max_value()) >> sim.one_of([0, 1, 4, 12, 31])
+  prices = [0, 0, 0].map(_ => sim.one_of([0, 1, 999_999, 1_000_000]))
+  envelopes = i128(pages.ceil_div(1_000_000)) * lane_count
+  materials = i128(pages) * lane_count * prices[0] + envelopes * prices[1]
+  postage = envelopes * prices[2]
+  expect printed_row(u32(pages), [prices[0], prices[1], prices[2]])[4..7]
+    == [materials, postage, materials + postage].map(sum => "{sum}.00".with_commas())
 }
