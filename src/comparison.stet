@@ -2,7 +2,7 @@
 import parallel
 import ./batch as batches { Batch }
 import ./counts as page_counts { PageCounts }
-import ./envelopes { Money }
+import ./envelopes { Amount }
 import ./job as jobs { Job }
 import ./mailing as mailings { Mailing }
 import ./pool { Pools }
@@ -27,8 +27,8 @@ pub data Totals {
   pages: Int = 0,
   sheets: Int = 0,
   envelopes: Int = 0,
-  materials: Money = 0,  // This is for the sheets and the envelopes.
-  postage: Money = 0,
+  materials: Amount = 0,  // This is for the sheets and the envelopes.
+  postage: Amount = 0,
 
   // These statements are left out of the figures above. The first kind can't be laid out within
   // the rules, and the second has no envelope that can carry its notices and one sheet.
@@ -36,7 +36,7 @@ pub data Totals {
   unmailable: Rejects = Rejects {},
 }
 
-pub fn Totals.cost(self) -> Money { @materials + @postage }
+pub fn Totals.cost(self) -> Amount { @materials + @postage }
 
 pub fn Totals.is_usable(self) -> Bool { @unprintable.count == 0 and @unmailable.count == 0 }
 
@@ -137,8 +137,8 @@ fn favorites_for(plan: Plan, sample: Mailing) -> List<Size> {
   totals = sum_of(plan.job, survey(plan, sample, []))
   ranked = ranking(totals)
   ranked.first_items(max_favorites).filter(layout => {
-    least = totals[ranked[0]].cost().units
-    totals[layout].cost().units - least <= least / 100 * favorite_percent
+    least = totals[ranked[0]].cost()
+    totals[layout].cost() - least <= least / 100 * favorite_percent
   })
 }
 

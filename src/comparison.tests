@@ -28,8 +28,9 @@ fn plain_totals(job: Job, layout: jobs.Layout, mailing: [Statement]) -> (Totals,
     totals.pages += laid_out.size
     for piece in pieces {
       totals.sheets += piece.contents.sheets
-      totals.materials += layout.sheet_price * piece.contents.sheets + piece.envelope.price
-      totals.postage += piece.postage
+      totals.materials += envelopes.amount_of(layout.sheet_price) * piece.contents.sheets
+      totals.materials += envelopes.amount_of(piece.envelope.price)
+      totals.postage += envelopes.amount_of(piece.postage)
       totals.envelopes += 1
       for at, envelope in job.envelopes {
         needed.envelopes[at] += Int(envelope.name == piece.envelope.name)
@@ -58,7 +59,7 @@ fn any_layout(geometry: pages.Geometry) -> jobs.Layout {
     geometry,
     duplex: Sim.below(2) == 0,
     sheet_grams: envelopes.Grams.units(sim.one_of([5000, 200_000, 480_000])),
-    sheet_price: Money.units(Sim.below(3)),
+    sheet_price: envelopes.Money.units(Sim.below(3)),
   }
 }
 

@@ -9,6 +9,11 @@ pub type Price = Money where 0 <= it <= 1_000_000
 pub type Weight = Grams where 0.001 <= it <= 1_000_000
 pub type Thickness = Int where 1 <= it <= 1_000_000  // This is counted in sheets.
 
+// A sum of prices, in Money's units. A mailing at the highest prices would overflow a Money.
+pub type Amount = distinct i128
+
+pub fn amount_of(price: Price) -> Amount { Amount(price.units) }
+
 pub data Band { up_to_grams: Weight, price: Price }
 
 // The price is that of the empty envelope.

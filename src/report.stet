@@ -1,7 +1,7 @@
 // What the commands print.
 import unicode
 import ./comparison { Comparison, Totals }
-import ./envelopes { Money }
+import ./envelopes { Amount, Money }
 import ./job as jobs { Job, Layout }
 import ./mailing as mailings { Mailing }
 import ./pages { Page, Row }
@@ -10,7 +10,7 @@ import ./supplies { Supplies }
 pub const unprintable = "rows that must stay together don't fit on a page"
 const unmailable = "no envelope can carry one sheet and the notices"
 
-type Cents = Decimal(2)
+const cent: Money = 0.01
 
 // Describes the rows that one section has on one page.
 fn describe_run(rows: [Row]) -> Text {
@@ -42,9 +42,10 @@ pub fn page_breaks(id: Str, layout: Layout, laid_out: [Page]) -> Text {
   "{id} under {layout.name}\n{unicode.format_table(lines, [:left, :right, :left])}"
 }
 
-fn amount(money: Money) -> Text {
-  rounded = Cents.from_decimal(money, :half_up) else panic("fewer places always fit")
-  rounded.text().with_commas()
+fn amount(sum: Amount) -> Text {
+  cents = i128(sum).div_round(cent.units, :half_up) else never
+  sign = if cents < 0 { "-" } else { "" }
+  "{sign}{cents.abs() / 100}.{Int(cents.abs() % 100).zero_pad(2)}".with_commas()
 }
 
 // The first layout is the one to beat, if it can be used.

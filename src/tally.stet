@@ -7,6 +7,7 @@ import ./batch as batches { LaneSet, lane_count }
 import ./bins { Bin, Bins }
 import ./comparison { Rejects, Totals }
 import ./counts as page_counts { PageCounts, unprintable }
+import ./envelopes { amount_of }
 import ./job as jobs { Job, Layout }
 import ./paginator as paginators { Paginator }
 
@@ -150,8 +151,9 @@ fn totals_for_one(job: Job, layout: Layout, tags: [Size], pages: Size) -> Totals
     pages,
     sheets,
     envelopes: pieces.size,
-    materials: layout.sheet_price * sheets + pieces.sum(piece => piece.envelope.price),
-    postage: pieces.sum(piece => piece.postage),
+    materials: amount_of(layout.sheet_price) * sheets
+      + pieces.sum(piece => amount_of(piece.envelope.price)),
+    postage: pieces.sum(piece => amount_of(piece.postage)),
   }
 }
 

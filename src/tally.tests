@@ -63,9 +63,9 @@ test "a cost can be more than 64 bits can count" {
 test "the sums are exact for any prices and any count of pages" (_run: u16) {
   pages = Int(u32.max_value()) >> sim.one_of([0, 1, 4, 12, 31])
   prices = [0, 0, 0].map(_ => sim.one_of([0, 1, 999_999, 1_000_000]))
-  envelopes = i128(pages.ceil_div(1_000_000)) * lane_count
-  materials = i128(pages) * lane_count * prices[0] + envelopes * prices[1]
-  postage = envelopes * prices[2]
+  boxes = i128(pages.ceil_div(1_000_000)) * lane_count
+  materials = i128(pages) * lane_count * prices[0] + boxes * prices[1]
+  postage = boxes * prices[2]
   expect printed_row(u32(pages), [prices[0], prices[1], prices[2]])[4..7]
     == [materials, postage, materials + postage].map(sum => "{sum}.00".with_commas())
 }
