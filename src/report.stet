@@ -102,6 +102,9 @@ fn left_out(count: Size, top: Size) -> Text {
 
 // Lists up to `top` of the usable layouts, and as many of the others.
 pub fn compared(job: Job, mailing: Mailing, found: Comparison, top: Size) -> Text {
+  // It only goes back to the mailing for what it prints, which is up to two ids for each layout.
+  claim Mailing.id_at.calls.size <= 2 * top
+
   totals = found.totals
   var parts: List<Text> = [
     "{statement_count(found.statements)} under {job.layouts.size.with_noun("layout", "layouts")}\n",
