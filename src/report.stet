@@ -73,6 +73,8 @@ fn layout_table(job: Job, totals: [Totals], shown: [Size]) -> Text {
 fn statement_count(count: Int) -> Text { count.with_noun("statement", "statements") }
 
 pub fn why_ruled_out(layout: Layout, totals: Totals, mailing: Mailing) -> Text {
+  claim Mailing.id_at.calls.size <= 2
+
   var reasons = List<Text>()
   for (reason, rejects) in [(unprintable, totals.unprintable), (unmailable, totals.unmailable)] {
     first = rejects.first else continue
@@ -115,15 +117,17 @@ pub fn compared(job: Job, mailing: Mailing, found: Comparison, top: Size) -> Tex
     parts.push("Best: {job.layouts[best].name}\n{supply_table(job, found.supplies)}")
   }
 
-  var reasons = List<Text>()
-  for index, each in totals {
-    if not each.is_usable() {
-      reasons.push("  {why_ruled_out(job.layouts[index], each, mailing)}\n")
-    }
-  }
+  ruled_out =
+    List.filled_by(totals.size, index => index).filter(index => not totals[index].is_usable())
+  if ruled_out.size > 0 {
+    var reasons = "Ruled out:\n"
+    for shown, index in ruled_out.first_items(top) {
+      invariant Mailing.id_at.calls.size <= 2 * shown
 
-  if reasons.size > 0 {
-    parts.push("Ruled out:\n{reasons.first_items(top).join("")}{left_out(reasons.size, top)}")
+      reasons.add("  {why_ruled_out(job.layouts[index], totals[index], mailing)}\n")
+    }
+
+    parts.push(reasons + left_out(ruled_out.size, top))
   }
 
   parts.join("\n")
