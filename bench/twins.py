@@ -1,0 +1,76 @@
+#!/usr/bin/env python3
+"""Checks that a job's details don't multiply what a run takes: twins.py PROGRAM
+
+Each trial runs `compare` under an ordinary job, and under a twin that differs in one detail. It
+measures time and memory, so it's run by hand and not by the gate.
+"""
+import json
+import os
+import random
+import subprocess
+import sys
+import tempfile
+
+MOST_TIMES = 3
+NOTICES = [f"notice{number}" for number in range(20)]
+
+
+def ordinary_job():
+    return {
+        "layouts": [{"name": f"layout{number}", "first_page": 1500, "later_pages": 2000 + number,
+                     "sheet_grams": 5, "sheet_price": 0.01} for number in range(1000)],
+        "envelopes": [{"name": "flat", "max_sheets": 60, "grams": 15, "price": 0.11,
+                       "postage": [{"up_to_grams": 500, "price": 2.1}]}],
+        "inserts": [{"name": name, "kind": "notice", "to": "tagged", "grams": 1}
+                    for name in NOTICES],
+    }
+
+
+def statement(rng, name, entries):
+    return f"{name} | 90: {' '.join(rng.choices(['45', '80', '115'], k=entries))} = 60\n"
+
+
+def long_statements(rng):
+    return (statement(rng, f"s{at} +notice0", rng.randint(20_000, 200_000)) for at in range(8))
+
+
+def own_papers(job):
+    for number, layout in enumerate(job["layouts"]):
+        layout["sheet_price"] = (100 + number) / 10_000
+
+
+TRIALS = [(long_statements, own_papers)]
+
+
+def run(program, job):
+    """Returns the processor's seconds and the peak megabytes."""
+    with open("job.json", "w") as file:
+        json.dump(job, file)
+    child = subprocess.Popen([program, "compare", "job.json", "mailing.txt"],
+                             stdout=subprocess.DEVNULL, stderr=subprocess.DEVNULL)
+    _, status, usage = os.wait4(child.pid, 0)
+    assert os.waitstatus_to_exitcode(status) in [0, 1], status
+    return usage.ru_utime + usage.ru_stime, usage.ru_maxrss / 1024
+
+
+def passes(program, lines, change):
+    with open("mailing.txt", "w") as file:
+        file.writelines(lines(random.Random(1)))
+    twin = ordinary_job()
+    change(twin)
+    usual, found = run(program, ordinary_job()), run(program, twin)
+    is_close = all(each <= MOST_TIMES * base for base, each in zip(usual, found))
+    print(f"{'ok' if is_close else 'FAILED':7}{lines.__name__}, {change.__name__}: "
+          f"{found[0]:.2f} s and {found[1]:.0f} MB, against {usual[0]:.2f} s and {usual[1]:.0f} MB")
+    return is_close
+
+
+def main(program):
+    program = os.path.abspath(program)
+    with tempfile.TemporaryDirectory() as folder:
+        os.chdir(folder)
+        results = [passes(program, *trial) for trial in TRIALS]
+    sys.exit(0 if all(results) else 1)
+
+
+main(*sys.argv[1:])
