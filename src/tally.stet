@@ -159,6 +159,17 @@ fn totals_for_one(job: Job, layout: Layout, tags: [Size], pages: Size) -> Totals
 
 // Moves the bins' statements into the totals.
 fn Tally.settle(edit self, plan: Plan) {
+  // Packing is slow, so it's only done for pages and paper that some statement really has.
+  claim before totals_for_one(layout: paper, pages: priced) {
+    any number, bin in old @bins.all {
+      bin.pages == priced and any layout, place in plan.paginator.places {
+        plan.paper_of.get(layout) is some(own)
+          and plan.papers.get(own) == paper
+          and (old @bin_counts)[number].count(place) > 0
+      }
+    }
+  }
+
   for number, bin in @bins.all {
     class = @classes[bin.kind]
     each = List.filled_by(plan.papers.size, paper => {
