@@ -171,19 +171,18 @@ fn Tally.settle(edit self, plan: Plan) {
   }
 
   for number, bin in @bins.all {
-    class = @classes[bin.kind]
-    each = List.filled_by(plan.papers.size, paper => {
-      // An unmailable statement adds nothing here, since it was rejected with its batch.
-      if not class.can_mail_by_paper[paper] { return Totals {} }
-      totals_for_one(plan.job, plan.papers[paper], class.tags, bin.pages)
-    })
-
-    counts = @bin_counts[number]
+    (class, counts) = (@classes[bin.kind], @bin_counts[number])
+    var by_paper = List<Totals?>()
+    by_paper.grow_to(plan.papers.size, none)
     for layout, place in plan.paginator.places {
-      count = counts.at(place)
-      if count > 0 {
-        @totals[layout].add_mailed(each[plan.paper_of[layout]], count)
-      }
+      (count, paper) = (counts.at(place), plan.paper_of[layout])
+
+      // An unmailable statement adds nothing here, since it was rejected with its batch.
+      if count <= 0 or not class.can_mail_by_paper[paper] { continue }
+      each =
+        by_paper[paper] else totals_for_one(plan.job, plan.papers[paper], class.tags, bin.pages)
+      by_paper[paper] = each
+      @totals[layout].add_mailed(each, count)
     }
   }
 
