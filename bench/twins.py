@@ -34,12 +34,22 @@ def long_statements(rng):
     return (statement(rng, f"s{at} +notice0", rng.randint(20_000, 200_000)) for at in range(8))
 
 
+def many_sets_of_notices(rng):
+    for at in range(100_000):
+        tags = [f"+{name}" for name in NOTICES if rng.random() < 0.3]
+        yield statement(rng, " ".join([f"s{at}", *tags]), rng.randint(5, 80))
+
+
+def thin_envelopes(job):
+    job["envelopes"][0]["max_sheets"] = 1
+
+
 def own_papers(job):
     for number, layout in enumerate(job["layouts"]):
         layout["sheet_price"] = (100 + number) / 10_000
 
 
-TRIALS = [(long_statements, own_papers)]
+TRIALS = [(long_statements, own_papers), (many_sets_of_notices, thin_envelopes)]
 
 
 def run(program, job):
