@@ -4,6 +4,7 @@
 Each trial runs `compare` under an ordinary job, and under a twin that differs in one detail. It
 measures time and memory, so it's run by hand and not by the gate.
 """
+import itertools
 import json
 import os
 import random
@@ -40,6 +41,20 @@ def many_sets_of_notices(rng):
         yield statement(rng, " ".join([f"s{at}", *tags]), rng.randint(5, 80))
 
 
+def long_ids(rng):
+    return (statement(rng, f"s{at}{'0' * 200_000} +notice0", 50) for at in range(400))
+
+
+def short_pages(job):
+    for layout in job["layouts"]:
+        layout["first_page"] = layout["later_pages"] = 100
+
+
+def heavy_paper(job):
+    for layout in job["layouts"][::2]:
+        layout["sheet_grams"] = 485
+
+
 def thin_envelopes(job):
     job["envelopes"][0]["max_sheets"] = 1
 
@@ -49,7 +64,10 @@ def own_papers(job):
         layout["sheet_price"] = (100 + number) / 10_000
 
 
-TRIALS = [(long_statements, own_papers), (many_sets_of_notices, thin_envelopes)]
+# However layouts come to be ruled out, and whatever the mailing, that shouldn't cost more.
+TRIALS = [(long_statements, own_papers),
+          *itertools.product([long_statements, many_sets_of_notices, long_ids],
+                             [short_pages, heavy_paper, thin_envelopes])]
 
 
 def run(program, job):
