@@ -20,6 +20,7 @@ pub type Plan {
   pub readonly paginator: Paginator,
   papers: List<Layout>,
   paper_of: List<Size>,
+  layouts_by_paper: List<List<Size>>,
   max_counts: Size,
 }
 
@@ -32,15 +33,18 @@ pub fn Plan.new(job: Job, max_counts: Size = usual_max_counts) -> Plan {
     number
   })
 
+  var layouts_by_paper = papers.map(_ => List<Size>())
+  for layout, paper in paper_of { layouts_by_paper[paper].push(layout) }
+
   paginator = Paginator(job.layouts.map(layout => layout.geometry))
-  Plan { job, paginator, papers, paper_of, max_counts }
+  Plan { job, paginator, papers, paper_of, layouts_by_paper, max_counts }
 }
 
 pub data Label { position: Size, tag_set: u32, class: u32 }
 
 // Statements that have the same notices. `Job.pack` claims that their numbers of pages never decide
 // whether they can be mailed, so that's found just once for each paper.
-type Class { tags: List<Size>, can_mail_by_paper: List<Bool>, unmailable_layouts: List<Size> }
+type Class { tags: List<Size>, can_mail_by_paper: List<Bool>, can_always_mail: Bool }
 
 // How many statements are in a bin at each of the paginator's places. Most bins are those of long
 // statements and never have many, so `earlier` is empty until it's needed.
@@ -131,13 +135,13 @@ pub fn Tally.class_of(edit self, plan: Plan, all_tags: [Size]) -> u32 {
   if @class_numbers.get(tags) is some(known) { return known }
 
   can_mail = plan.papers.map(paper => plan.job.pack(paper, tags, 1) is not none)
-  var unmailable_layouts = List<Size>()
-  for layout, paper in plan.paper_of {
-    if not can_mail[paper] { unmailable_layouts.push(layout) }
-  }
-
   @class_numbers[tags] = u32(@classes.size)
-  @classes.push(Class { tags, can_mail_by_paper: can_mail, unmailable_layouts })
+  @classes.push(Class {
+    tags,
+    can_mail_by_paper: can_mail,
+    can_always_mail: not can_mail.has(false),
+  })
+
   u32(@classes.size - 1)
 }
 
@@ -316,10 +320,13 @@ simd fn Tally.reject_unmailable(
   lanes: LaneSet,
 ) {
   earliest = earliest_of(labels)
-  for layout in @classes[class].unmailable_layouts {
-    pages = counts.at(plan.paginator.places[layout])
-    printed = lanes & masks.bitmask_x32(lane => pages[lane] != unprintable)
-    reject(edit @totals[layout].unmailable, labels, printed, earliest)
+  for paper, can_mail in @classes[class].can_mail_by_paper {
+    if can_mail { continue }
+    for layout in plan.layouts_by_paper[paper] {
+      pages = counts.at(plan.paginator.places[layout])
+      printed = lanes & masks.bitmask_x32(lane => pages[lane] != unprintable)
+      reject(edit @totals[layout].unmailable, labels, printed, earliest)
+    }
   }
 }
 
@@ -491,7 +498,7 @@ inline fn Tally.count_batch(edit self, labels: [Label], classes: BatchClasses, c
 pub simd fn Tally.add_batch(edit self, plan: Plan, labels: [Label], counts: PageCounts) {
   classes = classes_in(labels)
   for (class, lanes) in classes.found[..classes.count] {
-    if @classes[class].unmailable_layouts.size > 0 {
+    if not @classes[class].can_always_mail {
       @reject_unmailable(plan, labels, counts, class, lanes)
     }
   }
