@@ -14,30 +14,26 @@ import ./paginator as paginators { Paginator }
 // The bins are settled and dropped if they come to hold this many counts.
 const usual_max_counts = 1 << 22
 
-// What the cores share. Layouts that have the same paper cost the same for as many pages.
+// The positions of the layouts that have one paper, and so cost the same for as many pages.
+data Paper { sample: Layout, layouts: List<Size> = [] }
+
+// What the cores share.
 pub type Plan {
   pub readonly job: Job,
   pub readonly paginator: Paginator,
-  papers: List<Layout>,
-  paper_of: List<Size>,
-  layouts_by_paper: List<List<Size>>,
+  papers: List<Paper>,
   max_counts: Size,
 }
 
 pub fn Plan.new(job: Job, max_counts: Size = usual_max_counts) -> Plan {
-  var numbers = Map<(Bool, Int, Int), Size>(), papers = List<Layout>()
-  paper_of = job.layouts.map(layout => {
-    paper = (layout.duplex, Int(layout.sheet_grams.units), Int(layout.sheet_price.units))
-    number = numbers.get_or_insert(paper, papers.size)
-    if number == papers.size { papers.push(layout) }
-    number
-  })
-
-  var layouts_by_paper = papers.map(_ => List<Size>())
-  for layout, paper in paper_of { layouts_by_paper[paper].push(layout) }
+  var papers = Map<(Bool, Int, Int), Paper>()
+  for position, layout in job.layouts {
+    key = (layout.duplex, Int(layout.sheet_grams.units), Int(layout.sheet_price.units))
+    papers.get_or_insert_by(key, () => Paper { sample: layout }).layouts.push(position)
+  }
 
   paginator = Paginator(job.layouts.map(layout => layout.geometry))
-  Plan { job, paginator, papers, paper_of, layouts_by_paper, max_counts }
+  Plan { job, paginator, papers: papers.values(), max_counts }
 }
 
 pub data Label { position: Size, tag_set: u32, class: u32 }
@@ -134,7 +130,7 @@ pub fn Tally.class_of(edit self, plan: Plan, all_tags: [Size]) -> u32 {
   tags = all_tags.filter(tag => plan.job.inserts[tag].kind is :notice)
   if @class_numbers.get(tags) is some(known) { return known }
 
-  can_mail = plan.papers.map(paper => plan.job.pack(paper, tags, 1) is not none)
+  can_mail = plan.papers.map(paper => plan.job.pack(paper.sample, tags, 1) is not none)
   @class_numbers[tags] = u32(@classes.size)
   @classes.push(Class {
     tags,
@@ -164,29 +160,30 @@ fn totals_for_one(job: Job, layout: Layout, tags: [Size], pages: Size) -> Totals
 // Moves the bins' statements into the totals.
 fn Tally.settle(edit self, plan: Plan) {
   // Packing is slow, so it's only done for pages and paper that some statement really has.
-  claim before totals_for_one(layout: paper, pages: priced) {
+  claim before totals_for_one(layout: sample, pages: priced) {
     any number, bin in old @bins.all {
-      bin.pages == priced and any layout, place in plan.paginator.places {
-        plan.paper_of.get(layout) is some(own)
-          and plan.papers.get(own) == paper
-          and (old @bin_counts)[number].count(place) > 0
+      bin.pages == priced and any paper in plan.papers {
+        paper.sample == sample and any layout in paper.layouts {
+          plan.paginator.places.get(layout) is some(place)
+            and (old @bin_counts)[number].count(place) > 0
+        }
       }
     }
   }
 
+  places = plan.paginator.places
   for number, bin in @bins.all {
     (class, counts) = (@classes[bin.kind], @bin_counts[number])
-    var by_paper = List<Totals?>()
-    by_paper.grow_to(plan.papers.size, none)
-    for layout, place in plan.paginator.places {
-      (count, paper) = (counts.at(place), plan.paper_of[layout])
-
+    for kind, paper in plan.papers {
       // An unmailable statement adds nothing here, since it was rejected with its batch.
-      if count <= 0 or not class.can_mail_by_paper[paper] { continue }
-      each =
-        by_paper[paper] else totals_for_one(plan.job, plan.papers[paper], class.tags, bin.pages)
-      by_paper[paper] = each
-      @totals[layout].add_mailed(each, count)
+      if not class.can_mail_by_paper[kind] { continue }
+      if not paper.layouts.any(layout => counts.at(places[layout]) > 0) { continue }
+
+      each = totals_for_one(plan.job, paper.sample, class.tags, bin.pages)
+      for layout in paper.layouts {
+        count = counts.at(places[layout])
+        if count > 0 { @totals[layout].add_mailed(each, count) }
+      }
     }
   }
 
@@ -320,9 +317,9 @@ simd fn Tally.reject_unmailable(
   lanes: LaneSet,
 ) {
   earliest = earliest_of(labels)
-  for paper, can_mail in @classes[class].can_mail_by_paper {
+  for kind, can_mail in @classes[class].can_mail_by_paper {
     if can_mail { continue }
-    for layout in plan.layouts_by_paper[paper] {
+    for layout in plan.papers[kind].layouts {
       pages = counts.at(plan.paginator.places[layout])
       printed = lanes & masks.bitmask_x32(lane => pages[lane] != unprintable)
       reject(edit @totals[layout].unmailable, labels, printed, earliest)
