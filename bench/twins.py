@@ -95,6 +95,8 @@ def passes(program, lines, change):
 
 def main(program):
     program = os.path.abspath(program)
+    if hasattr(os, "sched_setaffinity"):  # The work varies with how the chunks fall to the cores.
+        os.sched_setaffinity(0, [min(os.sched_getaffinity(0))])
     with tempfile.TemporaryDirectory() as folder:
         os.chdir(folder)
         results = [passes(program, *trial) for trial in TRIALS]
