@@ -119,7 +119,10 @@ fn Envelope.seal(self, take contents: Contents) -> Piece? {
 
 // Seals all the inserts, with as many of the sheets as fit. Returns none unless at least one does.
 fn Envelope.fill(self, wanted: Contents) -> Piece? {
-  claim if result is some(piece) { is_share_of(piece.contents, wanted) }
+  claim if result is some(piece) {
+    piece.envelope == self and is_share_of(piece.contents, wanted)
+  }
+
   claim (result is not none)
     == (wanted.sheets > 0 and can_carry(self, wanted.sheet_grams, wanted.inserts))
 
@@ -138,13 +141,24 @@ spec fn is_share_of(share: Contents, whole: Contents) -> Bool {
 
 // Of the envelopes that take the most sheets, uses the one that's cheapest with its postage.
 fn best_piece(envelopes: [Envelope], wanted: Contents) -> Piece? {
-  claim if result is some(piece) { is_share_of(piece.contents, wanted) }
+  claim if result is some(piece) {
+    envelopes.has(piece.envelope) and is_share_of(piece.contents, wanted)
+  }
+
   claim (result is not none)
     == (wanted.sheets > 0
       and any envelope in envelopes { can_carry(envelope, wanted.sheet_grams, wanted.inserts) })
 
   filled = envelopes.filter_map(envelope => envelope.fill(wanted))
   filled.min_by(piece => (-piece.contents.sheets, piece.envelope.price + piece.postage))
+}
+
+pub spec fn copies(inserts: [Insert], insert: Insert) -> Int {
+  inserts.count(each => each == insert)
+}
+
+pub spec fn copies_sent(pieces: [Piece], insert: Insert) -> Int {
+  pieces.sum(piece => copies(piece.contents.inserts, insert))
 }
 
 // Packs what has to be sent. The inserts go in the first envelope, and any sheets that don't fit
@@ -154,6 +168,13 @@ fn pack_required(envelopes: [Envelope], required: Contents) -> List<Piece>? {
     pieces.size > 0
       and pieces[0].contents.inserts == required.inserts
       and has_all_sheets(pieces, required)
+      and every piece in pieces { envelopes.has(piece.envelope) }
+  }
+
+  claim if result is some(pieces) {
+    every insert: Insert {
+      copies_sent(pieces, insert) == copies(required.inserts, insert)
+    }
   }
 
   claim (result is not none)
@@ -164,6 +185,9 @@ fn pack_required(envelopes: [Envelope], required: Contents) -> List<Piece>? {
   var left = required.sheets - pieces[0].contents.sheets
   while left > 0 {
     invariant left >= 0 and pieces.sum(piece => piece.contents.sheets) + left == required.sheets
+    invariant every insert: Insert {
+      copies_sent(pieces, insert) == copies(required.inserts, insert)
+    }
 
     next = try best_piece(envelopes, Contents { ..required, sheets: left, inserts: [] })
     left -= next.contents.sheets
@@ -198,6 +222,9 @@ spec fn only_gained_inserts(after: [Piece], before: [Piece]) -> Bool {
 // Puts the leaflet in the first piece that carries it for free, if any does.
 fn offer(edit pieces: List<Piece>, leaflet: Insert) {
   claim only_gained_inserts(pieces, old pieces)
+  claim every insert: Insert {
+    copies_sent(pieces, insert) <= copies_sent(old pieces, insert) + Int(insert == leaflet)
+  }
 
   for at in 0..pieces.size {
     if pieces[at].with_leaflet(leaflet) is some(heavier) {
@@ -233,6 +260,17 @@ pub fn pack(envelopes: [Envelope], wanted: Contents) -> List<Piece>? {
     }
   }
 
+  // Only these envelopes are used, and no insert is sent twice, or unless it was asked for.
+  claim if result is some(pieces) {
+    every piece in pieces { envelopes.has(piece.envelope) }
+  }
+
+  claim if result is some(pieces) {
+    every insert: Insert {
+      copies_sent(pieces, insert) <= copies(wanted.inserts, insert)
+    }
+  }
+
   // However many sheets there are, they're sent just if one of them can go with the notices.
   claim (result is not none)
     == (wanted.sheets > 0 and any envelope in envelopes {
@@ -246,7 +284,12 @@ pub fn pack(envelopes: [Envelope], wanted: Contents) -> List<Piece>? {
   }
 
   var pieces = try pack_required(envelopes, wanted.without_leaflets())
-  for insert in wanted.inserts {
+  for at, insert in wanted.inserts {
+    invariant every other: Insert {
+      offered = if other.kind is :notice { wanted.inserts[..] } else { wanted.inserts[..at] }
+      copies_sent(pieces, other) <= copies(offered, other)
+    }
+
     if insert.kind is :leaflet { offer(edit pieces, insert) }
   }
 

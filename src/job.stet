@@ -155,7 +155,18 @@ pub spec fn Job.can_mail(self, layout: Layout, tags: [Size]) -> Bool {
   }
 }
 
+// How many times the job lists this insert for everyone, or for these tags.
+spec fn copies_meant(inserts: [Insert], tags: [Size], insert: Insert) -> Int {
+  last = inserts.last() else return 0
+  is_meant = last.to is :everyone or any tag in tags { tag == inserts.size - 1 }
+  copies_meant(inserts[..inserts.size - 1], tags, insert) + Int(is_meant and last == insert)
+}
+
 fn Job.inserts_for(self, tags: [Size]) -> List<Insert> {
+  claim every insert: Insert {
+    envelopes.copies(result, insert) == copies_meant(@inserts, tags, insert)
+  }
+
   claim envelopes.notices_in(result) == notices_for(@inserts, tags)
   claim every tag, insert in @inserts {
     if insert.to is :everyone or tags.has(tag) { result.has(insert) }
@@ -178,6 +189,20 @@ pub fn Job.pack(self, layout: Layout, tags: [Size], page_count: Size) -> List<en
       if insert.kind is :notice and (insert.to is :everyone or tags.has(tag)) {
         pieces[0].contents.inserts.has(insert)
       }
+    }
+  }
+
+  // Nobody gets an insert that's only meant for others, or gets one twice.
+  claim if result is some(pieces) {
+    every insert: Insert {
+      envelopes.copies_sent(pieces, insert) <= copies_meant(@inserts, tags, insert)
+    }
+  }
+
+  // Postage is worked out from the job's own envelopes, and from this layout's paper.
+  claim if result is some(pieces) {
+    every piece in pieces {
+      @envelopes.has(piece.envelope) and piece.contents.sheet_grams == layout.sheet_grams
     }
   }
 
