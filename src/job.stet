@@ -65,6 +65,14 @@ fn room_at_scale(length: Length, scale: Scale) -> pages.Room {
 }
 
 fn LayoutOptions.layout(self) -> Layout {
+  // What fits in the geometry is just what fits on the job's pages, once it's printed to scale.
+  claim every height: Size {
+    (height <= result.geometry.first_page) == (height * @scale <= @first_page * 100)
+      and (height <= result.geometry.later_pages) == (height * @scale <= @later_pages * 100)
+  }
+
+  claim result.geometry.row_padding == @row_padding and result.geometry.section_gap == @section_gap
+
   geometry = Geometry {
     first_page: room_at_scale(@first_page, @scale),
     later_pages: room_at_scale(@later_pages, @scale),

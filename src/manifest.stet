@@ -350,11 +350,20 @@ inline fn Part.write_statement(
   size
 }
 
+spec fn is_written_up_to(size: Size, start: Size) -> Bool {
+  (Part.write_statement never called and size == start)
+    or (last Part.write_statement returned end and end == size)
+}
+
 // Writes a part's rows after out[..size], and returns the new size.
 simd fn Part.write(self, endings: Endings, edit out: List<u8>, start: Size) -> Size {
   // Each of its statements is written once, in order.
   claim before Part.write_statement(index: written) { written == Part.write_statement.calls.size }
   claim Part.write_statement.calls.size == @low.size
+
+  // Each goes just after the last, so that none is written over.
+  claim before Part.write_statement(start: from) { is_written_up_to(from, start) }
+  claim is_written_up_to(result, start)
 
   var id = List<u8>(), at: Size = 0, size = start
   is_plain = not may_need_quotes(@ids)

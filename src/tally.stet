@@ -493,6 +493,12 @@ inline fn Tally.count_batch(edit self, labels: [Label], classes: BatchClasses, c
 }
 
 pub simd fn Tally.add_batch(edit self, plan: Plan, labels: [Label], counts: PageCounts) {
+  // Every batch is counted, whole and just once.
+  claim Tally.count_batch.calls.size == 1
+  claim before Tally.count_batch(labels: these, counts: theirs) {
+    these == labels and theirs == counts
+  }
+
   classes = classes_in(labels)
   for (class, lanes) in classes.found[..classes.count] {
     if not @classes[class].can_always_mail {
