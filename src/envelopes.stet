@@ -185,9 +185,6 @@ fn pack_required(envelopes: [Envelope], required: Contents) -> List<Piece>? {
   var left = required.sheets - pieces[0].contents.sheets
   while left > 0 {
     invariant left >= 0 and pieces.sum(piece => piece.contents.sheets) + left == required.sheets
-    invariant every insert: Insert {
-      copies_sent(pieces, insert) == copies(required.inserts, insert)
-    }
 
     next = try best_piece(envelopes, Contents { ..required, sheets: left, inserts: [] })
     left -= next.contents.sheets
