@@ -151,3 +151,28 @@ test "a # with no blank after it doesn't begin a comment" with scenarios {
     expect run_command("compare job -", input: "#| 9: 9\n").stdout.starts_with("1 statement ")
   })
 }
+
+// Each entry of 90 takes a page.
+const letters_job: Str = """
+  \{ "layouts": [\{ "name": "current", "first_page": 100, "later_pages": 100,
+                  "sheet_grams": 4.5, "sheet_price": 0.01 }],
+    "envelopes": [\{ "name": "letter", "max_sheets": 7, "grams": 4, "price": 0.025,
+                    "postage": [\{ "up_to_grams": 28.35, "price": 0.59 },
+                                \{ "up_to_grams": 56.7, "price": 0.83 }] }],
+    "inserts": [\{ "name": "terms", "kind": "notice", "grams": 2.5 },
+                \{ "name": "overdraft", "kind": "notice", "to": "tagged", "grams": 4.5 },
+                \{ "name": "loan", "kind": "leaflet", "to": "tagged", "grams": 6 }] }
+  """
+
+test "a tag that's joined to its id is refused" with scenarios {
+  with_demo(() => {
+    write_file("job", letters_job)
+    write_file("mailing", "A-1001 +overdraft | 10: 90\nA-1002+overdraft | 10: 90\n")
+    command = each(
+      "manifest job mailing",
+      "compare job mailing",
+      "pages job mailing A-1001 --layout current",
+    )
+    expect run_command(command) == refused(2, "mailing:2:1: a tag needs a space before it")
+  })
+}
