@@ -139,7 +139,17 @@ simd fn Scanner.read_other_line(edit self, text: [u8], start: Size, end: Size) {
   @lines.push(Line { start, id_start, id_end, tag_set, first_row, end_row })
 }
 
+spec fn Line.has_clean_id(self, text: [u8], insert_names: [Text]) -> Bool {
+  @id_start <= @id_end <= text.size
+    and not statements.ends_with_tag(text[@id_start..@id_end], insert_names)
+}
+
 pub simd fn Scanner.read(edit self, chunk: Chunk) {
+  // Whichever way a line is read, no tag is taken for the end of its id.
+  claim if succeeds {
+    every line in @lines { line.has_clean_id(chunk.text, @insert_names) }
+  }
+
   @lines.clear()
   @heights.read(chunk.text, chunk.start, chunk.end)
   var start = chunk.start

@@ -92,12 +92,21 @@ fn parse_id(word: [u8]) -> Str? {
   if id.chars.any(char => char.is_unsafe_to_print()) { none } else { id }
 }
 
+// Says that this id ends with a + and one of these names.
+pub spec fn ends_with_tag(id: [u8], insert_names: [Text]) -> Bool {
+  any name in insert_names { appears_at(id, ['+'] + name.bytes, id.size - name.size - 1) }
+}
+
 // What comes before a line's sections, which begin at `end`.
 pub data Head { id: Str, id_start: Size, tags: List<Size>, end: Size }
 
 // Returns none for a blank line or a comment.
 pub fn parse_head(line: [u8], insert_names: [Text]) -> Head? {
   from line
+  claim if succeeds and result is some(head) {
+    appears_at(line, head.id.bytes, head.id_start)
+      and not ends_with_tag(head.id.bytes, insert_names)
+  }
 
   var reader = LineReader { line: line.trim_end() }
   reader.skip_blanks()

@@ -93,3 +93,28 @@ test "no statement is passed over, whatever is around it and however lines end" 
 
   expect found.map(statement => statement.id) == ids
 }
+
+test "a tag is read or its line is refused, however it's spaced" (_run: u16) {
+  inserts: List<Text> = ["overdraft", "draft", "é", "c++", "a+b"]
+  id = sim.one_of([
+    "A-1", "Zoë", "#7", "=7", "b+", "overdraft", "a+Draft", "a+drafts", "a+draft@example.com",
+  ])
+  indent = sim.one_of(["", "", " \t"])
+  var head = "7".repeat(sim.one_of([0, 0, 50 + Sim.below(15)])) + id
+  tags = List.filled_by(Sim.below(3), _ => Size(Sim.below(inserts.size)))
+  joined = Sim.below(tags.size + 1)
+  for tag in tags[..joined] { head.add("+{inserts[tag]}") }
+
+  // The first line teaches the vector reader what follows the id.
+  rest = tags[joined..].map(tag => " +{inserts[tag]}").join("")
+    + sim.one_of(["", " ", "\t"])
+    + "| 90: 45 45\n"
+  mailing = Mailing.in_memory("first{rest}{indent}{head}{rest}".bytes)
+  if joined > 0 {
+    column = indent.size + 1
+    expect samples.scanned(mailing, inserts) fails BadLine { line: 2, column, .. }
+  } else {
+    found = samples.scanned(mailing, inserts)[1]
+    expect found.id == head and Set.of(found.tags) == Set.of(tags)
+  }
+}
