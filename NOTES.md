@@ -8,10 +8,6 @@
 - Should a split statement take the cheapest envelopes, or the fewest? For now each takes all that
   it can. If a letter takes 5 sheets for 1.00 and a box 8 for 9.00, then 10 sheets go as a box and a
   letter, where two letters would do. That can change which layout is best.
-- Should ids be restricted? For now an id runs up to a space, a tab or a `|`, and is printed as it
-  is. So `A-1002+overdraft`, with its space left out, is an id and gets no overdraft notice. An id
-  also keeps a byte-order mark from the middle of joined files, or an `=` that a spreadsheet would
-  take for a formula. Refusing those would refuse ids such as `joe+bank@example.com` too.
 - Should a job's size be limited? For now it isn't, and `vary` multiplies: five lists of 20 values
   are 3.2 million layouts, which take 1.7 GB, so a small job can use up the memory.
 
@@ -23,6 +19,7 @@
 4. Every customer gets all of their sheets and all of their required notices.
 5. An optional leaflet never raises the postage.
 6. No envelope is overfilled or goes out with too little postage.
+7. No statement is mailed with one of the job's tags joined to the end of its id.
 
 ## Other rules
 - Layouts that cost the same are ranked by fewest sheets, and then in the job's order.
@@ -43,6 +40,7 @@
   Sums are exact, and `compare` rounds each to two places only as it prints it.
 - A comment may be indented, and its `#` may have a tab or nothing after it. One with a CR inside it
   is refused, since it could be hiding statements.
-- Ids are only labels. Two lines with the same id are two statements, and `pages` shows both.
+- Ids are only labels. Two lines with the same id are two statements, and `pages` shows both. An id
+  is printed as it is, even with an `=` in front that a spreadsheet would take for a formula.
 - A mailing file that changes while it's being read is refused as bad input, if its size or its
   time of modification shows that.

@@ -84,10 +84,20 @@ inline fn slot_of(text: [u8; 64]) -> Int {
   Int((hash *% 0x9e37_79b9_7f4a_7c15) >> (64 - slot_bits))
 }
 
+spec fn is_clean_id(text: [u8], start: Int, end: Int, insert_names: [Text]) -> Bool {
+  0 <= start <= end <= text.size and not statements.ends_with_tag(text[start..end], insert_names)
+}
+
+spec fn Scanner.has_clean_ids(self, text: [u8]) -> Bool {
+  every line in @lines { is_clean_id(text, line.id_start, line.id_end, @insert_names) }
+}
+
 // Returns where the id ends and the sections begin, and what's from one to the other. That includes
 // the |, so that zeros in the line can't pass for those after it. Returns none unless the line
-// starts with an id in ASCII, and each part fits in a vector.
-inline fn usual_head(text: [u8], start: Size) -> (Size, Size, [u8; 64])? {
+// starts with a good id in ASCII, and each part fits in a vector.
+inline fn usual_head(text: [u8], start: Size, insert_names: [Text]) -> (Size, Size, [u8; 64])? {
+  claim if result is some((id_end, _, _)) { is_clean_id(text, start, id_end, insert_names) }
+
   opening = load(text, start)
   id_size = masks.first_set_bit(
     masks.bitmask_x64(k => opening[k] -% '!' > '~' - '!')
@@ -95,6 +105,11 @@ inline fn usual_head(text: [u8], start: Size) -> (Size, Size, [u8; 64])? {
   )
   first = text[start]
   if id_size == 0 or id_size == 64 or first == '+' or (first == '#' and id_size == 1) {
+    return none
+  }
+
+  has_plus = masks.first_set_bit(masks.bitmask_x64(k => opening[k] == '+')) < id_size
+  if has_plus and statements.has_joined_tag(text[start..start + id_size], insert_names) {
     return none
   }
 
@@ -117,7 +132,7 @@ fn Scanner.learn_spelling(edit self, text: [u8; 64], tag_set: Size) {
 
 // Reads a line whose tags have been seen before, or returns none.
 inline fn Scanner.usual_line(self, text: [u8], start: Size, end: Size) -> Line? {
-  (id_end, bar, tags) = try usual_head(text, start)
+  (id_end, bar, tags) = try usual_head(text, start, @insert_names)
   known = try @spellings.get(@slots[slot_of(tags)])
   if masks.bitmask_x64(k => tags[k] != known.text[k]) != 0 { return none }
   (first_row, end_row) = try @heights.usual_rows(text, bar, end)
@@ -125,12 +140,17 @@ inline fn Scanner.usual_line(self, text: [u8], start: Size, end: Size) -> Line? 
 }
 
 simd fn Scanner.read_other_line(edit self, text: [u8], start: Size, end: Size) {
+  claim @insert_names == old @insert_names
+  claim if (old self).has_clean_ids(text) { @has_clean_ids(text) }
+
   line = text[start..end]
   head = statements.parse_head(line, @insert_names) else return
   (id_start, bar) = (start + head.id_start, start + head.end)
   id_end = id_start + head.id.size
   tag_set = @tag_set(head.tags)
-  if usual_head(text, start) is some(usual) and usual.0 == id_end and usual.1 == bar {
+  if usual_head(text, start, @insert_names) is some(usual)
+      and usual.0 == id_end
+      and usual.1 == bar {
     @learn_spelling(usual.2, tag_set)
   }
 
@@ -139,16 +159,9 @@ simd fn Scanner.read_other_line(edit self, text: [u8], start: Size, end: Size) {
   @lines.push(Line { start, id_start, id_end, tag_set, first_row, end_row })
 }
 
-spec fn Line.has_clean_id(self, text: [u8], insert_names: [Text]) -> Bool {
-  @id_start <= @id_end <= text.size
-    and not statements.ends_with_tag(text[@id_start..@id_end], insert_names)
-}
-
 pub simd fn Scanner.read(edit self, chunk: Chunk) {
   // Whichever way a line is read, no tag is taken for the end of its id.
-  claim if succeeds {
-    every line in @lines { line.has_clean_id(chunk.text, @insert_names) }
-  }
+  claim @insert_names == old @insert_names and (fails or @has_clean_ids(chunk.text))
 
   @lines.clear()
   @heights.read(chunk.text, chunk.start, chunk.end)

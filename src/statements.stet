@@ -24,6 +24,7 @@ pub data Statement {
 
 pub table Problem | message: Str {
   bad_id          | "expected an id, in UTF-8 with no control characters and no + in front"
+  joined_tag      | "a tag needs a space before it"
   unknown_insert  | "the job has no insert with this name"
   no_section      | "expected a | to begin a section"
   no_colon        | "expected a : after the heading's height"
@@ -97,6 +98,12 @@ pub spec fn ends_with_tag(id: [u8], insert_names: [Text]) -> Bool {
   any name in insert_names { appears_at(id, ['+'] + name.bytes, id.size - name.size - 1) }
 }
 
+pub fn has_joined_tag(id: [u8], insert_names: [Text]) -> Bool {
+  claim result == ends_with_tag(id, insert_names)
+
+  insert_names.any(name => id.get(id.size - name.size - 1) == '+' and id.ends_with(name))
+}
+
 // What comes before a line's sections, which begin at `end`.
 pub data Head { id: Str, id_start: Size, tags: List<Size>, end: Size }
 
@@ -121,6 +128,7 @@ pub fn parse_head(line: [u8], insert_names: [Text]) -> Head? {
   }
 
   id = parse_id(line[id_start..id_end]) else fail Mistake { at: id_start, problem: :bad_id }
+  if has_joined_tag(id, insert_names) { fail Mistake { at: id_start, problem: :joined_tag } }
 
   var tags = List<Size>()
   while reader.accept('+') {

@@ -32,6 +32,7 @@ NAMES = [insert["name"] for insert in JOB["inserts"]]
 HEIGHT = r"0*(1?[0-9]{1,4})(?<!\D0)(?![0-9]) *"
 SECTION = rf"\| *{HEIGHT}: *(({HEIGHT})+|({HEIGHT})*= *{HEIGHT})"
 GOOD_LINE = re.compile(rf" *[^ |+\r][^ |\r]*( +\+ *({'|'.join(NAMES)}))* *({SECTION})+\r?")
+JOINED_TAG = re.compile(rf" *[^ |]+\+({'|'.join(NAMES)})[ |]")
 
 
 def any_line(rng):
@@ -72,13 +73,15 @@ def main(seed=1):
         json.dump(JOB, file)
 
     lines = [any_line(rng) for _ in range(LINES)]
-    good = [line for line in lines if is_good(line)]
+    good = [line for line in lines if is_good(line) and not JOINED_TAG.match(line)]
     assert run_both_ways(good, "compare", "--top", "1000") == 0
     assert run_both_ways(good, "manifest") == 0
 
     # The good lines in front teach the reader the tags, and move the bad one about in its block.
     for line in [line for line in lines if line.strip() and not is_good(line)][:BAD_LINES]:
         run_both_ways([*rng.sample(good, 60), line, *good[:rng.randrange(2)]], "compare")
+    for line in filter(JOINED_TAG.match, lines):
+        assert run_both_ways([*rng.sample(good, 60), line], "compare") == 2, line
 
 
 main(*sys.argv[1:])
