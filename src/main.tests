@@ -176,3 +176,33 @@ test "a tag that's joined to its id is refused" with scenarios {
     expect run_command(command) == refused(2, "mailing:2:1: a tag needs a space before it")
   })
 }
+
+test "joined files can each begin with a byte-order mark" with scenarios {
+  with_demo(() => {
+    write_file("job", letters_job)
+    write_file(
+      "mailing",
+      """
+        \u{feff}joe+bank@example.com +overdraft | 10: 90
+        ann+overdraft@example.com | 10: 90
+        \u{feff}B-1 +overdraft | 10: 90
+        \u{feff}# The third file
+        =7 | 10: 90
+
+        """,
+    )
+    expect run_command("manifest job mailing") == printed("""
+      statement,pages,piece,envelope,sheets,grams,postage,notices,leaflets
+      joe+bank@example.com,1,1,letter,1,15.500,0.5900,terms overdraft,
+      ann+overdraft@example.com,1,1,letter,1,11.000,0.5900,terms,
+      B-1,1,1,letter,1,15.500,0.5900,terms overdraft,
+      =7,1,1,letter,1,11.000,0.5900,terms,
+      """)
+    expect run_command("pages job mailing B-1") == printed("""
+      B-1 under current
+      page 1  100 of 100  section 1: heading, entry 1
+      """)
+    expect run_command("manifest job - --layout current", input: "A | 10: 90\n\u{feff}B | 10: 91")
+      == refused(1, "current: rows that must stay together don't fit on a page, in B")
+  })
+}
