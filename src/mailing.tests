@@ -1,3 +1,4 @@
+import sim
 import system { FakeDisk }
 import ./samples
 
@@ -10,6 +11,32 @@ test "each line is read once, wherever the chunks are cut" {
   expected = statements.parse(text, names).map(samples.flat)
   mailing = Mailing.in_memory(text.bytes, each(1..60))
   expect samples.scanned(mailing, names) == expected
+}
+
+test "a byte-order mark in front of any line changes nothing that's read" (_run: u16) {
+  lines = List.filled_by(1 + Sim.below(6), _ => sim.one_of([
+    "a | 90: 45 45", "b | 90: 45 80\r", "  Zoë +loan | 1: 2", "# January", "", "\r", "c | 9: 0",
+  ]))
+  text = lines.map(line => sim.one_of(["", "\u{feff}"]) + line).join("\n")
+  mailing = Mailing.in_memory(text.bytes, 1 + Sim.below(60))
+  unmarked = statements.parse(lines.join("\n"), names) catch bad {
+    BadLine { line, column, problem } = bad
+    expect statements.parse(text, names) fails BadLine { line, column, problem }
+    expect samples.scanned(mailing, names) fails BadLine { line, column, problem }
+    return
+  }
+
+  expect statements.parse(text, names) == unmarked
+  expect samples.scanned(mailing, names) == unmarked.map(samples.flat)
+  expect mailing.select(names, _ => true) == unmarked
+
+  positions = mailing.fold(
+    names,
+    () => List<Size>(),
+    (edit found, scan) => found.append(scan.lines.map(line => scan.position(line))),
+    (take found) => found,
+  )
+  expect positions.flatten().sorted().map(at => mailing.id_at(at)) == unmarked.map(each => each.id)
 }
 
 test "a line can be longer than many chunks" {
