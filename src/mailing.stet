@@ -5,7 +5,7 @@ import cores
 import io
 import ./heights { Detail, margin }
 import ./scanner { BadChunk, Chunk, Scan, Scanner }
-import ./statements { BadLine, Statement, byte_order_mark }
+import ./statements { BadLine, Statement }
 
 // A chunk and its rows stay in the second-level cache.
 const usual_chunk_bytes = 1 << 17
@@ -45,10 +45,7 @@ spec fn byte_at(text: [u8], position: Int) -> u8 { text.get(position) else '\n' 
 spec fn line_start(text: [u8], position: Int) -> Int {
   decreases text.size + 1 - position
 
-  if position <= 0 {
-    return if text.starts_with(byte_order_mark) { byte_order_mark.size } else { 0 }
-  }
-
+  if position <= 0 { return 0 }
   if byte_at(text, position - 1) == '\n' { position } else { line_start(text, position + 1) }
 }
 
@@ -134,13 +131,7 @@ fn Buffer.read_lines(edit self, mailing: Mailing, from: Size, to: Size) -> (Size
   @read_more(mailing, to - first + overrun_bytes)
 
   var last = margin + to - first - 1
-  start = if from > 0 {
-    margin + @bytes[margin..last].find_or_end('\n') + 1
-  } else if @bytes[margin..@end].starts_with(byte_order_mark) {
-    margin + byte_order_mark.size
-  } else {
-    margin
-  }
+  start = if from > 0 { margin + @bytes[margin..last].find_or_end('\n') + 1 } else { margin }
 
   prove every text: List<u8> {
     if mailing.holds(text) and from > 0 {

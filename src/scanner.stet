@@ -9,7 +9,8 @@ import ./statements { Height, Mistake, Statement }
 pub data Chunk { text: [u8], start: Size, end: Size, position: Size }
   where margin <= start <= end <= text.size - margin
 
-// Where a statement's parts are in its scan. Its line is text[start..], up to a line feed.
+// Where a statement's parts are in its scan. Its line is text[start..], up to a line feed, and
+// `start` is past any byte-order mark.
 pub data Line {
   start: Size,
   id_start: Size,
@@ -139,11 +140,12 @@ inline fn Scanner.usual_line(self, text: [u8], start: Size, end: Size) -> Line? 
   Line { start, id_start: start, id_end, tag_set: known.tag_set, first_row, end_row }
 }
 
-simd fn Scanner.read_other_line(edit self, text: [u8], start: Size, end: Size) {
+simd fn Scanner.read_other_line(edit self, text: [u8], from: Size, end: Size) {
   claim @insert_names == old @insert_names
   claim if (old self).has_clean_ids(text) { @has_clean_ids(text) }
 
-  line = text[start..end]
+  line = statements.without_mark(text[from..end])
+  start = end - line.size
   head = statements.parse_head(line, @insert_names) else return
   (id_start, bar) = (start + head.id_start, start + head.end)
   id_end = id_start + head.id.size

@@ -8,7 +8,7 @@
 // Heights are in any one unit. This is enough for a 3 m page in tenths of a millimeter.
 pub const max_height = 30_000
 
-pub const byte_order_mark = "\u{feff}"
+const byte_order_mark = "\u{feff}"
 
 pub type Height = u16 where 1 <= it <= max_height
 
@@ -153,13 +153,15 @@ pub fn parse_line(line: [u8], insert_names: [Text], edit scratch: List<Height>) 
   Statement { id: head.id, tags: head.tags, sections: parse_sections(line, head.end, edit scratch) }
 }
 
+// Files may have been joined, so any line can begin with a byte-order mark, which isn't part of it.
+pub fn without_mark(line: [u8]) -> [u8] { line.strip_prefix(byte_order_mark) else line }
+
 // The plain reader, which defines what a mailing holds and where its first mistake is.
-pub fn parse(file: [u8], insert_names: [Text]) -> List<Statement> {
-  text = file.strip_prefix(byte_order_mark) else file
+pub fn parse(text: [u8], insert_names: [Text]) -> List<Statement> {
   var statements = List<Statement>(), scratch = List<Height>(), lines_read = 0
   for line in text.split('\n') {
     lines_read += 1
-    parsed = parse_line(line, insert_names, edit scratch) catch mistake {
+    parsed = parse_line(without_mark(line), insert_names, edit scratch) catch mistake {
       fail BadLine { line: lines_read, column: mistake.at + 1, problem: mistake.problem }
     }
 

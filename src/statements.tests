@@ -23,6 +23,13 @@ test "comments, blank lines, CR LF and a byte-order mark are passed over" {
   expect parse(text, names).map(statement => statement.id) == ["Zoë", "#7"]
 }
 
+test "only one byte-order mark is passed over, and only at the very start of a line" {
+  line = each("\u{feff}", " ") + "\u{feff}a | 1: 1\n"
+  found = parse(line + line, names)
+  expect found.map(statement => statement.id) == ["\u{feff}a", "\u{feff}a"]
+  expect samples.scanned(Mailing.in_memory((line + line).bytes), names) == found.map(samples.flat)
+}
+
 test "a mistake is reported with its line and column, wherever the pieces are cut" {
   (line, column, problem) = each(
     ("| 9: 1", 1, Problem.bad_id),
