@@ -206,3 +206,19 @@ test "joined files can each begin with a byte-order mark" with scenarios {
       == refused(1, "current: rows that must stay together don't fit on a page, in B")
   })
 }
+
+test "a job of more than 100,000 candidates is refused" with scenarios {
+  with_demo(() => {
+    ten = List.filled_by(10, at => 100 + at)
+    varied = """
+      \{ "name": "try", "first_page": 100, "later_pages": 100, "sheet_grams": 5, "sheet_price": 0,
+        "vary": \{ "first_page": {ten}, "later_pages": {ten}, "scale": {ten},
+                  "row_padding": {ten}, "section_gap": {ten} } }
+      """
+    write_file("job", letters_job.replace("0.01 }]", "0.01 }, {varied}]"))
+    command =
+      each("manifest job - --layout current", "compare job -", "pages job - A --layout current")
+    expect run_command(command, input: "A | 10: 90\n")
+      == refused(2, "job: the layouts have more than 100,000 candidates in all")
+  })
+}
