@@ -134,6 +134,8 @@ fn check_names(kind: Str, names: [Text]) {
 }
 
 pub fn parse(text: [u8]) -> Job {
+  claim if succeeds { result.layouts.size <= 100_000 }
+
   file = json.decode_strict<JobFile>(text) catch e { fail BadJob { message: "{e}" } }
   layouts = file.layouts.flat_map(options => options.candidates())
   check_names("layout", layouts.map(layout => layout.name))

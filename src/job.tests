@@ -1,3 +1,6 @@
+import sim
+import tasks
+
 const demo: [u8] = embed "../demo/job.json"
 
 test "varied options are tried in every combination" {
@@ -49,4 +52,60 @@ test "a mistake in the job is refused" {
   not_rising = `"envelopes[0]": each postage band must be heavier than the last, and no cheaper`
   expect refusal("0.85", "0.61") == not_rising
   expect refusal(`"up_to_grams": 50,`, `"up_to_grams": 20,`) == not_rising
+}
+
+// Has a layout for each row, which gives the sizes of its lists in `vary`.
+fn varied_job(rows: [[Int; 6]]) -> Text {
+  layouts = List.filled_by(rows.size, number => {
+    var lists = List<Text>()
+    for at, option in ["first_page", "later_pages", "section_gap", "row_padding", "scale"] {
+      span = [30_000, 30_000, 30_000, 900, 150][at]
+      lists.push("\"{option}\": {List.filled_by(rows[number][at], value => 50 + value % span)}")
+    }
+
+    lists.push("\"duplex\": {List.filled_by(rows[number][5], value => value == 0)}")
+    """
+      \{ "name": "try{number}", "first_page": 9, "later_pages": 9,
+        "sheet_grams": 5, "sheet_price": 0, "vary": \{ {lists.join(", ")} } }
+      """
+  })
+
+  """
+    \{ "layouts": [{layouts.join(", ")}],
+      "envelopes": [\{ "name": "letter", "max_sheets": 7, "grams": 4, "price": 0,
+                      "postage": [\{ "up_to_grams": 50, "price": 1 }] }] }
+    """
+}
+
+// 100,000 candidates would take several times this memory.
+fn expect_too_many(rows: [[Int; 6]]) {
+  text = varied_job(rows)
+  expect tasks.isolated(
+    limits: tasks.Limits { memory: 4 << 20 },
+    () => parse(text).layouts.size,
+  ) fails BadJob { message: "the layouts have more than 100,000 candidates in all" }
+}
+
+test "a job can have exactly 100,000 candidates, over all its layouts" {
+  for rows in [List.filled(1, [10, 10, 10, 10, 10, 0]), List.filled(4, [500, 0, 1, 0, 25, 2])] {
+    expect parse(varied_job(rows)).layouts.size == 100_000
+    expect_too_many(rows + [[0; 6]])
+  }
+}
+
+test "too many candidates are refused before any are made, however they multiply" (_run: u16) {
+  var rows = List<[Int; 6]>(), total: i128 = 0
+  sizes = sim.one_of([[0, 2, 9], [0, 2, 20], [1, 2, 300], [2048; 3], [10_000; 3]])
+  while total <= 100_000 {
+    var row = [0; 6], count: i128 = 1
+    for edit size in row {
+      size = sim.one_of(sizes)
+      if size > 0 { count *= size }
+    }
+
+    rows.push(row)
+    total += count
+  }
+
+  expect_too_many(rows)
 }
