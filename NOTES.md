@@ -8,8 +8,6 @@
 - Should a split statement take the cheapest envelopes, or the fewest? For now each takes all that
   it can. If a letter takes 5 sheets for 1.00 and a box 8 for 9.00, then 10 sheets go as a box and a
   letter, where two letters would do. That can change which layout is best.
-- Should a job's size be limited? For now it isn't, and `vary` multiplies: five lists of 20 values
-  are 3.2 million layouts, which take 1.7 GB, so a small job can use up the memory.
 
 ## Rules that must always hold
 1. The page counts that layouts are compared by are exactly those of a plain paginator.

@@ -4,6 +4,8 @@ import ./envelopes { Envelope, Insert, Price, Weight }
 import ./pages { Geometry, Padding, Rules }
 import ./statements { max_height }
 
+const max_candidates = 100_000
+
 type Length = u16 where it <= max_height
 type Scale = Int where 50 <= it <= 200  // This is a percentage.
 
@@ -96,6 +98,8 @@ fn vary<T: Shown>(
   values: [T],
   set: fn(edit LayoutOptions, T),
 ) {
+  claim candidates.size == old candidates.size * max(values.size, 1)
+
   if values.is_empty() { return }
   for base in replace(edit candidates, []) {
     for value in values {
@@ -107,6 +111,8 @@ fn vary<T: Shown>(
 }
 
 fn LayoutOptions.candidates(self) -> List<Layout> {
+  claim result.size == @vary.combinations()
+
   var all: List<LayoutOptions> = [LayoutOptions { ..self, vary: Variations {} }]
   vary(edit all, "first_page", @vary.first_page, (edit each, value) => each.first_page = value)
   vary(edit all, "later_pages", @vary.later_pages, (edit each, value) => each.later_pages = value)
@@ -115,6 +121,43 @@ fn LayoutOptions.candidates(self) -> List<Layout> {
   vary(edit all, "section_gap", @vary.section_gap, (edit each, value) => each.section_gap = value)
   vary(edit all, "duplex", @vary.duplex, (edit each, value) => each.duplex = value)
   all.map(each => each.layout())
+}
+
+spec fn Variations.combinations(self) -> Int {
+  max(@first_page.size, 1) * max(@later_pages.size, 1) * max(@scale.size, 1)
+    * max(@row_padding.size, 1) * max(@section_gap.size, 1) * max(@duplex.size, 1)
+}
+
+// Returns none if there are too many for a job. The whole product might not fit in an Int.
+fn Variations.count(self) -> Size? {
+  claim match result {
+    some(count) => count == @combinations()
+    none => @combinations() > max_candidates
+  }
+
+  var count: Size = 1
+  for size in [
+    @first_page.size,
+    @later_pages.size,
+    @scale.size,
+    @row_padding.size,
+    @section_gap.size,
+    @duplex.size,
+  ] {
+    count *= max(size, 1)
+    if count > max_candidates { return none }
+  }
+
+  count
+}
+
+// Counts the candidates without making them, since that could use up the memory.
+fn has_too_many(layouts: [LayoutOptions]) -> Bool {
+  claim result == (layouts.sum(options => options.vary.combinations()) > 100_000)
+
+  var total = 0
+  for options in layouts { total += options.vary.count() else return true }
+  total > max_candidates
 }
 
 // A name has to be one word, so that a statement's tag or a report's column can hold it.
@@ -137,6 +180,12 @@ pub fn parse(text: [u8]) -> Job {
   claim if succeeds { result.layouts.size <= 100_000 }
 
   file = json.decode_strict<JobFile>(text) catch e { fail BadJob { message: "{e}" } }
+  if has_too_many(file.layouts) {
+    fail BadJob {
+      message: "the layouts have more than {max_candidates.with_commas()} candidates in all",
+    }
+  }
+
   layouts = file.layouts.flat_map(options => options.candidates())
   check_names("layout", layouts.map(layout => layout.name))
   check_names("envelope", file.envelopes.map(envelope => envelope.name))

@@ -95,7 +95,7 @@ test "a job can have exactly 100,000 candidates, over all its layouts" {
 
 test "too many candidates are refused before any are made, however they multiply" (_run: u16) {
   var rows = List<[Int; 6]>(), total: i128 = 0
-  sizes = sim.one_of([[0, 2, 9], [0, 2, 20], [1, 2, 300], [2048; 3], [10_000; 3]])
+  sizes = sim.one_of([[9, 2, 0], [20, 2, 0], [300, 2, 1], [2048; 3], [10_000; 3]])
   while total <= 100_000 {
     var row = [0; 6], count: i128 = 1
     for edit size in row {
