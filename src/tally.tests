@@ -1,4 +1,5 @@
 import sim
+import tasks
 import ./mailing { Mailing }
 import ./report
 import ./supplies { Supplies }
@@ -68,4 +69,38 @@ test "the sums are exact for any prices and any count of pages" (_run: u16) {
   postage = boxes * prices[2]
   expect printed_row(u32(pages), [prices[0], prices[1], prices[2]])[4..7]
     == [materials, postage, materials + postage].map(sum => "{sum}.00".with_commas())
+}
+
+// This is a small `many_sets_of_notices` from bench/twins.py, under the ordinary job, `heavy_paper`
+// and `thin_envelopes`. Pricing it takes under 4 MB, and a list of the ruled-out layouts for each
+// set would add 16 MB or more.
+test "ruling layouts out fits in the memory that pricing them does" {
+  (max_sheets, every_other_grams, ruled_out) = each((60, 5, 0), (60, 485, 1000), (1, 5, 2000))
+  base = jobs.parse(demo)
+  job = Job {
+    ..base,
+    layouts: List.filled_by(2000, at => Layout {
+      ..base.layouts[0],
+      sheet_grams: envelopes.Grams.units(1000 * if at % 2 == 0 { every_other_grams } else { 5 }),
+    }),
+    envelopes: [envelopes.Envelope { ..base.envelopes[1], max_sheets }],
+    inserts: List.filled_by(11, at => envelopes.Insert { ..base.inserts[1], name: "notice{at}" }),
+  }
+
+  lines = List.filled_by(1 << job.inserts.size, set => {
+    var line = "s{set}"
+    for bit, insert in job.inserts {
+      if (set >> bit) & 1 == 1 { line.add(" +{insert.name}") }
+    }
+
+    "{line} | 90: 45 45\n"
+  })
+
+  // It's one chunk, so that the number of cores makes no difference.
+  mailing = Mailing.in_memory(lines.join("").into_bytes(), 1 << 20)
+  totals = tasks.isolated(
+    limits: tasks.Limits { memory: 6 << 20 },
+    () => comparison.compare(job, mailing).totals,
+  )
+  expect totals.count(each => each.unmailable.count > 0) == ruled_out
 }
