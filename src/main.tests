@@ -222,3 +222,84 @@ test "a job of more than 100,000 candidates is refused" with scenarios {
       == refused(2, "job: the layouts have more than 100,000 candidates in all")
   })
 }
+
+// Each statement has its id and tags, and its number of pages when an entry of 90 fills one.
+fn long_statements(all: [(Str, Int)]) -> Text {
+  all.map(((head, page_count)) => "{head} | 10:{" 90".repeat(page_count)}\n").join("")
+}
+
+fn flat_rate(name: Str, max_sheets: Int, price: Str, postage: Str) -> Text {
+  """
+    \{ "name": "{name}", "max_sheets": {max_sheets}, "grams": 5, "price": {price},
+      "postage": [\{ "up_to_grams": 100, "price": {postage} }] }
+    """
+}
+
+fn job_with(envelopes: [Text]) -> Text {
+  """
+    \{ "layouts": [\{ "name": "current", "first_page": 100, "later_pages": 100,
+                    "sheet_grams": 5, "sheet_price": 0.01 },
+                  \{ "name": "tall", "first_page": 190, "later_pages": 190,
+                    "sheet_grams": 5, "sheet_price": 0.5 }],
+      "envelopes": [{envelopes.join(", ")}] }
+    """
+}
+
+test "layouts are ranked by their cheapest splits" with scenarios {
+  with_demo(() => {
+    write_file("job", job_with([flat_rate("letter", 5, "0", "1"), flat_rate("box", 8, "0", "9")]))
+    expect run_command("compare job -", input: long_statements([("A", 10)])) == printed("""
+      1 statement under 2 layouts
+
+      layout   pages  sheets  envelopes  materials  postage  cost  saving
+      current     10      10          2       0.10     2.00  2.10    0.00
+      tall         5       5          1       2.50     1.00  3.50   -1.40
+
+      Best: current
+        envelope  letter  2
+        envelope  box     0
+      """)
+  })
+}
+
+test "a split keeps to the cheaper band where it can" with scenarios {
+  with_demo(() => {
+    write_file("job", letters_job)
+    input = long_statements([("A", 6), ("B +loan", 8), ("C +overdraft", 8), ("D", 14)])
+    expect run_command("manifest job -", input: input) == printed("""
+      statement,pages,piece,envelope,sheets,grams,postage,notices,leaflets
+      A,6,1,letter,6,33.500,0.8300,terms,
+      B,8,1,letter,4,24.500,0.5900,terms,
+      B,8,2,letter,4,28.000,0.5900,,loan
+      C,8,1,letter,3,24.500,0.5900,terms overdraft,
+      C,8,2,letter,5,26.500,0.5900,,
+      D,14,1,letter,4,24.500,0.5900,terms,
+      D,14,2,letter,5,26.500,0.5900,,
+      D,14,3,letter,5,26.500,0.5900,,
+      """)
+  })
+}
+
+test "what fits goes whole, and ties go to the fewest envelopes, fullest first" with scenarios {
+  with_demo(() => {
+    write_file("job", job_with([
+      flat_rate("small", 2, "0", "1"),
+      flat_rate("half", 4, "0.5", "1.5"),
+      flat_rate("twin", 4, "0", "2"),
+      flat_rate("box", 6, "8", "1"),
+    ]))
+    input = long_statements([("A", 6), ("B", 7), ("C", 9), ("D", 12)])
+    expect run_command("manifest job - --layout current", input: input) == printed("""
+      statement,pages,piece,envelope,sheets,grams,postage,notices,leaflets
+      A,6,1,box,6,35.000,1.0000,,
+      B,7,1,half,4,25.000,1.5000,,
+      B,7,2,half,3,20.000,1.5000,,
+      C,9,1,half,4,25.000,1.5000,,
+      C,9,2,half,4,25.000,1.5000,,
+      C,9,3,small,1,10.000,1.0000,,
+      D,12,1,half,4,25.000,1.5000,,
+      D,12,2,half,4,25.000,1.5000,,
+      D,12,3,half,4,25.000,1.5000,,
+      """)
+  })
+}
