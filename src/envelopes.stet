@@ -199,6 +199,25 @@ spec fn has_all_sheets(pieces: [Piece], whole: Contents) -> Bool {
     and every piece in pieces { piece.contents.sheet_grams == whole.sheet_grams }
 }
 
+// Says that this is an allowed way to send these sheets and notices, whole or split.
+spec fn is_packing(pieces: [Piece], envelopes: [Envelope], required: Contents) -> Bool {
+  pieces.size > 0
+    and pieces[0].contents.inserts == required.inserts
+    and has_all_sheets(pieces, required)
+    and every piece in pieces { envelopes.has(piece.envelope) and piece.contents.sheets > 0 }
+}
+
+spec fn cost_of(pieces: [Piece]) -> Int {
+  pieces.sum(piece => piece.envelope.price.units + piece.postage.units)
+}
+
+// Going whole comes first, then the cost, and then the number of envelopes.
+spec fn is_as_good(pieces: [Piece], other: [Piece]) -> Bool {
+  if (pieces.size == 1) != (other.size == 1) { return pieces.size == 1 }
+  cost_of(pieces) < cost_of(other)
+    or (cost_of(pieces) == cost_of(other) and pieces.size <= other.size)
+}
+
 // Returns this piece with the leaflet in it, if that rides for free.
 fn Piece.with_leaflet(self, leaflet: Insert) -> Piece? {
   heavier = try @envelope.seal(Contents { ..@contents, inserts: @contents.inserts + [leaflet] })
@@ -273,6 +292,13 @@ pub fn pack(envelopes: [Envelope], wanted: Contents) -> List<Piece>? {
     == (wanted.sheets > 0 and any envelope in envelopes {
       can_carry(envelope, wanted.sheet_grams, notices_in(wanted.inserts))
     })
+
+  // The statement goes whole if it can, and otherwise no allowed split costs less.
+  claim if result is some(pieces) {
+    every other: List<Piece> {
+      if is_packing(other, envelopes, wanted.without_leaflets()) { is_as_good(pieces, other) }
+    }
+  }
 
   // The envelopes and their postage are just what they'd be if there were no leaflets.
   claim match pack_required(envelopes, wanted.without_leaflets()) {

@@ -102,27 +102,39 @@ fn model_postage(envelope: Envelope, contents: Contents) -> Money? {
   none
 }
 
-// Tries every number of sheets in every envelope.
-fn model_piece(envelopes: [Envelope], wanted: Contents) -> (Envelope, Contents)? {
-  for sheets in reverse 1..wanted.sheets + 1 {
-    contents = Contents { ..wanted, sheets }
-    costs = envelopes.filter_map(
-      envelope => (copy envelope, envelope.price + try model_postage(envelope, contents))
-    )
-    if costs.min_by(((_, cost)) => cost) is some((envelope, _)) { return (envelope, contents) }
+fn model_cost(piece: (Envelope, Contents)) -> Money {
+  piece.0.price + (model_postage(piece.0, piece.1) else panic("the piece was sealed"))
+}
+
+fn model_piece(envelopes: [Envelope], contents: Contents) -> (Envelope, Contents)? {
+  fitting = envelopes.filter(envelope => model_postage(envelope, contents) is not none)
+  fitting.map(envelope => (copy envelope, copy contents)).min_by(model_cost)
+}
+
+// Returns every way to share out the sheets.
+fn model_splits(envelopes: [Envelope], required: Contents) -> List<List<(Envelope, Contents)>> {
+  if required.sheets == 0 { return [[]] }
+  var all = List<List<(Envelope, Contents)>>()
+  for sheets in 1..=required.sheets {
+    first = model_piece(envelopes, Contents { ..required, sheets }) else continue
+    left = Contents { ..required, sheets: required.sheets - sheets, inserts: [] }
+    for rest in model_splits(envelopes, left) { all.push([copy first] + rest) }
   }
 
-  none
+  all
 }
 
 fn model_pack(envelopes: [Envelope], wanted: Contents) -> List<(Envelope, Contents)>? {
-  var pieces = List<(Envelope, Contents)>()
-  var left = Contents { ..wanted, inserts: wanted.inserts.filter(insert => insert.kind is :notice) }
-  while left.sheets > 0 {
-    piece = try model_piece(envelopes, left)
-    left = Contents { ..left, sheets: left.sheets - piece.1.sheets, inserts: [] }
-    pieces.push(piece)
-  }
+  required = Contents { ..wanted, inserts: wanted.inserts.filter(insert => insert.kind is :notice) }
+  all = model_splits(envelopes, required)
+  var pieces = copy try all.min_by(
+    split => (
+      split.size > 1,
+      split.sum(model_cost),
+      split.size,
+      split.map(piece => -piece.1.sheets),
+    )
+  )
 
   for extra in wanted.inserts.filter(insert => insert.kind is :leaflet) {
     for edit piece in pieces {

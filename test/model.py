@@ -62,26 +62,51 @@ class Piece:
         return " ".join(insert["name"] for insert in self.inserts if insert["kind"] == kind)
 
 
-def fullest_piece(envelopes, most_sheets, sheet_grams, inserts):
-    for sheets in range(min(most_sheets, max(each["max_sheets"] for each in envelopes)), 0, -1):
-        pieces = [Piece(envelope, sheets, sheet_grams, inserts) for envelope in envelopes]
-        if sealed := [piece for piece in pieces if piece.postage() is not None]:
-            return min(sealed, key=lambda piece: piece.envelope["price"] + piece.postage())
-    return None
+def cheapest_pieces(envelopes, sheet_grams, inserts):
+    """Returns the cost and the piece for each number of sheets that some envelope can take."""
+    found = {}
+    for envelope in envelopes:
+        for sheets in range(1, envelope["max_sheets"] + 1):
+            piece = Piece(envelope, sheets, sheet_grams, inserts)
+            if piece.postage() is not None:
+                cost = envelope["price"] + piece.postage()
+                if sheets not in found or cost < found[sheets][0]:
+                    found[sheets] = (cost, piece)
+    return found
+
+
+def required_pieces(envelopes, sheets, sheet_grams, notices):
+    first = cheapest_pieces(envelopes, sheet_grams, notices)
+    if not first:
+        return None
+    if sheets in first:
+        return [first[sheets][1]]
+
+    # For each number of sheets, this has the best split's cost and envelopes, and what's left after
+    # its first piece.
+    later = cheapest_pieces(envelopes, sheet_grams, [])
+    best = [(0, 0, 0)]
+    for left in range(1, sheets + 1):
+        best.append(min((cost + best[left - taken][0], 1 + best[left - taken][1], left - taken)
+                        for taken, (cost, _) in (first if left == sheets else later).items()
+                        if taken <= left))
+
+    pieces, left = [], sheets
+    while left > 0:
+        _, piece = (later if pieces else first)[left - best[left][2]]
+        pieces.append(replace(piece))
+        left -= piece.sheets
+    return pieces
 
 
 def pack(job, layout, tags, pages):
     """Returns a statement's pieces, or None if it can't be mailed."""
     wanted = [each for each in job["inserts"] if each["to"] == "everyone" or each["name"] in tags]
     notices = [insert for insert in wanted if insert["kind"] == "notice"]
-    pieces, left = [], (pages + 1) // 2 if layout["duplex"] else pages
-    while left > 0:
-        inserts = [] if pieces else notices
-        piece = fullest_piece(job["envelopes"], left, layout["sheet_grams"], inserts)
-        if piece is None:
-            return None
-        pieces.append(piece)
-        left -= piece.sheets
+    sheets = (pages + 1) // 2 if layout["duplex"] else pages
+    pieces = required_pieces(job["envelopes"], sheets, layout["sheet_grams"], notices)
+    if pieces is None:
+        return None
 
     for leaflet in (insert for insert in wanted if insert["kind"] == "leaflet"):
         for piece in pieces:
