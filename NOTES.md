@@ -1,13 +1,7 @@
 # Notes
 
 ## Open questions
-- SPEC.md doesn't say what happens to a statement that no envelope can hold. For now it's split
-  across several, with its notices in the first. Should such statements be set aside instead?
-- SPEC.md doesn't say which leaflet wins when there isn't room for all. For now the one that's
-  listed first does, even if two later ones could have gone in its place.
-- Should a split statement take the cheapest envelopes, or the fewest? For now each takes all that
-  it can. If a letter takes 5 sheets for 1.00 and a box 8 for 9.00, then 10 sheets go as a box and a
-  letter, where two letters would do. That can change which layout is best.
+None.
 
 ## Rules that must always hold
 1. The page counts that layouts are compared by are exactly those of a plain paginator.
@@ -18,6 +12,8 @@
 5. An optional leaflet never raises the postage.
 6. No envelope is overfilled or goes out with too little postage.
 7. No statement is mailed with one of the job's tags joined to the end of its id.
+8. When a statement has to be split, no allowed split costs less, and `compare` prices the same split
+   that `manifest` lists.
 
 ## Other rules
 - Layouts that cost the same are ranked by fewest sheets, and then in the job's order.
@@ -27,8 +23,9 @@
 - If the opening rows don't fit on the first page, it's left as a cover, and still counts as a page.
 - A statement goes in the envelope that's cheapest with its postage, of those that can take it
   whole, and in the one listed first if they tie. Leaflets play no part in that choice.
-- If no envelope can take it whole, each in turn is the one that takes the most sheets. That gives
-  the fewest envelopes, which isn't always the cheapest split.
+- A statement that no envelope can hold is split, and never set aside. README.md says how.
+- Leaflets are offered a place in the listed order, which is the team's priority. So an earlier one
+  wins, even if two later ones could have gone in its place.
 - A leaflet goes at most once to a statement, in the first of its envelopes where it's free.
 - A layout is also ruled out if no envelope can carry some statement's notices with one sheet.
 - A weight exactly at a band's limit is in that band. A table in which a heavier band is cheaper is

@@ -1,5 +1,6 @@
 // Puts a statement's sheets and inserts into envelopes, and finds their postage.
 import json { Json }
+import ./splits { Rate }
 
 pub type Money = Decimal(4)
 pub type Grams = Decimal(3)
@@ -117,40 +118,28 @@ fn Envelope.seal(self, take contents: Contents) -> Piece? {
   Piece { envelope: self, contents, postage }
 }
 
-// Seals all the inserts, with as many of the sheets as fit. Returns none unless at least one does.
-fn Envelope.fill(self, wanted: Contents) -> Piece? {
-  claim if result is some(piece) {
-    piece.envelope == self and is_share_of(piece.contents, wanted)
-  }
-
-  claim (result is not none)
-    == (wanted.sheets > 0 and can_carry(self, wanted.sheet_grams, wanted.inserts))
-
-  inserts_alone = Contents { ..wanted, sheets: 0 }
-  spare_grams = @postage[@postage.size - 1].up_to_grams - @grams - inserts_alone.grams()
-  room = min(@max_sheets - inserts_alone.thickness(), spare_grams.units / wanted.sheet_grams.units)
-  sheets = min(wanted.sheets, room)
-  if sheets < 1 { none } else { @seal(Contents { ..wanted, sheets }) }
+// Uses the envelope that's cheapest with its postage, or the first of those that tie.
+fn best_piece(envelopes: [Envelope], contents: Contents) -> Piece? {
+  sealed = envelopes.filter_map(envelope => envelope.seal(contents))
+  sealed.min_by(piece => piece.envelope.price + piece.postage)
 }
 
-spec fn is_share_of(share: Contents, whole: Contents) -> Bool {
-  1 <= share.sheets <= whole.sheets
-    and share.sheet_grams == whole.sheet_grams
-    and share.inserts == whole.inserts
+// Returns none unless a sheet can go with these inserts within this band.
+fn Envelope.rate(self, band: Band, inserts_alone: Contents) -> Rate? {
+  spare_grams = band.up_to_grams - @grams - inserts_alone.grams()
+  sheets = min(
+    @max_sheets - inserts_alone.thickness(),
+    spare_grams.units / inserts_alone.sheet_grams.units,
+  )
+  if sheets < 1 { none } else { Rate { sheets, price: (@price + band.price).units } }
 }
 
-// Of the envelopes that take the most sheets, uses the one that's cheapest with its postage.
-fn best_piece(envelopes: [Envelope], wanted: Contents) -> Piece? {
-  claim if result is some(piece) {
-    envelopes.has(piece.envelope) and is_share_of(piece.contents, wanted)
-  }
-
-  claim (result is not none)
-    == (wanted.sheets > 0
-      and any envelope in envelopes { can_carry(envelope, wanted.sheet_grams, wanted.inserts) })
-
-  filled = envelopes.filter_map(envelope => envelope.fill(wanted))
-  filled.min_by(piece => (-piece.contents.sheets, piece.envelope.price + piece.postage))
+fn rates_with(envelopes: [Envelope], inserts_alone: Contents) -> List<Rate> {
+  splits.worthwhile(
+    envelopes.flat_map(
+      envelope => envelope.postage.filter_map(band => envelope.rate(band, inserts_alone))
+    )
+  )
 }
 
 pub spec fn copies(inserts: [Insert], insert: Insert) -> Int {
@@ -161,8 +150,8 @@ pub spec fn copies_sent(pieces: [Piece], insert: Insert) -> Int {
   pieces.sum(piece => copies(piece.contents.inserts, insert))
 }
 
-// Packs what has to be sent. The inserts go in the first envelope, and any sheets that don't fit
-// there follow in others.
+// Packs what has to be sent: whole if some envelope can take it, and otherwise in the cheapest
+// split, with the inserts in the first envelope.
 fn pack_required(envelopes: [Envelope], required: Contents) -> List<Piece>? {
   claim if result is some(pieces) {
     pieces.size > 0
@@ -181,14 +170,19 @@ fn pack_required(envelopes: [Envelope], required: Contents) -> List<Piece>? {
     == (required.sheets > 0
       and any envelope in envelopes { can_carry(envelope, required.sheet_grams, required.inserts) })
 
-  var pieces: List<Piece> = [try best_piece(envelopes, required)]
-  var left = required.sheets - pieces[0].contents.sheets
-  while left > 0 {
-    invariant left >= 0 and pieces.sum(piece => piece.contents.sheets) + left == required.sheets
+  if required.sheets == 0 { return none }
+  if take best_piece(envelopes, required) is some(whole) { return [whole] }
 
-    next = try best_piece(envelopes, Contents { ..required, sheets: left, inserts: [] })
-    left -= next.contents.sheets
-    pieces.push(next)
+  first_rates = rates_with(envelopes, Contents { ..required, sheets: 0 })
+  if first_rates.is_empty() { return none }
+  bare = Contents { ..required, sheets: 0, inserts: [] }
+  var pieces = List<Piece>()
+  for at, run in splits.cheapest(first_rates, rates_with(envelopes, bare), required.sheets) {
+    contents = Contents { ..if at == 0 { required } else { bare }, sheets: run.rate.sheets }
+    pieces.grow_by(
+      run.count,
+      best_piece(envelopes, contents) else panic("an envelope has this rate"),
+    )
   }
 
   pieces
