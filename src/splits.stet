@@ -30,34 +30,50 @@ pub fn worthwhile(take rates: List<Rate>) -> List<Rate> {
 data Step { up_to: Int, score: Score }
 
 // The least score for each number of sheets. It's kept as steps, so that large envelopes take no
-// more work than small ones.
-type Scores { steps: List<Step> }
+// more work than small ones. Past the last step, more sheets only add envelopes at the bulk rate.
+type Scores { steps: List<Step>, bulk: Rate }
 
-// A rate, and the first step from which it goes beyond those that have been found.
-data Lead { rate: Rate, from: Size = 0 }
+// Adds an envelope at this rate.
+fn Step.plus(self, rate: Rate) -> Step {
+  Step { up_to: @up_to + rate.sheets, score: @score + rate.score() }
+}
 
-inline fn Lead.step(self, steps: [Step]) -> Step {
-  Step { up_to: steps[@from].up_to + @rate.sheets, score: steps[@from].score + @rate.score() }
+// The best that a rate offers beyond the steps so far. That's one of its envelopes after
+// steps[from].
+data Offer { rate: Rate, from: Size, step: Step }
+
+inline fn Offer.move_past(edit self, steps: [Step], end: Int) {
+  while @step.up_to <= end {
+    @from += 1
+    @step = steps[@from].plus(@rate)
+  }
 }
 
 fn Scores.new(rates: [Rate], most_sheets: Size) -> Scores {
+  bulk = rates.min_by(rate => rate.score() / rate.sheets) else panic("there's a rate")
   var steps: List<Step> = [Step { up_to: 0, score: 0 }]
-  var leads = rates.map(rate => Lead { rate }), end = 0
-  while end < most_sheets {
-    best = leads.min_by(lead => (lead.step(steps).score, -lead.step(steps).up_to))
-    next = (best else panic("there's a rate")).step(steps)
+  var offers = rates.map(rate => Offer { rate, from: 0, step: steps[0].plus(rate) })
+  var bulk_offer = Offer { rate: bulk, from: 0, step: steps[0].plus(bulk) }
+
+  // Once the bulk rate has been best for as many sheets as any envelope holds, it always is.
+  var end = 0, bulk_since = 0
+  while end < most_sheets and end - bulk_since < rates[0].sheets {
+    next = offers.min_by(offer => (offer.step.score, -offer.step.up_to))?.step
+      else panic("there's a rate")
     steps.push(next)
     end = next.up_to
-    for edit lead in leads {
-      while lead.step(steps).up_to <= end { lead.from += 1 }
-    }
+    if next != bulk_offer.step { bulk_since = end }
+    bulk_offer.move_past(steps, end)
+    for edit offer in offers { offer.move_past(steps, end) }
   }
 
-  Scores { steps }
+  Scores { steps, bulk }
 }
 
 fn Scores.of(self, sheets: Int) -> Score {
-  @steps[@steps.partition_point(step => step.up_to < sheets)].score
+  in_bulk = max(sheets - @steps[@steps.size - 1].up_to, 0).ceil_div(@bulk.sheets)
+  rest = sheets - @bulk.sheets * in_bulk
+  @steps[@steps.partition_point(step => step.up_to < rest)].score + @bulk.score() * in_bulk
 }
 
 // Returns the most envelopes that a best split of these sheets can fill at this rate.

@@ -36,3 +36,10 @@ test "a split is the one that a plain search finds, even if rates nearly tie" (_
   expect runs.flat_map(run => List.filled(run.count, Int(run.rate.sheets)))
     == plain_shares(first_rates, rates, sheets)
 }
+
+test "the search stops once more sheets only add envelopes at the bulk rate" {
+  rates = [Rate { sheets: 8, price: 9 }, Rate { sheets: 7, price: 4 }, Rate { sheets: 5, price: 3 }]
+  expect Scores(rates, 100_000).steps.size < 30
+  expect cheapest(rates, rates, 7_000_000_003).map(run => (run.rate.sheets, run.count))
+    == [(7, 1), (7, 999_999_998), (5, 2)]
+}
