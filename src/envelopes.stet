@@ -1,6 +1,8 @@
 // Puts a statement's sheets and inserts into envelopes, and finds their postage.
+part proofs/envelopes
+
 import json { Json }
-import ./splits { Rate }
+import ./splits { Rate, Run }
 
 pub type Money = Decimal(4)
 pub type Grams = Decimal(3)
@@ -111,8 +113,23 @@ pub fn Piece.grams(self) -> Grams {
   @envelope.grams + @contents.grams()
 }
 
+// Says that the envelope has room for this many sheets with these inserts, within this band.
+spec fn fits(envelope: Envelope, band: Band, sheets: Int, like: Contents) -> Bool {
+  sheets + like.inserts.sum(insert => insert.sheets) <= envelope.max_sheets
+    and envelope.grams.units
+        + sheets * like.sheet_grams.units
+        + like.inserts.sum(insert => insert.grams.units)
+      <= band.up_to_grams.units
+}
+
+spec fn Piece.cost(self) -> Int { @envelope.price.units + @postage.units }
+
 // Returns none if the contents are too thick or too heavy.
 fn Envelope.seal(self, take contents: Contents) -> Piece? {
+  claim if result is some(piece) { piece.envelope == self and piece.contents == old contents }
+  claim (result is not none)
+    == any band in @postage { fits(self, band, old contents.sheets, old contents) }
+
   if contents.thickness() > @max_sheets { return none }
   postage = try @postage_for(@grams + contents.grams())
   Piece { envelope: self, contents, postage }
@@ -120,26 +137,42 @@ fn Envelope.seal(self, take contents: Contents) -> Piece? {
 
 // Uses the envelope that's cheapest with its postage, or the first of those that tie.
 fn best_piece(envelopes: [Envelope], contents: Contents) -> Piece? {
+  claim if result is some(piece) { envelopes.has(piece.envelope) and piece.contents == contents }
+  claim every envelope in envelopes {
+    every band in envelope.postage {
+      if fits(envelope, band, contents.sheets, contents) {
+        result is some(piece) and piece.cost() <= envelope.price.units + band.price.units
+      }
+    }
+  }
+
   sealed = envelopes.filter_map(envelope => envelope.seal(contents))
   sealed.min_by(piece => piece.envelope.price + piece.postage)
 }
 
 // Returns none unless a sheet can go with these inserts within this band.
-fn Envelope.rate(self, band: Band, inserts_alone: Contents) -> Rate? {
-  spare_grams = band.up_to_grams - @grams - inserts_alone.grams()
-  sheets = min(
-    @max_sheets - inserts_alone.thickness(),
-    spare_grams.units / inserts_alone.sheet_grams.units,
-  )
+fn Envelope.rate(self, band: Band, like: Contents) -> Rate? {
+  claim (result is not none) == fits(self, band, 1, like)
+  claim if result is some(rate) { is_rate_of(rate, self, band, like) }
+
+  spare_grams = band.up_to_grams - @grams - like.inserts.sum(insert => insert.grams)
+  spare_sheets = @max_sheets - like.inserts.sum(insert => insert.sheets)
+  sheets = min(spare_sheets, spare_grams.units / like.sheet_grams.units)
   if sheets < 1 { none } else { Rate { sheets, price: (@price + band.price).units } }
 }
 
-fn rates_with(envelopes: [Envelope], inserts_alone: Contents) -> List<Rate> {
-  splits.worthwhile(
-    envelopes.flat_map(
-      envelope => envelope.postage.filter_map(band => envelope.rate(band, inserts_alone))
-    )
-  )
+// Returns the rates for any number of sheets of this paper, with these inserts.
+fn rates_for(envelopes: [Envelope], like: Contents) -> List<Rate> {
+  claim are_real(result, envelopes, like) and are_complete(result, envelopes, like)
+
+  var rates = List<Rate>()
+  for at, envelope in envelopes {
+    invariant are_real(rates, envelopes, like) and are_complete(rates, envelopes[..at], like)
+
+    rates.append(envelope.postage.filter_map(band => envelope.rate(band, like)))
+  }
+
+  splits.worthwhile(rates)
 }
 
 pub spec fn copies(inserts: [Insert], insert: Insert) -> Int {
@@ -150,15 +183,55 @@ pub spec fn copies_sent(pieces: [Piece], insert: Insert) -> Int {
   pieces.sum(piece => copies(piece.contents.inserts, insert))
 }
 
+// Fills the envelopes of a split. The first run is the one envelope that has the inserts.
+fn seal_runs(envelopes: [Envelope], required: Contents, runs: [Run]) -> List<Piece> {
+  proved require runs.size > 0 and runs[0].count == 1, splits.sheets_in(runs) == required.sheets
+  proved require every at, run in runs { is_real(run.rate, envelopes, required.share(at, run)) }
+  claim result.size >= runs.size and is_packing(result, envelopes, required)
+  claim every insert: Insert {
+    copies_sent(result, insert) == copies(required.inserts, insert)
+  }
+
+  claim splits.score_of(cost_of(result), result.size) <= splits.total_score(runs)
+
+  var pieces = List<Piece>()
+  for at, run in runs {
+    invariant pieces.size >= at and (at > 0 or pieces.size == 0)
+    invariant at == 0 or pieces[0].contents.inserts == required.inserts
+    invariant every piece in pieces {
+      envelopes.has(piece.envelope)
+        and piece.contents.sheets > 0
+        and piece.contents.sheet_grams == required.sheet_grams
+    }
+
+    invariant pieces.sum(piece => piece.contents.sheets) == splits.sheets_in(runs[..at])
+    invariant every insert: Insert {
+      copies_sent(pieces, insert) == if at == 0 { 0 } else { copies(required.inserts, insert) }
+    }
+
+    invariant splits.score_of(cost_of(pieces), pieces.size) <= splits.total_score(runs[..at])
+
+    sealed = best_piece(envelopes, required.share(at, run)) else panic("an envelope has this rate")
+    prove sealed.cost() <= run.rate.price
+    prove splits.score_of(sealed.cost() * run.count, run.count)
+      <= splits.score_of(run.rate.price, 1) * run.count
+    spec earlier = pieces
+    pieces.grow_by(run.count, sealed)
+    prove cost_of(pieces) == cost_of(earlier) + sealed.cost() * run.count
+  }
+
+  pieces
+}
+
+// What goes into each envelope of the run at this position.
+fn Contents.share(self, at: Size, run: Run) -> Contents {
+  Contents { ..self, sheets: run.rate.sheets, inserts: if at == 0 { @inserts } else { [] } }
+}
+
 // Packs what has to be sent: whole if some envelope can take it, and otherwise in the cheapest
 // split, with the inserts in the first envelope.
 fn pack_required(envelopes: [Envelope], required: Contents) -> List<Piece>? {
-  claim if result is some(pieces) {
-    pieces.size > 0
-      and pieces[0].contents.inserts == required.inserts
-      and has_all_sheets(pieces, required)
-      and every piece in pieces { envelopes.has(piece.envelope) }
-  }
+  claim if result is some(pieces) { is_packing(pieces, envelopes, required) }
 
   claim if result is some(pieces) {
     every insert: Insert {
@@ -170,21 +243,20 @@ fn pack_required(envelopes: [Envelope], required: Contents) -> List<Piece>? {
     == (required.sheets > 0
       and any envelope in envelopes { can_carry(envelope, required.sheet_grams, required.inserts) })
 
+  claim if result is some(pieces) {
+    every other: List<Piece> {
+      if is_packing(other, envelopes, required) { is_as_good(pieces, other) }
+    }
+  }
+
   if required.sheets == 0 { return none }
   if take best_piece(envelopes, required) is some(whole) { return [whole] }
 
-  first_rates = rates_with(envelopes, Contents { ..required, sheets: 0 })
+  first_rates = rates_for(envelopes, required)
   if first_rates.is_empty() { return none }
-  bare = Contents { ..required, sheets: 0, inserts: [] }
-  var pieces = List<Piece>()
-  for at, run in splits.cheapest(first_rates, rates_with(envelopes, bare), required.sheets) {
-    contents = Contents { ..if at == 0 { required } else { bare }, sheets: run.rate.sheets }
-    pieces.grow_by(
-      run.count,
-      best_piece(envelopes, contents) else panic("an envelope has this rate"),
-    )
-  }
-
+  rates = rates_for(envelopes, Contents { ..required, inserts: [] })
+  pieces = seal_runs(envelopes, required, splits.cheapest(first_rates, rates, required.sheets))
+  proof no_split_is_better(envelopes, required, first_rates, rates, pieces)
   pieces
 }
 
@@ -201,9 +273,7 @@ spec fn is_packing(pieces: [Piece], envelopes: [Envelope], required: Contents) -
     and every piece in pieces { envelopes.has(piece.envelope) and piece.contents.sheets > 0 }
 }
 
-spec fn cost_of(pieces: [Piece]) -> Int {
-  pieces.sum(piece => piece.envelope.price.units + piece.postage.units)
-}
+spec fn cost_of(pieces: [Piece]) -> Int { pieces.sum(piece => piece.cost()) }
 
 // Going whole comes first, then the cost, and then the number of envelopes.
 spec fn is_as_good(pieces: [Piece], other: [Piece]) -> Bool {
