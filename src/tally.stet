@@ -145,6 +145,14 @@ fn totals_for_one(job: Job, layout: Layout, tags: [Size], pages: Size) -> Totals
   // A statement is never left out, which would make its layout look cheaper.
   claim result.pages == pages and result.envelopes > 0 and 2 * result.sheets >= pages
 
+  // It's priced from just the pieces that `Job.pack` gives, which are also what a manifest lists.
+  claim job.pack(layout, tags, pages) is some(listed)
+    and result.envelopes == listed.size
+    and result.sheets == listed.sum(piece => piece.contents.sheets)
+    and i128(result.postage) == listed.sum(piece => piece.postage.units)
+    and i128(result.materials)
+      == layout.sheet_price.units * result.sheets + listed.sum(piece => piece.envelope.price.units)
+
   pieces = job.pack(layout, tags, pages) else panic("the class was found to be mailable")
   sheets = pieces.sum(piece => piece.contents.sheets)
   Totals {
