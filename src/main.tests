@@ -303,3 +303,48 @@ test "what fits goes whole, and ties go to the fewest envelopes, fullest first" 
       """)
   })
 }
+
+test "a job of exactly 100,000 candidates is mailed" with scenarios {
+  with_demo(() => {
+    (ten, tall) = (List.filled_by(10, at => at), List.filled_by(10, at => 200 + at))
+    lists = """
+      "first_page": {tall}, "later_pages": {tall}, "scale": {ten.map(at => 91 + at)},
+      "row_padding": {ten}, "section_gap": {ten}
+      """
+    write_file("job", letters_job.replace("0.01 }]", "0.01, \"vary\": \{ {lists} } }]"))
+    expect run_command("manifest job -", input: "A | 10: 90\n") == printed("""
+      statement,pages,piece,envelope,sheets,grams,postage,notices,leaflets
+      A,1,1,letter,1,11.000,0.5900,terms,
+      """)
+  })
+}
+
+test "a thin envelope rules layouts out, whichever notices a statement has" with scenarios {
+  with_demo(() => {
+    notices = List.filled_by(20, at => """
+      \{ "name": "notice{at}", "kind": "notice", "to": "tagged", "grams": 1 }
+      """)
+    thin = job_with([flat_rate("flat", 1, "0.11", "2.1")])
+    write_file(
+      "job",
+      thin.replace(`"envelopes"`, "\"inserts\": [{notices.join(", ")}], \"envelopes\""),
+    )
+    input = long_statements([
+      ("s0", 1),
+      ("s1 +notice0", 2),
+      ("s2 +notice3 +notice19", 1),
+      ("s3 +notice0 +notice7", 3),
+    ])
+    expect run_command("compare job -", input: input) == CommandResult {
+      ..refused(1, "every layout is ruled out"),
+      stdout: """
+        4 statements under 2 layouts
+
+        Ruled out:
+          current: no envelope can carry one sheet and the notices, in s1 and 2 more
+          tall: no envelope can carry one sheet and the notices, in s1 and 2 more
+
+        """,
+    }
+  })
+}

@@ -43,3 +43,10 @@ for command in compare manifest; do
   "$PROGRAM" $command job.json - < mailing.txt | cmp - out
   cat mailing.txt | "$PROGRAM" $command job.json - | cmp - out
 done
+
+# A statement of 100,000 sheets is split. A letter takes three of them.
+awk 'BEGIN { printf "long | 2:"; for (row = 0; row < 100000; row++) printf " 8" }' > long.txt
+expect_exit 0 "$PROGRAM" compare job.json long.txt
+expect_text out 'envelope  letter  33,334'
+expect_exit 0 "$PROGRAM" manifest job.json long.txt
+expect_text out 'long,100000,33334,letter,1,9.000,0.6000,,'
