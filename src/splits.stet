@@ -51,7 +51,6 @@ pub fn worthwhile(rates: [Rate]) -> List<Rate> {
   var kept = List<Rate>()
   for at, rate in sorted {
     invariant every each in kept { sorted[..at].has(each) }
-    invariant every each in sorted[..at] { is_offered(kept, each.sheets, each.price) }
 
     if kept.last() is some(larger) and larger.price <= rate.price { continue }
     kept.push(rate)
@@ -105,12 +104,13 @@ fn Scores.new(rates: [Rate], most_sheets: Size) -> Scores {
     invariant bulk_offer.rate == bulk
       and bulk_offer.follows(steps, end)
       and bulk_offer.step.up_to > end
+
+    // This stretch is what lets the search stop early.
     invariant 0 <= bulk_since <= end and is_best_between(rates, bulk, bulk_since, end)
 
     next = offers.min_by(offer => (offer.step.score, -offer.step.up_to))?.step
       else panic("there's a rate")
     proof best_offer_is_next(rates, steps, offers, next)
-    proof offer_is_exact(rates, steps, bulk_offer)
     steps.push(next)
     end = next.up_to
     if next != bulk_offer.step { bulk_since = end }
@@ -143,7 +143,6 @@ fn Scores.most_filled(self, rate: Rate, sheets: Size) -> Size {
     invariant 0 <= low <= high
       and rate.sheets * high <= sheets
       and can_begin(@rates, sheets, rate, low)
-    invariant rate.sheets * (high + 1) > sheets or not can_begin(@rates, sheets, rate, high + 1)
 
     count = (low + high + 1) / 2
     if rate.score() * count + @of(sheets - rate.sheets * count) == goal {

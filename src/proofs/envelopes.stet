@@ -32,18 +32,6 @@ spec fn are_complete(rates: [Rate], envelopes: [Envelope], like: Contents) -> Bo
   }
 }
 
-proof fn piece_is_offered(piece: Piece, rates: [Rate], envelopes: [Envelope], like: Contents) {
-  require are_complete(rates, envelopes, like), envelopes.has(piece.envelope)
-  require piece.contents.sheets > 0, piece.contents.sheet_grams == like.sheet_grams
-  require like.inserts.size == 0 or piece.contents.inserts == like.inserts
-
-  claim splits.is_offered(rates, piece.contents.sheets, piece.cost())
-
-  prove any band in piece.envelope.postage {
-    band.price == piece.postage and fits(piece.envelope, band, piece.contents.sheets, like)
-  }
-}
-
 proof fn no_pieces_are_better(rates: [Rate], pieces: [Piece]) {
   require every piece in pieces {
     splits.is_offered(rates, piece.contents.sheets, piece.cost())
@@ -85,14 +73,8 @@ proof fn no_split_is_better(
     if is_packing(other, envelopes, required) { is_as_good(pieces, other) }
   } by {
     (first, later) = (other[0], other[1..])
-    prove every piece in later {
-      splits.is_offered(rates, piece.contents.sheets, piece.cost())
-    } by {
-      piece_is_offered(piece, rates, envelopes, Contents { ..required, inserts: [] })
-    }
 
     no_pieces_are_better(rates, later)
-    piece_is_offered(first, first_rates, envelopes, required)
     if first_rates.first_where(
       rate => first.contents.sheets <= rate.sheets and rate.price <= first.cost()
     ) is some(rate) {

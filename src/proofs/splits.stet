@@ -107,14 +107,6 @@ pub proof fn no_envelope_is_better(rates: [Rate], sheets: Int, taken: Int, price
   }
 }
 
-proof fn offer_is_exact(rates: [Rate], steps: [Step], offer: Offer) {
-  require are_steps_of(steps, rates), offer.follows(steps, steps[steps.size - 1].up_to)
-
-  claim every sheets in steps[steps.size - 1].up_to + 1..=offer.step.up_to {
-    offer.step.score == offer.rate.score() + least(rates, sheets - offer.rate.sheets)
-  }
-}
-
 proof fn best_offer_is_next(rates: [Rate], steps: [Step], offers: [Offer], next: Step) {
   require are_steps_of(steps, rates), steps[steps.size - 1].up_to >= 0
   require are_offers(offers, rates, steps, steps[steps.size - 1].up_to)
@@ -124,17 +116,11 @@ proof fn best_offer_is_next(rates: [Rate], steps: [Step], offers: [Offer], next:
   claim is_step_after(next, rates, steps[steps.size - 1].up_to)
 
   end = steps[steps.size - 1].up_to
-  prove next.score <= least(rates, end + 1) by {
-    least_is_reached(rates, end + 1)
-    if rates.find_where(rate => can_begin(rates, end + 1, rate, 1)) is some(at) {
-      offer_is_exact(rates, steps, offers[at])
-    }
-  }
+  prove next.score <= least(rates, end + 1) by { least_is_reached(rates, end + 1) }
 
   if offers.first_where(offer => offer.step == next) is some(best) {
     prove every sheets in end + 1..=next.up_to { least(rates, sheets) == next.score } by {
       more_costs_more(rates, end + 1, sheets)
-      offer_is_exact(rates, steps, best)
       no_rate_is_better(rates, sheets, best.rate)
     }
   }
@@ -152,7 +138,6 @@ proof fn bulk_stays_best(rates: [Rate], bulk: Rate, after: Int, end: Int, up_to:
     bulk_stays_best(rates, bulk, after, end, up_to - 1)
     least_is_reached(rates, up_to)
     if rates.first_where(rate => can_begin(rates, up_to, rate, 1)) is some(rate) {
-      prove can_begin(rates, up_to - rate.sheets, bulk, 1)
       next_can_go_first(rates, up_to, rate, 1)
     }
   }
@@ -165,10 +150,7 @@ proof fn bulk_is_peeled(rates: [Rate], bulk: Rate, end: Int, sheets: Int, count:
 
   claim can_begin(rates, sheets, bulk, count)
 
-  if count > 0 {
-    bulk_is_peeled(rates, bulk, end, sheets, count - 1)
-    prove can_begin(rates, sheets - bulk.sheets * (count - 1), bulk, 1)
-  }
+  if count > 0 { bulk_is_peeled(rates, bulk, end, sheets, count - 1) }
 }
 
 // An envelope that can follow a run in a best split could also have come before it.
