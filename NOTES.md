@@ -1,7 +1,11 @@
 # Notes
 
 ## Open questions
-None.
+- Should a byte-order mark be refused where it isn't skipped? For now it isn't looked for. So if an
+  export has only its mark, the next one's stays in its first id. And if an export ends in a comment
+  with no line feed, the next one's first line becomes part of that comment.
+- Should a layout's name be limited? For now it isn't. Each candidate has its own copy, so a name of
+  10 KB on 100,000 candidates takes gigabytes.
 
 ## Rules that must always hold
 1. The page counts that layouts are compared by are exactly those of a plain paginator.
