@@ -16,8 +16,8 @@
 5. An optional leaflet never raises the postage.
 6. No envelope is overfilled or goes out with too little postage.
 7. No statement is mailed with one of the job's tags joined to the end of its id.
-8. When a statement has to be split, no allowed split costs less, and `compare` prices the same split
-   that `manifest` lists.
+8. When a statement has to be split, no allowed split costs less, and `compare` prices the same
+   split that `manifest` lists.
 
 ## Other rules
 - Layouts that cost the same are ranked by fewest sheets, and then in the job's order.

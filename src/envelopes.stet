@@ -212,12 +212,9 @@ fn seal_runs(envelopes: [Envelope], required: Contents, runs: [Run]) -> List<Pie
     invariant splits.score_of(cost_of(pieces), pieces.size) <= splits.total_score(runs[..at])
 
     sealed = best_piece(envelopes, required.share(at, run)) else panic("an envelope has this rate")
-    prove sealed.cost() <= run.rate.price
-    prove splits.score_of(sealed.cost() * run.count, run.count)
-      <= splits.score_of(run.rate.price, 1) * run.count
     spec earlier = pieces
     pieces.grow_by(run.count, sealed)
-    prove cost_of(pieces) == cost_of(earlier) + sealed.cost() * run.count
+    proof run_is_added(earlier, pieces, sealed, run)
   }
 
   pieces

@@ -32,6 +32,19 @@ spec fn are_complete(rates: [Rate], envelopes: [Envelope], like: Contents) -> Bo
   }
 }
 
+proof fn run_is_added(earlier: [Piece], pieces: [Piece], sealed: Piece, run: Run) {
+  require pieces.size == earlier.size + run.count, earlier.is_prefix_of(pieces)
+  require every piece in pieces[earlier.size..] { piece == sealed }
+  require sealed.cost() <= run.rate.price
+
+  claim splits.score_of(cost_of(pieces), pieces.size)
+    <= splits.score_of(cost_of(earlier), earlier.size)
+      + splits.score_of(run.rate.price, 1) * run.count
+
+  prove pieces == earlier + pieces[earlier.size..]
+  prove cost_of(pieces[earlier.size..]) <= run.rate.price * run.count
+}
+
 proof fn no_pieces_are_better(rates: [Rate], pieces: [Piece]) {
   require every piece in pieces {
     splits.is_offered(rates, piece.contents.sheets, piece.cost())
