@@ -41,7 +41,6 @@ proof fn run_is_added(earlier: [Piece], pieces: [Piece], sealed: Piece, run: Run
     <= splits.score_of(cost_of(earlier), earlier.size)
       + splits.score_of(run.rate.price, 1) * run.count
 
-  prove pieces == earlier + pieces[earlier.size..]
   prove cost_of(pieces[earlier.size..]) <= run.rate.price * run.count
 }
 
