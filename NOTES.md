@@ -1,11 +1,8 @@
 # Notes
 
 ## Open questions
-- Should a byte-order mark be refused where it isn't skipped? For now it isn't looked for. So if an
-  export has only its mark, the next one's stays in its first id. And if an export ends in a comment
-  with no line feed, the next one's first line becomes part of that comment.
-- Should a layout's name be limited? For now it isn't. Each candidate has its own copy, so a name of
-  10 KB on 100,000 candidates takes gigabytes.
+- Should `not_for` refuse an insert that goes to everyone? For now it's accepted, and bars only the
+  statements that have that tag written on their lines, so it may bar nobody.
 
 ## Rules that must always hold
 1. The page counts that layouts are compared by are exactly those of a plain paginator.
@@ -18,6 +15,12 @@
 7. No statement is mailed with one of the job's tags joined to the end of its id.
 8. When a statement has to be split, no allowed split costs less, and `compare` prices the same
    split that `manifest` lists.
+9. In a mix, a statement that the house can send leaves it only for a saving, of at least its final
+   fallback's `min_saving`. No statement gets a fallback that its tags bar.
+10. `mix`, `manifest --mix` and `pages --mix` give a statement the same layout, whatever else is in
+    the mailing, and the totals are the manifest's.
+11. In a mix, each statement's pages, envelopes, notices and leaflets are exactly what it would get
+    if it were mailed alone under its layout.
 
 ## Other rules
 - Layouts that cost the same are ranked by fewest sheets, and then in the job's order.
@@ -43,3 +46,9 @@
   is printed as it is, even with an `=` in front that a spreadsheet would take for a formula.
 - A mailing file that changes while it's being read is refused as bad input, if its size or its
   time of modification shows that.
+- A byte-order mark that isn't skipped is refused, even in a comment. It's reported ahead of any
+  other mistake on its line, since it can't be seen and may be the cause.
+- A layout's `name` can have up to 200 bytes, before `vary` adds to it.
+- A mix that leaves out `fallbacks` has none.
+- A fallback's `min_saving` is measured from the statement's layout so far, so the order of the
+  fallbacks matters. It doesn't hold back a statement that has no layout yet, but `not_for` does.
