@@ -207,6 +207,14 @@ test "joined files can each begin with a byte-order mark" with scenarios {
   })
 }
 
+test "a file that's joined on in the middle of a comment is refused" with scenarios {
+  with_demo(() => {
+    command = each("manifest job -", "compare job -", "pages job - A --layout current")
+    expect run_command(command, input: "A | 10: 30\n# End of export\u{feff}B | 10: 30\n")
+      == refused(2, "-:2:16: a line can have only one byte-order mark, at its very start")
+  })
+}
+
 test "a job of more than 100,000 candidates is refused" with scenarios {
   with_demo(() => {
     ten = List.filled_by(10, at => 100 + at)

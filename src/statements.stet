@@ -31,6 +31,7 @@ pub table Problem | message: Str {
   bad_height      | "expected a whole height from 1 to 30000"
   empty_section   | "a heading needs an entry or a total below it"
   no_line_feed    | "expected a line feed after this carriage return"
+  stray_mark      | "a line can have only one byte-order mark, at its very start"
 }
 
 // Lines and columns count from 1, and a column is a byte.
@@ -114,6 +115,14 @@ pub fn parse_head(line: [u8], insert_names: [Text]) -> Head? {
     appears_at(line, head.id.bytes, head.id_start)
       and not ends_with_tag(head.id.bytes, insert_names)
   }
+
+  // No line passes with a byte-order mark in it, not even a comment.
+  claim if succeeds {
+    every at in 0..line.size { not appears_at(line, byte_order_mark.bytes, at) }
+  }
+
+  // It may be where another file was joined on, so what follows could be a statement.
+  if line.find_bytes(byte_order_mark) is some(at) { fail Mistake { at, problem: :stray_mark } }
 
   var reader = LineReader { line: line.trim_end() }
   reader.skip_blanks()

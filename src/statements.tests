@@ -24,10 +24,19 @@ test "comments, blank lines, CR LF and a byte-order mark are passed over" {
 }
 
 test "only one byte-order mark is passed over, and only at the very start of a line" {
-  line = each("\u{feff}", " ") + "\u{feff}a | 1: 1\n"
-  found = parse(line + line, names)
-  expect found.map(statement => statement.id) == ["\u{feff}a", "\u{feff}a"]
-  expect samples.scanned(Mailing.in_memory((line + line).bytes), names) == found.map(samples.flat)
+  line = each("a +loan | 90: 45 45 = 60 | 9: 9\r", " a\t| 9: 9 ", "# January", "")
+  at = each(0..line.size + 1)
+  skipped = if at == 0 { "\u{feff}" } else { each("", "\u{feff}") }
+
+  // The first line teaches the vector reader the tags.
+  text = "{line}\n{skipped}{line[..at]}\u{feff}{line[at..]}"
+  column = at + 1
+  expect parse(text, names) fails BadLine { line: 2, column, problem: :stray_mark }
+  expect samples.scanned(Mailing.in_memory(text.bytes, each(1, 1000)), names) fails BadLine {
+    line: 2,
+    column,
+    problem: :stray_mark,
+  }
 }
 
 test "a mistake is reported with its line and column, wherever the pieces are cut" {

@@ -82,6 +82,10 @@ def main(seed=1):
         run_both_ways([*rng.sample(good, 60), line, *good[:rng.randrange(2)]], "compare")
     for line in filter(JOINED_TAG.match, lines):
         assert run_both_ways([*rng.sample(good, 60), line], "compare") == 2, line
+    for line in rng.sample(good, 100):
+        at = rng.randint(1, len(line))
+        marked = f"{line[:at]}\ufeff{line[at:]}"
+        assert run_both_ways([*rng.sample(good, 60), line, marked], "compare") == 2, marked
 
 
 main(*sys.argv[1:])
