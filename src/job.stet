@@ -5,6 +5,7 @@ import ./pages { Geometry, Padding, Rules }
 import ./statements { max_height }
 
 const max_candidates = 100_000
+const max_name_bytes = 200
 
 type Length = u16 where it <= max_height
 type Scale = Int where 50 <= it <= 200  // This is a percentage.
@@ -184,6 +185,11 @@ pub fn parse(text: [u8]) -> Job {
     fail BadJob {
       message: "the layouts have more than {max_candidates.with_commas()} candidates in all",
     }
+  }
+
+  // This comes before the candidates are made, since each has its own copy of the name.
+  if file.layouts.find_where(options => options.name.size > max_name_bytes) is some(at) {
+    fail BadJob { message: "\"layouts[{at}].name\": can't be over {max_name_bytes} bytes" }
   }
 
   layouts = file.layouts.flat_map(options => options.candidates())

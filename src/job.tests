@@ -54,6 +54,12 @@ test "a mistake in the job is refused" {
   expect refusal(`"up_to_grams": 50,`, `"up_to_grams": 20,`) == not_rising
 }
 
+test "a layout's name can have 200 bytes, before `vary` adds to it" {
+  longest = each("n".repeat(200), "é".repeat(100))
+  expect refusal("compact", longest) == "accepted"
+  expect refusal("compact", "{longest}n") == `"layouts[1].name": can't be over 200 bytes`
+}
+
 // Has a layout for each row, which gives the sizes of its lists in `vary`.
 fn varied_job(rows: [[Int; 6]]) -> Text {
   layouts = List.filled_by(rows.size, number => {
