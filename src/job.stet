@@ -1,4 +1,4 @@
-// The job file: the layout rules, the candidate layouts, the envelopes and the inserts.
+// The job file: the layout rules, the candidate layouts, the envelopes, the inserts and any mix.
 import json { Json }
 import ./envelopes { Envelope, Insert, Price, Weight }
 import ./pages { Geometry, Padding, Rules }
@@ -33,11 +33,17 @@ data Variations {
   duplex: List<Bool> = [],
 }
 
+data FallbackOptions { layout: Text, min_saving: Price = 0, not_for: List<Text> = [] }
+
+data MixOptions { house: Text, fallbacks: List<FallbackOptions> = [] }
+  where fallbacks.size <= 20, "can't have more than 20 fallbacks"
+
 data JobFile {
   rules: Rules = Rules {},
   layouts: List<LayoutOptions>,
   envelopes: List<Envelope>,
   inserts: List<Insert> = [],
+  mix: MixOptions? = none,
 } where layouts.size > 0, "needs a layout", envelopes.size > 0, "needs an envelope"
 
 JobFile is Json
@@ -50,11 +56,18 @@ pub data Layout {
   sheet_price: Price,
 }
 
+// One of a mix's layouts. `not_for` has positions in the job's list of inserts.
+pub data Member { layout: Layout, min_saving: Price = 0, not_for: List<Size> = [] }
+
+// The house comes first, and then the fallbacks, in order.
+pub type Mix = List<Member> where it.size > 0
+
 pub data Job {
   rules: Rules,
   layouts: List<Layout>,
   envelopes: List<Envelope>,
   inserts: List<Insert>,
+  mix: Mix?,
 }
 
 pub data BadJob { message: Text }
@@ -177,6 +190,39 @@ fn check_names(kind: Str, names: [Text]) {
   }
 }
 
+fn mixed_layout(layouts: [Layout], name: Str) -> Layout {
+  layouts.first_where(layout => layout.name == name)
+    else fail BadJob { message: "the mix names an unknown layout, {name}" }
+}
+
+fn barring_tags(inserts: [Insert], names: [Text]) -> List<Size> {
+  var tags = List<Size>()
+  for name in names {
+    tag = inserts.find_where(insert => insert.name == name)
+      else fail BadJob { message: "the mix names an unknown insert, {name}" }
+    tags.push_unique(tag)
+  }
+
+  tags
+}
+
+fn MixOptions.members(self, layouts: [Layout], inserts: [Insert]) -> Mix {
+  var members: List<Member> = [Member { layout: mixed_layout(layouts, @house) }]
+  for fallback in @fallbacks {
+    if members.any(member => member.layout.name == fallback.layout) {
+      fail BadJob { message: "the mix uses the layout {fallback.layout} more than once" }
+    }
+
+    members.push(Member {
+      layout: mixed_layout(layouts, fallback.layout),
+      min_saving: fallback.min_saving,
+      not_for: barring_tags(inserts, fallback.not_for),
+    })
+  }
+
+  members
+}
+
 pub fn parse(text: [u8]) -> Job {
   claim if succeeds { result.layouts.size <= 100_000 }
 
@@ -196,7 +242,8 @@ pub fn parse(text: [u8]) -> Job {
   check_names("layout", layouts.map(layout => layout.name))
   check_names("envelope", file.envelopes.map(envelope => envelope.name))
   check_names("insert", file.inserts.map(insert => insert.name))
-  Job { rules: file.rules, layouts, envelopes: file.envelopes, inserts: file.inserts }
+  mix: Mix? = if file.mix is some(options) { options.members(layouts, file.inserts) } else { none }
+  Job { rules: file.rules, layouts, envelopes: file.envelopes, inserts: file.inserts, mix }
 }
 
 pub fn Job.insert_names(self) -> List<Text> { @inserts.map(insert => insert.name) }

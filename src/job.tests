@@ -60,6 +60,64 @@ test "a layout's name can have 200 bytes, before `vary` adds to it" {
   expect refusal("compact", "{longest}n") == `"layouts[1].name": can't be over 200 bytes`
 }
 
+fn mix_of(house: Str, fallbacks: Str) -> Text {
+  "\"mix\": \{ \"house\": \"{house}\", \"fallbacks\": [{fallbacks}] }, \"layouts\""
+}
+
+test "a mix names candidates and inserts" {
+  fallbacks = """
+    \{ "layout": "slip" },
+    \{ "layout": "compact,scale=90,row_padding=4", "min_saving": 0.2, "not_for": ["app", "loan"] }
+    """
+  job = parse(demo.replace(`"layouts"`, mix_of("current", fallbacks)))
+  expect job.mix == [
+    Member { layout: job.layouts[0] },
+    Member { layout: job.layouts[5] },
+    Member { layout: job.layouts[4], min_saving: 0.2, not_for: [3, 2] },
+  ]
+  expect Job { ..job, mix: none } == parse(demo)
+}
+
+test "a mistake in a mix is refused" {
+  (house, fallbacks, message) = each(
+    ("compact", "", "the mix names an unknown layout, compact"),
+    ("current", `{ "layout": "wide" }`, "the mix names an unknown layout, wide"),
+    (
+      "current",
+      `{ "layout": "slip", "not_for": ["lone"] }`,
+      "the mix names an unknown insert, lone",
+    ),
+    ("slip", `{ "layout": "slip" }`, "the mix uses the layout slip more than once"),
+    (
+      "current",
+      `{ "layout": "slip" }, { "layout": "slip" }`,
+      "the mix uses the layout slip more than once",
+    ),
+    (
+      "current",
+      `{ "layout": "slip", "min_saving": -1 }`,
+      `"mix.fallbacks[0].min_saving": must be 0 to 1000000`,
+    ),
+  )
+  expect refusal(`"layouts"`, mix_of(house, fallbacks)) == message
+}
+
+fn job_with_fallbacks(count: Size) -> Text {
+  fallbacks = List.filled_by(count, at => "\{ \"layout\": \"try0,first_page={51 + at}\" }")
+  varied_job([[22, 0, 0, 0, 0, 0]])
+    .replace(`"layouts"`, mix_of("try0,first_page=50", fallbacks.join(", ")))
+}
+
+test "a mix has 0 to 20 fallbacks" {
+  for count in [0, 20] {
+    expect parse(job_with_fallbacks(count)).mix?.size == count + 1
+  }
+
+  expect parse(job_with_fallbacks(21)) fails BadJob {
+    message: `"mix": can't have more than 20 fallbacks`,
+  }
+}
+
 // Has a layout for each row, which gives the sizes of its lists in `vary`.
 fn varied_job(rows: [[Int; 6]]) -> Text {
   layouts = List.filled_by(rows.size, number => {
