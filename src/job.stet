@@ -59,8 +59,8 @@ pub data Layout {
 // One of a mix's layouts. `not_for` has positions in the job's list of inserts.
 pub data Member { layout: Layout, min_saving: Price = 0, not_for: List<Size> = [] }
 
-// The house comes first, and then the fallbacks, in order.
-pub type Mix = List<Member> where it.size > 0
+// The house comes first, and no tag bars it. The fallbacks follow in order.
+pub type Mix = List<Member> where it.size > 0 and it[0].not_for.is_empty()
 
 pub data Job {
   rules: Rules,
@@ -247,6 +247,10 @@ pub fn parse(text: [u8]) -> Job {
 }
 
 pub fn Job.insert_names(self) -> List<Text> { @inserts.map(insert => insert.name) }
+
+pub fn Job.notices_among(self, tags: [Size]) -> List<Size> {
+  tags.filter(tag => @inserts[tag].kind is :notice)
+}
 
 fn Layout.sheets_for(self, page_count: Size) -> Size {
   if @duplex { page_count.ceil_div(2) } else { page_count }

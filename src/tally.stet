@@ -7,7 +7,7 @@ import ./batch as batches { LaneSet, lane_count }
 import ./bins { Bin, Bins }
 import ./comparison { Rejects, Totals }
 import ./counts as page_counts { PageCounts, unprintable }
-import ./envelopes { amount_of }
+import ./envelopes { Piece, amount_of }
 import ./job as jobs { Job, Layout }
 import ./paginator as paginators { Paginator }
 
@@ -127,7 +127,7 @@ pub fn Tally.new(plan: Plan) -> Tally {
 }
 
 pub fn Tally.class_of(edit self, plan: Plan, all_tags: [Size]) -> u32 {
-  tags = all_tags.filter(tag => plan.job.inserts[tag].kind is :notice)
+  tags = plan.job.notices_among(all_tags)
   if @class_numbers.get(tags) is some(known) { return known }
 
   can_mail = plan.papers.map(paper => plan.job.pack(paper.sample, tags, 1) is not none)
@@ -154,6 +154,11 @@ fn totals_for_one(job: Job, layout: Layout, tags: [Size], pages: Size) -> Totals
       == layout.sheet_price.units * result.sheets + listed.sum(piece => piece.envelope.price.units)
 
   pieces = job.pack(layout, tags, pages) else panic("the class was found to be mailable")
+  totals_of(layout, pages, pieces)
+}
+
+// Prices one statement that's been packed.
+pub fn totals_of(layout: Layout, pages: Size, pieces: [Piece]) -> Totals {
   sheets = pieces.sum(piece => piece.contents.sheets)
   Totals {
     pages,
