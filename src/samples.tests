@@ -1,9 +1,13 @@
 // Generated statements and layouts that are small enough for rows to meet the foot of a page often.
 import sim
+import ./envelopes { Grams, Money }
 import ./heights
+import ./job as jobs { Job, Layout, Member, Mix }
 import ./mailing { Mailing }
 import ./pages { Geometry, Rules }
 import ./statements { Section, Statement }
+
+const demo: [u8] = embed "../demo/job.json"
 
 pub fn any_section(max_entries: Int) -> Section {
   entries = List.filled_by(Sim.below(max_entries + 1), _ => any_height())
@@ -43,6 +47,29 @@ pub fn any_family(max_later_pages: Int) -> List<Geometry> {
     List.filled_by(1 + Sim.below(3), _ => Sim.below(30)),
     List.filled_by(1 + Sim.below(max_later_pages), _ => 10 + Sim.below(50)),
   )
+}
+
+// They may be repeated, and in any order.
+pub fn any_tags(job: Job) -> List<Size> {
+  List.filled_by(Sim.below(3), _ => Size(Sim.below(job.inserts.size)))
+}
+
+// Costs often tie, and the heaviest sheet is too heavy to go with the demo's overdraft notice.
+pub fn any_mix() -> (Job, Mix) {
+  job = Job { ..jobs.parse(demo), rules: any_rules() }
+  mix = List.filled_by(1 + Sim.below(6), at => Member {
+    layout: Layout {
+      name: sim.one_of(["plain", "with,comma", "\"quoted"]) + "{at}",
+      geometry: any_geometry(),
+      duplex: Sim.below(2) == 0,
+      sheet_grams: Grams.units(sim.one_of([5000, 5000, 200_000, 480_000])),
+      sheet_price: Money.units(Sim.below(3)),
+    },
+    min_saving: Money.units(sim.one_of([0, 1, 2, 2300])),
+    not_for: if at == 0 { [] } else { any_tags(job) },
+  })
+
+  (job, mix)
 }
 
 pub fn written(all: [Statement], insert_names: [Text]) -> Text {
