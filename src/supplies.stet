@@ -1,6 +1,7 @@
 // Counts each kind of envelope and insert. Leaflets make that depend on all of a statement's tags,
 // so it costs more than the totals do, and is only done for a few layouts.
 import ./bins { few_pages }
+import ./envelopes { Piece }
 import ./job as jobs { Job, Layout }
 
 // These are in the job's order.
@@ -15,9 +16,8 @@ pub fn Supplies.add(edit self, other: Supplies) {
   for kind, count in other.inserts { @inserts[kind] += count }
 }
 
-// Adds this many statements, for which the layout has to be usable.
-fn Supplies.add_alike(edit self, job: Job, layout: Layout, tags: [Size], pages: Size, count: Int) {
-  pieces = job.pack(layout, tags, pages) else panic("the layout was found to be usable")
+// Adds this many statements, which each have these pieces.
+pub fn Supplies.add_pieces(edit self, job: Job, pieces: [Piece], count: Int) {
   for piece in pieces {
     for kind, envelope in job.envelopes {
       if piece.envelope.name == envelope.name { @envelopes[kind] += count }
@@ -42,19 +42,34 @@ pub inline fn Census.add(edit self, tag_set: u32, pages: u32) {
   @short[tag_set][pages] += 1
 }
 
-pub fn Census.supplies(self, job: Job, layout: Layout, tag_sets: [List<Size>]) -> Supplies {
-  var supplies = Supplies(job)
+fn packed(job: Job, layout: Layout, tags: [Size], pages: Size) -> List<Piece> {
+  job.pack(layout, tags, pages) else panic("the layout was found to be usable")
+}
+
+// Passes on the pages, the pieces and the number of each kind of statement. The layout has to be
+// usable for them all.
+pub fn Census.pack_each(
+  self,
+  job: Job,
+  layout: Layout,
+  tag_sets: [List<Size>],
+  add: fn(Size, [Piece], Int),
+) {
   for tag_set, counts in @short {
     for pages, count in counts {
       if count > 0 {
-        supplies.add_alike(job, layout, tag_sets[tag_set], pages, count)
+        add(pages, packed(job, layout, tag_sets[tag_set], pages), count)
       }
     }
   }
 
   for (tag_set, pages), count in @long {
-    supplies.add_alike(job, layout, tag_sets[tag_set], pages, count)
+    add(pages, packed(job, layout, tag_sets[tag_set], pages), count)
   }
+}
 
+pub fn Census.supplies(self, job: Job, layout: Layout, tag_sets: [List<Size>]) -> Supplies {
+  var supplies = Supplies(job)
+  @pack_each(job, layout, tag_sets, (_, pieces, count) => supplies.add_pieces(job, pieces, count))
   supplies
 }
