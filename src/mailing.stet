@@ -280,3 +280,31 @@ pub fn Mailing.select(
 
   parts.flatten().sorted_by(each => each.0).map(each => each.1)
 }
+
+// Returns the ids of the statements at these positions, which are sorted. There may be millions, so
+// this reads the mailing once, and returns a text for each chunk, with a line feed after each id.
+pub fn Mailing.ids_at(self, insert_names: [Text], positions: [Size]) -> List<Text> {
+  if positions.is_empty() { return [] }
+  parts = @fold(
+    insert_names,
+    () => List<(Size, Text)>(),
+    (edit found, scan) => {
+      var next = positions.partition_point(position => position < scan.chunk.position), ids = ""
+      for line in scan.lines {
+        if positions.get(next) != scan.position(line) { continue }
+        ids.add("{scan.id(line).utf8_lossy()}\n")
+        next += 1
+      }
+
+      if not ids.is_empty() { found.push((scan.chunk.position, ids)) }
+    },
+    (take found) => found,
+    :checks_only,
+  )
+
+  var chunks = List<(Size, Text)>(), in_order = List<Text>()
+  for part in take parts { chunks.append(part) }
+  chunks.sort_by(each => each.0)
+  for (_, ids) in take chunks { in_order.push(ids) }
+  in_order
+}

@@ -51,6 +51,11 @@ test "statements with one id are found in order" {
   expect found.map(statement => statement.sections[0].heading) == [1, 3]
 }
 
+test "ids are found by their positions, in order" {
+  mailing = Mailing.in_memory("b | 1: 1\nc | 2: 2\n\u{feff} a | 3: 3\nb|4:4".bytes, each(1..40))
+  expect mailing.ids_at(names, [0, 21, 31]).join("") == "b\na\nb\n"
+}
+
 test "cores that read at once lose no line, and report the first mistake" {
   good = "a | 1: 1\nb | 2: 2\nc | 3: 3\n"
   simulate(() => {

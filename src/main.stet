@@ -4,9 +4,10 @@ import cores
 import io
 import system
 import ./comparison
-import ./job as jobs { Job, Layout }
+import ./job as jobs { Job, Layout, Mix }
 import ./mailing as mailings { Mailing }
 import ./manifest
+import ./mix_summary
 import ./pages
 import ./report
 import ./statements
@@ -15,6 +16,8 @@ import ./statements
 type Command =
   // rank the layouts by what the mailing would cost
   | compare(job: cli.File, mailing: cli.FileOrDash, Listing)
+  // show what the mailing would cost under the job's mix of layouts
+  | mix(job: cli.File, mailing: cli.FileOrDash)
   // list what goes into each envelope, as CSV
   | manifest(job: cli.File, mailing: cli.FileOrDash, LayoutChoice)
   // show where one statement's pages break
@@ -77,6 +80,8 @@ fn print(text: [u8]) {
   }
 }
 
+fn mix_of(job: Job) -> Mix { job.mix else fail Failure.bad_input("the job has no mix") }
+
 fn chosen_layout(job: Job, mailing: Mailing, choice: LayoutChoice) -> Layout {
   if choice.layout is some(name) {
     return job.layouts.first_where(layout => layout.name == name) else {
@@ -93,6 +98,17 @@ fn show_comparison(job: Job, mailing: Mailing, listing: Listing) {
   found = comparison.compare(job, mailing)
   print(report.compared(job, mailing, found, listing.top))
   if not found.totals.any(each => each.is_usable()) { fail Failure.rules_broken(all_ruled_out) }
+}
+
+fn show_mix(job: Job, mailing: Mailing) {
+  mix = mix_of(job)
+  found = mix_summary.summarize(job, mix, mailing)
+  unsent_ids = mailing.ids_at(job.insert_names(), found.unsent)
+  print(report.mixed(job, mix, found))
+  for ids in unsent_ids { print(report.indented(ids)) }
+  if found.unsent.size > 0 {
+    fail Failure.rules_broken(report.why_unsent(found.unsent, mailing))
+  }
 }
 
 // Prints nothing unless every statement can be sent, so that a part can't be taken for the whole.
@@ -128,6 +144,7 @@ fn run(command: Command) {
   match command {
     :compare(job_file, mailing_file, listing) =>
       with_inputs(job_file, mailing_file, (job, mailing) => show_comparison(job, mailing, listing))
+    :mix(job_file, mailing_file) => with_inputs(job_file, mailing_file, show_mix)
     :manifest(job_file, mailing_file, choice) => with_inputs(
       job_file,
       mailing_file,

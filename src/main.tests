@@ -356,3 +356,138 @@ test "a thin envelope rules layouts out, whichever notices a statement has" with
     }
   })
 }
+
+const mixed_job: Str = """
+  \{ "layouts": [\{ "name": "current", "first_page": 100, "later_pages": 100,
+                  "sheet_grams": 5, "sheet_price": 0.01 },
+                \{ "name": "tight", "first_page": 130, "later_pages": 130,
+                  "sheet_grams": 5, "sheet_price": 0.01, "vary": \{ "scale": [100, 80] } }],
+    "envelopes": [\{ "name": "letter", "max_sheets": 6, "grams": 4, "price": 0.03,
+                    "postage": [\{ "up_to_grams": 20, "price": 0.6 },
+                                \{ "up_to_grams": 50, "price": 0.85 }] }],
+    "inserts": [\{ "name": "overdraft", "kind": "notice", "to": "tagged", "grams": 1 },
+                \{ "name": "app", "kind": "leaflet", "grams": 3 }],
+    "mix": \{ "house": "current", "fallbacks": [
+      \{ "layout": "tight,scale=100" },
+      \{ "layout": "tight,scale=80", "min_saving": 0.26, "not_for": ["overdraft"] }] } }
+  """
+
+const some_too_tall = "A | 10: 30 30 30\nTALL-2 | 10: 200\nB | 10: 110\nTALL-1 +overdraft | 10: 140"
+
+fn with_mix(scene: fn()) {
+  mailing = """
+    A | 10: 30 30 30
+    B | 10: 30 30 30 30
+    C | 10:{" 30".repeat(10)}
+    D | 10:{" 30".repeat(13)}
+    E +overdraft | 10:{" 30".repeat(13)}
+    F | 10: 140
+    G | 10:{" 30".repeat(25)}
+    H +overdraft | 10:{" 30".repeat(25)}
+    """
+  scenarios.run(main, autostart: false, files: [("job", mixed_job), ("mailing", mailing)], scene)
+}
+
+test "mix shows what each layout is used for, and what it saves" with scenarios {
+  with_mix(() => {
+    expect run_command("mix job mailing") == printed("""
+      8 statements under 3 layouts
+
+      layout           statements  rescued  pages  sheets  envelopes  materials  postage  cost  saving
+      current                   1        0      1       1          1       0.04     0.60  0.64    0.00
+      tight,scale=100           4        0     15      15          5       0.30     3.50  3.80    0.30
+      tight,scale=80            3        1      9       9          3       0.18     2.05  2.23    0.94
+      total                     8        1     25      25          9       0.52     6.15  6.67    1.24
+
+      Supplies:
+        envelope  letter     9
+        notice    overdraft  2
+        leaflet   app        6
+      """)
+    expect run_command("mix job -", input: "").stdout.starts_with("0 statements under 3 layouts")
+  })
+}
+
+test "mix lists the statements that can't be sent" with scenarios {
+  with_mix(() => {
+    expect run_command("mix job -", input: some_too_tall) == CommandResult {
+      ..refused(1, "the mix has no layout for TALL-2 and 1 more"),
+      stdout: """
+        4 statements under 3 layouts
+
+        layout           statements  rescued  pages  sheets  envelopes  materials  postage  cost  saving
+        current                   1        0      1       1          1       0.04     0.60  0.64    0.00
+        tight,scale=100           1        1      1       1          1       0.04     0.60  0.64    0.00
+        tight,scale=80            0        0      0       0          0       0.00     0.00  0.00    0.00
+        total                     2        1      2       2          2       0.08     1.20  1.28    0.00
+
+        Supplies:
+          envelope  letter     2
+          notice    overdraft  0
+          leaflet   app        2
+
+        Can't be sent:
+          TALL-2
+          TALL-1
+
+        """,
+    }
+  })
+}
+
+test "a mix goes by exact costs, and a leaflet's tag can bar a fallback" with scenarios {
+  with_mix(() => {
+    room = `"first_page": 100, "later_pages": 100`
+    write_file(
+      "job",
+      """
+        \{ "layouts": [
+            \{ "name": "thin", {room}, "sheet_grams": 2, "sheet_price": 0.05 },
+            \{ "name": "bond", {room}, "sheet_grams": 8, "sheet_price": 0.0125 },
+            \{ "name": "plain", {room}, "sheet_grams": 8, "sheet_price": 0.0124 },
+            \{ "name": "both_sides", {room}, "duplex": true,
+              "sheet_grams": 8, "sheet_price": 0.0125 }],
+          "envelopes": [\{ "name": "letter", "max_sheets": 6, "grams": 4, "price": 0.03,
+                          "postage": [\{ "up_to_grams": 20, "price": 0.6 }] }],
+          "inserts": [\{ "name": "booklet", "kind": "notice", "to": "tagged", "grams": 10 },
+                      \{ "name": "gold", "kind": "leaflet", "to": "tagged", "grams": 3 }],
+          "mix": \{ "house": "bond", "fallbacks": [
+            \{ "layout": "plain", "not_for": ["gold"] },
+            \{ "layout": "both_sides", "min_saving": 0.0124 },
+            \{ "layout": "thin", "min_saving": 1000 }] } }
+        """,
+    )
+    input = long_statements([("A", 1), ("B +gold", 1), ("C", 2), ("D +gold", 2), ("E +booklet", 1)])
+    expect run_command("mix job -", input: input.replace("90", "30 30 30")) == printed("""
+      5 statements under 4 layouts
+
+      layout      statements  rescued  pages  sheets  envelopes  materials  postage  cost  saving
+      bond                 1        0      1       1          1       0.04     0.60  0.64    0.00
+      plain                2        0      3       3          2       0.10     1.20  1.30    0.00
+      both_sides           1        0      2       1          1       0.04     0.60  0.64    0.01
+      thin                 1        1      1       1          1       0.08     0.60  0.68    0.00
+      total                5        1      7       6          5       0.26     3.00  3.26    0.01
+
+      Supplies:
+        envelope  letter   5
+        notice    booklet  1
+        leaflet   gold     2
+      """)
+  })
+}
+
+test "a bad mix is refused by every command" with scenarios {
+  with_mix(() => {
+    write_file("job", mixed_job.replace("scale=80", "scale=85"))
+    command =
+      each("compare job mailing", "mix job mailing", "manifest job mailing", "pages job mailing A")
+    expect run_command(command)
+      == refused(2, "job: the mix names an unknown layout, tight,scale=85")
+  })
+}
+
+test "a job with no mix can't be mixed" with scenarios {
+  with_demo(() => {
+    expect run_command("mix job mailing") == refused(2, "the job has no mix")
+  })
+}

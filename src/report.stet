@@ -2,13 +2,15 @@
 import unicode
 import ./comparison { Comparison, Totals }
 import ./envelopes { Amount, Money }
-import ./job as jobs { Job, Layout }
+import ./job as jobs { Job, Layout, Mix }
 import ./mailing as mailings { Mailing }
+import ./mix_summary { Summary }
 import ./pages { Page, Row }
 import ./supplies { Supplies }
 
 pub const unprintable = "rows that must stay together don't fit on a page"
 const unmailable = "no envelope can carry one sheet and the notices"
+pub const unsendable = "the mix has no layout for"
 
 const cent: Money = 0.01
 
@@ -48,29 +50,52 @@ fn amount(sum: Amount) -> Text {
   "{sign}{cents.abs() / 100}.{Int(cents.abs() % 100).zero_pad(2)}".with_commas()
 }
 
-// The first layout is the one to beat, if it can be used.
-fn layout_table(job: Job, totals: [Totals], shown: [Size]) -> Text {
-  var lines: List<List<Text>> = [
-    ["layout", "pages", "sheets", "envelopes", "materials", "postage", "cost", "saving"],
-  ]
-  for index in shown {
-    each = totals[index]
-    lines.push([
-      job.layouts[index].name,
-      each.pages.with_commas(),
-      each.sheets.with_commas(),
-      each.envelopes.with_commas(),
-      amount(each.materials),
-      amount(each.postage),
-      amount(each.cost()),
-      if totals[0].is_usable() { amount(totals[0].cost() - each.cost()) } else { "-" },
-    ])
-  }
+const cost_headings: List<Text> = [
+  "pages", "sheets", "envelopes", "materials", "postage", "cost", "saving",
+]
 
-  unicode.format_table(lines, [:left, :right, :right, :right, :right, :right, :right, :right])
+fn cost_cells(totals: Totals, saving: Str) -> List<Text> {
+  [
+    totals.pages.with_commas(),
+    totals.sheets.with_commas(),
+    totals.envelopes.with_commas(),
+    amount(totals.materials),
+    amount(totals.postage),
+    amount(totals.cost()),
+    saving,
+  ]
 }
 
-fn statement_count(count: Int) -> Text { count.with_noun("statement", "statements") }
+// Each line has a name and then figures.
+fn figure_table(lines: [List<Text>]) -> Text {
+  unicode.format_table(lines, List.filled_by(lines[0].size, at => if at == 0 {
+    :left
+  } else {
+    :right
+  }))
+}
+
+// The first layout is the one to beat, if it can be used.
+fn layout_table(job: Job, totals: [Totals], shown: [Size]) -> Text {
+  var lines: List<List<Text>> = [["layout"] + cost_headings]
+  for index in shown {
+    each = totals[index]
+    saving = if totals[0].is_usable() { amount(totals[0].cost() - each.cost()) } else { "-" }
+    lines.push([job.layouts[index].name] + cost_cells(each, saving))
+  }
+
+  figure_table(lines)
+}
+
+fn title(statement_count: Int, layout_count: Int) -> Text {
+  statements = statement_count.with_noun("statement", "statements")
+  "{statements} under {layout_count.with_noun("layout", "layouts")}\n"
+}
+
+// This follows the first of so many ids.
+fn and_others(count: Int) -> Text {
+  if count > 1 { " and {(count - 1).with_commas()} more" } else { "" }
+}
 
 pub fn why_ruled_out(layout: Layout, totals: Totals, mailing: Mailing) -> Text {
   claim Mailing.id_at.calls.size <= 2
@@ -78,8 +103,7 @@ pub fn why_ruled_out(layout: Layout, totals: Totals, mailing: Mailing) -> Text {
   var reasons = List<Text>()
   for (reason, rejects) in [(unprintable, totals.unprintable), (unmailable, totals.unmailable)] {
     first = rejects.first else continue
-    others = if rejects.count > 1 { " and {(rejects.count - 1).with_commas()} more" } else { "" }
-    reasons.push("{reason}, in {mailing.id_at(first)}{others}")
+    reasons.push("{reason}, in {mailing.id_at(first)}{and_others(rejects.count)}")
   }
 
   "{layout.name}: {reasons.join("; ")}"
@@ -108,9 +132,7 @@ pub fn compared(job: Job, mailing: Mailing, found: Comparison, top: Size) -> Tex
   claim Mailing.id_at.calls.size <= 2 * top
 
   totals = found.totals
-  var parts: List<Text> = [
-    "{statement_count(found.statements)} under {job.layouts.size.with_noun("layout", "layouts")}\n",
-  ]
+  var parts: List<Text> = [title(found.statements, job.layouts.size)]
   ranked = comparison.ranking(totals)
   if ranked.first() is some(best) {
     parts.push(layout_table(job, totals, ranked.first_items(top)) + left_out(ranked.size, top))
@@ -131,4 +153,32 @@ pub fn compared(job: Job, mailing: Mailing, found: Comparison, top: Size) -> Tex
   }
 
   parts.join("\n")
+}
+
+fn mix_line(name: Str, row: mix_summary.Row) -> List<Text> {
+  counts: List<Text> = [name, row.statements.with_commas(), row.rescued.with_commas()]
+  counts + cost_cells(row.totals, amount(row.saving))
+}
+
+// If some statements can't be sent, this ends with the heading for their ids.
+pub fn mixed(job: Job, mix: Mix, found: Summary) -> Text {
+  total = found.total()
+  var lines: List<List<Text>> = [["layout", "statements", "rescued"] + cost_headings]
+  for at, member in mix { lines.push(mix_line(member.layout.name, found.rows[at])) }
+  lines.push(mix_line("total", total))
+
+  var parts: List<Text> = [
+    title(total.statements + found.unsent.size, mix.size),
+    figure_table(lines),
+    "Supplies:\n{supply_table(job, found.supplies)}",
+  ]
+  if found.unsent.size > 0 { parts.push("Can't be sent:\n") }
+  parts.join("\n")
+}
+
+pub fn indented(text: Str) -> Text { text.lines().map(line => "  {line}\n").join("") }
+
+// Takes the positions of the statements that can't be sent, in order.
+pub fn why_unsent(unsent: [Size], mailing: Mailing) -> Text {
+  "{unsendable} {mailing.id_at(unsent[0])}{and_others(unsent.size)}"
 }
