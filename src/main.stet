@@ -113,13 +113,13 @@ fn show_mix(job: Job, mailing: Mailing) {
 
 // Prints nothing unless every statement can be sent, so that a part can't be taken for the whole.
 fn show_manifest(job: Job, mailing: Mailing, layout: Layout) {
-  prepared = manifest.prepare(job, layout, mailing) else {
+  prepared = manifest.prepare(job, :one(layout), mailing) else {
     totals = comparison.totals_by_layout(Job { ..job, layouts: [layout] }, mailing)[0]
     fail Failure.rules_broken(report.why_ruled_out(layout, totals, mailing))
   }
 
   // One core prints while the others write out the rows that come next.
-  print(manifest.header)
+  print(manifest.header(:one(layout)))
   runs = prepared.parts.chunks(parts_per_write).list()
   _ = cores.fold(
     runs,

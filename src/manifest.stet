@@ -1,19 +1,24 @@
-// The packing list for one layout: a CSV file with a row for each envelope, in the mailing's order.
+// The packing list: a CSV file with a row for each envelope, in the mailing's order.
 // None of it may be printed until the whole mailing has been checked, so each statement is kept
 // until then, in about five bytes.
 import csv
 import masks
 import ./batch as batches { Batch }
 import ./bins { Bin, Bins }
+import ./chooser as choosers { Chooser, LanePages }
 import ./counts as page_counts { PageCounts, unprintable }
 import ./envelopes { InsertKind, Piece }
 import ./job as jobs { Job, Layout }
 import ./mailing as mailings { Mailing }
+import ./mix as mixes { Layouts }
 import ./paginator as paginators { Paginator }
 import ./pool { Pools }
 import ./scanner { Scan }
 
-pub const header = "statement,pages,piece,envelope,sheets,grams,postage,notices,leaflets\n"
+pub fn header(layouts: Layouts) -> Text {
+  "statement,pages,piece,envelope,sheets,grams,postage,notices,leaflets"
+    + if layouts is :mixed(_) { ",layout\n" } else { "\n" }
+}
 
 // Bytes are copied in runs of a fixed size, which is quicker. So lists have this many to spare.
 const spare_bytes = 128
@@ -86,6 +91,7 @@ data Label { part: u32, index: u32, tag_set: u32 }
 
 type Worker {
   pools: Pools<Label>,
+  chooser: Chooser?,  // This is only for a mix.
   parts: List<Part> = [],
   bins: Bins = Bins(),
   tag_sets: List<List<Size>> = [],
@@ -148,6 +154,39 @@ simd fn add_batch(
   }
 }
 
+// Under a mix, a bin's kind has both a set of tags and a layout. A statement that can't be sent
+// goes in a bin with no pages.
+fn add_mixed_batch(
+  edit parts: [Part],
+  edit bins: Bins,
+  edit chooser: Chooser,
+  labels: [Label],
+  by_member: [LanePages],
+) {
+  for lane, label in labels {
+    choice = chooser.choose(label.tag_set, by_member, lane)
+    kind = Int(label.tag_set) * chooser.mix.size + (choice?.member else mixes.house)
+    number = bins.number(Bin { kind: u32(kind), pages: choice?.pages else unprintable })
+    parts[label.part].set_bin(label.index, number)
+  }
+}
+
+fn bin_batch(
+  edit parts: [Part],
+  edit bins: Bins,
+  edit chooser: Chooser?,
+  paginator: Paginator,
+  labels: [Label],
+  counts: PageCounts,
+) {
+  if edit chooser is some(mixing) {
+    by_member = paginator.places.map(place => counts.at(place))
+    add_mixed_batch(edit parts, edit bins, edit mixing, labels, by_member)
+  } else {
+    add_batch(edit parts, edit bins, labels, counts, paginator.places[0])
+  }
+}
+
 simd fn packed_ids(scan: Scan, edit scratch: List<u8>) -> List<u8> {
   text = scan.chunk.text
   var size: Size = 0, last_start: Size = 0, last_size: Size = 0
@@ -172,6 +211,7 @@ simd fn packed_ids(scan: Scan, edit scratch: List<u8>) -> List<u8> {
 
 fn Worker.add_scan(edit self, paginator: Paginator, scan: Scan) {
   @tag_sets.extend(scan.tag_sets[@tag_sets.size..])
+  if edit @chooser is some(chooser) { chooser.learn(scan.tag_sets) }
   if scan.lines.is_empty() { return }
 
   part = u32(@parts.size)
@@ -181,7 +221,14 @@ fn Worker.add_scan(edit self, paginator: Paginator, scan: Scan) {
     scan,
     paginator,
     (index, line) => Label { part, index: u32(index), tag_set: u32(line.tag_set) },
-    (labels, counts) => add_batch(edit @parts, edit @bins, labels, counts, paginator.places[0]),
+    (labels, counts) => bin_batch(
+      edit @parts,
+      edit @bins,
+      edit @chooser,
+      paginator,
+      labels,
+      counts,
+    ),
   )
 }
 
@@ -197,9 +244,8 @@ fn insert_names(piece: Piece, kind: InsertKind) -> List<Text> {
   })
 }
 
-fn ending_for(pages: u32, number: Size, piece: Piece) -> Ending {
-  var writer = csv.Writer.for_programs(',', line_ending: :lf)
-  writer.write_row([
+fn ending_for(pages: u32, number: Size, piece: Piece, layout_name: Str?) -> Ending {
+  var cells: List<Text> = [
     "",
     "{pages}",
     "{number}",
@@ -209,16 +255,27 @@ fn ending_for(pages: u32, number: Size, piece: Piece) -> Ending {
     "{piece.postage}",
     insert_names(piece, :notice).join(" "),
     insert_names(piece, :leaflet).join(" "),
-  ])
+  ]
+  if layout_name is some(name) { cells.push(name) }
+
+  var writer = csv.Writer.for_programs(',', line_ending: :lf)
+  writer.write_row(cells)
   writer.take_text().into_bytes()
 }
 
 // Returns none if a statement with these tags and pages can't be sent.
-fn endings_of_one(job: Job, layout: Layout, tags: [Size], pages: u32) -> List<Ending>? {
+fn endings_of_one(
+  job: Job,
+  layout: Layout,
+  tags: [Size],
+  pages: u32,
+  is_mixed: Bool,
+) -> List<Ending>? {
   claim (result is not none) == (pages != unprintable and job.can_mail(layout, tags))
 
   pieces = try job.pack(layout, tags, pages)
-  List.filled_by(pieces.size, index => ending_for(pages, index + 1, pieces[index]))
+  layout_name: Str? = if is_mixed { layout.name } else { none }
+  List.filled_by(pieces.size, index => ending_for(pages, index + 1, pieces[index], layout_name))
 }
 
 fn Endings.add_bin(edit self, endings: [Ending]) {
@@ -237,29 +294,46 @@ fn Endings.add_bin(edit self, endings: [Ending]) {
 }
 
 // Returns none if the statements in some bin can't be sent.
-fn endings_for(job: Job, layout: Layout, tag_sets: [List<Size>], bins: [Bin]) -> Endings? {
-  // Each bin has the endings for its own tags and pages.
+fn endings_for(
+  job: Job,
+  layouts: [Layout],
+  tag_sets: [List<Size>],
+  bins: [Bin],
+  is_mixed: Bool,
+) -> Endings? {
+  // Each bin has the endings for its own layout, tags and pages.
   claim if result is some(endings) {
     endings.by_bin.size == bins.size and every number, bin in bins {
-      endings_of_one(job, layout, tag_sets[bin.kind], bin.pages) == endings.by_bin[number]
+      (layout, tags) = (layouts[bin.kind % layouts.size], tag_sets[bin.kind / layouts.size])
+      endings_of_one(job, layout, tags, bin.pages, is_mixed) == endings.by_bin[number]
     }
   }
 
   var endings = Endings {}
   for bin in bins {
-    endings.add_bin(try endings_of_one(job, layout, tag_sets[bin.kind], bin.pages))
+    layout = layouts[Int(bin.kind) % layouts.size]
+    tags = tag_sets[Int(bin.kind) / layouts.size]
+    endings.add_bin(try endings_of_one(job, layout, tags, bin.pages, is_mixed))
   }
 
   endings.text.grow_by(spare_bytes, 0)
   endings
 }
 
-fn Worker.finish(take self, job: Job, layout: Layout, paginator: Paginator) -> Share? {
+fn Worker.finish(take self, job: Job, layouts: Layouts, paginator: Paginator) -> Share? {
   @pools.finish(
     paginator,
-    (labels, counts) => add_batch(edit @parts, edit @bins, labels, counts, paginator.places[0]),
+    (labels, counts) => bin_batch(
+      edit @parts,
+      edit @bins,
+      edit @chooser,
+      paginator,
+      labels,
+      counts,
+    ),
   )
-  Share { parts: @parts, endings: try endings_for(job, layout, @tag_sets, @bins.all) }
+  endings = try endings_for(job, layouts.list(), @tag_sets, @bins.all, layouts is :mixed(_))
+  Share { parts: @parts, endings }
 }
 
 pub data PartId { share: Size, part: Size }
@@ -267,13 +341,16 @@ pub data PartId { share: Size, part: Size }
 pub type Manifest { shares: List<Share>, pub readonly parts: List<PartId> }
 
 // Returns none unless every statement can be sent.
-pub fn prepare(job: Job, layout: Layout, mailing: Mailing) -> Manifest? {
-  paginator = Paginator([layout.geometry])
+pub fn prepare(job: Job, layouts: Layouts, mailing: Mailing) -> Manifest? {
+  paginator = Paginator(layouts.list().map(layout => layout.geometry))
   found = mailing.fold(
     job.insert_names(),
-    () => Worker { pools: Pools.new<Label>(Batch(job.rules)) },
+    () => Worker {
+      pools: Pools.new<Label>(Batch(job.rules)),
+      chooser: if layouts is :mixed(mix) { Chooser(job, mix) } else { none },
+    },
     (edit worker, scan) => worker.add_scan(paginator, scan),
-    (take worker) => worker.finish(job, layout, paginator),
+    (take worker) => worker.finish(job, layouts, paginator),
   )
 
   var shares = List<Share>(), parts = List<PartId>()

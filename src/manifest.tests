@@ -6,9 +6,14 @@ import ./statements { Statement }
 const demo: [u8] = embed "../demo/job.json"
 
 // Takes one statement at a time through the plain paginator.
-fn plain_rows(job: Job, layout: Layout, all: [Statement]) -> Text? {
+fn plain_rows(job: Job, layouts: Layouts, all: [Statement]) -> Text? {
   var writer = csv.Writer.for_programs(',', line_ending: :lf)
   for statement in all {
+    layout = match layouts {
+      :one(only) => only
+      :mixed(mix) => mix[try mixes.choose_for(job, mix, statement)].layout
+    }
+
     laid_out = try pages.paginate(statement, job.rules, layout.geometry)
     for index, piece in try job.pack(layout, statement.tags, laid_out.size) {
       var cells: List<Text> = [statement.id, "{laid_out.size}", "{index + 1}", piece.envelope.name]
@@ -18,6 +23,7 @@ fn plain_rows(job: Job, layout: Layout, all: [Statement]) -> Text? {
         cells.push(chosen.map(insert => insert.name).join(" "))
       }
 
+      if layouts is :mixed(_) { cells.push(layout.name) }
       writer.write_row(cells)
     }
   }
@@ -29,6 +35,13 @@ fn plain_rows(job: Job, layout: Layout, all: [Statement]) -> Text? {
 fn any_id() -> Text {
   zeros = "0".repeat(sim.one_of([0, 1, 12, 13, 28, 29, 300]))
   sim.one_of(["A-1", "A-1", "-", "#1", "a,", "\"", "é"]) + zeros + sim.one_of(["", "7", "8", ","])
+}
+
+fn expect_plain_rows(job: Job, layouts: Layouts, all: [Statement]) {
+  text = samples.written(all, job.insert_names())
+  prepared = prepare(job, layouts, Mailing.in_memory(text.bytes, sim.one_of([100_000, 700])))
+  expect prepared.map(found => found.rows(found.parts).utf8_lossy())
+    == plain_rows(job, layouts, all)
 }
 
 test "the rows match those of one statement at a time" (_run: u16) {
@@ -48,9 +61,20 @@ test "the rows match those of one statement at a time" (_run: u16) {
     tags: List.filled_by(Sim.below(3), _ => Size(Sim.below(job.inserts.size))),
   })
 
-  text = samples.written(all, job.insert_names())
-  prepared = prepare(job, layout, Mailing.in_memory(text.bytes, sim.one_of([100_000, 700])))
-  expect prepared.map(found => found.rows(found.parts).utf8_lossy()) == plain_rows(job, layout, all)
+  expect_plain_rows(job, :one(layout), all)
+}
+
+test "under a mix, each statement has the rows of its own layout" (_run: u16) {
+  (job, mix) = samples.any_mix()
+  all = List.filled_by(Sim.below(40), _ => Statement {
+    ..samples.any_statement(5),
+    id: any_id(),
+    tags: samples.any_tags(job),
+  })
+
+  expect_plain_rows(job, :mixed(mix), all)
+  sendable = all.filter(statement => mixes.choose_for(job, mix, statement) is not none)
+  expect_plain_rows(job, :mixed(mix), sendable)
 }
 
 test "there can be more bins than 16 bits can number" {

@@ -8,6 +8,16 @@ import ./tally
 
 pub const house = 0
 
+// What a mailing is printed under.
+pub type Layouts = one(Layout) | mixed(Mix)
+
+pub fn Layouts.list(self) -> List<Layout> {
+  match self {
+    :one(layout) => [layout]
+    :mixed(mix) => mix.map(member => member.layout)
+  }
+}
+
 // A statement's materials and postage. Leaflets never change those, so only its notices matter.
 pub fn cost_under(job: Job, layout: Layout, notices: [Size], page_count: Size) -> Amount? {
   claim (result is not none) == (page_count > 0 and job.can_mail(layout, notices))
