@@ -7,6 +7,7 @@ import ./comparison
 import ./job as jobs { Job, Layout, Mix }
 import ./mailing as mailings { Mailing }
 import ./manifest
+import ./mix as mixes { Layouts }
 import ./mix_summary
 import ./pages
 import ./report
@@ -29,7 +30,8 @@ data Listing {
 
 data LayoutChoice {
   layout: Text?,  // use this layout instead of the best
-}
+  mix: Bool,      // give each statement its own layout, from the job's mix
+} where not mix or layout is none, "--mix can't be used with --layout"
 
 Command is cli.Cli
 Listing is cli.Cli
@@ -94,6 +96,10 @@ fn chosen_layout(job: Job, mailing: Mailing, choice: LayoutChoice) -> Layout {
   job.layouts[ranked.first() else fail Failure.rules_broken(all_ruled_out)]
 }
 
+fn chosen_layouts(job: Job, mailing: Mailing, choice: LayoutChoice) -> Layouts {
+  if choice.mix { :mixed(mix_of(job)) } else { :one(chosen_layout(job, mailing, choice)) }
+}
+
 fn show_comparison(job: Job, mailing: Mailing, listing: Listing) {
   found = comparison.compare(job, mailing)
   print(report.compared(job, mailing, found, listing.top))
@@ -111,15 +117,23 @@ fn show_mix(job: Job, mailing: Mailing) {
   }
 }
 
-// Prints nothing unless every statement can be sent, so that a part can't be taken for the whole.
-fn show_manifest(job: Job, mailing: Mailing, layout: Layout) {
-  prepared = manifest.prepare(job, :one(layout), mailing) else {
-    totals = comparison.totals_by_layout(Job { ..job, layouts: [layout] }, mailing)[0]
-    fail Failure.rules_broken(report.why_ruled_out(layout, totals, mailing))
+fn why_no_manifest(job: Job, mailing: Mailing, layouts: Layouts) -> Text {
+  match layouts {
+    :one(layout) => {
+      totals = comparison.totals_by_layout(Job { ..job, layouts: [layout] }, mailing)[0]
+      report.why_ruled_out(layout, totals, mailing)
+    }
+    :mixed(mix) => report.why_unsent(mix_summary.summarize(job, mix, mailing).unsent, mailing)
   }
+}
+
+// Prints nothing unless every statement can be sent, so that a part can't be taken for the whole.
+fn show_manifest(job: Job, mailing: Mailing, layouts: Layouts) {
+  prepared = manifest.prepare(job, layouts, mailing)
+    else fail Failure.rules_broken(why_no_manifest(job, mailing, layouts))
 
   // One core prints while the others write out the rows that come next.
-  print(manifest.header(:one(layout)))
+  print(manifest.header(layouts))
   runs = prepared.parts.chunks(parts_per_write).list()
   _ = cores.fold(
     runs,
@@ -130,10 +144,20 @@ fn show_manifest(job: Job, mailing: Mailing, layout: Layout) {
   )
 }
 
-fn show_pages(job: Job, mailing: Mailing, id: Str, layout: Layout) {
+fn show_pages(job: Job, mailing: Mailing, id: Str, layouts: Layouts) {
   found = mailing.select(job.insert_names(), other => other == id.bytes)
   if found.is_empty() { fail Failure.bad_input("the mailing has no statement {id}") }
-  for statement in found {
+
+  // These are all chosen first, so that a mix prints nothing unless each can be sent.
+  chosen = found.map(statement => match layouts {
+    :one(_) => 0
+    :mixed(mix) => mixes.choose_for(job, mix, statement)
+      else fail Failure.rules_broken("{report.unsendable} {id}")
+  })
+
+  listed = layouts.list()
+  for at, statement in found {
+    layout = listed[chosen[at]]
     laid_out = pages.paginate(statement, job.rules, layout.geometry)
       else fail Failure.rules_broken("{layout.name}: {report.unprintable}, in {id}")
     print(report.page_breaks(id, layout, laid_out))
@@ -148,12 +172,12 @@ fn run(command: Command) {
     :manifest(job_file, mailing_file, choice) => with_inputs(
       job_file,
       mailing_file,
-      (job, mailing) => show_manifest(job, mailing, chosen_layout(job, mailing, choice)),
+      (job, mailing) => show_manifest(job, mailing, chosen_layouts(job, mailing, choice)),
     )
     :pages(job_file, mailing_file, id, choice) => with_inputs(
       job_file,
       mailing_file,
-      (job, mailing) => show_pages(job, mailing, id, chosen_layout(job, mailing, choice)),
+      (job, mailing) => show_pages(job, mailing, id, chosen_layouts(job, mailing, choice)),
     )
   }
 }

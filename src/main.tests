@@ -476,6 +476,61 @@ test "a mix goes by exact costs, and a leaflet's tag can bar a fallback" with sc
   })
 }
 
+test "manifest --mix names each statement's layout" with scenarios {
+  with_mix(() => {
+    expect run_command("manifest job mailing --mix") == printed("""
+      statement,pages,piece,envelope,sheets,grams,postage,notices,leaflets,layout
+      A,1,1,letter,1,12.000,0.6000,,app,current
+      B,1,1,letter,1,12.000,0.6000,,app,"tight,scale=100"
+      C,3,1,letter,3,19.000,0.6000,,,"tight,scale=100"
+      D,3,1,letter,3,19.000,0.6000,,,"tight,scale=80"
+      E,4,1,letter,4,28.000,0.8500,overdraft,app,"tight,scale=100"
+      F,1,1,letter,1,12.000,0.6000,,app,"tight,scale=80"
+      G,5,1,letter,5,32.000,0.8500,,app,"tight,scale=80"
+      H,7,1,letter,5,30.000,0.8500,overdraft,,"tight,scale=100"
+      H,7,2,letter,2,17.000,0.6000,,app,"tight,scale=100"
+      """)
+    expect run_command("manifest job - --mix", input: some_too_tall)
+      == refused(1, "the mix has no layout for TALL-2 and 1 more")
+  })
+}
+
+test "pages --mix shows each statement with that id, or none of them" with scenarios {
+  with_mix(() => {
+    input = "A | 10: 30 30 30\nTALL | 10: 200\nA | 10:{" 30".repeat(13)}\n"
+    expect run_command("pages job - A --mix", input: input) == printed("""
+      A under current
+      page 1  100 of 100  section 1: heading, entries 1-3
+      A under tight,scale=80
+      page 1  160 of 162  section 1: heading, entries 1-5
+      page 2  160 of 162  section 1: heading again, entries 6-10
+      page 3  100 of 162  section 1: heading again, entries 11-13
+      """)
+    expect run_command("pages job - A --mix", input: input.replace("TALL", "A"))
+      == refused(1, "the mix has no layout for A")
+  })
+}
+
+test "a mix changes nothing unless it's asked for" with scenarios {
+  with_mix(() => {
+    (before_mix, _) = mixed_job.cut_text(",\n  \"mix\"")
+    write_file("plain", "{before_mix} }")
+    command = each("compare job mailing", "manifest job mailing", "pages job mailing A")
+    expect run_command(command) == run_command(command.replace("job", "plain"))
+    expect run_command(command).exit_code == 0
+  })
+}
+
+test "--mix can't be given with --layout" with scenarios {
+  with_mix(() => {
+    ran = run_command(
+      each("manifest job mailing", "pages job mailing A") + " --mix --layout current"
+    )
+    expect ran.exit_code == 2 and ran.stdout == ""
+    expect ran.stderr.contains("--mix can't be used with --layout")
+  })
+}
+
 test "a bad mix is refused by every command" with scenarios {
   with_mix(() => {
     write_file("job", mixed_job.replace("scale=80", "scale=85"))
@@ -488,6 +543,8 @@ test "a bad mix is refused by every command" with scenarios {
 
 test "a job with no mix can't be mixed" with scenarios {
   with_demo(() => {
-    expect run_command("mix job mailing") == refused(2, "the job has no mix")
+    command =
+      each("mix job mailing", "manifest job mailing --mix", "pages job mailing A-1001 --mix")
+    expect run_command(command) == refused(2, "the job has no mix")
   })
 }
