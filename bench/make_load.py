@@ -1,5 +1,5 @@
 #!/usr/bin/env python3
-"""Writes a bank's monthly mailing and two jobs into a folder: make_load.py FOLDER [STATEMENTS]"""
+"""Writes a bank's monthly mailing and three jobs into a folder: make_load.py FOLDER [STATEMENTS]"""
 import json
 import pathlib
 import random
@@ -28,6 +28,11 @@ SHORT_LIST = [TODAY | changes for changes in [
     {"name": "chosen", "first_page": 1600, "later_pages": 2500, "scale": 94, "row_padding": 6,
      "section_gap": 60},
 ]]
+MIX = {"house": "today", "fallbacks": [
+    {"layout": "tight"}, {"layout": "close"}, {"layout": "tall", "min_saving": 0.02},
+    {"layout": "small", "min_saving": 0.2, "not_for": ["overdraft", "arrears"]},
+    {"layout": "single", "not_for": ["pension"]}, {"layout": "chosen", "min_saving": 0.2},
+]}
 
 
 def envelope(name, max_sheets, grams, price, limits, postage, step):
@@ -37,7 +42,7 @@ def envelope(name, max_sheets, grams, price, limits, postage, step):
             "postage": bands}
 
 
-def job(layouts):
+def job(layouts, **more):
     return json.dumps({
         "rules": {"keep_with_heading": 2, "keep_with_total": 2},
         "layouts": layouts,
@@ -50,7 +55,7 @@ def job(layouts):
             {"name": name, "kind": kind, "grams": grams, "to": "tagged" if share else "everyone"}
             for kind, inserts in [("notice", NOTICES), ("leaflet", LEAFLETS)]
             for name, (grams, share) in inserts.items()],
-    }, indent=1)
+    } | more, indent=1)
 
 
 def statement(rng, number):
@@ -69,6 +74,7 @@ def main(folder, count=2_000_000):
     folder.mkdir(parents=True, exist_ok=True)
     (folder / "wide.json").write_text(job([TODAY, VARIED]))
     (folder / "short.json").write_text(job([TODAY] + SHORT_LIST))
+    (folder / "mixed.json").write_text(job([TODAY] + SHORT_LIST, mix=MIX))
     with open(folder / "mailing.txt", "w") as file:
         file.writelines(statement(rng, number) for number in range(int(count)))
 

@@ -1,5 +1,5 @@
 #!/usr/bin/env python3
-"""Times a print team's four commands on make_load.py's files: time_load.py FOLDER PROGRAM [RUNS]
+"""Times a print team's commands on make_load.py's files: time_load.py FOLDER PROGRAM [RUNS]
 
 It prints a digest of each output, so that two builds can be seen to agree.
 """
@@ -15,6 +15,9 @@ COMMANDS = {
     "compare short": "compare short.json mailing.txt",
     "manifest": "manifest short.json mailing.txt --layout chosen",
     "pages": "pages short.json mailing.txt A-10001234 --layout chosen",
+    "mix": "mix mixed.json mailing.txt",
+    "manifest mix": "manifest mixed.json mailing.txt --mix",
+    "pages mix": "pages mixed.json mailing.txt A-10001234 --mix",
 }
 
 
