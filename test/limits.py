@@ -2,7 +2,7 @@
 """Runs awkward mailings through the built program, $PROGRAM, and checks all that it prints.
 
 Each is large enough to fill the pools on every core. Between them they have heights up to the
-limits, layouts that are ruled out for either reason, split statements and bad lines.
+limits, layouts that are ruled out for either reason, split statements, mixes and bad lines.
 """
 import collections
 import functools
@@ -18,6 +18,8 @@ import model
 DISTINCT, STATEMENTS = 120, 40_000
 UNPRINTABLE = "rows that must stay together don't fit on a page"
 UNMAILABLE = "no envelope can carry one sheet and the notices"
+HEADER = "statement,pages,piece,envelope,sheets,grams,postage,notices,leaflets"
+COLUMNS = ["pages", "sheets", "envelopes", "materials", "postage", "cost"]
 
 
 def envelope(name, max_sheets, grams, price, bands):
@@ -70,6 +72,22 @@ def any_statement(rng, heights, sections, most_entries):
     return tags, [any_section(rng, heights, most_entries) for _ in range(sections)]
 
 
+def figures(sums):
+    return " ".join([f"{sums[column]:,}" for column in COLUMNS[:3]]
+                    + [f"{sums[column]:,}.00" for column in COLUMNS[3:]])
+
+
+def supplies(sums):
+    for each in ENVELOPES + INSERTS:
+        yield f"{each.get('kind', 'envelope')} {each['name']} {sums[each['name']]:,}"
+
+
+def endings_for(pages, pieces):
+    return [f"{pages},{number},{piece.envelope['name']},{piece.sheets},{piece.grams()}.000,"
+            f"{piece.postage()}.0000,{piece.names('notice')},{piece.names('leaflet')}"
+            for number, piece in enumerate(pieces, 1)]
+
+
 class Trial:
     """A job, and a mailing whose line `at` is a copy of statements[order[at]]."""
 
@@ -111,9 +129,10 @@ class Trial:
                                + (f" and {others:,} more" if others else ""))
         return reasons and f"{name}: {'; '.join(reasons)}"
 
-    def totals(self, layout):
+    def totals(self, layout, counted):
         sums = collections.Counter()
-        for which, copies in self.copies.items():
+        for which in counted:
+            copies = self.copies[which]
             pages, pieces = self.outcomes[layout["name"]][which]
             sums["pages"] += copies * pages
             for piece in pieces:
@@ -130,32 +149,78 @@ class Trial:
     def comparison(self):
         layouts = self.job["layouts"]
         refusals = {name: self.why_ruled_out(name) for name in self.outcomes}
-        totals = {each["name"]: self.totals(each) for each in layouts if not refusals[each["name"]]}
+        totals = {each["name"]: self.totals(each, self.copies)
+                  for each in layouts if not refusals[each["name"]]}
         ranked = sorted(totals, key=lambda name: (totals[name]["cost"], totals[name]["sheets"]))
-        columns = ["pages", "sheets", "envelopes", "materials", "postage", "cost"]
         yield f"{len(self.order):,} statements under {len(layouts)} layouts"
-        yield f"layout {' '.join(columns)} saving"
+        yield f"layout {' '.join(COLUMNS)} saving"
         today = totals.get(layouts[0]["name"])
         for name in ranked:
-            counts = [f"{totals[name][column]:,}" for column in columns[:3]]
-            amounts = [f"{totals[name][column]:,}.00" for column in columns[3:]]
             saving = f"{today['cost'] - totals[name]['cost']:,}.00" if today else "-"
-            yield " ".join([name, *counts, *amounts, saving])
+            yield f"{name} {figures(totals[name])} {saving}"
         yield f"Best: {ranked[0]}"
-        supplies = totals[ranked[0]]
-        for each in ENVELOPES + INSERTS:
-            yield f"{each.get('kind', 'envelope')} {each['name']} {supplies[each['name']]:,}"
+        yield from supplies(totals[ranked[0]])
         yield "Ruled out:"
         yield from filter(None, refusals.values())
 
     def manifest(self, name):
-        endings = [[f"{pages},{number},{piece.envelope['name']},{piece.sheets},{piece.grams()}.000,"
-                    f"{piece.postage()}.0000,{piece.names('notice')},{piece.names('leaflet')}"
-                    for number, piece in enumerate(pieces, 1)]
-                   for pages, pieces in self.outcomes[name]]
-        yield "statement,pages,piece,envelope,sheets,grams,postage,notices,leaflets"
+        endings = [endings_for(*outcome) for outcome in self.outcomes[name]]
+        yield HEADER
         for at, which in enumerate(self.order):
             yield from (f"s{at},{ending}" for ending in endings[which])
+
+
+class Mix:
+    """A mix of these layouts, with the one that each of a trial's statements should get."""
+
+    def __init__(self, rng, trial, layouts):
+        self.trial, self.layouts = trial, layouts
+        self.options = {"house": layouts[0]["name"], "fallbacks": [
+            {"layout": layout["name"], "min_saving": rng.choice([0, 1, 2, 9]),
+             "not_for": rng.sample(["loan", "terms", "tax"], rng.choice([0, 0, 1, 2]))}
+            for layout in layouts[1:]]}
+        self.costs = {which: dict(self.costs_of(which)) for which in trial.copies}
+        self.chosen = {which: model.choose(self.options, trial.statements[which][0], costs)
+                       for which, costs in self.costs.items()}
+        self.unsent = [f"s{at}" for at, which in enumerate(trial.order) if not self.chosen[which]]
+
+    def costs_of(self, which):
+        for layout in self.layouts:
+            outcome = self.trial.outcomes[layout["name"]][which]
+            if outcome not in [UNPRINTABLE, UNMAILABLE]:
+                yield layout["name"], model.cost_of(layout, outcome[1])
+
+    def row(self, layout):
+        own = [which for which, name in self.chosen.items() if name == layout["name"]]
+        sums = self.trial.totals(layout, own)
+        for which in own:
+            copies, costs = self.trial.copies[which], self.costs[which]
+            sums["statements"] += copies
+            if self.options["house"] in costs:
+                sums["saving"] += copies * (costs[self.options["house"]] - costs[layout["name"]])
+            else:
+                sums["rescued"] += copies
+        return sums
+
+    def summary(self):
+        rows = {layout["name"]: self.row(layout) for layout in self.layouts}
+        rows["total"] = sum(rows.values(), collections.Counter())
+        yield f"{len(self.trial.order):,} statements under {len(self.layouts)} layouts"
+        yield f"layout statements rescued {' '.join(COLUMNS)} saving"
+        for name, sums in rows.items():
+            yield (f"{name} {sums['statements']:,} {sums['rescued']:,} {figures(sums)} "
+                   f"{sums['saving']:,}.00")
+        yield "Supplies:"
+        yield from supplies(rows["total"])
+        if self.unsent:
+            yield from ["Can't be sent:", *self.unsent]
+
+    def manifest(self):
+        endings = {which: endings_for(*self.trial.outcomes[name][which])
+                   for which, name in self.chosen.items()}
+        yield f"{HEADER},layout"
+        for at, which in enumerate(self.trial.order):
+            yield from (f"s{at},{ending},{self.chosen[which]}" for ending in endings[which])
 
 
 def write_mailing(lines):
@@ -163,11 +228,15 @@ def write_mailing(lines):
         file.writelines(lines)
 
 
+def run(command):
+    name, *options = command.split()
+    return subprocess.run([os.environ["PROGRAM"], name, "job.json", "mailing.txt", *options],
+                          capture_output=True, text=True)
+
+
 def expect(command, code=0, out=(), error=None):
     """Checks all that a command prints, but for its blank lines and the widths of its columns."""
-    name, *options = command.split()
-    done = subprocess.run([os.environ["PROGRAM"], name, "job.json", "mailing.txt", *options],
-                          capture_output=True, text=True)
+    done = run(command)
     expected = (code, f"postplan: {error}\n" if error else "")
     assert (done.returncode, done.stderr) == expected, (command, done.stderr, expected)
     printed = (" ".join(line.split()) for line in done.stdout.splitlines() if line)
@@ -186,6 +255,43 @@ def check_answers(rng, trial):
     for reason in [UNPRINTABLE, UNMAILABLE]:
         name = rng.choice([name for name, why in refusals.items() if reason in why])
         expect(f"manifest --layout {name}", code=1, error=refusals[name])
+
+
+def check_mix(rng, trial, layouts):
+    mix = Mix(rng, trial, layouts)
+    with open("job.json", "w") as file:
+        json.dump(trial.job | {"mix": mix.options}, file)
+
+    if mix.unsent:
+        others = len(mix.unsent) - 1
+        error = f"the mix has no layout for {mix.unsent[0]}" + f" and {others:,} more" * (others > 0)
+        expect("mix", code=1, out=mix.summary(), error=error)
+        expect("manifest --mix", code=1, error=error)
+    else:
+        expect("mix", out=mix.summary())
+        expect("manifest --mix", out=mix.manifest())
+
+    # This takes one statement for each layout that's used, and one that has none.
+    for name, at in {mix.chosen[which]: at for at, which in enumerate(trial.order)}.items():
+        if name:
+            done = run(f"pages s{at} --mix")
+            assert (done.returncode, done.stdout) == (0, run(f"pages s{at} --layout {name}").stdout)
+        else:
+            expect(f"pages s{at} --mix", code=1, error=f"the mix has no layout for s{at}")
+    return mix
+
+
+def check_mixes(rng, trial):
+    write_mailing(trial.lines)
+    layouts = trial.job["layouts"]
+    for reason in [UNPRINTABLE, UNMAILABLE]:
+        failing = max(([each for each in layouts if trial.outcomes[each["name"]][which] == reason]
+                       for which in trial.copies), key=len)
+        assert check_mix(rng, trial, failing[:4]).unsent
+
+        house = rng.choice(failing)
+        fallbacks = rng.sample([each for each in layouts if each is not house], 20)
+        assert not check_mix(rng, trial, [house, *fallbacks]).unsent, "not all were rescued"
 
 
 def check_bad_lines(rng, trial):
@@ -207,6 +313,7 @@ def main(seed=1):
         trial = Trial(rng, *world)
         check_answers(rng, trial)
         check_bad_lines(rng, trial)
+        check_mixes(random.Random(int(seed)), trial)
 
 
 main(*sys.argv[1:])

@@ -115,3 +115,20 @@ def pack(job, layout, tags, pages):
                 piece.inserts = heavier.inserts
                 break
     return pieces
+
+
+def cost_of(layout, pieces):
+    return sum(piece.sheets * layout["sheet_price"] + piece.envelope["price"] + piece.postage()
+               for piece in pieces)
+
+
+def choose(mix, tags, costs):
+    """Returns a layout's name, or None. `costs` has only the layouts that can send the statement."""
+    chosen = mix["house"] if mix["house"] in costs else None
+    for fallback in mix["fallbacks"]:
+        name = fallback["layout"]
+        if name not in costs or set(tags) & set(fallback["not_for"]):
+            continue
+        if chosen is None or 0 < costs[chosen] - costs[name] >= fallback["min_saving"]:
+            chosen = name
+    return chosen
