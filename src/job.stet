@@ -195,7 +195,16 @@ fn mixed_layout(layouts: [Layout], name: Str) -> Layout {
     else fail BadJob { message: "the mix names an unknown layout, {name}" }
 }
 
+spec fn are_tags_of(tags: [Size], names: [Text], inserts: [Insert]) -> Bool {
+  (every tag in tags { tag < inserts.size and names.has(inserts[tag].name) })
+    and every name in names {
+      any tag in tags { tag < inserts.size and inserts[tag].name == name }
+    }
+}
+
 fn barring_tags(inserts: [Insert], names: [Text]) -> List<Size> {
+  claim if succeeds { are_tags_of(result, names, inserts) }
+
   var tags = List<Size>()
   for name in names {
     tag = inserts.find_where(insert => insert.name == name)
@@ -206,7 +215,27 @@ fn barring_tags(inserts: [Insert], names: [Text]) -> List<Size> {
   tags
 }
 
+spec fn FallbackOptions.describes(self, member: Member, inserts: [Insert]) -> Bool {
+  member.layout.name == @layout
+    and member.min_saving == @min_saving
+    and are_tags_of(member.not_for, @not_for, inserts)
+}
+
 fn MixOptions.members(self, layouts: [Layout], inserts: [Insert]) -> Mix {
+  // It has just the layouts that were named, in order and once each.
+  claim if succeeds {
+    result.size == @fallbacks.size + 1
+      and result[0].layout.name == @house
+      and every at, member in result {
+        layouts.has(member.layout)
+          and every earlier in 0..at { result[earlier].layout.name != member.layout.name }
+      }
+  }
+
+  claim if succeeds {
+    every at, fallback in @fallbacks { fallback.describes(result[at + 1], inserts) }
+  }
+
   var members: List<Member> = [Member { layout: mixed_layout(layouts, @house) }]
   for fallback in @fallbacks {
     if members.any(member => member.layout.name == fallback.layout) {

@@ -154,6 +154,27 @@ simd fn add_batch(
   }
 }
 
+// Says that each of the first `done` statements is in a bin for its own tags, and has its own pages
+// under that bin's layout, or else none.
+spec fn are_binned_by_layout(
+  parts: [Part],
+  bins: Bins,
+  labels: [Label],
+  done: Int,
+  by_member: [LanePages],
+) -> Bool {
+  by_member.size > 0 and every lane, label in labels {
+    if lane < done and leaves_out(labels, lane + 1, done, label.part, label.index) {
+      lane < batches.lane_count
+        and label.part < parts.size
+        and label.index < parts[label.part].low.size
+        and bins.all.get(parts[label.part].bin_at(label.index)) is some(bin)
+        and bin.kind / by_member.size == label.tag_set
+        and (bin.pages == by_member[bin.kind % by_member.size][lane] or bin.pages == unprintable)
+    }
+  }
+}
+
 // Under a mix, a bin's kind has both a set of tags and a layout. A statement that can't be sent
 // goes in a bin with no pages.
 fn add_mixed_batch(
@@ -163,9 +184,16 @@ fn add_mixed_batch(
   labels: [Label],
   by_member: [LanePages],
 ) {
+  require by_member.size == chooser.mix.size
+  claim are_binned_by_layout(parts, bins, labels, labels.size, by_member)
+  claim others_stay(parts, old parts, labels, labels.size) and (old bins.all).is_prefix_of(bins.all)
+
   for lane, label in labels {
+    invariant by_member.size == chooser.mix.size
+    invariant are_binned_by_layout(parts, bins, labels, lane, by_member)
+
     choice = chooser.choose(label.tag_set, by_member, lane)
-    kind = Int(label.tag_set) * chooser.mix.size + (choice?.member else mixes.house)
+    kind = Int(label.tag_set) * by_member.size + (choice?.member else mixes.house)
     number = bins.number(Bin { kind: u32(kind), pages: choice?.pages else unprintable })
     parts[label.part].set_bin(label.index, number)
   }

@@ -76,6 +76,9 @@ pub fn choose(mix: Mix, tags: [Size], costs: [Amount?]) -> Size? {
 
   var held: Size? = none, held_cost: Amount = 0
   for at, member in mix {
+    invariant held == chosen_among(mix, tags, costs, at)
+    invariant if held is some(so_far) { so_far < at and costs[so_far] == held_cost }
+
     cost = costs[at] else continue
     is_worthwhile =
       held is none or (cost < held_cost and held_cost - cost >= amount_of(member.min_saving))
