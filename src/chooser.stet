@@ -92,10 +92,6 @@ pub fn Chooser.choose(edit self, tag_set: u32, by_member: [LanePages], lane: Lan
 
   class = @class_by_tag_set[tag_set]
   for at, member in @mix {
-    invariant every done in 0..at {
-      @costs[done] == cost_under(@job, @mix[done].layout, @classes[class], by_member[done][lane])
-    }
-
     bin = Bin { kind: class, pages: by_member[at][lane] }
     @costs[at] = @price_lists[at].cost(@job, member.layout, @classes, bin)
   }

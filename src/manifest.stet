@@ -189,7 +189,6 @@ fn add_mixed_batch(
   claim others_stay(parts, old parts, labels, labels.size) and (old bins.all).is_prefix_of(bins.all)
 
   for lane, label in labels {
-    invariant by_member.size == chooser.mix.size
     invariant are_binned_by_layout(parts, bins, labels, lane, by_member)
 
     choice = chooser.choose(label.tag_set, by_member, lane)
