@@ -263,8 +263,9 @@ def check_mix(rng, trial, layouts):
         json.dump(trial.job | {"mix": mix.options}, file)
 
     if mix.unsent:
-        others = len(mix.unsent) - 1
-        error = f"the mix has no layout for {mix.unsent[0]}" + f" and {others:,} more" * (others > 0)
+        error = f"the mix has no layout for {mix.unsent[0]}"
+        if others := len(mix.unsent) - 1:
+            error += f" and {others:,} more"
         expect("mix", code=1, out=mix.summary(), error=error)
         expect("manifest --mix", code=1, error=error)
     else:

@@ -123,7 +123,7 @@ def cost_of(layout, pieces):
 
 
 def choose(mix, tags, costs):
-    """Returns a layout's name, or None. `costs` has only the layouts that can send the statement."""
+    """Returns a layout's name, or None. `costs` has only the layouts that can send it."""
     chosen = mix["house"] if mix["house"] in costs else None
     for fallback in mix["fallbacks"]:
         name = fallback["layout"]
