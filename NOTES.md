@@ -1,8 +1,11 @@
 # Notes
 
 ## Open questions
-- Should `not_for` refuse an insert that goes to everyone? For now it's accepted, and bars only the
-  statements that have that tag written on their lines, so it may bar nobody.
+- Is it right that `max_inserts` never keeps a notice out? Its ticket says that the inserts listed
+  first go and the rest stay out, but rule 4 outranks that. So notices take their places before any
+  leaflet, and a statement's first envelope has to have a place for them all, even if it's dearer.
+- If no envelope has enough places for a statement's notices, may they be spread over several? For
+  now they stay together in the first, so that statement can't be mailed.
 
 ## Rules that must always hold
 1. The page counts that layouts are compared by are exactly those of a plain paginator.
@@ -21,6 +24,8 @@
     the mailing, and the totals are the manifest's.
 11. In a mix, each statement's pages, envelopes, notices and leaflets are exactly what it would get
     if it were mailed alone under its layout.
+12. No envelope is planned with more inserts than its `max_inserts`.
+13. The supplies that `compare` and `mix` report are exactly those in the matching manifest.
 
 ## Other rules
 - Layouts that cost the same are ranked by fewest sheets, and then in the job's order.
@@ -33,8 +38,11 @@
 - A statement that no envelope can hold is split, and never set aside. README.md says how.
 - Leaflets are offered a place in the listed order, which is the team's priority. So an earlier one
   wins, even if two later ones could have gone in its place.
-- A leaflet goes at most once to a statement, in the first of its envelopes where it's free.
-- A layout is also ruled out if no envelope can carry some statement's notices with one sheet.
+- A leaflet goes at most once to a statement, in the first of its envelopes that has a place for it
+  and carries it for free. One that stays out uses no place.
+- A layout is also ruled out if no envelope can carry some statement's notices with one sheet,
+  whether for their weight, their thickness or their number.
+- A `max_inserts` of `null` is refused. For no limit, leave the field out.
 - A weight exactly at a band's limit is in that band. A table in which a heavier band is cheaper is
   refused as a mistake.
 - Materials are sheets and envelopes. Inserts count as already paid for.
@@ -50,5 +58,6 @@
   other mistake on its line, since it can't be seen and may be the cause.
 - A layout's `name` can have up to 200 bytes, before `vary` adds to it.
 - A mix that leaves out `fallbacks` has none.
+- `not_for` can't name a notice or a leaflet that goes to everyone, even if lines have its tag.
 - A fallback's `min_saving` is measured from the statement's layout so far, so the order of the
   fallbacks matters. It doesn't hold back a statement that has no layout yet, but `not_for` does.
