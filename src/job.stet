@@ -209,6 +209,10 @@ fn barring_tags(inserts: [Insert], names: [Text]) -> List<Size> {
   for name in names {
     tag = inserts.find_where(insert => insert.name == name)
       else fail BadJob { message: "the mix names an unknown insert, {name}" }
+    if inserts[tag].to is :everyone {
+      fail BadJob { message: "the mix's not_for names an insert that goes to everyone, {name}" }
+    }
+
     tags.push_unique(tag)
   }
 
@@ -234,6 +238,13 @@ fn MixOptions.members(self, layouts: [Layout], inserts: [Insert]) -> Mix {
 
   claim if succeeds {
     every at, fallback in @fallbacks { fallback.describes(result[at + 1], inserts) }
+  }
+
+  // Nobody needs a tag for an insert that goes to everyone, so a bar on one could miss them all.
+  claim if succeeds {
+    every member in result {
+      every tag in member.not_for { tag < inserts.size and inserts[tag].to is :tagged }
+    }
   }
 
   var members: List<Member> = [Member { layout: mixed_layout(layouts, @house) }]

@@ -67,13 +67,14 @@ fn mix_of(house: Str, fallbacks: Str) -> Text {
 test "a mix names candidates and inserts" {
   fallbacks = """
     \{ "layout": "slip" },
-    \{ "layout": "compact,scale=90,row_padding=4", "min_saving": 0.2, "not_for": ["app", "loan"] }
+    \{ "layout": "compact,scale=90,row_padding=4", "min_saving": 0.2,
+      "not_for": ["loan", "overdraft"] }
     """
   job = parse(demo.replace(`"layouts"`, mix_of("current", fallbacks)))
   expect job.mix == [
     Member { layout: job.layouts[0] },
     Member { layout: job.layouts[5] },
-    Member { layout: job.layouts[4], min_saving: 0.2, not_for: [3, 2] },
+    Member { layout: job.layouts[4], min_saving: 0.2, not_for: [2, 1] },
   ]
   expect Job { ..job, mix: none } == parse(demo)
 }
@@ -86,6 +87,11 @@ test "a mistake in a mix is refused" {
       "current",
       `{ "layout": "slip", "not_for": ["lone"] }`,
       "the mix names an unknown insert, lone",
+    ),
+    (
+      "current",
+      `{ "layout": "slip", "not_for": ["loan", "app"] }`,
+      "the mix's not_for names an insert that goes to everyone, app",
     ),
     ("slip", `{ "layout": "slip" }`, "the mix uses the layout slip more than once"),
     (

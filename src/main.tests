@@ -541,6 +541,18 @@ test "a bad mix is refused by every command" with scenarios {
   })
 }
 
+test "every command refuses a not_for that names an insert for everyone" with scenarios {
+  with_mix(() => {
+    terms = `"inserts": [{ "name": "terms", "kind": "notice", "grams": 1 }, `
+    job = mixed_job.replace(`"inserts": [`, terms)
+    write_file("job", job.replace(`["overdraft"]`, `["overdraft", "terms"]`))
+    command =
+      each("compare job mailing", "mix job mailing", "manifest job mailing", "pages job mailing A")
+    expect run_command(command)
+      == refused(2, "job: the mix's not_for names an insert that goes to everyone, terms")
+  })
+}
+
 test "a job with no mix can't be mixed" with scenarios {
   with_demo(() => {
     command =

@@ -177,7 +177,7 @@ class Mix:
         self.trial, self.layouts = trial, layouts
         self.options = {"house": layouts[0]["name"], "fallbacks": [
             {"layout": layout["name"], "min_saving": rng.choice([0, 1, 2, 9]),
-             "not_for": rng.sample(["loan", "terms", "tax"], rng.choice([0, 0, 1, 2]))}
+             "not_for": rng.sample(["loan", "arrears", "tax"], rng.choice([0, 0, 1, 2]))}
             for layout in layouts[1:]]}
         self.costs = {which: dict(self.costs_of(which)) for which in trial.copies}
         self.chosen = {which: model.choose(self.options, trial.statements[which][0], costs)
