@@ -11,6 +11,7 @@ pub type Grams = Decimal(3)
 pub type Price = Money where 0 <= it <= 1_000_000
 pub type Weight = Grams where 0.001 <= it <= 1_000_000
 pub type Thickness = Int where 1 <= it <= 1_000_000  // This is counted in sheets.
+pub type InsertLimit = Int where 0 <= it <= 1000
 
 // A sum of prices, in Money's units. A mailing at the highest prices would overflow a Money.
 pub type Amount = distinct i128
@@ -23,6 +24,7 @@ pub data Band { up_to_grams: Weight, price: Price }
 pub data Envelope {
   name: Text,
   max_sheets: Thickness,
+  max_inserts: InsertLimit? = none,
   grams: Weight,
   price: Price,
   postage: List<Band>,
@@ -41,7 +43,7 @@ pub data Insert {
   sheets: Thickness = 1,
 }
 
-pub Envelope is Json
+pub Envelope is Json { null_is_none = false }
 pub Insert is Json
 
 fn is_rising(bands: [Band]) -> Bool {
@@ -70,6 +72,11 @@ fn Envelope.postage_for(self, grams: Grams) -> Price? {
   @postage.first_where(band => grams <= band.up_to_grams)?.price
 }
 
+// Each insert takes one place, however thick it is.
+fn Envelope.has_places_for(self, inserts: [Insert]) -> Bool {
+  @max_inserts is not some(limit) or inserts.size <= limit
+}
+
 // What goes into one envelope.
 pub data Contents { sheets: Size, sheet_grams: Weight, inserts: List<Insert> }
 
@@ -86,10 +93,16 @@ spec fn milligrams(envelope: Envelope, contents: Contents) -> Int {
     + contents.inserts.sum(insert => insert.grams.units)
 }
 
-// Says that the envelope has room and a postage band for these inserts and one sheet.
+// The claims use this, and not the code's own test.
+spec fn is_over_limit(envelope: Envelope, inserts: [Insert]) -> Bool {
+  envelope.max_inserts is some(limit) and inserts.size > limit
+}
+
+// Says that the envelope has room, places and a postage band for these inserts and one sheet.
 pub spec fn can_carry(envelope: Envelope, sheet_grams: Weight, inserts: [Insert]) -> Bool {
   weight = envelope.grams.units + sheet_grams.units + inserts.sum(insert => insert.grams.units)
   1 + inserts.sum(insert => insert.sheets) <= envelope.max_sheets
+    and not is_over_limit(envelope, inserts)
     and any band in envelope.postage { weight <= band.up_to_grams.units }
 }
 
@@ -101,6 +114,7 @@ pub type Piece {
 }
   // No envelope is overfilled, or goes out with the wrong postage.
   claim @contents.sheets + @contents.inserts.sum(insert => insert.sheets) <= @envelope.max_sheets
+  claim if @envelope.max_inserts is some(limit) { @contents.inserts.size <= limit }
   claim is_postage_for(@envelope.postage, milligrams(@envelope, @contents), @postage)
   // Nobody pays more than some band would charge.
   claim every band in @envelope.postage {
@@ -116,6 +130,7 @@ pub fn Piece.grams(self) -> Grams {
 // Says that the envelope has room for this many sheets with these inserts, within this band.
 spec fn fits(envelope: Envelope, band: Band, sheets: Int, like: Contents) -> Bool {
   sheets + like.inserts.sum(insert => insert.sheets) <= envelope.max_sheets
+    and not is_over_limit(envelope, like.inserts)
     and envelope.grams.units
         + sheets * like.sheet_grams.units
         + like.inserts.sum(insert => insert.grams.units)
@@ -124,13 +139,13 @@ spec fn fits(envelope: Envelope, band: Band, sheets: Int, like: Contents) -> Boo
 
 spec fn Piece.cost(self) -> Int { @envelope.price.units + @postage.units }
 
-// Returns none if the contents are too thick or too heavy.
+// Returns none if the contents are too thick or too heavy, or have too many inserts.
 fn Envelope.seal(self, take contents: Contents) -> Piece? {
   claim if result is some(piece) { piece.envelope == self and piece.contents == old contents }
   claim (result is not none)
     == any band in @postage { fits(self, band, old contents.sheets, old contents) }
 
-  if contents.thickness() > @max_sheets { return none }
+  if contents.thickness() > @max_sheets or not @has_places_for(contents.inserts) { return none }
   postage = try @postage_for(@grams + contents.grams())
   Piece { envelope: self, contents, postage }
 }
@@ -155,6 +170,7 @@ fn Envelope.rate(self, band: Band, like: Contents) -> Rate? {
   claim (result is not none) == fits(self, band, 1, like)
   claim if result is some(rate) { is_rate_of(rate, self, band, like) }
 
+  if not @has_places_for(like.inserts) { return none }
   spare_grams = band.up_to_grams - @grams - like.inserts.sum(insert => insert.grams)
   spare_sheets = @max_sheets - like.inserts.sum(insert => insert.sheets)
   sheets = min(spare_sheets, spare_grams.units / like.sheet_grams.units)
@@ -279,7 +295,7 @@ spec fn is_as_good(pieces: [Piece], other: [Piece]) -> Bool {
     or (cost_of(pieces) == cost_of(other) and pieces.size <= other.size)
 }
 
-// Returns this piece with the leaflet in it, if that rides for free.
+// Returns this piece with the leaflet in it, if that has a place and rides for free.
 fn Piece.with_leaflet(self, leaflet: Insert) -> Piece? {
   heavier = try @envelope.seal(Contents { ..@contents, inserts: @contents.inserts + [leaflet] })
   if heavier.postage == @postage { heavier } else { none }
@@ -296,7 +312,7 @@ spec fn only_gained_inserts(after: [Piece], before: [Piece]) -> Bool {
   }
 }
 
-// Puts the leaflet in the first piece that carries it for free, if any does.
+// Puts the leaflet in the first piece that has a place for it and carries it for free, if any does.
 fn offer(edit pieces: List<Piece>, leaflet: Insert) {
   claim only_gained_inserts(pieces, old pieces)
   claim every insert: Insert {

@@ -19,8 +19,12 @@ const flat = Envelope {
 fn notice(name: Str, grams: Weight) -> Insert { Insert { name, kind: :notice, grams } }
 fn leaflet(name: Str, grams: Weight) -> Insert { Insert { name, kind: :leaflet, grams } }
 
-fn packed(sheets: Size, take inserts: List<Insert> = []) -> Text? {
-  pieces = try pack([flat, letter], Contents { sheets, sheet_grams: 5, inserts })
+fn packed(
+  sheets: Size,
+  take inserts: List<Insert> = [],
+  envelopes: [Envelope] = [flat, letter],
+) -> Text? {
+  pieces = try pack(envelopes, Contents { sheets, sheet_grams: 5, inserts })
   pieces.map(described).join(", ")
 }
 
@@ -64,6 +68,34 @@ test "notices that no envelope can carry are refused, and not left out" {
   expect packed(1, [Insert { ..notice("terms", 1), sheets: 20 }]) is none
 }
 
+fn limited(envelope: Envelope, max_inserts: InsertLimit) -> Envelope {
+  Envelope { ..envelope, max_inserts }
+}
+
+test "each insert takes one place, and one that stays out takes none" {
+  two = [limited(letter, 2)]
+  (thick, light) = (Insert { ..leaflet("thick", 1), sheets: 3 }, [leaflet("a", 1), leaflet("b", 1)])
+  expect packed(1, [thick] + light, two) == "letter 1+thick+a 0.5"
+  expect packed(4, [thick] + light, two) == "letter 4+a+b 0.8"
+  expect packed(1, [leaflet("heavy", 11)] + light, two) == "letter 1+a+b 0.5"
+  expect packed(1, light, [flat, limited(letter, 0)]) == "letter 1 0.5"
+}
+
+test "a notice gets a place ahead of the leaflets that are listed before it" {
+  inserts = [leaflet("a", 1), leaflet("b", 1), notice("terms", 1)]
+  expect packed(1, inserts, [limited(letter, 2)]) == "letter 1+terms+a 0.5"
+}
+
+test "notices go in an envelope that has places for them all, or else nothing is sent" {
+  notices = [notice("terms", 1), notice("tax", 1)]
+  expect packed(1, notices, [flat, limited(letter, 1)]) == "flat 1+terms+tax 1.5"
+  expect packed(each(1, 30), notices, [limited(flat, 1), limited(letter, 1)]) is none
+
+  // Only the first envelope of a split needs those places.
+  expect packed(21, notices, [limited(flat, 0), limited(letter, 2)])
+    == "letter 4+terms+tax 0.8, flat 17 1.5"
+}
+
 fn any_grams(most: Int) -> Weight { Grams.units(1000 * (1 + Sim.below(most))) }
 
 fn any_envelope(name: Str) -> Envelope {
@@ -80,6 +112,7 @@ fn any_envelope(name: Str) -> Envelope {
   Envelope {
     name,
     max_sheets: 1 + Sim.below(9),
+    max_inserts: if Sim.below(2) == 0 { none } else { Sim.below(4) },
     grams: any_grams(3),
     price: Money.units(Sim.below(3)),
     postage,
@@ -95,6 +128,7 @@ fn model_postage(envelope: Envelope, contents: Contents) -> Money? {
   }
 
   if sheets > envelope.max_sheets { return none }
+  if envelope.max_inserts is some(limit) and contents.inserts.size > limit { return none }
   for band in envelope.postage {
     if grams <= band.up_to_grams { return band.price }
   }

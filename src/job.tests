@@ -54,6 +54,18 @@ test "a mistake in the job is refused" {
   expect refusal(`"up_to_grams": 50,`, `"up_to_grams": 20,`) == not_rising
 }
 
+fn with_limit(value: Str) -> Text { "\"max_inserts\": {value}, \"max_sheets\": 60" }
+
+test "max_inserts is a whole number from 0 to 1,000, or is left out" {
+  for limit in [0, 1000] {
+    job = parse(demo.replace(`"max_sheets": 60`, with_limit("{limit}")))
+    expect job.envelopes[0].max_inserts is none and job.envelopes[1].max_inserts == limit
+  }
+
+  bad = each("-1", "1001", "99999999999999999999", "2.5", `"4"`, "true", "null", "[4]")
+  expect refusal(`"max_sheets": 60`, with_limit(bad)).starts_with(`"envelopes[1].max_inserts": `)
+}
+
 test "a layout's name can have 200 bytes, before `vary` adds to it" {
   longest = each("n".repeat(200), "é".repeat(100))
   expect refusal("compact", longest) == "accepted"
