@@ -560,3 +560,173 @@ test "a job with no mix can't be mixed" with scenarios {
     expect run_command(command) == refused(2, "the job has no mix")
   })
 }
+
+const terms_and_overdraft = """
+  \{ "name": "terms", "kind": "notice", "grams": 1 },
+  \{ "name": "overdraft", "kind": "notice", "grams": 1, "to": "tagged" }
+  """
+
+const three_leaflets = """
+  \{ "name": "loan", "kind": "leaflet", "grams": 2, "to": "tagged", "sheets": 2 },
+  \{ "name": "card", "kind": "leaflet", "grams": 1 },
+  \{ "name": "app", "kind": "leaflet", "grams": 1 }
+  """
+
+fn limited_letter(max_inserts: Int) -> Text {
+  """
+    \{ "name": "letter", "max_sheets": 20, "max_inserts": {max_inserts}, "grams": 4, "price": 0.03,
+      "postage": [\{ "up_to_grams": 20, "price": 0.6 }, \{ "up_to_grams": 54, "price": 0.85 }] }
+    """
+}
+
+const open_flat = """
+  \{ "name": "flat", "max_sheets": 60, "grams": 15, "price": 0.1,
+    "postage": [\{ "up_to_grams": 200, "price": 1.5 }] }
+  """
+
+fn inserting_job(envelopes: [Text], inserts: [Str]) -> Text {
+  """
+    \{ "layouts": [\{ "name": "current", "first_page": 100, "later_pages": 100,
+                    "sheet_grams": 5, "sheet_price": 0.01 }],
+      "envelopes": [{envelopes.join(", ")}], "inserts": [{inserts.join(", ")}] }
+    """
+}
+
+// Adds a layout that takes two entries to a page, as a fallback.
+fn with_tight_fallback(job: Str) -> Text {
+  job.replace(
+    "0.01 }],",
+    """
+      0.01 }, \{ "name": "tight", "first_page": 190, "later_pages": 190,
+                "sheet_grams": 5, "sheet_price": 0.01 }],
+      "mix": \{ "house": "current",
+               "fallbacks": [\{ "layout": "tight", "min_saving": 0.2, "not_for": ["overdraft"] }] },
+      """,
+  )
+}
+
+test "the first leaflets that ride for free take the places, and are counted" with scenarios {
+  with_demo(() => {
+    catalog = `{ "name": "catalog", "kind": "leaflet", "grams": 12, "to": "tagged" }`
+    job = inserting_job([limited_letter(3)], [terms_and_overdraft, catalog, three_leaflets])
+    write_file("job", job)
+    write_file("mailing", long_statements([
+      ("A", 1),
+      ("B +overdraft", 1),
+      ("C +loan", 1),
+      ("D +catalog", 1),
+      ("E +catalog", 4),
+      ("F", 3),
+    ]))
+    expect run_command("manifest job mailing") == printed("""
+      statement,pages,piece,envelope,sheets,grams,postage,notices,leaflets
+      A,1,1,letter,1,12.000,0.6000,terms,card app
+      B,1,1,letter,1,12.000,0.6000,terms overdraft,card
+      C,1,1,letter,1,13.000,0.6000,terms,loan card
+      D,1,1,letter,1,12.000,0.6000,terms,card app
+      E,4,1,letter,4,38.000,0.8500,terms,catalog card
+      F,3,1,letter,3,20.000,0.6000,terms,
+      """)
+    expect run_command("compare job mailing") == printed("""
+      6 statements under 1 layout
+
+      layout   pages  sheets  envelopes  materials  postage  cost  saving
+      current     11      11          6       0.29     3.85  4.14    0.00
+
+      Best: current
+        envelope  letter     6
+        notice    terms      6
+        notice    overdraft  1
+        leaflet   catalog    1
+        leaflet   loan       1
+        leaflet   card       5
+        leaflet   app        2
+      """)
+  })
+}
+
+test "each envelope of a split has its own limit" with scenarios {
+  with_demo(() => {
+    write_file("job", inserting_job([limited_letter(2)], [terms_and_overdraft, three_leaflets]))
+    input = long_statements([("A", 11), ("B +overdraft +loan", 11)])
+    expect run_command("manifest job - --layout current", input: input) == printed("""
+      statement,pages,piece,envelope,sheets,grams,postage,notices,leaflets
+      A,11,1,letter,9,51.000,0.8500,terms,card
+      A,11,2,letter,2,15.000,0.6000,,app
+      B,11,1,letter,9,51.000,0.8500,terms overdraft,
+      B,11,2,letter,2,17.000,0.6000,,loan card
+      """)
+  })
+}
+
+test "an envelope can have no places, or no limit" with scenarios {
+  with_demo(() => {
+    write_file("job", inserting_job([limited_letter(0), open_flat], [three_leaflets]))
+    input = long_statements([("A +loan", 1), ("B +loan", 11)])
+    expect run_command("manifest job -", input: input) == printed("""
+      statement,pages,piece,envelope,sheets,grams,postage,notices,leaflets
+      A,1,1,letter,1,9.000,0.6000,,
+      B,11,1,flat,11,74.000,1.5000,,loan card app
+      """)
+  })
+}
+
+test "a mix keeps to the limits" with scenarios {
+  with_demo(() => {
+    flat = open_flat.replace("60,", `60, "max_inserts": 3,`)
+    job = inserting_job([limited_letter(2), flat], [terms_and_overdraft, three_leaflets])
+    write_file("job", with_tight_fallback(job))
+    input = long_statements([("A", 1), ("B +loan", 4), ("C +overdraft", 4), ("D +loan", 22)])
+    expect run_command("manifest job - --mix", input: input) == printed("""
+      statement,pages,piece,envelope,sheets,grams,postage,notices,leaflets,layout
+      A,1,1,letter,1,11.000,0.6000,terms,card,current
+      B,2,1,letter,2,17.000,0.6000,terms,loan,tight
+      C,4,1,letter,4,26.000,0.8500,terms overdraft,,current
+      D,22,1,flat,22,129.000,1.5000,terms,loan card,current
+      """)
+    expect run_command("mix job -", input: input) == printed("""
+      4 statements under 2 layouts
+
+      layout   statements  rescued  pages  sheets  envelopes  materials  postage  cost  saving
+      current           3        0     27      27          3       0.43     2.95  3.38    0.00
+      tight             1        0      2       2          1       0.05     0.60  0.65    0.27
+      total             4        0     29      29          4       0.48     3.55  4.03    0.27
+
+      Supplies:
+        envelope  letter     3
+        envelope  flat       1
+        notice    terms      4
+        notice    overdraft  1
+        leaflet   loan       2
+        leaflet   card       2
+        leaflet   app        0
+      """)
+  })
+}
+
+test "a limit never keeps a notice out" with scenarios {
+  with_demo(() => {
+    inserts: List<Str> = [three_leaflets, terms_and_overdraft]
+    write_file("job", inserting_job([limited_letter(1), open_flat], inserts))
+    write_file("mailing", long_statements([("A", 1), ("B +overdraft", 1)]))
+    expect run_command("manifest job mailing") == printed("""
+      statement,pages,piece,envelope,sheets,grams,postage,notices,leaflets
+      A,1,1,letter,1,10.000,0.6000,terms,
+      B,1,1,flat,1,24.000,1.5000,terms overdraft,card app
+      """)
+
+    write_file("job", with_tight_fallback(inserting_job([limited_letter(1)], inserts)))
+    expect run_command("manifest job mailing") == refused(1, "every layout is ruled out")
+    expect run_command("manifest job mailing --layout current")
+      == refused(1, "current: no envelope can carry one sheet and the notices, in B")
+    expect run_command("manifest job mailing --mix") == refused(1, "the mix has no layout for B")
+  })
+}
+
+test "a max_inserts that's out of range is bad input" with scenarios {
+  with_demo(() => {
+    write_file("job", inserting_job([limited_letter(1001)], [three_leaflets]))
+    expect run_command("compare job -", input: "A | 10: 90\n")
+      == refused(2, `job: "envelopes[0].max_inserts": must be 0 to 1000`)
+  })
+}
