@@ -3,8 +3,6 @@ import ./pages
 import ./samples
 import ./statements { Statement }
 
-const demo: [u8] = embed "../demo/job.json"
-
 fn reject(edit rejects: Rejects, position: Size) {
   rejects = Rejects { count: rejects.count + 1, first: rejects.first else position }
 }
@@ -64,7 +62,7 @@ fn any_layout(geometry: pages.Geometry) -> jobs.Layout {
 }
 
 fn any_job(geometries: [pages.Geometry]) -> Job {
-  Job { ..jobs.parse(demo), rules: samples.any_rules(), layouts: geometries.map(any_layout) }
+  Job { ..samples.any_job(), layouts: geometries.map(any_layout) }
 }
 
 fn expect_plain_totals(job: Job, statement_count: Size) {

@@ -3,8 +3,6 @@ import ./pages
 import ./samples
 import ./statements { Statement }
 
-const demo: [u8] = embed "../demo/job.json"
-
 // Takes one statement at a time through the plain paginator.
 fn plain_rows(job: Job, layouts: Layouts, all: [Statement]) -> Text? {
   var writer = csv.Writer.for_programs(',', line_ending: :lf)
@@ -45,7 +43,7 @@ fn expect_plain_rows(job: Job, layouts: Layouts, all: [Statement]) {
 }
 
 test "the rows match those of one statement at a time" (_run: u16) {
-  job = Job { ..jobs.parse(demo), rules: samples.any_rules() }
+  job = samples.any_job()
   layout = Layout {
     ..job.layouts[0],
     geometry: sim.one_of([

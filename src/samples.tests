@@ -54,9 +54,19 @@ pub fn any_tags(job: Job) -> List<Size> {
   List.filled_by(Sim.below(3), _ => Size(Sim.below(job.inserts.size)))
 }
 
+// The demo's envelopes may have too few places for its leaflets, or even for its notices.
+pub fn any_job() -> Job {
+  var job = Job { ..jobs.parse(demo), rules: any_rules() }
+  for edit envelope in job.envelopes {
+    if Sim.below(2) == 0 { envelope.max_inserts = Sim.below(4) }
+  }
+
+  job
+}
+
 // Costs often tie, and the heaviest sheet is too heavy to go with the demo's overdraft notice.
 pub fn any_mix() -> (Job, Mix) {
-  job = Job { ..jobs.parse(demo), rules: any_rules() }
+  job = any_job()
   mix = List.filled_by(1 + Sim.below(6), at => Member {
     layout: Layout {
       name: sim.one_of(["plain", "with,comma", "\"quoted"]) + "{at}",

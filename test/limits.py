@@ -2,7 +2,8 @@
 """Runs awkward mailings through the built program, $PROGRAM, and checks all that it prints.
 
 Each is large enough to fill the pools on every core. Between them they have heights up to the
-limits, layouts that are ruled out for either reason, split statements, mixes and bad lines.
+limits, layouts that are ruled out for either reason, split statements, limits on inserts, mixes
+and bad lines.
 """
 import collections
 import functools
@@ -30,6 +31,8 @@ def envelope(name, max_sheets, grams, price, bands):
 # Prices and weights are whole, so that the model's sums are exact.
 ENVELOPES = [envelope("letter", 5, 4, 1, [(20, 6), (30, 8), (50, 8)]),
              envelope("flat", 12, 15, 2, [(40, 7), (100, 21)])]
+# Two notices need the flat, and three leave it no place for a leaflet.
+LIMITED = [ENVELOPES[0] | {"max_inserts": 1}, ENVELOPES[1] | {"max_inserts": 3}]
 INSERTS = [{"name": name, "kind": kind, "to": to, "grams": grams, "sheets": sheets}
            for name, kind, to, grams, sheets in [
                ("loan", "leaflet", "tagged", 6, 2), ("terms", "notice", "everyone", 2, 1),
@@ -38,15 +41,17 @@ INSERTS = [{"name": name, "kind": kind, "to": to, "grams": grams, "sheets": shee
 
 # Each has the rows' heights, then the later pages', the paddings, the gaps and the keep rules. The
 # second straddles the tallest pages that are counted backward, and the third goes up to the limits.
+# The last has envelopes of its own.
 WORLDS = [
     ([1, 2, 3, 4, 5], [9, *range(24, 60, 2)], [0, 2], [0, 3], (2, 3)),
     ([1, 40, 999, 5000, 9999], [17_000, 28_000, 29_999, 30_000], [0, 1000], [2767, 2768], (1, 1)),
     ([1, 9999, 10_000, 19_000, 30_000], [20_000, 29_999, 30_000], [0, 1000], [0, 30_000], (1, 1)),
     ([45, 45, 80, 115, 700], [2400, 6000, 9000, 12_000, 16_000], [0, 9], [80, 16_767], (20, 20)),
+    ([1, 2, 3, 4, 5], [9, 24, 30, 40, 58], [0, 2], [0, 3], (2, 3), LIMITED),
 ]
 
 
-def any_job(rng, later_pages, paddings, gaps, keep):
+def any_job(rng, later_pages, paddings, gaps, keep, envelopes=ENVELOPES):
     layouts = []
     for later, padding, gap, scale in itertools.product(later_pages, paddings, gaps, [100, 50]):
         for first in [rng.choice([0, later]), rng.randrange(min(later * 5 // 4, 30_000))]:
@@ -58,7 +63,7 @@ def any_job(rng, later_pages, paddings, gaps, keep):
             })
     rng.shuffle(layouts)
     return {"rules": {"keep_with_heading": keep[0], "keep_with_total": keep[1]},
-            "layouts": layouts, "envelopes": ENVELOPES, "inserts": INSERTS}
+            "layouts": layouts, "envelopes": envelopes, "inserts": INSERTS}
 
 
 def any_section(rng, heights, most_entries):

@@ -2,6 +2,7 @@
 
 A statement is its tags and its sections, and a section is its heading, entries and total or None.
 """
+import math
 from dataclasses import dataclass, replace
 
 DEFAULTS = {"row_padding": 0, "section_gap": 0, "scale": 100, "duplex": False}
@@ -54,6 +55,8 @@ class Piece:
     def postage(self):
         """Returns None if the envelope is overfilled or too heavy."""
         if self.sheets + sum(each["sheets"] for each in self.inserts) > self.envelope["max_sheets"]:
+            return None
+        if len(self.inserts) > self.envelope.get("max_inserts", math.inf):
             return None
         bands = self.envelope["postage"]
         return next((band["price"] for band in bands if self.grams() <= band["up_to_grams"]), None)

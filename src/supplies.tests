@@ -1,0 +1,47 @@
+import sim
+import ./comparison
+import ./mailing as mailings { Mailing }
+import ./manifest
+import ./mix as mixes { Layouts }
+import ./mix_summary
+import ./samples
+import ./statements { Statement }
+
+// Counts what a manifest's text lists, and checks each row against its envelope's limit.
+fn listed_supplies(job: Job, layouts: Layouts, mailing: Mailing) -> Supplies? {
+  prepared = try manifest.prepare(job, layouts, mailing)
+  var listed = Supplies(job)
+  for row in prepared.rows(prepared.parts).utf8_lossy().lines() {
+    cells = row.split(',').list()
+    kind = job.envelopes.find_where(each => each.name == cells[3]) else panic("it's the job's")
+    names = cells[7].words().list() + cells[8].words().list()
+    if job.envelopes[kind].max_inserts is some(limit) { expect names.size <= limit }
+
+    listed.envelopes[kind] += 1
+    for at, insert in job.inserts {
+      listed.inserts[at] += names.count(name => name == insert.name)
+    }
+  }
+
+  listed
+}
+
+test "the supplies are those in the manifest, whose rows keep to their limits" (_run: u16) {
+  (base, mix) = samples.any_mix()
+  job = Job { ..base, layouts: Layouts.mixed(mix).list() }
+  all = List.filled_by(Sim.below(40), _ => Statement {
+    ..samples.any_statement(5),
+    tags: samples.any_tags(job),
+  })
+
+  sendable = all.filter(statement => mixes.choose_for(job, mix, statement) is not none)
+  text = samples.written(sendable, job.insert_names())
+  mailing = Mailing.in_memory(text.bytes, sim.one_of([100_000, 300]))
+  expect listed_supplies(job, :mixed(mix), mailing)
+    == mix_summary.summarize(job, mix, mailing).supplies
+
+  found = comparison.compare(job, mailing)
+  if comparison.ranking(found.totals).first() is some(best) {
+    expect listed_supplies(job, :one(job.layouts[best]), mailing) == found.supplies
+  }
+}
