@@ -297,6 +297,8 @@ spec fn is_as_good(pieces: [Piece], other: [Piece]) -> Bool {
 
 // Returns this piece with the leaflet in it, if that has a place and rides for free.
 fn Piece.with_leaflet(self, leaflet: Insert) -> Piece? {
+  claim (result is not none) == @can_take(leaflet)
+
   heavier = try @envelope.seal(Contents { ..@contents, inserts: @contents.inserts + [leaflet] })
   if heavier.postage == @postage { heavier } else { none }
 }
@@ -312,11 +314,26 @@ spec fn only_gained_inserts(after: [Piece], before: [Piece]) -> Bool {
   }
 }
 
+// Says that the piece has a place and room for the leaflet, at the same postage.
+spec fn Piece.can_take(self, leaflet: Insert) -> Bool {
+  heavier = Contents { ..@contents, inserts: @contents.inserts + [leaflet] }
+  any band in @envelope.postage {
+    band.price <= @postage and fits(@envelope, band, heavier.sheets, heavier)
+  }
+}
+
 // Puts the leaflet in the first piece that has a place for it and carries it for free, if any does.
 fn offer(edit pieces: List<Piece>, leaflet: Insert) {
   claim only_gained_inserts(pieces, old pieces)
   claim every insert: Insert {
     copies_sent(pieces, insert) <= copies_sent(old pieces, insert) + Int(insert == leaflet)
+  }
+
+  claim every at, was in old pieces {
+    is_first = was.can_take(leaflet)
+      and every earlier in (old pieces)[..at] { not earlier.can_take(leaflet) }
+    pieces[at].contents.inserts
+      == if is_first { was.contents.inserts + [leaflet] } else { was.contents.inserts }
   }
 
   for at in 0..pieces.size {
