@@ -12,7 +12,7 @@ fn plain_totals(job: Job, layout: jobs.Layout, mailing: [Statement]) -> (Totals,
   var totals = Totals {}, needed = Supplies(job), next_position = 0
   for statement in mailing {
     position = next_position
-    next_position += samples.written([statement], job.insert_names()).size + 1
+    next_position += samples.written([statement], job.insert_names()).size
     laid_out = pages.paginate(statement, job.rules, layout.geometry) else {
       reject(edit totals.unprintable, position)
       continue

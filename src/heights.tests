@@ -23,7 +23,7 @@ fn read_lines(lines: [Text]) -> List<List<u16>?> {
 fn expect_plain_rows(lines: [Text]) {
   for at, found in read_lines(lines) {
     if found is some(rows) {
-      expect rows == samples.flat(statements.parse(lines[at], [])[0]).rows
+      expect rows == samples.flat(statements.parse("{lines[at]}\n", [])[0]).rows
     }
   }
 }

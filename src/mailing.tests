@@ -17,9 +17,9 @@ test "a byte-order mark in front of any line changes nothing that's read" (_run:
   lines = List.filled_by(1 + Sim.below(6), _ => sim.one_of([
     "a | 90: 45 45", "b | 90: 45 80\r", "  Zoë +loan | 1: 2", "# January", "", "\r", "c | 9: 0",
   ]))
-  text = lines.map(line => sim.one_of(["", "\u{feff}"]) + line).join("\n")
+  text = lines.map(line => sim.one_of(["", "\u{feff}"]) + line).join("\n") + "\n"
   mailing = Mailing.in_memory(text.bytes, 1 + Sim.below(60))
-  unmarked = statements.parse(lines.join("\n"), names) catch bad {
+  unmarked = statements.parse(lines.join("\n") + "\n", names) catch bad {
     BadLine { line, column, problem } = bad
     expect statements.parse(text, names) fails BadLine { line, column, problem }
     expect samples.scanned(mailing, names) fails BadLine { line, column, problem }
@@ -40,7 +40,7 @@ test "a byte-order mark in front of any line changes nothing that's read" (_run:
 }
 
 test "a line can be longer than many chunks" {
-  text = "a | 1: 2\nb | 1:{" 45".repeat(7000)}\nc | 3: 4"
+  text = "a | 1: 2\nb | 1:{" 45".repeat(7000)}\nc | 3: 4\n"
   expect samples.scanned(Mailing.in_memory(text.bytes, 2000), names)
     == statements.parse(text, names).map(samples.flat)
 }
@@ -52,7 +52,7 @@ test "statements with one id are found in order" {
 }
 
 test "ids are found by their positions, in order" {
-  mailing = Mailing.in_memory("b | 1: 1\nc | 2: 2\n\u{feff} a | 3: 3\nb|4:4".bytes, each(1..40))
+  mailing = Mailing.in_memory("b | 1: 1\nc | 2: 2\n\u{feff} a | 3: 3\nb|4:4\n".bytes, each(1..40))
   expect mailing.ids_at(names, [0, 21, 31]).join("") == "b\na\nb\n"
 }
 

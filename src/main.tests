@@ -28,7 +28,7 @@ test "pages shows the breaks" with scenarios {
       page 2  1260 of 2400  section 2: heading again, entries 15-16, total
                             section 3: heading, entries 1-2
       """)
-    expect run_command("pages job - x --layout slip", input: "x | 5: 5") == printed("""
+    expect run_command("pages job - x --layout slip", input: "x | 5: 5\n") == printed("""
       x under slip
       page 1     0 of 0  no rows
       page 2  10 of 800  section 1: heading, entry 1
@@ -46,7 +46,7 @@ test "bad input exits with 2" with scenarios {
       == refused(2, "the mailing has no statement x")
     expect run_command("pages job mailing A-1001 --layout wide")
       == refused(2, "the job has no layout named wide")
-    expect run_command("pages job - x --layout slip", input: "\nx +overdaft | 5: 5")
+    expect run_command("pages job - x --layout slip", input: "\nx +overdaft | 5: 5\n")
       == refused(2, "-:2:4: the job has no insert with this name")
     expect run_command("pages mailing job x --layout slip").exit_code == 2
   })
@@ -82,7 +82,7 @@ test "compare ranks the demo's layouts" with scenarios {
 
 test "there's no saving to show if the first layout is ruled out" with scenarios {
   with_demo(() => {
-    expect run_command("compare job -", input: "x | 100: 2400").stdout.contains("0.66       -\n")
+    expect run_command("compare job -", input: "x | 100: 2400\n").stdout.contains("0.66       -\n")
   })
 }
 
@@ -113,7 +113,7 @@ test "manifest lists each envelope" with scenarios {
       A-1004,3,1,letter,2,30.500,0.8500,terms overdraft,loan app
       A-1005,5,1,letter,3,24.500,0.8500,terms,app
       """)
-    expect run_command("manifest job - --layout slip", input: "a,b | 1: 1{" 700".repeat(60)}")
+    expect run_command("manifest job - --layout slip", input: "a,b | 1: 1{" 700".repeat(60)}\n")
       == printed("""
         statement,pages,piece,envelope,sheets,grams,postage,notices,leaflets
         "a,b",61,1,flat,59,117.800,2.1000,terms,
@@ -134,14 +134,14 @@ test "there's no manifest for a layout that's ruled out" with scenarios {
   with_demo(() => {
     expect run_command("manifest job mailing --layout slip")
       == refused(1, "slip: rows that must stay together don't fit on a page, in A-1002 and 1 more")
-    expect run_command("manifest job -", input: "x | 9: 9000")
+    expect run_command("manifest job -", input: "x | 9: 9000\n")
       == refused(1, "every layout is ruled out")
   })
 }
 
 test "a comment can't hide the statements that follow it" with scenarios {
   with_demo(() => {
-    expect run_command("manifest job -", input: "# January\ra | 9: 9\rb | 9: 9\r")
+    expect run_command("manifest job -", input: "# January\ra | 9: 9\rb | 9: 9\r\n")
       == refused(2, "-:1:10: expected a line feed after this carriage return")
   })
 }
@@ -202,7 +202,7 @@ test "joined files can each begin with a byte-order mark" with scenarios {
       B-1 under current
       page 1  100 of 100  section 1: heading, entry 1
       """)
-    expect run_command("manifest job - --layout current", input: "A | 10: 90\n\u{feff}B | 10: 91")
+    expect run_command("manifest job - --layout current", input: "A | 10: 90\n\u{feff}B | 10: 91\n")
       == refused(1, "current: rows that must stay together don't fit on a page, in B")
   })
 }
@@ -372,7 +372,8 @@ const mixed_job: Str = """
       \{ "layout": "tight,scale=80", "min_saving": 0.26, "not_for": ["overdraft"] }] } }
   """
 
-const some_too_tall = "A | 10: 30 30 30\nTALL-2 | 10: 200\nB | 10: 110\nTALL-1 +overdraft | 10: 140"
+const some_too_tall =
+  "A | 10: 30 30 30\nTALL-2 | 10: 200\nB | 10: 110\nTALL-1 +overdraft | 10: 140\n"
 
 fn with_mix(scene: fn()) {
   mailing = """
@@ -384,6 +385,7 @@ fn with_mix(scene: fn()) {
     F | 10: 140
     G | 10:{" 30".repeat(25)}
     H +overdraft | 10:{" 30".repeat(25)}
+
     """
   scenarios.run(main, autostart: false, files: [("job", mixed_job), ("mailing", mailing)], scene)
 }

@@ -39,7 +39,7 @@ test "a layout has to be able to mail a statement as well as paginate it" {
   heavy = Layout { ..job.layouts[0], sheet_grams: 480, sheet_price: 0 }
   mix: Mix = [Member { layout: heavy }, Member { layout: job.layouts[5], min_saving: 1000 }]
   all = statements.parse(
-    "a | 9: 9\nb +overdraft | 9: 9\nc | 9: 900\nd +overdraft | 9: 900",
+    "a | 9: 9\nb +overdraft | 9: 9\nc | 9: 900\nd +overdraft | 9: 900\n",
     job.insert_names(),
   )
   expect all.map(statement => choose_for(job, mix, statement)) == [0, 1, 0, none]

@@ -41,7 +41,7 @@ fn plain_summary(job: Job, mix: Mix, all: [Statement]) -> Summary {
       summary.unsent.push(position)
     }
 
-    position += line.size + 1
+    position += line.size
   }
 
   summary

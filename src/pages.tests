@@ -2,7 +2,7 @@ import ./samples
 
 // Draws a statement's pages, such as "H e e / e T".
 fn drawn(sections: Str, geometry: Geometry, rules: Rules = Rules {}) -> Text? {
-  pages = try paginate(statements.parse("id | {sections}", [])[0], rules, geometry)
+  pages = try paginate(statements.parse("id | {sections}\n", [])[0], rules, geometry)
   pages.map(page => page.map(row => letter(row.kind)).join(" ")).join(" / ")
 }
 

@@ -93,9 +93,9 @@ pub fn written(all: [Statement], insert_names: [Text]) -> Text {
         if section.total is some(total) { line.add(" = {total}") }
       }
 
-      line
+      line + "\n"
     })
-    .join("\n")
+    .join("")
 }
 
 // All that the scanner says of a statement.

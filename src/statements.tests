@@ -5,7 +5,7 @@ import ./samples
 const names: List<Text> = ["overdraft", "loan"]
 
 test "a line has an id, tags and sections" {
-  expect parse("A-1 +loan | 90: 45 80 = 60 | 70: 30|50:=20", names) == [
+  expect parse("A-1 +loan | 90: 45 80 = 60 | 70: 30|50:=20\n", names) == [
     Statement {
       id: "A-1",
       tags: [1],
@@ -19,7 +19,7 @@ test "a line has an id, tags and sections" {
 }
 
 test "comments, blank lines, CR LF and a byte-order mark are passed over" {
-  text = "\u{feff}# January\r\n\r\n  Zoë\t| 1: 30000\r\n#7 | 1: 1"
+  text = "\u{feff}# January\r\n\r\n  Zoë\t| 1: 30000\r\n#7 | 1: 1\n"
   expect parse(text, names).map(statement => statement.id) == ["Zoë", "#7"]
 }
 
@@ -29,7 +29,7 @@ test "only one byte-order mark is passed over, and only at the very start of a l
   skipped = if at == 0 { "\u{feff}" } else { each("", "\u{feff}") }
 
   // The first line teaches the vector reader the tags.
-  text = "{line}\n{skipped}{line[..at]}\u{feff}{line[at..]}"
+  text = "{line}\n{skipped}{line[..at]}\u{feff}{line[at..]}\n"
   column = at + 1
   expect parse(text, names) fails BadLine { line: 2, column, problem: :stray_mark }
   expect samples.scanned(Mailing.in_memory(text.bytes, each(1, 1000)), names) fails BadLine {
@@ -81,6 +81,7 @@ test "a damaged line is read or refused" (position: u8, new_byte: u8?) {
   var text = copy "A-1 +loan | 90: 45 80 = 60 | 70: 30".bytes
   at = Int(position) % text.size
   if new_byte is some(byte) { text[at] = byte } else { text.truncate(at) }
+  text.push('\n')
   _ = parse(text, names) catch bad {
     expect 1 <= bad.line <= 2 and 1 <= bad.column <= text.size + 1
   }

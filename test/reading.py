@@ -59,7 +59,7 @@ def run_both_ways(lines, command, *options):
     results = []
     for blank in " \t":
         with open("mailing.txt", "wb") as file:
-            file.write("\n".join(lines).replace(" ", blank).encode())
+            file.write("".join(f"{line}\n" for line in lines).replace(" ", blank).encode())
         done = subprocess.run([os.environ["PROGRAM"], command, "job.json", "mailing.txt", *options],
                               capture_output=True)
         results.append((done.returncode, done.stderr, done.stdout))

@@ -45,7 +45,7 @@ for command in compare manifest; do
 done
 
 # A statement of 100,000 sheets is split. A letter takes three of them.
-awk 'BEGIN { printf "long | 2:"; for (row = 0; row < 100000; row++) printf " 8" }' > long.txt
+awk 'BEGIN { printf "long | 2:"; for (row = 0; row < 100000; row++) printf " 8"; print "" }' > long.txt
 expect_exit 0 "$PROGRAM" compare job.json long.txt
 expect_text out 'envelope  letter  33,334'
 expect_exit 0 "$PROGRAM" manifest job.json long.txt
