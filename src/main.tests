@@ -732,3 +732,41 @@ test "a max_inserts that's out of range is bad input" with scenarios {
       == refused(2, `job: "envelopes[0].max_inserts": must be 0 to 1000`)
   })
 }
+
+const export_job: Str = """
+  \{ "layouts": [\{ "name": "current", "first_page": 100, "later_pages": 100,
+                  "sheet_grams": 5, "sheet_price": 0.01 }],
+    "envelopes": [\{ "name": "letter", "max_sheets": 20, "grams": 4, "price": 0.03,
+                    "postage": [\{ "up_to_grams": 20, "price": 0.6 },
+                                \{ "up_to_grams": 54, "price": 0.85 }] }],
+    "inserts": [\{ "name": "terms", "kind": "notice", "grams": 1 },
+                \{ "name": "overdraft", "kind": "notice", "grams": 1, "to": "tagged" },
+                \{ "name": "app", "kind": "leaflet", "grams": 1 }],
+    "mix": \{ "house": "current" } }
+  """
+
+// Tries every command, with a file and with a pipe. The message follows the mailing's name.
+fn expect_bad_mailing(text: Str, message: Str, job: Str = export_job) {
+  scenarios.run(main, autostart: false, files: [("job", job), ("mailing", text)], () => {
+    (name, input) = each(("mailing", ""), ("-", text))
+    command = each(
+      "compare job {name}",
+      "mix job {name}",
+      "manifest job {name}",
+      "manifest job {name} --layout current",
+      "manifest job {name} --mix",
+      "pages job {name} A",
+      "pages job {name} A --layout current",
+      "pages job {name} A --mix",
+    )
+    expect run_command(command, input: input) == refused(2, "{name}:{message}")
+  })
+}
+
+test "a mailing that's cut short is refused, whatever its last line has" with scenarios {
+  last = each("B | 10: 90 90 9", "# end of export", "  ", "B | 10: 90\r", "B +overd", "B | 10:")
+  expect_bad_mailing(
+    "A | 10: 90\n{last}",
+    "2:1: this line doesn't end with a line feed, so the mailing may be cut short",
+  )
+}
