@@ -233,6 +233,11 @@ pub fn Mailing.fold<S, R: Copy + Owned>(
   finish: pure fn(take S) -> R,
   detail: Detail = :rows,
 ) -> List<R> {
+  // Every command reads its statements through here, so none is planned from part of a line.
+  claim every text: List<u8> {
+    if succeeds and @holds(text) { text.is_empty() or text[text.size - 1] == '\n' }
+  }
+
   count = @size.ceil_div(@chunk_bytes)
   with Chunks = Dealer { count } {
     results = cores.map(List.filled(min(cores.count(), count), 0), _ => {

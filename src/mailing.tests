@@ -79,3 +79,28 @@ test "a file that changes once it's open is refused"
   io.open_to_write("mailing").resize(each(9, 30))
   expect samples.scanned(mailing, names) fails io.Error { reason: :changed, .. }
 }
+
+test "wherever a mailing is cut, only whole statements are read from it" (_run: u16) {
+  all = List.filled_by(1 + Sim.below(4), _ => samples.any_statement(3))
+  whole = all
+    .map(statement => {
+      sim.one_of(["", "\u{feff}", " "])
+        + samples.written([statement], names).replace("\n", sim.one_of(["\n", "\r\n"]))
+        + sim.one_of(["", "", "# Zoë\n", "  \n", "\n"])
+    })
+    .join("")
+
+  chunk_bytes = 1 + Sim.below(whole.size)
+  for size in 1..=whole.size {
+    text = whole.bytes[..size]
+    mailing = Mailing.in_memory(text, chunk_bytes)
+    if text.ends_with("\n") {
+      count = text.split('\n').filter(line => line.has('|')).size
+      expect samples.scanned(mailing, names) == all[..count].map(samples.flat)
+    } else {
+      line = text.count(byte => byte == '\n') + 1
+      expect samples.scanned(mailing, names) fails BadLine { line, column: 1, .. }
+      expect statements.parse(text, names) fails BadLine { line, column: 1, .. }
+    }
+  }
+}
