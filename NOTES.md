@@ -26,6 +26,7 @@
     if it were mailed alone under its layout.
 12. No envelope is planned with more inserts than its `max_inserts`.
 13. The supplies that `compare` and `mix` report are exactly those in the matching manifest.
+14. Nothing is planned from a mailing that stops in the middle of a line.
 
 ## Other rules
 - Layouts that cost the same are ranked by fewest sheets, and then in the job's order.
@@ -54,8 +55,9 @@
   is printed as it is, even with an `=` in front that a spreadsheet would take for a formula.
 - A mailing file that changes while it's being read is refused as bad input, if its size or its
   time of modification shows that.
+- A last line with no line feed is reported as that, at column 1, whatever else is wrong with it.
 - A byte-order mark that isn't skipped is refused, even in a comment. It's reported ahead of any
-  other mistake on its line, since it can't be seen and may be the cause.
+  other mistake on a whole line, since it can't be seen and may be the cause.
 - A layout's `name` can have up to 200 bytes, before `vary` adds to it.
 - A mix that leaves out `fallbacks` has none.
 - `not_for` can't name a notice or a leaflet that goes to everyone, even if lines have its tag.

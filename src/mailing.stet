@@ -5,7 +5,7 @@ import cores
 import io
 import ./heights { Detail, margin }
 import ./scanner { BadChunk, Chunk, Scan, Scanner }
-import ./statements { BadLine, Statement }
+import ./statements { BadLine, Mistake, Statement }
 
 // A chunk and its rows stay in the second-level cache.
 const usual_chunk_bytes = 1 << 17
@@ -173,7 +173,7 @@ fn Buffer.read_lines(edit self, mailing: Mailing, from: Size, to: Size) -> (Size
 pub fn Mailing.sample(self) -> Mailing {
   var text = List.filled(min(@size, @chunk_bytes), u8(0))
   @read_into(0, edit text)
-  text.truncate(text.find_last('\n') else 0)
+  text.truncate(text.find_last('\n').map(last => last + 1) else 0)
   Mailing.in_memory(text)
 }
 
@@ -189,6 +189,29 @@ pub fn Mailing.id_at(self, position: Size) -> Text {
   (head.words().first() else panic("the line was read as a statement")).utf8_lossy()
 }
 
+// Returns where the last line starts, if it has no line feed.
+fn Mailing.unfinished_line(self) -> Size? {
+  claim never uses files except [files.read]
+  claim every text: List<u8> {
+    if succeeds and @holds(text) {
+      (result is none) == (text.is_empty() or text[text.size - 1] == '\n')
+    }
+  }
+
+  var start = @size, buffer = List.filled(min(@size, @chunk_bytes), u8(0))
+  while start > 0 {
+    count = min(start, buffer.size)
+    start -= count
+    @read_into(start, edit buffer[..count])
+    if buffer[..count].find_last('\n') is some(last) {
+      start += last + 1
+      break
+    }
+  }
+
+  if start < @size { start } else { none }
+}
+
 // Lines are only counted once there's a mistake to report.
 fn Mailing.locate(self, bad: BadChunk) -> BadLine {
   var line = 1, buffer = Buffer {}
@@ -199,6 +222,18 @@ fn Mailing.locate(self, bad: BadChunk) -> BadLine {
   }
 
   BadLine { line, column: bad.mistake.at + 1, problem: bad.mistake.problem }
+}
+
+// Takes the first bad line that the cores found, once they've finished.
+fn Mailing.fail_if_bad(self, found: BadChunk?) {
+  unfinished = @unfinished_line()
+  @fail_if_changed()
+
+  // Any other mistake in an unfinished line may only be there because it was cut.
+  if found is some(bad) and bad.position != unfinished { fail @locate(bad) }
+  if unfinished is some(position) {
+    fail @locate(BadChunk { position, mistake: Mistake { at: 0, problem: :cut_short } })
+  }
 }
 
 // Deals out the chunks in order. So those before a bad one are all read, and the first is found.
@@ -257,8 +292,7 @@ pub fn Mailing.fold<S, R: Copy + Owned>(
       finish(state)
     })
 
-    @fail_if_changed()
-    if Chunks.refusal() is some(bad) { fail @locate(bad) }
+    @fail_if_bad(Chunks.refusal())
     results
   }
 }

@@ -7,7 +7,7 @@ const names: List<Text> = ["overdraft", "loan"]
 test "each line is read once, wherever the chunks are cut" {
   text = each("\u{feff}", "")
     + "a | 1: 2\r\n# January\n\n  Zoë +loan\t| 1: 30000\nb | 3: = 4"
-    + each("", "\n", "\n\n")
+    + each("\n", "\n\n")
   expected = statements.parse(text, names).map(samples.flat)
   mailing = Mailing.in_memory(text.bytes, each(1..60))
   expect samples.scanned(mailing, names) == expected

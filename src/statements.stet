@@ -32,6 +32,7 @@ pub table Problem | message: Str {
   empty_section   | "a heading needs an entry or a total below it"
   no_line_feed    | "expected a line feed after this carriage return"
   stray_mark      | "a line can have only one byte-order mark, at its very start"
+  cut_short       | "this line doesn't end with a line feed, so the mailing may be cut short"
 }
 
 // Lines and columns count from 1, and a column is a byte.
@@ -168,13 +169,18 @@ pub fn without_mark(line: [u8]) -> [u8] { line.strip_prefix(byte_order_mark) els
 // The plain reader, which defines what a mailing holds and where its first mistake is.
 pub fn parse(text: [u8], insert_names: [Text]) -> List<Statement> {
   var statements = List<Statement>(), scratch = List<Height>(), lines_read = 0
-  for line in text.split('\n') {
+  lines = text.split('\n').list()
+  for line in lines[..lines.size - 1] {
     lines_read += 1
     parsed = parse_line(without_mark(line), insert_names, edit scratch) catch mistake {
       fail BadLine { line: lines_read, column: mistake.at + 1, problem: mistake.problem }
     }
 
     if take parsed is some(statement) { statements.push(statement) }
+  }
+
+  if not lines[lines_read].is_empty() {
+    fail BadLine { line: lines.size, column: 1, problem: :cut_short }
   }
 
   statements

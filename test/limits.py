@@ -19,6 +19,7 @@ import model
 DISTINCT, STATEMENTS = 120, 40_000
 UNPRINTABLE = "rows that must stay together don't fit on a page"
 UNMAILABLE = "no envelope can carry one sheet and the notices"
+CUT_SHORT = "this line doesn't end with a line feed, so the mailing may be cut short"
 HEADER = "statement,pages,piece,envelope,sheets,grams,postage,notices,leaflets"
 COLUMNS = ["pages", "sheets", "envelopes", "materials", "postage", "cost"]
 
@@ -311,6 +312,12 @@ def check_bad_lines(rng, trial):
     error = f"mailing.txt:{first + 1}:10: expected a whole height from 1 to 30000"
     for command in ["compare", "manifest --layout layout0", "pages s0 --layout layout0"]:
         expect(command, code=2, error=error)
+
+    # A cut at the end is only reported if it's the first mistake.
+    write_mailing([*lines, "cut | 9"])
+    expect("compare", code=2, error=error)
+    write_mailing([*trial.lines, "cut | 9"])
+    expect("compare", code=2, error=f"mailing.txt:{len(lines) + 1}:1: {CUT_SHORT}")
 
 
 def main(seed=1):
