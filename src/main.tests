@@ -770,3 +770,11 @@ test "a mailing that's cut short is refused, whatever its last line has" with sc
     "2:1: this line doesn't end with a line feed, so the mailing may be cut short",
   )
 }
+
+test "a tag for a notice that goes to everyone is refused" with scenarios {
+  expect_bad_mailing(
+    "A +app | 10: 90\nB +overdraft | 10: 90\n",
+    "2:4: this tag names a notice that goes to everyone, overdraft",
+    job: export_job.replace(`, "to": "tagged"`, ""),
+  )
+}
