@@ -80,3 +80,33 @@ test "there can be more bins than 16 bits can number" {
   for index, number in [7, 70_000, 65_535] { part.set_bin(index, number) }
   expect [part.bin(0), part.bin(1), part.bin(2)] == [7, 70_000, 65_535]
 }
+
+test "if any line is tagged for a notice, only the lines with that tag get it" (_run: u16) {
+  var job = samples.any_job()
+  for edit envelope in job.envelopes { envelope.max_inserts = none }
+  for edit insert in job.inserts {
+    (insert.kind, insert.to) = (sim.one_of(InsertKind.all), sim.one_of(envelopes.Audience.all))
+  }
+
+  all = List.filled_by(1 + Sim.below(4), _ => Statement {
+    ..samples.any_statement(1),
+    tags: List.filled_by(Sim.below(3), _ => Size(Sim.below(job.inserts.size))),
+  })
+
+  mailing = Mailing.in_memory(samples.written(all, job.insert_names()).bytes, 1 + Sim.below(200))
+  notices = job.notices_among(all.flat_map(statement => statement.tags))
+  found = prepare(job, :one(job.layouts[0]), mailing) catch statements.BadLine(bad) {
+    tags = job.notices_among(all[bad.line - 1].tags)
+    expect tags.any(tag => job.inserts[tag].to is :everyone)
+    return
+  }
+
+  prepared = found else panic("each statement fits in one envelope")
+  rows = prepared.rows(prepared.parts).utf8_lossy()
+  for at, statement in all {
+    sent = rows.lines()[at].split(',').list()[7].words().list()
+    for tag in notices {
+      expect sent.has(job.inserts[tag].name) == statement.tags.has(tag)
+    }
+  }
+}
