@@ -27,6 +27,7 @@
 12. No envelope is planned with more inserts than its `max_inserts`.
 13. The supplies that `compare` and `mix` report are exactly those in the matching manifest.
 14. Nothing is planned from a mailing that stops in the middle of a line.
+15. If any line is tagged for a notice, no statement without that tag gets it.
 
 ## Other rules
 - Layouts that cost the same are ranked by fewest sheets, and then in the job's order.

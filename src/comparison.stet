@@ -108,7 +108,7 @@ fn Worker.finish(take self, plan: Plan) -> Share {
 
 fn survey(plan: Plan, mailing: Mailing, favorites: [Size]) -> List<Share> {
   mailing.fold(
-    plan.job.insert_names(),
+    plan.job.inserts,
     () => Worker {
       share: Share { censuses: favorites.map(layout => (layout, Census())) },
       tally: Tally(plan),

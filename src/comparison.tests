@@ -12,7 +12,7 @@ fn plain_totals(job: Job, layout: jobs.Layout, mailing: [Statement]) -> (Totals,
   var totals = Totals {}, needed = Supplies(job), next_position = 0
   for statement in mailing {
     position = next_position
-    next_position += samples.written([statement], job.insert_names()).size
+    next_position += samples.written([statement], job.inserts).size
     laid_out = pages.paginate(statement, job.rules, layout.geometry) else {
       reject(edit totals.unprintable, position)
       continue
@@ -68,10 +68,10 @@ fn any_job(geometries: [pages.Geometry]) -> Job {
 fn expect_plain_totals(job: Job, statement_count: Size) {
   mailing = List.filled_by(statement_count, _ => Statement {
     ..samples.any_statement(5),
-    tags: List.filled_by(sim.one_of([0, 0, 0, 0, 1, 2]), _ => Size(Sim.below(job.inserts.size))),
+    tags: List.filled_by(sim.one_of([0, 0, 0, 0, 1, 2]), _ => samples.any_tag(job)),
   })
 
-  text = samples.written(mailing, job.insert_names())
+  text = samples.written(mailing, job.inserts)
   source = Mailing.in_memory(text.bytes, sim.one_of([100_000, 900]))
   expected = plain_comparison(job, mailing)
   expect compare(job, source) == expected

@@ -286,8 +286,6 @@ pub fn parse(text: [u8]) -> Job {
   Job { rules: file.rules, layouts, envelopes: file.envelopes, inserts: file.inserts, mix }
 }
 
-pub fn Job.insert_names(self) -> List<Text> { @inserts.map(insert => insert.name) }
-
 pub fn Job.notices_among(self, tags: [Size]) -> List<Size> {
   tags.filter(tag => @inserts[tag].kind is :notice)
 }

@@ -3,6 +3,7 @@ part proofs/mailing
 
 import cores
 import io
+import ./envelopes { Insert }
 import ./heights { Detail, margin }
 import ./scanner { BadChunk, Chunk, Scan, Scanner }
 import ./statements { BadLine, Mistake, Statement }
@@ -262,7 +263,7 @@ fn Dealer.refusal(self) -> BadChunk? { @first_bad }
 // what each core finished with, or fails with the mailing's first bad line.
 pub fn Mailing.fold<S, R: Copy + Owned>(
   self,
-  insert_names: [Text],
+  inserts: [Insert],
   begin: pure fn() -> S,
   add: pure fn(edit S, Scan),
   finish: pure fn(take S) -> R,
@@ -276,7 +277,7 @@ pub fn Mailing.fold<S, R: Copy + Owned>(
   count = @size.ceil_div(@chunk_bytes)
   with Chunks = Dealer { count } {
     results = cores.map(List.filled(min(cores.count(), count), 0), _ => {
-      var state = begin(), buffer = Buffer {}, reader = Scanner(insert_names, detail)
+      var state = begin(), buffer = Buffer {}, reader = Scanner(inserts, detail)
       while Chunks.deal() is some(number) {
         from = number * @chunk_bytes
         (start, end, position) = buffer.read_lines(self, from, min(from + @chunk_bytes, @size))
@@ -300,16 +301,16 @@ pub fn Mailing.fold<S, R: Copy + Owned>(
 // Checks every line, and returns the statements whose ids are wanted, in order.
 pub fn Mailing.select(
   self,
-  insert_names: [Text],
+  inserts: [Insert],
   is_wanted: pure fn([u8]) -> Bool,
 ) -> List<Statement> {
   parts = @fold(
-    insert_names,
+    inserts,
     () => List<(Size, Statement)>(),
     (edit found, scan) => {
       for line in scan.lines {
         if is_wanted(scan.id(line)) {
-          found.push((scan.position(line), scan.statement(line, insert_names)))
+          found.push((scan.position(line), scan.statement(line, inserts)))
         }
       }
     },
@@ -322,10 +323,10 @@ pub fn Mailing.select(
 
 // Returns the ids of the statements at these positions, which are sorted. There may be millions, so
 // this reads the mailing once, and returns a text for each chunk, with a line feed after each id.
-pub fn Mailing.ids_at(self, insert_names: [Text], positions: [Size]) -> List<Text> {
+pub fn Mailing.ids_at(self, inserts: [Insert], positions: [Size]) -> List<Text> {
   if positions.is_empty() { return [] }
   parts = @fold(
-    insert_names,
+    inserts,
     () => List<(Size, Text)>(),
     (edit found, scan) => {
       var next = positions.partition_point(position => position < scan.chunk.position), ids = ""

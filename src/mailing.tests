@@ -2,15 +2,15 @@ import sim
 import system { FakeDisk }
 import ./samples
 
-const names: List<Text> = ["overdraft", "loan"]
+const notices: List<Insert> = samples.tagged_notices(["overdraft", "loan"])
 
 test "each line is read once, wherever the chunks are cut" {
   text = each("\u{feff}", "")
     + "a | 1: 2\r\n# January\n\n  Zoë +loan\t| 1: 30000\nb | 3: = 4"
     + each("\n", "\n\n")
-  expected = statements.parse(text, names).map(samples.flat)
+  expected = statements.parse(text, notices).map(samples.flat)
   mailing = Mailing.in_memory(text.bytes, each(1..60))
-  expect samples.scanned(mailing, names) == expected
+  expect samples.scanned(mailing, notices) == expected
 }
 
 test "a byte-order mark in front of any line changes nothing that's read" (_run: u16) {
@@ -19,19 +19,19 @@ test "a byte-order mark in front of any line changes nothing that's read" (_run:
   ]))
   text = lines.map(line => sim.one_of(["", "\u{feff}"]) + line).join("\n") + "\n"
   mailing = Mailing.in_memory(text.bytes, 1 + Sim.below(60))
-  unmarked = statements.parse(lines.join("\n") + "\n", names) catch bad {
+  unmarked = statements.parse(lines.join("\n") + "\n", notices) catch bad {
     BadLine { line, column, problem } = bad
-    expect statements.parse(text, names) fails BadLine { line, column, problem }
-    expect samples.scanned(mailing, names) fails BadLine { line, column, problem }
+    expect statements.parse(text, notices) fails BadLine { line, column, problem }
+    expect samples.scanned(mailing, notices) fails BadLine { line, column, problem }
     return
   }
 
-  expect statements.parse(text, names) == unmarked
-  expect samples.scanned(mailing, names) == unmarked.map(samples.flat)
-  expect mailing.select(names, _ => true) == unmarked
+  expect statements.parse(text, notices) == unmarked
+  expect samples.scanned(mailing, notices) == unmarked.map(samples.flat)
+  expect mailing.select(notices, _ => true) == unmarked
 
   positions = mailing.fold(
-    names,
+    notices,
     () => List<Size>(),
     (edit found, scan) => found.append(scan.lines.map(line => scan.position(line))),
     (take found) => found,
@@ -41,29 +41,29 @@ test "a byte-order mark in front of any line changes nothing that's read" (_run:
 
 test "a line can be longer than many chunks" {
   text = "a | 1: 2\nb | 1:{" 45".repeat(7000)}\nc | 3: 4\n"
-  expect samples.scanned(Mailing.in_memory(text.bytes, 2000), names)
-    == statements.parse(text, names).map(samples.flat)
+  expect samples.scanned(Mailing.in_memory(text.bytes, 2000), notices)
+    == statements.parse(text, notices).map(samples.flat)
 }
 
 test "statements with one id are found in order" {
   mailing = Mailing.in_memory("a | 1: 1\nab | 2: 2\n a | 3: 3\n".bytes, each(1, 100))
-  found = mailing.select(names, id => id == "a")
+  found = mailing.select(notices, id => id == "a")
   expect found.map(statement => statement.sections[0].heading) == [1, 3]
 }
 
 test "ids are found by their positions, in order" {
   mailing = Mailing.in_memory("b | 1: 1\nc | 2: 2\n\u{feff} a | 3: 3\nb|4:4\n".bytes, each(1..40))
-  expect mailing.ids_at(names, [0, 21, 31]).join("") == "b\na\nb\n"
+  expect mailing.ids_at(notices, [0, 21, 31]).join("") == "b\na\nb\n"
 }
 
 test "cores that read at once lose no line, and report the first mistake" {
   good = "a | 1: 1\nb | 2: 2\nc | 3: 3\n"
   simulate(() => {
-    expect samples.scanned(Mailing.in_memory(good.bytes, 9), names).map(each => each.id)
+    expect samples.scanned(Mailing.in_memory(good.bytes, 9), notices).map(each => each.id)
       == ["a", "b", "c"]
     expect samples.scanned(
       Mailing.in_memory("{good}d | 0: 0\ne | 0: 0\nf".bytes, 9),
-      names,
+      notices,
     ) fails BadLine { line: 4, column: 5, problem: :bad_height }
   })
 }
@@ -74,10 +74,10 @@ test "a file that changes once it's open is refused"
   file = io.open("mailing")
   stat = file.stat()
   mailing = Mailing.in_file(file, stat)
-  expect samples.scanned(mailing, names).size == 2
+  expect samples.scanned(mailing, notices).size == 2
 
   io.open_to_write("mailing").resize(each(9, 30))
-  expect samples.scanned(mailing, names) fails io.Error { reason: :changed, .. }
+  expect samples.scanned(mailing, notices) fails io.Error { reason: :changed, .. }
 }
 
 test "wherever a mailing is cut, only whole statements are read from it" (_run: u16) {
@@ -85,7 +85,7 @@ test "wherever a mailing is cut, only whole statements are read from it" (_run: 
   whole = all
     .map(statement => {
       sim.one_of(["", "\u{feff}", " "])
-        + samples.written([statement], names).replace("\n", sim.one_of(["\n", "\r\n"]))
+        + samples.written([statement], notices).replace("\n", sim.one_of(["\n", "\r\n"]))
         + sim.one_of(["", "", "# Zoë\n", "  \n", "\n"])
     })
     .join("")
@@ -96,11 +96,11 @@ test "wherever a mailing is cut, only whole statements are read from it" (_run: 
     mailing = Mailing.in_memory(text, chunk_bytes)
     if text.ends_with("\n") {
       count = text.split('\n').filter(line => line.has('|')).size
-      expect samples.scanned(mailing, names) == all[..count].map(samples.flat)
+      expect samples.scanned(mailing, notices) == all[..count].map(samples.flat)
     } else {
       line = text.count(byte => byte == '\n') + 1
-      expect samples.scanned(mailing, names) fails BadLine { line, column: 1, .. }
-      expect statements.parse(text, names) fails BadLine { line, column: 1, .. }
+      expect samples.scanned(mailing, notices) fails BadLine { line, column: 1, .. }
+      expect statements.parse(text, notices) fails BadLine { line, column: 1, .. }
     }
   }
 }

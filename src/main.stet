@@ -71,7 +71,7 @@ fn with_inputs(
       io.Error(error) => Failure.bad_input("{error}")
       jobs.BadJob(bad) => Failure.bad_input("{job_file.text()}: {bad.message}")
       statements.BadLine(bad) =>
-        Failure.bad_input("{mailing_file.text()}:{bad.line}:{bad.column}: {bad.problem.message}")
+        Failure.bad_input("{mailing_file.text()}:{bad.line}:{bad.column}: {bad.problem.message()}")
     }
   }
 }
@@ -87,7 +87,7 @@ fn mix_of(job: Job) -> Mix { job.mix else fail Failure.bad_input("the job has no
 fn chosen_layout(job: Job, mailing: Mailing, choice: LayoutChoice) -> Layout {
   if choice.layout is some(name) {
     return job.layouts.first_where(layout => layout.name == name) else {
-      _ = mailing.select(job.insert_names(), _ => false)  // A bad line is reported first.
+      _ = mailing.select(job.inserts, _ => false)  // A bad line is reported first.
       fail Failure.bad_input("the job has no layout named {name}")
     }
   }
@@ -109,7 +109,7 @@ fn show_comparison(job: Job, mailing: Mailing, listing: Listing) {
 fn show_mix(job: Job, mailing: Mailing) {
   mix = mix_of(job)
   found = mix_summary.summarize(job, mix, mailing)
-  unsent_ids = mailing.ids_at(job.insert_names(), found.unsent)
+  unsent_ids = mailing.ids_at(job.inserts, found.unsent)
   print(report.mixed(job, mix, found))
   for ids in unsent_ids { print(report.indented(ids)) }
   if found.unsent.size > 0 {
@@ -145,7 +145,7 @@ fn show_manifest(job: Job, mailing: Mailing, layouts: Layouts) {
 }
 
 fn show_pages(job: Job, mailing: Mailing, id: Str, layouts: Layouts) {
-  found = mailing.select(job.insert_names(), other => other == id.bytes)
+  found = mailing.select(job.inserts, other => other == id.bytes)
   if found.is_empty() { fail Failure.bad_input("the mailing has no statement {id}") }
 
   // These are all chosen first, so that a mix prints nothing unless each can be sent.

@@ -371,7 +371,7 @@ pub type Manifest { shares: List<Share>, pub readonly parts: List<PartId> }
 pub fn prepare(job: Job, layouts: Layouts, mailing: Mailing) -> Manifest? {
   paginator = Paginator(layouts.list().map(layout => layout.geometry))
   found = mailing.fold(
-    job.insert_names(),
+    job.inserts,
     () => Worker {
       pools: Pools.new<Label>(Batch(job.rules)),
       chooser: if layouts is :mixed(mix) { Chooser(job, mix) } else { none },

@@ -36,7 +36,7 @@ fn any_id() -> Text {
 }
 
 fn expect_plain_rows(job: Job, layouts: Layouts, all: [Statement]) {
-  text = samples.written(all, job.insert_names())
+  text = samples.written(all, job.inserts)
   prepared = prepare(job, layouts, Mailing.in_memory(text.bytes, sim.one_of([100_000, 700])))
   expect prepared.map(found => found.rows(found.parts).utf8_lossy())
     == plain_rows(job, layouts, all)
@@ -56,7 +56,7 @@ test "the rows match those of one statement at a time" (_run: u16) {
   all = List.filled_by(Sim.below(40), _ => Statement {
     ..samples.any_statement(5),
     id: any_id(),
-    tags: List.filled_by(Sim.below(3), _ => Size(Sim.below(job.inserts.size))),
+    tags: samples.any_tags(job),
   })
 
   expect_plain_rows(job, :one(layout), all)
@@ -93,7 +93,7 @@ test "if any line is tagged for a notice, only the lines with that tag get it" (
     tags: List.filled_by(Sim.below(3), _ => Size(Sim.below(job.inserts.size))),
   })
 
-  mailing = Mailing.in_memory(samples.written(all, job.insert_names()).bytes, 1 + Sim.below(200))
+  mailing = Mailing.in_memory(samples.written(all, job.inserts).bytes, 1 + Sim.below(200))
   notices = job.notices_among(all.flat_map(statement => statement.tags))
   found = prepare(job, :one(job.layouts[0]), mailing) catch statements.BadLine(bad) {
     tags = job.notices_among(all[bad.line - 1].tags)

@@ -40,7 +40,7 @@ test "a layout has to be able to mail a statement as well as paginate it" {
   mix: Mix = [Member { layout: heavy }, Member { layout: job.layouts[5], min_saving: 1000 }]
   all = statements.parse(
     "a | 9: 9\nb +overdraft | 9: 9\nc | 9: 900\nd +overdraft | 9: 900\n",
-    job.insert_names(),
+    job.inserts,
   )
   expect all.map(statement => choose_for(job, mix, statement)) == [0, 1, 0, none]
 }

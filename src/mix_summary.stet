@@ -102,7 +102,7 @@ fn Worker.finish(take self, job: Job, paginator: Paginator) -> Summary {
 pub fn summarize(job: Job, mix: Mix, mailing: Mailing) -> Summary {
   paginator = Paginator(mix.map(member => member.layout.geometry))
   parts = mailing.fold(
-    job.insert_names(),
+    job.inserts,
     () => Worker(job, mix),
     (edit worker, scan) => worker.add_scan(paginator, scan),
     (take worker) => worker.finish(job, paginator),

@@ -13,7 +13,7 @@ fn mailed_alone(job: Job, layout: jobs.Layout, line: Str) -> Comparison? {
 fn plain_summary(job: Job, mix: Mix, all: [Statement]) -> Summary {
   var summary = Summary(job, mix), position: Size = 0
   for statement in all {
-    line = samples.written([statement], job.insert_names())
+    line = samples.written([statement], job.inserts)
     alone = mix.map(member => mailed_alone(job, member.layout, line))
     var so_far: (Size, Comparison)? = none
     for at, member in mix {
@@ -54,7 +54,7 @@ test "the summary matches that of statements which are each mailed alone" (_run:
     tags: samples.any_tags(job),
   })
 
-  text = samples.written(all, job.insert_names())
+  text = samples.written(all, job.inserts)
   mailing = Mailing.in_memory(text.bytes, sim.one_of([100_000, 300]))
   expect summarize(job, mix, mailing) == plain_summary(job, mix, all)
 }

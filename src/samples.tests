@@ -1,6 +1,6 @@
 // Generated statements and layouts that are small enough for rows to meet the foot of a page often.
 import sim
-import ./envelopes { Grams, Money }
+import ./envelopes { Grams, Insert, Money }
 import ./heights
 import ./job as jobs { Job, Layout, Member, Mix }
 import ./mailing { Mailing }
@@ -49,10 +49,20 @@ pub fn any_family(max_later_pages: Int) -> List<Geometry> {
   )
 }
 
-// They may be repeated, and in any order.
-pub fn any_tags(job: Job) -> List<Size> {
-  List.filled_by(Sim.below(3), _ => Size(Sim.below(job.inserts.size)))
+pub fn tagged_notices(names: [Str]) -> List<Insert> {
+  names.map(name => Insert { name, kind: :notice, to: :tagged, grams: 1 })
 }
+
+// A line can be tagged for anything but a notice that goes to everyone.
+pub fn any_tag(job: Job) -> Size {
+  tags = List.filled_by(job.inserts.size, tag => Size(tag))
+  sim.one_of(
+    tags.filter(tag => job.inserts[tag].kind is :leaflet or job.inserts[tag].to is :tagged)
+  )
+}
+
+// They may be repeated, and in any order.
+pub fn any_tags(job: Job) -> List<Size> { List.filled_by(Sim.below(3), _ => any_tag(job)) }
 
 // The demo's envelopes may have too few places for its leaflets, or even for its notices.
 pub fn any_job() -> Job {
@@ -82,11 +92,11 @@ pub fn any_mix() -> (Job, Mix) {
   (job, mix)
 }
 
-pub fn written(all: [Statement], insert_names: [Text]) -> Text {
+pub fn written(all: [Statement], inserts: [Insert]) -> Text {
   all
     .map(statement => {
       var line = copy statement.id
-      for tag in statement.tags { line.add(" +{insert_names[tag]}") }
+      for tag in statement.tags { line.add(" +{inserts[tag].name}") }
       for section in statement.sections {
         line.add(" | {section.heading}:")
         for entry in section.entries { line.add(" {entry}") }
@@ -113,9 +123,9 @@ pub fn flat(statement: Statement) -> Flat {
 }
 
 // Returns what the cores read between them, in the mailing's order.
-pub fn scanned(source: Mailing, insert_names: [Text]) -> List<Flat> {
+pub fn scanned(source: Mailing, inserts: [Insert]) -> List<Flat> {
   parts = source.fold(
-    insert_names,
+    inserts,
     () => List<(Size, Flat)>(),
     (edit found, scan) => {
       for line in scan.lines {

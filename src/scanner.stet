@@ -1,6 +1,7 @@
 // Reads a chunk of a mailing into flat lists, which are used again for the next chunk. A line
 // that's written in the usual way is read with vectors, and any other is left to the plain reader.
 import masks
+import ./envelopes { Insert }
 import ./heights { Detail, Heights, margin }
 import ./statements { Height, Mistake, Statement }
 
@@ -30,10 +31,10 @@ pub inline fn Scan.position(self, line: Line) -> Size { @chunk.position_of(line.
 
 inline fn Chunk.position_of(self, at: Size) -> Size { @position + (at - @start) }
 
-pub fn Scan.statement(self, line: Line, insert_names: [Text]) -> Statement {
+pub fn Scan.statement(self, line: Line, inserts: [Insert]) -> Statement {
   (text, _) = @chunk.text[line.start..].cut('\n')
   var scratch = List<Height>()
-  parsed = statements.parse_line(text, insert_names, edit scratch) catch _ { none }
+  parsed = statements.parse_line(text, inserts, edit scratch) catch _ { none }
   parsed else panic("the line was read as a statement")
 }
 
@@ -49,7 +50,7 @@ const slot_bits = 14
 const max_spellings = 4096
 
 pub type Scanner {
-  insert_names: List<Text>,
+  inserts: List<Insert>,
   tag_sets: List<List<Size>> = [],
   tag_set_numbers: Map<List<Size>, Size> = Map(),
   spellings: List<Spelling> = [],
@@ -59,8 +60,8 @@ pub type Scanner {
   scratch: List<Height> = [],
 }
 
-pub fn Scanner.new(insert_names: [Text], detail: Detail) -> Scanner {
-  Scanner { insert_names, heights: Heights(detail) }
+pub fn Scanner.new(inserts: [Insert], detail: Detail) -> Scanner {
+  Scanner { inserts, heights: Heights(detail) }
 }
 
 fn Scanner.tag_set(edit self, take tags: List<Size>) -> Size {
@@ -85,19 +86,19 @@ inline fn slot_of(text: [u8; 64]) -> Int {
   Int((hash *% 0x9e37_79b9_7f4a_7c15) >> (64 - slot_bits))
 }
 
-spec fn is_clean_id(text: [u8], start: Int, end: Int, insert_names: [Text]) -> Bool {
-  0 <= start <= end <= text.size and not statements.ends_with_tag(text[start..end], insert_names)
+spec fn is_clean_id(text: [u8], start: Int, end: Int, inserts: [Insert]) -> Bool {
+  0 <= start <= end <= text.size and not statements.ends_with_tag(text[start..end], inserts)
 }
 
 spec fn Scanner.has_clean_ids(self, text: [u8]) -> Bool {
-  every line in @lines { is_clean_id(text, line.id_start, line.id_end, @insert_names) }
+  every line in @lines { is_clean_id(text, line.id_start, line.id_end, @inserts) }
 }
 
 // Returns where the id ends and the sections begin, and what's from one to the other. That includes
 // the |, so that zeros in the line can't pass for those after it. Returns none unless the line
 // starts with a good id in ASCII, and each part fits in a vector.
-inline fn usual_head(text: [u8], start: Size, insert_names: [Text]) -> (Size, Size, [u8; 64])? {
-  claim if result is some((id_end, _, _)) { is_clean_id(text, start, id_end, insert_names) }
+inline fn usual_head(text: [u8], start: Size, inserts: [Insert]) -> (Size, Size, [u8; 64])? {
+  claim if result is some((id_end, _, _)) { is_clean_id(text, start, id_end, inserts) }
 
   opening = load(text, start)
   id_size = masks.first_set_bit(
@@ -110,9 +111,7 @@ inline fn usual_head(text: [u8], start: Size, insert_names: [Text]) -> (Size, Si
   }
 
   has_plus = masks.first_set_bit(masks.bitmask_x64(k => opening[k] == '+')) < id_size
-  if has_plus and statements.has_joined_tag(text[start..start + id_size], insert_names) {
-    return none
-  }
+  if has_plus and statements.has_joined_tag(text[start..start + id_size], inserts) { return none }
 
   var tags = load(text, start + id_size)
   bars = masks.bitmask_x64(k => tags[k] == '|')
@@ -133,7 +132,7 @@ fn Scanner.learn_spelling(edit self, text: [u8; 64], tag_set: Size) {
 
 // Reads a line whose tags have been seen before, or returns none.
 inline fn Scanner.usual_line(self, text: [u8], start: Size, end: Size) -> Line? {
-  (id_end, bar, tags) = try usual_head(text, start, @insert_names)
+  (id_end, bar, tags) = try usual_head(text, start, @inserts)
   known = try @spellings.get(@slots[slot_of(tags)])
   if masks.bitmask_x64(k => tags[k] != known.text[k]) != 0 { return none }
   (first_row, end_row) = try @heights.usual_rows(text, bar, end)
@@ -141,18 +140,16 @@ inline fn Scanner.usual_line(self, text: [u8], start: Size, end: Size) -> Line? 
 }
 
 simd fn Scanner.read_other_line(edit self, text: [u8], from: Size, end: Size) {
-  claim @insert_names == old @insert_names
+  claim @inserts == old @inserts
   claim if (old self).has_clean_ids(text) { @has_clean_ids(text) }
 
   line = statements.without_mark(text[from..end])
   start = end - line.size
-  head = statements.parse_head(line, @insert_names) else return
+  head = statements.parse_head(line, @inserts) else return
   (id_start, bar) = (start + head.id_start, start + head.end)
   id_end = id_start + head.id.size
   tag_set = @tag_set(head.tags)
-  if usual_head(text, start, @insert_names) is some(usual)
-      and usual.0 == id_end
-      and usual.1 == bar {
+  if usual_head(text, start, @inserts) is some(usual) and usual.0 == id_end and usual.1 == bar {
     @learn_spelling(usual.2, tag_set)
   }
 
@@ -163,7 +160,7 @@ simd fn Scanner.read_other_line(edit self, text: [u8], from: Size, end: Size) {
 
 pub simd fn Scanner.read(edit self, chunk: Chunk) {
   // Whichever way a line is read, no tag is taken for the end of its id.
-  claim @insert_names == old @insert_names and (fails or @has_clean_ids(chunk.text))
+  claim @inserts == old @inserts and (fails or @has_clean_ids(chunk.text))
 
   @lines.clear()
   @heights.read(chunk.text, chunk.start, chunk.end)

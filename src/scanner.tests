@@ -2,19 +2,20 @@ import sim
 import ./mailing { Mailing }
 import ./samples
 
-const names: List<Text> = ["loan", "loans", "é", "a_name_that_takes_up_half_a_vector"]
+const notices: List<Insert> =
+  samples.tagged_notices(["loan", "loans", "é", "a_name_that_takes_up_half_a_vector"])
 
 fn expect_plain_reading(text: [u8]) {
   source = Mailing.in_memory(text)
-  plain = statements.parse(text, names) catch bad {
+  plain = statements.parse(text, notices) catch bad {
     statements.BadLine { line, column, problem } = bad
-    expect samples.scanned(source, names) fails statements.BadLine { line, column, problem }
-    expect source.select(names, _ => false) fails statements.BadLine { line, column, problem }
+    expect samples.scanned(source, notices) fails statements.BadLine { line, column, problem }
+    expect source.select(notices, _ => false) fails statements.BadLine { line, column, problem }
     return
   }
 
-  expect samples.scanned(source, names) == plain.map(samples.flat)
-  expect source.select(names, _ => true) == plain
+  expect samples.scanned(source, notices) == plain.map(samples.flat)
+  expect source.select(notices, _ => true) == plain
 }
 
 test "ids are checked even when the tags have been seen before" {
@@ -46,7 +47,7 @@ test "ids and tags can end anywhere around the edge of a vector" {
 test "tags can be spelled in more ways than are remembered" {
   lines = List.filled_by(max_spellings + 9, number => {
     blanks = number.to_radix(2, 13).replace("0", " ").replace("1", "\t")
-    "a{blanks}+{names[number % 3]} | 90: 45 45\n"
+    "a{blanks}+{notices[number % 3].name} | 90: 45 45\n"
   })
 
   expect_plain_reading(lines.join("") + lines[..20].join(""))
@@ -55,10 +56,10 @@ test "tags can be spelled in more ways than are remembered" {
 test "a generated mailing is read as the plain reader does, even if it's damaged" (_run: u16) {
   all = List.filled_by(1 + Sim.below(12), _ => Statement {
     ..samples.any_statement(7),
-    tags: List.filled_by(sim.one_of([0, 1, 1, 3]), _ => Size(Sim.below(names.size))),
+    tags: List.filled_by(sim.one_of([0, 1, 1, 3]), _ => Size(Sim.below(notices.size))),
   })
 
-  var text = samples.written(all, names).into_bytes()
+  var text = samples.written(all, notices).into_bytes()
   for _ in 0..Sim.below(3) {
     text[Sim.below(text.size)] = sim.one_of("07 |:=+#\t\r\n\u{0}é".bytes)
   }

@@ -4,6 +4,7 @@
 //
 // That's an id, the inserts that it's tagged for, and then its sections. A section has the height
 // of its heading, those of its entries, and that of its total if it has one.
+import ./envelopes { Insert }
 
 // Heights are in any one unit. This is enough for a 3 m page in tenths of a millimeter.
 pub const max_height = 30_000
@@ -22,17 +23,33 @@ pub data Statement {
   sections: List<Section>,
 } where sections.size > 0
 
-pub table Problem | message: Str {
-  bad_id          | "expected an id, in UTF-8 with no control characters and no + in front"
-  joined_tag      | "a tag needs a space before it"
-  unknown_insert  | "the job has no insert with this name"
-  no_section      | "expected a | to begin a section"
-  no_colon        | "expected a : after the heading's height"
-  bad_height      | "expected a whole height from 1 to 30000"
-  empty_section   | "a heading needs an entry or a total below it"
-  no_line_feed    | "expected a line feed after this carriage return"
-  stray_mark      | "a line can have only one byte-order mark, at its very start"
-  cut_short       | "this line doesn't end with a line feed, so the mailing may be cut short"
+pub type Problem =
+  | bad_id
+  | joined_tag
+  | unknown_insert
+  | notice_for_everyone(name: Text)
+  | no_section
+  | no_colon
+  | bad_height
+  | empty_section
+  | no_line_feed
+  | stray_mark
+  | cut_short
+
+pub fn Problem.message(self) -> Text {
+  match self {
+    :bad_id => "expected an id, in UTF-8 with no control characters and no + in front"
+    :joined_tag => "a tag needs a space before it"
+    :unknown_insert => "the job has no insert with this name"
+    :notice_for_everyone(name) => "this tag names a notice that goes to everyone, {name}"
+    :no_section => "expected a | to begin a section"
+    :no_colon => "expected a : after the heading's height"
+    :bad_height => "expected a whole height from 1 to 30000"
+    :empty_section => "a heading needs an entry or a total below it"
+    :no_line_feed => "expected a line feed after this carriage return"
+    :stray_mark => "a line can have only one byte-order mark, at its very start"
+    :cut_short => "this line doesn't end with a line feed, so the mailing may be cut short"
+  }
 }
 
 // Lines and columns count from 1, and a column is a byte.
@@ -95,26 +112,34 @@ fn parse_id(word: [u8]) -> Str? {
   if id.chars.any(char => char.is_unsafe_to_print()) { none } else { id }
 }
 
-// Says that this id ends with a + and one of these names.
-pub spec fn ends_with_tag(id: [u8], insert_names: [Text]) -> Bool {
-  any name in insert_names { appears_at(id, ['+'] + name.bytes, id.size - name.size - 1) }
+// Says that this id ends with a + and the name of one of these inserts.
+pub spec fn ends_with_tag(id: [u8], inserts: [Insert]) -> Bool {
+  any insert in inserts {
+    appears_at(id, ['+'] + insert.name.bytes, id.size - insert.name.size - 1)
+  }
 }
 
-pub fn has_joined_tag(id: [u8], insert_names: [Text]) -> Bool {
-  claim result == ends_with_tag(id, insert_names)
+pub fn has_joined_tag(id: [u8], inserts: [Insert]) -> Bool {
+  claim result == ends_with_tag(id, inserts)
 
-  insert_names.any(name => id.get(id.size - name.size - 1) == '+' and id.ends_with(name))
+  inserts.any(insert => id.get(id.size - insert.name.size - 1) == '+' and id.ends_with(insert.name))
 }
 
 // What comes before a line's sections, which begin at `end`.
 pub data Head { id: Str, id_start: Size, tags: List<Size>, end: Size }
 
 // Returns none for a blank line or a comment.
-pub fn parse_head(line: [u8], insert_names: [Text]) -> Head? {
+pub fn parse_head(line: [u8], inserts: [Insert]) -> Head? {
   from line
   claim if succeeds and result is some(head) {
-    appears_at(line, head.id.bytes, head.id_start)
-      and not ends_with_tag(head.id.bytes, insert_names)
+    appears_at(line, head.id.bytes, head.id_start) and not ends_with_tag(head.id.bytes, inserts)
+  }
+
+  // A notice that a line is tagged for is one that only goes to those who are tagged.
+  claim if succeeds and result is some(head) {
+    every tag in head.tags {
+      tag < inserts.size and (inserts[tag].kind is :leaflet or inserts[tag].to is :tagged)
+    }
   }
 
   // No line passes with a byte-order mark in it, not even a comment.
@@ -138,13 +163,17 @@ pub fn parse_head(line: [u8], insert_names: [Text]) -> Head? {
   }
 
   id = parse_id(line[id_start..id_end]) else fail Mistake { at: id_start, problem: :bad_id }
-  if has_joined_tag(id, insert_names) { fail Mistake { at: id_start, problem: :joined_tag } }
+  if has_joined_tag(id, inserts) { fail Mistake { at: id_start, problem: :joined_tag } }
 
   var tags = List<Size>()
   while reader.accept('+') {
     (start, end) = reader.word()
-    tag = insert_names.find_where(name => name.bytes == line[start..end])
+    tag = inserts.find_where(insert => insert.name.bytes == line[start..end])
       else fail Mistake { at: start, problem: :unknown_insert }
+    if inserts[tag].kind is :notice and inserts[tag].to is :everyone {
+      fail Mistake { at: start, problem: :notice_for_everyone(inserts[tag].name) }
+    }
+
     tags.push(tag)
   }
 
@@ -158,8 +187,8 @@ pub fn parse_sections(line: [u8], start: Size, edit scratch: List<Height>) -> Li
   sections
 }
 
-pub fn parse_line(line: [u8], insert_names: [Text], edit scratch: List<Height>) -> Statement? {
-  head = try parse_head(line, insert_names)
+pub fn parse_line(line: [u8], inserts: [Insert], edit scratch: List<Height>) -> Statement? {
+  head = try parse_head(line, inserts)
   Statement { id: head.id, tags: head.tags, sections: parse_sections(line, head.end, edit scratch) }
 }
 
@@ -167,12 +196,12 @@ pub fn parse_line(line: [u8], insert_names: [Text], edit scratch: List<Height>) 
 pub fn without_mark(line: [u8]) -> [u8] { line.strip_prefix(byte_order_mark) else line }
 
 // The plain reader, which defines what a mailing holds and where its first mistake is.
-pub fn parse(text: [u8], insert_names: [Text]) -> List<Statement> {
+pub fn parse(text: [u8], inserts: [Insert]) -> List<Statement> {
   var statements = List<Statement>(), scratch = List<Height>(), lines_read = 0
   lines = text.split('\n').list()
   for line in lines[..lines.size - 1] {
     lines_read += 1
-    parsed = parse_line(without_mark(line), insert_names, edit scratch) catch mistake {
+    parsed = parse_line(without_mark(line), inserts, edit scratch) catch mistake {
       fail BadLine { line: lines_read, column: mistake.at + 1, problem: mistake.problem }
     }
 

@@ -2,10 +2,10 @@ import sim
 import ./mailing { Mailing }
 import ./samples
 
-const names: List<Text> = ["overdraft", "loan"]
+const notices: List<Insert> = samples.tagged_notices(["overdraft", "loan"])
 
 test "a line has an id, tags and sections" {
-  expect parse("A-1 +loan | 90: 45 80 = 60 | 70: 30|50:=20\n", names) == [
+  expect parse("A-1 +loan | 90: 45 80 = 60 | 70: 30|50:=20\n", notices) == [
     Statement {
       id: "A-1",
       tags: [1],
@@ -20,7 +20,7 @@ test "a line has an id, tags and sections" {
 
 test "comments, blank lines, CR LF and a byte-order mark are passed over" {
   text = "\u{feff}# January\r\n\r\n  Zoë\t| 1: 30000\r\n#7 | 1: 1\n"
-  expect parse(text, names).map(statement => statement.id) == ["Zoë", "#7"]
+  expect parse(text, notices).map(statement => statement.id) == ["Zoë", "#7"]
 }
 
 test "only one byte-order mark is passed over, and only at the very start of a line" {
@@ -31,8 +31,8 @@ test "only one byte-order mark is passed over, and only at the very start of a l
   // The first line teaches the vector reader the tags.
   text = "{line}\n{skipped}{line[..at]}\u{feff}{line[at..]}\n"
   column = at + 1
-  expect parse(text, names) fails BadLine { line: 2, column, problem: :stray_mark }
-  expect samples.scanned(Mailing.in_memory(text.bytes, each(1, 1000)), names) fails BadLine {
+  expect parse(text, notices) fails BadLine { line: 2, column, problem: :stray_mark }
+  expect samples.scanned(Mailing.in_memory(text.bytes, each(1, 1000)), notices) fails BadLine {
     line: 2,
     column,
     problem: :stray_mark,
@@ -57,8 +57,8 @@ test "a mistake is reported with its line and column, wherever the pieces are cu
     ("a | 9: | 9: 1", 3, Problem.empty_section),
   )
   text = "ok | 9: 1\n\n{line}\nalso wrong\n"
-  expect parse(text, names) fails BadLine { line: 3, column, problem }
-  expect samples.scanned(Mailing.in_memory(text.bytes, each(1, 12, 1000)), names) fails BadLine {
+  expect parse(text, notices) fails BadLine { line: 3, column, problem }
+  expect samples.scanned(Mailing.in_memory(text.bytes, each(1, 12, 1000)), notices) fails BadLine {
     line: 3,
     column,
     problem,
@@ -71,9 +71,9 @@ test "a mailing reads back as it was written" (bodies: List<List<Section>>, piec
     if sections.size > 0 { all.push(Statement { id: "s{number}", sections }) }
   }
 
-  text = samples.written(all, names)
-  expect parse(text, names) == all
-  expect samples.scanned(Mailing.in_memory(text.bytes, Int(piece_bytes) + 1), names)
+  text = samples.written(all, notices)
+  expect parse(text, notices) == all
+  expect samples.scanned(Mailing.in_memory(text.bytes, Int(piece_bytes) + 1), notices)
     == all.map(samples.flat)
 }
 
@@ -82,7 +82,7 @@ test "a damaged line is read or refused" (position: u8, new_byte: u8?) {
   at = Int(position) % text.size
   if new_byte is some(byte) { text[at] = byte } else { text.truncate(at) }
   text.push('\n')
-  _ = parse(text, names) catch bad {
+  _ = parse(text, notices) catch bad {
     expect 1 <= bad.line <= 2 and 1 <= bad.column <= text.size + 1
   }
 }
@@ -103,7 +103,7 @@ test "no statement is passed over, whatever is around it and however lines end" 
     text.add(sim.one_of(endings))
   }
 
-  found = samples.scanned(Mailing.in_memory(text.bytes, 1 + Sim.below(40)), names) catch _ {
+  found = samples.scanned(Mailing.in_memory(text.bytes, 1 + Sim.below(40)), notices) catch _ {
     expect text.replace("\r\n", "\n").has('\r')  // Only a CR by itself may be refused.
     return
   }
@@ -112,7 +112,7 @@ test "no statement is passed over, whatever is around it and however lines end" 
 }
 
 test "a tag is read or its line is refused, however it's spaced" (_run: u16) {
-  inserts: List<Text> = ["overdraft", "draft", "é", "c++", "a+b"]
+  inserts = samples.tagged_notices(["overdraft", "draft", "é", "c++", "a+b"])
   id = sim.one_of([
     "A-1", "Zoë", "#7", "=7", "b+", "overdraft", "a+Draft", "a+drafts", "a+draft@example.com",
   ])
@@ -120,10 +120,10 @@ test "a tag is read or its line is refused, however it's spaced" (_run: u16) {
   var head = "7".repeat(sim.one_of([0, 0, 50 + Sim.below(15)])) + id
   tags = List.filled_by(Sim.below(3), _ => Size(Sim.below(inserts.size)))
   joined = Sim.below(tags.size + 1)
-  for tag in tags[..joined] { head.add("+{inserts[tag]}") }
+  for tag in tags[..joined] { head.add("+{inserts[tag].name}") }
 
   // The first line teaches the vector reader what follows the id.
-  rest = tags[joined..].map(tag => " +{inserts[tag]}").join("")
+  rest = tags[joined..].map(tag => " +{inserts[tag].name}").join("")
     + sim.one_of(["", " ", "\t"])
     + "| 90: 45 45\n"
   mailing = Mailing.in_memory("first{rest}{indent}{head}{rest}".bytes)
