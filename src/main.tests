@@ -778,3 +778,10 @@ test "a tag for a notice that goes to everyone is refused" with scenarios {
     job: export_job.replace(`, "to": "tagged"`, ""),
   )
 }
+
+test "a no-break space can't make a tag part of the id" with scenarios {
+  expect_bad_mailing(
+    "A | 10: 90\nB\u{a0}+overdraft{each("\u{a0}", " ")}| 10: 90\n",
+    "2:1: the id has an unusual space in it",
+  )
+}
