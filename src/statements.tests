@@ -1,4 +1,5 @@
 import sim
+import unicode
 import ./mailing { Mailing }
 import ./samples
 
@@ -133,5 +134,25 @@ test "a tag is read or its line is refused, however it's spaced" (_run: u16) {
   } else {
     found = samples.scanned(mailing, inserts)[1]
     expect found.id == head and Set.of(found.tags) == Set.of(tags)
+  }
+}
+
+// The spaces come from Unicode's own table, and this goes well past the last of them.
+test "an id can have any printable character but a space, wherever it is" {
+  pattern = each("A-1_+overdraft_", "_Zoë", "A_1", "#_")
+  for code in 0x80..0x3100 {
+    char = Char.of(u32(code)) else panic("it's below the surrogates")
+    id = pattern.replace("_", "{char}")
+
+    // The first line teaches the vector reader what follows the id.
+    mailing = Mailing.in_memory("first +loan | 9: 9\n{id} +loan | 9: 9\n".bytes)
+    is_space = unicode.trim("{char}").is_empty() and code != 0x85  // That's a control character.
+    found = samples.scanned(mailing, notices) catch BadLine(bad) {
+      expect bad.line == 2 and bad.problem.message().contains("unusual space") == is_space
+      expect is_space or char.is_unsafe_to_print()
+      continue
+    }
+
+    expect not is_space and found[1].id == id
   }
 }
