@@ -25,6 +25,7 @@ pub data Statement {
 
 pub type Problem =
   | bad_id
+  | unusual_space
   | joined_tag
   | unknown_insert
   | notice_for_everyone(name: Text)
@@ -39,6 +40,7 @@ pub type Problem =
 pub fn Problem.message(self) -> Text {
   match self {
     :bad_id => "expected an id, in UTF-8 with no control characters and no + in front"
+    :unusual_space => "the id has an unusual space in it"
     :joined_tag => "a tag needs a space before it"
     :unknown_insert => "the job has no insert with this name"
     :notice_for_everyone(name) => "this tag names a notice that goes to everyone, {name}"
@@ -106,10 +108,19 @@ inline fn LineReader.section(edit self, edit scratch: List<Height>) -> Section {
   Section { heading, entries: copy scratch, total }
 }
 
+// These look as if they end an id, so a tag after one would be lost in it.
+fn is_unusual_space(char: Char) -> Bool {
+  Int(char) is 0xa0 | 0x1680 | 0x2000..=0x200a | 0x2028 | 0x2029 | 0x202f | 0x205f | 0x3000
+}
+
 fn parse_id(word: [u8]) -> Str? {
   id = try word.utf8()
   if id.is_empty() or id.starts_with("+") { return none }
-  if id.chars.any(char => char.is_unsafe_to_print()) { none } else { id }
+  if id.chars.any(char => char.is_unsafe_to_print() or is_unusual_space(char)) { none } else { id }
+}
+
+fn why_not_an_id(word: [u8]) -> Problem {
+  if word.utf8_lossy().chars.any(is_unusual_space) { :unusual_space } else { :bad_id }
 }
 
 // Says that this id ends with a + and the name of one of these inserts.
@@ -156,13 +167,14 @@ pub fn parse_head(line: [u8], inserts: [Insert]) -> Head? {
 
   // A comment's # stands alone, so that a statement with an id such as #1001 isn't dropped.
   (id_start, id_end) = reader.word()
-  if line[id_start..id_end] == "#" and line.get(id_end) != '|' {
+  word = line[id_start..id_end]
+  if word == "#" and line.get(id_end) != '|' {
     // If a CR was meant to end the comment, there may be statements after it.
     if reader.line.find('\r') is some(at) { fail Mistake { at, problem: :no_line_feed } }
     return none
   }
 
-  id = parse_id(line[id_start..id_end]) else fail Mistake { at: id_start, problem: :bad_id }
+  id = parse_id(word) else fail Mistake { at: id_start, problem: why_not_an_id(word) }
   if has_joined_tag(id, inserts) { fail Mistake { at: id_start, problem: :joined_tag } }
 
   var tags = List<Size>()
