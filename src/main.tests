@@ -785,3 +785,16 @@ test "a no-break space can't make a tag part of the id" with scenarios {
     "2:1: the id has an unusual space in it",
   )
 }
+
+test "a mailing with no statements is refused" with scenarios {
+  text = each("", "\n", "\u{feff} \r\n", "# January's export\n\n# end of export\n")
+  expect_bad_mailing(text, " the mailing has no statements")
+}
+
+test "a comment can't hide statements behind Unicode's line endings" with scenarios {
+  ending = each("\u{85}", "\u{2028}", "\u{2029}")
+  expect_bad_mailing(
+    "A | 10: 90\n# second export{ending}B | 10: 90{ending}C | 10: 90\n",
+    "2:16: expected a line feed in place of this unusual line ending",
+  )
+}
