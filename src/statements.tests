@@ -89,7 +89,8 @@ test "a damaged line is read or refused" (position: u8, new_byte: u8?) {
 }
 
 test "no statement is passed over, whatever is around it and however lines end" (_run: u16) {
-  endings: List<Text> = sim.one_of([["\n", "\r\n"], ["\n", "\r"], ["\r", "\r"]]).map(end => end)
+  ending = sim.one_of(["\r\n", "\r\n", "\r", "\u{85}", "\u{2028}", "\u{2029}"])
+  endings = [ending, sim.one_of([ending, "\n"])]
   var text = "", ids = List<Text>()
   for _ in 0..Sim.below(6) {
     text.add(sim.one_of(["", " ", "\t"]))
@@ -104,12 +105,14 @@ test "no statement is passed over, whatever is around it and however lines end" 
     text.add(sim.one_of(endings))
   }
 
+  text.add("\n")
   found = samples.scanned(Mailing.in_memory(text.bytes, 1 + Sim.below(40)), notices) catch _ {
-    expect text.replace("\r\n", "\n").has('\r')  // Only a CR by itself may be refused.
+    // A mailing with statements may only be refused for an ending that isn't LF or CR LF.
+    expect ids.is_empty() or text.replace("\r\n", "\n").contains(ending)
     return
   }
 
-  expect found.map(statement => statement.id) == ids
+  expect found.map(statement => statement.id) == ids and not ids.is_empty()
 }
 
 test "a tag is read or its line is refused, however it's spaced" (_run: u16) {
