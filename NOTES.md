@@ -26,7 +26,7 @@
     if it were mailed alone under its layout.
 12. No envelope is planned with more inserts than its `max_inserts`.
 13. The supplies that `compare` and `mix` report are exactly those in the matching manifest.
-14. Nothing is planned from a mailing that stops in the middle of a line.
+14. Nothing is planned from a mailing that stops in the middle of a line, or has no statements.
 15. If any line is tagged for a notice, no statement without that tag gets it.
 
 ## Other rules
@@ -50,8 +50,8 @@
 - Materials are sheets and envelopes. Inserts count as already paid for.
 - Prices have up to four decimal places and weights up to three, and neither can be over a million.
   Sums are exact, and `compare` rounds each to two places only as it prints it.
-- A comment may be indented, and its `#` may have a tab or nothing after it. One with a CR inside it
-  is refused, since it could be hiding statements.
+- A comment may be indented, and its `#` may have a tab or nothing after it. One with a CR, U+0085,
+  U+2028 or U+2029 inside it is refused, since it could be hiding statements.
 - Ids are only labels. Two lines with the same id are two statements, and `pages` shows both. An id
   is printed as it is, even with an `=` in front that a spreadsheet would take for a formula.
 - A mailing file that changes while it's being read is refused as bad input, if its size or its

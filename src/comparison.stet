@@ -7,6 +7,7 @@ import ./job as jobs { Job }
 import ./mailing as mailings { Mailing }
 import ./pool { Pools }
 import ./scanner { Scan }
+import ./statements as lines { NoStatements }
 import ./supplies { Census, Supplies }
 import ./tally as tallies { Label, Plan, Tally }
 
@@ -134,7 +135,9 @@ pub fn totals_by_layout(job: Job, mailing: Mailing) -> List<Totals> {
 }
 
 fn favorites_for(plan: Plan, sample: Mailing) -> List<Size> {
-  totals = sum_of(plan.job, survey(plan, sample, []))
+  // The sample may end before the mailing's first statement does.
+  shares = survey(plan, sample, []) catch NoStatements(_) { [] }
+  totals = sum_of(plan.job, shares)
   ranked = ranking(totals)
   ranked.first_items(max_favorites).filter(layout => {
     least = totals[ranked[0]].cost()

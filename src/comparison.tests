@@ -73,6 +73,11 @@ fn expect_plain_totals(job: Job, statement_count: Size) {
 
   text = samples.written(mailing, job.inserts)
   source = Mailing.in_memory(text.bytes, sim.one_of([100_000, 900]))
+  if mailing.is_empty() {
+    expect compare(job, source) fails NoStatements {}
+    return
+  }
+
   expected = plain_comparison(job, mailing)
   expect compare(job, source) == expected
 

@@ -6,7 +6,7 @@ import io
 import ./envelopes { Insert }
 import ./heights { Detail, margin }
 import ./scanner { BadChunk, Chunk, Scan, Scanner }
-import ./statements { BadLine, Mistake, Statement }
+import ./statements { BadLine, Mistake, NoStatements, Statement }
 
 // A chunk and its rows stay in the second-level cache.
 const usual_chunk_bytes = 1 << 17
@@ -260,7 +260,8 @@ fn Dealer.refuse(edit self, bad: BadChunk) {
 fn Dealer.refusal(self) -> BadChunk? { @first_bad }
 
 // Each core adds the chunks that it's dealt to a state of its own, in the mailing's order. Returns
-// what each core finished with, or fails with the mailing's first bad line.
+// what each core finished with, or fails with the mailing's first bad line, or if it has no
+// statements.
 pub fn Mailing.fold<S, R: Copy + Owned>(
   self,
   inserts: [Insert],
@@ -271,13 +272,16 @@ pub fn Mailing.fold<S, R: Copy + Owned>(
 ) -> List<R> {
   // Every command reads its statements through here, so none is planned from part of a line.
   claim every text: List<u8> {
-    if succeeds and @holds(text) { text.is_empty() or text[text.size - 1] == '\n' }
+    if succeeds and @holds(text) { text.last() == '\n' }
   }
 
   count = @size.ceil_div(@chunk_bytes)
   with Chunks = Dealer { count } {
-    results = cores.map(List.filled(min(cores.count(), count), 0), _ => {
-      var state = begin(), buffer = Buffer {}, reader = Scanner(inserts, detail)
+    shares = cores.map(List.filled(min(cores.count(), count), 0), _ => {
+      var state = begin()
+      var buffer = Buffer {}
+      var reader = Scanner(inserts, detail)
+      var statements_read = 0
       while Chunks.deal() is some(number) {
         from = number * @chunk_bytes
         (start, end, position) = buffer.read_lines(self, from, min(from + @chunk_bytes, @size))
@@ -287,13 +291,19 @@ pub fn Mailing.fold<S, R: Copy + Owned>(
           break
         }
 
-        add(edit state, reader.scan(chunk))
+        scan = reader.scan(chunk)
+        statements_read += scan.lines.size
+        add(edit state, scan)
       }
 
-      finish(state)
+      (statements_read, finish(state))
     })
 
     @fail_if_bad(Chunks.refusal())
+    if shares.all(share => share.0 == 0) { fail NoStatements {} }
+
+    var results = List<R>()
+    for (_, found) in take shares { results.push(found) }
     results
   }
 }

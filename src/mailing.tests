@@ -19,10 +19,18 @@ test "a byte-order mark in front of any line changes nothing that's read" (_run:
   ]))
   text = lines.map(line => sim.one_of(["", "\u{feff}"]) + line).join("\n") + "\n"
   mailing = Mailing.in_memory(text.bytes, 1 + Sim.below(60))
-  unmarked = statements.parse(lines.join("\n") + "\n", notices) catch bad {
-    BadLine { line, column, problem } = bad
-    expect statements.parse(text, notices) fails BadLine { line, column, problem }
-    expect samples.scanned(mailing, notices) fails BadLine { line, column, problem }
+  unmarked = statements.parse(lines.join("\n") + "\n", notices) catch e {
+    match e {
+      BadLine { line, column, problem } => {
+        expect statements.parse(text, notices) fails BadLine { line, column, problem }
+        expect samples.scanned(mailing, notices) fails BadLine { line, column, problem }
+      }
+      NoStatements(_) => {
+        expect statements.parse(text, notices) fails NoStatements {}
+        expect samples.scanned(mailing, notices) fails NoStatements {}
+      }
+    }
+
     return
   }
 

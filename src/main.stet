@@ -60,7 +60,7 @@ fn open_mailing(path: Path?) -> Mailing {
 fn with_inputs(
   job_file: cli.File,
   mailing_file: cli.FileOrDash,
-  show: fn(Job, Mailing) fails Failure | io.Error | statements.BadLine,
+  show: fn(Job, Mailing) fails Failure | io.Error | statements.BadLine | statements.NoStatements,
 ) {
   {
     job = jobs.parse(io.reader(job_file.path()).read_all())
@@ -72,6 +72,8 @@ fn with_inputs(
       jobs.BadJob(bad) => Failure.bad_input("{job_file.text()}: {bad.message}")
       statements.BadLine(bad) =>
         Failure.bad_input("{mailing_file.text()}:{bad.line}:{bad.column}: {bad.problem.message()}")
+      statements.NoStatements(_) =>
+        Failure.bad_input("{mailing_file.text()}: the mailing has no statements")
     }
   }
 }

@@ -76,7 +76,6 @@ test "compare ranks the demo's layouts" with scenarios {
         slip: rows that must stay together don't fit on a page, in A-1002 and 1 more
       """)
     expect run_command("compare job mailing --top 1").stdout.contains("0.25\n... and 4 more\n")
-    expect run_command("compare job -", input: "").stdout.starts_with("0 statements under 6")
   })
 }
 
@@ -406,7 +405,6 @@ test "mix shows what each layout is used for, and what it saves" with scenarios 
         notice    overdraft  2
         leaflet   app        6
       """)
-    expect run_command("mix job -", input: "").stdout.starts_with("0 statements under 3 layouts")
   })
 }
 
@@ -797,4 +795,40 @@ test "a comment can't hide statements behind Unicode's line endings" with scenar
     "A | 10: 90\n# second export{ending}B | 10: 90{ending}C | 10: 90\n",
     "2:16: expected a line feed in place of this unusual line ending",
   )
+}
+
+test "a mailing's first statement can come after a whole chunk of comments" with scenarios {
+  with_demo(() => {
+    write_file("late", "# {"x".repeat(1000)}\n".repeat(140) + demo_mailing)
+    expect run_command("compare job late") == run_command("compare job mailing")
+  })
+}
+
+test "other ids and comments needn't be ASCII, and any leaflet can be a tag" with scenarios {
+  with_demo(() => {
+    write_file("job", export_job)
+    input = """
+      # Åland…\u{a0}voilà
+      Å-1 +overdraft | 10: 90
+
+      voilà–2 +app | 10: 90 90
+      C | 10: 90 90 90
+
+      """
+    expect run_command("manifest job -", input: input.replace("\n", "\r\n")) == printed("""
+      statement,pages,piece,envelope,sheets,grams,postage,notices,leaflets
+      Å-1,1,1,letter,1,12.000,0.6000,terms overdraft,app
+      voilà–2,2,1,letter,2,16.000,0.6000,terms,app
+      C,3,1,letter,3,20.000,0.6000,terms,
+      """)
+  })
+}
+
+test "of an export's faults, the one on the earliest line is reported" with scenarios {
+  with_demo(() => {
+    faults = ["A +terms | 9: 9\n", "A\u{a0}1 | 9: 9\n", "# A\u{85}\n"]
+    input = "\n" + each(faults) + each(faults) + each("", "B | 9")
+    ran = run_command("compare job -", input: input)
+    expect ran.exit_code == 2 and ran.stderr.starts_with("postplan: -:2:")
+  })
 }

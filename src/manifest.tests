@@ -37,7 +37,13 @@ fn any_id() -> Text {
 
 fn expect_plain_rows(job: Job, layouts: Layouts, all: [Statement]) {
   text = samples.written(all, job.inserts)
-  prepared = prepare(job, layouts, Mailing.in_memory(text.bytes, sim.one_of([100_000, 700])))
+  mailing = Mailing.in_memory(text.bytes, sim.one_of([100_000, 700]))
+  if all.is_empty() {
+    expect prepare(job, layouts, mailing) fails statements.NoStatements {}
+    return
+  }
+
+  prepared = prepare(job, layouts, mailing)
   expect prepared.map(found => found.rows(found.parts).utf8_lossy())
     == plain_rows(job, layouts, all)
 }

@@ -56,5 +56,10 @@ test "the summary matches that of statements which are each mailed alone" (_run:
 
   text = samples.written(all, job.inserts)
   mailing = Mailing.in_memory(text.bytes, sim.one_of([100_000, 300]))
+  if all.is_empty() {
+    expect summarize(job, mix, mailing) fails statements.NoStatements {}
+    return
+  }
+
   expect summarize(job, mix, mailing) == plain_summary(job, mix, all)
 }

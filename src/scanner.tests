@@ -7,10 +7,18 @@ const notices: List<Insert> =
 
 fn expect_plain_reading(text: [u8]) {
   source = Mailing.in_memory(text)
-  plain = statements.parse(text, notices) catch bad {
-    statements.BadLine { line, column, problem } = bad
-    expect samples.scanned(source, notices) fails statements.BadLine { line, column, problem }
-    expect source.select(notices, _ => false) fails statements.BadLine { line, column, problem }
+  plain = statements.parse(text, notices) catch e {
+    match e {
+      statements.BadLine { line, column, problem } => {
+        expect samples.scanned(source, notices) fails statements.BadLine { line, column, problem }
+        expect source.select(notices, _ => false) fails statements.BadLine { line, column, problem }
+      }
+      statements.NoStatements(_) => {
+        expect samples.scanned(source, notices) fails statements.NoStatements {}
+        expect source.select(notices, _ => false) fails statements.NoStatements {}
+      }
+    }
+
     return
   }
 

@@ -10,6 +10,7 @@ import ./envelopes { Insert }
 pub const max_height = 30_000
 
 const byte_order_mark = "\u{feff}"
+const unusual_endings = ["\u{85}", "\u{2028}", "\u{2029}"]
 
 pub type Height = u16 where 1 <= it <= max_height
 
@@ -34,6 +35,7 @@ pub type Problem =
   | bad_height
   | empty_section
   | no_line_feed
+  | unusual_ending
   | stray_mark
   | cut_short
 
@@ -49,6 +51,7 @@ pub fn Problem.message(self) -> Text {
     :bad_height => "expected a whole height from 1 to 30000"
     :empty_section => "a heading needs an entry or a total below it"
     :no_line_feed => "expected a line feed after this carriage return"
+    :unusual_ending => "expected a line feed in place of this unusual line ending"
     :stray_mark => "a line can have only one byte-order mark, at its very start"
     :cut_short => "this line doesn't end with a line feed, so the mailing may be cut short"
   }
@@ -56,6 +59,8 @@ pub fn Problem.message(self) -> Text {
 
 // Lines and columns count from 1, and a column is a byte.
 pub data BadLine { line: Int, column: Int, problem: Problem }
+
+pub data NoStatements {}
 
 pub data Mistake { at: Size, problem: Problem }
 
@@ -169,8 +174,12 @@ pub fn parse_head(line: [u8], inserts: [Insert]) -> Head? {
   (id_start, id_end) = reader.word()
   word = line[id_start..id_end]
   if word == "#" and line.get(id_end) != '|' {
-    // If a CR was meant to end the comment, there may be statements after it.
+    // If one of these was meant to end the comment, there may be statements after it.
     if reader.line.find('\r') is some(at) { fail Mistake { at, problem: :no_line_feed } }
+    if unusual_endings.filter_map(ending => line.find_bytes(ending)).min() is some(at) {
+      fail Mistake { at, problem: :unusual_ending }
+    }
+
     return none
   }
 
@@ -224,5 +233,6 @@ pub fn parse(text: [u8], inserts: [Insert]) -> List<Statement> {
     fail BadLine { line: lines.size, column: 1, problem: :cut_short }
   }
 
+  if statements.is_empty() { fail NoStatements {} }
   statements
 }

@@ -73,9 +73,15 @@ test "a mailing reads back as it was written" (bodies: List<List<Section>>, piec
   }
 
   text = samples.written(all, notices)
+  mailing = Mailing.in_memory(text.bytes, Int(piece_bytes) + 1)
+  if all.is_empty() {
+    expect parse(text, notices) fails NoStatements {}
+    expect samples.scanned(mailing, notices) fails NoStatements {}
+    return
+  }
+
   expect parse(text, notices) == all
-  expect samples.scanned(Mailing.in_memory(text.bytes, Int(piece_bytes) + 1), notices)
-    == all.map(samples.flat)
+  expect samples.scanned(mailing, notices) == all.map(samples.flat)
 }
 
 test "a damaged line is read or refused" (position: u8, new_byte: u8?) {
@@ -83,7 +89,12 @@ test "a damaged line is read or refused" (position: u8, new_byte: u8?) {
   at = Int(position) % text.size
   if new_byte is some(byte) { text[at] = byte } else { text.truncate(at) }
   text.push('\n')
-  _ = parse(text, notices) catch bad {
+  if text == "\n" {
+    expect parse(text, notices) fails NoStatements {}
+    return
+  }
+
+  _ = parse(text, notices) catch BadLine(bad) {
     expect 1 <= bad.line <= 2 and 1 <= bad.column <= text.size + 1
   }
 }

@@ -37,6 +37,11 @@ test "the supplies are those in the manifest, whose rows keep to their limits" (
   sendable = all.filter(statement => mixes.choose_for(job, mix, statement) is not none)
   text = samples.written(sendable, job.inserts)
   mailing = Mailing.in_memory(text.bytes, sim.one_of([100_000, 300]))
+  if sendable.is_empty() {
+    expect listed_supplies(job, :mixed(mix), mailing) fails statements.NoStatements {}
+    return
+  }
+
   expect listed_supplies(job, :mixed(mix), mailing)
     == mix_summary.summarize(job, mix, mailing).supplies
 
