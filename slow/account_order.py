@@ -1,0 +1,75 @@
+#!/usr/bin/env python3
+"""Checks that a wide search doesn't need its mailing sorted by tags: account_order.py PROGRAM
+
+Each job is run on the sample month in account order, and on the same lines sorted by their tags. It
+takes minutes, and measures time and memory, so it's run by hand and not by the gate.
+"""
+import json
+import os
+import pathlib
+import subprocess
+import sys
+import tempfile
+import time
+
+MOST_TIME, MOST_MEMORY = 3, 2
+MAKE_LOAD = pathlib.Path(__file__).resolve().parent.parent / "bench" / "make_load.py"
+LEAFLETS = ["loan", "card", "mortgage", "savings", "insurance", "pension"]
+VARY = {"first_page": [*range(1300, 1800, 50)], "later_pages": [*range(2200, 2700, 50)],
+        "scale": [*range(100, 80, -2)], "row_padding": [*range(1, 11)],
+        "section_gap": [40, 50, 60, 80], "duplex": [False, True]}
+
+
+def wide_job(more_notices, **vary):
+    job = json.loads(pathlib.Path("wide.json").read_text())
+    job["layouts"][1]["vary"] = VARY | vary
+    for insert in job["inserts"]:
+        if insert["name"] in more_notices:
+            insert["kind"] = "notice"
+    return job
+
+
+def trials():
+    yield "8 notices, 80,001 candidates", wide_job(LEAFLETS[:4]), "compare"
+    for command in ["compare", "manifest", "pages A-10001234"]:
+        yield "10 notices, 20,001 candidates", wide_job(LEAFLETS, section_gap=[60]), command
+
+
+def run(program, command, mailing):
+    """Returns the seconds, the peak megabytes, and a checksum of the printed lines in any order."""
+    name, *operands = command.split()
+    with open("output", "wb") as output:
+        start = time.perf_counter()
+        child = subprocess.Popen([program, name, "job.json", mailing, *operands], stdout=output)
+        _, status, usage = os.wait4(child.pid, 0)
+        seconds = time.perf_counter() - start
+    assert status == 0, command
+    checksum = subprocess.check_output("sort output | cksum", shell=True)
+    return seconds, usage.ru_maxrss / 1024, checksum
+
+
+def passes(program, name, job, command):
+    pathlib.Path("job.json").write_text(json.dumps(job))
+    found, usual = (run(program, command, mailing) for mailing in ["mailing.txt", "sorted.txt"])
+    assert found[2] == usual[2], f"{name}: the order changes what {command} prints"
+    is_close = found[0] <= MOST_TIME * usual[0] and found[1] <= MOST_MEMORY * usual[1]
+    print(f"{'ok' if is_close else 'FAILED':7}{command}, {name}: "
+          f"{found[0]:.1f} s and {found[1]:.0f} MB, against {usual[0]:.1f} s and {usual[1]:.0f} MB",
+          flush=True)
+    return is_close
+
+
+def main(program):
+    program = os.path.abspath(program)
+    os.environ["LC_ALL"] = "C"
+    with tempfile.TemporaryDirectory() as folder:
+        os.chdir(folder)
+        subprocess.check_call([sys.executable, MAKE_LOAD, "."])
+
+        # The tags are between an id of ten characters and the first |.
+        subprocess.check_call(["sort", "-s", "-t|", "-k1.11,1", "-o", "sorted.txt", "mailing.txt"])
+        results = [passes(program, *trial) for trial in trials()]
+    sys.exit(0 if all(results) else 1)
+
+
+main(*sys.argv[1:])
