@@ -7,6 +7,7 @@ takes minutes, and measures time and memory, so it's run by hand and not by the 
 import json
 import os
 import pathlib
+import random
 import subprocess
 import sys
 import tempfile
@@ -29,10 +30,31 @@ def wide_job(more_notices, **vary):
     return job
 
 
+def any_job(rng):
+    """Draws notices, papers and postage, so that few sets of notices may cost the same."""
+    papers = rng.choice([1, 2, 5])
+    job = wide_job(rng.sample(LEAFLETS, rng.randint(3, 6)), section_gap=[60],
+                   row_padding=rng.sample(VARY["row_padding"], 10 // papers))
+    today, varied = job["layouts"]
+    job["layouts"] = [today] + [varied | {"name": f"paper{grams}", "sheet_grams": grams / 10}
+                                for grams in rng.sample(range(35, 65), papers)]
+    for insert in job["inserts"]:
+        insert |= {"grams": rng.randint(500, 9000) / 1000, "sheets": rng.randint(1, 2)}
+    step = rng.choice([1, 5, 28])
+    for envelope in job["envelopes"]:
+        bands = envelope["postage"]
+        envelope["postage"] = [
+            {"up_to_grams": grams, "price": round(bands[0]["price"] + grams / 100, 2)}
+            for grams in range(28, bands[-1]["up_to_grams"] + 1, step)]
+    return job
+
+
 def trials():
     yield "8 notices, 80,001 candidates", wide_job(LEAFLETS[:4]), "compare"
     for command in ["compare", "manifest", "pages A-10001234"]:
         yield "10 notices, 20,001 candidates", wide_job(LEAFLETS, section_gap=[60]), command
+    for seed in range(4):
+        yield f"drawn job {seed}", any_job(random.Random(seed)), "compare"
 
 
 def run(program, command, mailing):
