@@ -1,11 +1,12 @@
 // Adds up what a whole mailing takes under each layout.
+import cores
 import parallel
 import ./batch as batches { Batch }
 import ./counts as page_counts { PageCounts }
 import ./envelopes { Amount }
 import ./job as jobs { Job }
 import ./mailing as mailings { Mailing }
-import ./pool { Pools }
+import ./pool { Grouping, Pools }
 import ./scanner { Scan }
 import ./statements as lines { NoStatements }
 import ./supplies { Census, Supplies }
@@ -15,6 +16,9 @@ import ./tally as tallies { Label, Plan, Tally }
 // cost at most this percentage more than the best.
 const max_favorites = 3
 const favorite_percent = 1
+
+// A height and its space seldom take more of a mailing than this.
+const bytes_per_row = 4
 
 // A number of statements, with the position of the first, so that someone can look at it.
 pub data Rejects { count: Int = 0, first: Size? = none }
@@ -80,10 +84,25 @@ simd fn add_batch(
   }
 }
 
-fn Worker.add_scan(edit self, plan: Plan, scan: Scan) {
+fn class_of(label: Label) -> u32 { label.class }
+
+// How many rows a core may keep waiting, so that it isn't left at work long after the others.
+// That's its share of the rest of the mailing, or of an eighth of the whole, since small pools
+// waste work.
+fn fair_rows(mailing: Mailing, position: Size, core_count: Size) -> Size {
+  max(mailing.size - position, mailing.size / 8) / core_count / bytes_per_row
+}
+
+fn Worker.add_scan(edit self, plan: Plan, scan: Scan, pool_rows: Size) {
   for tags in scan.tag_sets[@share.tag_sets.size..] {
     @share.tag_sets.push(tags)
     @class_by_tag_set.push(@tally.class_of(plan, tags))
+  }
+
+  // Settling a bin takes a pass over every layout. If the bins don't all fit, statements with the
+  // same notices have to come together, or theirs would be settled again after every few batches.
+  if @tally.has_overflowed {
+    @pools.group(Grouping { kind_of: class_of, rows: pool_rows })
   }
 
   @share.statements += scan.lines.size
@@ -108,6 +127,7 @@ fn Worker.finish(take self, plan: Plan) -> Share {
 }
 
 fn survey(plan: Plan, mailing: Mailing, favorites: [Size]) -> List<Share> {
+  core_count = cores.count()
   mailing.fold(
     plan.job.inserts,
     () => Worker {
@@ -115,7 +135,11 @@ fn survey(plan: Plan, mailing: Mailing, favorites: [Size]) -> List<Share> {
       tally: Tally(plan),
       pools: Pools.new<Label>(Batch(plan.job.rules)),
     },
-    (edit worker, scan) => worker.add_scan(plan, scan),
+    (edit worker, scan) => worker.add_scan(
+      plan,
+      scan,
+      fair_rows(mailing, scan.chunk.position, core_count),
+    ),
     (take worker) => worker.finish(plan),
   )
 }

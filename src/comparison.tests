@@ -1,7 +1,9 @@
 import sim
 import ./pages
 import ./samples
-import ./statements { Statement }
+import ./statements { Section, Statement }
+
+const demo_job: [u8] = embed "../demo/job.json"
 
 fn reject(edit rejects: Rejects, position: Size) {
   rejects = Rejects { count: rejects.count + 1, first: rejects.first else position }
@@ -100,6 +102,31 @@ test "they match for families of layouts, which share their counts" (_run: u16) 
   expect paginator.place_count > paginator.slot_count
   expect_plain_totals(job, Sim.below(70))
   expect_plain_totals(any_job(family + samples.any_family(5) + family[..2]), Sim.below(70))
+}
+
+test "they match if the bins overflow, and later statements are grouped by their notices" {
+  geometry = pages.Geometry { first_page: 4, later_pages: 6 }
+  demo = jobs.parse(demo_job)
+  layout = jobs.Layout { ..demo.layouts[0], geometry }
+  job = Job {
+    ..demo,
+    layouts: [
+      layout,
+      jobs.Layout { ..layout, sheet_grams: 480 },
+      jobs.Layout { ..layout, geometry: pages.Geometry { ..geometry, later_pages: 4 } },
+    ],
+  }
+
+  // This is enough to fill the pools of several cores.
+  mailing = List.filled_by(6000, at => Statement {
+    id: "s",
+    tags: if at % 3 == 0 { [1] } else { [] },
+    sections: [Section { heading: u16(1 + at % 4), entries: List.filled(1 + at % 11, 1) }],
+  })
+
+  source = Mailing.in_memory(samples.written(mailing, job.inserts).bytes, 5000)
+  expect compare_with_favorites(Plan(job, max_counts: 0), source, [0])
+    == plain_comparison(job, mailing)
 }
 
 test "the cheapest usable layout is first, and then the one with less paper" {

@@ -18,7 +18,7 @@ pub type ChunkBytes = Size where it > 0
 
 type Source = file(io.File, io.Stat) | memory(List<u8>)
 
-pub type Mailing { source: Source, size: Size, chunk_bytes: ChunkBytes }
+pub type Mailing { source: Source, pub readonly size: Size, chunk_bytes: ChunkBytes }
 
 pub fn Mailing.in_file(take file: io.File, stat: io.Stat) -> Mailing {
   Mailing { source: :file(file, stat), size: stat.size, chunk_bytes: usual_chunk_bytes }

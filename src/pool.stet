@@ -25,6 +25,22 @@ fn capacity_for(paginator: Paginator) -> Capacity {
   }
 }
 
+// Brings statements of one kind out together, from pools that may grow to this many rows.
+pub data Grouping<T> { kind_of: fn(T) -> u32, rows: Size }
+
+// That's 4 MB, or 32,768 statements, which `largest_first` can still count in 16 bits.
+const max_grouped_rows = 1 << 21
+const rows_per_statement = 64
+
+fn Pools.capacity<T>(self, paginator: Paginator) -> Capacity {
+  usual = capacity_for(paginator)
+  rows = min(@grouping?.rows else return usual, max_grouped_rows)
+  Capacity {
+    statements: max(usual.statements, rows / rows_per_statement),
+    rows: max(usual.rows, rows),
+  }
+}
+
 // Rows are copied in runs of this many, so that most statements take the same branches.
 const run_rows = heights.spare_rows
 
@@ -51,6 +67,7 @@ type Pool<T> {
 pub type Pools<T> {
   by_length: List<Pool<T>> = [Pool<T> {}, Pool<T> {}],
   counter: Counter,
+  grouping: Grouping<T>? = none,
   pub readonly added: ProofOnly<List<Entry<T>>> = proof_only([]),
   pub readonly handed_over: ProofOnly<List<Entry<T>>> = proof_only([]),
 }
@@ -63,6 +80,9 @@ type Counter { batch: Batch, depths: Depths = Depths(), counts: PageCounts = Pag
 
 pub fn Pools.new<T>(take batch: Batch) -> Pools<T> { Pools<T> { counter: Counter { batch } } }
 
+// This also applies to the statements that are already waiting.
+pub fn Pools.group<T>(edit self, take grouping: Grouping<T>) { @grouping = grouping }
+
 // Returns the statements' positions, longest first, so that a batch with lanes to spare is short.
 fn by_size<T: Plain>(waiting: [Waiting<T>]) -> List<Size> {
   claim is_order_of(result, waiting.size)
@@ -72,6 +92,20 @@ fn by_size<T: Plain>(waiting: [Waiting<T>]) -> List<Size> {
   }
 
   largest_first(waiting.map(each => u8(each.span.size)))
+}
+
+// Does the same for each kind. A batch takes as long as its longest statement, so long ones only
+// join those of their kind that are within a factor of two.
+fn by_kind<T: Plain>(waiting: [Waiting<T>], kind_of: fn(T) -> u32) -> List<Size> {
+  claim is_order_of(result, waiting.size)
+
+  var order = by_size(waiting)
+  order.sort_by_int(at => {
+    shortness = u64(waiting[at].span.size / long_rows).leading_zeros()
+    (Int(shortness) << 32) + kind_of(waiting[at].label)
+  })
+
+  order
 }
 
 // This is a counting sort.
@@ -187,7 +221,11 @@ fn Pools.paginate<T: Plain>(
   claim identical(@by_length[1 - which], (old @by_length)[1 - which])
 
   edit pool = @by_length[which]
-  order = by_size(pool.waiting)
+  order = match @grouping {
+    some(grouping) => by_kind(pool.waiting, grouping.kind_of)
+    none => by_size(pool.waiting)
+  }
+
   var done: Size = 0
   while done < order.size {
     invariant done <= order.size
@@ -273,7 +311,7 @@ simd fn Pools.fill<T: Plain>(
     pool.push(scan.rows, line, label)
     @added = proof_only(@added + [Entry { label, rows: scan.rows[line.first_row..line.end_row] }])
     count = pool.waiting.size
-    if count == capacity.statements or (pool.used >= capacity.rows and count % lane_count == 0) {
+    if (count >= capacity.statements or pool.used >= capacity.rows) and count % lane_count == 0 {
       return (index + 1, which)
     }
   }
@@ -324,7 +362,7 @@ pub fn Pools.add<T: Plain>(
       identical(@added[old @added.size + index].label, label_of(index, scan.lines[index]))
     }
 
-    (reached, full) = @fill(scan, next, capacity_for(paginator), label_of)
+    (reached, full) = @fill(scan, next, @capacity(paginator), label_of)
     if full is some(which) { @paginate(which, paginator, counted) }
     next = reached
   }

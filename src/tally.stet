@@ -100,6 +100,7 @@ pub type Tally {
   bin_counts: List<BinCounts> = [],
   unprintable_by_place: List<Rejects>,
   totals: List<Totals>,
+  pub readonly has_overflowed: Bool = false,  // This says that bins have had to be settled early.
 
   // These are scratch space, with a batch's lanes at each slot, and at each place.
   as_many: List<LaneSet>,
@@ -520,7 +521,10 @@ pub simd fn Tally.add_batch(edit self, plan: Plan, labels: [Label], counts: Page
   }
 
   @count_batch(labels, classes, counts)
-  if @bin_counts.size * @alike.size > plan.max_counts { @settle(plan) }
+  if @bin_counts.size * @alike.size > plan.max_counts {
+    @settle(plan)
+    @has_overflowed = true
+  }
 }
 
 // Returns the totals for each layout.
