@@ -171,6 +171,17 @@ pub fn totals_of(layout: Layout, pages: Size, pieces: [Piece]) -> Totals {
   }
 }
 
+// Returns how many statements the bins with these numbers have between them, at each place.
+fn counts_at(places: [Size], bin_counts: [BinCounts], numbers: [Size]) -> List<Int> {
+  var sums = List.filled(places.size, 0)
+  for number in numbers {
+    counts = bin_counts[number]
+    for at, place in places { sums[at] += counts.at(place) }
+  }
+
+  sums
+}
+
 // Moves the bins' statements into the totals.
 fn Tally.settle(edit self, plan: Plan) {
   // Packing is slow, so it's only done for pages and paper that some statement really has.
@@ -185,18 +196,24 @@ fn Tally.settle(edit self, plan: Plan) {
     }
   }
 
-  places = plan.paginator.places
-  for number, bin in @bins.all {
-    (class, counts) = (@classes[bin.kind], @bin_counts[number])
-    for kind, paper in plan.papers {
+  for kind, paper in plan.papers {
+    places = paper.layouts.map(layout => plan.paginator.places[layout])
+    var by_price = Map<Totals, List<Size>>()
+    for number, bin in @bins.all {
+      (class, counts) = (@classes[bin.kind], @bin_counts[number])
+
       // An unmailable statement adds nothing here, since it was rejected with its batch.
       if not class.can_mail_by_paper[kind] { continue }
-      if not paper.layouts.any(layout => counts.at(places[layout]) > 0) { continue }
+      if not places.any(place => counts.at(place) > 0) { continue }
 
       each = totals_for_one(plan.job, paper.sample, class.tags, bin.pages)
-      for layout in paper.layouts {
-        count = counts.at(places[layout])
-        if count > 0 { @totals[layout].add_mailed(each, count) }
+      by_price.get_or_insert(each, []).push(number)
+    }
+
+    // Different notices often cost the same, and counts are much quicker to add up than totals.
+    for each, numbers in by_price {
+      for at, count in counts_at(places, @bin_counts, numbers) {
+        if count > 0 { @totals[paper.layouts[at]].add_mailed(each, count) }
       }
     }
   }
