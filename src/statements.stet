@@ -113,6 +113,11 @@ inline fn LineReader.section(edit self, edit scratch: List<Height>) -> Section {
   Section { heading, entries: copy scratch, total }
 }
 
+fn find_unusual_ending(line: [u8]) -> Size? {
+  if line.is_ascii() { return none }
+  unusual_endings.filter_map(ending => line.find_bytes(ending)).min()
+}
+
 // These look as if they end an id, so a tag after one would be lost in it.
 fn is_unusual_space(char: Char) -> Bool {
   Int(char) is 0xa0 | 0x1680 | 0x2000..=0x200a | 0x2028 | 0x2029 | 0x202f | 0x205f | 0x3000
@@ -176,9 +181,7 @@ pub fn parse_head(line: [u8], inserts: [Insert]) -> Head? {
   if word == "#" and line.get(id_end) != '|' {
     // If one of these was meant to end the comment, there may be statements after it.
     if reader.line.find('\r') is some(at) { fail Mistake { at, problem: :no_line_feed } }
-    if unusual_endings.filter_map(ending => line.find_bytes(ending)).min() is some(at) {
-      fail Mistake { at, problem: :unusual_ending }
-    }
+    if find_unusual_ending(line) is some(at) { fail Mistake { at, problem: :unusual_ending } }
 
     return none
   }
