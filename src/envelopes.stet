@@ -161,8 +161,9 @@ fn best_piece(envelopes: [Envelope], contents: Contents) -> Piece? {
     }
   }
 
-  sealed = envelopes.filter_map(envelope => envelope.seal(contents))
-  sealed.min_by(piece => piece.envelope.price + piece.postage)
+  var sealed = envelopes.filter_map(envelope => envelope.seal(contents))
+  cheapest = try sealed.find_min_by(piece => piece.envelope.price + piece.postage)
+  sealed.swap_remove(cheapest)
 }
 
 // Returns none unless a sheet can go with these inserts within this band.

@@ -327,6 +327,7 @@ fn Job.inserts_for(self, tags: [Size]) -> List<Insert> {
   }
 
   var inserts = List<Insert>()
+  inserts.reserve(tags.size + @inserts.count(insert => insert.to is :everyone))
   for tag, insert in @inserts {
     if insert.to is :everyone or tags.has(tag) { inserts.push(insert) }
   }
