@@ -1,11 +1,7 @@
 # Notes
 
 ## Open questions
-- Is it right that `max_inserts` never keeps a notice out? Its ticket says that the inserts listed
-  first go and the rest stay out, but rule 4 outranks that. So notices take their places before any
-  leaflet, and a statement's first envelope has to have a place for them all, even if it's dearer.
-- If no envelope has enough places for a statement's notices, may they be spread over several? For
-  now they stay together in the first, so that statement can't be mailed.
+There are none.
 
 ## Rules that must always hold
 1. The page counts that layouts are compared by are exactly those of a plain paginator.
@@ -50,8 +46,8 @@
 - Materials are sheets and envelopes. Inserts count as already paid for.
 - Prices have up to four decimal places and weights up to three, and neither can be over a million.
   Sums are exact, and `compare` rounds each to two places only as it prints it.
-- A comment may be indented, and its `#` may have a tab or nothing after it. One with a CR, U+0085,
-  U+2028 or U+2029 inside it is refused, since it could be hiding statements.
+- A comment may be indented, and its `#` may have a tab or nothing after it.
+- An unusual space in an id is reported at the id's first column, ahead of its other mistakes.
 - Ids are only labels. Two lines with the same id are two statements, and `pages` shows both. An id
   is printed as it is, even with an `=` in front that a spreadsheet would take for a formula.
 - A mailing file that changes while it's being read is refused as bad input, if its size or its
