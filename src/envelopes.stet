@@ -408,6 +408,7 @@ pub fn pack(envelopes: [Envelope], wanted: Contents) -> List<Piece>? {
       copies_sent(pieces, other) <= copies(offered, other)
     }
 
+    prove wanted.inserts[..at + 1] == wanted.inserts[..at] + [insert]
     if insert.kind is :leaflet { offer(edit pieces, insert) }
   }
 
