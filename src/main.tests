@@ -1,21 +1,40 @@
-// These tests run the real main on a simulated machine.
+// Runs the real main on a simulated machine, for the tests in end_to_end/. The machine has the
+// files `job` and `mailing`.
 import server/scenarios { CommandResult, run_command, write_file }
+import ./job_files { JobFile }
 
 const demo_job: Str = embed "../demo/job.json"
-const demo_mailing: Str = embed "../demo/mailing.txt"
+pub const demo_mailing: Str = embed "../demo/mailing.txt"
 
-fn with_demo(scene: fn()) {
-  scenarios.run(
-    main,
-    autostart: false,
-    files: [("job", demo_job), ("mailing", demo_mailing)],
-    scene,
-  )
+pub const commands_without_mix: List<Text> = [
+  "compare job mailing",
+  "manifest job mailing",
+  "manifest job mailing --layout current",
+  "pages job mailing A",
+  "pages job mailing A --layout current",
+]
+
+pub const commands_with_mix: List<Text> = [
+  "mix job mailing",
+  "manifest job mailing --mix",
+  "pages job mailing A --mix",
+]
+
+pub const every_command = commands_without_mix + commands_with_mix
+
+fn with_texts(job: Str, mailing: Str, scene: fn()) {
+  scenarios.run(main, autostart: false, files: [("job", job), ("mailing", mailing)], scene)
 }
 
-fn printed(text: Str) -> CommandResult { CommandResult { stdout: "{text}\n" } }
+pub fn with_files(job: JobFile, mailing: Str, scene: fn()) {
+  with_texts(job.text(), mailing, scene)
+}
 
-fn refused(exit_code: u8, message: Str) -> CommandResult {
+pub fn with_demo(scene: fn()) { with_texts(demo_job, demo_mailing, scene) }
+
+pub fn printed(text: Str) -> CommandResult { CommandResult { stdout: "{text}\n" } }
+
+pub fn refused(exit_code: u8, message: Str) -> CommandResult {
   CommandResult { exit_code, stderr: "postplan: {message}\n" }
 }
 
@@ -138,19 +157,6 @@ test "there's no manifest for a layout that's ruled out" with scenarios {
   })
 }
 
-test "a comment can't hide the statements that follow it" with scenarios {
-  with_demo(() => {
-    expect run_command("manifest job -", input: "# January\ra | 9: 9\rb | 9: 9\r\n")
-      == refused(2, "-:1:10: expected a line feed after this carriage return")
-  })
-}
-
-test "a # with no blank after it doesn't begin a comment" with scenarios {
-  with_demo(() => {
-    expect run_command("compare job -", input: "#| 9: 9\n").stdout.starts_with("1 statement ")
-  })
-}
-
 // Each entry of 90 takes a page.
 const letters_job: Str = """
   \{ "layouts": [\{ "name": "current", "first_page": 100, "later_pages": 100,
@@ -162,57 +168,6 @@ const letters_job: Str = """
                 \{ "name": "overdraft", "kind": "notice", "to": "tagged", "grams": 4.5 },
                 \{ "name": "loan", "kind": "leaflet", "to": "tagged", "grams": 6 }] }
   """
-
-test "a tag that's joined to its id is refused" with scenarios {
-  with_demo(() => {
-    write_file("job", letters_job)
-    write_file("mailing", "A-1001 +overdraft | 10: 90\nA-1002+overdraft | 10: 90\n")
-    command = each(
-      "manifest job mailing",
-      "compare job mailing",
-      "pages job mailing A-1001 --layout current",
-    )
-    expect run_command(command) == refused(2, "mailing:2:1: a tag needs a space before it")
-  })
-}
-
-test "joined files can each begin with a byte-order mark" with scenarios {
-  with_demo(() => {
-    write_file("job", letters_job)
-    write_file(
-      "mailing",
-      """
-        \u{feff}joe+bank@example.com +overdraft | 10: 90
-        ann+overdraft@example.com | 10: 90
-        \u{feff}B-1 +overdraft | 10: 90
-        \u{feff}# The third file
-        =7 | 10: 90
-
-        """,
-    )
-    expect run_command("manifest job mailing") == printed("""
-      statement,pages,piece,envelope,sheets,grams,postage,notices,leaflets
-      joe+bank@example.com,1,1,letter,1,15.500,0.5900,terms overdraft,
-      ann+overdraft@example.com,1,1,letter,1,11.000,0.5900,terms,
-      B-1,1,1,letter,1,15.500,0.5900,terms overdraft,
-      =7,1,1,letter,1,11.000,0.5900,terms,
-      """)
-    expect run_command("pages job mailing B-1") == printed("""
-      B-1 under current
-      page 1  100 of 100  section 1: heading, entry 1
-      """)
-    expect run_command("manifest job - --layout current", input: "A | 10: 90\n\u{feff}B | 10: 91\n")
-      == refused(1, "current: rows that must stay together don't fit on a page, in B")
-  })
-}
-
-test "a file that's joined on in the middle of a comment is refused" with scenarios {
-  with_demo(() => {
-    command = each("manifest job -", "compare job -", "pages job - A --layout current")
-    expect run_command(command, input: "A | 10: 30\n# End of export\u{feff}B | 10: 30\n")
-      == refused(2, "-:2:16: a line can have only one byte-order mark, at its very start")
-  })
-}
 
 test "a job of more than 100,000 candidates is refused" with scenarios {
   with_demo(() => {
@@ -728,107 +683,5 @@ test "a max_inserts that's out of range is bad input" with scenarios {
     write_file("job", inserting_job([limited_letter(1001)], [three_leaflets]))
     expect run_command("compare job -", input: "A | 10: 90\n")
       == refused(2, `job: "envelopes[0].max_inserts": must be 0 to 1000`)
-  })
-}
-
-const export_job: Str = """
-  \{ "layouts": [\{ "name": "current", "first_page": 100, "later_pages": 100,
-                  "sheet_grams": 5, "sheet_price": 0.01 }],
-    "envelopes": [\{ "name": "letter", "max_sheets": 20, "grams": 4, "price": 0.03,
-                    "postage": [\{ "up_to_grams": 20, "price": 0.6 },
-                                \{ "up_to_grams": 54, "price": 0.85 }] }],
-    "inserts": [\{ "name": "terms", "kind": "notice", "grams": 1 },
-                \{ "name": "overdraft", "kind": "notice", "grams": 1, "to": "tagged" },
-                \{ "name": "app", "kind": "leaflet", "grams": 1 }],
-    "mix": \{ "house": "current" } }
-  """
-
-// Tries every command, with a file and with a pipe. The message follows the mailing's name.
-fn expect_bad_mailing(text: Str, message: Str, job: Str = export_job) {
-  scenarios.run(main, autostart: false, files: [("job", job), ("mailing", text)], () => {
-    (name, input) = each(("mailing", ""), ("-", text))
-    command = each(
-      "compare job {name}",
-      "mix job {name}",
-      "manifest job {name}",
-      "manifest job {name} --layout current",
-      "manifest job {name} --mix",
-      "pages job {name} A",
-      "pages job {name} A --layout current",
-      "pages job {name} A --mix",
-    )
-    expect run_command(command, input: input) == refused(2, "{name}:{message}")
-  })
-}
-
-test "a mailing that's cut short is refused, whatever its last line has" with scenarios {
-  last = each("B | 10: 90 90 9", "# end of export", "  ", "B | 10: 90\r", "B +overd", "B | 10:")
-  expect_bad_mailing(
-    "A | 10: 90\n{last}",
-    "2:1: this line doesn't end with a line feed, so the mailing may be cut short",
-  )
-}
-
-test "a tag for a notice that goes to everyone is refused" with scenarios {
-  expect_bad_mailing(
-    "A +app | 10: 90\nB +overdraft | 10: 90\n",
-    "2:4: this tag names a notice that goes to everyone, overdraft",
-    job: export_job.replace(`, "to": "tagged"`, ""),
-  )
-}
-
-test "a no-break space can't make a tag part of the id" with scenarios {
-  expect_bad_mailing(
-    "A | 10: 90\nB\u{a0}+overdraft{each("\u{a0}", " ")}| 10: 90\n",
-    "2:1: the id has an unusual space in it",
-  )
-}
-
-test "a mailing with no statements is refused" with scenarios {
-  text = each("", "\n", "\u{feff} \r\n", "# January's export\n\n# end of export\n")
-  expect_bad_mailing(text, " the mailing has no statements")
-}
-
-test "a comment can't hide statements behind Unicode's line endings" with scenarios {
-  ending = each("\u{85}", "\u{2028}", "\u{2029}")
-  expect_bad_mailing(
-    "A | 10: 90\n# second export{ending}B | 10: 90{ending}C | 10: 90\n",
-    "2:16: expected a line feed in place of this unusual line ending",
-  )
-}
-
-test "a mailing's first statement can come after a whole chunk of comments" with scenarios {
-  with_demo(() => {
-    write_file("late", "# {"x".repeat(1000)}\n".repeat(140) + demo_mailing)
-    expect run_command("compare job late") == run_command("compare job mailing")
-  })
-}
-
-test "other ids and comments needn't be ASCII, and any leaflet can be a tag" with scenarios {
-  with_demo(() => {
-    write_file("job", export_job)
-    input = """
-      # Åland…\u{a0}voilà
-      Å-1 +overdraft | 10: 90
-
-      voilà–2 +app | 10: 90 90
-      C | 10: 90 90 90
-
-      """
-    expect run_command("manifest job -", input: input.replace("\n", "\r\n")) == printed("""
-      statement,pages,piece,envelope,sheets,grams,postage,notices,leaflets
-      Å-1,1,1,letter,1,12.000,0.6000,terms overdraft,app
-      voilà–2,2,1,letter,2,16.000,0.6000,terms,app
-      C,3,1,letter,3,20.000,0.6000,terms,
-      """)
-  })
-}
-
-test "of an export's faults, the one on the earliest line is reported" with scenarios {
-  with_demo(() => {
-    faults = ["A +terms | 9: 9\n", "A\u{a0}1 | 9: 9\n", "# A\u{85}\n"]
-    input = "\n" + each(faults) + each(faults) + each("", "B | 9")
-    ran = run_command("compare job -", input: input)
-    expect ran.exit_code == 2 and ran.stderr.starts_with("postplan: -:2:")
   })
 }
