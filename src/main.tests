@@ -32,6 +32,11 @@ pub fn with_files(job: JobFile, mailing: Str, scene: fn()) {
 
 pub fn with_demo(scene: fn()) { with_texts(demo_job, demo_mailing, scene) }
 
+// Each statement has its id and tags, and its number of pages when an entry of 90 fills one.
+pub fn long_statements(all: [(Str, Int)]) -> Text {
+  all.map(((head, page_count)) => "{head} | 10:{" 90".repeat(page_count)}\n").join("")
+}
+
 pub fn printed(text: Str) -> CommandResult { CommandResult { stdout: "{text}\n" } }
 
 pub fn refused(exit_code: u8, message: Str) -> CommandResult {
@@ -185,87 +190,6 @@ test "a job of more than 100,000 candidates is refused" with scenarios {
   })
 }
 
-// Each statement has its id and tags, and its number of pages when an entry of 90 fills one.
-fn long_statements(all: [(Str, Int)]) -> Text {
-  all.map(((head, page_count)) => "{head} | 10:{" 90".repeat(page_count)}\n").join("")
-}
-
-fn flat_rate(name: Str, max_sheets: Int, price: Str, postage: Str) -> Text {
-  """
-    \{ "name": "{name}", "max_sheets": {max_sheets}, "grams": 5, "price": {price},
-      "postage": [\{ "up_to_grams": 100, "price": {postage} }] }
-    """
-}
-
-fn job_with(envelopes: [Text]) -> Text {
-  """
-    \{ "layouts": [\{ "name": "current", "first_page": 100, "later_pages": 100,
-                    "sheet_grams": 5, "sheet_price": 0.01 },
-                  \{ "name": "tall", "first_page": 190, "later_pages": 190,
-                    "sheet_grams": 5, "sheet_price": 0.5 }],
-      "envelopes": [{envelopes.join(", ")}] }
-    """
-}
-
-test "layouts are ranked by their cheapest splits" with scenarios {
-  with_demo(() => {
-    write_file("job", job_with([flat_rate("letter", 5, "0", "1"), flat_rate("box", 8, "0", "9")]))
-    expect run_command("compare job -", input: long_statements([("A", 10)])) == printed("""
-      1 statement under 2 layouts
-
-      layout   pages  sheets  envelopes  materials  postage  cost  saving
-      current     10      10          2       0.10     2.00  2.10    0.00
-      tall         5       5          1       2.50     1.00  3.50   -1.40
-
-      Best: current
-        envelope  letter  2
-        envelope  box     0
-      """)
-  })
-}
-
-test "a split keeps to the cheaper band where it can" with scenarios {
-  with_demo(() => {
-    write_file("job", letters_job)
-    input = long_statements([("A", 6), ("B +loan", 8), ("C +overdraft", 8), ("D", 14)])
-    expect run_command("manifest job -", input: input) == printed("""
-      statement,pages,piece,envelope,sheets,grams,postage,notices,leaflets
-      A,6,1,letter,6,33.500,0.8300,terms,
-      B,8,1,letter,4,24.500,0.5900,terms,
-      B,8,2,letter,4,28.000,0.5900,,loan
-      C,8,1,letter,3,24.500,0.5900,terms overdraft,
-      C,8,2,letter,5,26.500,0.5900,,
-      D,14,1,letter,4,24.500,0.5900,terms,
-      D,14,2,letter,5,26.500,0.5900,,
-      D,14,3,letter,5,26.500,0.5900,,
-      """)
-  })
-}
-
-test "what fits goes whole, and ties go to the fewest envelopes, fullest first" with scenarios {
-  with_demo(() => {
-    write_file("job", job_with([
-      flat_rate("small", 2, "0", "1"),
-      flat_rate("half", 4, "0.5", "1.5"),
-      flat_rate("twin", 4, "0", "2"),
-      flat_rate("box", 6, "8", "1"),
-    ]))
-    input = long_statements([("A", 6), ("B", 7), ("C", 9), ("D", 12)])
-    expect run_command("manifest job - --layout current", input: input) == printed("""
-      statement,pages,piece,envelope,sheets,grams,postage,notices,leaflets
-      A,6,1,box,6,35.000,1.0000,,
-      B,7,1,half,4,25.000,1.5000,,
-      B,7,2,half,3,20.000,1.5000,,
-      C,9,1,half,4,25.000,1.5000,,
-      C,9,2,half,4,25.000,1.5000,,
-      C,9,3,small,1,10.000,1.0000,,
-      D,12,1,half,4,25.000,1.5000,,
-      D,12,2,half,4,25.000,1.5000,,
-      D,12,3,half,4,25.000,1.5000,,
-      """)
-  })
-}
-
 test "a job of exactly 100,000 candidates is mailed" with scenarios {
   with_demo(() => {
     (ten, tall) = (List.filled_by(10, at => at), List.filled_by(10, at => 200 + at))
@@ -278,36 +202,6 @@ test "a job of exactly 100,000 candidates is mailed" with scenarios {
       statement,pages,piece,envelope,sheets,grams,postage,notices,leaflets
       A,1,1,letter,1,11.000,0.5900,terms,
       """)
-  })
-}
-
-test "a thin envelope rules layouts out, whichever notices a statement has" with scenarios {
-  with_demo(() => {
-    notices = List.filled_by(20, at => """
-      \{ "name": "notice{at}", "kind": "notice", "to": "tagged", "grams": 1 }
-      """)
-    thin = job_with([flat_rate("flat", 1, "0.11", "2.1")])
-    write_file(
-      "job",
-      thin.replace(`"envelopes"`, "\"inserts\": [{notices.join(", ")}], \"envelopes\""),
-    )
-    input = long_statements([
-      ("s0", 1),
-      ("s1 +notice0", 2),
-      ("s2 +notice3 +notice19", 1),
-      ("s3 +notice0 +notice7", 3),
-    ])
-    expect run_command("compare job -", input: input) == CommandResult {
-      ..refused(1, "every layout is ruled out"),
-      stdout: """
-        4 statements under 2 layouts
-
-        Ruled out:
-          current: no envelope can carry one sheet and the notices, in s1 and 2 more
-          tall: no envelope can carry one sheet and the notices, in s1 and 2 more
-
-        """,
-    }
   })
 }
 
@@ -516,172 +410,13 @@ test "a job with no mix can't be mixed" with scenarios {
   })
 }
 
-const terms_and_overdraft = """
-  \{ "name": "terms", "kind": "notice", "grams": 1 },
-  \{ "name": "overdraft", "kind": "notice", "grams": 1, "to": "tagged" }
-  """
-
-const three_leaflets = """
-  \{ "name": "loan", "kind": "leaflet", "grams": 2, "to": "tagged", "sheets": 2 },
-  \{ "name": "card", "kind": "leaflet", "grams": 1 },
-  \{ "name": "app", "kind": "leaflet", "grams": 1 }
-  """
-
-fn limited_letter(max_inserts: Int) -> Text {
-  """
-    \{ "name": "letter", "max_sheets": 20, "max_inserts": {max_inserts}, "grams": 4, "price": 0.03,
-      "postage": [\{ "up_to_grams": 20, "price": 0.6 }, \{ "up_to_grams": 54, "price": 0.85 }] }
-    """
-}
-
-const open_flat = """
-  \{ "name": "flat", "max_sheets": 60, "grams": 15, "price": 0.1,
-    "postage": [\{ "up_to_grams": 200, "price": 1.5 }] }
-  """
-
-fn inserting_job(envelopes: [Text], inserts: [Str]) -> Text {
-  """
-    \{ "layouts": [\{ "name": "current", "first_page": 100, "later_pages": 100,
-                    "sheet_grams": 5, "sheet_price": 0.01 }],
-      "envelopes": [{envelopes.join(", ")}], "inserts": [{inserts.join(", ")}] }
-    """
-}
-
-// Adds a layout that takes two entries to a page, as a fallback.
-fn with_tight_fallback(job: Str) -> Text {
-  job.replace(
-    "0.01 }],",
-    """
-      0.01 }, \{ "name": "tight", "first_page": 190, "later_pages": 190,
-                "sheet_grams": 5, "sheet_price": 0.01 }],
-      "mix": \{ "house": "current",
-               "fallbacks": [\{ "layout": "tight", "min_saving": 0.2, "not_for": ["overdraft"] }] },
-      """,
-  )
-}
-
-test "the first leaflets that ride for free take the places, and are counted" with scenarios {
-  with_demo(() => {
-    catalog = `{ "name": "catalog", "kind": "leaflet", "grams": 12, "to": "tagged" }`
-    job = inserting_job([limited_letter(3)], [terms_and_overdraft, catalog, three_leaflets])
-    write_file("job", job)
-    write_file("mailing", long_statements([
-      ("A", 1),
-      ("B +overdraft", 1),
-      ("C +loan", 1),
-      ("D +catalog", 1),
-      ("E +catalog", 4),
-      ("F", 3),
-    ]))
-    expect run_command("manifest job mailing") == printed("""
-      statement,pages,piece,envelope,sheets,grams,postage,notices,leaflets
-      A,1,1,letter,1,12.000,0.6000,terms,card app
-      B,1,1,letter,1,12.000,0.6000,terms overdraft,card
-      C,1,1,letter,1,13.000,0.6000,terms,loan card
-      D,1,1,letter,1,12.000,0.6000,terms,card app
-      E,4,1,letter,4,38.000,0.8500,terms,catalog card
-      F,3,1,letter,3,20.000,0.6000,terms,
-      """)
-    expect run_command("compare job mailing") == printed("""
-      6 statements under 1 layout
-
-      layout   pages  sheets  envelopes  materials  postage  cost  saving
-      current     11      11          6       0.29     3.85  4.14    0.00
-
-      Best: current
-        envelope  letter     6
-        notice    terms      6
-        notice    overdraft  1
-        leaflet   catalog    1
-        leaflet   loan       1
-        leaflet   card       5
-        leaflet   app        2
-      """)
-  })
-}
-
-test "each envelope of a split has its own limit" with scenarios {
-  with_demo(() => {
-    write_file("job", inserting_job([limited_letter(2)], [terms_and_overdraft, three_leaflets]))
-    input = long_statements([("A", 11), ("B +overdraft +loan", 11)])
-    expect run_command("manifest job - --layout current", input: input) == printed("""
-      statement,pages,piece,envelope,sheets,grams,postage,notices,leaflets
-      A,11,1,letter,9,51.000,0.8500,terms,card
-      A,11,2,letter,2,15.000,0.6000,,app
-      B,11,1,letter,9,51.000,0.8500,terms overdraft,
-      B,11,2,letter,2,17.000,0.6000,,loan card
-      """)
-  })
-}
-
-test "an envelope can have no places, or no limit" with scenarios {
-  with_demo(() => {
-    write_file("job", inserting_job([limited_letter(0), open_flat], [three_leaflets]))
-    input = long_statements([("A +loan", 1), ("B +loan", 11)])
-    expect run_command("manifest job -", input: input) == printed("""
-      statement,pages,piece,envelope,sheets,grams,postage,notices,leaflets
-      A,1,1,letter,1,9.000,0.6000,,
-      B,11,1,flat,11,74.000,1.5000,,loan card app
-      """)
-  })
-}
-
-test "a mix keeps to the limits" with scenarios {
-  with_demo(() => {
-    flat = open_flat.replace("60,", `60, "max_inserts": 3,`)
-    job = inserting_job([limited_letter(2), flat], [terms_and_overdraft, three_leaflets])
-    write_file("job", with_tight_fallback(job))
-    input = long_statements([("A", 1), ("B +loan", 4), ("C +overdraft", 4), ("D +loan", 22)])
-    expect run_command("manifest job - --mix", input: input) == printed("""
-      statement,pages,piece,envelope,sheets,grams,postage,notices,leaflets,layout
-      A,1,1,letter,1,11.000,0.6000,terms,card,current
-      B,2,1,letter,2,17.000,0.6000,terms,loan,tight
-      C,4,1,letter,4,26.000,0.8500,terms overdraft,,current
-      D,22,1,flat,22,129.000,1.5000,terms,loan card,current
-      """)
-    expect run_command("mix job -", input: input) == printed("""
-      4 statements under 2 layouts
-
-      layout   statements  rescued  pages  sheets  envelopes  materials  postage  cost  saving
-      current           3        0     27      27          3       0.43     2.95  3.38    0.00
-      tight             1        0      2       2          1       0.05     0.60  0.65    0.27
-      total             4        0     29      29          4       0.48     3.55  4.03    0.27
-
-      Supplies:
-        envelope  letter     3
-        envelope  flat       1
-        notice    terms      4
-        notice    overdraft  1
-        leaflet   loan       2
-        leaflet   card       2
-        leaflet   app        0
-      """)
-  })
-}
-
-test "a limit never keeps a notice out" with scenarios {
-  with_demo(() => {
-    inserts: List<Str> = [three_leaflets, terms_and_overdraft]
-    write_file("job", inserting_job([limited_letter(1), open_flat], inserts))
-    write_file("mailing", long_statements([("A", 1), ("B +overdraft", 1)]))
-    expect run_command("manifest job mailing") == printed("""
-      statement,pages,piece,envelope,sheets,grams,postage,notices,leaflets
-      A,1,1,letter,1,10.000,0.6000,terms,
-      B,1,1,flat,1,24.000,1.5000,terms overdraft,card app
-      """)
-
-    write_file("job", with_tight_fallback(inserting_job([limited_letter(1)], inserts)))
-    expect run_command("manifest job mailing") == refused(1, "every layout is ruled out")
-    expect run_command("manifest job mailing --layout current")
-      == refused(1, "current: no envelope can carry one sheet and the notices, in B")
-    expect run_command("manifest job mailing --mix") == refused(1, "the mix has no layout for B")
-  })
-}
-
 test "a max_inserts that's out of range is bad input" with scenarios {
-  with_demo(() => {
-    write_file("job", inserting_job([limited_letter(1001)], [three_leaflets]))
-    expect run_command("compare job -", input: "A | 10: 90\n")
-      == refused(2, `job: "envelopes[0].max_inserts": must be 0 to 1000`)
-  })
+  with_files(
+    JobFile { envelopes: [job_files.Envelope { max_inserts: 1001 }] },
+    "A | 10: 90\n",
+    () => {
+      expect run_command("compare job mailing")
+        == refused(2, `job: "envelopes[0].max_inserts": must be 0 to 1000`)
+    },
+  )
 }
