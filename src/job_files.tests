@@ -3,6 +3,8 @@
 import json { Json }
 import ./envelopes { Audience, Grams, InsertKind, Money }
 
+pub data Rules { keep_with_heading: Int, keep_with_total: Int }
+
 // A heading of 10 and an entry of 90 fill a page.
 pub data Layout {
   name: Text = "current",
@@ -66,6 +68,7 @@ pub data Fallback { layout: Text, min_saving: Money? = none, not_for: List<Text>
 pub data Mix { house: Text = "current", fallbacks: List<Fallback>? = none }
 
 pub data JobFile {
+  rules: Rules? = none,
   layouts: List<Layout> = [current],
   envelopes: List<Envelope> = [letter],
   inserts: List<Insert>? = none,

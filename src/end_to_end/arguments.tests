@@ -1,6 +1,7 @@
 // The files, layouts and statements that a command line names.
 import server/scenarios { run_command }
-import ../main { refused, with_demo }
+import ../job_files { JobFile }
+import ../main { refused, with_demo, with_files }
 
 test "the best layout is used unless one is named" with scenarios {
   with_demo(() => {
@@ -21,5 +22,12 @@ test "bad input exits with 2" with scenarios {
     expect run_command("pages job - x --layout slip", input: "\nx +overdaft | 5: 5\n")
       == refused(2, "-:2:4: the job has no insert with this name")
     expect run_command("pages mailing job x --layout slip").exit_code == 2
+  })
+}
+
+test "a bad line is reported ahead of an unknown layout" with scenarios {
+  with_files(JobFile {}, "A | 10: 90\nB | 10: 30001\n", () => {
+    expect run_command("manifest job mailing --layout wide")
+      == refused(2, "mailing:2:9: expected a whole height from 1 to 30000")
   })
 }

@@ -1,6 +1,6 @@
 // What `compare` prints.
 import server/scenarios { CommandResult, run_command }
-import ../job_files { JobFile, Layout, Variations, current, notice }
+import ../job_files { Envelope, JobFile, Layout, Variations, band, current, layout, notice }
 import ../main { long_statements, printed, refused, with_demo, with_files }
 
 test "compare ranks the demo's layouts" with scenarios {
@@ -54,5 +54,84 @@ test "compare exits with 1 if every layout is ruled out" with scenarios {
 
         """,
     }
+  })
+}
+
+test "--top limits both lists, and a layout can be ruled out for both reasons" with scenarios {
+  job = JobFile {
+    layouts: [
+      Layout { ..layout("card", 50), sheet_grams: 19 },
+      current,
+      layout("tall", 190),
+      layout("tiny", 20),
+    ],
+    envelopes: [Envelope { postage: [band(24, 0.6)] }],
+    inserts: [notice("overdraft", :tagged, grams: 2)],
+  }
+
+  with_files(job, "A | 10: 90\nB +overdraft | 10: 30\nC | 10: 90 90\n", () => {
+    expect run_command("compare job mailing --top 1") == printed("""
+      3 statements under 4 layouts
+
+      layout  pages  sheets  envelopes  materials  postage  cost  saving
+      tall        3       3          3       0.12     1.80  1.92       -
+      ... and 1 more
+
+      Best: tall
+        envelope  letter     3
+        notice    overdraft  1
+
+      Ruled out:
+        card: rows that must stay together don't fit on a page, in A and 1 more; no envelope can carry one sheet and the notices, in B
+      ... and 1 more
+      """)
+  })
+}
+
+test "layouts that cost the same are ranked by sheets, and then as listed" with scenarios {
+  job = JobFile {
+    layouts: [
+      Layout { name: "single", sheet_price: 0 },
+      Layout { name: "double", sheet_price: 0, duplex: true },
+      Layout { ..layout("airy", 190), sheet_price: 0 },
+    ],
+    envelopes: [Envelope { postage: [band(24, 0.6)] }],
+  }
+
+  with_files(job, long_statements([("A", 4)]), () => {
+    expect run_command("compare job mailing") == printed("""
+      1 statement under 3 layouts
+
+      layout  pages  sheets  envelopes  materials  postage  cost  saving
+      double      4       2          1       0.03     0.60  0.63    0.00
+      airy        2       2          1       0.03     0.60  0.63    0.00
+      single      4       4          1       0.03     0.60  0.63    0.00
+
+      Best: double
+        envelope  letter  1
+      """)
+  })
+}
+
+test "each sum is only rounded as it's printed" with scenarios {
+  job = JobFile {
+    layouts: [
+      Layout { name: "thin", sheet_price: 0.006 },
+      Layout { name: "bond", sheet_price: 0.012 },
+    ],
+    envelopes: [Envelope { price: 0, postage: [band(24, 1234.566)] }],
+  }
+
+  with_files(job, "A | 10: 90\n", () => {
+    expect run_command("compare job mailing") == printed("""
+      1 statement under 2 layouts
+
+      layout  pages  sheets  envelopes  materials   postage      cost  saving
+      thin        1       1          1       0.01  1,234.57  1,234.57    0.00
+      bond        1       1          1       0.01  1,234.57  1,234.58   -0.01
+
+      Best: thin
+        envelope  letter  1
+      """)
   })
 }

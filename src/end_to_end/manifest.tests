@@ -1,6 +1,7 @@
 // What `manifest` prints under one layout.
 import server/scenarios { run_command }
-import ../main { printed, refused, with_demo }
+import ../job_files { JobFile, notice }
+import ../main { printed, refused, with_demo, with_files }
 
 test "manifest lists each envelope" with scenarios {
   with_demo(() => {
@@ -27,5 +28,27 @@ test "there's no manifest for a layout that's ruled out" with scenarios {
       == refused(1, "slip: rows that must stay together don't fit on a page, in A-1002 and 1 more")
     expect run_command("manifest job -", input: "x | 9: 9000\n")
       == refused(1, "every layout is ruled out")
+  })
+}
+
+test "an id is printed as it is, in quotes if CSV needs them, and can be repeated" with scenarios {
+  mailing = """
+    Lee,A | 10: 90
+    Lee"B\t+overdraft|10:90
+      # a comment
+    =1+1 | 10: = 90
+    #7 | 10: 90
+    #7 +overdraft +overdraft | 10: 90 90
+
+    """
+  with_files(JobFile { inserts: [notice("overdraft", :tagged, grams: 2)] }, mailing, () => {
+    expect run_command("manifest job mailing") == printed("""
+      statement,pages,piece,envelope,sheets,grams,postage,notices,leaflets
+      "Lee,A",1,1,letter,1,9.000,0.6000,,
+      "Lee""B",1,1,letter,1,11.000,0.6000,overdraft,
+      =1+1,1,1,letter,1,9.000,0.6000,,
+      #7,1,1,letter,1,9.000,0.6000,,
+      #7,2,1,letter,2,16.000,0.6000,overdraft,
+      """)
   })
 }

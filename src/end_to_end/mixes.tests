@@ -168,6 +168,22 @@ test "a mix changes nothing unless it's asked for" with scenarios {
   })
 }
 
+test "without --mix, the best layout is used even for those whom the mix bars" with scenarios {
+  job = JobFile {
+    layouts: [current, layout("tall", 190)],
+    inserts: [notice("overdraft", :tagged, grams: 2)],
+    mix: Mix { fallbacks: [Fallback { layout: "tall", not_for: ["overdraft"] }] },
+  }
+
+  with_files(job, long_statements([("A", 2), ("B +overdraft", 2)]), () => {
+    expect run_command("manifest job mailing") == printed("""
+      statement,pages,piece,envelope,sheets,grams,postage,notices,leaflets
+      A,1,1,letter,1,9.000,0.6000,,
+      B,1,1,letter,1,11.000,0.6000,overdraft,
+      """)
+  })
+}
+
 test "--mix can't be given with --layout" with scenarios {
   with_files(mixed_job, all_lengths, () => {
     ran = run_command(
