@@ -3,8 +3,6 @@ import ./pages
 import ./samples
 import ./statements { Section, Statement }
 
-const demo_job: [u8] = embed "../demo/job.json"
-
 fn reject(edit rejects: Rejects, position: Size) {
   rejects = Rejects { count: rejects.count + 1, first: rejects.first else position }
 }
@@ -73,18 +71,14 @@ fn expect_plain_totals(job: Job, statement_count: Size) {
     tags: List.filled_by(sim.one_of([0, 0, 0, 0, 1, 2]), _ => samples.any_tag(job)),
   })
 
-  text = samples.written(mailing, job.inserts)
-  source = Mailing.in_memory(text.bytes, sim.one_of([100_000, 900]))
-  if mailing.is_empty() {
-    expect compare(job, source) fails NoStatements {}
-    return
-  }
-
   expected = plain_comparison(job, mailing)
-  expect compare(job, source) == expected
+  samples.with_mailing(job, mailing, source => {
+    found = compare(job, source)
+    expect found == expected
 
-  // It makes no difference if the favorite loses, or if the bins are settled after each batch.
-  expect compare_with_favorites(Plan(job, max_counts: 0), source, [0]) == expected
+    // It makes no difference if the favorite loses, or if the bins are settled after each batch.
+    expect compare_with_favorites(Plan(job, max_counts: 0), source, [0]) == expected
+  })
 }
 
 test "the totals match those of one statement at a time" (_run: u16) {
@@ -106,7 +100,7 @@ test "they match for families of layouts, which share their counts" (_run: u16) 
 
 test "they match if the bins overflow, and later statements are grouped by their notices" {
   geometry = pages.Geometry { first_page: 4, later_pages: 6 }
-  demo = jobs.parse(demo_job)
+  demo = samples.demo_job()
   layout = jobs.Layout { ..demo.layouts[0], geometry }
   job = Job {
     ..demo,

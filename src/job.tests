@@ -1,10 +1,9 @@
 import sim
 import tasks
-
-const demo: [u8] = embed "../demo/job.json"
+import ./samples { demo_job_text }
 
 test "varied options are tried in every combination" {
-  layouts = parse(demo).layouts
+  layouts = parse(demo_job_text).layouts
   expect layouts.map(layout => layout.name) == [
     "current",
     "compact,scale=100,row_padding=10",
@@ -19,14 +18,14 @@ test "varied options are tried in every combination" {
 
 test "each option can be varied" {
   options = `"scale": [50], "first_page": [7], "later_pages": [30000], "section_gap": [9], "duplex": [false]`
-  layout = parse(demo.replace(`"scale": [100, 90]`, options)).layouts[1]
+  layout = parse(demo_job_text.replace(`"scale": [100, 90]`, options)).layouts[1]
   expect layout.geometry
     == Geometry { first_page: 14, later_pages: 60_000, row_padding: 10, section_gap: 9 }
   expect not layout.duplex
 }
 
 test "a tagged insert goes only to the statements that name it, and only once" {
-  job = parse(demo)
+  job = parse(demo_job_text)
   for (tags, names) in [
     (List<Size>(), "terms app"),
     (List.filled(2, Size(1)), "terms overdraft app"),
@@ -37,7 +36,7 @@ test "a tagged insert goes only to the statements that name it, and only once" {
 }
 
 fn refusal(from: Str, to: Str) -> Text {
-  _ = parse(demo.replace(from, to)) catch bad { return bad.message }
+  _ = parse(demo_job_text.replace(from, to)) catch bad { return bad.message }
   "accepted"
 }
 
@@ -58,7 +57,7 @@ fn with_limit(value: Str) -> Text { "\"max_inserts\": {value}, \"max_sheets\": 6
 
 test "max_inserts is a whole number from 0 to 1,000, or is left out" {
   for limit in [0, 1000] {
-    job = parse(demo.replace(`"max_sheets": 60`, with_limit("{limit}")))
+    job = parse(demo_job_text.replace(`"max_sheets": 60`, with_limit("{limit}")))
     expect job.envelopes[0].max_inserts is none and job.envelopes[1].max_inserts == limit
   }
 
@@ -82,13 +81,13 @@ test "a mix names candidates and inserts" {
     \{ "layout": "compact,scale=90,row_padding=4", "min_saving": 0.2,
       "not_for": ["loan", "overdraft"] }
     """
-  job = parse(demo.replace(`"layouts"`, mix_of("current", fallbacks)))
+  job = parse(demo_job_text.replace(`"layouts"`, mix_of("current", fallbacks)))
   expect job.mix == [
     Member { layout: job.layouts[0] },
     Member { layout: job.layouts[5] },
     Member { layout: job.layouts[4], min_saving: 0.2, not_for: [2, 1] },
   ]
-  expect Job { ..job, mix: none } == parse(demo)
+  expect Job { ..job, mix: none } == parse(demo_job_text)
 }
 
 test "a mistake in a mix is refused" {

@@ -2,9 +2,7 @@
 // files `job` and `mailing`.
 import server/scenarios { CommandResult }
 import ./job_files { JobFile }
-
-const demo_job: Str = embed "../demo/job.json"
-pub const demo_mailing: Str = embed "../demo/mailing.txt"
+import ./samples
 
 pub const commands_without_mix: List<Text> = [
   "compare job mailing",
@@ -30,7 +28,9 @@ pub fn with_files(job: JobFile, mailing: Str, scene: fn()) {
   with_texts(job.text(), mailing, scene)
 }
 
-pub fn with_demo(scene: fn()) { with_texts(demo_job, demo_mailing, scene) }
+pub fn with_demo(scene: fn()) {
+  with_texts(samples.demo_job_text, samples.demo_mailing, scene)
+}
 
 // Each statement has its id and tags, and its number of pages when an entry of 90 fills one.
 pub fn long_statements(all: [(Str, Int)]) -> Text {

@@ -35,17 +35,16 @@ fn any_id() -> Text {
   sim.one_of(["A-1", "A-1", "-", "#1", "a,", "\"", "é"]) + zeros + sim.one_of(["", "7", "8", ","])
 }
 
-fn expect_plain_rows(job: Job, layouts: Layouts, all: [Statement]) {
-  text = samples.written(all, job.inserts)
-  mailing = Mailing.in_memory(text.bytes, sim.one_of([100_000, 700]))
-  if all.is_empty() {
-    expect prepare(job, layouts, mailing) fails statements.NoStatements {}
-    return
-  }
+fn with_any_ids(all: [Statement]) -> List<Statement> {
+  all.map(statement => Statement { ..statement, id: any_id() })
+}
 
-  prepared = prepare(job, layouts, mailing)
-  expect prepared.map(found => found.rows(found.parts).utf8_lossy())
-    == plain_rows(job, layouts, all)
+fn expect_plain_rows(job: Job, layouts: Layouts, all: [Statement]) {
+  samples.with_mailing(job, all, mailing => {
+    prepared = prepare(job, layouts, mailing)
+    expect prepared.map(found => found.rows(found.parts).utf8_lossy())
+      == plain_rows(job, layouts, all)
+  })
 }
 
 test "the rows match those of one statement at a time" (_run: u16) {
@@ -59,23 +58,12 @@ test "the rows match those of one statement at a time" (_run: u16) {
     sheet_grams: envelopes.Grams.units(sim.one_of([5000, 300_000, 480_000])),
   }
 
-  all = List.filled_by(Sim.below(40), _ => Statement {
-    ..samples.any_statement(5),
-    id: any_id(),
-    tags: samples.any_tags(job),
-  })
-
-  expect_plain_rows(job, :one(layout), all)
+  expect_plain_rows(job, :one(layout), with_any_ids(samples.any_statements(job)))
 }
 
 test "under a mix, each statement has the rows of its own layout" (_run: u16) {
   (job, mix) = samples.any_mix()
-  all = List.filled_by(Sim.below(40), _ => Statement {
-    ..samples.any_statement(5),
-    id: any_id(),
-    tags: samples.any_tags(job),
-  })
-
+  all = with_any_ids(samples.any_statements(job))
   expect_plain_rows(job, :mixed(mix), all)
   sendable = all.filter(statement => mixes.choose_for(job, mix, statement) is not none)
   expect_plain_rows(job, :mixed(mix), sendable)

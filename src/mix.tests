@@ -1,11 +1,11 @@
-const demo: [u8] = embed "../demo/job.json"
+import ./samples
 
 const overdraft = 1
 const loan = 2
 
 // The fallbacks ask for savings of 0, 5 and 2 units, and the last isn't for a loan.
 fn chosen(tags: [Size], costs: [Int?]) -> Size? {
-  layout = jobs.parse(demo).layouts[0]
+  layout = samples.demo_job().layouts[0]
   mix: Mix = [
     Member { layout },
     Member { layout },
@@ -35,7 +35,7 @@ test "a rescue needs no saving, but a tag still bars it" {
 }
 
 test "a layout has to be able to mail a statement as well as paginate it" {
-  job = jobs.parse(demo)
+  job = samples.demo_job()
   heavy = Layout { ..job.layouts[0], sheet_grams: 480, sheet_price: 0 }
   mix: Mix = [Member { layout: heavy }, Member { layout: job.layouts[5], min_saving: 1000 }]
   all = statements.parse(

@@ -49,17 +49,9 @@ fn plain_summary(job: Job, mix: Mix, all: [Statement]) -> Summary {
 
 test "the summary matches that of statements which are each mailed alone" (_run: u16) {
   (job, mix) = samples.any_mix()
-  all = List.filled_by(Sim.below(40), _ => Statement {
-    ..samples.any_statement(5),
-    tags: samples.any_tags(job),
+  all = samples.any_statements(job)
+  samples.with_mailing(job, all, mailing => {
+    found = summarize(job, mix, mailing)
+    expect found == plain_summary(job, mix, all)
   })
-
-  text = samples.written(all, job.inserts)
-  mailing = Mailing.in_memory(text.bytes, sim.one_of([100_000, 300]))
-  if all.is_empty() {
-    expect summarize(job, mix, mailing) fails statements.NoStatements {}
-    return
-  }
-
-  expect summarize(job, mix, mailing) == plain_summary(job, mix, all)
 }

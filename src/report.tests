@@ -1,7 +1,6 @@
 import io
 import system { FakeDisk }
-
-const demo: [u8] = embed "../demo/job.json"
+import ./samples
 
 type Cents = Decimal(2)
 
@@ -17,7 +16,7 @@ test "layouts that aren't listed cost no reading"
   file = io.open("mailing")
   stat = file.stat()
   mailing = Mailing.in_file(file, stat)
-  job = jobs.parse(demo)
+  job = samples.demo_job()
   found = comparison.compare(job, mailing)
 
   reads_before = Disk.read_at_yielding.calls.size

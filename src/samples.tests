@@ -1,13 +1,18 @@
-// Generated statements and layouts that are small enough for rows to meet the foot of a page often.
+// What the tests share. The generated statements and layouts are small enough for rows to meet the
+// foot of a page often.
+import io
 import sim
 import ./envelopes { Grams, Insert, Money }
 import ./heights
 import ./job as jobs { Job, Layout, Member, Mix }
 import ./mailing { Mailing }
 import ./pages { Geometry, Rules }
-import ./statements { Section, Statement }
+import ./statements { BadLine, NoStatements, Section, Statement }
 
-const demo: [u8] = embed "../demo/job.json"
+pub const demo_job_text: Str = embed "../demo/job.json"
+pub const demo_mailing: Str = embed "../demo/mailing.txt"
+
+pub fn demo_job() -> Job { jobs.parse(demo_job_text) }
 
 pub fn any_section(max_entries: Int) -> Section {
   entries = List.filled_by(Sim.below(max_entries + 1), _ => any_height())
@@ -64,9 +69,13 @@ pub fn any_tag(job: Job) -> Size {
 // They may be repeated, and in any order.
 pub fn any_tags(job: Job) -> List<Size> { List.filled_by(Sim.below(3), _ => any_tag(job)) }
 
+pub fn any_statements(job: Job) -> List<Statement> {
+  List.filled_by(Sim.below(40), _ => Statement { ..any_statement(5), tags: any_tags(job) })
+}
+
 // The demo's envelopes may have too few places for its leaflets, or even for its notices.
 pub fn any_job() -> Job {
-  var job = Job { ..jobs.parse(demo), rules: any_rules() }
+  var job = Job { ..demo_job(), rules: any_rules() }
   for edit envelope in job.envelopes {
     if Sim.below(2) == 0 { envelope.max_inserts = Sim.below(4) }
   }
@@ -106,6 +115,18 @@ pub fn written(all: [Statement], inserts: [Insert]) -> Text {
       line + "\n"
     })
     .join("")
+}
+
+// Runs a check on a mailing of these statements, in one chunk or in many. If there are none, the
+// check has to fail with NoStatements, so it should make its first call outside an `expect`.
+pub fn with_mailing(
+  job: Job,
+  all: [Statement],
+  check: fn(Mailing) fails BadLine | NoStatements | io.Error,
+) {
+  chunk_bytes = sim.one_of([100_000, sim.one_of([300, 700, 900])])
+  source = Mailing.in_memory(written(all, job.inserts).bytes, chunk_bytes)
+  if all.is_empty() { expect check(source) fails NoStatements {} } else { check(source) }
 }
 
 // All that the scanner says of a statement.

@@ -1,11 +1,9 @@
-import sim
 import ./comparison
 import ./mailing as mailings { Mailing }
 import ./manifest
 import ./mix as mixes { Layouts }
 import ./mix_summary
 import ./samples
-import ./statements { Statement }
 
 // Counts what a manifest's text lists, and checks each row against its envelope's limit.
 fn listed_supplies(job: Job, layouts: Layouts, mailing: Mailing) -> Supplies? {
@@ -29,24 +27,15 @@ fn listed_supplies(job: Job, layouts: Layouts, mailing: Mailing) -> Supplies? {
 test "the supplies are those in the manifest, whose rows keep to their limits" (_run: u16) {
   (base, mix) = samples.any_mix()
   job = Job { ..base, layouts: Layouts.mixed(mix).list() }
-  all = List.filled_by(Sim.below(40), _ => Statement {
-    ..samples.any_statement(5),
-    tags: samples.any_tags(job),
-  })
-
+  all = samples.any_statements(job)
   sendable = all.filter(statement => mixes.choose_for(job, mix, statement) is not none)
-  text = samples.written(sendable, job.inserts)
-  mailing = Mailing.in_memory(text.bytes, sim.one_of([100_000, 300]))
-  if sendable.is_empty() {
-    expect listed_supplies(job, :mixed(mix), mailing) fails statements.NoStatements {}
-    return
-  }
+  samples.with_mailing(job, sendable, mailing => {
+    listed = listed_supplies(job, :mixed(mix), mailing)
+    expect listed == mix_summary.summarize(job, mix, mailing).supplies
 
-  expect listed_supplies(job, :mixed(mix), mailing)
-    == mix_summary.summarize(job, mix, mailing).supplies
-
-  found = comparison.compare(job, mailing)
-  if comparison.ranking(found.totals).first() is some(best) {
-    expect listed_supplies(job, :one(job.layouts[best]), mailing) == found.supplies
-  }
+    found = comparison.compare(job, mailing)
+    if comparison.ranking(found.totals).first() is some(best) {
+      expect listed_supplies(job, :one(job.layouts[best]), mailing) == found.supplies
+    }
+  })
 }

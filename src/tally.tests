@@ -2,12 +2,11 @@ import sim
 import tasks
 import ./mailing { Mailing }
 import ./report
+import ./samples
 import ./supplies { Supplies }
 
-const demo: [u8] = embed "../demo/job.json"
-
 fn demo_plan() -> Plan {
-  job = jobs.parse(demo)
+  job = samples.demo_job()
   Plan(Job { ..job, layouts: job.layouts[..1] })
 }
 
@@ -76,7 +75,7 @@ test "the sums are exact for any prices and any count of pages" (_run: u16) {
 // set would add 16 MB or more.
 test "ruling layouts out fits in the memory that pricing them does" {
   (max_sheets, every_other_grams, ruled_out) = each((60, 5, 0), (60, 485, 1000), (1, 5, 2000))
-  base = jobs.parse(demo)
+  base = samples.demo_job()
   job = Job {
     ..base,
     layouts: List.filled_by(2000, at => Layout {

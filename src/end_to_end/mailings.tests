@@ -1,7 +1,8 @@
 // Which mailings are accepted, and how the others are refused.
 import server/scenarios { run_command, write_file }
 import ../job_files { JobFile, Mix, app, notice, overdraft, terms }
-import ../main { demo_mailing, every_command, printed, refused, with_demo, with_files }
+import ../main { every_command, printed, refused, with_demo, with_files }
+import ../samples { demo_mailing }
 
 const with_inserts = JobFile { inserts: [terms, overdraft, app] }
 
