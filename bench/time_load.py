@@ -6,9 +6,9 @@ It prints a digest of each output, so that two builds can be seen to agree.
 import hashlib
 import os
 import statistics
-import subprocess
 import sys
-import time
+
+import timer
 
 COMMANDS = {
     "compare wide": "compare wide.json mailing.txt --top 2000",
@@ -21,26 +21,16 @@ COMMANDS = {
 }
 
 
-def run(program, command):
-    """Returns the milliseconds and the peak megabytes, which are never less than this script's."""
-    if os.path.exists("output"):
-        os.remove("output")
-    with open("output", "wb") as output:
-        start = time.perf_counter()
-        child = subprocess.Popen([program, *command.split()], stdout=output)
-        _, status, usage = os.wait4(child.pid, 0)
-        assert status == 0, command
-        return 1000 * (time.perf_counter() - start), usage.ru_maxrss / 1024
-
-
 def main(folder, program, runs=9):
     program = os.path.abspath(program)
     os.chdir(folder)
     for name, command in COMMANDS.items():
-        times, peaks = zip(*(run(program, command) for _ in range(int(runs))))
+        usages = [timer.measure([program, *command.split()]) for _ in range(int(runs))]
+        milliseconds = 1000 * statistics.median(usage.seconds for usage in usages)
+        megabytes = max(usage.megabytes for usage in usages)
         with open("output", "rb") as output:
             digest = hashlib.file_digest(output, "sha256").hexdigest()[:12]
-        print(f"{name:14}{statistics.median(times):6.0f} ms{max(peaks):6.0f} MB  {digest}")
+        print(f"{name:14}{milliseconds:6.0f} ms{megabytes:6.0f} MB  {digest}")
 
 
 main(*sys.argv[1:])

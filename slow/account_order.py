@@ -11,10 +11,12 @@ import random
 import subprocess
 import sys
 import tempfile
-import time
+
+BENCH = pathlib.Path(__file__).resolve().parent.parent / "bench"
+sys.path.append(str(BENCH))
+import timer
 
 MOST_TIME, MOST_MEMORY = 3, 2
-MAKE_LOAD = pathlib.Path(__file__).resolve().parent.parent / "bench" / "make_load.py"
 LEAFLETS = ["loan", "card", "mortgage", "savings", "insurance", "pension"]
 VARY = {"first_page": [*range(1300, 1800, 50)], "later_pages": [*range(2200, 2700, 50)],
         "scale": [*range(100, 80, -2)], "row_padding": [*range(1, 11)],
@@ -58,26 +60,22 @@ def trials():
 
 
 def run(program, command, mailing):
-    """Returns the seconds, the peak megabytes, and a checksum of the printed lines in any order."""
+    """Returns what it took, and a checksum of the printed lines in any order."""
     name, *operands = command.split()
-    with open("output", "wb") as output:
-        start = time.perf_counter()
-        child = subprocess.Popen([program, name, "job.json", mailing, *operands], stdout=output)
-        _, status, usage = os.wait4(child.pid, 0)
-        seconds = time.perf_counter() - start
-    assert status == 0, command
-    checksum = subprocess.check_output("sort output | cksum", shell=True)
-    return seconds, usage.ru_maxrss / 1024, checksum
+    usage = timer.measure([program, name, "job.json", mailing, *operands])
+    return usage, subprocess.check_output("sort output | cksum", shell=True)
 
 
 def passes(program, name, job, command):
     pathlib.Path("job.json").write_text(json.dumps(job))
-    found, usual = (run(program, command, mailing) for mailing in ["mailing.txt", "sorted.txt"])
-    assert found[2] == usual[2], f"{name}: the order changes what {command} prints"
-    is_close = found[0] <= MOST_TIME * usual[0] and found[1] <= MOST_MEMORY * usual[1]
+    found, checksum = run(program, command, "mailing.txt")
+    usual, usual_checksum = run(program, command, "sorted.txt")
+    assert checksum == usual_checksum, f"{name}: the order changes what {command} prints"
+    is_close = (found.seconds <= MOST_TIME * usual.seconds
+                and found.megabytes <= MOST_MEMORY * usual.megabytes)
     print(f"{'ok' if is_close else 'FAILED':7}{command}, {name}: "
-          f"{found[0]:.1f} s and {found[1]:.0f} MB, against {usual[0]:.1f} s and {usual[1]:.0f} MB",
-          flush=True)
+          f"{found.seconds:.1f} s and {found.megabytes:.0f} MB, "
+          f"against {usual.seconds:.1f} s and {usual.megabytes:.0f} MB", flush=True)
     return is_close
 
 
@@ -86,7 +84,7 @@ def main(program):
     os.environ["LC_ALL"] = "C"
     with tempfile.TemporaryDirectory() as folder:
         os.chdir(folder)
-        subprocess.check_call([sys.executable, MAKE_LOAD, "."])
+        subprocess.check_call([sys.executable, BENCH / "make_load.py", "."])
 
         # The tags are between an id of ten characters and the first |.
         subprocess.check_call(["sort", "-s", "-t|", "-k1.11,1", "-o", "sorted.txt", "mailing.txt"])

@@ -70,7 +70,7 @@ test "the sums are exact for any prices and any count of pages" (_run: u16) {
     == [materials, postage, materials + postage].map(sum => "{sum}.00".with_commas())
 }
 
-// This is a small `many_sets_of_notices` from bench/twins.py, under the ordinary job, `heavy_paper`
+// This is a small `many_sets_of_notices` from slow/twins.py, under the ordinary job, `heavy_paper`
 // and `thin_envelopes`. Pricing it takes under 4 MB, and a list of the ruled-out layouts for each
 // set would add 16 MB or more.
 test "ruling layouts out fits in the memory that pricing them does" {

@@ -7,10 +7,14 @@ measures time and memory, so it's run by hand and not by the gate.
 import itertools
 import json
 import os
+import pathlib
 import random
-import subprocess
 import sys
 import tempfile
+
+BENCH = pathlib.Path(__file__).resolve().parent.parent / "bench"
+sys.path.append(str(BENCH))
+import timer
 
 MOST_TIMES = 3
 NOTICES = [f"notice{number}" for number in range(20)]
@@ -71,14 +75,8 @@ TRIALS = [(long_statements, own_papers),
 
 
 def run(program, job):
-    """Returns the processor's seconds and the peak megabytes."""
-    with open("job.json", "w") as file:
-        json.dump(job, file)
-    child = subprocess.Popen([program, "compare", "job.json", "mailing.txt"],
-                             stdout=subprocess.DEVNULL, stderr=subprocess.DEVNULL)
-    _, status, usage = os.wait4(child.pid, 0)
-    assert os.waitstatus_to_exitcode(status) in [0, 1], status
-    return usage.ru_utime + usage.ru_stime, usage.ru_maxrss / 1024
+    pathlib.Path("job.json").write_text(json.dumps(job))
+    return timer.measure([program, "compare", "job.json", "mailing.txt"], exit_codes=[0, 1])
 
 
 def passes(program, lines, change):
@@ -87,9 +85,11 @@ def passes(program, lines, change):
     twin = ordinary_job()
     change(twin)
     usual, found = run(program, ordinary_job()), run(program, twin)
-    is_close = all(each <= MOST_TIMES * base for base, each in zip(usual, found))
+    is_close = (found.processor_seconds <= MOST_TIMES * usual.processor_seconds
+                and found.megabytes <= MOST_TIMES * usual.megabytes)
     print(f"{'ok' if is_close else 'FAILED':7}{lines.__name__}, {change.__name__}: "
-          f"{found[0]:.2f} s and {found[1]:.0f} MB, against {usual[0]:.2f} s and {usual[1]:.0f} MB")
+          f"{found.processor_seconds:.2f} s and {found.megabytes:.0f} MB, "
+          f"against {usual.processor_seconds:.2f} s and {usual.megabytes:.0f} MB")
     return is_close
 
 
