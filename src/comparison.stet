@@ -3,7 +3,6 @@ import cores
 import parallel
 import ./batch as batches { Batch }
 import ./counts as page_counts { PageCounts }
-import ./envelopes { Amount }
 import ./job as jobs { Job }
 import ./mailing as mailings { Mailing }
 import ./pool { Grouping, Pools }
@@ -11,6 +10,7 @@ import ./scanner { Scan }
 import ./statements as lines { NoStatements }
 import ./supplies { Census, Supplies }
 import ./tally as tallies { Label, Plan, Tally }
+import ./totals { Totals }
 
 // Supplies are counted for the layouts that do best on a sample: up to this many, of those that
 // cost at most this percentage more than the best.
@@ -19,46 +19,6 @@ const favorite_percent = 1
 
 // A height and its space seldom take more of a mailing than this.
 const bytes_per_row = 4
-
-// A number of statements, with the position of the first, so that someone can look at it.
-pub data Rejects { count: Int = 0, first: Size? = none }
-
-pub fn Rejects.add(edit self, other: Rejects) {
-  @count += other.count
-  if other.first is some(position) { @first = min(position, @first else position) }
-}
-
-pub data Totals {
-  pages: Int = 0,
-  sheets: Int = 0,
-  envelopes: Int = 0,
-  materials: Amount = 0,  // This is for the sheets and the envelopes.
-  postage: Amount = 0,
-
-  // These statements are left out of the figures above. The first kind can't be laid out within
-  // the rules, and the second has no envelope that can carry its notices and one sheet.
-  unprintable: Rejects = Rejects {},
-  unmailable: Rejects = Rejects {},
-}
-
-pub fn Totals.cost(self) -> Amount { @materials + @postage }
-
-pub fn Totals.is_usable(self) -> Bool { @unprintable.count == 0 and @unmailable.count == 0 }
-
-// Adds all but the rejects, this many times.
-pub fn Totals.add_mailed(edit self, other: Totals, times: Int) {
-  @pages += other.pages * times
-  @sheets += other.sheets * times
-  @envelopes += other.envelopes * times
-  @materials += other.materials * times
-  @postage += other.postage * times
-}
-
-fn Totals.add(edit self, other: Totals) {
-  @add_mailed(other, 1)
-  @unprintable.add(other.unprintable)
-  @unmailable.add(other.unmailable)
-}
 
 // What one core found. It has a census for each favorite, beside that layout's position in the job.
 type Share {

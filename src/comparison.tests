@@ -1,5 +1,7 @@
 import sim
+import ./envelopes
 import ./pages
+import ./rejects { Rejects }
 import ./samples
 import ./statements { Section, Statement }
 

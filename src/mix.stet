@@ -4,7 +4,7 @@ import ./envelopes { Amount, amount_of }
 import ./job as jobs { Job, Layout, Member, Mix }
 import ./pages
 import ./statements { Statement }
-import ./tally
+import ./totals { Totals }
 
 pub const house = 0
 
@@ -30,7 +30,7 @@ pub fn cost_under(job: Job, layout: Layout, notices: [Size], page_count: Size) -
   }
 
   pieces = try job.pack(layout, notices, page_count)
-  tally.totals_of(layout, page_count, pieces).cost()
+  Totals.of(layout, page_count, pieces).cost()
 }
 
 spec fn is_barred(member: Member, tags: [Size]) -> Bool {

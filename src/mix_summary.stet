@@ -1,7 +1,6 @@
 // Adds up what a whole mailing takes when each statement has its own layout from a mix.
 import ./batch as batches { Batch }
 import ./chooser as choosers { Chooser }
-import ./comparison { Totals }
 import ./counts as page_counts { PageCounts }
 import ./envelopes { Amount }
 import ./job as jobs { Job, Mix }
@@ -10,7 +9,7 @@ import ./paginator as paginators { Paginator }
 import ./pool { Pools }
 import ./scanner { Scan }
 import ./supplies { Census, Supplies }
-import ./tally
+import ./totals { Totals }
 
 // The statements that got one layout.
 pub data Row {
@@ -63,7 +62,7 @@ fn Share.add_batch(edit self, paginator: Paginator, labels: [Label], counts: Pag
 fn Share.finish(take self, job: Job) -> Summary {
   for at, member in @chooser.mix {
     @censuses[at].pack_each(job, member.layout, @chooser.tag_sets, (pages, pieces, count) => {
-      @summary.rows[at].totals.add_mailed(tally.totals_of(member.layout, pages, pieces), count)
+      @summary.rows[at].totals.add_mailed(Totals.of(member.layout, pages, pieces), count)
       @summary.supplies.add_pieces(job, pieces, count)
     })
   }

@@ -1,12 +1,13 @@
 // What the commands print.
 import unicode
-import ./comparison { Comparison, Totals }
+import ./comparison { Comparison }
 import ./envelopes { Amount, Money }
 import ./job as jobs { Job, Layout, Mix }
 import ./mailing as mailings { Mailing }
 import ./mix_summary { Summary }
 import ./pages { Page, Row }
 import ./supplies { Supplies }
+import ./totals { Totals }
 
 pub const unprintable = "rows that must stay together don't fit on a page"
 const unmailable = "no envelope can carry one sheet and the notices"

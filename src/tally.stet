@@ -5,11 +5,11 @@ part proofs/tally
 import masks
 import ./batch as batches { LaneSet, lane_count }
 import ./bins { Bin, Bins }
-import ./comparison { Rejects, Totals }
 import ./counts as page_counts { PageCounts, unprintable }
-import ./envelopes { Piece, amount_of }
 import ./job as jobs { Job, Layout }
 import ./paginator as paginators { Paginator }
+import ./rejects { Rejects }
+import ./totals { Totals }
 
 // The bins are settled and dropped if they come to hold this many counts.
 const usual_max_counts = 1 << 22
@@ -155,20 +155,7 @@ fn totals_for_one(job: Job, layout: Layout, tags: [Size], pages: Size) -> Totals
       == layout.sheet_price.units * result.sheets + listed.sum(piece => piece.envelope.price.units)
 
   pieces = job.pack(layout, tags, pages) else panic("the class was found to be mailable")
-  totals_of(layout, pages, pieces)
-}
-
-// Prices one statement that's been packed.
-pub fn totals_of(layout: Layout, pages: Size, pieces: [Piece]) -> Totals {
-  sheets = pieces.sum(piece => piece.contents.sheets)
-  Totals {
-    pages,
-    sheets,
-    envelopes: pieces.size,
-    materials: amount_of(layout.sheet_price) * sheets
-      + pieces.sum(piece => amount_of(piece.envelope.price)),
-    postage: pieces.sum(piece => amount_of(piece.postage)),
-  }
+  Totals.of(layout, pages, pieces)
 }
 
 // Returns how many statements the bins with these numbers have between them, at each place.

@@ -1,5 +1,7 @@
 import sim
 import tasks
+import ./comparison
+import ./envelopes
 import ./mailing { Mailing }
 import ./report
 import ./samples
