@@ -9,6 +9,7 @@ import ./pool { Grouping, Pools }
 import ./scanner { Scan }
 import ./statements as lines { NoStatements }
 import ./supplies { Census, Supplies }
+import ./tag_sets { TagSets }
 import ./tally as tallies { Label, Plan, Tally }
 import ./totals { Totals }
 
@@ -28,16 +29,17 @@ type Share {
   totals: List<Totals> = [],
 }
 
-type Worker { share: Share, tally: Tally, pools: Pools<Label>, class_by_tag_set: List<u32> = [] }
+type Worker { share: Share, tally: Tally, pools: Pools<Label>, tag_sets: TagSets }
 
 simd fn add_batch(
   edit share: Share,
   edit tally: Tally,
   plan: Plan,
+  tag_sets: TagSets,
   labels: [Label],
   counts: PageCounts,
 ) {
-  tally.add_batch(plan, labels, counts)
+  tally.add_batch(plan, tag_sets.classes, labels, counts)
   for edit (layout, census) in share.censuses {
     pages = counts.at(plan.paginator.places[layout])
     for lane, label in labels { census.add(label.tag_set, pages[lane]) }
@@ -54,10 +56,8 @@ fn fair_rows(mailing: Mailing, position: Size, core_count: Size) -> Size {
 }
 
 fn Worker.add_scan(edit self, plan: Plan, scan: Scan, pool_rows: Size) {
-  for tags in scan.tag_sets[@share.tag_sets.size..] {
-    @share.tag_sets.push(tags)
-    @class_by_tag_set.push(@tally.class_of(plan, tags))
-  }
+  @tag_sets.learn(scan.tag_sets)
+  classes = scan.lines.map(line => @tag_sets.class_of(line.tag_set))
 
   // Settling a bin takes a pass over every layout. If the bins don't all fit, statements with the
   // same notices have to come together, or theirs would be settled again after every few batches.
@@ -69,21 +69,22 @@ fn Worker.add_scan(edit self, plan: Plan, scan: Scan, pool_rows: Size) {
   @pools.add(
     scan,
     plan.paginator,
-    (_, line) => Label {
+    (index, line) => Label {
       position: scan.position(line),
       tag_set: u32(line.tag_set),
-      class: @class_by_tag_set[line.tag_set],
+      class: classes[index],
     },
-    (labels, counts) => add_batch(edit @share, edit @tally, plan, labels, counts),
+    (labels, counts) => add_batch(edit @share, edit @tally, plan, @tag_sets, labels, counts),
   )
 }
 
 fn Worker.finish(take self, plan: Plan) -> Share {
   @pools.finish(plan.paginator, (labels, counts) => {
-    add_batch(edit @share, edit @tally, plan, labels, counts)
+    add_batch(edit @share, edit @tally, plan, @tag_sets, labels, counts)
   })
 
-  Share { ..@share, totals: @tally.finish(plan) }
+  totals = @tally.finish(plan, @tag_sets.classes)
+  Share { ..@share, tag_sets: @tag_sets.into_list(), totals }
 }
 
 fn survey(plan: Plan, mailing: Mailing, favorites: [Size]) -> List<Share> {
@@ -93,6 +94,7 @@ fn survey(plan: Plan, mailing: Mailing, favorites: [Size]) -> List<Share> {
     () => Worker {
       share: Share { censuses: favorites.map(layout => (layout, Census())) },
       tally: Tally(plan),
+      tag_sets: TagSets(plan.job),
       pools: Pools.new<Label>(Batch(plan.job.rules)),
     },
     (edit worker, scan) => worker.add_scan(

@@ -61,7 +61,7 @@ fn Share.add_batch(edit self, paginator: Paginator, labels: [Label], counts: Pag
 
 fn Share.finish(take self, job: Job) -> Summary {
   for at, member in @chooser.mix {
-    @censuses[at].pack_each(job, member.layout, @chooser.tag_sets, (pages, pieces, count) => {
+    @censuses[at].pack_each(job, member.layout, @chooser.tag_sets.all, (pages, pieces, count) => {
       @summary.rows[at].totals.add_mailed(Totals.of(member.layout, pages, pieces), count)
       @summary.supplies.add_pieces(job, pieces, count)
     })

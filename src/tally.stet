@@ -40,7 +40,7 @@ pub data Label { position: Size, tag_set: u32, class: u32 }
 
 // Statements that have the same notices. `Job.pack` claims that their numbers of pages never decide
 // whether they can be mailed, so that's found just once for each paper.
-type Class { tags: List<Size>, can_mail_by_paper: List<Bool>, can_always_mail: Bool }
+type Class { can_mail_by_paper: List<Bool>, can_always_mail: Bool }
 
 // How many statements are in a bin at each of the paginator's places. Most bins are those of long
 // statements and never have many, so `earlier` is empty until it's needed.
@@ -95,7 +95,6 @@ fn BinCounts.at(self, place: Size) -> Int {
 
 pub type Tally {
   classes: List<Class> = [],
-  class_numbers: Map<List<Size>, u32> = Map(),
   bins: Bins = Bins(),
   bin_counts: List<BinCounts> = [],
   unprintable_by_place: List<Rejects>,
@@ -127,19 +126,11 @@ pub fn Tally.new(plan: Plan) -> Tally {
   }
 }
 
-pub fn Tally.class_of(edit self, plan: Plan, all_tags: [Size]) -> u32 {
-  tags = plan.job.notices_among(all_tags)
-  if @class_numbers.get(tags) is some(known) { return known }
-
-  can_mail = plan.papers.map(paper => plan.job.pack(paper.sample, tags, 1) is not none)
-  @class_numbers[tags] = u32(@classes.size)
-  @classes.push(Class {
-    tags,
-    can_mail_by_paper: can_mail,
-    can_always_mail: not can_mail.has(false),
-  })
-
-  u32(@classes.size - 1)
+fn Tally.learn(edit self, plan: Plan, classes: [List<Size>]) {
+  for notices in classes[@classes.size..] {
+    can_mail = plan.papers.map(paper => plan.job.pack(paper.sample, notices, 1) is not none)
+    @classes.push(Class { can_always_mail: not can_mail.has(false), can_mail_by_paper: can_mail })
+  }
 }
 
 fn totals_for_one(job: Job, layout: Layout, tags: [Size], pages: Size) -> Totals {
@@ -170,7 +161,7 @@ fn counts_at(places: [Size], bin_counts: [BinCounts], numbers: [Size]) -> List<I
 }
 
 // Moves the bins' statements into the totals.
-fn Tally.settle(edit self, plan: Plan) {
+fn Tally.settle(edit self, plan: Plan, classes: [List<Size>]) {
   // Packing is slow, so it's only done for pages and paper that some statement really has.
   claim before totals_for_one(layout: sample, pages: priced) {
     any number, bin in old @bins.all {
@@ -193,7 +184,7 @@ fn Tally.settle(edit self, plan: Plan) {
       if not class.can_mail_by_paper[kind] { continue }
       if not places.any(place => counts.at(place) > 0) { continue }
 
-      each = totals_for_one(plan.job, paper.sample, class.tags, bin.pages)
+      each = totals_for_one(plan.job, paper.sample, classes[bin.kind], bin.pages)
       by_price.get_or_insert(each, []).push(number)
     }
 
@@ -510,13 +501,20 @@ inline fn Tally.count_batch(edit self, labels: [Label], classes: BatchClasses, c
   proof nothing_is_left(batch, places, done)
 }
 
-pub simd fn Tally.add_batch(edit self, plan: Plan, labels: [Label], counts: PageCounts) {
+pub simd fn Tally.add_batch(
+  edit self,
+  plan: Plan,
+  notices: [List<Size>],
+  labels: [Label],
+  counts: PageCounts,
+) {
   // Every batch is counted, whole and just once.
   claim Tally.count_batch.calls.size == 1
   claim before Tally.count_batch(labels: these, counts: theirs) {
     these == labels and theirs == counts
   }
 
+  @learn(plan, notices)
   classes = classes_in(labels)
   for (class, lanes) in classes.found[..classes.count] {
     if not @classes[class].can_always_mail {
@@ -526,14 +524,14 @@ pub simd fn Tally.add_batch(edit self, plan: Plan, labels: [Label], counts: Page
 
   @count_batch(labels, classes, counts)
   if @bin_counts.size * @alike.size > plan.max_counts {
-    @settle(plan)
+    @settle(plan, notices)
     @has_overflowed = true
   }
 }
 
 // Returns the totals for each layout.
-pub fn Tally.finish(take self, plan: Plan) -> List<Totals> {
-  @settle(plan)
+pub fn Tally.finish(take self, plan: Plan, notices: [List<Size>]) -> List<Totals> {
+  @settle(plan, notices)
   for layout, place in plan.paginator.places {
     @totals[layout].unprintable = @unprintable_by_place[place]
   }

@@ -7,6 +7,8 @@ import ./report
 import ./samples
 import ./supplies { Supplies }
 
+const no_notices: List<List<Size>> = [[]]
+
 fn demo_plan() -> Plan {
   job = samples.demo_job()
   Plan(Job { ..job, layouts: job.layouts[..1] })
@@ -19,13 +21,12 @@ fn at_every_place(plan: Plan, pages: [u32; lane_count]) -> PageCounts {
 test "a bin can have more statements than 16 bits can count" {
   plan = demo_plan()
   var tally = Tally(plan)
-  labels =
-    List.filled(lane_count, Label { position: 0, tag_set: 0, class: tally.class_of(plan, []) })
+  labels = List.filled(lane_count, Label { position: 0, tag_set: 0, class: 0 })
   for _ in 0..2100 {
-    tally.add_batch(plan, labels, at_every_place(plan, [3; lane_count]))
+    tally.add_batch(plan, no_notices, labels, at_every_place(plan, [3; lane_count]))
   }
 
-  expect tally.finish(plan)[0].pages == 2100 * lane_count * 3
+  expect tally.finish(plan, no_notices)[0].pages == 2100 * lane_count * 3
 }
 
 test "counts of pages that differ only above 16 bits are told apart" {
@@ -33,9 +34,13 @@ test "counts of pages that differ only above 16 bits are told apart" {
   var tally = Tally(plan), pages = [u32(unprintable); lane_count]
   pages[0] = 65_536
   counts = at_every_place(plan, pages)
-  class = tally.class_of(plan, [])
-  tally.add_batch(plan, [7, 9].map(position => Label { position, tag_set: 0, class }), counts)
-  totals = tally.finish(plan)[0]
+  tally.add_batch(
+    plan,
+    no_notices,
+    [7, 9].map(position => Label { position, tag_set: 0, class: 0 }),
+    counts,
+  )
+  totals = tally.finish(plan, no_notices)[0]
   expect totals.pages == 65_536 and totals.unprintable == Rejects { count: 1, first: 9 }
 }
 
@@ -50,10 +55,9 @@ fn printed_row(pages: u32, prices: [Int; 3]) -> List<Text> {
     """)
   plan = Plan(job)
   var tally = Tally(plan)
-  labels =
-    List.filled(lane_count, Label { position: 0, tag_set: 0, class: tally.class_of(plan, []) })
-  tally.add_batch(plan, labels, at_every_place(plan, [pages; lane_count]))
-  totals = tally.finish(plan)
+  labels = List.filled(lane_count, Label { position: 0, tag_set: 0, class: 0 })
+  tally.add_batch(plan, no_notices, labels, at_every_place(plan, [pages; lane_count]))
+  totals = tally.finish(plan, no_notices)
   found = comparison.Comparison { statements: lane_count, totals, supplies: Supplies(job) }
   report.compared(job, Mailing.in_memory([]), found, 1).lines()[3].words().map(cell => copy cell)
 }
