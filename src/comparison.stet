@@ -4,13 +4,14 @@ import parallel
 import ./batch as batches { Batch }
 import ./counts as page_counts { PageCounts }
 import ./job as jobs { Job }
+import ./labels { Label }
 import ./mailing as mailings { Mailing }
 import ./pool { Grouping, Pools }
 import ./scanner { Scan }
 import ./statements as lines { NoStatements }
 import ./supplies { Census, Supplies }
 import ./tag_sets { TagSets }
-import ./tally as tallies { Label, Plan, Tally }
+import ./tally as tallies { Plan, Tally }
 import ./totals { Totals }
 
 // Supplies are counted for the layouts that do best on a sample: up to this many, of those that

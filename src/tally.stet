@@ -3,12 +3,15 @@
 part proofs/tally
 
 import masks
-import ./batch as batches { LaneSet, lane_count }
+import ./batch { LaneSet, lane_count }
 import ./bins { Bin, Bins }
 import ./counts as page_counts { PageCounts, unprintable }
 import ./job as jobs { Job, Layout }
+import ./labels {
+  BatchClasses, Label, are_lanes_of, classes_in, earliest_of, first_lanes, has_class,
+}
 import ./paginator as paginators { Paginator }
-import ./rejects { Rejects }
+import ./rejects { Rejects, reject_at_each_place }
 import ./totals { Totals }
 
 // The bins are settled and dropped if they come to hold this many counts.
@@ -35,8 +38,6 @@ pub fn Plan.new(job: Job, max_counts: Size = usual_max_counts) -> Plan {
   paginator = Paginator(job.layouts.map(layout => layout.geometry))
   Plan { job, paginator, papers: papers.values(), max_counts }
 }
-
-pub data Label { position: Size, tag_set: u32, class: u32 }
 
 // Statements that have the same notices. `Job.pack` claims that their numbers of pages never decide
 // whether they can be mailed, so that's found just once for each paper.
@@ -303,20 +304,6 @@ inline fn Tally.first_uncounted(self) -> Size? {
   none
 }
 
-fn reject(edit rejects: Rejects, labels: [Label], lanes: LaneSet, earliest: Size) {
-  claim rejects.count == old rejects.count + lanes.count_ones()
-
-  rejects.count += lanes.count_ones()
-  if lanes == 0 or (rejects.first is some(first) and first < earliest) { return }
-  for lane, label in labels {
-    if batches.has(lanes, lane) { rejects.add(Rejects { first: label.position }) }
-  }
-}
-
-fn earliest_of(labels: [Label]) -> Size {
-  labels.min_by(label => label.position)?.position else panic("a batch has a statement")
-}
-
 simd fn Tally.reject_unmailable(
   edit self,
   plan: Plan,
@@ -331,7 +318,7 @@ simd fn Tally.reject_unmailable(
     for layout in plan.papers[kind].layouts {
       pages = counts.at(plan.paginator.places[layout])
       printed = lanes & masks.bitmask_x32(lane => pages[lane] != unprintable)
-      reject(edit @totals[layout].unmailable, labels, printed, earliest)
+      @totals[layout].unmailable.add_lanes(labels, printed, earliest)
     }
   }
 }
@@ -341,10 +328,6 @@ spec data CountedBatch { labels: List<Label>, counts: PageCounts }
 
 spec fn CountedBatch.has_pages(self, lane: Int, place: Int, pages: Int) -> Bool {
   0 <= lane < min(@labels.size, lane_count) and @counts.pages_at(place, lane) == pages
-}
-
-spec fn has_class(labels: [Label], lane: Int, class: u32) -> Bool {
-  0 <= lane < labels.size and labels[lane].class == class
 }
 
 // How many of its statements belong in this bin, at this place.
@@ -359,38 +342,6 @@ spec fn CountedBatch.count_unprintable(self, place: Int) -> Int {
   opaque
 
   range_list(0, lane_count).count(lane => @has_pages(lane, place, unprintable))
-}
-
-// The classes that a batch has, each with its lanes, in found[..count].
-data BatchClasses { found: [(u32, LaneSet); lane_count], count: Size }
-
-inline fn first_lanes(count: Size) -> LaneSet {
-  require count <= lane_count
-  claim every lane in 0..lane_count { has_bit32(result, lane) == (lane < count) }
-
-  u32((u64(1) << count) - 1)
-}
-
-inline fn classes_in(labels: [Label]) -> BatchClasses {
-  require labels.size <= lane_count
-  claim result.are_those_of(labels, 0)
-
-  var class_by_lane = [u32(0); lane_count]
-  for lane, label in labels { class_by_lane[lane] = label.class }
-
-  var classes = BatchClasses { found: [(u32(0), u32(0)); lane_count], count: 0 }
-  var left = first_lanes(labels.size)
-  while left != 0 {
-    invariant classes.are_those_of(labels, left)
-
-    class = class_by_lane[masks.first_set_bit(left)]
-    lanes = left & masks.bitmask_x32(lane => class_by_lane[lane] == class)
-    classes.found[classes.count] = (class, lanes)
-    classes.count += 1
-    left ^= lanes
-  }
-
-  classes
 }
 
 // Adds the `alike` lanes, which all have this many pages, to their classes' bins.
@@ -428,16 +379,6 @@ inline fn Tally.bin_alike(
   }
 
   proof other_classes_are_empty(batch, classes)
-}
-
-inline fn reject_at_each_place(edit by_place: [Rejects], labels: [Label], lanes: [LaneSet]) {
-  require by_place.size == lanes.size
-  claim every place, rejects in by_place {
-    rejects.count == (old by_place)[place].count + lanes[place].count_ones()
-  }
-
-  earliest = earliest_of(labels)
-  for place, rejected in lanes { reject(edit by_place[place], labels, rejected, earliest) }
 }
 
 // Statements of about one length have just a few different counts, so this takes each in turn and

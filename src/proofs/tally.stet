@@ -64,26 +64,6 @@ spec fn CountedBatch.are_lanes_without(
   }
 }
 
-// Says that this class is among the first few.
-spec fn BatchClasses.has(self, class: u32, few: Int) -> Bool {
-  any index in 0..min(few, lane_count) { @found[index].0 == class }
-}
-
-spec fn are_lanes_of(lanes: LaneSet, labels: [Label], class: u32) -> Bool {
-  every lane in 0..lane_count { has_bit32(lanes, lane) == has_class(labels, lane, class) }
-}
-
-// Says that each of the labels' classes is here once, but for those in the lanes that are left.
-spec fn BatchClasses.are_those_of(self, labels: [Label], left: LaneSet) -> Bool {
-  @count <= lane_count
-    and (every index in 0..@count {
-      are_lanes_of(@found[index].1, labels, @found[index].0) and not @has(@found[index].0, index)
-    })
-    and every lane in 0..lane_count {
-      has_bit32(left, lane) == (lane < labels.size and not @has(labels[lane].class, @count))
-    }
-}
-
 proof fn low_ones_are_counted(lanes: LaneSet, is_chosen: fn(Int) -> Bool, count: Int) {
   require 0 <= count <= lane_count,
     every lane in 0..count { has_bit32(lanes, lane) == is_chosen(lane) }
