@@ -2,16 +2,18 @@
 import cores
 import parallel
 import ./batch as batches { Batch }
+import ./candidates { Candidates }
 import ./counts as page_counts { PageCounts }
 import ./job as jobs { Job }
-import ./labels { Label }
+import ./labels { Label, classes_in }
+import ./ledger as ledgers { Ledger }
 import ./mailing as mailings { Mailing }
 import ./pool { Grouping, Pools }
 import ./scanner { Scan }
 import ./statements as lines { NoStatements }
 import ./supplies { Census, Supplies }
 import ./tag_sets { TagSets }
-import ./tally as tallies { Plan, Tally }
+import ./tally as tallies { Tally }
 import ./totals { Totals }
 
 // Supplies are counted for the layouts that do best on a sample: up to this many, of those that
@@ -19,33 +21,72 @@ import ./totals { Totals }
 const max_favorites = 3
 const favorite_percent = 1
 
+// The bins are settled and dropped if they come to hold this many counts.
+const usual_max_counts = 1 << 22
+
 // A height and its space seldom take more of a mailing than this.
 const bytes_per_row = 4
 
 // What one core found. It has a census for each favorite, beside that layout's position in the job.
 type Share {
-  statements: Int = 0,
-  tag_sets: List<List<Size>> = [],
+  statements: Int,
+  tag_sets: List<List<Size>>,
   censuses: List<(Size, Census)>,
-  totals: List<Totals> = [],
+  totals: List<Totals>,
 }
 
-type Worker { share: Share, tally: Tally, pools: Pools<Label>, tag_sets: TagSets }
-
-simd fn add_batch(
-  edit share: Share,
-  edit tally: Tally,
-  plan: Plan,
+// What one core has found so far.
+type Accounts {
+  candidates: read Candidates,
   tag_sets: TagSets,
-  labels: [Label],
-  counts: PageCounts,
-) {
-  tally.add_batch(plan, tag_sets.classes, labels, counts)
-  for edit (layout, census) in share.censuses {
-    pages = counts.at(plan.paginator.places[layout])
+  tally: Tally,
+  ledger: Ledger,
+  max_counts: Size,
+  has_overflowed: Bool = false,
+  statements: Int = 0,
+  censuses: List<(Size, Census)>,
+}
+
+fn Accounts.new(candidates: Candidates, favorites: [Size], max_counts: Size) -> Accounts {
+  from candidates
+
+  Accounts {
+    candidates,
+    tag_sets: TagSets(candidates.job),
+    tally: Tally(candidates.paginator),
+    ledger: Ledger(candidates),
+    max_counts,
+    censuses: favorites.map(layout => (layout, Census())),
+  }
+}
+
+simd fn Accounts.count_batch(edit self, labels: [Label], counts: PageCounts) {
+  // Every batch is counted, whole and just once.
+  claim Tally.count_batch.calls.size == 1
+  claim before Tally.count_batch(labels: these, counts: theirs) {
+    these == labels and theirs == counts
+  }
+
+  classes = classes_in(labels)
+  @ledger.reject_unmailable(labels, classes, counts)
+  @tally.count_batch(labels, classes, counts)
+  if @tally.bin_counts.size * @candidates.paginator.place_count > @max_counts {
+    @ledger.settle(edit @tally, @tag_sets.classes)
+    @has_overflowed = true
+  }
+
+  for edit (layout, census) in @censuses {
+    pages = counts.at(@candidates.paginator.places[layout])
     for lane, label in labels { census.add(label.tag_set, pages[lane]) }
   }
 }
+
+fn Accounts.finish(take self) -> Share {
+  totals = @ledger.finish(@tally, @tag_sets.classes)
+  Share { statements: @statements, tag_sets: @tag_sets.into_list(), censuses: @censuses, totals }
+}
+
+type Worker { accounts: Accounts, pools: Pools<Label> }
 
 fn class_of(label: Label) -> u32 { label.class }
 
@@ -56,54 +97,54 @@ fn fair_rows(mailing: Mailing, position: Size, core_count: Size) -> Size {
   max(mailing.size - position, mailing.size / 8) / core_count / bytes_per_row
 }
 
-fn Worker.add_scan(edit self, plan: Plan, scan: Scan, pool_rows: Size) {
-  @tag_sets.learn(scan.tag_sets)
-  classes = scan.lines.map(line => @tag_sets.class_of(line.tag_set))
+fn Worker.add_scan(edit self, candidates: Candidates, scan: Scan, pool_rows: Size) {
+  @accounts.tag_sets.learn(scan.tag_sets)
+  classes = scan.lines.map(line => @accounts.tag_sets.class_of(line.tag_set))
+  @accounts.ledger.learn(@accounts.tag_sets.classes)
 
   // Settling a bin takes a pass over every layout. If the bins don't all fit, statements with the
   // same notices have to come together, or theirs would be settled again after every few batches.
-  if @tally.has_overflowed {
+  if @accounts.has_overflowed {
     @pools.group(Grouping { kind_of: class_of, rows: pool_rows })
   }
 
-  @share.statements += scan.lines.size
+  @accounts.statements += scan.lines.size
   @pools.add(
     scan,
-    plan.paginator,
+    candidates.paginator,
     (index, line) => Label {
       position: scan.position(line),
       tag_set: u32(line.tag_set),
       class: classes[index],
     },
-    (labels, counts) => add_batch(edit @share, edit @tally, plan, @tag_sets, labels, counts),
+    (labels, counts) => @accounts.count_batch(labels, counts),
   )
 }
 
-fn Worker.finish(take self, plan: Plan) -> Share {
-  @pools.finish(plan.paginator, (labels, counts) => {
-    add_batch(edit @share, edit @tally, plan, @tag_sets, labels, counts)
-  })
-
-  totals = @tally.finish(plan, @tag_sets.classes)
-  Share { ..@share, tag_sets: @tag_sets.into_list(), totals }
+fn Worker.finish(take self, candidates: Candidates) -> Share {
+  @pools.finish(candidates.paginator, (labels, counts) => @accounts.count_batch(labels, counts))
+  @accounts.finish()
 }
 
-fn survey(plan: Plan, mailing: Mailing, favorites: [Size]) -> List<Share> {
+fn survey(
+  candidates: Candidates,
+  mailing: Mailing,
+  favorites: [Size],
+  max_counts: Size = usual_max_counts,
+) -> List<Share> {
   core_count = cores.count()
   mailing.fold(
-    plan.job.inserts,
+    candidates.job.inserts,
     () => Worker {
-      share: Share { censuses: favorites.map(layout => (layout, Census())) },
-      tally: Tally(plan),
-      tag_sets: TagSets(plan.job),
-      pools: Pools.new<Label>(Batch(plan.job.rules)),
+      accounts: Accounts(candidates, favorites, max_counts),
+      pools: Pools.new<Label>(Batch(candidates.job.rules)),
     },
     (edit worker, scan) => worker.add_scan(
-      plan,
+      candidates,
       scan,
       fair_rows(mailing, scan.chunk.position, core_count),
     ),
-    (take worker) => worker.finish(plan),
+    (take worker) => worker.finish(candidates),
   )
 }
 
@@ -118,13 +159,13 @@ fn sum_of(job: Job, shares: [Share]) -> List<Totals> {
 
 // Returns the totals for each of the job's layouts.
 pub fn totals_by_layout(job: Job, mailing: Mailing) -> List<Totals> {
-  sum_of(job, survey(Plan(job), mailing, []))
+  sum_of(job, survey(Candidates(job), mailing, []))
 }
 
-fn favorites_for(plan: Plan, sample: Mailing) -> List<Size> {
+fn favorites_for(candidates: Candidates, sample: Mailing) -> List<Size> {
   // The sample may end before the mailing's first statement does.
-  shares = survey(plan, sample, []) catch NoStatements(_) { [] }
-  totals = sum_of(plan.job, shares)
+  shares = survey(candidates, sample, []) catch NoStatements(_) { [] }
+  totals = sum_of(candidates.job, shares)
   ranked = ranking(totals)
   ranked.first_items(max_favorites).filter(layout => {
     least = totals[ranked[0]].cost()
@@ -136,16 +177,21 @@ fn favorites_for(plan: Plan, sample: Mailing) -> List<Size> {
 pub data Comparison { statements: Int, totals: List<Totals>, supplies: Supplies }
 
 // If the best layout isn't among the favorites, this reads the mailing again for its supplies.
-fn compare_with_favorites(plan: Plan, mailing: Mailing, favorites: [Size]) -> Comparison {
-  job = plan.job
-  var shares = survey(plan, mailing, favorites)
+fn compare_with_favorites(
+  candidates: Candidates,
+  mailing: Mailing,
+  favorites: [Size],
+  max_counts: Size = usual_max_counts,
+) -> Comparison {
+  job = candidates.job
+  var shares = survey(candidates, mailing, favorites, max_counts)
   statements = shares.sum(share => share.statements)
   var found = Comparison { statements, totals: sum_of(job, shares), supplies: Supplies(job) }
   best = ranking(found.totals).first() else return found
 
   layout = job.layouts[best]
   census = favorites.find(best) else {
-    shares = survey(Plan(Job { ..job, layouts: [layout] }), mailing, [0])
+    shares = survey(Candidates(Job { ..job, layouts: [layout] }), mailing, [0])
     0
   }
 
@@ -160,8 +206,8 @@ fn compare_with_favorites(plan: Plan, mailing: Mailing, favorites: [Size]) -> Co
 }
 
 pub fn compare(job: Job, mailing: Mailing) -> Comparison {
-  plan = Plan(job)
-  compare_with_favorites(plan, mailing, favorites_for(plan, mailing.sample()))
+  candidates = Candidates(job)
+  compare_with_favorites(candidates, mailing, favorites_for(candidates, mailing.sample()))
 }
 
 // Returns the positions of the usable layouts, cheapest first. Ties go to the fewest sheets, and

@@ -79,7 +79,7 @@ fn expect_plain_totals(job: Job, statement_count: Size) {
     expect found == expected
 
     // It makes no difference if the favorite loses, or if the bins are settled after each batch.
-    expect compare_with_favorites(Plan(job, max_counts: 0), source, [0]) == expected
+    expect compare_with_favorites(Candidates(job), source, [0], max_counts: 0) == expected
   })
 }
 
@@ -94,7 +94,7 @@ test "they match for families of layouts, which share their counts" (_run: u16) 
   later_pages = [14 + Sim.below(10), 24 + Sim.below(30)]
   family = samples.family(samples.any_geometry(), first_pages, later_pages)
   job = any_job(family)
-  paginator = Plan(job).paginator
+  paginator = Candidates(job).paginator
   expect paginator.place_count > paginator.slot_count
   expect_plain_totals(job, Sim.below(70))
   expect_plain_totals(any_job(family + samples.any_family(5) + family[..2]), Sim.below(70))
@@ -121,7 +121,7 @@ test "they match if the bins overflow, and later statements are grouped by their
   })
 
   source = Mailing.in_memory(samples.written(mailing, job.inserts).bytes, 5000)
-  expect compare_with_favorites(Plan(job, max_counts: 0), source, [0])
+  expect compare_with_favorites(Candidates(job), source, [0], max_counts: 0)
     == plain_comparison(job, mailing)
 }
 

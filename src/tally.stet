@@ -1,54 +1,21 @@
-// What one core has found of a mailing's totals. A statement's cost depends only on its pages and
-// its notices, so statements are just counted by those, and each such bin is packed once.
+// Counts one core's statements at each of the paginator's places. A statement's cost depends only
+// on its pages and its class of notices, so it's counted in a bin for those, which a ledger prices.
 part proofs/tally
 
 import masks
 import ./batch { LaneSet, lane_count }
 import ./bins { Bin, Bins }
 import ./counts as page_counts { PageCounts, unprintable }
-import ./job as jobs { Job, Layout }
-import ./labels {
-  BatchClasses, Label, are_lanes_of, classes_in, earliest_of, first_lanes, has_class,
-}
+import ./labels { BatchClasses, Label, are_lanes_of, first_lanes, has_class }
 import ./paginator as paginators { Paginator }
 import ./rejects { Rejects, reject_at_each_place }
-import ./totals { Totals }
-
-// The bins are settled and dropped if they come to hold this many counts.
-const usual_max_counts = 1 << 22
-
-// The positions of the layouts that have one paper, and so cost the same for as many pages.
-data Paper { sample: Layout, layouts: List<Size> = [] }
-
-// What the cores share.
-pub type Plan {
-  pub readonly job: Job,
-  pub readonly paginator: Paginator,
-  papers: List<Paper>,
-  max_counts: Size,
-}
-
-pub fn Plan.new(job: Job, max_counts: Size = usual_max_counts) -> Plan {
-  var papers = Map<(Bool, Int, Int), Paper>()
-  for position, layout in job.layouts {
-    key = (layout.duplex, Int(layout.sheet_grams.units), Int(layout.sheet_price.units))
-    papers.get_or_insert_by(key, () => Paper { sample: layout }).layouts.push(position)
-  }
-
-  paginator = Paginator(job.layouts.map(layout => layout.geometry))
-  Plan { job, paginator, papers: papers.values(), max_counts }
-}
-
-// Statements that have the same notices. `Job.pack` claims that their numbers of pages never decide
-// whether they can be mailed, so that's found just once for each paper.
-type Class { can_mail_by_paper: List<Bool>, can_always_mail: Bool }
 
 // How many statements are in a bin at each of the paginator's places. Most bins are those of long
 // statements and never have many, so `earlier` is empty until it's needed.
-type BinCounts { recent: List<u8>, most: Int = 0, earlier: List<Int> = [] }
+pub type BinCounts { recent: List<u8>, most: Int = 0, earlier: List<Int> = [] }
   claim every count in @recent { count <= @most }
 
-spec fn BinCounts.count(self, place: Int) -> Int {
+pub spec fn BinCounts.count(self, place: Int) -> Int {
   (@recent.get(place) else 0) + (@earlier.get(place) else 0)
 }
 
@@ -88,19 +55,16 @@ inline fn BinCounts.set_aside(edit self) {
   @most = 0
 }
 
-fn BinCounts.at(self, place: Size) -> Int {
+pub fn BinCounts.at(self, place: Size) -> Int {
   claim result == @count(place)
 
   Int(@recent[place]) + if @earlier.is_empty() { 0 } else { @earlier[place] }
 }
 
 pub type Tally {
-  classes: List<Class> = [],
-  bins: Bins = Bins(),
-  bin_counts: List<BinCounts> = [],
-  unprintable_by_place: List<Rejects>,
-  totals: List<Totals>,
-  pub readonly has_overflowed: Bool = false,  // This says that bins have had to be settled early.
+  pub readonly bins: Bins = Bins(),  // A bin's kind is its class.
+  pub readonly bin_counts: List<BinCounts> = [],
+  pub readonly unprintable_by_place: List<Rejects>,
 
   // These are scratch space, with a batch's lanes at each slot, and at each place.
   as_many: List<LaneSet>,
@@ -115,90 +79,18 @@ spec fn Tally.count(self, bin: Bin, place: Int) -> Int {
   count_in(@bins.all, @bin_counts, bin, place)
 }
 
-pub fn Tally.new(plan: Plan) -> Tally {
-  places = plan.paginator.place_count
+pub fn Tally.new(paginator: Paginator) -> Tally {
+  places = paginator.place_count
   Tally {
     unprintable_by_place: List.filled(places, Rejects {}),
-    totals: List.filled(plan.job.layouts.size, Totals {}),
-    as_many: List.filled(plan.paginator.slot_count, 0),
-    one_fewer: List.filled(plan.paginator.slot_count, 0),
+    as_many: List.filled(paginator.slot_count, 0),
+    one_fewer: List.filled(paginator.slot_count, 0),
     uncounted: List.filled(places.round_up(16), 0),
     alike: List.filled(places, 0),
   }
 }
 
-fn Tally.learn(edit self, plan: Plan, classes: [List<Size>]) {
-  for notices in classes[@classes.size..] {
-    can_mail = plan.papers.map(paper => plan.job.pack(paper.sample, notices, 1) is not none)
-    @classes.push(Class { can_always_mail: not can_mail.has(false), can_mail_by_paper: can_mail })
-  }
-}
-
-fn totals_for_one(job: Job, layout: Layout, tags: [Size], pages: Size) -> Totals {
-  // A statement is never left out, which would make its layout look cheaper.
-  claim result.pages == pages and result.envelopes > 0 and 2 * result.sheets >= pages
-
-  // It's priced from just the pieces that `Job.pack` gives, which are also what a manifest lists.
-  claim job.pack(layout, tags, pages) is some(listed)
-    and result.envelopes == listed.size
-    and result.sheets == listed.sum(piece => piece.contents.sheets)
-    and i128(result.postage) == listed.sum(piece => piece.postage.units)
-    and i128(result.materials)
-      == layout.sheet_price.units * result.sheets + listed.sum(piece => piece.envelope.price.units)
-
-  pieces = job.pack(layout, tags, pages) else panic("the class was found to be mailable")
-  Totals.of(layout, pages, pieces)
-}
-
-// Returns how many statements the bins with these numbers have between them, at each place.
-fn counts_at(places: [Size], bin_counts: [BinCounts], numbers: [Size]) -> List<Int> {
-  var sums = List.filled(places.size, 0)
-  for number in numbers {
-    counts = bin_counts[number]
-    for at, place in places { sums[at] += counts.at(place) }
-  }
-
-  sums
-}
-
-// Moves the bins' statements into the totals.
-fn Tally.settle(edit self, plan: Plan, classes: [List<Size>]) {
-  // Packing is slow, so it's only done for pages and paper that some statement really has.
-  claim before totals_for_one(layout: sample, pages: priced) {
-    any number, bin in old @bins.all {
-      bin.pages == priced and any paper in plan.papers {
-        paper.sample == sample and any layout in paper.layouts {
-          plan.paginator.places.get(layout) is some(place)
-            and (old @bin_counts)[number].count(place) > 0
-        }
-      }
-    }
-  }
-
-  for kind, paper in plan.papers {
-    places = paper.layouts.map(layout => plan.paginator.places[layout])
-    var by_price = Map<Totals, List<Size>>()
-    for number, bin in @bins.all {
-      (class, counts) = (@classes[bin.kind], @bin_counts[number])
-
-      // An unmailable statement adds nothing here, since it was rejected with its batch.
-      if not class.can_mail_by_paper[kind] { continue }
-      if not places.any(place => counts.at(place) > 0) { continue }
-
-      each = totals_for_one(plan.job, paper.sample, classes[bin.kind], bin.pages)
-      by_price.get_or_insert(each, []).push(number)
-    }
-
-    // Different notices often cost the same, and counts are much quicker to add up than totals.
-    for each, numbers in by_price {
-      for at, count in counts_at(places, @bin_counts, numbers) {
-        if count > 0 { @totals[paper.layouts[at]].add_mailed(each, count) }
-      }
-    }
-  }
-
-  (@bins, @bin_counts) = (Bins(), [])
-}
+pub fn Tally.drop_bins(edit self) { (@bins, @bin_counts) = (Bins(), []) }
 
 // Adds those of the `alike` lanes that are among `lanes`.
 inline fn Tally.add_to_bin(edit self, bin: Bin, lanes: LaneSet) {
@@ -304,25 +196,6 @@ inline fn Tally.first_uncounted(self) -> Size? {
   none
 }
 
-simd fn Tally.reject_unmailable(
-  edit self,
-  plan: Plan,
-  labels: [Label],
-  counts: PageCounts,
-  class: u32,
-  lanes: LaneSet,
-) {
-  earliest = earliest_of(labels)
-  for kind, can_mail in @classes[class].can_mail_by_paper {
-    if can_mail { continue }
-    for layout in plan.papers[kind].layouts {
-      pages = counts.at(plan.paginator.places[layout])
-      printed = lanes & masks.bitmask_x32(lane => pages[lane] != unprintable)
-      @totals[layout].unmailable.add_lanes(labels, printed, earliest)
-    }
-  }
-}
-
 // A batch as the claims see it.
 spec data CountedBatch { labels: List<Label>, counts: PageCounts }
 
@@ -383,7 +256,12 @@ inline fn Tally.bin_alike(
 
 // Statements of about one length have just a few different counts, so this takes each in turn and
 // finds all of its lanes at once.
-inline fn Tally.count_batch(edit self, labels: [Label], classes: BatchClasses, counts: PageCounts) {
+pub inline fn Tally.count_batch(
+  edit self,
+  labels: [Label],
+  classes: BatchClasses,
+  counts: PageCounts,
+) {
   require labels.size <= lane_count,
     @unprintable_by_place.size == @alike.size == counts.one_more.size
   proved require classes.are_those_of(labels, 0)
@@ -440,42 +318,4 @@ inline fn Tally.count_batch(edit self, labels: [Label], classes: BatchClasses, c
   }
 
   proof nothing_is_left(batch, places, done)
-}
-
-pub simd fn Tally.add_batch(
-  edit self,
-  plan: Plan,
-  notices: [List<Size>],
-  labels: [Label],
-  counts: PageCounts,
-) {
-  // Every batch is counted, whole and just once.
-  claim Tally.count_batch.calls.size == 1
-  claim before Tally.count_batch(labels: these, counts: theirs) {
-    these == labels and theirs == counts
-  }
-
-  @learn(plan, notices)
-  classes = classes_in(labels)
-  for (class, lanes) in classes.found[..classes.count] {
-    if not @classes[class].can_always_mail {
-      @reject_unmailable(plan, labels, counts, class, lanes)
-    }
-  }
-
-  @count_batch(labels, classes, counts)
-  if @bin_counts.size * @alike.size > plan.max_counts {
-    @settle(plan, notices)
-    @has_overflowed = true
-  }
-}
-
-// Returns the totals for each layout.
-pub fn Tally.finish(take self, plan: Plan, notices: [List<Size>]) -> List<Totals> {
-  @settle(plan, notices)
-  for layout, place in plan.paginator.places {
-    @totals[layout].unprintable = @unprintable_by_place[place]
-  }
-
-  @totals
 }

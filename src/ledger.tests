@@ -1,46 +1,42 @@
 import sim
 import tasks
+import ./batch { lane_count }
 import ./comparison
 import ./envelopes
+import ./labels { classes_in }
 import ./mailing { Mailing }
+import ./rejects { Rejects }
 import ./report
 import ./samples
 import ./supplies { Supplies }
 
-const no_notices: List<List<Size>> = [[]]
+// Tallies and prices copies of one batch, under the job's first layout. Its statements are at these
+// positions, and have no tags.
+fn priced(job: Job, positions: [Size], pages: [u32; lane_count], copies: Int = 1) -> Totals {
+  candidates = Candidates(Job { ..job, layouts: job.layouts[..1] })
+  paginator = candidates.paginator
+  counts = PageCounts.of(List.filled(paginator.place_count, pages), paginator.slot_count)
+  labels = positions.map(position => Label { position, tag_set: 0, class: 0 })
+  var tally = Tally(paginator)
+  for _ in 0..copies { tally.count_batch(labels, classes_in(labels), counts) }
 
-fn demo_plan() -> Plan {
-  job = samples.demo_job()
-  Plan(Job { ..job, layouts: job.layouts[..1] })
+  classes: List<List<Size>> = [[]]
+  var ledger = Ledger(candidates)
+  ledger.learn(classes)
+  ledger.finish(tally, classes)[0]
 }
 
-fn at_every_place(plan: Plan, pages: [u32; lane_count]) -> PageCounts {
-  PageCounts.of(List.filled(plan.paginator.place_count, pages), plan.paginator.slot_count)
-}
+const full_batch = List.filled(lane_count, Size(0))
 
 test "a bin can have more statements than 16 bits can count" {
-  plan = demo_plan()
-  var tally = Tally(plan)
-  labels = List.filled(lane_count, Label { position: 0, tag_set: 0, class: 0 })
-  for _ in 0..2100 {
-    tally.add_batch(plan, no_notices, labels, at_every_place(plan, [3; lane_count]))
-  }
-
-  expect tally.finish(plan, no_notices)[0].pages == 2100 * lane_count * 3
+  totals = priced(samples.demo_job(), full_batch, [3; lane_count], copies: 2100)
+  expect totals.pages == 2100 * lane_count * 3
 }
 
 test "counts of pages that differ only above 16 bits are told apart" {
-  plan = demo_plan()
-  var tally = Tally(plan), pages = [u32(unprintable); lane_count]
+  var pages = [u32(unprintable); lane_count]
   pages[0] = 65_536
-  counts = at_every_place(plan, pages)
-  tally.add_batch(
-    plan,
-    no_notices,
-    [7, 9].map(position => Label { position, tag_set: 0, class: 0 }),
-    counts,
-  )
-  totals = tally.finish(plan, no_notices)[0]
+  totals = priced(samples.demo_job(), [7, 9], pages)
   expect totals.pages == 65_536 and totals.unprintable == Rejects { count: 1, first: 9 }
 }
 
@@ -53,11 +49,7 @@ fn printed_row(pages: u32, prices: [Int; 3]) -> List<Text> {
       "envelopes": [\{ "name": "box", "max_sheets": 1000000, "grams": 1, "price": {prices[1]},
                       "postage": [\{ "up_to_grams": 2000, "price": {prices[2]} }] }] }
     """)
-  plan = Plan(job)
-  var tally = Tally(plan)
-  labels = List.filled(lane_count, Label { position: 0, tag_set: 0, class: 0 })
-  tally.add_batch(plan, no_notices, labels, at_every_place(plan, [pages; lane_count]))
-  totals = tally.finish(plan, no_notices)
+  totals: List<Totals> = [priced(job, full_batch, [pages; lane_count])]
   found = comparison.Comparison { statements: lane_count, totals, supplies: Supplies(job) }
   report.compared(job, Mailing.in_memory([]), found, 1).lines()[3].words().map(cell => copy cell)
 }
