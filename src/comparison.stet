@@ -1,7 +1,6 @@
 // Adds up what a whole mailing takes under each layout.
 import cores
 import parallel
-import ./batch as batches { Batch }
 import ./candidates { Candidates }
 import ./counts as page_counts { PageCounts }
 import ./job as jobs { Job }
@@ -12,6 +11,7 @@ import ./pool { Grouping, Pools }
 import ./scanner { Scan }
 import ./statements as lines { NoStatements }
 import ./supplies { Census, Supplies }
+import ./survey { Collector }
 import ./tag_sets { TagSets }
 import ./tally as tallies { Tally }
 import ./totals { Totals }
@@ -42,12 +42,20 @@ type Accounts {
   tally: Tally,
   ledger: Ledger,
   max_counts: Size,
+  mailing_size: Size,
+  core_count: Size,
   has_overflowed: Bool = false,
   statements: Int = 0,
   censuses: List<(Size, Census)>,
 }
 
-fn Accounts.new(candidates: Candidates, favorites: [Size], max_counts: Size) -> Accounts {
+fn Accounts.new(
+  candidates: Candidates,
+  favorites: [Size],
+  max_counts: Size,
+  mailing_size: Size,
+  core_count: Size,
+) -> Accounts {
   from candidates
 
   Accounts {
@@ -56,6 +64,8 @@ fn Accounts.new(candidates: Candidates, favorites: [Size], max_counts: Size) -> 
     tally: Tally(candidates.paginator),
     ledger: Ledger(candidates),
     max_counts,
+    mailing_size,
+    core_count,
     censuses: favorites.map(layout => (layout, Census())),
   }
 }
@@ -67,6 +77,7 @@ simd fn Accounts.count_batch(edit self, labels: [Label], counts: PageCounts) {
     these == labels and theirs == counts
   }
 
+  @statements += labels.size
   classes = classes_in(labels)
   @ledger.reject_unmailable(labels, classes, counts)
   @tally.count_batch(labels, classes, counts)
@@ -86,65 +97,54 @@ fn Accounts.finish(take self) -> Share {
   Share { statements: @statements, tag_sets: @tag_sets.into_list(), censuses: @censuses, totals }
 }
 
-type Worker { accounts: Accounts, pools: Pools<Label> }
-
 fn class_of(label: Label) -> u32 { label.class }
 
 // How many rows a core may keep waiting, so that it isn't left at work long after the others.
 // That's its share of the rest of the mailing, or of an eighth of the whole, since small pools
 // waste work.
-fn fair_rows(mailing: Mailing, position: Size, core_count: Size) -> Size {
-  max(mailing.size - position, mailing.size / 8) / core_count / bytes_per_row
+fn fair_rows(mailing_size: Size, position: Size, core_count: Size) -> Size {
+  max(mailing_size - position, mailing_size / 8) / core_count / bytes_per_row
 }
 
-fn Worker.add_scan(edit self, candidates: Candidates, scan: Scan, pool_rows: Size) {
-  @accounts.tag_sets.learn(scan.tag_sets)
-  classes = scan.lines.map(line => @accounts.tag_sets.class_of(line.tag_set))
-  @accounts.ledger.learn(@accounts.tag_sets.classes)
+Accounts is Collector {
+  fn learn(edit self, tag_sets: [List<Size>]) { @tag_sets.learn(tag_sets) }
 
   // Settling a bin takes a pass over every layout. If the bins don't all fit, statements with the
   // same notices have to come together, or theirs would be settled again after every few batches.
-  if @accounts.has_overflowed {
-    @pools.group(Grouping { kind_of: class_of, rows: pool_rows })
+  fn tune_pools(self, edit pools: Pools<Label>, scan: Scan) {
+    if @has_overflowed {
+      rows = fair_rows(@mailing_size, scan.chunk.position, @core_count)
+      pools.group(Grouping { kind_of: class_of, rows })
+    }
   }
 
-  @accounts.statements += scan.lines.size
-  @pools.add(
-    scan,
-    candidates.paginator,
-    (index, line) => Label {
+  fn label_lines(edit self, scan: Scan) -> List<Label> {
+    labels = scan.lines.map(line => Label {
       position: scan.position(line),
       tag_set: u32(line.tag_set),
-      class: classes[index],
-    },
-    (labels, counts) => @accounts.count_batch(labels, counts),
-  )
+      class: @tag_sets.class_of(line.tag_set),
+    })
+
+    @ledger.learn(@tag_sets.classes)
+    labels
+  }
+
+  fn add_batch(edit self, labels: [Label], counts: PageCounts) { @count_batch(labels, counts) }
 }
 
-fn Worker.finish(take self, candidates: Candidates) -> Share {
-  @pools.finish(candidates.paginator, (labels, counts) => @accounts.count_batch(labels, counts))
-  @accounts.finish()
-}
-
-fn survey(
+fn shares_of(
   candidates: Candidates,
   mailing: Mailing,
   favorites: [Size],
   max_counts: Size = usual_max_counts,
 ) -> List<Share> {
   core_count = cores.count()
-  mailing.fold(
-    candidates.job.inserts,
-    () => Worker {
-      accounts: Accounts(candidates, favorites, max_counts),
-      pools: Pools.new<Label>(Batch(candidates.job.rules)),
-    },
-    (edit worker, scan) => worker.add_scan(
-      candidates,
-      scan,
-      fair_rows(mailing, scan.chunk.position, core_count),
-    ),
-    (take worker) => worker.finish(candidates),
+  survey.run(
+    candidates.job,
+    candidates.paginator,
+    mailing,
+    () => Accounts(candidates, favorites, max_counts, mailing.size, core_count),
+    (take accounts) => accounts.finish(),
   )
 }
 
@@ -159,12 +159,12 @@ fn sum_of(job: Job, shares: [Share]) -> List<Totals> {
 
 // Returns the totals for each of the job's layouts.
 pub fn totals_by_layout(job: Job, mailing: Mailing) -> List<Totals> {
-  sum_of(job, survey(Candidates(job), mailing, []))
+  sum_of(job, shares_of(Candidates(job), mailing, []))
 }
 
 fn favorites_for(candidates: Candidates, sample: Mailing) -> List<Size> {
   // The sample may end before the mailing's first statement does.
-  shares = survey(candidates, sample, []) catch NoStatements(_) { [] }
+  shares = shares_of(candidates, sample, []) catch NoStatements(_) { [] }
   totals = sum_of(candidates.job, shares)
   ranked = ranking(totals)
   ranked.first_items(max_favorites).filter(layout => {
@@ -184,14 +184,14 @@ fn compare_with_favorites(
   max_counts: Size = usual_max_counts,
 ) -> Comparison {
   job = candidates.job
-  var shares = survey(candidates, mailing, favorites, max_counts)
+  var shares = shares_of(candidates, mailing, favorites, max_counts)
   statements = shares.sum(share => share.statements)
   var found = Comparison { statements, totals: sum_of(job, shares), supplies: Supplies(job) }
   best = ranking(found.totals).first() else return found
 
   layout = job.layouts[best]
   census = favorites.find(best) else {
-    shares = survey(Candidates(Job { ..job, layouts: [layout] }), mailing, [0])
+    shares = shares_of(Candidates(Job { ..job, layouts: [layout] }), mailing, [0])
     0
   }
 

@@ -3,7 +3,7 @@
 // until then, in about five bytes.
 import csv
 import masks
-import ./batch as batches { Batch }
+import ./batch as batches
 import ./bins { Bin, Bins }
 import ./chooser as choosers { Chooser, LanePages }
 import ./counts as page_counts { PageCounts, unprintable }
@@ -12,8 +12,9 @@ import ./job as jobs { Job, Layout }
 import ./mailing as mailings { Mailing }
 import ./mix as mixes { Layouts }
 import ./paginator as paginators { Paginator }
-import ./pool { Pools }
 import ./scanner { Scan }
+import ./survey { Collector }
+import ./tag_sets { TagSets }
 
 pub fn header(layouts: Layouts) -> Text {
   "statement,pages,piece,envelope,sheets,grams,postage,notices,leaflets"
@@ -89,12 +90,12 @@ type Share { parts: List<Part>, endings: Endings }
 
 data Label { part: u32, index: u32, tag_set: u32 }
 
-type Worker {
-  pools: Pools<Label>,
+type Binner {
+  paginator: read Paginator,
   chooser: Chooser?,  // This is only for a mix.
   parts: List<Part> = [],
   bins: Bins = Bins(),
-  tag_sets: List<List<Size>> = [],
+  tag_sets: TagSets,
   scratch: List<u8> = [],
 }
 
@@ -198,22 +199,6 @@ fn add_mixed_batch(
   }
 }
 
-fn bin_batch(
-  edit parts: [Part],
-  edit bins: Bins,
-  edit chooser: Chooser?,
-  paginator: Paginator,
-  labels: [Label],
-  counts: PageCounts,
-) {
-  if edit chooser is some(mixing) {
-    by_member = paginator.places.map(place => counts.at(place))
-    add_mixed_batch(edit parts, edit bins, edit mixing, labels, by_member)
-  } else {
-    add_batch(edit parts, edit bins, labels, counts, paginator.places[0])
-  }
-}
-
 simd fn packed_ids(scan: Scan, edit scratch: List<u8>) -> List<u8> {
   text = scan.chunk.text
   var size: Size = 0, last_start: Size = 0, last_size: Size = 0
@@ -236,27 +221,31 @@ simd fn packed_ids(scan: Scan, edit scratch: List<u8>) -> List<u8> {
   scratch[..size + 16]
 }
 
-fn Worker.add_scan(edit self, paginator: Paginator, scan: Scan) {
-  @tag_sets.extend(scan.tag_sets[@tag_sets.size..])
-  if edit @chooser is some(chooser) { chooser.learn(scan.tag_sets) }
-  if scan.lines.is_empty() { return }
+Binner is Collector {
+  fn learn(edit self, tag_sets: [List<Size>]) {
+    @tag_sets.learn(tag_sets)
+    if edit @chooser is some(chooser) { chooser.learn(tag_sets) }
+  }
 
-  part = u32(@parts.size)
-  ids = packed_ids(scan, edit @scratch)
-  @parts.push(Part { position: scan.chunk.position, ids, low: List.filled(scan.lines.size, 0) })
-  @pools.add(
-    scan,
-    paginator,
-    (index, line) => Label { part, index: u32(index), tag_set: u32(line.tag_set) },
-    (labels, counts) => bin_batch(
-      edit @parts,
-      edit @bins,
-      edit @chooser,
-      paginator,
-      labels,
-      counts,
-    ),
-  )
+  fn label_lines(edit self, scan: Scan) -> List<Label> {
+    if scan.lines.is_empty() { return [] }
+
+    part = u32(@parts.size)
+    ids = packed_ids(scan, edit @scratch)
+    @parts.push(Part { position: scan.chunk.position, ids, low: List.filled(scan.lines.size, 0) })
+    List.filled_by(scan.lines.size, index => {
+      Label { part, index: u32(index), tag_set: u32(scan.lines[index].tag_set) }
+    })
+  }
+
+  fn add_batch(edit self, labels: [Label], counts: PageCounts) {
+    if edit @chooser is some(mixing) {
+      by_member = @paginator.places.map(place => counts.at(place))
+      add_mixed_batch(edit @parts, edit @bins, edit mixing, labels, by_member)
+    } else {
+      add_batch(edit @parts, edit @bins, labels, counts, @paginator.places[0])
+    }
+  }
 }
 
 fn insert_names(piece: Piece, kind: InsertKind) -> List<Text> {
@@ -347,19 +336,8 @@ fn endings_for(
   endings
 }
 
-fn Worker.finish(take self, job: Job, layouts: Layouts, paginator: Paginator) -> Share? {
-  @pools.finish(
-    paginator,
-    (labels, counts) => bin_batch(
-      edit @parts,
-      edit @bins,
-      edit @chooser,
-      paginator,
-      labels,
-      counts,
-    ),
-  )
-  endings = try endings_for(job, layouts.list(), @tag_sets, @bins.all, layouts is :mixed(_))
+fn Binner.finish(take self, job: Job, layouts: Layouts) -> Share? {
+  endings = try endings_for(job, layouts.list(), @tag_sets.all, @bins.all, layouts is :mixed(_))
   Share { parts: @parts, endings }
 }
 
@@ -370,14 +348,16 @@ pub type Manifest { shares: List<Share>, pub readonly parts: List<PartId> }
 // Returns none unless every statement can be sent.
 pub fn prepare(job: Job, layouts: Layouts, mailing: Mailing) -> Manifest? {
   paginator = Paginator(layouts.list().map(layout => layout.geometry))
-  found = mailing.fold(
-    job.inserts,
-    () => Worker {
-      pools: Pools.new<Label>(Batch(job.rules)),
+  found = survey.run(
+    job,
+    paginator,
+    mailing,
+    () => Binner {
+      paginator,
       chooser: if layouts is :mixed(mix) { Chooser(job, mix) } else { none },
+      tag_sets: TagSets(job),
     },
-    (edit worker, scan) => worker.add_scan(paginator, scan),
-    (take worker) => worker.finish(job, layouts, paginator),
+    (take binner) => binner.finish(job, layouts),
   )
 
   var shares = List<Share>(), parts = List<PartId>()

@@ -1,14 +1,13 @@
 // Adds up what a whole mailing takes when each statement has its own layout from a mix.
-import ./batch as batches { Batch }
 import ./chooser as choosers { Chooser }
 import ./counts as page_counts { PageCounts }
 import ./envelopes { Amount }
 import ./job as jobs { Job, Mix }
 import ./mailing as mailings { Mailing }
 import ./paginator as paginators { Paginator }
-import ./pool { Pools }
 import ./scanner { Scan }
 import ./supplies { Census, Supplies }
+import ./survey { Collector }
 import ./totals { Totals }
 
 // The statements that got one layout.
@@ -39,27 +38,41 @@ pub fn Summary.total(self) -> Row {
   total
 }
 
-data Label { position: Size, tag_set: u32 }
+data MixLabel { position: Size, tag_set: u32 }
 
-// What one core found. The totals and supplies wait in a census for each layout until the end.
-type Share { chooser: Chooser, summary: Summary, censuses: List<Census> }
+// What one core has found so far. The totals and supplies wait in a census for each layout until
+// the end.
+type Summarizer {
+  paginator: read Paginator,
+  chooser: Chooser,
+  summary: Summary,
+  censuses: List<Census>,
+}
 
-fn Share.add_batch(edit self, paginator: Paginator, labels: [Label], counts: PageCounts) {
-  by_member = paginator.places.map(place => counts.at(place))
-  for lane, label in labels {
-    choice = @chooser.choose(label.tag_set, by_member, lane) else {
-      @summary.unsent.push(label.position)
-      continue
+Summarizer is Collector {
+  fn learn(edit self, tag_sets: [List<Size>]) { @chooser.learn(tag_sets) }
+
+  fn label_lines(edit self, scan: Scan) -> List<MixLabel> {
+    scan.lines.map(line => MixLabel { position: scan.position(line), tag_set: u32(line.tag_set) })
+  }
+
+  fn add_batch(edit self, labels: [MixLabel], counts: PageCounts) {
+    by_member = @paginator.places.map(place => counts.at(place))
+    for lane, label in labels {
+      choice = @chooser.choose(label.tag_set, by_member, lane) else {
+        @summary.unsent.push(label.position)
+        continue
+      }
+
+      @censuses[choice.member].add(label.tag_set, choice.pages)
+      edit row = @summary.rows[choice.member]
+      row.statements += 1
+      if choice.saving is some(saving) { row.saving += saving } else { row.rescued += 1 }
     }
-
-    @censuses[choice.member].add(label.tag_set, choice.pages)
-    edit row = @summary.rows[choice.member]
-    row.statements += 1
-    if choice.saving is some(saving) { row.saving += saving } else { row.rescued += 1 }
   }
 }
 
-fn Share.finish(take self, job: Job) -> Summary {
+fn Summarizer.finish(take self, job: Job) -> Summary {
   for at, member in @chooser.mix {
     @censuses[at].pack_each(job, member.layout, @chooser.tag_sets.all, (pages, pieces, count) => {
       @summary.rows[at].totals.add_mailed(Totals.of(member.layout, pages, pieces), count)
@@ -70,41 +83,19 @@ fn Share.finish(take self, job: Job) -> Summary {
   @summary
 }
 
-type Worker { share: Share, pools: Pools<Label> }
-
-fn Worker.new(job: Job, mix: Mix) -> Worker {
-  Worker {
-    share: Share {
+pub fn summarize(job: Job, mix: Mix, mailing: Mailing) -> Summary {
+  paginator = Paginator(mix.map(member => member.layout.geometry))
+  parts = survey.run(
+    job,
+    paginator,
+    mailing,
+    () => Summarizer {
+      paginator,
       chooser: Chooser(job, mix),
       summary: Summary(job, mix),
       censuses: mix.map(_ => Census()),
     },
-    pools: Pools.new<Label>(Batch(job.rules)),
-  }
-}
-
-fn Worker.add_scan(edit self, paginator: Paginator, scan: Scan) {
-  @share.chooser.learn(scan.tag_sets)
-  @pools.add(
-    scan,
-    paginator,
-    (_, line) => Label { position: scan.position(line), tag_set: u32(line.tag_set) },
-    (labels, counts) => @share.add_batch(paginator, labels, counts),
-  )
-}
-
-fn Worker.finish(take self, job: Job, paginator: Paginator) -> Summary {
-  @pools.finish(paginator, (labels, counts) => @share.add_batch(paginator, labels, counts))
-  @share.finish(job)
-}
-
-pub fn summarize(job: Job, mix: Mix, mailing: Mailing) -> Summary {
-  paginator = Paginator(mix.map(member => member.layout.geometry))
-  parts = mailing.fold(
-    job.inserts,
-    () => Worker(job, mix),
-    (edit worker, scan) => worker.add_scan(paginator, scan),
-    (take worker) => worker.finish(job, paginator),
+    (take summarizer) => summarizer.finish(job),
   )
 
   var whole = Summary(job, mix)

@@ -33,8 +33,8 @@ fn counted(all: [Statement], take batch: Batch, geometries: [Geometry]) -> List<
   chunk = Chunk { text, start: margin, end: margin, position: 0 }
   pools.add(
     Scan { chunk, lines, rows, tag_sets: [] },
+    List.filled_by(lines.size, at => at),
     paginator,
-    (at, _) => at,
     (labels, counts) => note(edit found, paginator, labels, counts),
   )
   pools.finish(paginator, (labels, counts) => note(edit found, paginator, labels, counts))

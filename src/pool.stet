@@ -286,14 +286,14 @@ inline fn Pool.push<T: Plain>(edit self, rows: [u16], line: Line, label: T) {
 simd fn Pools.fill<T: Plain>(
   edit self,
   scan: Scan,
+  labels: [T],
   from: Size,
   capacity: Capacity,
-  label_of: fn(Size, Line) -> T,
 ) -> (Size, Size?) {
-  require from <= scan.lines.size
+  require from <= scan.lines.size, labels.size == scan.lines.size
   claim from <= result.0 <= scan.lines.size and has_gained(@added, old @added, scan, from, result.0)
   claim every index in from..result.0 {
-    identical(@added[old @added.size + index - from].label, label_of(index, scan.lines[index]))
+    identical(@added[old @added.size + index - from].label, labels[index])
   }
 
   for index in from..scan.lines.size {
@@ -301,11 +301,11 @@ simd fn Pools.fill<T: Plain>(
       and is_permutation(@added, @handed_over + @by_length[0].entries + @by_length[1].entries)
     invariant has_gained(@added, old @added, scan, from, index)
     invariant every done in from..index {
-      identical(@added[old @added.size + done - from].label, label_of(done, scan.lines[done]))
+      identical(@added[old @added.size + done - from].label, labels[done])
     }
 
     line = scan.lines[index]
-    label = label_of(index, line)
+    label = labels[index]
     which = Int(line.end_row - line.first_row >= long_rows)
     edit pool = @by_length[which]
     pool.push(scan.rows, line, label)
@@ -345,24 +345,26 @@ pub spec fn has_gained<T>(
 pub fn Pools.add<T: Plain>(
   edit self,
   scan: Scan,
+  labels: [T],
   paginator: Paginator,
-  label_of: fn(Size, Line) -> T,
   counted: fn([T], PageCounts),
 ) {
+  require labels.size == scan.lines.size
+
   // Each line is added once, with its own rows and label.
   claim has_gained(@added, old @added, scan, 0, scan.lines.size)
   claim every index, line in scan.lines {
-    identical(@added[old @added.size + index].label, label_of(index, line))
+    identical(@added[old @added.size + index].label, labels[index])
   }
 
   var next: Size = 0
   while next < scan.lines.size {
     invariant has_gained(@added, old @added, scan, 0, next)
     invariant every index in 0..next {
-      identical(@added[old @added.size + index].label, label_of(index, scan.lines[index]))
+      identical(@added[old @added.size + index].label, labels[index])
     }
 
-    (reached, full) = @fill(scan, next, @capacity(paginator), label_of)
+    (reached, full) = @fill(scan, labels, next, @capacity(paginator))
     if full is some(which) { @paginate(which, paginator, counted) }
     next = reached
   }

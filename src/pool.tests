@@ -23,12 +23,12 @@ fn grouped(entries: [Int], pool_rows: Size) -> List<Label> {
       (edit found, scan) => {
         var pools = Pools.new<Label>(Batch(Rules {}))
         pools.group(Grouping { kind_of: label_kind, rows: pool_rows })
-        pools.add(
-          scan,
-          paginator,
-          (_, line) => Label { kind: u32(line.tag_set), rows: line.end_row - line.first_row },
-          (labels, _) => found.extend(labels),
-        )
+        added = scan.lines.map(line => Label {
+          kind: u32(line.tag_set),
+          rows: line.end_row - line.first_row,
+        })
+
+        pools.add(scan, added, paginator, (labels, _) => found.extend(labels))
         pools.finish(paginator, (labels, _) => found.extend(labels))
       },
       (take found) => found,
