@@ -1,5 +1,4 @@
 // Adds up what a whole mailing takes under each layout.
-import cores
 import parallel
 import ./candidates { Candidates }
 import ./counts as page_counts { PageCounts }
@@ -7,7 +6,8 @@ import ./job as jobs { Job }
 import ./labels { Label, classes_in }
 import ./ledger as ledgers { Ledger }
 import ./mailing as mailings { Mailing }
-import ./pool { Grouping, Pools }
+import ./overflow { BinLimit, usual_max_counts }
+import ./pool { Pools }
 import ./scanner { Scan }
 import ./statements as lines { NoStatements }
 import ./supplies { Census, Supplies }
@@ -20,12 +20,6 @@ import ./totals { Totals }
 // cost at most this percentage more than the best.
 const max_favorites = 3
 const favorite_percent = 1
-
-// The bins are settled and dropped if they come to hold this many counts.
-const usual_max_counts = 1 << 22
-
-// A height and its space seldom take more of a mailing than this.
-const bytes_per_row = 4
 
 // What one core found. It has a census for each favorite, beside that layout's position in the job.
 type Share {
@@ -41,21 +35,12 @@ type Accounts {
   tag_sets: TagSets,
   tally: Tally,
   ledger: Ledger,
-  max_counts: Size,
-  mailing_size: Size,
-  core_count: Size,
-  has_overflowed: Bool = false,
+  limit: BinLimit,
   statements: Int = 0,
   censuses: List<(Size, Census)>,
 }
 
-fn Accounts.new(
-  candidates: Candidates,
-  favorites: [Size],
-  max_counts: Size,
-  mailing_size: Size,
-  core_count: Size,
-) -> Accounts {
+fn Accounts.new(candidates: Candidates, favorites: [Size], limit: BinLimit) -> Accounts {
   from candidates
 
   Accounts {
@@ -63,9 +48,7 @@ fn Accounts.new(
     tag_sets: TagSets(candidates.job),
     tally: Tally(candidates.paginator),
     ledger: Ledger(candidates),
-    max_counts,
-    mailing_size,
-    core_count,
+    limit,
     censuses: favorites.map(layout => (layout, Census())),
   }
 }
@@ -81,11 +64,7 @@ simd fn Accounts.count_batch(edit self, labels: [Label], counts: PageCounts) {
   classes = classes_in(labels)
   @ledger.reject_unmailable(labels, classes, counts)
   @tally.count_batch(labels, classes, counts)
-  if @tally.bin_counts.size * @candidates.paginator.place_count > @max_counts {
-    @ledger.settle(edit @tally, @tag_sets.classes)
-    @has_overflowed = true
-  }
-
+  @limit.enforce(@tally.counts_held(), () => @ledger.settle(edit @tally, @tag_sets.classes))
   for edit (layout, census) in @censuses {
     pages = counts.at(@candidates.paginator.places[layout])
     for lane, label in labels { census.add(label.tag_set, pages[lane]) }
@@ -97,25 +76,11 @@ fn Accounts.finish(take self) -> Share {
   Share { statements: @statements, tag_sets: @tag_sets.into_list(), censuses: @censuses, totals }
 }
 
-fn class_of(label: Label) -> u32 { label.class }
-
-// How many rows a core may keep waiting, so that it isn't left at work long after the others.
-// That's its share of the rest of the mailing, or of an eighth of the whole, since small pools
-// waste work.
-fn fair_rows(mailing_size: Size, position: Size, core_count: Size) -> Size {
-  max(mailing_size - position, mailing_size / 8) / core_count / bytes_per_row
-}
-
 Accounts is Collector {
   fn learn(edit self, tag_sets: [List<Size>]) { @tag_sets.learn(tag_sets) }
 
-  // Settling a bin takes a pass over every layout. If the bins don't all fit, statements with the
-  // same notices have to come together, or theirs would be settled again after every few batches.
   fn tune_pools(self, edit pools: Pools<Label>, scan: Scan) {
-    if @has_overflowed {
-      rows = fair_rows(@mailing_size, scan.chunk.position, @core_count)
-      pools.group(Grouping { kind_of: class_of, rows })
-    }
+    @limit.tune(edit pools, scan.chunk.position)
   }
 
   fn label_lines(edit self, scan: Scan) -> List<Label> {
@@ -138,12 +103,12 @@ fn shares_of(
   favorites: [Size],
   max_counts: Size = usual_max_counts,
 ) -> List<Share> {
-  core_count = cores.count()
+  limit = BinLimit(mailing, max_counts)
   survey.run(
     candidates.job,
     candidates.paginator,
     mailing,
-    () => Accounts(candidates, favorites, max_counts, mailing.size, core_count),
+    () => Accounts(candidates, favorites, limit),
     (take accounts) => accounts.finish(),
   )
 }

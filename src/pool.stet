@@ -11,7 +11,7 @@ import ./paginator as paginators { Paginator }
 import ./scanner { Line, Scan }
 
 // Long statements are rare, so they have a pool of their own, where they wait for others like them.
-const long_rows = 256
+pub const long_rows = 256
 
 // A pool is paginated once it has this many statements, or this many rows. A larger one gives more
 // even batches, but that's only worth the memory if each goes through many geometries.
@@ -25,16 +25,13 @@ fn capacity_for(paginator: Paginator) -> Capacity {
   }
 }
 
-// Brings statements of one kind out together, from pools that may grow to this many rows.
-pub data Grouping<T> { kind_of: fn(T) -> u32, rows: Size }
-
 // That's 4 MB, or 32,768 statements, which `largest_first` can still count in 16 bits.
-const max_grouped_rows = 1 << 21
+const max_allowed_rows = 1 << 21
 const rows_per_statement = 64
 
 fn Pools.capacity<T>(self, paginator: Paginator) -> Capacity {
   usual = capacity_for(paginator)
-  rows = min(@grouping?.rows else return usual, max_grouped_rows)
+  rows = min(@allowed_rows, max_allowed_rows)
   Capacity {
     statements: max(usual.statements, rows / rows_per_statement),
     rows: max(usual.rows, rows),
@@ -67,7 +64,8 @@ type Pool<T> {
 pub type Pools<T> {
   by_length: List<Pool<T>> = [Pool<T> {}, Pool<T> {}],
   counter: Counter,
-  grouping: Grouping<T>? = none,
+  allowed_rows: Size = 0,
+  sort_key: (fn(T, Size) -> Int)? = none,
   pub readonly added: ProofOnly<List<Entry<T>>> = proof_only([]),
   pub readonly handed_over: ProofOnly<List<Entry<T>>> = proof_only([]),
 }
@@ -80,8 +78,12 @@ type Counter { batch: Batch, depths: Depths = Depths(), counts: PageCounts = Pag
 
 pub fn Pools.new<T>(take batch: Batch) -> Pools<T> { Pools<T> { counter: Counter { batch } } }
 
-// This also applies to the statements that are already waiting.
-pub fn Pools.group<T>(edit self, take grouping: Grouping<T>) { @grouping = grouping }
+// Lets a pool grow to this many rows, if that's more than usual.
+pub fn Pools.allow_rows<T>(edit self, rows: Size) { @allowed_rows = rows }
+
+// Brings statements out in order of a key, which takes a label and a number of rows. This also
+// applies to those that are already waiting.
+pub fn Pools.sort_by<T>(edit self, take key: (fn(T, Size) -> Int)?) { @sort_key = key }
 
 // Returns the statements' positions, longest first, so that a batch with lanes to spare is short.
 fn by_size<T: Plain>(waiting: [Waiting<T>]) -> List<Size> {
@@ -94,17 +96,12 @@ fn by_size<T: Plain>(waiting: [Waiting<T>]) -> List<Size> {
   largest_first(waiting.map(each => u8(each.span.size)))
 }
 
-// Does the same for each kind. A batch takes as long as its longest statement, so long ones only
-// join those of their kind that are within a factor of two.
-fn by_kind<T: Plain>(waiting: [Waiting<T>], kind_of: fn(T) -> u32) -> List<Size> {
+// Those with the same key are still longest first.
+fn by_key<T: Plain>(waiting: [Waiting<T>], key_of: fn(T, Size) -> Int) -> List<Size> {
   claim is_order_of(result, waiting.size)
 
   var order = by_size(waiting)
-  order.sort_by_int(at => {
-    shortness = u64(waiting[at].span.size / long_rows).leading_zeros()
-    (Int(shortness) << 32) + kind_of(waiting[at].label)
-  })
-
+  order.sort_by_int(at => key_of(waiting[at].label, waiting[at].span.size))
   order
 }
 
@@ -221,8 +218,8 @@ fn Pools.paginate<T: Plain>(
   claim identical(@by_length[1 - which], (old @by_length)[1 - which])
 
   edit pool = @by_length[which]
-  order = match @grouping {
-    some(grouping) => by_kind(pool.waiting, grouping.kind_of)
+  order = match @sort_key {
+    some(key_of) => by_key(pool.waiting, key_of)
     none => by_size(pool.waiting)
   }
 
@@ -353,9 +350,7 @@ pub fn Pools.add<T: Plain>(
 
   // Each line is added once, with its own rows and label.
   claim has_gained(@added, old @added, scan, 0, scan.lines.size)
-  claim every index, line in scan.lines {
-    identical(@added[old @added.size + index].label, labels[index])
-  }
+  claim every index, label in labels { identical(@added[old @added.size + index].label, label) }
 
   var next: Size = 0
   while next < scan.lines.size {

@@ -90,6 +90,8 @@ pub fn Tally.new(paginator: Paginator) -> Tally {
   }
 }
 
+pub fn Tally.counts_held(self) -> Size { @bin_counts.size * @alike.size }
+
 pub fn Tally.drop_bins(edit self) { (@bins, @bin_counts) = (Bins(), []) }
 
 // Adds those of the `alike` lanes that are among `lanes`.
