@@ -7,6 +7,7 @@ import ./comparison
 import ./job as jobs { Job, Layout, Mix }
 import ./mailing as mailings { Mailing }
 import ./manifest
+import ./manifest/cells
 import ./mix as mixes { Layouts }
 import ./mix_summary
 import ./pages
@@ -135,7 +136,7 @@ fn show_manifest(job: Job, mailing: Mailing, layouts: Layouts) {
     else fail Failure.rules_broken(why_no_manifest(job, mailing, layouts))
 
   // One core prints while the others write out the rows that come next.
-  print(manifest.header(layouts))
+  print(cells.header(layouts))
   runs = prepared.parts.chunks(parts_per_write).list()
   _ = cores.fold(
     runs,

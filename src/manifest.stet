@@ -1,43 +1,24 @@
 // The packing list: a CSV file with a row for each envelope, in the mailing's order.
 // None of it may be printed until the whole mailing has been checked, so each statement is kept
 // until then, in about five bytes.
-import csv
-import masks
 import ./batch as batches
 import ./bins { Bin, Bins }
 import ./chooser as choosers { Chooser, LanePages }
 import ./counts as page_counts { PageCounts, unprintable }
-import ./envelopes { InsertKind, Piece }
 import ./job as jobs { Job, Layout }
 import ./mailing as mailings { Mailing }
+import ./manifest/cells { Ending, as_cell, ending_for, may_need_quotes }
+import ./manifest/copying { spare_bytes, write_after }
+import ./manifest/packed_ids { PackedIds }
 import ./mix as mixes { Layouts }
 import ./paginator as paginators { Paginator }
 import ./scanner { Scan }
 import ./survey { Collector }
 import ./tag_sets { TagSets }
 
-pub fn header(layouts: Layouts) -> Text {
-  "statement,pages,piece,envelope,sheets,grams,postage,notices,leaflets"
-    + if layouts is :mixed(_) { ",layout\n" } else { "\n" }
-}
-
-// Bytes are copied in runs of a fixed size, which is quicker. So lists have this many to spare.
-const spare_bytes = 128
-
-inline fn copy_in_runs<n>(edit to: [u8], from: [u8], size: Size) {
-  claim size <= min(to.size, from.size) and to[..size] == from[..size]
-
-  var at: Size = 0
-  loop {
-    to[at..at + n].copy_from(from[at..at + n])
-    at += n
-    if at >= size { break }
-  }
-}
-
 // One chunk's statements. Each id is how many bytes it shares with the last, the rest of it, and a
 // line feed. Each bin's number is in two halves, and `high` is empty until it's needed.
-type Part { position: Size, ids: List<u8>, low: List<u16>, high: List<u16> = [] }
+type Part { position: Size, ids: PackedIds, low: List<u16>, high: List<u16> = [] }
   claim @high.is_empty() or @high.size == @low.size
 
 spec fn Part.bin_at(self, index: Int) -> Int {
@@ -61,9 +42,6 @@ fn Part.bin(self, index: Size) -> Size {
 
   Int(@low[index]) + if @high.is_empty() { 0 } else { Int(@high[index]) << 16 }
 }
-
-// All of a row but its id.
-type Ending = List<u8>
 
 // This is `by_bin`, laid out flat.
 type Endings {
@@ -199,28 +177,6 @@ fn add_mixed_batch(
   }
 }
 
-simd fn packed_ids(scan: Scan, edit scratch: List<u8>) -> List<u8> {
-  text = scan.chunk.text
-  var size: Size = 0, last_start: Size = 0, last_size: Size = 0
-  for line in scan.lines {
-    id_size = line.id_end - line.id_start
-    (last, this) = (text[last_start..last_start + 32], text[line.id_start..line.id_start + 32])
-    differing = masks.bitmask_x32(k => last[k] != this[k])
-    shared = min(differing.trailing_zeros(), min(last_size, id_size))
-    (last_start, last_size) = (line.id_start, id_size)
-
-    (from, rest) = (line.id_start + shared, id_size - shared)
-    scratch.grow_to(size + rest + 2 + spare_bytes, 0)
-    scratch[size] = u8(shared)
-    copy_in_runs<16>(edit scratch[size + 1..], text[from..], rest)
-    scratch[size + 1 + rest] = '\n'
-    size += rest + 2
-  }
-
-  scratch[size..size + 16].fill(0)
-  scratch[..size + 16]
-}
-
 Binner is Collector {
   fn learn(edit self, tag_sets: [List<Size>]) {
     @tag_sets.learn(tag_sets)
@@ -231,7 +187,7 @@ Binner is Collector {
     if scan.lines.is_empty() { return [] }
 
     part = u32(@parts.size)
-    ids = packed_ids(scan, edit @scratch)
+    ids = PackedIds.of(scan, edit @scratch)
     @parts.push(Part { position: scan.chunk.position, ids, low: List.filled(scan.lines.size, 0) })
     List.filled_by(scan.lines.size, index => {
       Label { part, index: u32(index), tag_set: u32(scan.lines[index].tag_set) }
@@ -246,37 +202,6 @@ Binner is Collector {
       add_batch(edit @parts, edit @bins, labels, counts, @paginator.places[0])
     }
   }
-}
-
-fn insert_names(piece: Piece, kind: InsertKind) -> List<Text> {
-  claim every insert in piece.contents.inserts {
-    if insert.kind == kind { result.has(insert.name) }
-  }
-
-  piece.contents.inserts.filter_map(insert => if insert.kind == kind {
-    copy insert.name
-  } else {
-    none
-  })
-}
-
-fn ending_for(pages: u32, number: Size, piece: Piece, layout_name: Str?) -> Ending {
-  var cells: List<Text> = [
-    "",
-    "{pages}",
-    "{number}",
-    piece.envelope.name,
-    "{piece.contents.sheets}",
-    "{piece.grams()}",
-    "{piece.postage}",
-    insert_names(piece, :notice).join(" "),
-    insert_names(piece, :leaflet).join(" "),
-  ]
-  if layout_name is some(name) { cells.push(name) }
-
-  var writer = csv.Writer.for_programs(',', line_ending: :lf)
-  writer.write_row(cells)
-  writer.take_text().into_bytes()
 }
 
 // Returns none if a statement with these tags and pages can't be sent.
@@ -371,31 +296,6 @@ pub fn prepare(job: Job, layouts: Layouts, mailing: Mailing) -> Manifest? {
   Manifest { shares, parts }
 }
 
-// An id has no blanks or control characters, so those are only a part's counts and line feeds.
-inline fn may_need_quotes(ids: [u8]) -> Bool {
-  ids.count(byte => {
-    (byte > ' ') & (byte -% '-' > '9' - '-') & ((byte | 0x20) -% 'a' > 'z' - 'a') & (byte != '_')
-  }) > 0
-}
-
-fn as_cell(id: [u8]) -> List<u8> {
-  var writer = csv.Writer.for_programs(',', line_ending: :lf)
-  writer.write_row([id.utf8_lossy(), ""])
-  writer.take_text().trim_suffix(",\n").bytes
-}
-
-// Writes from[..count] after out[..size], and returns the new size.
-inline fn write_after<n>(edit out: List<u8>, size: Size, from: [u8], count: Size) -> Size {
-  claim result == size + count
-    and result <= out.size
-    and out.size == old out.size
-    and count <= from.size
-  claim out[..result] == (old out)[..size] + from[..count]
-
-  copy_in_runs<n>(edit out[size..], from, count)
-  size + count
-}
-
 spec fn rows_for(cell: [u8], endings: [Ending]) -> [u8] {
   endings.flat_map(ending => cell + ending)
 }
@@ -449,22 +349,14 @@ simd fn Part.write(self, endings: Endings, edit out: List<u8>, start: Size) -> S
   claim before Part.write_statement(start: from) { is_written_up_to(from, start) }
   claim is_written_up_to(result, start)
 
-  var id = List<u8>(), at: Size = 0, size = start
-  is_plain = not may_need_quotes(@ids)
+  var reader = @ids.reader(), size = start
+  is_plain = not may_need_quotes(@ids.bytes)
   for index in 0..@low.size {
-    (shared, rest) = (Int(@ids[at]), @ids[at + 1..])
-    nearby = rest[..16]
-    line_feeds = masks.bitmask_x16(k => nearby[k] == '\n')
-    rest_size = if line_feeds != 0 { line_feeds.trailing_zeros() } else { rest.find_or_end('\n') }
-    id_size = shared + rest_size
-    id.grow_to(id_size + spare_bytes, 0)
-    copy_in_runs<16>(edit id[shared..], rest, rest_size)
-    at += rest_size + 2
-
-    if is_plain or not may_need_quotes(id[..id_size]) {
-      size = @write_statement(index, id, id_size, endings, edit out, size)
+    id_size = reader.advance()
+    if is_plain or not may_need_quotes(reader.id[..id_size]) {
+      size = @write_statement(index, reader.id, id_size, endings, edit out, size)
     } else {
-      var cell = as_cell(id[..id_size])
+      var cell = as_cell(reader.id[..id_size])
       cell.grow_by(spare_bytes, 0)
       size = @write_statement(index, cell, cell.size - spare_bytes, endings, edit out, size)
     }

@@ -1,4 +1,6 @@
+import csv
 import sim
+import ./envelopes { InsertKind }
 import ./pages
 import ./samples
 import ./statements { Statement }
@@ -70,7 +72,7 @@ test "under a mix, each statement has the rows of its own layout" (_run: u16) {
 }
 
 test "there can be more bins than 16 bits can number" {
-  var part = Part { position: 0, ids: [], low: [0, 0, 0] }
+  var part = Part { position: 0, ids: PackedIds { bytes: [] }, low: [0, 0, 0] }
   for index, number in [7, 70_000, 65_535] { part.set_bin(index, number) }
   expect [part.bin(0), part.bin(1), part.bin(2)] == [7, 70_000, 65_535]
 }
