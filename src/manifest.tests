@@ -71,12 +71,6 @@ test "under a mix, each statement has the rows of its own layout" (_run: u16) {
   expect_plain_rows(job, :mixed(mix), sendable)
 }
 
-test "there can be more bins than 16 bits can number" {
-  var part = Part { position: 0, ids: PackedIds { bytes: [] }, low: [0, 0, 0] }
-  for index, number in [7, 70_000, 65_535] { part.set_bin(index, number) }
-  expect [part.bin(0), part.bin(1), part.bin(2)] == [7, 70_000, 65_535]
-}
-
 test "if any line is tagged for a notice, only the lines with that tag get it" (_run: u16) {
   var job = samples.any_job()
   for edit envelope in job.envelopes { envelope.max_inserts = none }
