@@ -1,5 +1,6 @@
 // Numbers the bins that statements fall in. Those in a bin are of one kind and have as many pages,
-// so they're all packed alike.
+// so they're all packed alike. A kind is any small number, and each user of `Bins` says what it
+// means.
 
 // Nearly every statement has fewer pages than this, and so finds its bin without hashing.
 pub const few_pages = 8

@@ -2,7 +2,7 @@
 // its pages and its notices, so each such bin is priced once under each layout.
 import ./batch { Lane, lane_count }
 import ./bins { Bin, Bins }
-import ./counts as page_counts { PageCounts }
+import ./counts as page_counts { PageCounts, unprintable }
 import ./envelopes { Amount }
 import ./job as jobs { Job, Layout, Mix }
 import ./mix as mixes { cost_under, house }
@@ -96,4 +96,20 @@ pub fn Chooser.choose(edit self, tag_set: u32, by_member: [LanePages], lane: Lan
     pages: by_member[member][lane],
     saving: @costs[house].map(usual => usual - cost),
   }
+}
+
+// Returns just a statement's layout and its pages there, which are `unprintable` if none is chosen.
+// A house with no fallbacks needs no prices, so it's returned even if it can't mail the statement.
+pub inline fn Chooser.place(
+  edit self,
+  tag_set: u32,
+  by_member: [LanePages],
+  lane: Lane,
+) -> (Size, u32) {
+  claim result.0 < @mix.size and @mix == old @mix
+  claim result.1 == by_member[result.0][lane] or (@mix.size > 1 and result.1 == unprintable)
+
+  if @mix.size == 1 { return (house, by_member[house][lane]) }
+  choice = @choose(tag_set, by_member, lane) else return (house, unprintable)
+  (choice.member, choice.pages)
 }

@@ -11,12 +11,15 @@ pub const house = 0
 // What a mailing is printed under.
 pub type Layouts = one(Layout) | mixed(Mix)
 
-pub fn Layouts.list(self) -> List<Layout> {
+// One layout is used as a house with no fallbacks is.
+pub fn Layouts.members(self) -> Mix {
   match self {
-    :one(layout) => [layout]
-    :mixed(mix) => mix.map(member => member.layout)
+    :one(layout) => [Member { layout }]
+    :mixed(mix) => mix
   }
 }
+
+pub fn Layouts.list(self) -> List<Layout> { @members().map(member => member.layout) }
 
 // A statement's materials and postage. Leaflets never change those, so only its notices matter.
 pub fn cost_under(job: Job, layout: Layout, notices: [Size], page_count: Size) -> Amount? {

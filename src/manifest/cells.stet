@@ -1,6 +1,7 @@
 // The manifest's columns, and their text in CSV.
 import csv
 import ../envelopes { InsertKind, Piece }
+import ../job { Layout }
 import ../mix { Layouts }
 
 pub fn header(layouts: Layouts) -> Text {
@@ -23,7 +24,13 @@ fn insert_names(piece: Piece, kind: InsertKind) -> List<Text> {
   })
 }
 
-pub fn ending_for(pages: u32, number: Size, piece: Piece, layout_name: Str?) -> Ending {
+pub fn ending_for(
+  pages: u32,
+  number: Size,
+  piece: Piece,
+  layout: Layout,
+  layouts: Layouts,
+) -> Ending {
   var cells: List<Text> = [
     "",
     "{pages}",
@@ -35,7 +42,7 @@ pub fn ending_for(pages: u32, number: Size, piece: Piece, layout_name: Str?) -> 
     insert_names(piece, :notice).join(" "),
     insert_names(piece, :leaflet).join(" "),
   ]
-  if layout_name is some(name) { cells.push(name) }
+  if layouts is :mixed(_) { cells.push(layout.name) }
 
   var writer = csv.Writer.for_programs(',', line_ending: :lf)
   writer.write_row(cells)
