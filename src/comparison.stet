@@ -84,10 +84,10 @@ Accounts is Collector {
   }
 
   fn label_lines(edit self, scan: Scan) -> List<Label> {
-    labels = scan.lines.map(line => Label {
-      position: scan.position(line),
-      tag_set: u32(line.tag_set),
-      class: @tag_sets.class_of(line.tag_set),
+    labels = List.filled_by(scan.lines.size, index => {
+      line = scan.lines[index]
+      class = @tag_sets.class_of(line.tag_set)
+      Label { position: scan.position(line), tag_set: u32(line.tag_set), class }
     })
 
     @ledger.learn(@tag_sets.classes)

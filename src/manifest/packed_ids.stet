@@ -29,20 +29,20 @@ pub simd fn PackedIds.of(scan: Scan, edit scratch: List<u8>) -> PackedIds {
   PackedIds { bytes: scratch[..size + 16] }
 }
 
-// The latest id is at the start of `id`, which has bytes to spare after it.
-pub type IdReader { packed: [u8], at: Size = 0, pub readonly id: List<u8> = [] }
+pub type IdReader { packed: [u8], at: Size = 0 }
 
 pub inline fn PackedIds.reader(self) -> IdReader { IdReader { packed: @bytes } }
 
-// Unpacks the next id, and returns its size.
-pub inline fn IdReader.advance(edit self) -> Size {
+// Changes the id at the start of this list into the next one, and returns its size. The list has
+// bytes to spare after it. It's the caller's, since a reader that held it would be slower.
+pub inline fn IdReader.advance(edit self, edit id: List<u8>) -> Size {
   (shared, rest) = (Int(@packed[@at]), @packed[@at + 1..])
   nearby = rest[..16]
   line_feeds = masks.bitmask_x16(k => nearby[k] == '\n')
   rest_size = if line_feeds != 0 { line_feeds.trailing_zeros() } else { rest.find_or_end('\n') }
   size = shared + rest_size
-  @id.grow_to(size + spare_bytes, 0)
-  copy_in_runs<16>(edit @id[shared..], rest, rest_size)
+  id.grow_to(size + spare_bytes, 0)
+  copy_in_runs<16>(edit id[shared..], rest, rest_size)
   @at += rest_size + 2
   size
 }

@@ -89,14 +89,14 @@ pub simd fn Part.write(self, endings: Endings, edit out: List<u8>, start: Size) 
   claim before Part.write_statement(start: from) { is_written_up_to(from, start) }
   claim is_written_up_to(result, start)
 
-  var reader = @ids.reader(), size = start
+  var reader = @ids.reader(), id = List<u8>(), size = start
   is_plain = not may_need_quotes(@ids.bytes)
   for index in 0..@low.size {
-    id_size = reader.advance()
-    if is_plain or not may_need_quotes(reader.id[..id_size]) {
-      size = @write_statement(index, reader.id, id_size, endings, edit out, size)
+    id_size = reader.advance(edit id)
+    if is_plain or not may_need_quotes(id[..id_size]) {
+      size = @write_statement(index, id, id_size, endings, edit out, size)
     } else {
-      var cell = as_cell(reader.id[..id_size])
+      var cell = as_cell(id[..id_size])
       cell.grow_by(spare_bytes, 0)
       size = @write_statement(index, cell, cell.size - spare_bytes, endings, edit out, size)
     }
