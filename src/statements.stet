@@ -4,6 +4,9 @@
 //
 // That's an id, the inserts that it's tagged for, and then its sections. A section has the height
 // of its heading, those of its entries, and that of its total if it has one.
+//
+// This module is the plain reader, which takes any line that the scanner can't read with vectors.
+// What's wrong with a mailing as a whole is judged in mailing.stet.
 import ./envelopes { Insert }
 
 // Heights are in any one unit. This is enough for a 3 m page in tenths of a millimeter.
@@ -34,8 +37,8 @@ pub type Problem =
   | no_colon
   | bad_height
   | empty_section
-  | no_line_feed
-  | unusual_ending
+  | return_in_comment
+  | unusual_ending_in_comment
   | stray_mark
   | cut_short
 
@@ -50,8 +53,8 @@ pub fn Problem.message(self) -> Text {
     :no_colon => "expected a : after the heading's height"
     :bad_height => "expected a whole height from 1 to 30000"
     :empty_section => "a heading needs an entry or a total below it"
-    :no_line_feed => "expected a line feed after this carriage return"
-    :unusual_ending => "expected a line feed in place of this unusual line ending"
+    :return_in_comment => "expected a line feed after this carriage return"
+    :unusual_ending_in_comment => "expected a line feed in place of this unusual line ending"
     :stray_mark => "a line can have only one byte-order mark, at its very start"
     :cut_short => "this line doesn't end with a line feed, so the mailing may be cut short"
   }
@@ -113,9 +116,18 @@ inline fn LineReader.section(edit self, edit scratch: List<Height>) -> Section {
   Section { heading, entries: copy scratch, total }
 }
 
-fn find_unusual_ending(line: [u8]) -> Size? {
-  if line.is_ascii() { return none }
-  unusual_endings.filter_map(ending => line.find_bytes(ending)).min()
+// A mark may be where another file was joined on, so what follows it could be a statement.
+fn check_marks(line: [u8]) {
+  if line.find_bytes(byte_order_mark) is some(at) { fail Mistake { at, problem: :stray_mark } }
+}
+
+// If some other line ending was meant to end the comment, there may be statements after it.
+fn check_comment(line: [u8]) {
+  if line.trim_end().find('\r') is some(at) { fail Mistake { at, problem: :return_in_comment } }
+  if line.is_ascii() { return }
+  if unusual_endings.filter_map(ending => line.find_bytes(ending)).min() is some(at) {
+    fail Mistake { at, problem: :unusual_ending_in_comment }
+  }
 }
 
 // These look as if they end an id, so a tag after one would be lost in it.
@@ -123,14 +135,10 @@ fn is_unusual_space(char: Char) -> Bool {
   Int(char) is 0xa0 | 0x1680 | 0x2000..=0x200a | 0x2028 | 0x2029 | 0x202f | 0x205f | 0x3000
 }
 
-fn parse_id(word: [u8]) -> Str? {
+fn as_id(word: [u8]) -> Str? {
   id = try word.utf8()
   if id.is_empty() or id.starts_with("+") { return none }
   if id.chars.any(char => char.is_unsafe_to_print() or is_unusual_space(char)) { none } else { id }
-}
-
-fn why_not_an_id(word: [u8]) -> Problem {
-  if word.utf8_lossy().chars.any(is_unusual_space) { :unusual_space } else { :bad_id }
 }
 
 // Says that this id ends with a + and the name of one of these inserts.
@@ -144,6 +152,31 @@ pub fn has_joined_tag(id: [u8], inserts: [Insert]) -> Bool {
   claim result == ends_with_tag(id, inserts)
 
   inserts.any(insert => id.get(id.size - insert.name.size - 1) == '+' and id.ends_with(insert.name))
+}
+
+// The word begins at this position in its line.
+inline fn parse_id(word: [u8], at: Size, inserts: [Insert]) -> Str {
+  from word
+
+  id = as_id(word) else {
+    has_space = word.utf8_lossy().chars.any(is_unusual_space)
+    fail Mistake { at, problem: if has_space { :unusual_space } else { :bad_id } }
+  }
+
+  if has_joined_tag(id, inserts) { fail Mistake { at, problem: :joined_tag } }
+  id
+}
+
+// Reads the name that follows a +, and returns that insert's position in the job.
+inline fn LineReader.tag(edit self, inserts: [Insert]) -> Size {
+  (start, end) = @word()
+  tag = inserts.find_where(insert => insert.name.bytes == @line[start..end])
+    else fail Mistake { at: start, problem: :unknown_insert }
+  if inserts[tag].kind is :notice and inserts[tag].to is :everyone {
+    fail Mistake { at: start, problem: :notice_for_everyone(inserts[tag].name) }
+  }
+
+  tag
 }
 
 // What comes before a line's sections, which begin at `end`.
@@ -168,8 +201,7 @@ pub fn parse_head(line: [u8], inserts: [Insert]) -> Head? {
     every at in 0..line.size { not appears_at(line, byte_order_mark.bytes, at) }
   }
 
-  // It may be where another file was joined on, so what follows could be a statement.
-  if line.find_bytes(byte_order_mark) is some(at) { fail Mistake { at, problem: :stray_mark } }
+  check_marks(line)
 
   var reader = LineReader { line: line.trim_end() }
   reader.skip_blanks()
@@ -179,28 +211,13 @@ pub fn parse_head(line: [u8], inserts: [Insert]) -> Head? {
   (id_start, id_end) = reader.word()
   word = line[id_start..id_end]
   if word == "#" and line.get(id_end) != '|' {
-    // If one of these was meant to end the comment, there may be statements after it.
-    if reader.line.find('\r') is some(at) { fail Mistake { at, problem: :no_line_feed } }
-    if find_unusual_ending(line) is some(at) { fail Mistake { at, problem: :unusual_ending } }
-
+    check_comment(line)
     return none
   }
 
-  id = parse_id(word) else fail Mistake { at: id_start, problem: why_not_an_id(word) }
-  if has_joined_tag(id, inserts) { fail Mistake { at: id_start, problem: :joined_tag } }
-
+  id = parse_id(word, id_start, inserts)
   var tags = List<Size>()
-  while reader.accept('+') {
-    (start, end) = reader.word()
-    tag = inserts.find_where(insert => insert.name.bytes == line[start..end])
-      else fail Mistake { at: start, problem: :unknown_insert }
-    if inserts[tag].kind is :notice and inserts[tag].to is :everyone {
-      fail Mistake { at: start, problem: :notice_for_everyone(inserts[tag].name) }
-    }
-
-    tags.push(tag)
-  }
-
+  while reader.accept('+') { tags.push(reader.tag(inserts)) }
   Head { id, id_start, tags, end: reader.at }
 }
 
