@@ -39,7 +39,7 @@ spec fn Mailing.holds(self, text: [u8]) -> Bool {
   }
 }
 
-// The last line ends with a line feed, even if the text doesn't.
+// Past the end of the text is the line feed that `Buffer.read_more` supplies.
 spec fn byte_at(text: [u8], position: Int) -> u8 { text.get(position) else '\n' }
 
 // Where the first line starts that isn't before this position.
@@ -84,7 +84,9 @@ spec fn Buffer.shows(self, start: Int, end: Int, text: [u8], position: Int) -> B
     and every at in start..end { @bytes[at] == byte_at(text, position + at - start) }
 }
 
-// Adds up to `most` bytes, or a line feed if the mailing has ended.
+// Adds up to `most` bytes, or a line feed if the mailing has ended. A mailing that lacks its last
+// one will be refused, but a bad line before that is reported first. So the last chunk still has to
+// be scanned, and the scanner only takes whole lines.
 fn Buffer.read_more(edit self, mailing: Mailing, most: Size) {
   spec read_count = min(most, mailing.size - old @next_position)
   claim never uses files except [files.read]
@@ -225,16 +227,18 @@ fn Mailing.locate(self, bad: BadChunk) -> BadLine {
   BadLine { line, column: bad.mistake.at + 1, problem: bad.mistake.problem }
 }
 
-// Takes the first bad line that the cores found, once they've finished.
-fn Mailing.fail_if_bad(self, found: BadChunk?) {
+// Judges the whole mailing, by what the cores found in it.
+fn Mailing.fail_if_bad(self, first_bad: BadChunk?, statement_count: Int) {
   unfinished = @unfinished_line()
   @fail_if_changed()
 
   // Any other mistake in an unfinished line may only be there because it was cut.
-  if found is some(bad) and bad.position != unfinished { fail @locate(bad) }
+  if first_bad is some(bad) and bad.position != unfinished { fail @locate(bad) }
   if unfinished is some(position) {
     fail @locate(BadChunk { position, mistake: Mistake { at: 0, problem: :cut_short } })
   }
+
+  if statement_count == 0 { fail NoStatements {} }
 }
 
 // Deals out the chunks in order. So those before a bad one are all read, and the first is found.
@@ -259,6 +263,55 @@ fn Dealer.refuse(edit self, bad: BadChunk) {
 
 fn Dealer.refusal(self) -> BadChunk? { @first_bad }
 
+// Scans the chunks that one core is dealt, and returns how many statements they had.
+fn Mailing.scan_dealt(self, take reader: Scanner, add: fn(Scan)) -> Int {
+  var buffer = Buffer {}, statement_count = 0
+  while Chunks.deal() is some(number) {
+    from = number * @chunk_bytes
+    (start, end, position) = buffer.read_lines(self, from, min(from + @chunk_bytes, @size))
+    chunk = Chunk { text: buffer.bytes, start, end, position }
+    reader.read(chunk) catch bad {
+      Chunks.refuse(bad)
+      break
+    }
+
+    scan = reader.scan(chunk)
+    statement_count += scan.lines.size
+    add(scan)
+  }
+
+  statement_count
+}
+
+// What the cores found between them, before the mailing has been judged.
+data Reading<R> { first_bad: BadChunk?, statement_count: Int = 0, results: List<R> = [] }
+
+fn Mailing.read_on_cores<S, R: Copy + Owned>(
+  self,
+  inserts: [Insert],
+  detail: Detail,
+  begin: pure fn() -> S,
+  add: pure fn(edit S, Scan),
+  finish: pure fn(take S) -> R,
+) -> Reading<R> {
+  count = @size.ceil_div(@chunk_bytes)
+  with Chunks = Dealer { count } {
+    by_core = cores.map(List.filled(min(cores.count(), count), 0), _ => {
+      var state = begin()
+      statement_count = @scan_dealt(Scanner(inserts, detail), scan => add(edit state, scan))
+      (statement_count, finish(state))
+    })
+
+    var reading = Reading<R> { first_bad: Chunks.refusal() }
+    for (statement_count, found) in take by_core {
+      reading.statement_count += statement_count
+      reading.results.push(found)
+    }
+
+    reading
+  }
+}
+
 // Each core adds the chunks that it's dealt to a state of its own, in the mailing's order. Returns
 // what each core finished with, or fails with the mailing's first bad line, or if it has no
 // statements.
@@ -275,37 +328,9 @@ pub fn Mailing.fold<S, R: Copy + Owned>(
     if succeeds and @holds(text) { text.last() == '\n' }
   }
 
-  count = @size.ceil_div(@chunk_bytes)
-  with Chunks = Dealer { count } {
-    shares = cores.map(List.filled(min(cores.count(), count), 0), _ => {
-      var state = begin()
-      var buffer = Buffer {}
-      var reader = Scanner(inserts, detail)
-      var statements_read = 0
-      while Chunks.deal() is some(number) {
-        from = number * @chunk_bytes
-        (start, end, position) = buffer.read_lines(self, from, min(from + @chunk_bytes, @size))
-        chunk = Chunk { text: buffer.bytes, start, end, position }
-        reader.read(chunk) catch bad {
-          Chunks.refuse(bad)
-          break
-        }
-
-        scan = reader.scan(chunk)
-        statements_read += scan.lines.size
-        add(edit state, scan)
-      }
-
-      (statements_read, finish(state))
-    })
-
-    @fail_if_bad(Chunks.refusal())
-    if shares.all(share => share.0 == 0) { fail NoStatements {} }
-
-    var results = List<R>()
-    for (_, found) in take shares { results.push(found) }
-    results
-  }
+  reading = @read_on_cores(inserts, detail, begin, add, finish)
+  @fail_if_bad(reading.first_bad, reading.statement_count)
+  take reading.results
 }
 
 // Checks every line, and returns the statements whose ids are wanted, in order.
