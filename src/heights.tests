@@ -1,4 +1,5 @@
 import sim
+import ./reader_model
 import ./samples
 
 // Returns each line's rows, if they're usual. The margins are full of what could be mistaken for
@@ -23,7 +24,7 @@ fn read_lines(lines: [Text]) -> List<List<u16>?> {
 fn expect_plain_rows(lines: [Text]) {
   for at, found in read_lines(lines) {
     if found is some(rows) {
-      expect rows == samples.flat(statements.parse("{lines[at]}\n", [])[0]).rows
+      expect rows == samples.flat(reader_model.parse("{lines[at]}\n", [])[0]).rows
     }
   }
 }
@@ -35,7 +36,7 @@ test "usual sections are read with vectors, wherever they fall in a block" {
   expect read_lines(List.filled(block_bytes, line)).all(found => found == rows)
 }
 
-test "no damage to one byte is taken for usual, unless the plain reader agrees" {
+test "no damage to one byte is taken for usual, unless the model agrees" {
   line = "a=1| 9: 10 9999 = 1000 | 1234: = 5 | 70: 42 8765"
   at = each(4..=line.size)
   var lines: List<Text> = [line[..at]]

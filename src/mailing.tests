@@ -1,5 +1,6 @@
 import sim
 import system { FakeDisk }
+import ./reader_model
 import ./samples
 
 const notices: List<Insert> = samples.tagged_notices(["overdraft", "loan"])
@@ -8,7 +9,7 @@ test "each line is read once, wherever the chunks are cut" {
   text = each("\u{feff}", "")
     + "a | 1: 2\r\n# January\n\n  Zoë +loan\t| 1: 30000\nb | 3: = 4"
     + each("\n", "\n\n")
-  expected = statements.parse(text, notices).map(samples.flat)
+  expected = reader_model.parse(text, notices).map(samples.flat)
   mailing = Mailing.in_memory(text.bytes, each(1..60))
   expect samples.scanned(mailing, notices) == expected
 }
@@ -19,14 +20,14 @@ test "a byte-order mark in front of any line changes nothing that's read" (_run:
   ]))
   text = lines.map(line => sim.one_of(["", "\u{feff}"]) + line).join("\n") + "\n"
   mailing = Mailing.in_memory(text.bytes, 1 + Sim.below(60))
-  unmarked = statements.parse(lines.join("\n") + "\n", notices) catch e {
+  unmarked = reader_model.parse(lines.join("\n") + "\n", notices) catch e {
     match e {
       BadLine { line, column, problem } => {
-        expect statements.parse(text, notices) fails BadLine { line, column, problem }
+        expect reader_model.parse(text, notices) fails BadLine { line, column, problem }
         expect samples.scanned(mailing, notices) fails BadLine { line, column, problem }
       }
       NoStatements(_) => {
-        expect statements.parse(text, notices) fails NoStatements {}
+        expect reader_model.parse(text, notices) fails NoStatements {}
         expect samples.scanned(mailing, notices) fails NoStatements {}
       }
     }
@@ -34,7 +35,7 @@ test "a byte-order mark in front of any line changes nothing that's read" (_run:
     return
   }
 
-  expect statements.parse(text, notices) == unmarked
+  expect reader_model.parse(text, notices) == unmarked
   expect samples.scanned(mailing, notices) == unmarked.map(samples.flat)
   expect mailing.select(notices, _ => true) == unmarked
 
@@ -50,7 +51,7 @@ test "a byte-order mark in front of any line changes nothing that's read" (_run:
 test "a line can be longer than many chunks" {
   text = "a | 1: 2\nb | 1:{" 45".repeat(7000)}\nc | 3: 4\n"
   expect samples.scanned(Mailing.in_memory(text.bytes, 2000), notices)
-    == statements.parse(text, notices).map(samples.flat)
+    == reader_model.parse(text, notices).map(samples.flat)
 }
 
 test "statements with one id are found in order" {
@@ -108,7 +109,7 @@ test "wherever a mailing is cut, only whole statements are read from it" (_run: 
     } else {
       line = text.count(byte => byte == '\n') + 1
       expect samples.scanned(mailing, notices) fails BadLine { line, column: 1, .. }
-      expect statements.parse(text, notices) fails BadLine { line, column: 1, .. }
+      expect reader_model.parse(text, notices) fails BadLine { line, column: 1, .. }
     }
   }
 }

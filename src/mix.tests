@@ -1,3 +1,4 @@
+import ./reader_model
 import ./samples
 
 const overdraft = 1
@@ -38,7 +39,7 @@ test "a layout has to be able to mail a statement as well as paginate it" {
   job = samples.demo_job()
   heavy = Layout { ..job.layouts[0], sheet_grams: 480, sheet_price: 0 }
   mix: Mix = [Member { layout: heavy }, Member { layout: job.layouts[5], min_saving: 1000 }]
-  all = statements.parse(
+  all = reader_model.parse(
     "a | 9: 9\nb +overdraft | 9: 9\nc | 9: 900\nd +overdraft | 9: 900\n",
     job.inserts,
   )

@@ -1,8 +1,9 @@
+import ./reader_model
 import ./samples
 
 // Draws a statement's pages, such as "H e e / e T".
 fn drawn(sections: Str, geometry: Geometry, rules: Rules = Rules {}) -> Text? {
-  pages = try paginate(statements.parse("id | {sections}\n", [])[0], rules, geometry)
+  pages = try paginate(reader_model.parse("id | {sections}\n", [])[0], rules, geometry)
   pages.map(page => page.map(row => letter(row.kind)).join(" ")).join(" / ")
 }
 

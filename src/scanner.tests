@@ -1,5 +1,6 @@
 import sim
 import ./mailing { Mailing }
+import ./reader_model
 import ./samples
 
 const notices: List<Insert> =
@@ -7,7 +8,7 @@ const notices: List<Insert> =
 
 fn expect_plain_reading(text: [u8]) {
   source = Mailing.in_memory(text)
-  plain = statements.parse(text, notices) catch e {
+  plain = reader_model.parse(text, notices) catch e {
     match e {
       statements.BadLine { line, column, problem } => {
         expect samples.scanned(source, notices) fails statements.BadLine { line, column, problem }
@@ -61,7 +62,7 @@ test "tags can be spelled in more ways than are remembered" {
   expect_plain_reading(lines.join("") + lines[..20].join(""))
 }
 
-test "a generated mailing is read as the plain reader does, even if it's damaged" (_run: u16) {
+test "a generated mailing is read as the model does, even if it's damaged" (_run: u16) {
   all = List.filled_by(1 + Sim.below(12), _ => Statement {
     ..samples.any_statement(7),
     tags: List.filled_by(sim.one_of([0, 1, 1, 3]), _ => Size(Sim.below(notices.size))),

@@ -235,24 +235,3 @@ pub fn parse_line(line: [u8], inserts: [Insert], edit scratch: List<Height>) -> 
 
 // Files may have been joined, so any line can begin with a byte-order mark, which isn't part of it.
 pub fn without_mark(line: [u8]) -> [u8] { line.strip_prefix(byte_order_mark) else line }
-
-// The plain reader, which defines what a mailing holds and where its first mistake is.
-pub fn parse(text: [u8], inserts: [Insert]) -> List<Statement> {
-  var statements = List<Statement>(), scratch = List<Height>(), lines_read = 0
-  lines = text.split('\n').list()
-  for line in lines[..lines.size - 1] {
-    lines_read += 1
-    parsed = parse_line(without_mark(line), inserts, edit scratch) catch mistake {
-      fail BadLine { line: lines_read, column: mistake.at + 1, problem: mistake.problem }
-    }
-
-    if take parsed is some(statement) { statements.push(statement) }
-  }
-
-  if not lines[lines_read].is_empty() {
-    fail BadLine { line: lines.size, column: 1, problem: :cut_short }
-  }
-
-  if statements.is_empty() { fail NoStatements {} }
-  statements
-}

@@ -1,12 +1,13 @@
 import sim
 import unicode
 import ./mailing { Mailing }
+import ./reader_model
 import ./samples
 
 const notices: List<Insert> = samples.tagged_notices(["overdraft", "loan"])
 
 test "a line has an id, tags and sections" {
-  expect parse("A-1 +loan | 90: 45 80 = 60 | 70: 30|50:=20\n", notices) == [
+  expect reader_model.parse("A-1 +loan | 90: 45 80 = 60 | 70: 30|50:=20\n", notices) == [
     Statement {
       id: "A-1",
       tags: [1],
@@ -21,7 +22,7 @@ test "a line has an id, tags and sections" {
 
 test "comments, blank lines, CR LF and a byte-order mark are passed over" {
   text = "\u{feff}# January\r\n\r\n  Zoë\t| 1: 30000\r\n#7 | 1: 1\n"
-  expect parse(text, notices).map(statement => statement.id) == ["Zoë", "#7"]
+  expect reader_model.parse(text, notices).map(statement => statement.id) == ["Zoë", "#7"]
 }
 
 test "only one byte-order mark is passed over, and only at the very start of a line" {
@@ -32,7 +33,7 @@ test "only one byte-order mark is passed over, and only at the very start of a l
   // The first line teaches the vector reader the tags.
   text = "{line}\n{skipped}{line[..at]}\u{feff}{line[at..]}\n"
   column = at + 1
-  expect parse(text, notices) fails BadLine { line: 2, column, problem: :stray_mark }
+  expect reader_model.parse(text, notices) fails BadLine { line: 2, column, problem: :stray_mark }
   expect samples.scanned(Mailing.in_memory(text.bytes, each(1, 1000)), notices) fails BadLine {
     line: 2,
     column,
@@ -58,7 +59,7 @@ test "a mistake is reported with its line and column, wherever the pieces are cu
     ("a | 9: | 9: 1", 3, Problem.empty_section),
   )
   text = "ok | 9: 1\n\n{line}\nalso wrong\n"
-  expect parse(text, notices) fails BadLine { line: 3, column, problem }
+  expect reader_model.parse(text, notices) fails BadLine { line: 3, column, problem }
   expect samples.scanned(Mailing.in_memory(text.bytes, each(1, 12, 1000)), notices) fails BadLine {
     line: 3,
     column,
@@ -75,12 +76,12 @@ test "a mailing reads back as it was written" (bodies: List<List<Section>>, piec
   text = samples.written(all, notices)
   mailing = Mailing.in_memory(text.bytes, Int(piece_bytes) + 1)
   if all.is_empty() {
-    expect parse(text, notices) fails NoStatements {}
+    expect reader_model.parse(text, notices) fails NoStatements {}
     expect samples.scanned(mailing, notices) fails NoStatements {}
     return
   }
 
-  expect parse(text, notices) == all
+  expect reader_model.parse(text, notices) == all
   expect samples.scanned(mailing, notices) == all.map(samples.flat)
 }
 
@@ -90,11 +91,11 @@ test "a damaged line is read or refused" (position: u8, new_byte: u8?) {
   if new_byte is some(byte) { text[at] = byte } else { text.truncate(at) }
   text.push('\n')
   if text == "\n" {
-    expect parse(text, notices) fails NoStatements {}
+    expect reader_model.parse(text, notices) fails NoStatements {}
     return
   }
 
-  _ = parse(text, notices) catch BadLine(bad) {
+  _ = reader_model.parse(text, notices) catch BadLine(bad) {
     expect 1 <= bad.line <= 2 and 1 <= bad.column <= text.size + 1
   }
 }
