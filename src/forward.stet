@@ -14,7 +14,7 @@ pub const group_size = 4
 // Heights are added with saturation. That's exact, because a sum that saturates fits on no page.
 claim max_room < u16.max_value()
 
-type Member = Int where 0 <= it < group_size
+type GroupIndex = Int where 0 <= it < group_size
 type ByMember = [Lanes; group_size]
 
 const zeros: ByMember = [[0; lane_count]; group_size]
@@ -314,7 +314,7 @@ pub simd fn count_one_window(groups: [Group], batch: Batch, edit counts: [Lanes]
 inline fn with_breaks(
   pages: [u32; lane_count],
   progress: Progress,
-  member: Member,
+  member: GroupIndex,
 ) -> [u32; lane_count] {
   claim every lane in 0..lane_count {
     result[lane]

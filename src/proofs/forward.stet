@@ -4,7 +4,7 @@ part of forward
 // One lane's share of a Progress, under one geometry.
 spec data LaneState { headroom: Int, least_headroom: Int, at_top: Int, heading: Int }
 
-spec fn Progress.lane(self, member: Member, lane: Lane) -> LaneState {
+spec fn Progress.lane(self, member: GroupIndex, lane: Lane) -> LaneState {
   LaneState {
     headroom: @headroom[member][lane],
     least_headroom: @least_headroom[member][lane],

@@ -10,7 +10,7 @@ spec fn is_roomy(geometry: Geometry, rules: Rules, tallest_row: Int) -> Bool {
 // The variables of its loop.
 spec data Roomy { headroom: ByMember, at_top: ByMember, pages: ByMember, heading: Lanes }
 
-spec fn Roomy.lane(self, member: Member, lane: Lane) -> LaneState {
+spec fn Roomy.lane(self, member: GroupIndex, lane: Lane) -> LaneState {
   LaneState {
     headroom: @headroom[member][lane],
     least_headroom: 1,
