@@ -106,6 +106,7 @@ pub inline fn Chooser.place(
   by_member: [LanePages],
   lane: Lane,
 ) -> (Size, u32) {
+  require by_member.size == @mix.size
   claim result.0 < @mix.size and @mix == old @mix
   claim result.1 == by_member[result.0][lane] or (@mix.size > 1 and result.1 == unprintable)
 

@@ -294,6 +294,8 @@ fn Mailing.read_on_cores<S, R: Copy + Owned>(
   add: pure fn(edit S, Scan),
   finish: pure fn(take S) -> R,
 ) -> Reading<R> {
+  claim if succeeds and @size == 0 { result.statement_count == 0 }
+
   count = @size.ceil_div(@chunk_bytes)
   with Chunks = Dealer { count } {
     by_core = cores.map(List.filled(min(cores.count(), count), 0), _ => {

@@ -100,8 +100,9 @@ fn by_size<T: Plain>(waiting: [Waiting<T>]) -> List<Size> {
 fn by_key<T: Plain>(waiting: [Waiting<T>], key_of: fn(T, Size) -> Int) -> List<Size> {
   claim is_order_of(result, waiting.size)
 
+  keys = waiting.map(each => key_of(each.label, each.span.size))
   var order = by_size(waiting)
-  order.sort_by_int(at => key_of(waiting[at].label, waiting[at].span.size))
+  order.sort_by_int(at => keys[at])
   order
 }
 
