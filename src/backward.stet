@@ -71,7 +71,6 @@ simd fn Depths.measure(edit self, batch: Batch, padding: Padding) {
     (is_present, is_heading, may_resume) = (present[row], headings[row], resumes[row])
     is_kept = ~(is_heading | may_resume)
     spec next = RowOfLanes { height, is_present, is_heading, may_resume }
-    prove next.is_row(batch.galleys, row)
     for lane in 0..lane_count {
       invariant Measures { foot, section, heading, at_top, tallest }.are_part_way(
         earlier, next, padding, lane,
@@ -379,9 +378,7 @@ inline fn Trip.count<n>(
     if pass >= @passes.size { continue }
     (count, needed) = outcome(depths, base, @gap, rooms[pass], ceilings[pass], pages[pass])
     proof ascent_ends(ascent, pass, from, base_rows, base, ceilings, pages, count, needed)
-    spec earlier = counts
     counts.set_slot(@first_slot + pass, count, needed, @passes[pass].geometries)
-    proof pass_is_counted(self, pass, batch, count, needed, old counts, earlier, counts)
   }
 
   to

@@ -335,8 +335,6 @@ simd fn Batch.apply_rules(edit self) {
   // Only an entry can resume a section, and not one that's kept with a total or a heading.
   for row in 0..count { resumes[row] = present[row] & ~marked[row] }
   for distance in 1..@rules.keep_with_total {
-    invariant every at in 0..count { are_clear(resumes[at], @galleys, at, distance, 0) }
-
     for row in 0..count - 1 {
       invariant every at in 0..count {
         are_clear(resumes[at], @galleys, at, distance + Int(at < row), 0)

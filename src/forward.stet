@@ -131,14 +131,6 @@ inline fn advance(before: Progress, group: Group, batch: Batch) -> Progress {
     }
 
     for member in 0..group_size {
-      invariant Progress { headroom, least_headroom, at_top, breaks, heading }.is_part_way(
-        earlier,
-        group,
-        next,
-        member,
-        0,
-      )
-
       for lane in 0..lane_count {
         invariant Progress { headroom, least_headroom, at_top, breaks, heading }.is_part_way(
           earlier, group, next, member, lane,

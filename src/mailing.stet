@@ -140,8 +140,6 @@ fn Buffer.read_lines(edit self, mailing: Mailing, from: Size, to: Size) -> (Size
     if mailing.holds(text) and from > 0 {
       line_start(text, from) == line_start(text, first + start - margin)
     }
-  } by {
-    no_line_starts(self, text, first, margin, start - 1)
   }
 
   if from > 0 and start > last { return (start, start, to) }

@@ -74,8 +74,6 @@ simd fn bin_batch(
 
   by_member = places.map(place => counts.at(place))
   for lane, label in labels {
-    invariant are_binned(parts, bins, labels, lane, counts, places)
-
     (member, pages) = chooser.place(label.tag_set, by_member, lane)
     number = bins.number(LayoutBin { member, tag_set: label.tag_set, pages })
     parts[label.part].set_bin(label.index, number)

@@ -295,12 +295,7 @@ simd fn Pools.fill<T: Plain>(
   }
 
   for index in from..scan.lines.size {
-    invariant @by_length.size == 2
-      and is_permutation(@added, @handed_over + @by_length[0].entries + @by_length[1].entries)
     invariant has_gained(@added, old @added, scan, from, index)
-    invariant every done in from..index {
-      identical(@added[old @added.size + done - from].label, labels[done])
-    }
 
     line = scan.lines[index]
     label = labels[index]
@@ -355,11 +350,6 @@ pub fn Pools.add<T: Plain>(
 
   var next: Size = 0
   while next < scan.lines.size {
-    invariant has_gained(@added, old @added, scan, 0, next)
-    invariant every index in 0..next {
-      identical(@added[old @added.size + index].label, labels[index])
-    }
-
     (reached, full) = @fill(scan, labels, next, @capacity(paginator))
     if full is some(which) { @paginate(which, paginator, counted) }
     next = reached

@@ -163,10 +163,6 @@ proof fn ceiling_rises(climb: Climb, row: Int, below: Int) {
     } else {
       was
     }
-
-  if row >= climb.galley.rows.size {
-    galleys.nothing_is_below(climb.galley, climb.padding, climb.gap, row + 1)
-  }
 }
 
 proof fn stride_is_counted(
@@ -285,31 +281,6 @@ spec fn Trip.has_counted(
   done <= @passes.size and counts.keeps_slots(@first_slot, was) and every pass in 0..done {
     counts.has_slot(@first_slot + pass, @passes[pass].geometries, batch.galleys)
   }
-}
-
-proof fn pass_is_counted(
-  trip: Trip,
-  pass: Int,
-  batch: Batch,
-  count: Lanes,
-  needed: Lanes,
-  first: PageCounts,
-  was: PageCounts,
-  now: PageCounts,
-) {
-  spec slot = trip.first_slot + pass
-
-  require 0 <= pass < trip.passes.size,
-    trip.has_counted(pass, batch, was, first),
-    first.high.is_empty()
-
-  spec geometries = trip.passes[pass].geometries
-
-  require is_outcome(count, needed, geometries, batch.galleys)
-  require now.keeps_slots(slot, was), slot < now.low.size, now.low[slot] == count
-  require now.marks_short_pages(slot, needed, geometries, geometries.size)
-
-  claim trip.has_counted(pass + 1, batch, now, first)
 }
 
 spec fn slot_after(trips: [Trip], count: Int, first_slot: Int) -> Int {
