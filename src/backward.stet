@@ -357,8 +357,6 @@ inline fn Trip.count<n>(
     above = max(below - stride, from)
     proof stride_is_in_reach(ascent, above, below)
     for row in reverse above..below {
-      invariant ascent.has_ceilings(ceilings, row, below)
-
       (foot, top) = heights_above(base, feet[row], tops[row], sections[row], @gap)
       spec without_row = ceilings
       place_row<n>(edit ceilings, rooms, foot, top)

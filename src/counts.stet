@@ -66,26 +66,6 @@ pub spec fn PageCounts.keeps_slots(self, count: Int, was: PageCounts) -> Bool {
     }
 }
 
-pub proof fn slot_is_kept(
-  was: PageCounts,
-  now: PageCounts,
-  count: Int,
-  slot: Int,
-  geometries: [Geometry],
-  by_lane: [Galley],
-) {
-  require now.keeps_slots(count, was), slot < count, was.has_slot(slot, geometries, by_lane)
-
-  claim now.has_slot(slot, geometries, by_lane)
-}
-
-pub proof fn place_is_unique(slot_count: Int, slot: Int, rank: Int, place: Int) {
-  require 0 <= slot < slot_count, rank >= 0, place >= 0
-
-  claim (place == slot + rank * slot_count)
-    == (place % slot_count == slot and place / slot_count == rank)
-}
-
 pub spec fn PageCounts.marks_short_pages(
   self,
   slot: Int,

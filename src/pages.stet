@@ -270,8 +270,6 @@ pub fn paginate(statement: Statement, rules: Rules, geometry: Geometry) -> List<
     invariant placed == 0 or not rows[placed - 1].keeps_with_next
     invariant top == 0 or not rows[top - 1].keeps_with_next
     invariant at < rows.size or placed == at
-    invariant every page in pages { keeps_entries(page, statement.sections, rules) }
-    invariant every each in placed..at { rows[each].keeps_with_next }
     invariant waiting == galley.foot(geometry, at) - galley.foot(geometry, placed)
     invariant galley.fits(geometry, placed) and galley.pages(geometry, placed) == pages.size + 1
     invariant galley.reach(geometry, placed) - galley.foot(geometry, placed)
