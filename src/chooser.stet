@@ -2,7 +2,7 @@
 // its pages and its notices, so each such bin is priced once under each layout.
 import ./batch { Lane, lane_count }
 import ./bins { Bin, Bins }
-import ./counts as page_counts { PageCounts, unprintable }
+import ./counts as page_counts { unprintable }
 import ./envelopes { Amount }
 import ./job as jobs { Job, Layout, Mix }
 import ./mix as mixes { cost_under, house }

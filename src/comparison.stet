@@ -21,7 +21,8 @@ import ./totals { Totals }
 const max_favorites = 3
 const favorite_percent = 1
 
-// What one core found. It has a census for each favorite, beside that layout's position in the job.
+// What one core finished with. It has a census for each favorite, beside that layout's position in
+// the job.
 type Share {
   statements: Int,
   tag_sets: List<List<Size>>,

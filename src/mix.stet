@@ -11,7 +11,7 @@ pub const house = 0
 // What a mailing is printed under.
 pub type Layouts = one(Layout) | mixed(Mix)
 
-// One layout is used as a house with no fallbacks is.
+// One layout counts as a house with no fallbacks.
 pub fn Layouts.members(self) -> Mix {
   match self {
     :one(layout) => [Member { layout }]

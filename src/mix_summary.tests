@@ -1,4 +1,3 @@
-import sim
 import ./comparison { Comparison }
 import ./samples
 import ./statements { Statement }

@@ -8,13 +8,15 @@ import ./paginator { Paginator }
 import ./pool { Pools }
 import ./scanner { Scan }
 
-// The first three are called in order for each scan. Statements then wait in the pools, so a batch
-// can have those of several scans, in any order.
+// Each scan goes to `learn`, `tune_pools` and `label_lines`, in that order. Its statements then
+// wait in the pools, so a batch can have those of several scans, in any order.
 pub trait Collector {
   // What it needs to know about a statement once its pages are counted.
   type Label: Plain
 
+  // Takes all the sets of tags so far, for the collector's `TagSets`.
   learn(edit self, tag_sets: [List<Size>])
+
   tune_pools(self, edit _pools: Pools<Self.Label>, _scan: Scan) {}
   label_lines(edit self, scan: Scan) -> List<Self.Label>
   add_batch(edit self, labels: [Self.Label], counts: PageCounts)

@@ -90,6 +90,7 @@ pub fn Tally.new(paginator: Paginator) -> Tally {
   }
 }
 
+// Each bin has a count for every place.
 pub fn Tally.counts_held(self) -> Size { @bin_counts.size * @alike.size }
 
 pub fn Tally.drop_bins(edit self) { (@bins, @bin_counts) = (Bins(), []) }
