@@ -179,9 +179,15 @@ pub fn prepare(job: Job, layouts: Layouts, mailing: Mailing) -> Manifest? {
   Manifest { shares, parts }
 }
 
+// Most statements' rows take less than this, so the list that they're written to seldom has to
+// move.
+const likely_bytes_each = 100
+
 // Returns the rows of these parts.
 pub fn Manifest.rows(self, parts: [PartId]) -> List<u8> {
+  statement_count = parts.sum(each => @shares[each.share].parts[each.part].statement_count())
   var out = List<u8>(), size: Size = 0
+  out.reserve(statement_count * likely_bytes_each)
   for each in parts {
     share = @shares[each.share]
     size = share.parts[each.part].write(share.endings, edit out, size)

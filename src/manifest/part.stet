@@ -12,7 +12,7 @@ pub fn Part.new(position: Size, take ids: PackedIds, statement_count: Size) -> P
   Part { position, ids, low: List.filled(statement_count, 0) }
 }
 
-pub spec fn Part.statement_count(self) -> Int { @low.size }
+pub fn Part.statement_count(self) -> Size { @low.size }
 
 pub spec fn Part.bin_at(self, index: Int) -> Int {
   (@low.get(index) else 0) + (@high.get(index) else 0) * 0x1_0000
