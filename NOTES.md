@@ -29,8 +29,6 @@ Pages:
 
 Costs:
 - Layouts that cost the same are ranked by fewest sheets, and then in the job's order.
-- A layout is ruled out if no envelope can carry some statement's notices with one sheet, whether
-  for their weight, their thickness or their number.
 - A weight exactly at a band's limit is in that band.
 - Materials are sheets and envelopes. Inserts count as already paid for.
 - Sums are exact, and a report rounds each to two places only as it prints it.
